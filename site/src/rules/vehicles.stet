@@ -1,0 +1,44 @@
+// What drives on the pass, and how much road each kind needs to get past the van.
+import ./units { meter }
+
+pub const van_length = 5000
+pub const van_top_speed = 70
+pub const oncoming_length = 4200
+pub const oncoming_speed = 140
+
+// The road between the van and an oncoming car never shrinks faster than this.
+pub const closing_speed: Int = van_top_speed + oncoming_speed
+
+// A driver pulls back in with this much room between their tail and the van's nose.
+pub const cut_in_gap = 2500
+
+pub type VanSpeed = Int where 0 <= it <= van_top_speed
+
+// `gain` is how much faster than the van it goes while it passes.
+pub table Kind | label: Str      | length: Int | gain: Int {
+  motorcycle   | "Motorcycle"    | 2400        | 190
+  roadster     | "Roadster"      | 4200        | 155
+  car          | "Car"           | 4200        | 115
+  bus          | "Bus"           | 9000        | 105
+  milk_truck   | "Milk truck"    | 8000        | 80
+  wedding      | "Wedding party" | 15000       | 100
+}
+
+// How far its nose is ahead of the van's when it has finished passing.
+pub fn Kind.final_lead(self) -> Int { @length + cut_in_gap }
+
+// How long a pass takes if its nose starts this far behind the van's.
+pub fn Kind.ticks_to_pass(self, behind: Int) -> Int { (behind + @final_lead()) / @gain }
+
+// The clear road that a pass needs ahead of the van. It allows for the worst case, in which the van
+// is flat out and a car is coming from just beyond the clear stretch. It's in whole meters, so that
+// the figure which the player reads is the one that decides.
+pub fn Kind.road_needed(self, behind: Int) -> Int {
+  claim result >= @final_lead() + @ticks_to_pass(behind) * closing_speed
+  claim result % meter == 0
+
+  (@final_lead() + @ticks_to_pass(behind) * closing_speed).ceil_div(meter) * meter
+}
+
+// A motorcycle makes up 7 + 2.4 + 2.5 m in 62 ticks, which uses 4.9 + 62 × 0.21 = 17.92 m.
+expect Kind.all.map(kind => kind.road_needed(7000) / meter) == [18, 26, 32, 49, 57, 69]
