@@ -1,0 +1,234 @@
+// Everything that's on the road. The game's three rules are all kept here, and no other file can
+// change a Traffic except through these methods. Positions are distances up the road, of a
+// vehicle's nose.
+import ./line { Follower, closed_up, first_slot, has_same_drivers, is_orderly, joining_distance }
+import ./units { meter }
+import ./vehicles { Kind, VanSpeed, closing_speed, oncoming_length, oncoming_speed }
+
+pub const longest_sight: Int = 100 * meter
+
+// The clear stretch ends this far short of the horizon, or of an oncoming car.
+pub const safety_margin: Int = 2 * meter
+
+// How fast the view opens up after a bend.
+const reveal_speed = 900
+
+// An oncoming car is dropped once it's this far down the road, which is well off the screen.
+const forgetting_distance: Int = 300 * meter
+
+pub type Sight = Int where 0 <= it <= longest_sight
+pub type Berth = on_road | in_turnout | leaving_turnout
+
+pub data Oncoming { at: Int, paint: Size }
+
+// `place` is the passer's place in the line, which stays theirs until they've finished. `from` is
+// where their tail was when they pulled out.
+pub data Pass { place: Size, kind: Kind, from: Int, ticks: Int, ticks_left: Int }
+
+pub type Way = passed | let_by
+pub data Departure { number: Int, kind: Kind, way: Way, at: Int }
+
+// `wait` means that there's road enough, but somebody is using the other lane.
+pub type Answer = go | wait | too_short | van_is_off_road
+
+pub type Traffic {
+  pub readonly van: Int = 0,
+  pub readonly berth: Berth = :on_road,
+  // The road beyond this point is hidden.
+  pub readonly horizon: Int = 0,
+  pub readonly line: List<Follower> = [],
+  pub readonly arrivals: Int = 0,
+  pub readonly pass: Pass? = none,
+  pub readonly oncoming: List<Oncoming> = [],
+}
+  claim is_orderly(@line)
+  claim every follower in @line { follower.number < @arrivals }
+  // Nobody runs into the back of the van.
+  claim @berth != :on_road or every follower in @line { follower.behind >= first_slot }
+  claim if @pass is some(pass) {
+    pass.place < @line.size and pass.kind == @line[pass.place].kind and pass.ticks_left > 0
+  }
+  // Each oncoming car has gone by the passer, or is too far off to reach them in the time left.
+  claim if @pass is some(pass) {
+    every car in @oncoming {
+      car.tail() < pass.from
+        or car.at > @van + pass.kind.final_lead() + pass.ticks_left * closing_speed
+    }
+  }
+
+pub fn Traffic.new(sight: Sight) -> Traffic { Traffic { horizon: sight } }
+
+pub fn Oncoming.tail(self) -> Int { @at + oncoming_length }
+
+// How far the passer's nose is ahead of the van's. It starts out negative.
+pub fn Pass.lead(self) -> Int { @kind.final_lead() - @ticks_left * @kind.gain }
+
+// The length of the stretch that's shown as clear, which starts at the van's nose.
+pub fn Traffic.clear_road(self) -> Int {
+  claim result >= 0
+  claim result == 0 or @van + result + safety_margin <= @horizon
+  claim every car in @oncoming {
+    result == 0 or car.tail() <= @van or @van + result + safety_margin <= car.at
+  }
+
+  var end = @horizon
+  for car in @oncoming {
+    if car.tail() > @van { end = min(end, car.at) }
+  }
+
+  max(0, end - safety_margin - @van)
+}
+
+pub fn Traffic.place_of(self, number: Int) -> Size? {
+  @line.find_where(follower => follower.number == number)
+}
+
+// What the driver at `place` would do if they were waved on now.
+pub fn Traffic.answer(self, place: Size) -> Answer {
+  require place < @line.size
+
+  follower = @line[place]
+  if @berth != :on_road { return :van_is_off_road }
+  if @clear_road() < follower.road_needed() { return :too_short }
+  tail = @van - follower.behind - follower.kind.length
+  is_car_going_by = @oncoming.any(car => tail <= car.tail() <= @van)
+  if is_car_going_by or @pass is not none { :wait } else { :go }
+}
+
+// Waves on the driver at `place`. This is the only way that a pass starts.
+pub fn Traffic.wave(edit self, place: Size) -> Answer {
+  require place < @line.size
+
+  // The first rule: a driver goes only if the clear road is long enough for them.
+  claim if result == :go { old @clear_road() >= @line[place].road_needed() }
+  claim if result == :too_short { old @clear_road() < @line[place].road_needed() }
+  claim if result == :go { @pass?.place == place and old @pass is none } else { @pass == old @pass }
+  claim identical(self, Traffic { ..old self, pass: @pass })
+
+  answer = @answer(place)
+  if answer == :go {
+    Follower { kind, behind, .. } = @line[place]
+    ticks = kind.ticks_to_pass(behind)
+    @pass = Pass { place, kind, from: @van - behind - kind.length, ticks, ticks_left: ticks }
+  }
+
+  answer
+}
+
+// A newcomer joins the back of the line.
+pub fn Traffic.join(edit self, kind: Kind) {
+  claim @line.size == old @line.size + 1 and @line[..old @line.size] == old @line
+  claim identical(self, Traffic { ..old self, line: @line, arrivals: old @arrivals + 1 })
+
+  behind = max(joining_distance, @line.last()?.next_slot() else first_slot)
+  @line.push(Follower { number: @arrivals, kind, behind })
+  @arrivals += 1
+}
+
+// Starts a car down the pass, from where it can't yet be seen.
+pub fn Traffic.send_oncoming(edit self, paint: Size) {
+  claim every car in @oncoming { old @oncoming.has(car) or car.at > @horizon }
+  claim identical(self, Traffic { ..old self, oncoming: @oncoming })
+
+  reserved = if @pass is some(pass) {
+    pass.kind.final_lead() + pass.ticks_left * closing_speed
+  } else {
+    0
+  }
+
+  at = max(@horizon, @van + max(longest_sight, reserved)) + safety_margin
+  @oncoming.push(Oncoming { at, paint })
+}
+
+// One tick, in which the van moves by `speed` and can see as far as `sight`. Returns the driver who
+// has got past, if there's one.
+pub fn Traffic.advance(edit self, speed: VanSpeed, sight: Sight) -> Departure? {
+  // The second rule: the line keeps its order, and loses a driver only to a finished pass or a
+  // turnout.
+  claim match result {
+    none => has_same_drivers(@line, old @line)
+    some(gone) => is_fair_departure(old self, gone, @line) and gone.at - gone.kind.length > @van
+  }
+
+  // The third rule: no car turns up in the stretch that was just shown as clear.
+  claim every car in @oncoming { not is_in_clear_stretch(old self, car) }
+  claim @pass is none or @pass?.place == old @pass?.place
+  claim @horizon >= old @horizon and @van == old @van + speed
+
+  @van += speed
+  @horizon = max(@horizon, min(@van + sight, @horizon + reveal_speed))
+  @oncoming = driven_on(@oncoming, @van - forgetting_distance)
+  @line = closed_up(@line, @berth == :in_turnout and @pass is none)
+
+  if @pass is some(pass) {
+    if pass.ticks_left > 1 {
+      @pass = Pass { ..pass, ticks_left: pass.ticks_left - 1 }
+      return none
+    }
+
+    Follower { number, kind, .. } = @line.remove(pass.place)
+    @pass = none
+    return Departure { number, kind, way: :passed, at: @van + kind.final_lead() }
+  }
+
+  if @line.is_empty() or not @line[0].is_past_van() { return none }
+  Follower { number, kind, behind } = @line.remove(0)
+  Departure { number, kind, way: :let_by, at: @van - behind }
+}
+
+fn driven_on(cars: [Oncoming], last_kept: Int) -> List<Oncoming> {
+  claim every car in result {
+    any before in cars { car.at == before.at - oncoming_speed }
+  }
+
+  cars
+    .filter(car => car.at >= last_kept)
+    .map(car => Oncoming { ..car, at: car.at - oncoming_speed })
+}
+
+pub fn Traffic.enter_turnout(edit self) {
+  claim identical(self, Traffic { ..old self, berth: :in_turnout })
+
+  @berth = :in_turnout
+}
+
+// Holds the line back, and rejoins the road as soon as nobody is alongside.
+pub fn Traffic.leave_turnout(edit self) {
+  claim identical(self, Traffic { ..old self, berth: @berth })
+
+  is_free = @line.all(follower => follower.behind >= first_slot)
+  @berth = if is_free { :on_road } else { :leaving_turnout }
+}
+
+pub spec fn is_in_clear_stretch(traffic: Traffic, car: Oncoming) -> Bool {
+  traffic.clear_road() > 0
+    and car.tail() > traffic.van
+    and car.at <= traffic.van + traffic.clear_road()
+}
+
+// The driver who's gone either finished a pass, or was first in line with the van off the road.
+// Everyone else is still in `line`, in the same order.
+pub spec fn is_fair_departure(before: Traffic, gone: Departure, line: [Follower]) -> Bool {
+  place = before.pass?.place else 0
+  is_allowed = match gone.way {
+    :passed => before.pass?.ticks_left == 1
+    :let_by => before.pass is none and before.berth != :on_road
+  }
+
+  is_allowed
+    and place < before.line.size
+    and before.line[place].number == gone.number
+    and has_same_drivers(line, before.line[..place] + before.line[place + 1..])
+}
+
+// The harm that the rules are there to prevent. No oncoming car is ever on any of the road between
+// where a passer pulled out and where their nose is now.
+pub proof fn no_head_on_crash(traffic: Traffic) {
+  claim if traffic.pass is some(pass) {
+    every car in traffic.oncoming { car.tail() < pass.from or car.at > traffic.van + pass.lead() }
+  }
+}
+
+pub proof fn clear_stretch_is_empty(traffic: Traffic) {
+  claim every car in traffic.oncoming { not is_in_clear_stretch(traffic, car) }
+}

@@ -1,0 +1,84 @@
+import ./units { second }
+import ./vehicles { van_top_speed }
+
+// A van that can see `meters` ahead, with these vehicles closed up behind it.
+fn queue(kinds: [Kind], meters: Int) -> Traffic {
+  var traffic = Traffic(meters * meter)
+  for kind in kinds { traffic.join(kind) }
+  _ = run(edit traffic, 15 * second, speed: 0)
+  traffic
+}
+
+// Returns the numbers of those who got past. The view never opens up any further.
+fn run(edit traffic: Traffic, ticks: Int, speed: VanSpeed = van_top_speed) -> List<Int> {
+  var gone = List<Int>()
+  for _ in 0..ticks {
+    if traffic.advance(speed, 0) is some(departure) { gone.push(departure.number) }
+  }
+
+  gone
+}
+
+fn order(traffic: Traffic) -> List<Int> { traffic.line.map(follower => follower.number) }
+
+test "a milk truck goes with 57 m of clear road, but not with 56" {
+  var short = queue([:milk_truck], 58), enough = queue([:milk_truck], 59)
+  expect short.clear_road() == 56 * meter and short.wave(0) == :too_short
+  expect enough.wave(0) == :go
+}
+
+test "a motorcycle can pass from behind a truck, and keeps its place until it has" {
+  var traffic = queue([:milk_truck, :motorcycle, :car], 45)
+  expect traffic.wave(0) == :too_short and traffic.wave(1) == :go
+
+  // It has 17 + 2.4 + 2.5 m to make up, at 190 mm a tick.
+  expect run(edit traffic, 114).is_empty() and order(traffic) == [0, 1, 2]
+  expect run(edit traffic, 1) == [1] and order(traffic) == [0, 2]
+}
+
+test "only one driver passes at a time" {
+  var traffic = queue([:car, :motorcycle], 100)
+  expect traffic.wave(0) == :go and traffic.wave(1) == :wait and traffic.wave(0) == :wait
+}
+
+test "a hidden car doesn't shorten the clear road until it comes into view" {
+  var traffic = queue([], 60)
+  traffic.send_oncoming(0)
+  _ = run(edit traffic, 300, speed: 0)
+  expect traffic.clear_road() == 58 * meter
+  _ = run(edit traffic, 100, speed: 0)
+  expect traffic.clear_road() == 44 * meter
+}
+
+test "a driver waits for a car that has passed the van but not them" {
+  var traffic = queue([:car], 100)
+  traffic.send_oncoming(0)
+  _ = run(edit traffic, 770, speed: 0)
+  expect traffic.clear_road() == 98 * meter and traffic.wave(0) == :wait
+  _ = run(edit traffic, 70, speed: 0)
+  expect traffic.wave(0) == :go
+}
+
+test "a turnout lets the line by in order, until the van pulls out" {
+  var traffic = queue([:wedding, :motorcycle, :bus, :car], 20)
+  traffic.enter_turnout()
+  expect traffic.wave(0) == :van_is_off_road
+  expect run(edit traffic, 210, speed: 0) == [0, 1]
+  traffic.leave_turnout()
+  expect traffic.berth == :leaving_turnout
+  expect run(edit traffic, 5 * second, speed: 0) == [2]
+  traffic.leave_turnout()
+  expect traffic.berth == :on_road and order(traffic) == [3]
+}
+
+test "the tightest pass still misses a car that was only just hidden" (kind: Kind) {
+  var traffic = queue([kind], kind.road_needed(first_slot) / meter + 2)
+  traffic.send_oncoming(0)
+  while traffic.oncoming[0].at - oncoming_speed > traffic.horizon { _ = traffic.advance(0, 0) }
+  expect traffic.wave(0) == :go
+  loop {
+    departure = traffic.advance(van_top_speed, 0) else continue
+    expect 2 * meter <= traffic.oncoming[0].at - departure.at < 4 * meter
+    break
+  }
+}
