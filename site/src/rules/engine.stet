@@ -1,0 +1,78 @@
+// The engine, and the ways to keep it from boiling. Heat is in thousandths of a degree Celsius.
+import ./route { Slope }
+import ./traffic { Sight }
+import ./units { meter }
+
+pub const degree = 1000
+pub const cold: Int = 70 * degree
+pub const worrying: Int = 108 * degree
+pub const boiling: Int = 120 * degree
+const recovered: Int = 98 * degree
+
+pub const full_jug = 2
+pub const cup_cooling: Int = 20 * degree
+
+// The heater draws heat from the engine, but it leaks, and steams up the windshield.
+const heater_cooling = 17
+pub const steamed_up_sight: Int = 30 * meter
+
+const parked_cooling = 55
+const boiling_cooling = 35
+
+pub type Heat = Int where cold <= it <= boiling
+pub type Cups = Int where 0 <= it <= full_jug
+
+pub type Engine {
+  pub readonly heat: Heat = 80 * degree,
+  pub readonly cups: Cups = full_jug,
+  pub readonly is_heater_on: Bool = false,
+  pub readonly is_boiling: Bool = false,
+  pub readonly boil_overs: Int = 0,
+}
+
+pub fn Engine.new() -> Engine { Engine {} }
+
+// One tick of climbing. Once it has boiled over, the van limps along until it has cooled.
+pub fn Engine.climb(edit self, slope: Slope) {
+  if @is_boiling { return @cool(boiling_cooling) }
+
+  relief = if @is_heater_on { heater_cooling } else { 0 }
+  @heat = (@heat + slope.warming - relief).clamp(cold, boiling)
+  if @heat == boiling {
+    @is_boiling = true
+    @boil_overs += 1
+  }
+}
+
+// One tick in a turnout.
+pub fn Engine.rest(edit self) { @cool(parked_cooling) }
+
+// Water is scarce, so none is poured on an engine that's too cool to get the good of it.
+pub fn Engine.can_pour(self) -> Bool { @cups > 0 and @heat >= cold + cup_cooling }
+
+pub fn Engine.pour(edit self) -> Bool {
+  claim result == old @can_pour()
+  claim if result {
+    @cups == old @cups - 1 and @heat == old @heat - cup_cooling
+  } else {
+    identical(self, old self)
+  }
+
+  if not @can_pour() { return false }
+  @cups -= 1
+  @cool(cup_cooling)
+  true
+}
+
+pub fn Engine.refill_jug(edit self) { @cups = full_jug }
+
+pub fn Engine.switch_heater(edit self) { @is_heater_on = not @is_heater_on }
+
+pub fn Engine.limit_sight(self, sight: Sight) -> Sight {
+  if @is_heater_on { min(sight, steamed_up_sight) } else { sight }
+}
+
+fn Engine.cool(edit self, amount: Size) {
+  @heat = max(cold, @heat - amount)
+  if @heat <= recovered { @is_boiling = false }
+}

@@ -1,0 +1,105 @@
+// The three passes. A road is a list of straight legs, with a blind bend at the end of each.
+import ./traffic { Sight, longest_sight }
+import ./units { meter, second }
+
+// The van can see round a bend once it's this near.
+const peeking_distance: Int = 12 * meter
+
+// `warming` is in thousandths of a degree a tick.
+pub table Slope | percent: Int | top_speed: Int | warming: Int {
+  gentle        | 4            | 70             | 5
+  steady        | 9            | 66             | 14
+  steep         | 16           | 58             | 27
+}
+
+pub type Surface = tarmac | cobbles
+pub type Stop = lay_by | spring
+
+// A leg's turnout is halfway along it.
+pub data Leg { meters: Int, slope: Slope, surface: Surface = :tarmac, stop: Stop? = none }
+pub data Turnout { at: Int, stop: Stop }
+
+// `oncoming_gap` is the average time between oncoming cars.
+pub table Route | title: Str       | drivers: Size | daylight: Int | oncoming_gap: Int {
+  meadow        | "Cowbell Saddle" | 10            | 170 * second  | 17 * second
+  forest        | "Larch Gap"      | 16            | 235 * second  | 13 * second
+  glacier       | "The Old Kettle" | 22            | 290 * second  | 11 * second
+}
+
+const meadow_legs: List<Leg> = [
+  Leg { meters: 95, slope: :gentle },
+  Leg { meters: 45, slope: :steady },
+  Leg { meters: 90, slope: :steady },
+  Leg { meters: 40, slope: :steep, surface: :cobbles },
+  Leg { meters: 50, slope: :steady, stop: :spring },
+  Leg { meters: 95, slope: :gentle },
+  Leg { meters: 50, slope: :steep, stop: :lay_by },
+  Leg { meters: 45, slope: :steady },
+]
+
+const forest_legs: List<Leg> = [
+  Leg { meters: 80, slope: :gentle },
+  Leg { meters: 40, slope: :steady, surface: :cobbles },
+  Leg { meters: 55, slope: :steep, stop: :lay_by },
+  Leg { meters: 90, slope: :steady },
+  Leg { meters: 35, slope: :steep },
+  Leg { meters: 50, slope: :steady, stop: :spring },
+  Leg { meters: 45, slope: :steady, surface: :cobbles },
+  Leg { meters: 90, slope: :steep },
+  Leg { meters: 35, slope: :steady },
+  Leg { meters: 50, slope: :steep, surface: :cobbles, stop: :lay_by },
+  Leg { meters: 100, slope: :gentle },
+]
+
+const glacier_legs: List<Leg> = [
+  Leg { meters: 75, slope: :steady },
+  Leg { meters: 35, slope: :steep, surface: :cobbles },
+  Leg { meters: 55, slope: :steep, stop: :lay_by },
+  Leg { meters: 85, slope: :steep },
+  Leg { meters: 50, slope: :steady, surface: :cobbles, stop: :spring },
+  Leg { meters: 35, slope: :steep },
+  Leg { meters: 95, slope: :steady },
+  Leg { meters: 35, slope: :steep, surface: :cobbles },
+  Leg { meters: 50, slope: :steep, stop: :lay_by },
+  Leg { meters: 80, slope: :steep, surface: :cobbles },
+  Leg { meters: 35, slope: :steady },
+  Leg { meters: 50, slope: :steep, stop: :spring },
+  Leg { meters: 95, slope: :steep },
+]
+
+pub fn Route.legs(self) -> [Leg] {
+  match self {
+    :meadow => meadow_legs
+    :forest => forest_legs
+    :glacier => glacier_legs
+  }
+}
+
+pub fn Route.summit(self) -> Int { @legs().sum(leg => leg.meters) * meter }
+
+// The first leg runs on below the start, and the last one beyond the summit.
+pub fn Route.leg_at(self, position: Int) -> Leg {
+  @legs()[@bends().count(bend => bend <= position)]
+}
+
+pub fn Route.bends(self) -> List<Int> {
+  List.filled_by(@legs().size - 1, i => @start_of_leg(i + 1))
+}
+
+pub fn Route.turnouts(self) -> List<Turnout> {
+  var turnouts = List<Turnout>()
+  for i, leg in @legs() {
+    stop = leg.stop else continue
+    turnouts.push(Turnout { at: @start_of_leg(i) + leg.meters * meter / 2, stop })
+  }
+
+  turnouts
+}
+
+fn Route.start_of_leg(self, index: Int) -> Int { @legs()[..index].sum(leg => leg.meters) * meter }
+
+// How much road can be seen from `position`, which is as far as the next blind bend.
+pub fn Route.sight_from(self, position: Int) -> Sight {
+  bend = @bends().first_where(at => at > position + peeking_distance) else return longest_sight
+  min(bend - position, longest_sight)
+}
