@@ -1,0 +1,71 @@
+// One driver's time behind the van, and what they make of it.
+import ./cast { Driver }
+import ./cupboards { Cupboard }
+import ./traffic { Way }
+import ./units { second }
+
+// Each of these tries a driver's patience as much as this long a wait.
+pub const false_wave_cost: Int = 5 * second
+const pelting_cost: Int = 8 * second
+
+pub type Stars = Int where 1 <= it <= 5
+
+// `way` is how they got past, and `pelted_from` is the cupboard that last spilled in front of them.
+pub data Guest {
+  driver: Driver,
+  waited: Int = 0,
+  false_waves: Int = 0,
+  pelted_from: Cupboard? = none,
+  way: Way? = none,
+}
+
+// How much of their patience has gone. It carries on past 100.
+pub fn Guest.percent_fed_up(self) -> Int {
+  pelting = if @pelted_from is none { 0 } else { pelting_cost }
+  (@waited + @false_waves * false_wave_cost + pelting) * 100 / (@driver.patience * second)
+}
+
+pub fn Guest.is_out_of_patience(self) -> Bool { @percent_fed_up() >= 100 }
+
+// The stars that they'd give if they got past now.
+pub fn Guest.mood(self) -> Stars { stars_for(@percent_fed_up()) }
+
+table stars_for(percent_fed_up: Int) -> Stars {
+  0..=49    => 5
+  50..=74   => 4
+  75..=99   => 3
+  100..=149 => 2
+  else      => 1
+}
+
+// Nobody who was stuck all the way to the summit gives more than two stars.
+pub fn Guest.stars(self) -> Stars {
+  if @way is none { min(@mood(), 2) } else { @mood() }
+}
+
+pub fn Guest.is_thankful(self) -> Bool {
+  claim if result { @way is not none and not @is_out_of_patience() }
+
+  @stars() >= 3
+}
+
+pub fn Guest.note(self) -> Str {
+  if @is_thankful() { @driver.thanks } else { @driver.complaint }
+}
+
+// What happened to them, in plain words.
+pub fn Guest.story(self) -> Text {
+  seconds = @waited / second
+  var story = match @way {
+    some(:passed) => "Waved past after {seconds} s."
+    some(:let_by) => "Let by at a turnout after {seconds} s."
+    none => "Still behind you at the top, after {seconds} s."
+  }
+
+  if @false_waves > 0 {
+    story.add(" Got {@false_waves.with_noun("false wave", "false waves")}.")
+  }
+
+  if @pelted_from is some(cupboard) { story.add(" Hit by {cupboard.item}.") }
+  story
+}
