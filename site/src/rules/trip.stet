@@ -1,0 +1,190 @@
+// One trip up a pass, which brings together the traffic, the van and the people behind it.
+import random { Rng }
+import ./cast { Driver, choose_drivers }
+import ./cupboards { Cupboard, Kitchen }
+import ./engine { Engine }
+import ./guest { Guest }
+import ./route { Leg, Route }
+import ./traffic { Departure, Sight, Traffic }
+import ./units { meter, second }
+import ./van { Van, full_momentum, turnout_mouth }
+import ./vehicles { VanSpeed }
+
+// The last driver arrives this far below the summit, so that they've a fair chance to get past.
+const last_arrival_margin: Int = 110 * meter
+
+const first_oncoming_tick: Int = 14 * second
+
+// What has just happened, for the page to show and play. An Int is a driver's number.
+pub type Event =
+  | pulled_out(Int)
+  | refused(Int)
+  | stood_down(Int)
+  | lost_patience(Int)
+  | departed(Departure)
+  | spilled(Cupboard)
+  | boiled_over
+
+pub type Trip {
+  pub readonly route: Route,
+  pub readonly ticks: Int = 0,
+  pub readonly traffic: Traffic,
+  pub readonly van: Van = Van {},
+  pub engine: Engine = Engine(),
+  pub kitchen: Kitchen = Kitchen(),
+  // Everyone who has arrived so far, by their number.
+  pub readonly guests: List<Guest> = [],
+  // The numbers of those who've been waved on, and are waiting for the other lane to empty.
+  pub readonly waved: List<Int> = [],
+  drivers: List<Driver>,
+  next_oncoming_tick: Int = first_oncoming_tick,
+  // The tick at which each driver was last given a false wave.
+  refusals: Map<Int, Int> = Map(),
+  events: List<Event> = [],
+  rng: Rng,
+}
+
+pub fn Trip.new(route: Route, seed: Int) -> Trip {
+  var rng = random.new(seed)
+  drivers = choose_drivers(route.drivers, edit rng)
+  Trip { route, traffic: Traffic(route.sight_from(0)), drivers, rng }
+}
+
+// A pass that's under way at the summit is allowed to finish.
+pub fn Trip.is_over(self) -> Bool { @traffic.van >= @route.summit() and @traffic.pass is none }
+
+pub fn Trip.leg(self) -> Leg { @route.leg_at(@traffic.van) }
+
+pub fn Trip.speed(self) -> VanSpeed { @van.speed(@route, @traffic.van) }
+
+pub fn Trip.daylight_left(self) -> Int { max(0, @route.daylight - @ticks) }
+
+pub fn Trip.is_passing(self, number: Int) -> Bool {
+  pass = @traffic.pass else return false
+  @traffic.line[pass.place].number == number
+}
+
+pub fn Trip.take_events(edit self) -> List<Event> { replace(edit @events, []) }
+
+pub fn Trip.signal(edit self) { @van.signal(@route, @traffic.van) }
+
+pub fn Trip.wave(edit self, number: Int) {
+  claim @traffic.line == old @traffic.line
+
+  place = @traffic.place_of(number) else return
+  if @is_over() or @is_passing(number) or @waved.has(number) { return }
+  match @traffic.wave(place) {
+    :go => @events.push(:pulled_out(number))
+    :wait => @waved.push(number)
+    :too_short => @count_false_wave(number)
+    :van_is_off_road => return
+  }
+}
+
+// A double click is only one mistake.
+fn Trip.count_false_wave(edit self, number: Int) {
+  if @refusals.get(number) is some(tick) and @ticks - tick < second { return }
+  @refusals[number] = @ticks
+  @guests[number].false_waves += 1
+  @events.push(:refused(number))
+}
+
+pub fn Trip.tick(edit self) {
+  if @is_over() { return }
+  @ticks += 1
+  @bring_on_traffic()
+  @send_off_waved_drivers()
+  if @traffic.advance(@speed(), @sight()) is some(departure) {
+    @guests[departure.number].way = departure.way
+    @events.push(:departed(departure))
+  }
+
+  @steer()
+  @run_engine()
+  @shake_cupboards()
+  @try_patience()
+}
+
+fn Trip.sight(self) -> Sight { @engine.limit_sight(@route.sight_from(@traffic.van)) }
+
+// Drivers arrive by how far the van has come, so waiting in a turnout doesn't get rid of them all.
+fn Trip.bring_on_traffic(edit self) {
+  spacing = (@route.summit() - last_arrival_margin) / (@drivers.size - 1)
+  if @drivers.get(@guests.size) is some(driver) and @traffic.van >= @guests.size * spacing {
+    @traffic.join(driver.kind)
+    @guests.push(Guest { driver })
+  }
+
+  if @ticks >= @next_oncoming_tick {
+    @traffic.send_oncoming(@rng.below(100))
+    @next_oncoming_tick += @rng.between(second, 2 * @route.oncoming_gap - second)
+  }
+}
+
+// Each looks again when their turn comes. If the gap has gone by then, they don't blame the player.
+fn Trip.send_off_waved_drivers(edit self) {
+  for number in replace(edit @waved, []) {
+    place = @traffic.place_of(number) else continue
+    match @traffic.wave(place) {
+      :go => @events.push(:pulled_out(number))
+      :wait => @waved.push(number)
+      :too_short => @events.push(:stood_down(number))
+      :van_is_off_road => continue
+    }
+  }
+}
+
+fn Trip.steer(edit self) {
+  match @van.maneuver {
+    :signaling(turnout) if turnout.at - @traffic.van < turnout_mouth =>
+      @van.maneuver = :pulling_in(turnout)
+    :pulling_in(turnout) if @traffic.van == turnout.at => {
+      @van = Van { momentum: 0, maneuver: :parked(turnout), last_stop: turnout.at }
+      @traffic.enter_turnout()
+    }
+    :parked(turnout) if turnout.stop == :spring => @engine.refill_jug()
+    :pulling_out(_) => {
+      @traffic.leave_turnout()
+      if @traffic.berth == :on_road { @van.maneuver = :driving }
+    }
+    else => return
+  }
+}
+
+fn Trip.run_engine(edit self) {
+  if @van.is_stopped() { return @engine.rest() }
+
+  was_boiling = @engine.is_boiling
+  @engine.climb(@leg().slope)
+  if @engine.is_boiling and not was_boiling { @events.push(:boiled_over) }
+  @van.momentum = if @engine.is_boiling { 0 } else { min(@van.momentum + 1, full_momentum) }
+}
+
+// Whatever falls out goes through the back door, and hits the first in line if they've caught up.
+fn Trip.shake_cupboards(edit self) {
+  if @van.is_stopped() { return }
+
+  roughness = if @leg().surface == :cobbles { 4 } else { 1 }
+  for cupboard in Cupboard.all {
+    if not @kitchen.shake(cupboard, roughness) { continue }
+    @events.push(:spilled(cupboard))
+    if @traffic.line.first() is some(first)
+        and first.behind < 12 * meter
+        and not @is_passing(first.number) {
+      @guests[first.number].pelted_from = cupboard
+    }
+  }
+}
+
+// A driver's wait ends as soon as they're moving past.
+fn Trip.try_patience(edit self) {
+  if @traffic.berth == :in_turnout { return }
+
+  for follower in @traffic.line {
+    if @is_passing(follower.number) { continue }
+    edit guest = @guests[follower.number]
+    had_patience = not guest.is_out_of_patience()
+    guest.waited += 1
+    if had_patience and guest.is_out_of_patience() { @events.push(:lost_patience(follower.number)) }
+  }
+}
