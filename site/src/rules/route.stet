@@ -21,9 +21,9 @@ pub data Turnout { at: Int, stop: Stop }
 
 // `oncoming_gap` is the average time between oncoming cars.
 pub table Route | title: Str       | drivers: Size | daylight: Int | oncoming_gap: Int {
-  meadow        | "Cowbell Saddle" | 10            | 170 * second  | 17 * second
-  forest        | "Larch Gap"      | 16            | 235 * second  | 13 * second
-  glacier       | "The Old Kettle" | 22            | 290 * second  | 11 * second
+  meadow        | "Cowbell Saddle" | 10            | 155 * second  | 17 * second
+  forest        | "Larch Gap"      | 16            | 215 * second  | 13 * second
+  glacier       | "The Old Kettle" | 22            | 270 * second  | 11 * second
 }
 
 const meadow_legs: List<Leg> = [

@@ -1,0 +1,66 @@
+// These play whole trips, so they also check that each pass can be won, and can be lost.
+import ./cupboards { Cupboard }
+import ./route { Route }
+import ./units { meter }
+import ./van { next_turnout }
+
+// What a good player would do. They look up about once a second.
+fn play_well(edit trip: Trip) {
+  var places = List.filled_by(trip.traffic.line.size, place => place)
+  places.retain(place => trip.traffic.answer(place) != :too_short)
+  for place in places { trip.wave(trip.traffic.line[place].number) }
+  for cupboard in Cupboard.all {
+    if trip.kitchen.door(cupboard) != :shut { trip.kitchen.slam(cupboard) }
+  }
+
+  mind_the_engine(edit trip)
+  mind_the_turnouts(edit trip)
+}
+
+fn mind_the_engine(edit trip: Trip) {
+  if trip.engine.heat > 115_000 { _ = trip.engine.pour() }
+  has_view = trip.route.sight_from(trip.traffic.van) > 45 * meter
+  wants_heater = not has_view or (trip.engine.cups == 0 and trip.engine.heat > 110_000)
+  if trip.engine.is_heater_on != wants_heater { trip.engine.switch_heater() }
+}
+
+fn mind_the_turnouts(edit trip: Trip) {
+  if trip.van.maneuver is :parked(_) and trip.traffic.line.is_empty() { trip.signal() }
+  turnout = next_turnout(trip.route, trip.traffic.van) else return
+  is_near = turnout.at - trip.traffic.van < 16 * meter
+  is_needed = trip.traffic.line.size >= 3 or trip.engine.heat - trip.engine.cups * 20_000 > 100_000
+  if trip.van.maneuver == :driving and is_near and is_needed { trip.signal() }
+}
+
+fn finished(route: Route, seed: Int, is_played_well: Bool) -> Trip {
+  var trip = Trip(route, seed)
+  while not trip.is_over() {
+    trip.tick()
+    if is_played_well and trip.ticks % second == 0 { play_well(edit trip) }
+  }
+
+  trip
+}
+
+test "a good player can earn every sticker on every pass" {
+  trip = finished(each(Route.meadow, Route.forest, Route.glacier), each(0..4), true)
+  expect stickers(trip) == Sticker.all
+}
+
+test "a player who does nothing earns no stickers and no thanks" {
+  trip = finished(each(Route.meadow, Route.forest, Route.glacier), 1, false)
+  expect stickers(trip).is_empty() and thanks(trip) == 0
+  expect reputation(trip) == "A Rolling Roadblock"
+}
+
+test "the points add up" {
+  idle = finished(:meadow, 1, false)
+  expect tallies(idle).map(tally => tally.detail)
+    == ["11 of 50", "0 s to spare", "12 things", "4 times"]
+  expect points(idle) == 220 + 0 - 180 - 160
+
+  good = finished(:meadow, 1, true)
+  expect tallies(good).map(tally => tally.detail)
+    == ["49 of 50", "23 s to spare", "0 things", "0 times"]
+  expect points(good) == 980 + 92
+}
