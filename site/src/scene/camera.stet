@@ -18,7 +18,7 @@ pub fn Camera.new(course: Course, van: F64, size: Pixel, pull_back: F64) -> Came
   tallness = ease(2.0, 0.7, size.x / size.y)
   road = course.place(van + 90.0) - course.place(van - 25.0)
   yaw = 0.68 + 0.66 * tallness - road.y.atan2(road.x)
-  pitch = 0.4 + 0.12 * tallness
+  pitch = 0.37 + 0.13 * tallness
   forward = point(yaw.sin() * pitch.cos(), yaw.cos() * pitch.cos(), -pitch.sin())
   right = point(yaw.cos(), -yaw.sin(), 0.0)
   focus = (course.place(van - 20.0) + course.place(van + 20.0)) / 2.0
@@ -28,7 +28,7 @@ pub fn Camera.new(course: Course, van: F64, size: Pixel, pull_back: F64) -> Came
     right,
     upward: right.cross(forward),
     forward,
-    center: pixel(size.x * 0.42, size.y * (0.66 - 0.06 * tallness)),
+    center: pixel(size.x * 0.42, size.y * (0.61 - 0.02 * tallness)),
     focal_length: min(size.x * (0.82 + 1.1 * tallness * tallness), size.y * (1.9 - 0.5 * tallness)),
   }
 }

@@ -19,7 +19,7 @@ pub fn Light.new(lateness: F64) -> Light {
 
 // How brightly a surface is lit, if it faces along `normal`.
 pub fn brightness(normal: Point) -> F64 {
-  0.68 + 0.44 * normal.normalize_or_zero().dot(point(-0.58, -0.2, 0.79))
+  0.7 + 0.4 * normal.normalize_or_zero().dot(point(-0.58, -0.3, 0.76))
 }
 
 pub data Painter { pen: CanvasRenderingContext2D, camera: Camera, light: Light }

@@ -5,6 +5,7 @@ import ../rules/trip { Trip }
 import ../rules/units { to_meters }
 import ./camera { Camera }
 import ./course { Course }
+import ./figures
 import ./painter { Light, Painter }
 import ./road
 import ./sky
@@ -26,4 +27,9 @@ pub fn Scene.draw(self, pen: CanvasRenderingContext2D, size: Pixel, trip: Trip) 
   sky.draw(painter, van)
   terrain.draw(painter, @facets)
   road.draw(painter, @course, van)
+
+  var vehicles = figures.all(@course, trip)
+  vehicles.retain(figure => painter.camera.sees(figure.middle(), 8.0))
+  vehicles.sort_with((a, b) => painter.camera.depth(a.middle()) > painter.camera.depth(b.middle()))
+  for figure in vehicles { figure.draw(painter) }
 }

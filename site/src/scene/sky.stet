@@ -19,7 +19,11 @@ pub fn draw(painter: Painter, drift: F64) {
     size.y * (0.1 + 0.19 * light.lateness.powi(3)),
   )
   painter.glow(sun, size.y * 0.2, hex(0xfff0c2), 0.45)
-  painter.disc(sun, size.y * 0.04, hex(0xfffbe6).mix(hex(0xffb066), min(light.lateness, 1.0)).css())
+  painter.disc(
+    sun,
+    size.y * 0.04,
+    hex(0xfffbe6).mix(hex(0xffb066), min(light.lateness.powi(4), 1.0)).css(),
+  )
 
   for number in 0..5 { draw_cloud(painter, number, drift) }
   for layer in 0..3 { draw_range(painter, layer, drift) }

@@ -1,0 +1,115 @@
+// Works out where each vehicle stands in the picture.
+import browser
+import math { pi }
+import ../rules/traffic { Pass, Traffic }
+import ../rules/trip { Trip }
+import ../rules/units { to_meters }
+import ../rules/van { turnout_mouth }
+import ../rules/vehicles { Kind, oncoming_length, van_length }
+import ./blocks { Part }
+import ./course { Course, Pose, lane }
+import ./models
+import ./painter { Painter }
+import ./road { turnout_depth }
+import ./space { Point, ease, up }
+
+// How long a passer takes to change lanes.
+const swerve_ticks = 22.0
+
+// `number` is the driver's, for a vehicle that can be waved on.
+pub data Figure {
+  pose: Pose,
+  length: F64,
+  parts: List<Part>,
+  opacity: F64 = 1.0,
+  number: Int? = none,
+}
+
+pub fn Figure.middle(self) -> Point { @pose.at(-@length / 2.0, 0.0, 1.0) }
+
+pub fn Figure.draw(self, painter: Painter) {
+  painter.pen.global_alpha = @opacity
+  blocks.draw_shadow(painter, @pose, @length, min(@length * 0.25, 1.2))
+  blocks.draw(painter, @pose, @parts)
+  painter.pen.global_alpha = 1
+}
+
+pub fn all(course: Course, trip: Trip) -> List<Figure> {
+  [van(course, trip)] + followers(course, trip) + oncoming(course, trip.traffic)
+}
+
+pub fn van(course: Course, trip: Trip) -> Figure {
+  (at, length) = (to_meters(trip.traffic.van), to_meters(van_length))
+  steering = (van_offset(trip, at + 0.5) - van_offset(trip, at - 0.5)) * 0.5
+  var pose = stand(course, at, length, van_offset(trip, at), steering)
+  if not trip.van.is_stopped() {
+    bounce = if trip.leg().surface == :cobbles { 0.11 } else { 0.025 }
+    pose.origin += up(bounce * (F64(trip.ticks) * 0.6).sin())
+  }
+
+  Figure { pose, length, parts: models.van }
+}
+
+// How far to the left of the center line the van is, when it's `at` meters up the road.
+fn van_offset(trip: Trip, at: F64) -> F64 {
+  stop = if trip.van.maneuver is :pulling_in(turnout) {
+    turnout.at
+  } else {
+    trip.van.last_stop else return -lane
+  }
+
+  -lane - (turnout_depth - lane) * ease(to_meters(turnout_mouth), 0.0, (at - to_meters(stop)).abs())
+}
+
+pub fn followers(course: Course, trip: Trip) -> List<Figure> {
+  var figures = List<Figure>()
+  for place, follower in trip.traffic.line {
+    (lead, left) = match trip.traffic.pass {
+      some(pass) if pass.place == place => (pass.lead(), passing_offset(pass))
+      else => (-follower.behind, -lane)
+    }
+
+    for figure in uphill(course, follower.kind, follower.number, trip.traffic.van + lead, left) {
+      figures.push(Figure { ..figure, number: follower.number })
+    }
+  }
+
+  figures
+}
+
+fn passing_offset(pass: Pass) -> F64 {
+  ticks_from_an_end = min(pass.ticks - pass.ticks_left, pass.ticks_left)
+  -lane + 2.0 * lane * ease(0.0, swerve_ticks, F64(ticks_from_an_end))
+}
+
+// A vehicle that's going the van's way. A wedding party makes three figures.
+pub fn uphill(course: Course, kind: Kind, number: Int, nose: Int, left: F64) -> List<Figure> {
+  (count, length) = if kind == :wedding { (3, Kind.car.length) } else { (1, kind.length) }
+  List.filled_by(count, i => Figure {
+    pose: stand(
+      course,
+      to_meters(nose - (kind.length - length) * i / 2),
+      to_meters(length),
+      left,
+      0.0,
+    ),
+    length: to_meters(length),
+    parts: models.model(kind, models.paint(number + i)),
+  })
+}
+
+fn oncoming(course: Course, traffic: Traffic) -> List<Figure> {
+  length = to_meters(oncoming_length)
+  traffic.oncoming.filter(car => car.at < traffic.horizon).map(car => Figure {
+    pose: stand(course, to_meters(car.tail()), length, lane, pi),
+    length,
+    parts: models.oncoming_car(models.paint(car.paint)),
+    opacity: ease(0.0, 3.0, to_meters(traffic.horizon - car.at)),
+  })
+}
+
+// A vehicle turns about its middle, so that it stays in its lane round a bend.
+fn stand(course: Course, uphill_end: F64, length: F64, left: F64, angle: F64) -> Pose {
+  middle = course.pose(uphill_end - length / 2.0, left: left).turned(angle)
+  Pose { ..middle, origin: middle.at(length / 2.0, 0.0, 0.0) }
+}

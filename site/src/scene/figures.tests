@@ -1,0 +1,21 @@
+import ../rules/units { meter, second }
+
+test "an oncoming car is drawn only once it's nearer than the horizon" {
+  course = Course(:meadow)
+  var traffic = Traffic(60 * meter)
+  traffic.send_oncoming(0)
+  for _ in 0..300 { _ = traffic.advance(0, 0) }
+  expect oncoming(course, traffic).is_empty()
+  for _ in 0..100 { _ = traffic.advance(0, 0) }
+  expect (oncoming(course, traffic)[0].pose.origin - course.place(46.0, left: lane)).length() < 0.01
+}
+
+test "a passer is drawn in the other lane while it's beside the van" {
+  course = Course(:meadow)
+  var trip = Trip(:meadow, 1)
+  for _ in 0..10 * second { trip.tick() }
+  trip.wave(0)
+  for _ in 0..36 { trip.tick() }
+  beside_van = course.place(to_meters(trip.traffic.van), left: lane)
+  expect (followers(course, trip)[0].pose.origin - beside_van).length() < 0.2
+}
