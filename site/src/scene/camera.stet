@@ -2,6 +2,9 @@
 import ./course { Course }
 import ./space { Pixel, Point, ease, pixel, point }
 
+// Nothing further off than this many meters is drawn.
+pub const farthest = 310.0
+
 pub type Camera {
   pub readonly size: Pixel,
   pub readonly eye: Point,
@@ -45,8 +48,8 @@ pub fn Camera.project(self, place: Point) -> Pixel {
 
 // Whether anything within `radius` meters of the place could be in the picture.
 pub fn Camera.sees(self, place: Point, radius: F64) -> Bool {
+  if not 12.0 < @depth(place) < farthest { return false }
+
   (spot, margin) = (@project(place), radius * @scale(place))
-  @depth(place) > 12.0
-    and -margin < spot.x < @size.x + margin
-    and -margin < spot.y < @size.y + margin
+  -margin < spot.x < @size.x + margin and -margin < spot.y < @size.y + margin
 }

@@ -1,7 +1,7 @@
 // Paints flat shapes in perspective, in the light of the time of day.
 import browser
 import math { tau }
-import ./camera { Camera }
+import ./camera { Camera, farthest }
 import ./space { Color, Pixel, Point, ease, hex, point }
 
 // `lateness` runs from 0, when the trip starts, to 1 at sunset.
@@ -26,7 +26,7 @@ pub data Painter { pen: CanvasRenderingContext2D, camera: Camera, light: Light }
 
 // The color that something has from here, through the haze.
 pub fn Painter.seen(self, color: Color, place: Point) -> Color {
-  color.lit_by(@light.sun).mix(@light.haze, ease(80.0, 290.0, @camera.depth(place)))
+  color.lit_by(@light.sun).mix(@light.haze, ease(90.0, farthest, @camera.depth(place)))
 }
 
 pub fn Painter.face(self, corners: [Point], color: Color) {
@@ -67,6 +67,18 @@ pub fn Painter.glow(self, center: Pixel, radius: F64, color: Color, opacity: F64
   fade.add_color_stop(1, color.faded_css(0.0))
   @pen.fill_style = fade
   @pen.fill_rect(center.x - radius, center.y - radius, 2.0 * radius, 2.0 * radius)
+}
+
+pub fn Painter.write(self, text: Str, center: Pixel, size: F64, style: Str) {
+  @set_font(size)
+  @pen.text_align = :center
+  @pen.text_baseline = :middle
+  @pen.fill_style = style
+  @pen.fill_text(text, center.x, center.y + size * 0.06)
+}
+
+pub fn Painter.set_font(self, size: F64) {
+  @pen.font = "700 {size.round()}px ui-rounded, system-ui, sans-serif"
 }
 
 pub fn Painter.trace(self, corners: [Pixel]) {

@@ -5,19 +5,25 @@ import ../rules/trip { Trip }
 import ../rules/units { to_meters }
 import ./camera { Camera }
 import ./course { Course }
-import ./figures
+import ./figures { Figure }
 import ./painter { Light, Painter }
+import ./props { Prop }
 import ./road
+import ./scenery
 import ./sky
 import ./space { Pixel }
 import ./terrain { Facet }
 
 // The parts of the picture that are worked out once for a route.
-pub type Scene { course: Course, facets: List<Facet> }
+pub type Scene { course: Course, facets: List<Facet>, props: List<Prop> }
+
+// Something that stands on the ground, by its position in its list.
+type Standing = prop(Int) | figure(Int)
 
 pub fn Scene.new(route: Route) -> Scene {
   course = Course(route)
-  Scene { course, facets: terrain.build(course) }
+  facets = terrain.build(course)
+  Scene { props: props.build(course, facets), course, facets }
 }
 
 pub fn Scene.draw(self, pen: CanvasRenderingContext2D, size: Pixel, trip: Trip) {
@@ -27,9 +33,27 @@ pub fn Scene.draw(self, pen: CanvasRenderingContext2D, size: Pixel, trip: Trip) 
   sky.draw(painter, van)
   terrain.draw(painter, @facets)
   road.draw(painter, @course, van)
+  @draw_from_far_to_near(painter, figures.all(@course, trip))
+}
 
-  var vehicles = figures.all(@course, trip)
-  vehicles.retain(figure => painter.camera.sees(figure.middle(), 8.0))
-  vehicles.sort_with((a, b) => painter.camera.depth(a.middle()) > painter.camera.depth(b.middle()))
-  for figure in vehicles { figure.draw(painter) }
+fn Scene.draw_from_far_to_near(self, painter: Painter, vehicles: [Figure]) {
+  camera = painter.camera
+  var showing = List<(F64, Standing)>()
+  for i, prop in @props {
+    if camera.sees(prop.place, 12.0) { showing.push((camera.depth(prop.place), :prop(i))) }
+  }
+
+  for i, figure in vehicles {
+    if camera.sees(figure.middle(), 8.0) {
+      showing.push((camera.depth(figure.middle()), :figure(i)))
+    }
+  }
+
+  showing.sort_with((a, b) => a.0 > b.0)
+  for (_, standing) in showing {
+    match standing {
+      :prop(i) => scenery.draw(painter, @props[i])
+      :figure(i) => vehicles[i].draw(painter)
+    }
+  }
 }

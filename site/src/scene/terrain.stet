@@ -71,8 +71,7 @@ pub fn draw(painter: Painter, facets: [Facet]) {
   camera = painter.camera
   var showing = List<(F64, Int)>()
   for i, facet in facets {
-    depth = camera.depth(facet.middle)
-    if depth < 300.0 and camera.sees(facet.middle, 18.0) { showing.push((depth, i)) }
+    if camera.sees(facet.middle, 22.0) { showing.push((camera.depth(facet.middle), i)) }
   }
 
   showing.sort_with((a, b) => a.0 > b.0)
