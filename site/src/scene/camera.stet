@@ -3,7 +3,7 @@ import ./course { Course }
 import ./space { Pixel, Point, ease, pixel, point }
 
 // Nothing further off than this many meters is drawn.
-pub const farthest = 310.0
+pub const farthest = 280.0
 
 pub type Camera {
   pub readonly size: Pixel,

@@ -6,6 +6,9 @@ import ./painter { Painter, brightness }
 import ./props { Prop }
 import ./space { Color, Point, hex, pixel, point, scatter, up }
 
+// Beyond this many meters, small things are lost in the haze.
+const detail_distance = 200.0
+
 const wood = hex(0x8a5f3c)
 const stone = hex(0xaaa59c)
 const white = hex(0xffffff)
@@ -41,6 +44,9 @@ const hut: List<Part> = [
 ]
 
 pub fn draw(painter: Painter, prop: Prop) {
+  is_small = prop.shape is :flowers(_) | :cow(_) | :fence(_)
+  if is_small and painter.camera.depth(prop.place) > detail_distance { return }
+
   match prop.shape {
     :tree(height, color) => draw_tree(painter, prop.place, height, color)
     :rock(size, seed) => draw_rock(painter, prop.place, size, seed)

@@ -24,11 +24,14 @@ pub fn Color.lit_by(self, light: Color) -> Color {
   Color { red: @red * light.red, green: @green * light.green, blue: @blue * light.blue } / 255.0
 }
 
-pub fn Color.css(self) -> Text { "rgb({@red.round()},{@green.round()},{@blue.round()})" }
+// A frame sets over a thousand colors, so their digits come from a table.
+pub fn Color.css(self) -> Text { "#{digits(@red)}{digits(@green)}{digits(@blue)}" }
 
-pub fn Color.faded_css(self, opacity: F64) -> Text {
-  "rgba({@red.round()},{@green.round()},{@blue.round()},{opacity.to_fixed(2)})"
-}
+const hex_pairs: List<Text> = List.filled_by(256, level => level.hex(2))
+
+fn digits(level: F64) -> Str { hex_pairs[level.to_int_clamped(0, 255)] }
+
+pub fn Color.faded_css(self, opacity: F64) -> Text { "{@css()}{digits(opacity * 255.0)}" }
 
 // Eases from 0 to 1 as `x` goes from `from` to `to`.
 pub fn ease(from: F64, to: F64, x: F64) -> F64 {

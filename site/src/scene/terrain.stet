@@ -1,5 +1,4 @@
 // The mountainside, as flat-shaded triangles on either side of the road.
-import browser
 import ../rules/route { Route }
 import ../rules/units { meter, to_meters }
 import ./course { Course, overrun }
@@ -19,7 +18,14 @@ const rows: List<(F64, F64, F64)> = [
 
 // `left` is roughly how far it is from the road, and `climb` runs from 0 at the start to 1 at the
 // top.
-pub data Facet { corners: [Point; 3], middle: Point, color: Color, left: F64, climb: F64 }
+pub data Facet {
+  corners: [Point; 3],
+  middle: Point,
+  normal: Point,
+  color: Color,
+  left: F64,
+  climb: F64,
+}
 
 // The color of the ground at the start, halfway up and at the summit.
 table ground_colors(route: Route) -> (Int, Int, Int) {
@@ -64,25 +70,26 @@ fn facet(route: Route, corners: [Point; 3], left: F64, climb: F64) -> Facet {
 
   // Nothing grows on the steepest faces.
   color = ground.mix(hex(0xa39d92), ease(0.78, 0.62, normal.z)) * brightness(normal)
-  Facet { corners, middle, color, left, climb }
+  Facet { corners, middle, normal, color, left, climb }
 }
 
 pub fn draw(painter: Painter, facets: [Facet]) {
   camera = painter.camera
   var showing = List<(F64, Int)>()
   for i, facet in facets {
-    if camera.sees(facet.middle, 22.0) { showing.push((camera.depth(facet.middle), i)) }
+    is_facing = facet.normal.dot(camera.eye - facet.middle) > 0.0
+    if is_facing and camera.sees(facet.middle, 22.0) {
+      showing.push((camera.depth(facet.middle), i))
+    }
   }
 
   showing.sort_with((a, b) => a.0 > b.0)
   for (_, i) in showing { draw_facet(painter, facets[i]) }
 }
 
-// The outline hides the hairline cracks that would show between neighbors.
+// It's drawn a little too large, or hairline cracks would show between it and its neighbors.
 fn draw_facet(painter: Painter, facet: Facet) {
-  color = painter.seen(facet.color, facet.middle)
-  painter.polygon(facet.corners.map(place => painter.camera.project(place)), color)
-  painter.pen.stroke_style = color.css()
-  painter.pen.line_width = 1
-  painter.pen.stroke()
+  growth = 1.0 + 0.7 / painter.camera.scale(facet.middle)
+  corners = facet.corners.map(place => painter.camera.project(facet.middle.mix(place, growth)))
+  painter.polygon(corners, painter.seen(facet.color, facet.middle))
 }

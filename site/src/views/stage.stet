@@ -34,6 +34,5 @@ fn fit_to_screen(canvas: HTMLCanvasElement, pen: CanvasRenderingContext2D) -> Pi
   }
 
   pen.set_transform(density, 0, 0, density, 0, 0)
-  pen.line_join = :round
   size
 }
