@@ -1,7 +1,46 @@
 @import "stet/look";
 
-@palette { color: #1d7f78; gray: warm }
+@palette { color: #14776e; gray: warm }
 
-.game { height: 100dvh; display: grid; grid-template: minmax(0, 1fr) auto / minmax(0, 1fr) }
+:root {
+  --font-sans: ui-rounded, system-ui, sans-serif;
+  --font-heading: Georgia, "Liberation Serif", serif;
+  --radius: 10px;
+  --ink: #33291c;
+  --cream: #fff6e0;
+  --pine: #173b3c;
+  --faint: #b4d0c8;
+  --mint: #4ee8a0;
+  --green: #0b7a4d;
+  --yellow: #ffd84a;
+  --orange: #f28b3b;
+  --red: #c9302a;
+}
+
+.game { display: grid; grid-template: minmax(0, 1fr) auto / minmax(0, 1fr); height: 100dvh; color: var(--ink) }
 .stage { position: relative; overflow: hidden }
 .stage canvas { position: absolute; inset: 0; width: 100%; height: 100% }
+.stage canvas.aiming { cursor: pointer }
+.dashboard { display: grid; grid-template-columns: minmax(0, 1fr); gap: 10px; padding: 10px 12px 12px; background: var(--pine) }
+.stage canvas, .dashboard { user-select: none; touch-action: manipulation }
+
+.dashboard kbd {
+  min-width: 1.5em;
+  padding: 0;
+  border: 1px solid;
+  border-radius: 4px;
+  background: none;
+  box-shadow: none;
+  color: inherit;
+  font: 0.68rem/1.4 var(--font-sans);
+  text-align: center;
+  opacity: 0.7;
+}
+
+@media (width < 760px), (height < 560px) {
+  .dashboard { gap: 6px; padding: 6px }
+}
+
+@media (width < 760px), (hover: none) {
+  .dashboard kbd { display: none }
+}

@@ -1,10 +1,26 @@
-import test_tabs { css, open_tab, wait }
+import test_tabs { css, wait }
+import ./playing { names_in_line, needs, reading, set_off }
 
 with test_tabs
 
-test "the page opens on a green mountainside under a blue sky" {
-  tab = open_tab("/")
-  wait(100ms)
-  (sky, ground) = (tab.color_at(css("canvas"), 5.0, 2.0), tab.color_at(css("canvas"), 900.0, 560.0))
-  expect sky.b > sky.g > sky.r and ground.g > max(ground.r, ground.b)
+test "a driver with enough road goes past when waved" {
+  tab = set_off()
+  wait(10s)
+
+  // The van has come 33 m toward a bend at 95 m, and the last 2 m don't count.
+  expect reading(tab, ".clear-road strong") == "60 m"
+  expect needs(tab) == ["18 m"] and tab.count(css(".has-room")) == 1
+  tab.click("Wave Zuzu past")
+  expect needs(tab) == ["Going"]
+  wait(2s)
+  expect names_in_line(tab).is_empty()
+}
+
+test "a driver without enough road stays in line when waved" {
+  tab = set_off()
+  wait(20s)
+  expect needs(tab) == ["18 m", "40 m"]
+  tab.click("Wave Dr. Okafor past")
+  wait(4s)
+  expect names_in_line(tab) == ["Zuzu", "Dr. Okafor", "Big Ueli"]
 }

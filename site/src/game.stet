@@ -1,8 +1,25 @@
 // The state of the game, and the clock that drives it.
 import ./rules/trip { Trip }
-import ./rules/units { second }
+import ./rules/units { second, to_meters }
+import ./scene/camera
 
 pub var trip = Trip(:meadow, 1)
+
+// The driver whose button the pointer is on.
+pub var pointed_out: Int? = none
+
+// The camera eases back as the line grows.
+pub var pull_back = 1.0
+
+pub fn wave(number: Int) { @trip.wave(number) }
+
+pub fn point_out(number: Int?) { @pointed_out = number }
+
+fn tick() {
+  @trip.tick()
+  line_length = @trip.traffic.line.sum(follower => follower.next_slot() - follower.behind)
+  @pull_back += (camera.pull_back_for(to_meters(line_length)) - @pull_back) * 0.01
+}
 
 task drive {
   // Starting half a tick in keeps a 60 Hz screen at one tick a frame, in spite of jitter.
@@ -15,7 +32,7 @@ task drive {
     ticks_owed += min(now - last_frame, 500.0) * F64(second) / 1000.0
     last_frame = now
     while ticks_owed >= 1.0 {
-      @trip.tick()
+      tick()
       ticks_owed -= 1.0
     }
   }

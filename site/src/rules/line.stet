@@ -17,6 +17,8 @@ pub data Follower { key number: Int, kind: Kind, behind: Int }
 // The nearest that the next vehicle may come.
 pub fn Follower.next_slot(self) -> Int { @behind + @kind.length + following_gap }
 
+pub fn Follower.is_alongside(self) -> Bool { @behind < first_slot }
+
 pub fn Follower.is_past_van(self) -> Bool { -@behind >= @kind.final_lead() }
 
 pub fn Follower.road_needed(self) -> Int { @kind.road_needed(@behind) }
@@ -44,7 +46,7 @@ pub fn closed_up(line: [Follower], is_way_open: Bool) -> List<Follower> {
 
   var moved = List<Follower>()
   for follower in line {
-    is_rolling_by = is_way_open or follower.behind < first_slot
+    is_rolling_by = is_way_open or follower.is_alongside()
     var slot = if is_rolling_by { follower.behind - rolling_speed } else { first_slot }
     if moved.last() is some(ahead) { slot = max(slot, ahead.next_slot()) }
     speed = if is_rolling_by { rolling_speed } else { catching_up_speed(follower.behind - slot) }

@@ -36,6 +36,9 @@ pub fn Camera.new(course: Course, van: F64, size: Pixel, pull_back: F64) -> Came
   }
 }
 
+// The pull-back that shows a line whose tail is this many meters behind the van.
+pub fn pull_back_for(line_length: F64) -> F64 { (0.5 + line_length / 70.0).clamp(1.0, 1.35) }
+
 pub fn Camera.depth(self, place: Point) -> F64 { (place - @eye).dot(@forward) }
 
 // How many pixels a meter takes up there.

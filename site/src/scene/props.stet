@@ -1,5 +1,4 @@
 // What stands beside the road, and where.
-import math { tau }
 import ../rules/route { Route, Turnout }
 import ../rules/units { meter, to_meters }
 import ./course { Course, Pose }
@@ -58,7 +57,7 @@ fn wild_shape(route: Route, facet: Facet, seed: Int) -> Shape? {
   }
 
   grazing = Pose { origin: facet.middle, forward: point(1.0, 0.0, 0.0), left: point(0.0, 1.0, 0.0) }
-  if luck > 0.805 and route == :meadow { :cow(grazing.turned(variety * tau)) } else { none }
+  if luck > 0.805 and route == :meadow { :cow(grazing.turned(-variety)) } else { none }
 }
 
 // A crag makes each bend blind.

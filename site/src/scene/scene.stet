@@ -10,12 +10,17 @@ import ./painter { Light, Painter }
 import ./props { Prop }
 import ./road
 import ./scenery
+import ./sightline
 import ./sky
+import ./tags { Target }
 import ./space { Pixel }
 import ./terrain { Facet }
 
 // The parts of the picture that are worked out once for a route.
 pub type Scene { course: Course, facets: List<Facet>, props: List<Prop> }
+
+// How the player is looking at the scene. `pointed_out` is the driver whose need is outlined.
+pub data Framing { size: Pixel, pull_back: F64, pointed_out: Int? }
 
 // Something that stands on the ground, by its position in its list.
 type Standing = prop(Int) | figure(Int)
@@ -26,14 +31,33 @@ pub fn Scene.new(route: Route) -> Scene {
   Scene { props: props.build(course, facets), course, facets }
 }
 
-pub fn Scene.draw(self, pen: CanvasRenderingContext2D, size: Pixel, trip: Trip) {
+// Returns where the drivers can be clicked.
+pub fn Scene.draw(
+  self,
+  pen: CanvasRenderingContext2D,
+  framing: Framing,
+  trip: Trip,
+) -> List<Target> {
   van = to_meters(trip.traffic.van)
   light = Light(F64(trip.ticks) / F64(trip.route.daylight))
-  painter = Painter { pen, camera: Camera(@course, van, size, 1.0), light }
+  painter = Painter { pen, camera: Camera(@course, van, framing.size, framing.pull_back), light }
   sky.draw(painter, van)
   terrain.draw(painter, @facets)
   road.draw(painter, @course, van)
-  @draw_from_far_to_near(painter, figures.all(@course, trip))
+  sightline.draw_clear_stretch(painter, @course, trip.traffic)
+
+  vehicles = figures.all(@course, trip)
+  @draw_from_far_to_near(painter, vehicles)
+  sightline.draw_clouds(painter, @course, trip.traffic)
+  if framing.pointed_out is some(number) {
+    sightline.draw_need(painter, @course, trip.traffic, number)
+  }
+
+  sightline.draw_label(painter, @course, trip.traffic)
+
+  shown = tags.arrange(painter.camera, vehicles)
+  for tag in reverse shown { tags.draw(painter, trip, tag) }
+  tags.targets(painter.camera, vehicles, shown)
 }
 
 fn Scene.draw_from_far_to_near(self, painter: Painter, vehicles: [Figure]) {

@@ -1,16 +1,33 @@
 // The canvas.
 import browser
 import ../game
-import ../scene/scene { Scene }
+import ../scene/scene { Framing, Scene }
+import ../scene/tags { Target, driver_at }
 import ../scene/space { Pixel, pixel }
+
+var targets: List<Target> = []
+var pointer: Pixel? = none
+
+live aimed_at = if @pointer is some(spot) { driver_at(@targets, spot) } else { none }
 
 pub view Stage() {
   <canvas
     key={game.trip.route.name}
     role="img"
     aria-label="The van climbing {game.trip.route.title}"
+    class.aiming={@aimed_at is not none}
+    on.pointerdown={wave_at(event)}
+    on.pointermove={@pointer = pixel(event.x, event.y)}
+    on.pointerleave={@pointer = none}
     on.mount={await animate(element)}
   ></canvas>
+}
+
+// The drivers are moving, so this acts on the press and doesn't wait for the release.
+fn wave_at(event: PointerEvent) {
+  if event.button == 0 and driver_at(@targets, pixel(event.x, event.y)) is some(number) {
+    game.wave(number)
+  }
 }
 
 fn animate(canvas: HTMLCanvasElement) {
@@ -18,7 +35,13 @@ fn animate(canvas: HTMLCanvasElement) {
   scene = Scene(game.trip.route)
   loop {
     size = fit_to_screen(canvas, pen)
-    if size.x > 0.0 and size.y > 0.0 { scene.draw(pen, size, game.trip) }
+    framing = Framing {
+      size,
+      pull_back: game.pull_back,
+      pointed_out: @aimed_at else game.pointed_out,
+    }
+
+    if size.x > 0.0 and size.y > 0.0 { @targets = scene.draw(pen, framing, game.trip) }
     _ = await Window.next_frame()
   }
 }

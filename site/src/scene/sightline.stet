@@ -1,0 +1,79 @@
+// Shows how much road is clear, and hides the rest in cloud.
+import browser
+import ../rules/traffic { Traffic }
+import ../rules/units { meter, to_meters }
+import ./course { Course, lane }
+import ./painter { Painter }
+import ./road { half_width, strip }
+import ./space { Pixel, ease, hex, pixel, scatter, up }
+import ./tags
+
+const green = hex(0x4ee8a0)
+
+// Puffs of cloud sit on the road this many meters apart.
+const puff_spacing = 2
+
+pub fn draw_clear_stretch(painter: Painter, course: Course, traffic: Traffic) {
+  if traffic.clear_road() == 0 { return }
+
+  (from, to) = (to_meters(traffic.van), to_meters(traffic.van + traffic.clear_road()))
+  outline = strip(course, from, to, 0.25, half_width - 0.15)
+  painter.polygon(outline.map(place => painter.camera.project(place)), green)
+
+  // There's a rung every ten meters.
+  for meters in 10..traffic.clear_road() / meter by 10 {
+    at = from + F64(meters)
+    painter.face(strip(course, at - 0.15, at + 0.15, 0.25, half_width - 0.15), hex(0xffffff))
+  }
+}
+
+// Outlines the road that one driver needs.
+pub fn draw_need(painter: Painter, course: Course, traffic: Traffic, number: Int) {
+  place = traffic.place_of(number) else return
+  to = traffic.van + traffic.line[place].road_needed()
+  outline = strip(
+    course,
+    to_meters(traffic.van),
+    to_meters(min(to, traffic.van + 150 * meter)),
+    0.0,
+    half_width,
+  )
+  painter.trace(outline.map(corner => painter.camera.project(corner)))
+  painter.pen.close_path()
+  painter.pen.stroke_style = "#f2661b"
+  painter.pen.line_width = 3
+  painter.pen.stroke()
+}
+
+// Each puff stays where it is, and shrinks away as the horizon reaches it.
+pub fn draw_clouds(painter: Painter, course: Course, traffic: Traffic) {
+  (van, horizon) = (to_meters(traffic.van), to_meters(traffic.horizon))
+  var puffs = List<(Pixel, F64)>()
+  for number in traffic.horizon / meter / puff_spacing + 1
+      ..(traffic.van / meter + 240) / puff_spacing {
+    at = F64(number * puff_spacing)
+    growth = ease(0.0, 9.0, at - horizon) * ease(238.0, 215.0, at - van)
+      * (1.0 + 3.5 * ease(110.0, 220.0, at - van))
+    place = course.place(at, left: (F64(number % 3) * 2.8 - 2.2) * max(growth, 1.0)) + up(1.0)
+    radius = (1.9 + 1.9 * scatter(number)) * growth
+    puffs.push((painter.camera.project(place), radius * painter.camera.scale(place)))
+  }
+
+  // All the shaded undersides go first, so that the puffs merge into one bank.
+  (shade, light) = (hex(0xc9d8ea).lit_by(painter.light.sun).css(), painter.light.sun.css())
+  for (center, radius) in puffs { painter.disc(center, radius, shade) }
+  for (center, radius) in puffs {
+    painter.disc(center - pixel(0.1, 0.2) * radius, radius * 0.8, light)
+  }
+}
+
+pub fn draw_label(painter: Painter, course: Course, traffic: Traffic) {
+  meters = traffic.clear_road() / meter
+  if meters == 0 { return }
+
+  end = painter.camera.project(
+    course.place(to_meters(traffic.van + traffic.clear_road()), left: lane)
+  )
+  center = pixel(min(end.x, painter.camera.size.x - 56.0), end.y - 40.0)
+  tags.draw_pill(painter, "{meters} m clear", end, center, tags.green)
+}

@@ -1,0 +1,113 @@
+// The tag beside each driver, which says how much road they need. It's also what the player aims
+// at.
+import browser
+import ../rules/trip { Trip }
+import ../rules/status { Status, status_of }
+import ./camera { Camera }
+import ./figures { Figure }
+import ./painter { Painter }
+import ./space { Pixel, pixel }
+
+pub data Ink { paper: Text, text: Text }
+
+pub const green = Ink { paper: "#0b7a4d", text: "#ffffff" }
+pub const red = Ink { paper: "#c9302a", text: "#ffffff" }
+pub const amber = Ink { paper: "#ffd84a", text: "#33291c" }
+const plain = Ink { paper: "#fffaf0", text: "#33291c" }
+
+const pill_height = 24.0
+const tag_size = pixel(64.0, 27.0)
+
+// A round part of the picture in which a click means this driver.
+pub data Target { number: Int, center: Pixel, radius: F64 }
+
+pub data Tag { number: Int, anchor: Pixel, center: Pixel }
+
+// Tags go on the valley side, where they cover no traffic. One that would overlap another moves
+// out.
+pub fn arrange(camera: Camera, vehicles: [Figure]) -> List<Tag> {
+  var tags = List<Tag>()
+  for figure in vehicles {
+    number = figure.number else continue
+    if tags.any(tag => tag.number == number) or not camera.sees(figure.middle(), 2.0) { continue }
+
+    anchor = camera.project(figure.pose.at(-figure.length / 2.0, -1.3, 0.0))
+    outward = (
+      camera.project(figure.pose.at(-figure.length / 2.0, -3.0, -0.8)) - anchor
+    ).normalize_or_zero()
+    var center = anchor + outward.times(pixel(40.0, 26.0))
+    for _ in 0..30 {
+      if tags.any(tag => is_overlapping(tag.center, center)) { center += outward * 2.0 }
+    }
+
+    tags.push(Tag { number, anchor, center })
+  }
+
+  tags
+}
+
+fn is_overlapping(a: Pixel, b: Pixel) -> Bool {
+  (a.x - b.x).abs() < tag_size.x and (a.y - b.y).abs() < tag_size.y
+}
+
+pub fn targets(camera: Camera, vehicles: [Figure], tags: [Tag]) -> List<Target> {
+  var found =
+    tags.map(tag => Target { number: tag.number, center: tag.center, radius: tag_size.x / 2.0 })
+  for figure in vehicles {
+    number = figure.number else continue
+    if not camera.sees(figure.middle(), figure.length) { continue }
+
+    // A long vehicle has a target every meter, so that its ends aren't taken for its neighbors.
+    for back in 0..figure.length.ceil().to_int_clamped() {
+      place = figure.pose.at(-F64(back) - 0.3, 0.0, 1.3)
+      found.push(Target {
+        number,
+        center: camera.project(place),
+        radius: max(24.0, 2.6 * camera.scale(place)),
+      })
+    }
+  }
+
+  found
+}
+
+pub fn driver_at(targets: [Target], spot: Pixel) -> Int? {
+  hits = targets.filter(target => (target.center - spot).length() <= target.radius)
+  hits.min_by(target => (target.center - spot).length_squared().to_int_clamped())?.number
+}
+
+pub fn draw(painter: Painter, trip: Trip, tag: Tag) {
+  place = trip.traffic.place_of(tag.number) else return
+  status = status_of(trip, place)
+  draw_pill(painter, status.label(), tag.anchor, tag.center, ink_for(status))
+}
+
+fn ink_for(status: Status) -> Ink {
+  match status {
+    :needs(_) => plain
+    :has_room(_) => green
+    :waved | :passing | :rolling_by => amber
+  }
+}
+
+pub fn draw_pill(painter: Painter, text: Str, anchor: Pixel, center: Pixel, ink: Ink) {
+  pen = painter.pen
+  painter.trace([anchor, center])
+  pen.stroke_style = ink.paper
+  pen.line_width = 2
+  pen.stroke()
+
+  painter.set_font(14.0)
+  width = pen.measure_text(text).width + 16.0
+  pen.begin_path()
+  pen.round_rect(
+    center.x - width / 2.0,
+    center.y - pill_height / 2.0,
+    width,
+    pill_height,
+    pill_height,
+  )
+  pen.fill_style = ink.paper
+  pen.fill()
+  painter.write(text, center, 14.0, ink.text)
+}

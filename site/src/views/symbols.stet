@@ -1,0 +1,24 @@
+// The small pictures that several views share.
+import icons { Icon }
+import ../rules/guest { Stars }
+import ../rules/vehicles { Kind }
+
+pub view KindIcon(kind: Kind) {
+  match kind {
+    :motorcycle => <Icon name={icons.motorbike}/>
+    :roadster | :car => <Icon name={icons.car}/>
+    :bus => <Icon name={icons.bus}/>
+    :milk_truck => <Icon name={icons.milk}/>
+    :wedding => <Icon name={icons.heart}/>
+  }
+}
+
+pub view MoodIcon(stars: Stars) {
+  match stars {
+    5 => <Icon name={icons.laugh}/>
+    4 => <Icon name={icons.smile}/>
+    3 => <Icon name={icons.meh}/>
+    2 => <Icon name={icons.frown}/>
+    else => <Icon name={icons.angry}/>
+  }
+}
