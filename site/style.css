@@ -21,6 +21,7 @@
 .stage { position: relative; overflow: hidden }
 .stage canvas { position: absolute; inset: 0; width: 100%; height: 100% }
 .stage canvas.aiming { cursor: pointer }
+.top-bar { position: absolute; inset: 10px 10px auto; display: flex; align-items: center; gap: 6px }
 .dashboard { display: grid; grid-template-columns: minmax(0, 1fr); gap: 10px; padding: 10px 12px 12px; background: var(--pine) }
 .stage canvas, .dashboard { user-select: none; touch-action: manipulation }
 

@@ -1,9 +1,11 @@
+import ./views/controls { Controls }
+import ./views/progress { Progress }
 import ./views/drivers { Drivers }
 import ./views/stage { Stage }
 
 view Page() {
   <main class="game light">
-    <div class="stage"><Stage/></div>
-    <div class="dashboard"><Drivers/></div>
+    <div class="stage"><Stage/><div class="top-bar"><Progress/></div></div>
+    <div class="dashboard"><Drivers/><Controls/></div>
   </main>
 }

@@ -24,3 +24,44 @@ test "a driver without enough road stays in line when waved" {
   wait(4s)
   expect names_in_line(tab) == ["Zuzu", "Dr. Okafor", "Big Ueli"]
 }
+
+test "the gauges follow the climb" {
+  tab = set_off()
+  wait(10s)
+
+  // 600 ticks of gentle slope add 3 degrees, and take the speed from 46 to 64 mm a tick.
+  expect reading(tab, ".dial strong") == "13 km/h | 83 °C"
+  expect reading(tab, ".progress b") == "477 m | 2:25"
+  expect reading(tab, "#turnout small") == "Spring in 262 m"
+}
+
+test "the heater cools the engine, and limits the view to 30 m" {
+  tab = set_off()
+  tab.click(css("#heater"))
+  wait(25s)
+  expect reading(tab, ".radiator strong, .clear-road strong") == "28 m | 70 °C"
+  expect tab.is_disabled(css("#water"))
+}
+
+test "a click quiets a rattling cupboard" {
+  tab = set_off()
+  wait(23s)
+  expect tab.name_of(css("#teacups")) == "Teacups cupboard: rattling, 4 left"
+  tab.click(css("#teacups"))
+  expect tab.name_of(css("#teacups")) == "Teacups cupboard: shut, 4 left"
+}
+
+test "a stop at the spring lets everyone by and refills the jug" {
+  set_time_limit(120s)
+  tab = set_off()
+  tab.click(css("#turnout"))
+  wait(50s)
+  tab.click(css("#water"))
+  expect reading(tab, "#water small") == "1 cup left"
+  wait(55s)
+  expect reading(tab, ".control small") == "0 still to go by | 2 cups left | Cools, but fogs"
+  expect reading(tab, ".momentum strong") == "0 km/h" and names_in_line(tab).is_empty()
+  tab.click(css("#turnout"))
+  wait(1s)
+  expect reading(tab, ".momentum strong") == "4 km/h"
+}

@@ -1,4 +1,5 @@
 // The state of the game, and the clock that drives it.
+import ./rules/cupboards { Cupboard }
 import ./rules/trip { Trip }
 import ./rules/units { second, to_meters }
 import ./scene/camera
@@ -11,7 +12,17 @@ pub var pointed_out: Int? = none
 // The camera eases back as the line grows.
 pub var pull_back = 1.0
 
-pub fn wave(number: Int) { @trip.wave(number) }
+pub type Action = wave(Int) | signal | pour | switch_heater | slam(Cupboard)
+
+pub fn act(choice: Action) {
+  match choice {
+    :wave(number) => @trip.wave(number)
+    :signal => @trip.signal()
+    :pour => _ = @trip.engine.pour()
+    :switch_heater => @trip.engine.switch_heater()
+    :slam(cupboard) => @trip.kitchen.slam(cupboard)
+  }
+}
 
 pub fn point_out(number: Int?) { @pointed_out = number }
 

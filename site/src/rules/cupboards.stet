@@ -13,10 +13,10 @@ const jolt = 900
 const time_to_fall: Int = 3 * second
 
 // `wear` is how fast its latch works loose.
-pub table Cupboard | label: Str | item: Str    | wear: Int {
-  teacups          | "Teacups"  | "a teacup"   | 7
-  eggs             | "Eggs"     | "an egg"     | 4
-  pans             | "Pans"     | "a saucepan" | 5
+pub table Cupboard | label: Str | item: Str    | wear: Int | shortcut: Str {
+  teacups          | "Teacups"  | "a teacup"   | 7         | "a"
+  eggs             | "Eggs"     | "an egg"     | 4         | "s"
+  pans             | "Pans"     | "a saucepan" | 5         | "d"
 }
 
 pub type Door = shut | rattling | open

@@ -13,7 +13,12 @@ pub table Slope | percent: Int | top_speed: Int | warming: Int {
 }
 
 pub type Surface = tarmac | cobbles
-pub type Stop = lay_by | spring
+
+// A spring is a turnout where the jug is refilled.
+pub table Stop | label: Str {
+  lay_by       | "Turnout"
+  spring       | "Spring"
+}
 
 // A leg's turnout is halfway along it.
 pub data Leg { meters: Int, slope: Slope, surface: Surface = :tarmac, stop: Stop? = none }

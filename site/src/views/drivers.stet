@@ -36,7 +36,7 @@ view Card(number: Int, place: Int, guest: Guest, status: Status) {
     class.fed-up={guest.is_out_of_patience()}
     aria-label="Wave {guest.driver.name} past"
     aria-describedby="need-{number}"
-    on.click={game.wave(number)}
+    on.click={game.act(:wave(number))}
     on.pointerenter={game.point_out(number)}
     on.pointerleave={game.point_out(none)}
   >

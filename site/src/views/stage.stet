@@ -26,7 +26,7 @@ pub view Stage() {
 // The drivers are moving, so this acts on the press and doesn't wait for the release.
 fn wave_at(event: PointerEvent) {
   if event.button == 0 and driver_at(@targets, pixel(event.x, event.y)) is some(number) {
-    game.wave(number)
+    game.act(:wave(number))
   }
 }
 

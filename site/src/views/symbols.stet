@@ -1,5 +1,6 @@
 // The small pictures that several views share.
 import icons { Icon }
+import ../rules/cupboards { Cupboard }
 import ../rules/guest { Stars }
 import ../rules/vehicles { Kind }
 
@@ -20,5 +21,13 @@ pub view MoodIcon(stars: Stars) {
     3 => <Icon name={icons.meh}/>
     2 => <Icon name={icons.frown}/>
     else => <Icon name={icons.angry}/>
+  }
+}
+
+pub view ItemIcon(cupboard: Cupboard) {
+  match cupboard {
+    :teacups => <Icon name={icons.coffee}/>
+    :eggs => <Icon name={icons.egg}/>
+    :pans => <Icon name={icons.cooking_pot}/>
   }
 }

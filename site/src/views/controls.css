@@ -1,0 +1,91 @@
+.controls { display: flex; flex-wrap: wrap; gap: inherit }
+
+.panel {
+  flex: 3 1 280px;
+  display: flex;
+  gap: 8px;
+  padding: 7px;
+  border-radius: 14px;
+  background: #245152;
+  color: var(--cream);
+}
+.momentum { --scale: #6f9592, var(--mint) 180deg }
+.radiator { flex: 4 1 390px; --scale: #6fb7e8, var(--yellow) 132deg, #ff5a47 0 }
+.hot { animation: alarm 0.7s infinite alternate; background: #96281f }
+
+.dial { flex: none; display: grid; place-items: center; width: 84px; line-height: 1.15; white-space: nowrap }
+.dial small { color: inherit; font-size: 0.68rem }
+.face {
+  position: relative;
+  width: 64px;
+  aspect-ratio: 2;
+  border-radius: 40px 40px 0 0;
+  background:
+    radial-gradient(circle at bottom, var(--pine) 52%, transparent 54%),
+    conic-gradient(from -90deg at bottom, var(--scale));
+}
+.needle {
+  position: absolute;
+  inset: 2px calc(50% - 1.5px) 0;
+  border-radius: 2px;
+  background: white;
+  transform-origin: bottom;
+  transition: rotate 0.3s;
+}
+
+.control {
+  flex: 1;
+  display: grid;
+  place-content: center;
+  justify-items: center;
+  gap: 2px;
+  margin-bottom: 3px;
+  border-radius: 9px;
+  background: var(--cream);
+  box-shadow: 0 3px #b3a27c;
+  color: var(--ink);
+  white-space: nowrap;
+}
+.control b { display: flex; align-items: center; gap: 6px }
+.control small { color: inherit; font-size: 0.75rem }
+.control:hover:enabled { filter: brightness(1.05) }
+.control:active:enabled { translate: 0 3px; box-shadow: none }
+.control:disabled { opacity: 0.55 }
+.control.lit { background: var(--yellow) }
+
+.cupboards { flex: 2 1 240px; display: flex; gap: 6px; padding: 6px; border-radius: 14px; background: #7a4e2b }
+.cupboard { position: relative; flex: 1; border-radius: 8px; background: #33200f; perspective: 300px }
+.shelf, .door { position: absolute; inset: 0; display: grid; place-content: center; place-items: center; gap: 2px }
+.shelf { grid-template-columns: auto auto; padding-left: 12%; color: var(--cream); font-size: 1.15rem }
+.door {
+  border-radius: 8px;
+  background: #dba468;
+  box-shadow: inset 0 0 0 4px #c68c4f;
+  color: var(--ink);
+  transform-origin: left;
+  transition: transform 0.15s, background 0.3s;
+}
+.door b { font-size: 0.72rem }
+.is-rattling .door { background: var(--yellow); transform: rotateY(-24deg); animation: rattle 0.12s infinite alternate }
+.is-open .door { transform: rotateY(-68deg) }
+.is-open:enabled { background: var(--red) }
+
+@keyframes rattle { to { transform: rotateY(-4deg) rotate(1.5deg) } }
+@keyframes alarm { to { background: #522f2d } }
+
+@media (prefers-reduced-motion: reduce) {
+  .hot, .is-rattling .door { animation: none }
+}
+
+@media (width < 760px), (height < 560px) {
+  .panel, .cupboards { gap: 4px; padding: 4px; font-size: 0.82rem }
+  .momentum { flex-basis: 190px }
+  .radiator { flex-basis: 270px; order: -1 }
+  .cupboards { flex-basis: 145px }
+  .dial { width: 62px }
+  .face { width: 40px }
+  .control small { font-size: 0.68rem }
+  .door b, kbd { display: none }
+  .door { font-size: 1.2rem }
+  .shelf { font-size: 0.8rem }
+}
