@@ -3,8 +3,11 @@ import ./rules/cupboards { Cupboard }
 import ./rules/trip { Trip }
 import ./rules/units { second, to_meters }
 import ./scene/camera
+import ./scene/happenings { Happening }
 
 pub var trip = Trip(:meadow, 1)
+
+pub var recent: List<Happening> = []
 
 // The driver whose button the pointer is on.
 pub var pointed_out: Int? = none
@@ -28,6 +31,12 @@ pub fn point_out(number: Int?) { @pointed_out = number }
 
 fn tick() {
   @trip.tick()
+  for event in @trip.take_events() {
+    @recent.push(Happening { event, tick: @trip.ticks, van: @trip.traffic.van })
+  }
+
+  oldest = @trip.ticks - happenings.lifetime
+  @recent.retain(happening => happening.tick > oldest)
   line_length = @trip.traffic.line.sum(follower => follower.next_slot() - follower.behind)
   @pull_back += (camera.pull_back_for(to_meters(line_length)) - @pull_back) * 0.01
 }

@@ -121,7 +121,7 @@ fn Trip.bring_on_traffic(edit self) {
   }
 }
 
-// Each looks again when their turn comes. If the gap has gone by then, they don't blame the player.
+// A waiting driver keeps looking. If the gap closes before their turn, they don't blame the player.
 fn Trip.send_off_waved_drivers(edit self) {
   for number in replace(edit @waved, []) {
     place = @traffic.place_of(number) else continue

@@ -16,16 +16,23 @@ import ./space { Point, ease, up }
 // How long a passer takes to change lanes.
 const swerve_ticks = 22.0
 
-// `number` is the driver's, for a vehicle that can be waved on.
+// `left` is its distance from the center line, and `number` is its driver's if it can be waved on.
 pub data Figure {
   pose: Pose,
   length: F64,
   parts: List<Part>,
+  left: F64 = 0.0,
   opacity: F64 = 1.0,
   number: Int? = none,
 }
 
 pub fn Figure.middle(self) -> Point { @pose.at(-@length / 2.0, 0.0, 1.0) }
+
+// Figures are painted by how far off this is. It spreads the lanes apart, or a long vehicle in the
+// far lane could be painted over a short one in the near lane.
+pub fn Figure.sorting_point(self) -> Point {
+  @middle() + @pose.left * (2.0 * @left.clamp(-lane, lane))
+}
 
 pub fn Figure.draw(self, painter: Painter) {
   painter.pen.global_alpha = @opacity
@@ -47,7 +54,7 @@ pub fn van(course: Course, trip: Trip) -> Figure {
     pose.origin += up(bounce * (F64(trip.ticks) * 0.6).sin())
   }
 
-  Figure { pose, length, parts: models.van }
+  Figure { pose, length, parts: models.van, left: van_offset(trip, at) }
 }
 
 // How far to the left of the center line the van is, when it's `at` meters up the road.
@@ -95,6 +102,7 @@ pub fn uphill(course: Course, kind: Kind, number: Int, nose: Int, left: F64) -> 
     ),
     length: to_meters(length),
     parts: models.model(kind, models.paint(number + i)),
+    left,
   })
 }
 
@@ -104,6 +112,7 @@ fn oncoming(course: Course, traffic: Traffic) -> List<Figure> {
     pose: stand(course, to_meters(car.tail()), length, lane, pi),
     length,
     parts: models.oncoming_car(models.paint(car.paint)),
+    left: lane,
     opacity: ease(0.0, 3.0, to_meters(traffic.horizon - car.at)),
   })
 }

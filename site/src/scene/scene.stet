@@ -6,6 +6,8 @@ import ../rules/units { to_meters }
 import ./camera { Camera }
 import ./course { Course }
 import ./figures { Figure }
+import ./fumes
+import ./happenings { Happening }
 import ./painter { Light, Painter }
 import ./props { Prop }
 import ./road
@@ -37,6 +39,7 @@ pub fn Scene.draw(
   pen: CanvasRenderingContext2D,
   framing: Framing,
   trip: Trip,
+  recent: [Happening],
 ) -> List<Target> {
   van = to_meters(trip.traffic.van)
   light = Light(F64(trip.ticks) / F64(trip.route.daylight))
@@ -47,8 +50,12 @@ pub fn Scene.draw(
   sightline.draw_clear_stretch(painter, @course, trip.traffic)
 
   vehicles = figures.all(@course, trip)
+    + recent.flat_map(happening => happenings.figures_for(@course, trip, happening))
   @draw_from_far_to_near(painter, vehicles)
   sightline.draw_clouds(painter, @course, trip.traffic)
+  fumes.draw(painter, figures.van(@course, trip).pose, trip)
+  if trip.engine.is_heater_on { fumes.draw_condensation(painter) }
+
   if framing.pointed_out is some(number) {
     sightline.draw_need(painter, @course, trip.traffic, number)
   }
@@ -57,6 +64,7 @@ pub fn Scene.draw(
 
   shown = tags.arrange(painter.camera, vehicles)
   for tag in reverse shown { tags.draw(painter, trip, tag) }
+  for happening in recent { happenings.draw_speech(painter, @course, trip, happening) }
   tags.targets(painter.camera, vehicles, shown)
 }
 
@@ -69,7 +77,7 @@ fn Scene.draw_from_far_to_near(self, painter: Painter, vehicles: [Figure]) {
 
   for i, figure in vehicles {
     if camera.sees(figure.middle(), 8.0) {
-      showing.push((camera.depth(figure.middle()), :figure(i)))
+      showing.push((camera.depth(figure.sorting_point()), :figure(i)))
     }
   }
 

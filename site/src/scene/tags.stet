@@ -13,7 +13,7 @@ pub data Ink { paper: Text, text: Text }
 pub const green = Ink { paper: "#0b7a4d", text: "#ffffff" }
 pub const red = Ink { paper: "#c9302a", text: "#ffffff" }
 pub const amber = Ink { paper: "#ffd84a", text: "#33291c" }
-const plain = Ink { paper: "#fffaf0", text: "#33291c" }
+pub const plain = Ink { paper: "#fffaf0", text: "#33291c" }
 
 const pill_height = 24.0
 const tag_size = pixel(64.0, 27.0)

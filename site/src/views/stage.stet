@@ -41,7 +41,7 @@ fn animate(canvas: HTMLCanvasElement) {
       pointed_out: @aimed_at else game.pointed_out,
     }
 
-    if size.x > 0.0 and size.y > 0.0 { @targets = scene.draw(pen, framing, game.trip) }
+    if size.x > 0.0 and size.y > 0.0 { @targets = scene.draw(pen, framing, game.trip, game.recent) }
     _ = await Window.next_frame()
   }
 }

@@ -1,0 +1,17 @@
+test "a driver who has passed drives on from where the pass ended, and into the cloud" {
+  course = Course(:meadow)
+  var trip = Trip(:meadow, 1)
+  for _ in 0..10 * second { trip.tick() }
+  trip.wave(0)
+  while trip.traffic.pass?.ticks_left != 1 { trip.tick() }
+  last_seen = figures.followers(course, trip)[0].middle()
+
+  trip.tick()
+  event = trip.take_events().last() else panic("the pass should have ended")
+  happening = Happening { event, tick: trip.ticks, van: trip.traffic.van }
+  expect (figures_for(course, trip, happening)[0].middle() - last_seen).length() < 0.3
+  expect speech(trip, event) == ("Thank you! ♥", tags.plain)
+
+  for _ in 0..lifetime { trip.tick() }
+  expect figures_for(course, trip, happening).is_empty()
+}
