@@ -1,12 +1,19 @@
 // The state of the game, and the clock that drives it.
+import storage
 import ./rules/cupboards { Cupboard }
+import ./rules/logbook { Logbook }
+import ./rules/route { Route }
+import ./rules/score
 import ./rules/trip { Trip }
 import ./rules/units { second, to_meters }
 import ./scene/camera
 import ./scene/happenings { Happening }
 
-pub var trip = Trip(:meadow, 1)
+pub type Phase = title | driving | summit
+pub type Action = wave(Int) | signal | pour | switch_heater | slam(Cupboard)
 
+pub var phase = Phase.title
+pub var trip = demonstration()
 pub var recent: List<Happening> = []
 
 // The driver whose button the pointer is on.
@@ -15,9 +22,31 @@ pub var pointed_out: Int? = none
 // The camera eases back as the line grows.
 pub var pull_back = 1.0
 
-pub type Action = wave(Int) | signal | pour | switch_heater | slam(Cupboard)
+live saved = storage.slot("logbook", Logbook {})
+pub live records = @saved.value
+
+// Behind the title, a van that nobody is minding has already gathered a line.
+fn demonstration() -> Trip {
+  var unattended = Trip(:meadow, 2)
+  for _ in 0..62 * second { unattended.tick() }
+  _ = unattended.take_events()
+  unattended
+}
+
+pub fn set_off(route: Route) { begin(Trip(route, Random.below(1_000_000)), :driving) }
+
+pub fn show_title() { begin(demonstration(), :title) }
+
+fn begin(take next_trip: Trip, next_phase: Phase) {
+  @trip = next_trip
+  @phase = next_phase
+  @recent = []
+  @pointed_out = none
+}
 
 pub fn act(choice: Action) {
+  if @phase != :driving { return }
+
   match choice {
     :wave(number) => @trip.wave(number)
     :signal => @trip.signal()
@@ -29,19 +58,9 @@ pub fn act(choice: Action) {
 
 pub fn point_out(number: Int?) { @pointed_out = number }
 
-fn tick() {
-  @trip.tick()
-  for event in @trip.take_events() {
-    @recent.push(Happening { event, tick: @trip.ticks, van: @trip.traffic.van })
-  }
-
-  oldest = @trip.ticks - happenings.lifetime
-  @recent.retain(happening => happening.tick > oldest)
-  line_length = @trip.traffic.line.sum(follower => follower.next_slot() - follower.behind)
-  @pull_back += (camera.pull_back_for(to_meters(line_length)) - @pull_back) * 0.01
-}
-
 task drive {
+  run while @phase is :driving | :title
+
   // Starting half a tick in keeps a 60 Hz screen at one tick a frame, in spite of jitter.
   var ticks_owed = 0.5
   var last_frame = await Window.next_frame()
@@ -55,5 +74,27 @@ task drive {
       tick()
       ticks_owed -= 1.0
     }
+
+    if @trip.is_over() { arrive() }
   }
+}
+
+fn tick() {
+  @trip.tick()
+  for event in @trip.take_events() {
+    @recent.push(Happening { event, tick: @trip.ticks, van: @trip.traffic.van })
+  }
+
+  oldest = @trip.ticks - happenings.lifetime
+  @recent.retain(happening => happening.tick > oldest)
+  line_length = @trip.traffic.line.sum(follower => follower.next_slot() - follower.behind)
+  @pull_back += (camera.pull_back_for(to_meters(line_length)) - @pull_back) * 0.01
+}
+
+fn arrive() {
+  if @phase == :title { return show_title() }
+
+  (route, points, stickers) = (@trip.route, score.points(@trip), score.stickers(@trip))
+  @saved.change(it => it.record(route, points, stickers))
+  @phase = :summit
 }

@@ -5,6 +5,7 @@ import test_tabs { BrowserTab, css, open_tab }
 pub fn set_off() -> BrowserTab {
   tab = open_tab("/")
   tab.set_frame_rate(2)
+  tab.click(css("#meadow"))
   tab
 }
 

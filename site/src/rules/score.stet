@@ -1,4 +1,5 @@
 // How a finished trip is judged.
+import json { Json }
 import ./trip { Trip }
 import ./units { second }
 
@@ -9,6 +10,8 @@ pub table Sticker | label: Str     | goal: Str {
   daylight        | "Home by Dusk" | "Reach the top before sunset"
   intact          | "In One Piece" | "Break nothing, and never boil"
 }
+
+pub Sticker is Json
 
 pub fn thanks(trip: Trip) -> Size { trip.guests.count(guest => guest.is_thankful()) }
 

@@ -36,6 +36,11 @@ pub fn Camera.new(course: Course, van: F64, size: Pixel, pull_back: F64) -> Came
   }
 }
 
+// A panel covers the right of a wide screen, and the bottom of a tall one.
+pub fn Camera.make_room_for_panel(edit self) {
+  @center -= @size.times(if @size.x > @size.y { pixel(0.06, 0.05) } else { pixel(-0.12, 0.32) })
+}
+
 // The pull-back that shows a line whose tail is this many meters behind the van.
 pub fn pull_back_for(line_length: F64) -> F64 { (0.5 + line_length / 70.0).clamp(1.0, 1.35) }
 

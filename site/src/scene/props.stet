@@ -80,7 +80,7 @@ fn crags(course: Course) -> List<Prop> {
 // It runs along the top of the cliff.
 fn fence(course: Course) -> List<Prop> {
   edge = point(0.0, -10.6, 0.0)
-  List.filled_by(course.route.summit() / meter / 4 + 30, i => {
+  List.filled_by(course.route.summit() / meter / 4 + 70, i => {
     at = F64(i * 4 - 120)
     Prop { place: course.place(at) + edge, shape: :fence(course.place(at + 4.0) + edge) }
   })

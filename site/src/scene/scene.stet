@@ -22,7 +22,8 @@ import ./terrain { Facet }
 pub type Scene { course: Course, facets: List<Facet>, props: List<Prop> }
 
 // How the player is looking at the scene. `pointed_out` is the driver whose need is outlined.
-pub data Framing { size: Pixel, pull_back: F64, pointed_out: Int? }
+// A backdrop, which is behind the title or the guest book, has no tags or guides.
+pub data Framing { size: Pixel, pull_back: F64, pointed_out: Int?, is_backdrop: Bool }
 
 // Something that stands on the ground, by its position in its list.
 type Standing = prop(Int) | figure(Int)
@@ -42,29 +43,43 @@ pub fn Scene.draw(
   recent: [Happening],
 ) -> List<Target> {
   van = to_meters(trip.traffic.van)
-  light = Light(F64(trip.ticks) / F64(trip.route.daylight))
-  painter = Painter { pen, camera: Camera(@course, van, framing.size, framing.pull_back), light }
+  var camera = Camera(@course, van, framing.size, framing.pull_back)
+  if framing.is_backdrop { camera.make_room_for_panel() }
+  painter = Painter { pen, camera, light: Light(F64(trip.ticks) / F64(trip.route.daylight)) }
+  vehicles = figures.all(@course, trip)
+    + recent.flat_map(happening => happenings.figures_for(@course, trip, happening))
+
   sky.draw(painter, van)
   terrain.draw(painter, @facets)
   road.draw(painter, @course, van)
-  sightline.draw_clear_stretch(painter, @course, trip.traffic)
-
-  vehicles = figures.all(@course, trip)
-    + recent.flat_map(happening => happenings.figures_for(@course, trip, happening))
+  if not framing.is_backdrop { sightline.draw_clear_stretch(painter, @course, trip.traffic) }
   @draw_from_far_to_near(painter, vehicles)
-  sightline.draw_clouds(painter, @course, trip.traffic)
+  if not framing.is_backdrop { sightline.draw_clouds(painter, @course, trip.traffic) }
   fumes.draw(painter, figures.van(@course, trip).pose, trip)
-  if trip.engine.is_heater_on { fumes.draw_condensation(painter) }
 
-  if framing.pointed_out is some(number) {
-    sightline.draw_need(painter, @course, trip.traffic, number)
+  targets = if framing.is_backdrop {
+    List<Target>()
+  } else {
+    @draw_guides(painter, trip, vehicles, framing.pointed_out)
   }
 
+  for happening in recent { happenings.draw_speech(painter, @course, trip, happening) }
+  targets
+}
+
+fn Scene.draw_guides(
+  self,
+  painter: Painter,
+  trip: Trip,
+  vehicles: [Figure],
+  pointed_out: Int?,
+) -> List<Target> {
+  if trip.engine.is_heater_on { fumes.draw_condensation(painter) }
+  if pointed_out is some(number) { sightline.draw_need(painter, @course, trip.traffic, number) }
   sightline.draw_label(painter, @course, trip.traffic)
 
   shown = tags.arrange(painter.camera, vehicles)
   for tag in reverse shown { tags.draw(painter, trip, tag) }
-  for happening in recent { happenings.draw_speech(painter, @course, trip, happening) }
   tags.targets(painter.camera, vehicles, shown)
 }
 

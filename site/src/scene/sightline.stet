@@ -1,5 +1,6 @@
 // Shows how much road is clear, and hides the rest in cloud.
 import browser
+import math { tau }
 import ../rules/traffic { Traffic }
 import ../rules/units { meter, to_meters }
 import ./course { Course, lane }
@@ -53,18 +54,27 @@ pub fn draw_clouds(painter: Painter, course: Course, traffic: Traffic) {
       ..(traffic.van / meter + 240) / puff_spacing {
     at = F64(number * puff_spacing)
     growth = ease(0.0, 9.0, at - horizon) * ease(238.0, 215.0, at - van)
-      * (1.0 + 3.5 * ease(110.0, 220.0, at - van))
-    place = course.place(at, left: (F64(number % 3) * 2.8 - 2.2) * max(growth, 1.0)) + up(1.0)
+      * (1.0 + 0.7 * ease(10.0, 120.0, at - horizon))
+    place = course.place(at, left: (F64(number * 2 % 5) * 1.9 - 2.6) * max(growth, 1.0)) + up(1.0)
     radius = (1.9 + 1.9 * scatter(number)) * growth
     puffs.push((painter.camera.project(place), radius * painter.camera.scale(place)))
   }
 
-  // All the shaded undersides go first, so that the puffs merge into one bank.
-  (shade, light) = (hex(0xc9d8ea).lit_by(painter.light.sun).css(), painter.light.sun.css())
-  for (center, radius) in puffs { painter.disc(center, radius, shade) }
+  fill_bank(painter, puffs, hex(0xd3e0ee).lit_by(painter.light.sun).faded_css(0.86))
+  tops = puffs.map(((center, radius)) => (center - pixel(0.1, 0.22) * radius, radius * 0.76))
+  fill_bank(painter, tops, painter.light.sun.faded_css(0.7))
+}
+
+// The puffs make one path, so that they merge into a single bank that's just see-through.
+fn fill_bank(painter: Painter, puffs: [(Pixel, F64)], style: Str) {
+  painter.pen.begin_path()
   for (center, radius) in puffs {
-    painter.disc(center - pixel(0.1, 0.2) * radius, radius * 0.8, light)
+    painter.pen.move_to(center.x + radius * 1.3, center.y)
+    painter.pen.ellipse(center.x, center.y, radius * 1.3, radius * 0.8, 0, 0, tau)
   }
+
+  painter.pen.fill_style = style
+  painter.pen.fill()
 }
 
 pub fn draw_label(painter: Painter, course: Course, traffic: Traffic) {

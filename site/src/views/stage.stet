@@ -33,15 +33,23 @@ fn wave_at(event: PointerEvent) {
 fn animate(canvas: HTMLCanvasElement) {
   pen = canvas.get_context("2d") else return
   scene = Scene(game.trip.route)
+  var last_drawn: (Framing, Int, Int)? = none
   loop {
-    size = fit_to_screen(canvas, pen)
     framing = Framing {
-      size,
+      size: fit_to_screen(canvas, pen),
       pull_back: game.pull_back,
       pointed_out: @aimed_at else game.pointed_out,
+      is_backdrop: game.phase is :title | :summit,
     }
 
-    if size.x > 0.0 and size.y > 0.0 { @targets = scene.draw(pen, framing, game.trip, game.recent) }
+    // While the game stands still there's nothing new to paint, unless a new width wipes the
+    // canvas.
+    showing = (framing, game.trip.ticks, Int(canvas.width))
+    if last_drawn != showing and min(framing.size.x, framing.size.y) > 0.0 {
+      @targets = scene.draw(pen, framing, game.trip, game.recent)
+      last_drawn = showing
+    }
+
     _ = await Window.next_frame()
   }
 }

@@ -1,5 +1,6 @@
 // The small pictures that several views share.
 import icons { Icon }
+import ../rules/score { Sticker }
 import ../rules/cupboards { Cupboard }
 import ../rules/guest { Stars }
 import ../rules/vehicles { Kind }
@@ -30,4 +31,21 @@ pub view ItemIcon(cupboard: Cupboard) {
     :eggs => <Icon name={icons.egg}/>
     :pans => <Icon name={icons.cooking_pot}/>
   }
+}
+
+pub view StickerBadge(sticker: Sticker, is_earned: Bool) {
+  live outcome = if is_earned { "earned" } else { "not earned" }
+
+  <span
+    class="sticker {sticker.name}"
+    class.missing={not is_earned}
+    role="img"
+    aria-label="{sticker.label}: {@outcome}"
+  >
+    match sticker {
+      :courtesy => <Icon name={icons.hand}/>
+      :daylight => <Icon name={icons.sunset}/>
+      :intact => <Icon name={icons.coffee}/>
+    }
+  </span>
 }

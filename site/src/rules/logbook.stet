@@ -1,0 +1,37 @@
+// The player's best results, which are kept between visits.
+import json { Json }
+import ./route { Route }
+import ./score { Sticker }
+
+pub data Entry { best: Int, stickers: List<Sticker> }
+pub Entry is Json
+
+// The entries are kept under their routes' names.
+pub data Logbook { entries: Map<Text, Entry> = Map() }
+pub Logbook is Json
+
+pub fn Logbook.entry(self, route: Route) -> Entry? { @entries.get(route.name) }
+
+pub fn Logbook.record(edit self, route: Route, points: Int, earned: [Sticker]) {
+  @entries[route.name] =
+    improved(@entry(route) else Entry { best: points, stickers: [] }, points, earned)
+}
+
+fn improved(entry: Entry, points: Int, earned: [Sticker]) -> Entry {
+  // A bad trip takes nothing away.
+  claim result.best >= entry.best
+    and every sticker in entry.stickers { result.stickers.has(sticker) }
+
+  Entry {
+    best: max(entry.best, points),
+    stickers: entry.stickers + earned.filter(sticker => not entry.stickers.has(sticker)),
+  }
+}
+
+test "the best score and every sticker are kept, for each pass by itself" {
+  var logbook = Logbook {}
+  logbook.record(:forest, 900, [:daylight])
+  logbook.record(:forest, -20, [:daylight, :intact])
+  expect logbook.entry(:forest) == Entry { best: 900, stickers: [:daylight, :intact] }
+  expect logbook.entry(:meadow) is none
+}

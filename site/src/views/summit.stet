@@ -1,0 +1,77 @@
+// The end of a trip: the score, and the guest book with everyone's thanks and complaints.
+import ../game
+import ../rules/guest { Guest }
+import ../rules/route { Route }
+import ../rules/score { Sticker }
+import ../rules/units { clock_text }
+import ./symbols { KindIcon, StickerBadge }
+
+pub view Summit() {
+  live thanks = score.thanks(game.trip)
+  live complaints = game.trip.guests.size - @thanks
+
+  <section class="summit" tabindex="-1" autofocus aria-label="The summit">
+    <header>
+      <p class="arrival">"Top of {game.trip.route.title} in {clock_text(game.trip.ticks)}"</p>
+      <h1>{score.reputation(game.trip)}</h1>
+      <p class="verdict">
+        "{@thanks.with_noun("thank-you", "thank-yous")} and {@complaints.with_noun("complaint", "complaints")}"
+      </p>
+    </header>
+    <div class="results"><Points/><Stickers/></div>
+    <WhereNext route={game.trip.route}/>
+    <h2>"From the summit guest book"</h2>
+    <ul class="notes">
+      for number, guest in game.trip.guests key number { <Note guest={guest}/> }
+    </ul>
+  </section>
+}
+
+view Points() {
+  <dl class="points">
+    for tally in score.tallies(game.trip) {
+      <div>
+        <dt>"{tally.label} " <small>{tally.detail}</small></dt><dd>{tally.points.with_commas()}</dd>
+      </div>
+    }
+    <div class="total"><dt>"Score"</dt><dd>{score.points(game.trip).with_commas()}</dd></div>
+  </dl>
+}
+
+view Stickers() {
+  live earned = score.stickers(game.trip)
+
+  <ul class="stickers">
+    for sticker in Sticker.all {
+      <li>
+        <StickerBadge sticker={sticker} is_earned={@earned.has(sticker)}/>
+        <p><b>{sticker.label}</b><small>{sticker.goal}</small></p>
+      </li>
+    }
+  </ul>
+}
+
+view WhereNext(route: Route) {
+  <div class="row">
+    if Route.all.get(Int(route) + 1) is some(next) {
+      <button class="primary" on.click={game.set_off(next)}>"On to {next.title}"</button>
+    }
+    <button on.click={game.set_off(route)}>"Drive it again"</button>
+    <button on.click={game.show_title()}>"Choose a pass"</button>
+  </div>
+}
+
+view Note(guest: Guest) {
+  <li class="note" class.complaint={not guest.is_thankful()}>
+    <p class="signature">
+      <KindIcon kind={guest.driver.kind}/>
+      <b>{guest.driver.name}</b>
+      <span class="stars" role="img" aria-label="{guest.stars()} of 5 stars">
+        {"★".repeat(guest.stars()) + "☆".repeat(5 - guest.stars())}
+      </span>
+    </p>
+    <small>{guest.driver.errand}</small>
+    <q>{guest.note()}</q>
+    <small class="story">{guest.story()}</small>
+  </li>
+}

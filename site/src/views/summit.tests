@@ -1,0 +1,34 @@
+import test_tabs { css, wait }
+import ../playing { reading, set_off }
+
+with test_tabs
+
+test "the summit has a note from every driver, and the score is kept" {
+  set_time_limit(180s)
+  tab = set_off()
+  tab.resize(390, 700)
+  wait(10s)
+  tab.click("Wave Zuzu past")
+  wait(181s)
+
+  expect reading(tab, ".summit header > *")
+    == "Top of Cowbell Saddle in 3:08 | A Rolling Roadblock | 1 thank-you and 9 complaints"
+  expect tab.count(css(".note")) == 10 and tab.count(css(".complaint")) == 9
+  expect tab.texts(css(".note q"))[..3] == [
+    "Still bubbling when I got there. You're a legend.",
+    "The twins arrived before I did, and are doing well at school.",
+    "I set off with milk. I'm delivering Gruyère.",
+  ]
+  expect tab.texts(css(".stars"))[..2] == ["★★★★★", "★☆☆☆☆"]
+  expect tab.texts(css(".story"))[0] == "Waved past after 10 s."
+  expect tab.count(css(".sticker.missing")) == 3 and not tab.overflows_horizontally(css(".summit"))
+
+  // All 12 things fell out, at 15 points each, and the engine boiled 4 times, at 40.
+  for_stars = 20 * tab.texts(css(".stars")).sum(stars => stars.replace("☆", "").char_count())
+  expect reading(tab, ".points dd") == "{for_stars} | 0 | -180 | -160 | {for_stars - 340}"
+
+  tab.click("On to Larch Gap")
+  expect reading(tab, ".progress b") == "670 m | 3:35"
+  tab.reload()
+  expect reading(tab, ".best") == "Best {for_stars - 340} | 16 drivers | 22 drivers"
+}

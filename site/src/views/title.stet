@@ -1,0 +1,49 @@
+// The first screen, where the player chooses a pass.
+import ../game
+import ../rules/route { Route }
+import ../rules/score { Sticker }
+import ./symbols { StickerBadge }
+
+table pitch(route: Route) -> Str {
+  :meadow  => "Start here. Tags turn green when there's room."
+  :forest  => "Tighter bends, and you judge the gaps."
+  :glacier => "Steep, busy, and named after your radiator."
+}
+
+pub view Title() {
+  <section class="title">
+    <h1><span>"The"</span>" Slowest Van"</h1>
+    <p>
+      "Your camper drives itself, at a crawl, and everyone behind it has somewhere to be. "
+      <b>"Click a driver to wave them past"</b>
+      " when there's enough clear road, and get to the top by sunset."
+    </p>
+    for route in Route.all { <Choice route={route}/> }
+  </section>
+}
+
+view Choice(route: Route) {
+  live entry = game.records.entry(route)
+
+  <button
+    class="plain route"
+    id={route.name}
+    autofocus={route == :meadow}
+    on.click={game.set_off(route)}
+  >
+    <b>{route.title}</b>
+    <span class="earned">
+      for sticker in Sticker.all {
+        <StickerBadge sticker={sticker} is_earned={@entry?.stickers.has(sticker) else false}/>
+      }
+    </span>
+    <small>{pitch(route)}</small>
+    <small class="best">
+      if @entry is some(entry) {
+        "Best {entry.best.with_commas()}"
+      } else {
+        "{route.drivers} drivers"
+      }
+    </small>
+  </button>
+}
