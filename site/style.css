@@ -17,11 +17,13 @@
   --red: #c9302a;
 }
 
-.game { display: grid; grid-template: minmax(0, 1fr) auto / minmax(0, 1fr); height: 100dvh; color: var(--ink) }
+.game { display: grid; grid-template: minmax(0, 1fr) auto / minmax(0, 1fr); height: 100dvh; color: var(--ink); outline: none }
 .stage { position: relative; overflow: hidden }
 .stage canvas { position: absolute; inset: 0; width: 100%; height: 100% }
 .stage canvas.aiming { cursor: pointer }
 .top-bar { position: absolute; inset: 10px 10px auto; display: flex; align-items: center; gap: 6px }
+.top-bar button { flex: none; background: var(--pine); color: var(--cream) }
+dialog { background: var(--cream); color: var(--ink) }
 .dashboard { display: grid; grid-template-columns: minmax(0, 1fr); gap: 10px; padding: 10px 12px 12px; background: var(--pine) }
 .stage canvas, .dashboard { user-select: none; touch-action: manipulation }
 

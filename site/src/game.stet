@@ -9,7 +9,7 @@ import ./rules/units { second, to_meters }
 import ./scene/camera
 import ./scene/happenings { Happening }
 
-pub type Phase = title | driving | summit
+pub type Phase = title | driving | paused | summit
 pub type Action = wave(Int) | signal | pour | switch_heater | slam(Cupboard)
 
 pub var phase = Phase.title
@@ -42,6 +42,21 @@ fn begin(take next_trip: Trip, next_phase: Phase) {
   @phase = next_phase
   @recent = []
   @pointed_out = none
+}
+
+pub fn pause() {
+  if @phase == :driving { @phase = :paused }
+}
+
+pub fn resume() {
+  if @phase == :paused { @phase = :driving }
+}
+
+task pause_when_away {
+  loop {
+    await Window.wait_for(["blur", "visibilitychange"])
+    pause()
+  }
 }
 
 pub fn act(choice: Action) {

@@ -1,0 +1,34 @@
+// The pause screen, which doubles as the instructions.
+import widgets/dialog
+import widgets/shortcuts
+import ../game
+import ../keys
+
+pub view Pause() {
+  <dialog.Dialog
+    aria-label="Paused"
+    on.close={game.resume()}
+    on.keydown={if event.key == "p" and not event.repeat { game.resume() }}
+  >
+    <h2>"Paused"</h2>
+    <div class="row">
+      <button class="primary" autofocus on.click={game.resume()}>"Drive on"</button>
+      <button on.click={game.set_off(game.trip.route)}>"Start again"</button>
+      <button on.click={game.show_title()}>"Choose a pass"</button>
+    </div>
+    <p>
+      <b>"Waving. "</b>
+      "A driver's tag says how much clear road they need, which is more from further back. Click them, or press their number, when you have that much. A false wave annoys them."
+    </p>
+    <p>
+      <b>"Turnouts. "</b>
+      "Signal any time before one. The whole line goes by and the engine cools, but you lose your momentum. A spring refills your jug too."
+    </p>
+    <p>
+      <b>"The radiator. "</b>
+      "It boils at 120 °C, soonest on the red parts of the map. Water cools it at once. The heater cools it slowly, but you can see only 30 m of new road."
+    </p>
+    <p><b>"The cupboards. "</b>"Shut one when it rattles. Cobbles shake them loose."</p>
+    <div class="keys"><shortcuts.Sheet commands={keys.van_commands}/></div>
+  </dialog.Dialog>
+}

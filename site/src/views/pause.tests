@@ -1,0 +1,38 @@
+import test_tabs { css, wait }
+import ../playing { names_in_line, reading, set_off }
+
+with test_tabs
+
+test "nothing moves or answers during a pause, and no time is made up after it" {
+  tab = set_off()
+  wait(2s)
+  tab.press("p")
+  wait(30s)
+  tab.press("e")
+  tab.press("p")
+  wait(1200ms)
+  expect reading(tab, ".sunset b") == "2:31" and reading(tab, "#heater small") == "Cools, but fogs"
+  tab.press("e")
+  expect reading(tab, "#heater small") == "Steamed up"
+}
+
+test "leaving the tab pauses the game" {
+  tab = set_off()
+  tab.hide()
+  wait(5s)
+  tab.show()
+  expect tab.is_visible("Drive on")
+}
+
+test "starting again forgets the trip so far, and giving up saves no score" {
+  tab = set_off()
+  tab.click(css("#heater"))
+  wait(14s)
+  tab.click("Pause and help")
+  tab.click("Start again")
+  wait(1s)
+  expect names_in_line(tab) == ["Zuzu"] and reading(tab, ".radiator strong") == "80 °C"
+  tab.click("Pause and help")
+  tab.click("Choose a pass")
+  expect reading(tab, "#meadow .best") == "10 drivers"
+}
