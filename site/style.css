@@ -23,6 +23,16 @@
 .stage canvas.aiming { cursor: pointer }
 .top-bar { position: absolute; inset: 10px 10px auto; display: flex; align-items: center; gap: 6px }
 .top-bar button { flex: none; background: var(--pine); color: var(--cream) }
+.advice { position: absolute; inset: auto 10px 10px; margin: 0; max-width: none; text-align: end; pointer-events: none }
+.advice span {
+  display: inline-block;
+  padding: 7px 14px;
+  border-radius: 12px;
+  background: var(--cream);
+  box-shadow: 0 3px 10px rgb(0 0 0 / 0.3);
+  font: italic 700 1.1rem/1.2 var(--font-heading);
+  text-align: start;
+}
 dialog { background: var(--cream); color: var(--ink) }
 .dashboard { display: grid; grid-template-columns: minmax(0, 1fr); gap: 10px; padding: 10px 12px 12px; background: var(--pine) }
 .stage canvas, .dashboard { user-select: none; touch-action: manipulation }
@@ -42,6 +52,7 @@ dialog { background: var(--cream); color: var(--ink) }
 
 @media (width < 760px), (height < 560px) {
   .dashboard { gap: 6px; padding: 6px }
+  .advice span { max-width: 17em; padding: 5px 10px; font-size: 0.9rem }
 }
 
 @media (width < 760px), (hover: none) {

@@ -2,6 +2,7 @@
 import icons { Icon }
 import ./game
 import ./keys
+import ./rules/advice { advice_for }
 import ./views/pause { Pause }
 import ./views/controls { Controls }
 import ./views/drivers { Drivers }
@@ -16,7 +17,7 @@ view Page() {
       <Stage/>
       match game.phase {
         :title => <Title/>
-        :driving | :paused => <TopBar/>
+        :driving | :paused => <Overlay/>
         :summit => <Summit/>
       }
     </div>
@@ -25,7 +26,10 @@ view Page() {
   </main>
 }
 
-view TopBar() {
+view Overlay() {
+  <p class="advice" role="status">
+    if advice_for(game.trip) is some(words) { <span>{words}</span> }
+  </p>
   <div class="top-bar">
     <Progress/>
     <button class="icon" aria-label="Pause and help" on.click={game.pause()}>

@@ -21,6 +21,7 @@ test "a driver without enough road stays in line when waved" {
   wait(20s)
   expect needs(tab) == ["18 m", "40 m"]
   tab.click("Wave Dr. Okafor past")
+  expect reading(tab, ".advice") == "There wasn't enough clear road for Dr. Okafor."
   wait(4s)
   expect names_in_line(tab) == ["Zuzu", "Dr. Okafor", "Big Ueli"]
 }

@@ -64,6 +64,15 @@ pub fn Trip.is_passing(self, number: Int) -> Bool {
   @traffic.line[pass.place].number == number
 }
 
+// A driver who's been given a false wave in the last two seconds.
+pub fn Trip.just_refused(self) -> Int? {
+  for number, tick in @refusals {
+    if @ticks - tick < 2 * second { return number }
+  }
+
+  none
+}
+
 pub fn Trip.take_events(edit self) -> List<Event> { replace(edit @events, []) }
 
 pub fn Trip.signal(edit self) { @van.signal(@route, @traffic.van) }
