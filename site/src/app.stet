@@ -4,6 +4,7 @@ import ./game
 import ./keys
 import ./rules/advice { advice_for }
 import ./views/pause { Pause }
+import ./sound/speaker
 import ./views/controls { Controls }
 import ./views/drivers { Drivers }
 import ./views/progress { Progress }
@@ -32,6 +33,14 @@ view Overlay() {
   </p>
   <div class="top-bar">
     <Progress/>
+    <button
+      class="icon"
+      aria-label="Sound"
+      aria-pressed={speaker.is_on}
+      on.click={speaker.switch()}
+    >
+      if speaker.is_on { <Icon name={icons.volume_2}/> } else { <Icon name={icons.volume_x}/> }
+    </button>
     <button class="icon" aria-label="Pause and help" on.click={game.pause()}>
       <Icon name={icons.pause}/>
     </button>

@@ -66,3 +66,12 @@ test "a stop at the spring lets everyone by and refills the jug" {
   wait(1s)
   expect reading(tab, ".momentum strong") == "4 km/h"
 }
+
+test "the sound stays off after a reload" {
+  tab = set_off()
+  expect tab.attribute("Sound", "aria-pressed") == "true"
+  tab.click("Sound")
+  tab.reload()
+  tab.click(css("#glacier"))
+  expect tab.attribute("Sound", "aria-pressed") == "false"
+}

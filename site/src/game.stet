@@ -1,5 +1,7 @@
 // The state of the game, and the clock that drives it.
 import storage
+import ./sound/speaker
+import ./sound/tunes
 import ./rules/cupboards { Cupboard }
 import ./rules/logbook { Logbook }
 import ./rules/route { Route }
@@ -22,6 +24,8 @@ pub var pointed_out: Int? = none
 // The camera eases back as the line grows.
 pub var pull_back = 1.0
 
+var prefers_stillness = Window.matches_media("(prefers-reduced-motion: reduce)")
+
 live saved = storage.slot("logbook", Logbook {})
 pub live records = @saved.value
 
@@ -33,7 +37,10 @@ fn demonstration() -> Trip {
   unattended
 }
 
-pub fn set_off(route: Route) { begin(Trip(route, Random.below(1_000_000)), :driving) }
+pub fn set_off(route: Route) {
+  begin(Trip(route, Random.below(1_000_000)), :driving)
+  speaker.play(tunes.slam)
+}
 
 pub fn show_title() { begin(demonstration(), :title) }
 
@@ -65,16 +72,18 @@ pub fn act(choice: Action) {
   match choice {
     :wave(number) => @trip.wave(number)
     :signal => @trip.signal()
-    :pour => _ = @trip.engine.pour()
+    :pour => if @trip.engine.pour() { speaker.play(tunes.glug) }
     :switch_heater => @trip.engine.switch_heater()
     :slam(cupboard) => @trip.kitchen.slam(cupboard)
   }
+
+  speaker.play(if choice is :slam(_) { tunes.slam } else { tunes.click })
 }
 
 pub fn point_out(number: Int?) { @pointed_out = number }
 
 task drive {
-  run while @phase is :driving | :title
+  run while @phase == :driving or (@phase == :title and not @prefers_stillness)
 
   // Starting half a tick in keeps a 60 Hz screen at one tick a frame, in spite of jitter.
   var ticks_owed = 0.5
@@ -98,7 +107,10 @@ fn tick() {
   @trip.tick()
   for event in @trip.take_events() {
     @recent.push(Happening { event, tick: @trip.ticks, van: @trip.traffic.van })
+    if @phase == :driving { speaker.play(tunes.for_event(@trip, event)) }
   }
+
+  if @phase == :driving { speaker.play(tunes.for_tick(@trip)) }
 
   oldest = @trip.ticks - happenings.lifetime
   @recent.retain(happening => happening.tick > oldest)
@@ -112,4 +124,5 @@ fn arrive() {
   (route, points, stickers) = (@trip.route, score.points(@trip), score.stickers(@trip))
   @saved.change(it => it.record(route, points, stickers))
   @phase = :summit
+  speaker.play(tunes.fanfare)
 }
