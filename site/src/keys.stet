@@ -17,11 +17,7 @@ live commands = @van_commands + List.filled_by(9, wave_command)
 var listener = shortcuts.Listener()
 
 fn slam_command(cupboard: Cupboard) -> Command<Shortcut> {
-  Command {
-    id: :act(:slam(cupboard)),
-    label: "Shut in the {cupboard.name}",
-    keys: cupboard.shortcut,
-  }
+  Command { id: :act(:slam(cupboard)), label: "{cupboard.label} cupboard", keys: cupboard.shortcut }
 }
 
 fn wave_command(place: Int) -> Command<Shortcut> {

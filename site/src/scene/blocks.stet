@@ -2,7 +2,7 @@
 import browser
 import math { tau }
 import ./course { Pose }
-import ./painter { Painter, brightness }
+import ./painter { Painter, shaded }
 import ./space { Color, Point, hex }
 
 // `rake` is how far its top is set in from its base: at the front, at the back and at the sides.
@@ -82,7 +82,7 @@ fn draw_block(painter: Painter, pose: Pose, solid: Block) {
     next = (i + 1) % 4
     normal = (base[next] - base[i]).cross(top[i] - base[i])
     if normal.dot(painter.camera.eye - base[i]) > 0.0 {
-      painter.face([base[i], base[next], top[next], top[i]], solid.color * brightness(normal))
+      painter.face([base[i], base[next], top[next], top[i]], shaded(solid.color, normal))
     }
   }
 

@@ -4,6 +4,8 @@ import math { tau }
 import ./camera { Camera, farthest }
 import ./space { Color, Pixel, Point, ease, hex, point }
 
+const shadow = hex(0xffe89c)
+
 // `lateness` runs from 0, when the trip starts, to 1 at sunset.
 pub data Light { lateness: F64, sky: Color, haze: Color, sun: Color }
 
@@ -12,14 +14,15 @@ pub fn Light.new(lateness: F64) -> Light {
   Light {
     lateness,
     sky: hex(0x62b0dc).mix(hex(0x7c8fc9), evening).mix(hex(0x262c5c), dusk),
-    haze: hex(0xe6f1ea).mix(hex(0xffd3a1), evening).mix(hex(0x9b83ad), dusk),
-    sun: hex(0xffffff).mix(hex(0xffe2c4), evening).mix(hex(0x9f9cd0), dusk),
+    haze: hex(0xe6f1ea).mix(hex(0xffcfb0), evening).mix(hex(0x9b83ad), dusk),
+    sun: hex(0xffffff).mix(hex(0xffe6d8), evening).mix(hex(0x9f9cd0), dusk),
   }
 }
 
-// How brightly a surface is lit, if it faces along `normal`.
-pub fn brightness(normal: Point) -> F64 {
-  0.7 + 0.4 * normal.normalize_or_zero().dot(point(-0.58, -0.3, 0.76))
+// The color of a surface that faces along `normal`. Its blue dims least, as the sky lights shadows.
+pub fn shaded(color: Color, normal: Point) -> Color {
+  shade = 0.3 - 0.4 * normal.normalize_or_zero().dot(point(-0.58, -0.3, 0.76))
+  color - color.lit_by(shadow) * shade
 }
 
 pub data Painter { pen: CanvasRenderingContext2D, camera: Camera, light: Light }

@@ -2,7 +2,7 @@
 import browser
 import ../rules/route { Route }
 import ../rules/trip { Trip }
-import ../rules/units { to_meters }
+import ../rules/units { to_meters, to_seconds }
 import ./camera { Camera }
 import ./course { Course }
 import ./figures { Figure }
@@ -56,6 +56,8 @@ pub fn Scene.draw(
   @draw_from_far_to_near(painter, vehicles)
   if not framing.is_backdrop { sightline.draw_clouds(painter, @course, trip.traffic) }
   fumes.draw(painter, figures.van(@course, trip).pose, trip)
+
+  if trip.route == :glacier { sky.draw_snow(painter, to_seconds(trip.ticks), van) }
 
   targets = if framing.is_backdrop {
     List<Target>()

@@ -2,15 +2,19 @@
 import browser
 import math { tau }
 import ./blocks { Part, block }
-import ./painter { Painter, brightness }
+import ./camera { farthest }
+import ./painter { Painter, shaded }
 import ./props { Prop }
 import ./space { Color, Point, hex, pixel, point, scatter, up }
 
 // Beyond this many meters, small things are lost in the haze.
 const detail_distance = 200.0
 
+// The rest stop short of where the ground does, so that nothing floats in the sky.
+const landmark_distance: F64 = farthest - 30.0
+
 const wood = hex(0x8a5f3c)
-const stone = hex(0xaaa59c)
+const stone = hex(0xa6a4a2)
 const white = hex(0xffffff)
 const water = hex(0x55c3f5)
 const lamplight = hex(0xffe08a)
@@ -45,7 +49,8 @@ const hut: List<Part> = [
 
 pub fn draw(painter: Painter, prop: Prop) {
   is_small = prop.shape is :flowers(_) | :cow(_) | :fence(_)
-  if is_small and painter.camera.depth(prop.place) > detail_distance { return }
+  limit = if is_small { detail_distance } else { landmark_distance }
+  if painter.camera.depth(prop.place) > limit { return }
 
   match prop.shape {
     :tree(height, color) => draw_tree(painter, prop.place, height, color)
@@ -73,10 +78,10 @@ fn draw_tree(painter: Painter, place: Point, height: F64, color: Color) {
     pixel(0.0, -1.0), pixel(0.15, -0.68), pixel(0.08, -0.67), pixel(0.22, -0.41), pixel(0.13, -0.4),
     pixel(0.29, -0.15), pixel(0.0, -0.1),
   ]
-  shaded = edge.map(corner => foot + corner * size)
+  shady = edge.map(corner => foot + corner * size)
   sunny = edge.reversed().map(corner => foot + pixel(-corner.x, corner.y) * size)
-  painter.polygon(shaded + sunny, painter.seen(color, place))
-  painter.polygon(shaded, painter.seen(color * 0.76, place))
+  painter.polygon(shady + sunny, painter.seen(color, place))
+  painter.polygon(shady, painter.seen(color * 0.76, place))
 }
 
 fn draw_rock(painter: Painter, place: Point, size: F64, seed: Int) {
@@ -98,7 +103,7 @@ fn draw_rock(painter: Painter, place: Point, size: F64, seed: Int) {
 fn draw_rock_face(painter: Painter, corners: [Point]) {
   normal = (corners[1] - corners[0]).cross(corners[2] - corners[0])
   if normal.dot(painter.camera.eye - corners[0]) > 0.0 {
-    painter.face(corners, stone * brightness(normal))
+    painter.face(corners, shaded(stone, normal))
   }
 }
 

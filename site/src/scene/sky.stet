@@ -84,3 +84,14 @@ fn draw_peak(painter: Painter, top: Pixel, layer: Int) {
   painter.pen.fill_style = "rgb(40 60 120 / 0.12)"
   painter.pen.fill()
 }
+
+// It falls in front of everything, and thickens as the van climbs.
+pub fn draw_snow(painter: Painter, seconds: F64, drift: F64) {
+  for flake in 0..(drift / 8.0).to_int_clamped() {
+    nearness = 0.4 + scatter(flake)
+    across = scatter(flake + 200) - seconds * 0.03 * nearness + 0.006 * (seconds + F64(flake)).sin()
+    down = scatter(flake + 400) + seconds * 0.08 * nearness
+    spot = pixel(across.floor_mod(1.0), down.floor_mod(1.0)).times(painter.camera.size)
+    painter.disc(spot, 1.8 * nearness, "#ffffffd0")
+  }
+}

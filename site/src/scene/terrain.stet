@@ -2,7 +2,7 @@
 import ../rules/route { Route }
 import ../rules/units { meter, to_meters }
 import ./course { Course, overrun }
-import ./painter { Painter, brightness }
+import ./painter { Painter, shaded }
 import ./space { Color, Point, ease, hex, noise, point, scatter }
 
 const column_width = 8
@@ -31,7 +31,7 @@ pub data Facet {
 table ground_colors(route: Route) -> (Int, Int, Int) {
   :meadow  => (0x7dbb58, 0x93c45c, 0xb4c873)
   :forest  => (0x6f9f55, 0xa9a856, 0xc9a96a)
-  :glacier => (0x86a072, 0xc2cbc6, 0xf4f8ff)
+  :glacier => (0x86a072, 0xc5d8e2, 0xe2f0ff)
 }
 
 pub fn build(course: Course) -> List<Facet> {
@@ -69,7 +69,7 @@ fn facet(route: Route, corners: [Point; 3], left: F64, climb: F64) -> Facet {
     hex(low).mix(hex(halfway), ease(0.1, 0.5, patchy)).mix(hex(high), ease(0.45, 0.85, patchy))
 
   // Nothing grows on the steepest faces.
-  color = ground.mix(hex(0xa39d92), ease(0.78, 0.62, normal.z)) * brightness(normal)
+  color = shaded(ground.mix(hex(0x9f9b98), ease(0.78, 0.62, normal.z)), normal)
   Facet { corners, middle, normal, color, left, climb }
 }
 

@@ -26,7 +26,7 @@ pub view Pause() {
     </p>
     <p>
       <b>"The radiator. "</b>
-      "It boils at 120 °C, soonest on the red parts of the map. Water cools it at once. The heater cools it slowly, but you can see only 30 m of new road."
+      "It boils at 120 °C, soonest on the red parts of the map. Water cools it at once. The heater draws heat off slowly, but shortens your view to 30 m."
     </p>
     <p><b>"The cupboards. "</b>"Shut one when it rattles. Cobbles shake them loose."</p>
     <div class="keys"><shortcuts.Sheet commands={keys.van_commands}/></div>
