@@ -101,6 +101,13 @@ pub fn Traffic.wave(edit self, place: Size) -> Answer {
 
   // The first rule: a driver goes only if the clear road is long enough for them.
   claim if result == :go { old @clear_road() >= @line[place].road_needed() }
+
+  // Nobody is held back without a reason.
+  claim (result == :van_is_off_road) == (@berth != :on_road)
+  claim if result == :wait {
+    @pass is not none or any car in @oncoming { is_beside_line(self, place, car) }
+  }
+
   claim if result == :too_short { old @clear_road() < @line[place].road_needed() }
   claim if result == :go { @pass?.place == place and old @pass is none } else { @pass == old @pass }
   claim identical(self, Traffic { ..old self, pass: @pass })
@@ -198,6 +205,12 @@ pub fn Traffic.leave_turnout(edit self) {
 
   is_free = @line.all(follower => follower.behind >= first_slot)
   @berth = if is_free { :on_road } else { :leaving_turnout }
+}
+
+// The car has gone by the van's nose, but not yet by the tail of the driver at `place`.
+pub spec fn is_beside_line(traffic: Traffic, place: Size, car: Oncoming) -> Bool {
+  follower = traffic.line.get(place) else return false
+  0 <= traffic.van - car.tail() <= follower.behind + follower.kind.length
 }
 
 pub spec fn is_in_clear_stretch(traffic: Traffic, car: Oncoming) -> Bool {
