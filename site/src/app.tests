@@ -75,3 +75,11 @@ test "the sound stays off after a reload" {
   tab.click(css("#glacier"))
   expect tab.attribute("Sound", "aria-pressed") == "false"
 }
+
+test "the page stands up to random clicks and keys" {
+  set_time_limit(180s)
+  tab = set_off()
+  tab.resize(800, 600)
+  tab.run_random_steps(40)
+  expect tab.is_visible(css("canvas"))
+}
