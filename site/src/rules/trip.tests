@@ -94,3 +94,32 @@ test "however it's played, a trip ends with each driver either past or still in 
   expect trip.guests.size == trip.route.drivers
   for number, guest in trip.guests { expect (guest.way is none) == order(trip).has(number) }
 }
+
+test "a plain turnout has no water" {
+  var trip = Trip(:meadow, 1)
+  drive_to(edit trip, 420)
+  expect trip.engine.pour()
+  trip.signal()
+  run(edit trip, 30)
+  expect trip.traffic.van == 440 * meter and trip.engine.cups == 1
+}
+
+test "cobbles set the teacups rattling in six seconds, where tarmac takes 22" {
+  var trip = Trip(:meadow, 1)
+  drive_to(edit trip, 230)
+  trip.kitchen = Kitchen()
+  run(edit trip, 5)
+  expect trip.kitchen.door(:teacups) == :shut
+  run(edit trip, 1)
+  expect trip.kitchen.door(:teacups) == :rattling
+}
+
+test "a pass that starts just below the summit is finished, and none starts after it" {
+  var trip = Trip(:meadow, 1)
+  trip.next_oncoming_tick = Int.max_value()
+  drive_to(edit trip, 509)
+  trip.wave(1)
+  run(edit trip, 10)
+  trip.wave(0)
+  expect trip.is_over() and trip.guests[1].way == :passed and trip.guests[0].way is none
+}
