@@ -3,10 +3,10 @@ import icons { Icon }
 import ./game
 import ./keys
 import ./rules/advice { advice_for }
-import ./views/pause { Pause }
 import ./sound/speaker
 import ./views/controls { Controls }
 import ./views/drivers { Drivers }
+import ./views/pause { Pause }
 import ./views/progress { Progress }
 import ./views/stage { Stage }
 import ./views/summit { Summit }

@@ -1,7 +1,5 @@
 // The state of the game, and the clock that drives it.
 import storage
-import ./sound/speaker
-import ./sound/tunes
 import ./rules/cupboards { Cupboard }
 import ./rules/logbook { Logbook }
 import ./rules/route { Route }
@@ -10,6 +8,8 @@ import ./rules/trip { Trip }
 import ./rules/units { second, to_meters }
 import ./scene/camera
 import ./scene/happenings { Happening }
+import ./sound/speaker
+import ./sound/tunes
 
 pub type Phase = title | driving | paused | summit
 pub type Action = wave(Int) | signal | pour | switch_heater | slam(Cupboard)

@@ -5,7 +5,7 @@ import ./traffic { Way }
 import ./units { second }
 
 // Each of these tries a driver's patience as much as this long a wait.
-pub const false_wave_cost: Int = 5 * second
+const false_wave_cost: Int = 5 * second
 const pelting_cost: Int = 8 * second
 
 pub type Stars = Int where 1 <= it <= 5

@@ -14,8 +14,8 @@ import ./road
 import ./scenery
 import ./sightline
 import ./sky
-import ./tags { Target }
 import ./space { Pixel }
+import ./tags { Target }
 import ./terrain { Facet }
 
 // The parts of the picture that are worked out once for a route.

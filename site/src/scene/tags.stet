@@ -1,8 +1,8 @@
 // The tag beside each driver, which says how much road they need. It's also what the player aims
 // at.
 import browser
-import ../rules/trip { Trip }
 import ../rules/status { Status, status_of }
+import ../rules/trip { Trip }
 import ./camera { Camera }
 import ./figures { Figure }
 import ./painter { Painter }

@@ -2,8 +2,8 @@
 import browser
 import ../game
 import ../scene/scene { Framing, Scene }
-import ../scene/tags { Target, driver_at }
 import ../scene/space { Pixel, pixel }
+import ../scene/tags { Target, driver_at }
 
 var targets: List<Target> = []
 var pointer: Pixel? = none

@@ -1,8 +1,8 @@
 // The small pictures that several views share.
 import icons { Icon }
-import ../rules/score { Sticker }
 import ../rules/cupboards { Cupboard }
 import ../rules/guest { Stars }
+import ../rules/score { Sticker }
 import ../rules/vehicles { Kind }
 
 pub view KindIcon(kind: Kind) {
