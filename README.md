@@ -40,4 +40,4 @@ It's also proved that nothing falls from a closed cupboard, that a cup of water 
 
 In site/src, rules/ is the game with no page in it, scene/ paints it, sound/ plays it, and views/ has the markup. game.stet holds the state and the clock.
 
-It uses Stet's look, icons, dialog and shortcuts. It leaves out toasts, since a piece of advice has to last exactly as long as its cause; tooltips, since each control's hint is written on it, where a finger can see it too; and data_table, since the score is four fixed lines with nothing to sort or filter.
+It uses Stet's look, icons, dialog and shortcuts. It leaves out toasts, since a piece of advice has to last exactly as long as its cause; tooltips, since the dashboard's hints are written on its buttons, where they show on a phone too; and data_table, since the score is four fixed lines with nothing to sort or filter.

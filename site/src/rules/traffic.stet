@@ -71,6 +71,11 @@ pub fn Traffic.clear_road(self) -> Int {
     result == 0 or car.tail() <= @van or @van + result + safety_margin <= car.at
   }
 
+  // It's never shorter than it has to be.
+  claim @van + result + safety_margin >= @horizon or any car in @oncoming {
+    car.tail() > @van and @van + result + safety_margin >= car.at
+  }
+
   var end = @horizon
   for car in @oncoming {
     if car.tail() > @van { end = min(end, car.at) }
