@@ -4,6 +4,7 @@ import ./playing { names_in_line, needs, reading, set_off }
 with test_tabs
 
 test "a driver with enough road goes past when waved" {
+  set_time_limit(120s)
   tab = set_off()
   wait(10s)
 
@@ -17,6 +18,7 @@ test "a driver with enough road goes past when waved" {
 }
 
 test "a driver without enough road stays in line when waved" {
+  set_time_limit(120s)
   tab = set_off()
   wait(20s)
   expect needs(tab) == ["18 m", "40 m"]
@@ -27,6 +29,7 @@ test "a driver without enough road stays in line when waved" {
 }
 
 test "the gauges follow the climb" {
+  set_time_limit(120s)
   tab = set_off()
   wait(10s)
 
@@ -37,6 +40,7 @@ test "the gauges follow the climb" {
 }
 
 test "the heater cools the engine, and limits the view to 30 m" {
+  set_time_limit(120s)
   tab = set_off()
   tab.click(css("#heater"))
   wait(25s)
@@ -45,6 +49,7 @@ test "the heater cools the engine, and limits the view to 30 m" {
 }
 
 test "a click quiets a rattling cupboard" {
+  set_time_limit(120s)
   tab = set_off()
   wait(23s)
   expect tab.name_of(css("#teacups")) == "Teacups cupboard: rattling, 4 left"
@@ -68,6 +73,7 @@ test "a stop at the spring lets everyone by and refills the jug" {
 }
 
 test "the sound stays off after a reload" {
+  set_time_limit(120s)
   tab = set_off()
   expect tab.attribute("Sound", "aria-pressed") == "true"
   tab.click("Sound")

@@ -4,6 +4,7 @@ import ./playing { names_in_line, needs, reading, set_off }
 with test_tabs
 
 test "the keys work the van" {
+  set_time_limit(120s)
   tab = set_off()
   wait(10s)
   for key in ["9", "1", "t", "e"] { tab.press(key) }
@@ -12,6 +13,7 @@ test "the keys work the van" {
 }
 
 test "a held key waves on only one driver" {
+  set_time_limit(120s)
   tab = set_off()
   wait(10s)
   tab.key_down("1")

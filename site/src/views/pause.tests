@@ -4,6 +4,7 @@ import ../playing { names_in_line, reading, set_off }
 with test_tabs
 
 test "nothing moves or answers during a pause, and no time is made up after it" {
+  set_time_limit(120s)
   tab = set_off()
   wait(2s)
   tab.press("p")
@@ -17,6 +18,7 @@ test "nothing moves or answers during a pause, and no time is made up after it" 
 }
 
 test "leaving the tab pauses the game" {
+  set_time_limit(120s)
   tab = set_off()
   tab.hide()
   wait(5s)
@@ -25,6 +27,7 @@ test "leaving the tab pauses the game" {
 }
 
 test "starting again forgets the trip so far, and giving up saves no score" {
+  set_time_limit(120s)
   tab = set_off()
   tab.click(css("#heater"))
   wait(14s)

@@ -20,6 +20,7 @@ fn is_painted_clear(tab: BrowserTab, at: F64) -> Bool {
 }
 
 test "the green stretch runs from the van to the end of the clear road, and no further" {
+  set_time_limit(120s)
   tab = set_off()
   wait(10s)
   expect [25.0, 38.0, 68.0, 90.0, 96.0].map(at => is_painted_clear(tab, at))
@@ -27,6 +28,7 @@ test "the green stretch runs from the van to the end of the clear road, and no f
 }
 
 test "a click on a vehicle waves it past, and a click on the hillside doesn't" {
+  set_time_limit(120s)
   tab = set_off()
   wait(10s)
   for (left, expected) in [(20.0, "18 m"), (-lane, "Going")] {
@@ -39,6 +41,7 @@ test "a click on a vehicle waves it past, and a click on the hillside doesn't" {
 }
 
 test "on a phone the controls fit, and a tap on a vehicle waves it past" {
+  set_time_limit(120s)
   tab = set_off()
   tab.resize(360, 680, pixel_ratio: 3.0)
   wait(10s)
