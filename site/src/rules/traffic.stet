@@ -3,7 +3,7 @@
 // vehicle's nose.
 import ./line { Follower, closed_up, first_slot, has_same_drivers, is_orderly, joining_distance }
 import ./units { meter }
-import ./vehicles { Kind, VanSpeed, closing_speed, oncoming_length, oncoming_speed }
+import ./vehicles { Kind, VanSpeed, closing_speed, oncoming_length, oncoming_speed, van_length }
 
 pub const longest_sight: Int = 100 * meter
 
@@ -43,11 +43,15 @@ pub type Traffic {
 }
   claim is_orderly(@line)
   claim every follower in @line { follower.number < @arrivals }
-  // Nobody runs into the back of the van.
-  claim @berth != :on_road or every follower in @line { follower.behind >= first_slot }
+  // Nobody runs into the back of the van, or rolls by it to where a passer will pull in.
+  claim if @berth == :on_road or @pass is not none {
+    every follower in @line { follower.behind >= first_slot }
+  }
   claim if @pass is some(pass) {
     pass.place < @line.size and pass.kind == @line[pass.place].kind and pass.ticks_left > 0
   }
+  // A passer is never further back than where they pulled out.
+  claim if @pass is some(pass) { pass.from <= @van + pass.lead() - pass.kind.length }
   // Each oncoming car has gone by the passer, or is too far off to reach them in the time left.
   claim if @pass is some(pass) {
     every car in @oncoming {
@@ -117,6 +121,11 @@ pub fn Traffic.wave(edit self, place: Size) -> Answer {
   claim if result == :go { @pass?.place == place and old @pass is none } else { @pass == old @pass }
   claim identical(self, Traffic { ..old self, pass: @pass })
 
+  // They set off from where they were in the line, to within one tick's gain.
+  claim if result == :go and @pass is some(pass) {
+    0 <= pass.lead() + @line[place].behind < pass.kind.gain and pass.ticks_left == pass.ticks
+  }
+
   answer = @answer(place)
   if answer == :go {
     Follower { kind, behind, .. } = @line[place]
@@ -164,7 +173,14 @@ pub fn Traffic.advance(edit self, speed: VanSpeed, sight: Sight) -> Departure? {
 
   // The third rule: no car turns up in the stretch that was just shown as clear.
   claim every car in @oncoming { not is_in_clear_stretch(old self, car) }
-  claim @pass is none or @pass?.place == old @pass?.place
+
+  // No pass starts here. One that's under way goes on a tick at a time, and is never cut short.
+  claim match old @pass {
+    none => @pass is none
+    some(pass) if pass.ticks_left == 1 => @pass is none and result?.way == :passed
+    some(pass) => @pass is some(now) and is_one_tick_on(pass, now)
+  }
+
   claim @horizon >= old @horizon and @van == old @van + speed
 
   @van += speed
@@ -212,6 +228,12 @@ pub fn Traffic.leave_turnout(edit self) {
   @berth = if is_free { :on_road } else { :leaving_turnout }
 }
 
+pub spec fn is_one_tick_on(before: Pass, now: Pass) -> Bool {
+  now == Pass { ..before, ticks_left: now.ticks_left }
+    and now.ticks_left == before.ticks_left - 1
+    and now.lead() == before.lead() + before.kind.gain
+}
+
 // The car has gone by the van's nose, but not yet by the tail of the driver at `place`.
 pub spec fn is_beside_line(traffic: Traffic, place: Size, car: Oncoming) -> Bool {
   follower = traffic.line.get(place) else return false
@@ -239,11 +261,25 @@ pub spec fn is_fair_departure(before: Traffic, gone: Departure, line: [Follower]
     and has_same_drivers(line, before.line[..place] + before.line[place + 1..])
 }
 
-// The harm that the rules are there to prevent. No oncoming car is ever on any of the road between
-// where a passer pulled out and where their nose is now.
+// The harm that the rules are there to prevent. No oncoming car ever touches any part of a passer.
 pub proof fn no_head_on_crash(traffic: Traffic) {
   claim if traffic.pass is some(pass) {
-    every car in traffic.oncoming { car.tail() < pass.from or car.at > traffic.van + pass.lead() }
+    nose = traffic.van + pass.lead()
+    every car in traffic.oncoming {
+      car.at + oncoming_length < nose - pass.kind.length or car.at > nose
+    }
+  }
+}
+
+// There are always two meters between bumpers in the line, and behind a van that's on the road.
+pub proof fn no_rear_end_crash(traffic: Traffic) {
+  claim every i in 1..traffic.line.size {
+    ahead = traffic.line[i - 1]
+    traffic.line[i].behind >= ahead.behind + ahead.kind.length + 2 * meter
+  }
+
+  claim if traffic.berth == :on_road {
+    every follower in traffic.line { follower.behind >= van_length + 2 * meter }
   }
 }
 
