@@ -149,6 +149,11 @@ pub fn Traffic.join(edit self, kind: Kind) {
 // Starts a car down the pass, from where it can't yet be seen.
 pub fn Traffic.send_oncoming(edit self, paint: Size) {
   claim every car in @oncoming { old @oncoming.has(car) or car.at > @horizon }
+  claim @oncoming.size == old @oncoming.size + 1
+    and @oncoming[..old @oncoming.size] == old @oncoming
+
+  // A hidden car gives no sign of itself.
+  claim @clear_road() == old @clear_road()
   claim identical(self, Traffic { ..old self, oncoming: @oncoming })
 
   reserved = if @pass is some(pass) {
@@ -173,6 +178,12 @@ pub fn Traffic.advance(edit self, speed: VanSpeed, sight: Sight) -> Departure? {
 
   // The third rule: no car turns up in the stretch that was just shown as clear.
   claim every car in @oncoming { not is_in_clear_stretch(old self, car) }
+
+  // No car vanishes, jumps or comes from nowhere.
+  claim has_driven_on(old @oncoming, @oncoming, @van)
+  claim every car in @oncoming {
+    any before in old @oncoming { is_same_car_later(before, car) }
+  }
 
   // No pass starts here. One that's under way goes on a tick at a time, and is never cut short.
   claim match old @pass {
@@ -206,7 +217,11 @@ pub fn Traffic.advance(edit self, speed: VanSpeed, sight: Sight) -> Departure? {
 
 fn driven_on(cars: [Oncoming], last_kept: Int) -> List<Oncoming> {
   claim every car in result {
-    any before in cars { car.at == before.at - oncoming_speed }
+    any before in cars { is_same_car_later(before, car) }
+  }
+
+  claim every before in cars {
+    before.at < last_kept or any car in result { is_same_car_later(before, car) }
   }
 
   cars
@@ -226,6 +241,17 @@ pub fn Traffic.leave_turnout(edit self) {
 
   is_free = @line.all(follower => follower.behind >= first_slot)
   @berth = if is_free { :on_road } else { :leaving_turnout }
+}
+
+pub spec fn is_same_car_later(before: Oncoming, now: Oncoming) -> Bool {
+  now.at == before.at - oncoming_speed and now.paint == before.paint
+}
+
+// Each car is still on the road a tick later, unless it's more than 300 m below the van.
+pub spec fn has_driven_on(before: [Oncoming], now: [Oncoming], van: Int) -> Bool {
+  every car in before {
+    car.at < van - 300 * meter or any later in now { is_same_car_later(car, later) }
+  }
 }
 
 pub spec fn is_one_tick_on(before: Pass, now: Pass) -> Bool {

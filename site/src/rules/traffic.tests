@@ -50,6 +50,17 @@ test "a hidden car doesn't shorten the clear road until it comes into view" {
   expect traffic.clear_road() == 44 * meter
 }
 
+test "an oncoming car stays on the road until it's 300 m below the van" {
+  var traffic = queue([], 60)
+  traffic.send_oncoming(7)
+
+  // It starts 102 m up the road, and comes down at 140 mm a tick.
+  _ = run(edit traffic, 2872, speed: 0)
+  expect traffic.oncoming == [Oncoming { at: -300_080, paint: 7 }]
+  _ = run(edit traffic, 1, speed: 0)
+  expect traffic.oncoming.is_empty()
+}
+
 test "a driver waits for a car that has passed the van but not them" {
   var traffic = queue([:car], 100)
   traffic.send_oncoming(0)
