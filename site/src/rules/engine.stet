@@ -69,6 +69,8 @@ pub fn Engine.refill_jug(edit self) { @cups = full_jug }
 pub fn Engine.switch_heater(edit self) { @is_heater_on = not @is_heater_on }
 
 pub fn Engine.limit_sight(self, sight: Sight) -> Sight {
+  claim result <= sight and (if @is_heater_on { result <= 30 * meter } else { result == sight })
+
   if @is_heater_on { min(sight, steamed_up_sight) } else { sight }
 }
 

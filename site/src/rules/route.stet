@@ -105,6 +105,12 @@ fn Route.start_of_leg(self, index: Int) -> Int { @legs()[..index].sum(leg => leg
 
 // How much road can be seen from `position`, which is as far as the next blind bend.
 pub fn Route.sight_from(self, position: Int) -> Sight {
+  // Nobody sees round a bend from more than 12 m away.
+  claim every bend in @bends() { bend <= position + 12 * meter or position + result <= bend }
+
+  // Nothing but a bend cuts the view short of 100 m.
+  claim result == 100 * meter or (result > 12 * meter and @bends().has(position + result))
+
   bend = @bends().first_where(at => at > position + peeking_distance) else return longest_sight
   min(bend - position, longest_sight)
 }

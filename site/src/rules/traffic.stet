@@ -3,7 +3,9 @@
 // vehicle's nose.
 import ./line { Follower, closed_up, first_slot, has_same_drivers, is_orderly, joining_distance }
 import ./units { meter }
-import ./vehicles { Kind, VanSpeed, closing_speed, oncoming_length, oncoming_speed, van_length }
+import ./vehicles {
+  Kind, VanSpeed, closing_speed, oncoming_length, oncoming_speed, van_length, van_top_speed,
+}
 
 pub const longest_sight: Int = 100 * meter
 
@@ -41,6 +43,7 @@ pub type Traffic {
   pub readonly pass: Pass? = none,
   pub readonly oncoming: List<Oncoming> = [],
 }
+  claim @horizon <= @van + longest_sight
   claim is_orderly(@line)
   claim every follower in @line { follower.number < @arrivals }
   // Nobody runs into the back of the van, or rolls by it to where a passer will pull in.
@@ -110,6 +113,14 @@ pub fn Traffic.wave(edit self, place: Size) -> Answer {
 
   // The first rule: a driver goes only if the clear road is long enough for them.
   claim if result == :go { old @clear_road() >= @line[place].road_needed() }
+
+  // That really is enough: however fast the van goes, they finish inside the clear stretch.
+  claim if result == :go and @pass is some(pass) {
+    furthest_finish(pass, @van) <= @van + old @clear_road()
+  }
+
+  // Nobody goes from so far back that a car beside them could have been forgotten.
+  claim if result == :go { @line[place].behind + @line[place].kind.length < 100 * meter }
 
   // Nobody is held back without a reason.
   claim (result == :van_is_off_road) == (@berth != :on_road)
@@ -192,7 +203,16 @@ pub fn Traffic.advance(edit self, speed: VanSpeed, sight: Sight) -> Departure? {
     some(pass) => @pass is some(now) and is_one_tick_on(pass, now)
   }
 
-  claim @horizon >= old @horizon and @van == old @van + speed
+  // So it ends no further up the road than was allowed for when it began.
+  claim if old @pass is some(pass) {
+    limit = furthest_finish(pass, old @van)
+    (if @pass is some(now) { furthest_finish(now, @van) <= limit })
+      and (if result is some(gone) { gone.at <= limit })
+  }
+
+  // Road that's been seen stays seen, and no more comes into view than is in sight.
+  claim old @horizon <= @horizon <= max(old @horizon, @van + sight)
+  claim @van == old @van + speed and @berth == old @berth and @arrivals == old @arrivals
 
   @van += speed
   @horizon = max(@horizon, min(@van + sight, @horizon + reveal_speed))
@@ -252,6 +272,11 @@ pub spec fn has_driven_on(before: [Oncoming], now: [Oncoming], van: Int) -> Bool
   every car in before {
     car.at < van - 300 * meter or any later in now { is_same_car_later(car, later) }
   }
+}
+
+// Where the passer's nose will be when they finish, if the van is flat out until then.
+pub spec fn furthest_finish(pass: Pass, van: Int) -> Int {
+  van + pass.ticks_left * van_top_speed + pass.kind.final_lead()
 }
 
 pub spec fn is_one_tick_on(before: Pass, now: Pass) -> Bool {
