@@ -4,7 +4,8 @@
 import ./line { Follower, closed_up, first_slot, has_same_drivers, is_orderly, joining_distance }
 import ./units { meter }
 import ./vehicles {
-  Kind, VanSpeed, closing_speed, oncoming_length, oncoming_speed, van_length, van_top_speed,
+  Kind, VanSpeed, closing_speed, oncoming_length, oncoming_speed, road_to_pass, van_length,
+  van_top_speed,
 }
 
 pub const longest_sight: Int = 100 * meter
@@ -113,6 +114,7 @@ pub fn Traffic.wave(edit self, place: Size) -> Answer {
 
   // The first rule: a driver goes only if the clear road is long enough for them.
   claim if result == :go { old @clear_road() >= @line[place].road_needed() }
+  claim (result == :go) == is_free_to_go(old self, place)
 
   // That really is enough: however fast the van goes, they finish inside the clear stretch.
   claim if result == :go and @pass is some(pass) {
@@ -130,7 +132,7 @@ pub fn Traffic.wave(edit self, place: Size) -> Answer {
 
   claim if result == :too_short { old @clear_road() < @line[place].road_needed() }
   claim if result == :go { @pass?.place == place and old @pass is none } else { @pass == old @pass }
-  claim identical(self, Traffic { ..old self, pass: @pass })
+  claim is_same_but_for_pass(old self, self)
 
   // They set off from where they were in the line, to within one tick's gain.
   claim if result == :go and @pass is some(pass) {
@@ -289,6 +291,25 @@ pub spec fn is_one_tick_on(before: Pass, now: Pass) -> Bool {
 pub spec fn is_beside_line(traffic: Traffic, place: Size, car: Oncoming) -> Bool {
   follower = traffic.line.get(place) else return false
   0 <= traffic.van - car.tail() <= follower.behind + follower.kind.length
+}
+
+// All the road that the driver at `place` needs is in view and has no car on it, with 2 m to spare.
+pub spec fn has_room(traffic: Traffic, place: Size) -> Bool {
+  follower = traffic.line.get(place) else return false
+  end = traffic.van + road_to_pass(follower.kind, follower.behind) + 2 * meter
+  end <= traffic.horizon
+    and every car in traffic.oncoming { car.at + oncoming_length <= traffic.van or end <= car.at }
+}
+
+pub spec fn is_free_to_go(traffic: Traffic, place: Size) -> Bool {
+  has_room(traffic, place)
+    and traffic.berth == :on_road
+    and traffic.pass is none
+    and every car in traffic.oncoming { not is_beside_line(traffic, place, car) }
+}
+
+pub spec fn is_same_but_for_pass(before: Traffic, now: Traffic) -> Bool {
+  identical(now, Traffic { ..before, pass: now.pass })
 }
 
 pub spec fn is_in_clear_stretch(traffic: Traffic, car: Oncoming) -> Bool {

@@ -5,7 +5,7 @@ import ./cupboards { Cupboard, Kitchen }
 import ./engine { Engine }
 import ./guest { Guest }
 import ./route { Leg, Route }
-import ./traffic { Departure, Sight, Traffic }
+import ./traffic { Departure, Sight, Traffic, has_room, is_free_to_go, is_same_but_for_pass }
 import ./units { meter, second }
 import ./van { Van, full_momentum, turnout_mouth }
 import ./vehicles { VanSpeed }
@@ -43,6 +43,7 @@ pub type Trip {
   events: List<Event> = [],
   rng: Rng,
 }
+  claim every number in @waved { number < @traffic.arrivals }
 
 pub fn Trip.new(route: Route, seed: Int) -> Trip {
   var rng = random.new(seed)
@@ -78,7 +79,20 @@ pub fn Trip.take_events(edit self) -> List<Event> { replace(edit @events, []) }
 pub fn Trip.signal(edit self) { @van.signal(@route, @traffic.van) }
 
 pub fn Trip.wave(edit self, number: Int) {
-  claim @traffic.line == old @traffic.line
+  claim is_same_but_for_pass(old @traffic, @traffic)
+
+  // The first rule. Nobody but this driver goes, or is put down to go next.
+  claim @traffic.pass == old @traffic.pass or has_pulled_out(old @traffic, @traffic, [number])
+  claim @waved == old @waved or @waved == old @waved + [number]
+
+  // They do go if they can.
+  claim if not old @is_over() and not old @waved.has(number) {
+    every place, follower in @traffic.line {
+      if follower.number == number and is_free_to_go(old @traffic, place) {
+        @traffic.pass?.place == place
+      }
+    }
+  }
 
   place = @traffic.place_of(number) else return
   if @is_over() or @is_passing(number) or @waved.has(number) { return }
@@ -99,6 +113,13 @@ fn Trip.count_false_wave(edit self, number: Int) {
 }
 
 pub fn Trip.tick(edit self) {
+  // The first rule: only a driver who's been waved starts a pass, and only with room for it.
+  claim if old @traffic.pass is none and @traffic.pass is not none {
+    has_pulled_out(old @traffic, @traffic, old @waved)
+  }
+
+  claim every number in @waved { old @waved.has(number) }
+
   if @is_over() { return }
   @ticks += 1
   @bring_on_traffic()
@@ -132,6 +153,10 @@ fn Trip.bring_on_traffic(edit self) {
 
 // A waiting driver keeps looking. If the gap closes before their turn, they don't blame the player.
 fn Trip.send_off_waved_drivers(edit self) {
+  claim is_same_but_for_pass(old @traffic, @traffic)
+  claim @traffic.pass == old @traffic.pass or has_pulled_out(old @traffic, @traffic, old @waved)
+  claim every number in @waved { old @waved.has(number) }
+
   for number in replace(edit @waved, []) {
     place = @traffic.place_of(number) else continue
     match @traffic.wave(place) {
@@ -196,4 +221,12 @@ fn Trip.try_patience(edit self) {
     guest.waited += 1
     if had_patience and guest.is_out_of_patience() { @events.push(:lost_patience(follower.number)) }
   }
+}
+
+// A pass has begun. Its driver is one of those in `waved`, and had the clear road that they need.
+pub spec fn has_pulled_out(before: Traffic, now: Traffic, waved: [Int]) -> Bool {
+  before.pass is none
+    and now.pass is some(pass)
+    and has_room(before, pass.place)
+    and waved.has(before.line[pass.place].number)
 }

@@ -28,6 +28,16 @@ test "a second driver who's waved waits for the first, and then goes" {
   expect order(trip) == [2, 3]
 }
 
+test "it's the waiting driver who goes, and not the first in line" {
+  var trip = Trip(:meadow, 1)
+  trip.next_oncoming_tick = Int.max_value()
+  drive_to(edit trip, 470)
+  for number in [2, 1] { trip.wave(number) }
+  expect trip.is_passing(2) and trip.waved == [1]
+  run(edit trip, 10)
+  expect order(trip)[..2] == [0, 3]
+}
+
 test "a waiting driver stands down, with no hard feelings, if the gap closes" {
   var trip = Trip(:meadow, 1)
   trip.next_oncoming_tick = Int.max_value()

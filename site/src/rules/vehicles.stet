@@ -36,8 +36,16 @@ pub fn Kind.ticks_to_pass(self, behind: Int) -> Int { (behind + @final_lead()) /
 pub fn Kind.road_needed(self, behind: Int) -> Int {
   claim result >= @final_lead() + @ticks_to_pass(behind) * closing_speed
   claim result % meter == 0
+  claim result == road_to_pass(self, behind)
 
   (@final_lead() + @ticks_to_pass(behind) * closing_speed).ceil_div(meter) * meter
+}
+
+// The same for claims to use, where it can't overflow, and doesn't change if the code does.
+pub spec fn road_to_pass(kind: Kind, behind: Int) -> Int {
+  lead = kind.length + cut_in_gap
+  ticks = (behind + lead) / kind.gain
+  (lead + ticks * (van_top_speed + oncoming_speed)).ceil_div(meter) * meter
 }
 
 // A motorcycle makes up 7 + 2.4 + 2.5 m in 62 ticks, which uses 4.9 + 62 × 0.21 = 17.92 m.
