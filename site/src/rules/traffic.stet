@@ -184,6 +184,7 @@ pub fn Traffic.send_oncoming(edit self, paint: Size) {
 pub fn Traffic.advance(edit self, speed: VanSpeed, sight: Sight) -> Departure? {
   // The second rule: the line keeps its order, and loses a driver only to a finished pass or a
   // turnout.
+  claim keeps_order(old self, self)
   claim match result {
     none => has_same_drivers(@line, old @line)
     some(gone) => is_fair_departure(old self, gone, @line) and gone.at - gone.kind.length > @van
@@ -293,12 +294,16 @@ pub spec fn is_beside_line(traffic: Traffic, place: Size, car: Oncoming) -> Bool
   0 <= traffic.van - car.tail() <= follower.behind + follower.kind.length
 }
 
-// All the road that the driver at `place` needs is in view and has no car on it, with 2 m to spare.
+// The road from the van to `end` is in view and has no car on it, with 2 m to spare.
+pub spec fn is_clear_to(traffic: Traffic, end: Int) -> Bool {
+  end + 2 * meter <= traffic.horizon and every car in traffic.oncoming {
+    car.at + oncoming_length <= traffic.van or end + 2 * meter <= car.at
+  }
+}
+
 pub spec fn has_room(traffic: Traffic, place: Size) -> Bool {
   follower = traffic.line.get(place) else return false
-  end = traffic.van + road_to_pass(follower.kind, follower.behind) + 2 * meter
-  end <= traffic.horizon
-    and every car in traffic.oncoming { car.at + oncoming_length <= traffic.van or end <= car.at }
+  is_clear_to(traffic, traffic.van + road_to_pass(follower.kind, follower.behind))
 }
 
 pub spec fn is_free_to_go(traffic: Traffic, place: Size) -> Bool {
@@ -331,6 +336,25 @@ pub spec fn is_fair_departure(before: Traffic, gone: Departure, line: [Follower]
     and place < before.line.size
     and before.line[place].number == gone.number
     and has_same_drivers(line, before.line[..place] + before.line[place + 1..])
+}
+
+// The line is as it was, but for newcomers at the back, and one driver who has fairly got past.
+pub spec fn keeps_order(before: Traffic, now: Traffic) -> Bool {
+  leavers = before.line.size + (now.arrivals - before.arrivals) - now.line.size
+  may_leave = if before.pass is some(pass) {
+    pass.ticks_left == 1
+  } else {
+    before.berth != :on_road
+  }
+
+  vacated = before.pass?.place else 0
+
+  (leavers == 0 or (leavers == 1 and may_leave)) and every place, follower in now.line {
+    match before.line.get(if place < vacated { place } else { place + leavers }) {
+      some(earlier) => follower.number == earlier.number and follower.kind == earlier.kind
+      none => follower.number >= before.arrivals
+    }
+  }
 }
 
 // The harm that the rules are there to prevent. No oncoming car ever touches any part of a passer.

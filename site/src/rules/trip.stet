@@ -5,7 +5,10 @@ import ./cupboards { Cupboard, Kitchen }
 import ./engine { Engine }
 import ./guest { Guest }
 import ./route { Leg, Route }
-import ./traffic { Departure, Sight, Traffic, has_room, is_free_to_go, is_same_but_for_pass }
+import ./traffic {
+  Departure, Sight, Traffic, has_driven_on, has_room, is_free_to_go, is_in_clear_stretch,
+  is_one_tick_on, is_same_but_for_pass, keeps_order,
+}
 import ./units { meter, second }
 import ./van { Van, full_momentum, turnout_mouth }
 import ./vehicles { VanSpeed }
@@ -120,6 +123,18 @@ pub fn Trip.tick(edit self) {
 
   claim every number in @waved { old @waved.has(number) }
 
+  // The second rule: the line keeps its order, but for a finished pass or a turnout.
+  claim keeps_order(old @traffic, @traffic)
+
+  // The third rule: no car turns up in the stretch that was just shown as clear.
+  claim every car in @traffic.oncoming { not is_in_clear_stretch(old @traffic, car) }
+
+  // Until the trip is over, each car drives on, and so does a passer.
+  claim old @is_over() or has_driven_on(old @traffic.oncoming, @traffic.oncoming, @traffic.van)
+  claim if old @traffic.pass is some(pass) {
+    if @traffic.pass is some(now) { is_one_tick_on(pass, now) } else { pass.ticks_left == 1 }
+  }
+
   if @is_over() { return }
   @ticks += 1
   @bring_on_traffic()
@@ -139,6 +154,21 @@ fn Trip.sight(self) -> Sight { @engine.limit_sight(@route.sight_from(@traffic.va
 
 // Drivers arrive by how far the van has come, so waiting in a turnout doesn't get rid of them all.
 fn Trip.bring_on_traffic(edit self) {
+  claim @traffic.line.size - old @traffic.line.size == @traffic.arrivals - old @traffic.arrivals
+  claim @traffic.line.size >= old @traffic.line.size and every place, follower in @traffic.line {
+    if place < old @traffic.line.size {
+      follower == (old @traffic.line)[place]
+    } else {
+      follower.number >= old @traffic.arrivals
+    }
+  }
+
+  claim @traffic.pass == old @traffic.pass and @traffic.berth == old @traffic.berth
+  claim @traffic.van == old @traffic.van and @traffic.horizon == old @traffic.horizon
+  claim every car in @traffic.oncoming {
+    old @traffic.oncoming.has(car) or car.at > @traffic.horizon
+  }
+
   spacing = (@route.summit() - last_arrival_margin) / (@drivers.size - 1)
   if @drivers.get(@guests.size) is some(driver) and @traffic.van >= @guests.size * spacing {
     @traffic.join(driver.kind)
@@ -156,6 +186,9 @@ fn Trip.send_off_waved_drivers(edit self) {
   claim is_same_but_for_pass(old @traffic, @traffic)
   claim @traffic.pass == old @traffic.pass or has_pulled_out(old @traffic, @traffic, old @waved)
   claim every number in @waved { old @waved.has(number) }
+
+  // No pass is so short that it ends in the tick in which it starts.
+  claim if old @traffic.pass is none and @traffic.pass is some(pass) { pass.ticks_left > 1 }
 
   for number in replace(edit @waved, []) {
     place = @traffic.place_of(number) else continue
@@ -186,6 +219,8 @@ fn Trip.steer(edit self) {
 }
 
 fn Trip.run_engine(edit self) {
+  claim identical(@traffic, old @traffic) and @waved == old @waved
+
   if @van.is_stopped() { return @engine.rest() }
 
   was_boiling = @engine.is_boiling
@@ -196,6 +231,8 @@ fn Trip.run_engine(edit self) {
 
 // Whatever falls out goes through the back door, and hits the first in line if they've caught up.
 fn Trip.shake_cupboards(edit self) {
+  claim identical(@traffic, old @traffic) and @waved == old @waved
+
   if @van.is_stopped() { return }
 
   roughness = if @leg().surface == :cobbles { 4 } else { 1 }
@@ -212,6 +249,8 @@ fn Trip.shake_cupboards(edit self) {
 
 // A driver's wait ends as soon as they're moving past.
 fn Trip.try_patience(edit self) {
+  claim identical(@traffic, old @traffic) and @waved == old @waved
+
   if @traffic.berth == :in_turnout { return }
 
   for follower in @traffic.line {
