@@ -3,6 +3,8 @@ import icons { Icon }
 import ./game
 import ./keys
 import ./rules/advice { advice_for }
+import ./rules/traffic { Traffic }
+import ./rules/trip { Trip }
 import ./sound/speaker
 import ./views/controls { Controls }
 import ./views/drivers { Drivers }
@@ -11,6 +13,16 @@ import ./views/progress { Progress }
 import ./views/stage { Stage }
 import ./views/summit { Summit }
 import ./views/title { Title }
+
+// The three rules are proved of Trip.wave and Trip.tick, so nothing on the page may go round them.
+claim never uses Traffic.new except [Trip.new]
+claim never uses Traffic.wave except [Trip.wave, Trip.tick]
+claim never uses Traffic.advance except [Trip.tick]
+claim never uses Traffic.join except [Trip.tick]
+claim never uses Traffic.send_oncoming except [Trip.tick]
+claim never uses Traffic.enter_turnout except [Trip.tick]
+claim never uses Traffic.leave_turnout except [Trip.tick]
+claim never uses Trip.wave except [game.act]
 
 view Page() {
   <main class="game light" on.keydown={keys.press(event)}>

@@ -67,6 +67,8 @@ task pause_when_away {
 }
 
 pub fn act(choice: Action) {
+  claim before Trip.wave(_, number) { choice == :wave(number) }
+
   if @phase != :driving { return }
 
   match choice {

@@ -77,9 +77,17 @@ pub fn Trip.just_refused(self) -> Int? {
   none
 }
 
-pub fn Trip.take_events(edit self) -> List<Event> { replace(edit @events, []) }
+pub fn Trip.take_events(edit self) -> List<Event> {
+  claim identical(self, Trip { ..old self, events: [] })
 
-pub fn Trip.signal(edit self) { @van.signal(@route, @traffic.van) }
+  replace(edit @events, [])
+}
+
+pub fn Trip.signal(edit self) {
+  claim identical(self, Trip { ..old self, van: @van })
+
+  @van.signal(@route, @traffic.van)
+}
 
 pub fn Trip.wave(edit self, number: Int) {
   claim is_same_but_for_pass(old @traffic, @traffic)
