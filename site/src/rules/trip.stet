@@ -131,11 +131,18 @@ pub fn Trip.tick(edit self) {
 
   claim every number in @waved { old @waved.has(number) }
 
+  // The other lane isn't left idle while a waved driver could use it.
+  claim old @is_over() or @traffic.pass is not none or are_all_held_back(old @traffic, old @waved)
+
   // The second rule: the line keeps its order, but for a finished pass or a turnout.
   claim keeps_order(old @traffic, @traffic)
 
   // The third rule: no car turns up in the stretch that was just shown as clear.
   claim every car in @traffic.oncoming { not is_in_clear_stretch(old @traffic, car) }
+
+  // No more road comes into view than the bends allow.
+  claim @traffic.horizon
+    <= max(old @traffic.horizon, @traffic.van + old @route.sight_from(@traffic.van))
 
   // Until the trip is over, each car drives on, and so does a passer.
   claim old @is_over() or has_driven_on(old @traffic.oncoming, @traffic.oncoming, @traffic.van)
@@ -194,11 +201,15 @@ fn Trip.send_off_waved_drivers(edit self) {
   claim is_same_but_for_pass(old @traffic, @traffic)
   claim @traffic.pass == old @traffic.pass or has_pulled_out(old @traffic, @traffic, old @waved)
   claim every number in @waved { old @waved.has(number) }
+  claim @traffic.pass is not none or are_all_held_back(old @traffic, old @waved)
 
   // No pass is so short that it ends in the tick in which it starts.
   claim if old @traffic.pass is none and @traffic.pass is some(pass) { pass.ticks_left > 1 }
 
-  for number in replace(edit @waved, []) {
+  waiting = replace(edit @waved, [])
+  for i, number in waiting {
+    invariant @traffic.pass is not none or are_all_held_back(old @traffic, waiting[..i])
+
     place = @traffic.place_of(number) else continue
     match @traffic.wave(place) {
       :go => @events.push(:pulled_out(number))
@@ -276,4 +287,10 @@ pub spec fn has_pulled_out(before: Traffic, now: Traffic, waved: [Int]) -> Bool 
     and now.pass is some(pass)
     and has_room(before, pass.place)
     and waved.has(before.line[pass.place].number)
+}
+
+pub spec fn are_all_held_back(traffic: Traffic, waved: [Int]) -> Bool {
+  every place, follower in traffic.line {
+    not (waved.has(follower.number) and is_free_to_go(traffic, place))
+  }
 }
