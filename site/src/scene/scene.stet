@@ -42,6 +42,12 @@ pub fn Scene.draw(
   trip: Trip,
   recent: [Happening],
 ) -> List<Target> {
+  // The guides are drawn throughout a drive, and from the same traffic as the vehicles are.
+  claim framing.is_backdrop or (sightline.draw_clear_stretch called and sightline.draw_label called)
+  claim before sightline.draw_clear_stretch(_, _, shown) { shown == trip.traffic }
+  claim before sightline.draw_label(_, _, shown) { shown == trip.traffic }
+  claim before figures.oncoming(_, shown) { shown == trip.traffic }
+
   van = to_meters(trip.traffic.van)
   var camera = Camera(@course, van, framing.size, framing.pull_back)
   if framing.is_backdrop { camera.make_room_for_panel() }

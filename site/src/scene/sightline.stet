@@ -1,7 +1,7 @@
 // Shows how much road is clear, and hides the rest in cloud.
 import browser
 import math { tau }
-import ../rules/traffic { Traffic }
+import ../rules/traffic { Traffic, is_clear_to }
 import ../rules/units { meter, to_meters }
 import ./course { Course, lane }
 import ./painter { Painter }
@@ -15,15 +15,25 @@ const green = hex(0x4ee8a0)
 const puff_spacing = 2
 
 pub fn draw_clear_stretch(painter: Painter, course: Course, traffic: Traffic) {
-  if traffic.clear_road() == 0 { return }
+  // What's painted is the clear road: all of it, and nothing that's hidden or has a car on it.
+  claim (paint_green called) == (traffic.clear_road() > 0)
+  claim before paint_green(_, _, from, to) {
+    from == traffic.van and is_clear_to(traffic, to) and not is_clear_to(traffic, to + 1)
+  }
 
-  (from, to) = (to_meters(traffic.van), to_meters(traffic.van + traffic.clear_road()))
-  outline = strip(course, from, to, 0.25, half_width - 0.15)
+  length = traffic.clear_road()
+  if length > 0 {
+    paint_green(painter, course, traffic.van, traffic.van + length)
+  }
+}
+
+fn paint_green(painter: Painter, course: Course, from: Int, to: Int) {
+  outline = strip(course, to_meters(from), to_meters(to), 0.25, half_width - 0.15)
   painter.polygon(outline.map(place => painter.camera.project(place)), green)
 
   // There's a rung every ten meters.
-  for meters in 10..traffic.clear_road() / meter by 10 {
-    at = from + F64(meters)
+  for meters in 10..(to - from) / meter by 10 {
+    at = to_meters(from) + F64(meters)
     painter.face(strip(course, at - 0.15, at + 0.15, 0.25, half_width - 0.15), hex(0xffffff))
   }
 }
@@ -78,6 +88,9 @@ fn fill_bank(painter: Painter, puffs: [(Pixel, F64)], style: Str) {
 }
 
 pub fn draw_label(painter: Painter, course: Course, traffic: Traffic) {
+  claim (tags.draw_pill called) == (traffic.clear_road() >= meter)
+  claim before tags.draw_pill(_, text) { text == "{traffic.clear_road() / meter} m clear" }
+
   meters = traffic.clear_road() / meter
   if meters == 0 { return }
 

@@ -91,6 +91,9 @@ fn ink_for(status: Status) -> Ink {
 }
 
 pub fn draw_pill(painter: Painter, text: Str, anchor: Pixel, center: Pixel, ink: Ink) {
+  claim Painter.write.calls.size == 1
+  claim before Painter.write(_, written) { written == text }
+
   pen = painter.pen
   painter.trace([anchor, center])
   pen.stroke_style = ink.paper
