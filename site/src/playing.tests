@@ -1,11 +1,12 @@
 // Helpers for the page tests.
 import test_tabs { BrowserTab, css, open_tab }
+import ./rules/route { Route }
 
-// Starts up Cowbell Saddle. Frames are slow to paint without a GPU, so there are only two a second.
-pub fn set_off() -> BrowserTab {
+// Starts up a pass. Frames are slow to paint without a GPU, so there are only two a second.
+pub fn set_off(route: Route = :meadow) -> BrowserTab {
   tab = open_tab("/")
   tab.set_frame_rate(2)
-  tab.click(css("#meadow"))
+  tab.click(css("#{route.name}"))
   tab
 }
 

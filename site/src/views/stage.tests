@@ -1,30 +1,82 @@
 // These check the picture itself. Ten seconds into Cowbell Saddle the van is 32.8 m up the road, a
 // motorcycle is 7 m behind that, and the road is clear up to 93 m.
 import test_tabs { BrowserTab, TestColor, css, wait }
-import ../playing { needs, set_off }
+import ../playing { needs, reading, set_off }
+import ../rules/route { Route }
 import ../scene/camera { Camera }
 import ../scene/course { Course, lane }
 import ../scene/space { up }
 
 with test_tabs
 
-fn spot_on_road(tab: BrowserTab, at: F64, left: F64, height: F64) -> Pixel {
-  (box, road) = (tab.bounding_box(css("canvas")), Course(:meadow))
-  Camera(road, 32.8, pixel(box.width, box.height), 1.0)
+const clear_green = TestColor { r: 0x4e, g: 0xe8, b: 0xa0, a: 255 }
+
+// What a tab shows while the van is `van` meters up the road.
+data Picture { tab: BrowserTab, route: Route = :meadow, van: F64 = 32.8 }
+
+fn Picture.spot(self, at: F64, left: F64, height: F64) -> Pixel {
+  (box, road) = (@tab.bounding_box(css("canvas")), Course(@route))
+  Camera(road, @van, pixel(box.width, box.height), 1.0)
     .project(road.place(at, left: left) + up(height))
 }
 
-fn is_painted_clear(tab: BrowserTab, at: F64) -> Bool {
-  spot = spot_on_road(tab, at, lane, 0.0)
-  tab.color_at(css("canvas"), spot.x, spot.y) == TestColor { r: 0x4e, g: 0xe8, b: 0xa0, a: 255 }
+fn Picture.color_in_other_lane(self, at: F64, height: F64) -> TestColor {
+  spot = @spot(at, lane, height)
+  @tab.color_at(css("canvas"), spot.x, spot.y)
+}
+
+// Those of these distances up the road at which it's painted as clear.
+fn Picture.green_among(self, distances: [F64]) -> List<F64> {
+  distances.filter(at => @color_in_other_lane(at, 0.0) == clear_green)
+}
+
+// A car's paint is chosen at random, but it's always more vivid than any road.
+fn Picture.has_car(self, at: F64) -> Bool {
+  color = @color_in_other_lane(at, 0.6)
+  levels = [color.r, color.g, color.b].sorted()
+  levels[2] - levels[0] > 60 and color != clear_green
+}
+
+fn Picture.has_cloud(self, at: F64) -> Bool {
+  color = @color_in_other_lane(at, 0.6)
+  [color.r, color.g, color.b].all(level => level > 180)
 }
 
 test "the green stretch runs from the van to the end of the clear road, and no further" {
   set_time_limit(120s)
   tab = set_off()
   wait(10s)
-  expect [25.0, 38.0, 68.0, 90.0, 96.0].map(at => is_painted_clear(tab, at))
-    == [false, true, true, true, false]
+  expect Picture { tab }.green_among([25.0, 38.0, 68.0, 90.0, 96.0]) == [38.0, 68.0, 90.0]
+}
+
+// Larch Gap bends at 80 m and 120 m, and its first oncoming car comes at the same time on any trip.
+test "the green stretch and its figure give way to an oncoming car, and come back behind it" {
+  set_time_limit(120s)
+  tab = set_off(route: :forest)
+
+  // The car is at 117 m, and hidden.
+  wait(18s)
+  hidden = Picture { tab, route: :forest, van: 65.8 }
+  expect hidden.green_among([72.0, 77.0, 80.0, 95.0]) == [72.0, 77.0]
+  expect hidden.has_cloud(117.2) and reading(tab, ".clear-road strong") == "12 m"
+
+  // It's at 100 m, and the road can be seen for 20 m beyond that.
+  wait(2s)
+  in_view = Picture { tab, route: :forest, van: 74.2 }
+  expect in_view.green_among([82.0, 97.0, 99.5, 114.0, 117.0]) == [82.0, 97.0]
+  expect in_view.has_car(100.4) and not in_view.has_car(114.0) and not in_view.has_cloud(114.0)
+  expect reading(tab, ".clear-road strong") == "24 m"
+
+  // It's level with the van's nose.
+  wait(2s)
+  level = Picture { tab, route: :forest, van: 82.5 }
+  expect level.green_among([95.0, 105.0, 116.0]).is_empty()
+  expect reading(tab, ".clear-road strong") == "0 m"
+
+  wait(1s)
+  gone_by = Picture { tab, route: :forest, van: 86.5 }
+  expect gone_by.green_among([95.0, 105.0, 115.0, 120.0]) == [95.0, 105.0, 115.0]
+  expect reading(tab, ".clear-road strong") == "31 m"
 }
 
 test "a click on a vehicle waves it past, and a click on the hillside doesn't" {
@@ -32,7 +84,7 @@ test "a click on a vehicle waves it past, and a click on the hillside doesn't" {
   tab = set_off()
   wait(10s)
   for (left, expected) in [(20.0, "18 m"), (-lane, "Going")] {
-    spot = spot_on_road(tab, 24.6, left, 1.0)
+    spot = Picture { tab }.spot(24.6, left, 1.0)
     tab.point_at(css("canvas"), spot.x, spot.y)
     tab.pointer_down()
     tab.pointer_up()
@@ -48,7 +100,7 @@ test "on a phone the controls fit, and a tap on a vehicle waves it past" {
   expect not tab.overflows_horizontally(css("html, .panel, .control, .top-bar"))
   expect tab.bounding_box(css("canvas")).height > 450.0
 
-  spot = spot_on_road(tab, 24.6, -lane, 1.0)
+  spot = Picture { tab }.spot(24.6, -lane, 1.0)
   tab.finger_down(css("canvas"), spot.x, spot.y)
   tab.finger_up()
   expect needs(tab) == ["Going"]
