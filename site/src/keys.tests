@@ -12,6 +12,21 @@ test "the keys work the van" {
   expect reading(tab, "#heater small") == "Steamed up"
 }
 
+test "a number key means a place in the line, after others have left it" {
+  set_time_limit(120s)
+  tab = set_off()
+  wait(10s)
+  tab.press("1")
+  wait(10s)
+  expect names_in_line(tab) == ["Dr. Okafor"]
+  wait(4s)
+  tab.press("2")
+  expect reading(tab, ".advice") == "There wasn't enough clear road for Big Ueli."
+  wait(1s)
+  tab.press("1")
+  expect names_in_line(tab) == ["Dr. Okafor", "Big Ueli"] and needs(tab)[0] == "Going"
+}
+
 test "a held key waves on only one driver" {
   set_time_limit(120s)
   tab = set_off()

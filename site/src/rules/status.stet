@@ -1,4 +1,5 @@
 // What the player is told about each driver in the line.
+import ./traffic
 import ./trip { Trip }
 import ./units { meter }
 
@@ -6,6 +7,26 @@ pub type Status = needs(meters: Int) | has_room(meters: Int) | waved | passing |
 
 // Only the first pass says who has room. After that, judging the gap is the player's job.
 pub fn status_of(trip: Trip, place: Size) -> Status {
+  // Comparing a driver's figure with that of the clear road always tells whether they have room.
+  claim if result is :needs(figure) | :has_room(figure) {
+    if trip.traffic.clear_road() returns clear {
+      (clear / meter >= figure) == traffic.has_room(trip.traffic, place)
+    }
+  }
+
+  // A figure is green just when they have room and the van is on the road, on the first pass alone.
+  claim if result is :needs(_) | :has_room(_) {
+    (result is :has_room(_))
+      == (trip.route == :meadow
+        and trip.traffic.berth == :on_road
+        and traffic.has_room(trip.traffic, place))
+  }
+
+  // Everyone who's waiting for a wave has a figure.
+  claim if trip.traffic.berth == :on_road and trip.traffic.pass?.place != place {
+    result is :needs(_) | :has_room(_) or trip.waved.has(trip.traffic.line[place].number)
+  }
+
   follower = trip.traffic.line[place]
   if trip.is_passing(follower.number) { return :passing }
   if trip.waved.has(follower.number) { return :waved }
@@ -17,6 +38,8 @@ pub fn status_of(trip: Trip, place: Size) -> Status {
 }
 
 pub fn Status.label(self) -> Text {
+  claim if self is :needs(figure) | :has_room(figure) { result == "{figure} m" }
+
   match self {
     :needs(meters) | :has_room(meters) => "{meters} m"
     :waved => "Next"

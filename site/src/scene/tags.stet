@@ -77,6 +77,14 @@ pub fn driver_at(targets: [Target], spot: Pixel) -> Int? {
 }
 
 pub fn draw(painter: Painter, trip: Trip, tag: Tag) {
+  // A tag says just what its own driver's status does.
+  claim before status_of(_, asked) { trip.traffic.line[asked].number == tag.number }
+  claim before draw_pill(_, text, _, _, ink) {
+    last status_of returned told
+      and text == told.label()
+      and (ink == green) == (told is :has_room(_))
+  }
+
   place = trip.traffic.place_of(tag.number) else return
   status = status_of(trip, place)
   draw_pill(painter, status.label(), tag.anchor, tag.center, ink_for(status))
