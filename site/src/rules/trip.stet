@@ -68,13 +68,10 @@ pub fn Trip.is_passing(self, number: Int) -> Bool {
   @traffic.line[pass.place].number == number
 }
 
-// A driver who's been given a false wave in the last two seconds.
+// The latest driver to be given a false wave, if that was in the last two seconds.
 pub fn Trip.just_refused(self) -> Int? {
-  for number, tick in @refusals {
-    if @ticks - tick < 2 * second { return number }
-  }
-
-  none
+  (number, tick) = try @refusals.map((refused, at) => (refused, at)).max_by(refusal => refusal.1)
+  if @ticks - tick < 2 * second { number } else { none }
 }
 
 pub fn Trip.take_events(edit self) -> List<Event> {

@@ -18,6 +18,19 @@ test "a wave into a blind bend is refused, and a double click counts once" {
   expect order(trip) == [0, 1, 2]
 }
 
+test "after two false waves, the player is told about the later one" {
+  var trip = Trip(:meadow, 1)
+  drive_to(edit trip, 200)
+  for number in [1, 2, 1] {
+    trip.wave(number)
+    expect trip.just_refused() == number
+    run(edit trip, 1)
+  }
+
+  run(edit trip, 1)
+  expect trip.just_refused() is none
+}
+
 test "a second driver who's waved waits for the first, and then goes" {
   var trip = Trip(:meadow, 1)
   trip.next_oncoming_tick = Int.max_value()
