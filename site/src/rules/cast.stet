@@ -2,11 +2,13 @@
 import random { Rng }
 import ./vehicles { Kind }
 
-// `patience` is in seconds.
+// In seconds.
+pub type Patience = Int where it > 0
+
 pub data Driver {
   name: Text,
   kind: Kind,
-  patience: Int,
+  patience: Patience,
   errand: Text,
   thanks: Text,
   complaint: Text,

@@ -48,6 +48,7 @@ pub fn Kitchen.shake(edit self, cupboard: Cupboard, roughness: Int) -> Bool {
   // Nothing is lost from behind a door that's closed.
   claim if result { old @door(cupboard) == :open }
   claim @stock(cupboard) == old @stock(cupboard) - (if result { 1 } else { 0 })
+  claim every other: Cupboard { other == cupboard or @stock(other) == old @stock(other) }
 
   edit shelf = @shelves[Int(cupboard)]
   if shelf.stock == 0 { return false }
@@ -64,6 +65,7 @@ pub fn Kitchen.shake(edit self, cupboard: Cupboard, roughness: Int) -> Bool {
 
 pub fn Kitchen.slam(edit self, cupboard: Cupboard) {
   claim @door(cupboard) == :shut
+  claim every shelf: Cupboard { @stock(shelf) == old @stock(shelf) }
 
   for edit shelf in @shelves { shelf.looseness += jolt }
   @shelves[Int(cupboard)] = Shelf { stock: @stock(cupboard) }

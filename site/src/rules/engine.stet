@@ -52,8 +52,9 @@ pub fn Engine.can_pour(self) -> Bool { @cups > 0 and @heat >= cold + cup_cooling
 
 pub fn Engine.pour(edit self) -> Bool {
   claim result == old @can_pour()
+  claim result == (old @cups > 0 and old @heat >= 90 * degree)
   claim if result {
-    @cups == old @cups - 1 and @heat == old @heat - cup_cooling
+    @cups == old @cups - 1 and @heat == old @heat - 20 * degree
   } else {
     identical(self, old self)
   }

@@ -13,8 +13,8 @@ pub type Stars = Int where 1 <= it <= 5
 // `way` is how they got past, and `pelted_from` is the cupboard that last spilled in front of them.
 pub data Guest {
   driver: Driver,
-  waited: Int = 0,
-  false_waves: Int = 0,
+  waited: Size = 0,
+  false_waves: Size = 0,
   pelted_from: Cupboard? = none,
   way: Way? = none,
 }
@@ -45,6 +45,11 @@ pub fn Guest.stars(self) -> Stars {
 
 pub fn Guest.is_thankful(self) -> Bool {
   claim if result { @way is not none and not @is_out_of_patience() }
+
+  // Each false wave counts as five more seconds of waiting, and being hit as eight.
+  spec pelting = if @pelted_from is none { 0 } else { 8 }
+  spec endured = @waited + (5 * @false_waves + pelting) * second
+  claim result == (@way is not none and endured < @driver.patience * second)
 
   @stars() >= 3
 }

@@ -13,6 +13,16 @@ pub Logbook is Json
 pub fn Logbook.entry(self, route: Route) -> Entry? { @entries.get(route.name) }
 
 pub fn Logbook.record(edit self, route: Route, points: Int, earned: [Sticker]) {
+  // The pass keeps its best score and every sticker ever earned on it, and gets nothing else.
+  spec before = old @entry(route)
+  claim @entry(route) is some(entry) and entry.best == max(before?.best else points, points)
+  claim @entry(route) is some(entry) and every sticker: Sticker {
+    entry.stickers.has(sticker)
+      == (earned.has(sticker) or (before?.stickers.has(sticker) else false))
+  }
+
+  claim every other: Route { other == route or @entry(other) == old @entry(other) }
+
   @entries[route.name] =
     improved(@entry(route) else Entry { best: points, stickers: [] }, points, earned)
 }
