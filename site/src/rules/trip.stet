@@ -47,6 +47,15 @@ pub type Trip {
   rng: Rng,
 }
   claim every number in @waved { number < @traffic.arrivals }
+  // The guest book agrees with the road: each driver is either in the line or down as having got
+  // past.
+  claim @guests.size == @traffic.arrivals
+  claim every follower in @traffic.line {
+    @guests.get(follower.number) is some(guest)
+      and guest.driver.kind == follower.kind
+      and guest.way is none
+  }
+  claim @guests.count(guest => guest.way is none) == @traffic.line.size
 
 pub fn Trip.new(route: Route, seed: Int) -> Trip {
   var rng = random.new(seed)

@@ -101,8 +101,7 @@ fn play_at_random(edit trip: Trip, edit rng: Rng) {
   }
 }
 
-// The proofs cover Traffic alone. This checks that Trip, which keeps the guest book, agrees with
-// it.
+// No proof says that a trip ends, that everyone arrives, or that the van only stops in a turnout.
 test "however it's played, a trip ends with each driver either past or still in line" {
   var rng = random.new(each(0..8))
   var trip = Trip(each(Route.meadow, Route.forest, Route.glacier), rng.below(1000))
