@@ -1,3 +1,5 @@
+import ./careless { play_at_random }
+
 fn run(edit trip: Trip, seconds: Int) {
   for _ in 0..seconds * second { trip.tick() }
 }
@@ -89,16 +91,6 @@ test "what falls from a cupboard hits only the first in line" {
   var trip = Trip(:meadow, 1)
   run(edit trip, 40)
   expect trip.guests[0].pelted_from == :teacups and trip.guests[1].pelted_from is none
-}
-
-fn play_at_random(edit trip: Trip, edit rng: Rng) {
-  match rng.below(400) {
-    0..=19 => trip.wave(rng.below(trip.guests.size + 1))
-    20 => trip.signal()
-    21 => trip.engine.switch_heater()
-    22 => _ = trip.engine.pour()
-    else => return
-  }
 }
 
 // No proof says that a trip ends, that everyone arrives, or that the van only stops in a turnout.

@@ -13,8 +13,8 @@ import ./painter { Painter }
 import ./road { turnout_depth }
 import ./space { Point, ease, up }
 
-// How long a passer takes to change lanes.
-const swerve_ticks = 22.0
+// How long a passer takes to change lanes. Much longer, and a roadster clips the vehicle in front.
+const swerve_ticks = 18.0
 
 // `left` is its distance from the center line, and `number` is its driver's if it can be waved on.
 pub data Figure {

@@ -19,3 +19,17 @@ test "a passer is drawn in the other lane while it's beside the van" {
   beside_van = course.place(to_meters(trip.traffic.van), left: lane)
   expect (followers(course, trip)[0].pose.origin - beside_van).length() < 0.2
 }
+
+test "the quickest passers pull out without clipping the truck in front" {
+  (kind, half_width) = each((Kind.motorcycle, 0.6), (Kind.roadster, 1.07))
+  var traffic = Traffic(100 * meter)
+  for newcomer in [Kind.milk_truck, kind] { traffic.join(newcomer) }
+  for _ in 0..15 * second { _ = traffic.advance(0, 0) }
+  expect traffic.wave(1) == :go
+
+  // The truck's tail is 15 m behind the van's nose, and its side is 0.5 m from the center line.
+  while traffic.pass is some(pass) and pass.lead() < 0 {
+    if pass.lead() > -15 * meter { expect passing_offset(pass) - half_width > -0.5 }
+    _ = traffic.advance(0, 0)
+  }
+}
