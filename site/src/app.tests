@@ -28,6 +28,16 @@ test "a driver without enough road stays in line when waved" {
   expect names_in_line(tab) == ["Zuzu", "Dr. Okafor", "Big Ueli"]
 }
 
+test "a card means its own driver, after others have left the line" {
+  set_time_limit(120s)
+  tab = set_off()
+  wait(10s)
+  tab.click("Wave Zuzu past")
+  wait(10s)
+  tab.click("Wave Dr. Okafor past")
+  expect reading(tab, ".advice") == "There wasn't enough clear road for Dr. Okafor."
+}
+
 test "the gauges follow the climb" {
   set_time_limit(120s)
   tab = set_off()

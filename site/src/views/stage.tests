@@ -3,9 +3,13 @@
 import test_tabs { BrowserTab, TestColor, css, wait }
 import ../playing { needs, reading, set_off }
 import ../rules/route { Route }
+import ../rules/trip { Trip }
+import ../rules/units { second }
 import ../scene/camera { Camera }
 import ../scene/course { Course, lane }
+import ../scene/figures
 import ../scene/space { up }
+import ../scene/tags
 
 with test_tabs
 
@@ -14,10 +18,13 @@ const clear_green = TestColor { r: 0x4e, g: 0xe8, b: 0xa0, a: 255 }
 // What a tab shows while the van is `van` meters up the road.
 data Picture { tab: BrowserTab, route: Route = :meadow, van: F64 = 32.8 }
 
+fn Picture.camera(self) -> Camera {
+  box = @tab.bounding_box(css("canvas"))
+  Camera(Course(@route), @van, pixel(box.width, box.height), 1.0)
+}
+
 fn Picture.spot(self, at: F64, left: F64, height: F64) -> Pixel {
-  (box, road) = (@tab.bounding_box(css("canvas")), Course(@route))
-  Camera(road, @van, pixel(box.width, box.height), 1.0)
-    .project(road.place(at, left: left) + up(height))
+  @camera().project(Course(@route).place(at, left: left) + up(height))
 }
 
 fn Picture.color_in_other_lane(self, at: F64, height: F64) -> TestColor {
@@ -90,6 +97,27 @@ test "a click on a vehicle waves it past, and a click on the hillside doesn't" {
     tab.pointer_up()
     expect needs(tab) == [expected]
   }
+}
+
+test "each driver has a tag, and a click on the second one's means the second driver" {
+  set_time_limit(120s)
+  tab = set_off()
+  wait(20s)
+  var trip = Trip(:meadow, 1)
+  for _ in 0..20 * second { trip.tick() }
+  shown = tags.arrange(Picture { tab, van: 74.2 }.camera(), figures.all(Course(:meadow), trip))
+
+  // This looks just above each tag's writing. Zuzu's is green, as there's just the 18 m for it.
+  papers = shown.map(tag => tab.color_at(css("canvas"), tag.center.x, tag.center.y - 9.0))
+  expect papers == [
+    TestColor { r: 0x0b, g: 0x7a, b: 0x4d, a: 255 },
+    TestColor { r: 0xff, g: 0xfa, b: 0xf0, a: 255 },
+  ]
+
+  tab.point_at(css("canvas"), shown[1].center.x, shown[1].center.y)
+  tab.pointer_down()
+  tab.pointer_up()
+  expect reading(tab, ".advice") == "There wasn't enough clear road for Dr. Okafor."
 }
 
 test "on a phone the controls fit, and a tap on a vehicle waves it past" {
