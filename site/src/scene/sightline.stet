@@ -11,6 +11,8 @@ import ./tags
 
 const green = hex(0x4ee8a0)
 
+const longest_outline: Int = 150 * meter
+
 // Puffs of cloud sit on the road this many meters apart.
 const puff_spacing = 2
 
@@ -40,15 +42,19 @@ fn paint_green(painter: Painter, course: Course, from: Int, to: Int) {
 
 // Outlines the road that one driver needs.
 pub fn draw_need(painter: Painter, course: Course, traffic: Traffic, number: Int) {
+  claim before outline_lane(_, _, from, to) {
+    from == traffic.van and any follower in traffic.line {
+      follower.number == number and to == from + min(follower.road_needed(), longest_outline)
+    }
+  }
+
   place = traffic.place_of(number) else return
-  to = traffic.van + traffic.line[place].road_needed()
-  outline = strip(
-    course,
-    to_meters(traffic.van),
-    to_meters(min(to, traffic.van + 150 * meter)),
-    0.0,
-    half_width,
-  )
+  length = min(traffic.line[place].road_needed(), longest_outline)
+  outline_lane(painter, course, traffic.van, traffic.van + length)
+}
+
+fn outline_lane(painter: Painter, course: Course, from: Int, to: Int) {
+  outline = strip(course, to_meters(from), to_meters(to), 0.0, half_width)
   painter.trace(outline.map(corner => painter.camera.project(corner)))
   painter.pen.close_path()
   painter.pen.stroke_style = "#f2661b"
