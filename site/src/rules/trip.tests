@@ -109,6 +109,15 @@ test "however it's played, a trip ends with each driver either past or still in 
   for number, guest in trip.guests { expect (guest.way is none) == order(trip).has(number) }
 }
 
+test "nobody's patience wears while the van is parked to let them by" {
+  var trip = Trip(:meadow, 1)
+  trip.signal()
+  while not trip.van.is_stopped() { trip.tick() }
+  waits = trip.guests.map(guest => guest.waited)
+  run(edit trip, 5)
+  expect trip.guests.map(guest => guest.waited) == waits and not trip.traffic.line.is_empty()
+}
+
 test "a plain turnout has no water" {
   var trip = Trip(:meadow, 1)
   drive_to(edit trip, 420)

@@ -1,4 +1,4 @@
-import test_tabs { css, wait }
+import test_tabs { becomes_true, css, wait }
 import ../playing { reading, set_off }
 
 with test_tabs
@@ -31,4 +31,17 @@ test "the summit has a note from every driver, and the score is kept" {
   expect reading(tab, ".progress b") == "670 m | 3:35"
   tab.reload()
   expect reading(tab, ".best") == "Best {for_stars - 340} | 16 drivers | 22 drivers"
+}
+
+test "a score is kept for the pass that it was earned on" {
+  set_time_limit(240s)
+  tab = set_off(route: :forest)
+  tab.resize(390, 700)
+  expect becomes_true(6m, () => tab.count(css(".summit")) == 1)
+
+  // The panel fades in.
+  wait(1s)
+  total = reading(tab, ".total dd")
+  tab.click("Choose a pass")
+  expect reading(tab, ".best") == "10 drivers | Best {total} | 22 drivers"
 }
