@@ -47,6 +47,14 @@ pub type Trip {
   rng: Rng,
 }
   claim every number in @waved { number < @traffic.arrivals }
+  // The van is off the road just when it's standing at one of its route's turnouts.
+  claim match @van.maneuver {
+    :driving => @traffic.berth == :on_road
+    :signaling(turnout) | :pulling_in(turnout) =>
+      @traffic.berth == :on_road and @route.turnouts().has(turnout)
+    :parked(turnout) | :pulling_out(turnout) =>
+      @traffic.berth != :on_road and @route.turnouts().has(turnout) and @traffic.van == turnout.at
+  }
   // The guest book agrees with the road: each driver is either in the line or down as having got
   // past.
   claim @guests.size == @traffic.arrivals

@@ -93,7 +93,7 @@ test "what falls from a cupboard hits only the first in line" {
   expect trip.guests[0].pelted_from == :teacups and trip.guests[1].pelted_from is none
 }
 
-// No proof says that a trip ends, that everyone arrives, or that the van only stops in a turnout.
+// No proof says that a trip ends, or that everyone has arrived by then.
 test "however it's played, a trip ends with each driver either past or still in line" {
   var rng = random.new(each(0..8))
   var trip = Trip(each(Route.meadow, Route.forest, Route.glacier), rng.below(1000))
