@@ -25,16 +25,29 @@ A turnout lets the whole line by and cools the engine, and one with a spring ref
 
 ## The rules that it keeps
 
-These are proved of `Traffic`, in [site/src/rules/traffic.stet](site/src/rules/traffic.stet), which only its own methods can change.
+The rules of the road are proved of `Traffic`, in [traffic.stet](site/src/rules/traffic.stet). The brief's three are proved again of `Trip.wave` and `Trip.tick`, in [trip.stet](site/src/rules/trip.stet), and the compiler checks that the page changes a trip's road in no other way.
 
-- **A waved driver goes only if the clear road is as long as they need.** If it is, they go, unless the van is in a turnout, someone is already passing, or an oncoming car is still beside the line.
-- **The line changes order only by a finished pass or a turnout.** Newcomers join at the back. A driver leaves only when their pass has run its course, or from the front while the van is off the road, and is then wholly ahead of the van. The rest stay in the order that they came in.
-- **Hidden traffic never appears in the clear stretch.** A new oncoming car starts beyond the horizon. None is ever in the clear stretch, or in the one from the tick before. A car that comes into view shortens the stretch from its far end.
-- **Nobody crashes.** A passer never meets an oncoming car, even one that was hidden when they set off. The line keeps its distance, and stays behind the van while that's on the road.
+- **Only a driver who's been waved starts a pass, and only if the clear road is as long as they need.** If it is, they go, unless the van is in a turnout, someone is already passing, an oncoming car is still beside the line, or the trip is over. They set off from their place in the line, and finish inside the stretch that was clear, however fast the van goes.
+- **The line changes order only by a finished pass or a turnout.** Newcomers join at the back. A driver leaves only when their pass has run its course, or from the front while the van stands at one of the route's turnouts, and is then wholly ahead of the van. The rest stay in the order that they came in.
+- **Hidden traffic never appears in the clear stretch.** A new oncoming car starts beyond the horizon. None is ever in the clear stretch, or in the one from the tick before. A car that comes into view shortens the stretch from its far end, and drives on steadily until it's 300 m below the van.
+- **Nobody crashes.** No oncoming car touches any part of a passer, even one that was hidden when they set off. The line keeps 2 m between bumpers, and stays behind the van while that's on the road or anyone is passing.
 
-It's also proved that nothing falls from a closed cupboard, that a cup of water takes off 20 °C, and that a driver who never got past, or ran out of patience, doesn't thank you. The proofs assume that no distance overflows a 64-bit count of millimeters.
+These are proved too:
 
-**Only tested:** that the picture and the figures on the page match `Traffic`, and that a click means the right driver; how far each bend lets you see; the van's momentum and its way into a turnout; the rates of heat, rattling and patience; the scores and their saving; and that a scripted player can earn every sticker on every pass. The sounds run in the tests, but nobody has listened to them.
+- **What's shown as clear is clear.** Each picture of a drive asks for green from the van to the end of the clear road, and for a label with its length in whole meters if that's 1 or more. A driver has room just when that figure is at least the one on their tag, and a green tag means that they have.
+- The view is at most 100 m, and stops at a bend until the van is within 12 m of it. The horizon can overshoot a bend by one tick's travel, which is 7 cm.
+- The guest book has each driver as having got past just when they've left the line. They thank you just when they got past with patience to spare.
+- Nothing falls from a closed cupboard, and a cup of water takes off 20 °C.
+- Each sticker is earned just when its count of thanks, time or mishaps meets the goal. Recording a trip keeps the best score and every sticker, and leaves the other passes alone.
+
+### Where the proofs stop
+
+- **At the brush.** They cover the distances and the words that are handed to the painting code, and not the pixels. Tests in Chromium look at the green, the cloud, an oncoming car and the tags. No test reads the writing on the canvas, so its last step, `Painter.write`, is unchecked.
+- **At the lanes.** The rules only know distances along the road. That vehicles are drawn where the rules have them, and never touch while changing lanes or driving off, is tested on whole trips of random play.
+- **At the player's hand.** `game.act` is proved to wave no driver but the one that it's given. That a click, a card or a key gives it the right one is tested, as are the dashboard's figures.
+- **At a panic.** They say nothing of a call that panics. Overflows, indexes and ranges that the compiler can't prove safe are checked at run time.
+
+**Also only tested:** that a waved driver keeps their turn while the gap lasts; how fast the view opens up, and that the heater limits it; the van's momentum and its way into a turnout; the rates of heat, rattling and patience; the points and their saving; that a trip ends; and that a scripted player can earn every sticker on every pass. The sounds run in the tests, but nobody has listened to them.
 
 ## The code
 
