@@ -13,3 +13,25 @@ test "on an upright tablet, a tap shuts a rattling cupboard" {
   tab.tap(css("#teacups"))
   expect tab.name_of(css("#teacups")) == "Teacups cupboard: shut, 4 left"
 }
+
+// The dashboard wraps in several ways, so this goes through the widths in small steps.
+test "in a window of any size, each control is big enough to press and has its own place" {
+  set_time_limit(180s)
+  height = each(320, 900)
+  tab = set_off()
+  wait(1s)
+  tab.set_frame_rate(1)
+  for width in (if height < 560 { 560 } else { 320 })..=1040 by 20 {
+    tab.resize(width, height)
+    boxes = tab.bounding_boxes(css(".controls button, .driver"))
+    expect boxes.size == 7 and not tab.overflows_horizontally(css("html, .panel, .control"))
+    for i, box in boxes {
+      expect box.width >= 40.0 and box.height >= 40.0
+      expect box.x + box.width <= F64(width) and box.y + box.height <= F64(height)
+      expect not boxes[..i].any(other => other.overlaps(box))
+    }
+
+    // The road still has most of the window.
+    expect tab.bounding_box(css("canvas")).height > F64(height) / 2.0
+  }
+}
