@@ -54,7 +54,9 @@
 .control.lit { background: var(--yellow) }
 
 .cupboards { flex: 2 1 240px; display: flex; gap: 6px; padding: 6px; border-radius: 14px; background: #7a4e2b }
-.cupboard { position: relative; flex: 1; border-radius: 8px; background: #33200f; perspective: 300px }
+
+/* Its door and shelf are out of the flow, so on a row of its own it would have no height. */
+.cupboard { position: relative; flex: 1; min-height: 62px; border-radius: 8px; background: #33200f; perspective: 300px }
 .shelf, .door { position: absolute; inset: 0; display: grid; place-content: center; place-items: center; gap: 2px }
 .shelf { grid-template-columns: auto auto; padding-left: 12%; color: var(--cream); font-size: 1.15rem }
 .door {
@@ -82,10 +84,17 @@
   .momentum { flex-basis: 190px }
   .radiator { flex-basis: 270px; order: -1 }
   .cupboards { flex-basis: 145px }
+  .cupboard { min-height: 44px }
   .dial { width: 62px }
   .face { width: 40px }
   .control small { font-size: 0.68rem }
   .door b, kbd { display: none }
   .door { font-size: 1.2rem }
   .shelf { font-size: 0.8rem }
+}
+
+/* A phone on its side has no height to spare for a second row. */
+@media (width >= 560px) and (height < 560px) {
+  .controls { flex-wrap: nowrap }
+  .cupboards { flex-shrink: 0; flex-basis: 136px }
 }
