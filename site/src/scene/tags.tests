@@ -1,5 +1,9 @@
+import random
+import ../rules/careless { play_at_random }
+import ../rules/route { Route }
 import ../rules/units { second, to_meters }
 import ./course { Course }
+import ./space { Point }
 
 test "a click on any vehicle or on its tag means that driver" {
   size = each(pixel(1280.0, 600.0), pixel(390.0, 500.0))
@@ -38,4 +42,84 @@ test "a tap on the roof of a milk truck's cab doesn't mean the car in front" {
   truck = vehicles.first_where(figure => figure.number == 2) else panic("Big Ueli is third")
   roof = camera.project(truck.pose.at(-1.0, 0.0, 2.6))
   expect driver_at(targets(camera, vehicles, arrange(camera, vehicles)), roof) == 2
+}
+
+// Calls `look` once a second through a trip of random play, on each shape of screen.
+fn watch_trips(look: fn(Camera, [Figure])) {
+  route = each(Route.meadow, Route.forest, Route.glacier)
+  course = Course(route)
+  var trip = Trip(route, 1), rng = random.new(1)
+  while not trip.is_over() {
+    play_at_random(edit trip, edit rng)
+    trip.tick()
+    if trip.ticks % second != 0 { continue }
+    for size in [pixel(1280.0, 635.0), pixel(390.0, 518.0), pixel(667.0, 255.0)] {
+      look(Camera(course, to_meters(trip.traffic.van), size, 1.2), figures.all(course, trip))
+    }
+  }
+}
+
+test "a click anywhere on a tag means its driver" {
+  set_time_limit(120s)
+  watch_trips((camera, vehicles) => {
+    shown = arrange(camera, vehicles)
+    spots = targets(camera, vehicles, shown)
+    for tag in shown {
+      for across in [-26.0, 0.0, 26.0] {
+        for down in [-11.0, 0.0, 11.0] {
+          expect driver_at(spots, tag.center + pixel(across, down)) == tag.number
+        }
+      }
+    }
+  })
+}
+
+// Whether the line of sight to a place goes through the space that a vehicle might fill.
+fn may_hide(figure: Figure, place: Point, eye: Point) -> Bool {
+  if (figure.middle() - place).length() > 20.0 { return false }
+
+  step = (eye - place).normalize_or_zero() * 0.2
+  for i in 0..60 {
+    offset = place + step * F64(i) - figure.pose.origin
+    if -figure.length - 0.7 < offset.dot(figure.pose.forward) < 0.3
+        and offset.dot(figure.pose.left).abs() < 1.5
+        and offset.z < 4.2 {
+      return true
+    }
+  }
+
+  false
+}
+
+fn is_under(tag: Tag, spot: Pixel) -> Bool {
+  (spot.x - tag.center.x).abs() < 33.0 and (spot.y - tag.center.y).abs() < 14.0
+}
+
+// Places near both ends of the top of each of its blocks, and the middle of each of its balls.
+fn places_on(figure: Figure) -> List<Point> {
+  figure.parts.flat_map(part => match part {
+    :block(solid) => [solid.span.0 + solid.rake.0 + 0.02, solid.span.1 - solid.rake.1 - 0.02].map(
+      back => figure.pose.at(-back, 0.0, solid.heights.1)
+    )
+    :ball(back, left, height, _, _) => [figure.pose.at(-back, left, height)]
+    else => List<Point>()
+  })
+}
+
+test "a click on any part of a vehicle that's in plain view means its driver" {
+  set_time_limit(120s)
+  watch_trips((camera, vehicles) => {
+    shown = arrange(camera, vehicles)
+    spots = targets(camera, vehicles, shown)
+    for figure in vehicles {
+      if figure.number is none or not camera.sees(figure.middle(), 0.0) { continue }
+      others = vehicles.filter(other => other.number != figure.number)
+      for place in places_on(figure) {
+        spot = camera.project(place)
+        if shown.any(tag => is_under(tag, spot)) { continue }
+        if others.any(other => may_hide(other, place, camera.eye)) { continue }
+        expect driver_at(spots, spot) == figure.number
+      }
+    }
+  })
 }
