@@ -1,9 +1,10 @@
 // Toy models, made of tapered blocks. A model's measurements are in meters, back from its nose.
 import browser
 import math { tau }
+import ./camera { Camera }
 import ./course { Pose }
 import ./painter { Painter, shaded }
-import ./space { Color, Point, hex }
+import ./space { Color, Pixel, Point, hex, pixel }
 
 // `rake` is how far its top is set in from its base: at the front, at the back and at the sides.
 pub data Block {
@@ -38,7 +39,9 @@ pub fn draw(painter: Painter, pose: Pose, parts: [Part]) {
   near_side = (painter.camera.eye - pose.origin).dot(pose.left).sign()
   for part in parts {
     match part {
-      :block(solid) => draw_block(painter, pose, solid)
+      :block(solid) => for face in faces_in_view(painter.camera, pose, solid) {
+        painter.face(face.corners, face.color)
+      }
       :panel((front, back), (bottom, top), half_width, color) => {
         corners = [(front, bottom), (back, bottom), (back, top), (front, top)]
         painter.face(
@@ -68,7 +71,35 @@ pub fn draw_shadow(painter: Painter, pose: Pose, length: F64, half_width: F64) {
   painter.pen.fill()
 }
 
-fn draw_block(painter: Painter, pose: Pose, solid: Block) {
+// The convex shapes that a model covers in the picture. Its flat parts lie on its blocks.
+pub fn outlines(camera: Camera, pose: Pose, parts: [Part]) -> List<List<Pixel>> {
+  var shapes = List<List<Pixel>>()
+  for part in parts {
+    match part {
+      :block(solid) => for face in faces_in_view(camera, pose, solid) {
+        shapes.push(face.corners.map(corner => camera.project(corner)))
+      }
+      :ball(back, left, height, radius, _) => {
+        center = pose.at(-back, left, height)
+        shapes.push(circle(camera.project(center), radius * camera.scale(center)))
+      }
+      :panel(_, _, _, _) | :spot(_, _, _, _, _) | :wheel(_, _, _) => continue
+    }
+  }
+
+  shapes
+}
+
+fn circle(center: Pixel, radius: F64) -> List<Pixel> {
+  List.filled_by(8, i => {
+    angle = F64(i) * tau / 8.0
+    center + pixel(angle.cos(), angle.sin()) * radius
+  })
+}
+
+type Face { corners: [Point; 4], color: Color }
+
+fn faces_in_view(camera: Camera, pose: Pose, solid: Block) -> List<Face> {
   ((front, back), (front_rake, back_rake, side_rake)) = (solid.span, solid.rake)
   base = rectangle(pose, front, back, solid.half_width, solid.heights.0)
   top = rectangle(
@@ -78,15 +109,18 @@ fn draw_block(painter: Painter, pose: Pose, solid: Block) {
     solid.half_width - side_rake,
     solid.heights.1,
   )
+  var faces = List<Face>()
   for i in 0..4 {
     next = (i + 1) % 4
     normal = (base[next] - base[i]).cross(top[i] - base[i])
-    if normal.dot(painter.camera.eye - base[i]) > 0.0 {
-      painter.face([base[i], base[next], top[next], top[i]], shaded(solid.color, normal))
+    if normal.dot(camera.eye - base[i]) > 0.0 {
+      corners = [base[i], base[next], top[next], top[i]]
+      faces.push(Face { corners, color: shaded(solid.color, normal) })
     }
   }
 
-  painter.face(top, solid.color)
+  faces.push(Face { corners: top, color: solid.color })
+  faces
 }
 
 // The corners go counterclockwise, as seen from above.

@@ -3,6 +3,7 @@
 import browser
 import ../rules/status { Status, status_of }
 import ../rules/trip { Trip }
+import ./blocks
 import ./camera { Camera }
 import ./figures { Figure }
 import ./painter { Painter }
@@ -18,8 +19,11 @@ pub const plain = Ink { paper: "#fffaf0", text: "#33291c" }
 const pill_height = 24.0
 const tag_size = pixel(64.0, 27.0)
 
-// A round part of the picture in which a click means this driver.
-pub data Target { number: Int, center: Pixel, radius: F64 }
+// A click that's on nobody means the nearest driver, if it misses by no more than this many pixels.
+const near_miss = 20.0
+
+// A convex part of the picture in which a click means this driver.
+pub data Target { number: Int, outline: List<Pixel> }
 
 pub data Tag { number: Int, anchor: Pixel, center: Pixel }
 
@@ -36,8 +40,9 @@ pub fn arrange(camera: Camera, vehicles: [Figure]) -> List<Tag> {
       camera.project(figure.pose.at(-figure.length / 2.0, -3.0, -0.8)) - anchor
     ).normalize_or_zero()
     var center = anchor + outward.times(pixel(40.0, 26.0))
-    for _ in 0..30 {
-      if tags.any(tag => is_overlapping(tag.center, center)) { center += outward * 2.0 }
+    for _ in 0..200 {
+      if not tags.any(tag => is_overlapping(tag.center, center)) { break }
+      center += outward * 2.0
     }
 
     tags.push(Tag { number, anchor, center })
@@ -50,30 +55,48 @@ fn is_overlapping(a: Pixel, b: Pixel) -> Bool {
   (a.x - b.x).abs() < tag_size.x and (a.y - b.y).abs() < tag_size.y
 }
 
+// What's painted on top comes first: the tags, and then the vehicles from near to far.
 pub fn targets(camera: Camera, vehicles: [Figure], tags: [Tag]) -> List<Target> {
-  var found =
-    tags.map(tag => Target { number: tag.number, center: tag.center, radius: tag_size.x / 2.0 })
-  for figure in vehicles {
+  var found = tags.map(tag => Target { number: tag.number, outline: box_around(tag.center) })
+  var showing = vehicles.filter(figure => camera.sees(figure.middle(), figure.length))
+  showing.sort_with((a, b) => camera.depth(a.sorting_point()) < camera.depth(b.sorting_point()))
+  for figure in showing {
     number = figure.number else continue
-    if not camera.sees(figure.middle(), figure.length) { continue }
-
-    // A long vehicle has a target every meter, so that its ends aren't taken for its neighbors.
-    for back in 0..figure.length.ceil().to_int_clamped() {
-      place = figure.pose.at(-F64(back) - 0.3, 0.0, 1.3)
-      found.push(Target {
-        number,
-        center: camera.project(place),
-        radius: max(24.0, 2.6 * camera.scale(place)),
-      })
+    for outline in take blocks.outlines(camera, figure.pose, figure.parts) {
+      found.push(Target { number, outline })
     }
   }
 
   found
 }
 
+fn box_around(center: Pixel) -> List<Pixel> {
+  [pixel(-0.5, -0.5), pixel(0.5, -0.5), pixel(0.5, 0.5), pixel(-0.5, 0.5)].map(
+    corner => center + corner.times(tag_size)
+  )
+}
+
 pub fn driver_at(targets: [Target], spot: Pixel) -> Int? {
-  hits = targets.filter(target => (target.center - spot).length() <= target.radius)
-  hits.min_by(target => (target.center - spot).length_squared().to_int_clamped())?.number
+  var nearest: Int? = none, least = near_miss
+  for target in targets {
+    distance = distance_outside(target.outline, spot)
+    if distance < least { (nearest, least) = (some(target.number), distance) }
+  }
+
+  nearest
+}
+
+// It's 0 for a spot that's inside the outline, which is then on the same side of every edge.
+fn distance_outside(outline: [Pixel], spot: Pixel) -> F64 {
+  var least = (spot - outline[0]).length(), turns = 0.0
+  for i, corner in outline {
+    (edge, offset) = (outline[(i + 1) % outline.size] - corner, spot - corner)
+    along = offset.dot(edge.normalize_or_zero()).clamp(0.0, edge.length())
+    least = min(least, (offset - edge.normalize_or_zero() * along).length())
+    turns += edge.cross(offset).sign()
+  }
+
+  if turns.abs() == F64(outline.size) { 0.0 } else { least }
 }
 
 pub fn draw(painter: Painter, trip: Trip, tag: Tag) {

@@ -44,6 +44,13 @@ test "a tap on the roof of a milk truck's cab doesn't mean the car in front" {
   expect driver_at(targets(camera, vehicles, arrange(camera, vehicles)), roof) == 2
 }
 
+test "a tap that just misses a motorcycle still means it, and one further off doesn't" {
+  (camera, vehicles) = on_phone(10)
+  (spots, rider) = (targets(camera, vehicles, []), camera.project(vehicles[1].middle()))
+  expect driver_at(spots, rider - pixel(20.0, 0.0)) == 0
+  expect driver_at(spots, rider - pixel(35.0, 0.0)) is none
+}
+
 // Calls `look` once a second through a trip of random play, on each shape of screen.
 fn watch_trips(look: fn(Camera, [Figure])) {
   route = each(Route.meadow, Route.forest, Route.glacier)
