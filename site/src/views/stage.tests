@@ -14,6 +14,7 @@ import ../scene/tags
 with test_tabs
 
 const clear_green = TestColor { r: 0x4e, g: 0xe8, b: 0xa0, a: 255 }
+const label_green = TestColor { r: 0x0b, g: 0x7a, b: 0x4d, a: 255 }
 
 // What a tab shows while the van is `van` meters up the road.
 data Picture { tab: BrowserTab, route: Route = :meadow, van: F64 = 32.8 }
@@ -84,6 +85,18 @@ test "the green stretch and its figure give way to an oncoming car, and come bac
   gone_by = Picture { tab, route: :forest, van: 86.5 }
   expect gone_by.green_among([95.0, 105.0, 115.0, 120.0]) == [95.0, 105.0, 115.0]
   expect reading(tab, ".clear-road strong") == "31 m"
+}
+
+test "on a tablet, the clear road's label leaves the oncoming car in view" {
+  set_time_limit(120s)
+  tab = set_off(route: :forest)
+  tab.resize(820, 1180)
+  wait(20s)
+
+  // The car's roof runs from 101.4 m to 103.4 m.
+  picture = Picture { tab, route: :forest, van: 74.2 }
+  roof = [101.6, 102.0, 102.4, 102.8, 103.2].map(at => picture.color_in_other_lane(at, 1.87))
+  expect roof[0] != label_green and roof.all(color => color == roof[0])
 }
 
 test "a click on a vehicle waves it past, and a click on the hillside doesn't" {
