@@ -3,6 +3,7 @@ import browser
 import math { tau }
 import ../rules/traffic { Traffic, is_clear_to }
 import ../rules/units { meter, to_meters }
+import ./camera { Camera }
 import ./course { Course, lane }
 import ./painter { Painter }
 import ./road { half_width, strip }
@@ -100,9 +101,13 @@ pub fn draw_label(painter: Painter, course: Course, traffic: Traffic) {
   meters = traffic.clear_road() / meter
   if meters == 0 { return }
 
-  end = painter.camera.project(
-    course.place(to_meters(traffic.van + traffic.clear_road()), left: lane)
-  )
-  center = pixel(min(end.x, painter.camera.size.x - 56.0), end.y - 40.0)
-  tags.draw_pill(painter, "{meters} m clear", end, center, tags.green)
+  end = to_meters(traffic.van + traffic.clear_road())
+  anchor = painter.camera.project(course.place(end, left: lane))
+  center = label_center(painter.camera, course, end)
+  tags.draw_pill(painter, "{meters} m clear", anchor, center, tags.green)
+}
+
+fn label_center(camera: Camera, course: Course, end: F64) -> Pixel {
+  spot = camera.project(course.place(end, left: lane))
+  pixel(min(spot.x, camera.size.x - 56.0), spot.y - 40.0)
 }

@@ -1,0 +1,32 @@
+import ../rules/route { Route }
+import ./space { Point }
+
+// The label is at most 104 by 24 pixels, and the top bar ends 47 pixels down.
+test "the label is wholly in sight, and covers none of the car that ends the clear road" {
+  set_time_limit(120s)
+  route = each(Route.meadow, Route.forest, Route.glacier)
+  size = each(pixel(1280.0, 635.0), pixel(390.0, 518.0), pixel(820.0, 931.0), pixel(667.0, 255.0))
+  course = Course(route)
+  for van in 0..route.summit() / meter by 3 {
+    for pull_back in [1.0, 1.35] {
+      camera = Camera(course, F64(van), size, pull_back)
+      for clear in 1..=route.sight_from(van * meter) / meter - 2 by 2 {
+        end = F64(van + clear)
+        center = label_center(camera, course, end)
+        expect 52.0 <= center.x <= size.x - 52.0 and 59.0 <= center.y <= size.y - 12.0
+        for corner in corners_of_car(course, end + 2.0) {
+          offset = (camera.project(corner) - center).abs()
+          expect offset.x > 52.0 or offset.y > 12.0
+        }
+      }
+    }
+  }
+}
+
+fn corners_of_car(course: Course, nose: F64) -> List<Point> {
+  [nose, nose + 2.1, nose + 4.2].flat_map(
+    at => [lane - 1.05, lane + 1.05].flat_map(
+      left => [0.0, 1.0, 1.9].map(height => course.place(at, left: left) + up(height))
+    )
+  )
+}
