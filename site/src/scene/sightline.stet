@@ -17,6 +17,10 @@ const longest_outline: Int = 150 * meter
 // Puffs of cloud sit on the road this many meters apart.
 const puff_spacing = 2
 
+// In pixels. The label reaches this far from its center, with a little to spare.
+const label_reach = pixel(56.0, 16.0)
+const top_bar_height = 47.0
+
 pub fn draw_clear_stretch(painter: Painter, course: Course, traffic: Traffic) {
   // What's painted is the clear road: all of it, and nothing that's hidden or has a car on it.
   claim (paint_green called) == (traffic.clear_road() > 0)
@@ -107,7 +111,17 @@ pub fn draw_label(painter: Painter, course: Course, traffic: Traffic) {
   tags.draw_pill(painter, "{meters} m clear", anchor, center, tags.green)
 }
 
+// The label stands beside the road at the end of the green, where it covers no traffic. It goes on
+// the hillside, away from the tags, unless that's under the top bar or out of the picture.
 fn label_center(camera: Camera, course: Course, end: F64) -> Pixel {
-  spot = camera.project(course.place(end, left: lane))
-  pixel(min(spot.x, camera.size.x - 56.0), spot.y - 40.0)
+  (near, far) = (camera.project(course.place(end)), camera.project(course.place(end + 8.0)))
+  to_valley = (far - near).normalize_or_zero().perpendicular()
+  clearance = to_valley * to_valley.abs().dot(label_reach)
+
+  // It's raised by the height of a car, which would otherwise stand in front of the verge.
+  on_hill = camera.project(course.place(end, left: half_width) + up(2.0)) - clearance
+  in_valley = camera.project(course.place(end, left: -half_width)) + clearance
+  has_room = on_hill.x >= label_reach.x and on_hill.y >= top_bar_height + label_reach.y
+  center = if has_room { on_hill } else { in_valley }
+  pixel(min(center.x, camera.size.x - label_reach.x), center.y)
 }

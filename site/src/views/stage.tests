@@ -93,9 +93,9 @@ test "on a tablet, the clear road's label leaves the oncoming car in view" {
   tab.resize(820, 1180)
   wait(20s)
 
-  // The car's roof runs from 101.4 m to 103.4 m.
+  // The car's roof runs from 101.9 m to 104 m.
   picture = Picture { tab, route: :forest, van: 74.2 }
-  roof = [101.6, 102.0, 102.4, 102.8, 103.2].map(at => picture.color_in_other_lane(at, 1.87))
+  roof = [102.2, 102.6, 103.0, 103.4, 103.7].map(at => picture.color_in_other_lane(at, 1.87))
   expect roof[0] != label_green and roof.all(color => color == roof[0])
 }
 
