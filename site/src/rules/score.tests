@@ -64,3 +64,20 @@ test "the points add up" {
     == ["49 of 50", "23 s to spare", "0 things", "0 times"]
   expect points(good) == 980 + 92
 }
+
+test "a van that's over the top by sunset is home by dusk, though a pass ends after it" {
+  // A long stop at the spring leaves a second and a half of daylight for the last meter.
+  var trip = Trip(:meadow, 2)
+  trip.engine.switch_heater()
+  trip.signal()
+  while trip.ticks < 88 * second { trip.tick() }
+  trip.engine.switch_heater()
+  trip.signal()
+  while trip.traffic.van < 509 * meter { trip.tick() }
+
+  milk_truck = trip.traffic.line[0].number
+  trip.wave(milk_truck)
+  while not trip.is_over() { trip.tick() }
+  expect trip.guests[milk_truck].way == :passed and trip.ticks > trip.route.daylight
+  expect stickers(trip).has(:daylight) and tallies(trip)[1].detail == "1 s to spare"
+}
