@@ -164,6 +164,10 @@ pub fn Trip.tick(edit self) {
     if @traffic.pass is some(now) { is_one_tick_on(pass, now) } else { pass.ticks_left == 1 }
   }
 
+  // Daylight goes a tick at a time, but only until the van is at the top.
+  spec spent = if old @traffic.van < old @route.summit() { 1 } else { 0 }
+  claim @daylight_left() == max(0, old @daylight_left() - spent)
+
   if @is_over() { return }
   @ticks += 1
   @bring_on_traffic()
