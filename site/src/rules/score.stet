@@ -36,7 +36,7 @@ pub fn points(trip: Trip) -> Int { tallies(trip).sum(tally => tally.points) }
 pub fn stickers(trip: Trip) -> List<Sticker> {
   // Good Manners allows one complaint in five, and no more.
   claim result.has(:courtesy) == (trip.guests.size - thanks(trip) <= trip.guests.size / 5)
-  claim result.has(:daylight) == (trip.ticks < trip.route.daylight)
+  claim result.has(:daylight) == (trip.time_taken < trip.route.daylight)
   claim result.has(:intact) == (trip.engine.boil_overs == 0 and trip.kitchen.losses() == 0)
 
   Sticker.all.filter(sticker => match sticker {

@@ -77,7 +77,9 @@ test "a van that's over the top by sunset is home by dusk, though a pass ends af
 
   milk_truck = trip.traffic.line[0].number
   trip.wave(milk_truck)
+  while trip.traffic.van < 510 * meter { trip.tick() }
+  to_spare = 155 * second - trip.ticks
   while not trip.is_over() { trip.tick() }
   expect trip.guests[milk_truck].way == :passed and trip.ticks > trip.route.daylight
-  expect stickers(trip).has(:daylight) and tallies(trip)[1].detail == "1 s to spare"
+  expect stickers(trip).has(:daylight) and trip.daylight_left() == to_spare
 }

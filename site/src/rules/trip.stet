@@ -31,6 +31,8 @@ pub type Event =
 pub type Trip {
   pub readonly route: Route,
   pub readonly ticks: Int = 0,
+  // The ticks that count against the daylight, which stop when the van is at the top.
+  pub readonly time_taken: Int = 0,
   pub readonly traffic: Traffic,
   pub readonly van: Van = Van {},
   pub engine: Engine = Engine(),
@@ -78,7 +80,7 @@ pub fn Trip.leg(self) -> Leg { @route.leg_at(@traffic.van) }
 
 pub fn Trip.speed(self) -> VanSpeed { @van.speed(@route, @traffic.van) }
 
-pub fn Trip.daylight_left(self) -> Int { max(0, @route.daylight - @ticks) }
+pub fn Trip.daylight_left(self) -> Int { max(0, @route.daylight - @time_taken) }
 
 pub fn Trip.is_passing(self, number: Int) -> Bool {
   pass = @traffic.pass else return false
@@ -170,6 +172,7 @@ pub fn Trip.tick(edit self) {
 
   if @is_over() { return }
   @ticks += 1
+  if @traffic.van < @route.summit() { @time_taken += 1 }
   @bring_on_traffic()
   @send_off_waved_drivers()
   if @traffic.advance(@speed(), @sight()) is some(departure) {

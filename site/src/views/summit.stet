@@ -12,7 +12,7 @@ pub view Summit() {
 
   <section class="summit" tabindex="-1" autofocus aria-label="The summit">
     <header>
-      <p class="arrival">"Top of {game.trip.route.title} in {clock_text(game.trip.ticks)}"</p>
+      <p class="arrival">"Top of {game.trip.route.title} in {clock_text(game.trip.time_taken)}"</p>
       <h1>{score.reputation(game.trip)}</h1>
       <p class="verdict">
         "{@thanks.with_noun("thank-you", "thank-yous")} and {@complaints.with_noun("complaint", "complaints")}"
