@@ -146,3 +146,13 @@ test "a pass that starts just below the summit is finished, and none starts afte
   trip.wave(0)
   expect trip.is_over() and trip.guests[1].way == :passed and trip.guests[0].way is none
 }
+
+test "a driver who's rolling by waits no longer for the van's starting to pull out" {
+  var trip = Trip(:meadow, 1)
+  trip.signal()
+  while not (trip.traffic.line.first()?.is_alongside() else false) { trip.tick() }
+  waits = trip.guests.map(guest => guest.waited)
+  trip.signal()
+  while trip.guests[0].way is none { trip.tick() }
+  expect trip.guests[0].waited == waits[0] and trip.guests[1].waited > waits[1]
+}
