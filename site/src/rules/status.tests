@@ -1,3 +1,6 @@
+import random
+import ./careless { play_at_random }
+import ./route { Route }
 import ./units { second }
 
 fn status_after(trip: Trip, seconds: Int) -> Status {
@@ -10,4 +13,18 @@ test "a tag is green only on the first pass, and only while there's room" {
   expect status_after(Trip(:meadow, 1), 10) == :has_room(18)
   expect status_after(Trip(:meadow, 1), 21) == :needs(18)
   expect status_after(Trip(:forest, 1), 10) == :needs(18)
+}
+
+test "however it's played, a driver's wait grows just while they aren't shown as going" {
+  var rng = random.new(each(0..3))
+  var trip = Trip(each(Route.meadow, Route.forest, Route.glacier), rng.below(1000))
+  while not trip.is_over() {
+    play_at_random(edit trip, edit rng)
+    waits = trip.guests.map(guest => guest.waited)
+    trip.tick()
+    for place, follower in trip.traffic.line {
+      waited = trip.guests[follower.number].waited - (waits.get(follower.number) else 0)
+      expect waited == (if status_of(trip, place).label() == "Going" { 0 } else { 1 })
+    }
+  }
 }
