@@ -294,7 +294,7 @@ fn Trip.try_patience(edit self) {
   if @traffic.berth == :in_turnout { return }
 
   for follower in @traffic.line {
-    if @is_passing(follower.number) { continue }
+    if @is_passing(follower.number) or follower.is_alongside() { continue }
     edit guest = @guests[follower.number]
     had_patience = not guest.is_out_of_patience()
     guest.waited += 1
