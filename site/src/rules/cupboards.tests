@@ -23,3 +23,12 @@ test "drumming on one door shakes the others open" {
   for _ in 0..16 { kitchen.slam(:eggs) }
   expect doors(kitchen) == [:open, :shut, :open]
 }
+
+test "an empty cupboard that's been shut stays quiet" {
+  var kitchen = Kitchen()
+  shake_for(edit kitchen, 46)
+  expect kitchen.stock(:teacups) == 0
+  kitchen.slam(:teacups)
+  for _ in 0..10 { kitchen.slam(:eggs) }
+  expect kitchen.door(:teacups) == :shut
+}
