@@ -25,6 +25,10 @@ pub type Stock = Int where 0 <= it <= full_shelf
 type Shelf { looseness: Int = 0, ticks_open: Int = 0, stock: Stock = full_shelf }
 
 pub type Kitchen { shelves: [Shelf; 3] }
+  // A rattle is never a false alarm.
+  claim every shelf in @shelves {
+    shelf.stock > 0 or not rattling_point <= shelf.looseness < opening_point
+  }
 
 pub fn Kitchen.new() -> Kitchen { Kitchen { shelves: [Shelf {}; 3] } }
 
