@@ -71,6 +71,9 @@ pub fn Kitchen.slam(edit self, cupboard: Cupboard) {
   claim @door(cupboard) == :shut
   claim every shelf: Cupboard { @stock(shelf) == old @stock(shelf) }
 
-  for edit shelf in @shelves { shelf.looseness += jolt }
+  for edit shelf in @shelves {
+    if shelf.stock > 0 { shelf.looseness += jolt }
+  }
+
   @shelves[Int(cupboard)] = Shelf { stock: @stock(cupboard) }
 }
