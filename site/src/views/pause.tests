@@ -39,3 +39,13 @@ test "starting again forgets the trip so far, and giving up saves no score" {
   tab.click("Choose a pass")
   expect reading(tab, "#meadow .best") == "10 drivers"
 }
+
+test "the browser's own shortcuts on P don't set the van going" {
+  set_time_limit(120s)
+  tab = set_off()
+  tab.press("p")
+  for keys in ["ctrl+p", "meta+p", "alt+p"] {
+    tab.press(keys)
+    expect tab.is_visible("Drive on")
+  }
+}
