@@ -8,7 +8,7 @@ pub view Pause() {
   <dialog.Dialog
     aria-label="Paused"
     on.close={game.resume()}
-    on.keydown={if event.key == "p" and not event.repeat { game.resume() }}
+    on.keydown={if shortcuts.keys_of(event) == "p" and not event.repeat { game.resume() }}
   >
     <h2>"Paused"</h2>
     <div class="row">
