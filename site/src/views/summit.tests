@@ -45,3 +45,16 @@ test "a score is kept for the pass that it was earned on" {
   tab.click("Choose a pass")
   expect reading(tab, ".best") == "10 drivers | Best {total} | 22 drivers"
 }
+
+test "the guest book can be paged through from the keyboard as soon as it shows" {
+  set_time_limit(180s)
+  tab = set_off()
+  tab.resize(390, 700)
+  expect becomes_true(4m, () => tab.count(css(".summit")) == 1)
+  wait(1s)
+  tab.press("end")
+  wait(1s)
+  last = tab.bounding_box(css(".note:last-child"))
+  expect last.y + last.height < 700.0
+  expect tab.is_focused(css(".summit"))
+}
