@@ -46,15 +46,22 @@ test "a score is kept for the pass that it was earned on" {
   expect reading(tab, ".best") == "10 drivers | Best {total} | 22 drivers"
 }
 
-test "the guest book can be paged through from the keyboard as soon as it shows" {
+test "each screen takes the focus as it appears, so the keyboard alone can go round them all" {
   set_time_limit(180s)
   tab = set_off()
   tab.resize(390, 700)
   expect becomes_true(4m, () => tab.count(css(".summit")) == 1)
   wait(1s)
+  expect tab.is_focused(css(".summit"))
   tab.press("end")
   wait(1s)
   last = tab.bounding_box(css(".note:last-child"))
   expect last.y + last.height < 700.0
-  expect tab.is_focused(css(".summit"))
+
+  for key in ["tab", "tab", "tab", "enter"] { tab.press(key) }
+  expect tab.is_focused(css("#meadow"))
+  for key in ["enter", "p"] { tab.press(key) }
+  expect tab.is_focused("Drive on")
+  for key in ["tab", "tab", "enter"] { tab.press(key) }
+  expect tab.is_focused(css("#meadow"))
 }
