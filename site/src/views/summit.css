@@ -14,8 +14,9 @@
   animation: arrive 1s backwards;
 }
 
-/* It's held back for a moment, so that a late click on the road doesn't land on a button. */
-@keyframes arrive { from, 50% { opacity: 0; visibility: hidden } }
+/* It's held back for a moment, so that a late click on the road doesn't land on a button. It
+   isn't hidden by `visibility`, which would keep it from taking the focus. */
+@keyframes arrive { from, 50% { opacity: 0; pointer-events: none } }
 
 p, dl, ul, h1, h2, li { margin: 0 }
 ul { padding: 0; list-style: none }
