@@ -133,6 +133,27 @@ test "each driver has a tag, and a click on the second one's means the second dr
   expect reading(tab, ".advice") == "There wasn't enough clear road for Dr. Okafor."
 }
 
+test "a tag's writing can be seen, and fills its pill but for the margins" {
+  set_time_limit(120s)
+  tab = set_off()
+  wait(10s)
+  var trip = Trip(:meadow, 1)
+  for _ in 0..10 * second { trip.tick() }
+  center = tags.arrange(Picture { tab }.camera(), figures.all(Course(:meadow), trip))[0].center
+
+  // Zuzu's tag is white on green, and this reads the row just below its middle.
+  row = List.filled_by(
+    81,
+    i => tab.color_at(css("canvas"), center.x - 40.0 + F64(i), center.y + 3.0),
+  )
+  left = row.find(label_green) else panic("the pill should be there")
+  right = row.find_last_where(color => color == label_green) else left
+  pill = row[left..=right]
+  first_ink = pill.find_where(color => color.r > 200) else panic("there should be writing")
+  last_ink = pill.find_last_where(color => color.r > 200) else first_ink
+  for margin in [first_ink, pill.size - 1 - last_ink] { expect 6 <= margin <= 12 }
+}
+
 test "on a phone the controls fit, and a tap on a vehicle waves it past" {
   set_time_limit(120s)
   tab = set_off()
