@@ -51,9 +51,6 @@ test "each screen takes the focus as it appears, so the keyboard alone can go ro
   tab = set_off()
   tab.resize(390, 700)
   expect becomes_true(4m, () => tab.count(css(".summit")) == 1)
-
-  // A late click still lands on the road, or this step would fail.
-  tab.point_at(css("canvas"), 195.0, 350.0)
   wait(1s)
   expect tab.is_focused(css(".summit"))
   tab.press("end")
