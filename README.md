@@ -8,6 +8,14 @@ It's a web page that draws on a 2D canvas, written in Stet. Stet's pages are exp
     stet prove          # proves the claims
     stet test           # runs the tests, some of them in Chromium
 
+## Questions for the owner
+
+The brief doesn't settle these, so each is as it was built.
+
+- **Should the heater hide road that's already been seen?** It only stops more from coming into view. So a player can switch it off for a second on each straight, and keep nearly all of its cooling and all of the view.
+- **Should a driver always honk when their patience runs out?** They do if it's waiting that ends it, but not if it's a false wave or a flying egg. Their card turns red either way.
+- **Should mishaps count beyond the top?** A pass that's under way there is allowed to finish, which takes up to about five seconds. The sunset clock stops, but the radiator, the cupboards and everyone's patience don't.
+
 ## How to play
 
 | To | Click | Or press |
@@ -30,24 +38,26 @@ The rules of the road are proved of `Traffic`, in [traffic.stet](site/src/rules/
 - **Only a driver who's been waved starts a pass, and only if the clear road is as long as they need.** If it is, they go, unless the van is in a turnout, someone is already passing, an oncoming car is still beside the line, or the trip is over. They set off from their place in the line, and finish inside the stretch that was clear, however fast the van goes.
 - **The line changes order only by a finished pass or a turnout.** Newcomers join at the back. A driver leaves only when their pass has run its course, or from the front while the van stands at one of the route's turnouts, and is then wholly ahead of the van. The rest stay in the order that they came in.
 - **Hidden traffic never appears in the clear stretch.** A new oncoming car starts beyond the horizon. None is ever in the clear stretch, or in the one from the tick before. A car that comes into view shortens the stretch from its far end, and drives on steadily until it's 300 m below the van.
-- **Nobody crashes.** No oncoming car touches any part of a passer, even one that was hidden when they set off. The line keeps 2 m between bumpers, and stays behind the van while that's on the road or anyone is passing.
+- **Nobody meets a car head on, or runs into the back of the line.** No oncoming car touches any part of a passer, even one that was hidden when they set off. The line keeps 2 m between bumpers, and stays behind the van while that's on the road or anyone is passing.
 
 These are proved too:
 
 - **What's shown as clear is clear.** Each picture of a drive asks for green from the van to the end of the clear road, and for a label with its length in whole meters if that's 1 or more. A driver has room just when that figure is at least the one on their tag, and a green tag means that they have.
-- The view is at most 100 m, and stops at a bend until the van is within 12 m of it. The horizon can overshoot a bend by one tick's travel, which is 7 cm.
+- The view is at most 100 m, and stops at a bend until the van is within 12 m of it. The horizon can overshoot a bend by one tick's travel, which is 7 cm, but the green stops 2 m short of the horizon.
+- The sunset clock loses a tick for each tick of the climb, and stops when the van is at the top.
 - The guest book has each driver as having got past just when they've left the line. They thank you just when they got past with patience to spare.
-- Nothing falls from a closed cupboard, and a cup of water takes off 20 °C.
+- Nothing falls from a closed cupboard, an empty one never rattles, and a cup of water takes off 20 °C.
 - Each sticker is earned just when its count of thanks, time or mishaps meets the goal. Recording a trip keeps the best score and every sticker, and leaves the other passes alone.
 
 ### Where the proofs stop
 
-- **At the brush.** They cover the distances and the words that are handed to the painting code, and not the pixels. Tests in Chromium look at the green, the cloud, an oncoming car and the tags. No test reads the writing on the canvas, so its last step, `Painter.write`, is unchecked.
-- **At the lanes.** The rules only know distances along the road. That vehicles are drawn where the rules have them, and never touch while changing lanes or driving off, is tested on whole trips of random play.
-- **At the player's hand.** `game.act` is proved to wave no driver but the one that it's given. That a click, a card or a key gives it the right one is tested, as are the dashboard's figures.
+- **At the brush.** They cover the distances and the words that are handed to the painting code, and not the pixels. Tests in Chromium look at the green, the cloud, an oncoming car and the tags. One checks that a tag's writing shows and fills the tag, but none can tell one digit from another. That the label keeps clear of an oncoming car is tested.
+- **At a stalled picture.** The rules hold from one tick to the next, 60 times a second. If the browser paints nothing for a quarter of a second or more, a car can drive up to 2.2 m into the green of the last picture.
+- **At the lanes.** The rules only know distances along the road, and forget a driver who has got past. That vehicles are drawn where the rules have them, and never touch while changing lanes or driving off, is tested on whole trips of random play.
+- **At the player's hand.** `game.act` is proved to wave no driver but the one that it's given. That a click, a card or a key gives it the right one is tested, as are the dashboard's figures and the size of its controls.
 - **At a panic.** They say nothing of a call that panics. Overflows, indexes and ranges that the compiler can't prove safe are checked at run time.
 
-**Also only tested:** that a waved driver keeps their turn while the gap lasts; how fast the view opens up, and that the heater limits it; the van's momentum and its way into a turnout; the rates of heat, rattling and patience; the points and their saving; that a trip ends; and that a scripted player can earn every sticker on every pass. The sounds run in the tests, but nobody has listened to them.
+**Also only tested:** that a waved driver keeps their turn while the gap lasts; how fast the view opens up, and that the heater limits it; the van's momentum and its way into a turnout; the rates of heat, rattling and patience; that a driver who's going by waits no longer; the points and their saving; that a trip ends; and that a scripted player can earn every sticker on every pass. The sounds run in the tests, but nobody has listened to them.
 
 ## The code
 
