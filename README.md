@@ -8,14 +8,6 @@ It's a web page that draws on a 2D canvas, written in Stet. Stet's pages are exp
     stet prove          # proves the claims
     stet test           # runs the tests, some of them in Chromium
 
-## Questions for the owner
-
-The brief doesn't settle these, so each is as it was built.
-
-- **Should the heater hide road that's already been seen?** It only stops more from coming into view. So a player can switch it off for a second on each straight, and keep nearly all of its cooling and all of the view.
-- **Should a driver always honk when their patience runs out?** They do if it's waiting that ends it, but not if it's a false wave or a flying egg. Their card turns red either way.
-- **Should mishaps count beyond the top?** A pass that's under way there is allowed to finish, which takes up to about five seconds. The sunset clock stops, but the radiator, the cupboards and everyone's patience don't.
-
 ## How to play
 
 | To | Click | Or press |
@@ -30,6 +22,10 @@ The brief doesn't settle these, so each is as it was built.
 The green stretch is the road that you can see is clear, and cloud hides the rest. Each driver's tag says how much they need: from just behind you that's 18 m for a motorcycle, 57 m for a milk truck and 69 m for the wedding party, and it's more from further back. Waving someone into too short a gap annoys them. One driver passes at a time, and others that you wave wait their turn for as long as the gap lasts.
 
 A turnout lets the whole line by and cools the engine, and one with a spring refills your jug, but it takes 26 seconds to get your momentum back. Your best score and stickers for each pass are kept in the browser.
+
+- **Road that's been seen stays seen.** While the heater is on, no more comes into view beyond 30 m, but it hides none that you've seen already.
+- **A driver honks once, when their patience runs out,** whether a wait, a false wave or something falling ends it. If it's a false wave, they honk in place of saying "Not in that gap!".
+- **Nothing counts beyond the top.** After the tick in which the van gets there, the engine doesn't heat, no cupboard loosens or spills, nobody loses patience, and a false wave costs nothing. A pass that's under way still finishes, and its driver has got past.
 
 ## The rules that it keeps
 
