@@ -26,7 +26,7 @@ pub view Pause() {
     </p>
     <p>
       <b>"The radiator. "</b>
-      "It boils at 120 °C, soonest on the red parts of the map. Water cools it at once. The heater draws heat off slowly, but shortens your view to 30 m."
+      "It boils at 120 °C, soonest on the red parts of the map. Water cools it at once. The heater draws heat off slowly, but while it's on, no new road comes into view beyond 30 m. Road that you've already seen stays seen."
     </p>
     <p><b>"The cupboards. "</b>"Shut one when it rattles. Cobbles shake them loose."</p>
     <div class="keys"><shortcuts.Sheet commands={keys.van_commands}/></div>

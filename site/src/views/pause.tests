@@ -49,3 +49,18 @@ test "the browser's own shortcuts on P don't set the van going" {
     expect tab.is_visible("Drive on")
   }
 }
+
+test "the heater leaves road that's been seen in view, as the pause screen says" {
+  set_time_limit(120s)
+  tab = set_off()
+  tab.click(css("#heater"))
+  wait(10s)
+
+  // The bend at 95 m was in view from the start, and the van has come 33 m.
+  expect reading(tab, ".clear-road strong") == "60 m"
+  tab.press("p")
+  expect tab.has_text(
+    css("dialog"),
+    "no new road comes into view beyond 30 m. Road that you've already seen stays seen.",
+  )
+}
