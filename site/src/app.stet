@@ -3,6 +3,7 @@ import icons { Icon }
 import ./game
 import ./keys
 import ./rules/advice { advice_for }
+import ./rules/engine { Engine }
 import ./rules/traffic { Traffic }
 import ./rules/trip { Trip }
 import ./sound/speaker
@@ -23,6 +24,9 @@ claim never uses Traffic.send_oncoming except [Trip.tick]
 claim never uses Traffic.enter_turnout except [Trip.tick]
 claim never uses Traffic.leave_turnout except [Trip.tick]
 claim never uses Trip.wave except [game.act]
+
+// Only a trip knows whether it's at the top, where the engine mustn't heat.
+claim never uses Engine.climb except [Trip.tick]
 
 view Page() {
   <main class="game light" on.keydown={keys.press(event)}>

@@ -76,7 +76,7 @@ pub fn act(choice: Action) {
     :signal => @trip.signal()
     :pour => if @trip.engine.pour() { speaker.play(tunes.glug) }
     :switch_heater => @trip.engine.switch_heater()
-    :slam(cupboard) => @trip.kitchen.slam(cupboard)
+    :slam(cupboard) => @trip.slam(cupboard)
   }
 
   speaker.play(if choice is :slam(_) { tunes.slam } else { tunes.click })

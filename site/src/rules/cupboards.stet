@@ -75,5 +75,10 @@ pub fn Kitchen.slam(edit self, cupboard: Cupboard) {
     if shelf.stock > 0 { shelf.looseness += jolt }
   }
 
+  @shut(cupboard)
+}
+
+// Closes a door without jolting the others.
+pub fn Kitchen.shut(edit self, cupboard: Cupboard) {
   @shelves[Int(cupboard)] = Shelf { stock: @stock(cupboard) }
 }

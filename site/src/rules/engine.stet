@@ -44,6 +44,11 @@ pub fn Engine.climb(edit self, slope: Slope) {
   }
 }
 
+// One tick beyond the top, where it cools as it would on the climb, but doesn't heat.
+pub fn Engine.coast(edit self) {
+  if @is_boiling { @cool(boiling_cooling) } else if @is_heater_on { @cool(heater_cooling) }
+}
+
 // One tick in a turnout.
 pub fn Engine.rest(edit self) { @cool(parked_cooling) }
 

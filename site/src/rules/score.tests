@@ -10,7 +10,7 @@ fn play_well(edit trip: Trip) {
   places.retain(place => trip.traffic.answer(place) != :too_short)
   for place in places { trip.wave(trip.traffic.line[place].number) }
   for cupboard in Cupboard.all {
-    if trip.kitchen.door(cupboard) != :shut { trip.kitchen.slam(cupboard) }
+    if trip.kitchen.door(cupboard) != :shut { trip.slam(cupboard) }
   }
 
   mind_the_engine(edit trip)

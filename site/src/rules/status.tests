@@ -15,16 +15,17 @@ test "a tag is green only on the first pass, and only while there's room" {
   expect status_after(Trip(:forest, 1), 10) == :needs(18)
 }
 
-test "however it's played, a driver's wait grows just while they aren't shown as going" {
+test "however it's played, a driver's wait grows just while they aren't shown as going, up to the top" {
   var rng = random.new(each(0..3))
   var trip = Trip(each(Route.meadow, Route.forest, Route.glacier), rng.below(1000))
   while not trip.is_over() {
     play_at_random(edit trip, edit rng)
     waits = trip.guests.map(guest => guest.waited)
+    is_at_top = trip.traffic.van >= trip.route.summit()
     trip.tick()
     for place, follower in trip.traffic.line {
       waited = trip.guests[follower.number].waited - (waits.get(follower.number) else 0)
-      expect waited == (if status_of(trip, place).label() == "Going" { 0 } else { 1 })
+      expect waited == (if is_at_top or status_of(trip, place).label() == "Going" { 0 } else { 1 })
     }
   }
 }

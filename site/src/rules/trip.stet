@@ -36,7 +36,7 @@ pub type Trip {
   pub readonly traffic: Traffic,
   pub readonly van: Van = Van {},
   pub engine: Engine = Engine(),
-  pub kitchen: Kitchen = Kitchen(),
+  pub readonly kitchen: Kitchen = Kitchen(),
   // Everyone who has arrived so far, by their number.
   pub readonly guests: List<Guest> = [],
   // The numbers of those who've been waved on, and are waiting for the other lane to empty.
@@ -73,8 +73,11 @@ pub fn Trip.new(route: Route, seed: Int) -> Trip {
   Trip { route, traffic: Traffic(route.sight_from(0)), drivers, rng }
 }
 
+// Nothing counts against the player from here on.
+pub fn Trip.is_at_top(self) -> Bool { @traffic.van >= @route.summit() }
+
 // A pass that's under way at the summit is allowed to finish.
-pub fn Trip.is_over(self) -> Bool { @traffic.van >= @route.summit() and @traffic.pass is none }
+pub fn Trip.is_over(self) -> Bool { @is_at_top() and @traffic.pass is none }
 
 pub fn Trip.leg(self) -> Leg { @route.leg_at(@traffic.van) }
 
@@ -103,6 +106,12 @@ pub fn Trip.signal(edit self) {
   claim identical(self, Trip { ..old self, van: @van })
 
   @van.signal(@route, @traffic.van)
+}
+
+pub fn Trip.slam(edit self, cupboard: Cupboard) {
+  claim identical(self, Trip { ..old self, kitchen: @kitchen })
+
+  if @is_at_top() { @kitchen.shut(cupboard) } else { @kitchen.slam(cupboard) }
 }
 
 pub fn Trip.wave(edit self, number: Int) {
@@ -135,7 +144,7 @@ pub fn Trip.wave(edit self, number: Int) {
 fn Trip.count_false_wave(edit self, number: Int) {
   if @refusals.get(number) is some(tick) and @ticks - tick < second { return }
   @refusals[number] = @ticks
-  @guests[number].false_waves += 1
+  if not @is_at_top() { @guests[number].false_waves += 1 }
   @events.push(:refused(number))
 }
 
@@ -171,8 +180,10 @@ pub fn Trip.tick(edit self) {
   claim @daylight_left() == max(0, old @daylight_left() - spent)
 
   if @is_over() { return }
+
+  // The tick in which the van gets to the top is the last one that counts.
+  is_climbing = not @is_at_top()
   @ticks += 1
-  if @traffic.van < @route.summit() { @time_taken += 1 }
   @bring_on_traffic()
   @send_off_waved_drivers()
   if @traffic.advance(@speed(), @sight()) is some(departure) {
@@ -181,9 +192,12 @@ pub fn Trip.tick(edit self) {
   }
 
   @steer()
-  @run_engine()
-  @shake_cupboards()
-  @try_patience()
+  @run_engine(is_climbing)
+  if is_climbing {
+    @time_taken += 1
+    @shake_cupboards()
+    @try_patience()
+  }
 }
 
 fn Trip.sight(self) -> Sight { @engine.limit_sight(@route.sight_from(@traffic.van)) }
@@ -258,13 +272,13 @@ fn Trip.steer(edit self) {
   }
 }
 
-fn Trip.run_engine(edit self) {
+fn Trip.run_engine(edit self, is_climbing: Bool) {
   claim identical(@traffic, old @traffic) and @waved == old @waved
 
   if @van.is_stopped() { return @engine.rest() }
 
   was_boiling = @engine.is_boiling
-  @engine.climb(@leg().slope)
+  if is_climbing { @engine.climb(@leg().slope) } else { @engine.coast() }
   if @engine.is_boiling and not was_boiling { @events.push(:boiled_over) }
   @van.momentum = if @engine.is_boiling { 0 } else { min(@van.momentum + 1, full_momentum) }
 }

@@ -1,4 +1,5 @@
 import ./careless { play_at_random }
+import ./score
 
 fn run(edit trip: Trip, seconds: Int) {
   for _ in 0..seconds * second { trip.tick() }
@@ -155,4 +156,85 @@ test "a driver who's rolling by waits no longer for the van's starting to pull o
   trip.signal()
   while trip.guests[0].way is none { trip.tick() }
   expect trip.guests[0].waited == waits[0] and trip.guests[1].waited > waits[1]
+}
+
+// The van's next tick takes it to the top of Cowbell Saddle, with Big Ueli's milk truck then three
+// seconds from the end of its pass.
+fn one_tick_below_the_top() -> Trip {
+  var trip = Trip(:meadow, 1)
+  trip.next_oncoming_tick = Int.max_value()
+  drive_to(edit trip, 490)
+  (trip.engine, trip.kitchen) = (Engine(), Kitchen())
+  trip.van.momentum = full_momentum
+
+  // The pass takes 351 ticks, and the van does 66 mm in each.
+  while trip.traffic.van + (351 - 3 * second) * 66 < 510 * meter { trip.tick() }
+  trip.wave(2)
+  while trip.traffic.van + 66 < 510 * meter { trip.tick() }
+  trip
+}
+
+// Leaves the radiator at 119.9 °C, the eggs a tick from spilling, and the teacups a jolt from
+// rattling.
+fn bring_to_the_brink(edit trip: Trip) {
+  (trip.engine, trip.kitchen) = (Engine(), Kitchen())
+  while trip.engine.heat < 119_900 { trip.engine.climb(:gentle) }
+  while trip.kitchen.door(:eggs) != :open { _ = trip.kitchen.shake(:eggs, 1) }
+  for _ in 1..3 * second { _ = trip.kitchen.shake(:eggs, 1) }
+  for _ in 0..1280 { _ = trip.kitchen.shake(:teacups, 1) }
+}
+
+test "beyond the top a pass finishes, but nothing boils or falls, and nobody minds anything" {
+  var trip = one_tick_below_the_top()
+  trip.tick()
+  expect trip.is_at_top() and trip.traffic.pass?.ticks_left == 3 * second
+  bring_to_the_brink(edit trip)
+  trip.guests[9].waited = (trip.guests[9].driver.patience - 1) * second
+  _ = trip.take_events()
+  before = copy trip
+
+  // The last in line is a car, and is too far back for any gap.
+  trip.wave(9)
+  trip.slam(:pans)
+  run(edit trip, 3)
+  expect trip.is_over() and trip.guests[2].way == :passed
+  expect trip.engine == before.engine and trip.kitchen == before.kitchen
+  expect trip.guests[9] == before.guests[9] and not trip.guests[9].story().contains("false wave")
+  expect trip.take_events() is [:refused(9), :departed(_)]
+}
+
+test "the tick in which the van gets to the top still counts" {
+  var trip = one_tick_below_the_top()
+  bring_to_the_brink(edit trip)
+  waited = trip.guests[9].waited
+  trip.tick()
+  expect trip.is_at_top() and trip.engine.heat == 119_914 and trip.kitchen.losses() == 1
+  expect trip.guests[9].waited == waited + 1
+}
+
+test "beyond the top the heater still cools the engine, and a door can still be shut" {
+  var trip = one_tick_below_the_top()
+  trip.tick()
+  bring_to_the_brink(edit trip)
+  trip.engine.switch_heater()
+  trip.slam(:eggs)
+  run(edit trip, 1)
+  expect trip.engine.heat == 119_900 - 60 * 17 and trip.kitchen.door(:eggs) == :shut
+}
+
+test "whatever's pressed at the top, the score never falls and no sticker is lost" (seed: Int) {
+  var trip = one_tick_below_the_top(), rng = random.new(seed)
+  trip.tick()
+  bring_to_the_brink(edit trip)
+  for edit guest in trip.guests { guest.waited = rng.below(60 * second) }
+  while not trip.is_over() {
+    (points, stickers) = (score.points(trip), score.stickers(trip))
+    play_at_random(edit trip, edit rng)
+    if rng.below(10) == 0 { trip.slam(Cupboard.all[rng.below(3)]) }
+    trip.tick()
+    expect score.points(trip) >= points
+    expect stickers.all(sticker => score.stickers(trip).has(sticker))
+  }
+
+  expect score.stickers(trip).has(:intact)
 }
