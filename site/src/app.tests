@@ -28,6 +28,16 @@ test "a driver without enough road stays in line when waved" {
   expect names_in_line(tab) == ["Zuzu", "Dr. Okafor", "Big Ueli"]
 }
 
+test "a false wave that ends a driver's patience turns their card red, and is still explained" {
+  set_time_limit(120s)
+  tab = set_off()
+  wait(21500ms)
+  expect needs(tab)[0] == "18 m" and tab.count(css(".fed-up, .has-room")) == 0
+  tab.click("Wave Zuzu past")
+  expect reading(tab, ".fed-up b") == "Zuzu"
+  expect reading(tab, ".advice") == "There wasn't enough clear road for Zuzu."
+}
+
 test "a card means its own driver, after others have left the line" {
   set_time_limit(120s)
   tab = set_off()

@@ -19,6 +19,16 @@ pub data Guest {
   way: Way? = none,
 }
 
+pub type Annoyance = tick_of_waiting | false_wave | pelting(Cupboard)
+
+pub fn Guest.put_up_with(edit self, annoyance: Annoyance) {
+  match annoyance {
+    :tick_of_waiting => @waited += 1
+    :false_wave => @false_waves += 1
+    :pelting(cupboard) => @pelted_from = cupboard
+  }
+}
+
 // How much of their patience has gone. It carries on past 100.
 pub fn Guest.percent_fed_up(self) -> Int {
   pelting = if @pelted_from is none { 0 } else { pelting_cost }

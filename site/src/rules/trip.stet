@@ -3,7 +3,7 @@ import random { Rng }
 import ./cast { Driver, choose_drivers }
 import ./cupboards { Cupboard, Kitchen }
 import ./engine { Engine }
-import ./guest { Guest }
+import ./guest { Annoyance, Guest }
 import ./route { Leg, Route }
 import ./traffic {
   Departure, Sight, Traffic, has_driven_on, has_room, is_free_to_go, is_in_clear_stretch,
@@ -144,8 +144,18 @@ pub fn Trip.wave(edit self, number: Int) {
 fn Trip.count_false_wave(edit self, number: Int) {
   if @refusals.get(number) is some(tick) and @ticks - tick < second { return }
   @refusals[number] = @ticks
-  if not @is_at_top() { @guests[number].false_waves += 1 }
-  @events.push(:refused(number))
+  has_honked = not @is_at_top() and @annoy(number, :false_wave)
+  if not has_honked { @events.push(:refused(number)) }
+}
+
+// Returns true if this ends the driver's patience, at which they honk.
+fn Trip.annoy(edit self, number: Int, annoyance: Annoyance) -> Bool {
+  edit guest = @guests[number]
+  had_patience = not guest.is_out_of_patience()
+  guest.put_up_with(annoyance)
+  is_last_straw = had_patience and guest.is_out_of_patience()
+  if is_last_straw { @events.push(:lost_patience(number)) }
+  is_last_straw
 }
 
 pub fn Trip.tick(edit self) {
@@ -296,7 +306,7 @@ fn Trip.shake_cupboards(edit self) {
     if @traffic.line.first() is some(first)
         and first.behind < 12 * meter
         and not @is_passing(first.number) {
-      @guests[first.number].pelted_from = cupboard
+      _ = @annoy(first.number, :pelting(cupboard))
     }
   }
 }
@@ -307,12 +317,9 @@ fn Trip.try_patience(edit self) {
 
   if @traffic.berth == :in_turnout { return }
 
-  for follower in @traffic.line {
+  for follower in copy @traffic.line {
     if @is_passing(follower.number) or follower.is_alongside() { continue }
-    edit guest = @guests[follower.number]
-    had_patience = not guest.is_out_of_patience()
-    guest.waited += 1
-    if had_patience and guest.is_out_of_patience() { @events.push(:lost_patience(follower.number)) }
+    _ = @annoy(follower.number, :tick_of_waiting)
   }
 }
 

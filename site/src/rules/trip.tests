@@ -238,3 +238,44 @@ test "whatever's pressed at the top, the score never falls and no sticker is los
 
   expect score.stickers(trip).has(:intact)
 }
+
+test "a false wave that ends a driver's patience gets a honk, and a later one is just refused" {
+  var trip = Trip(:meadow, 1)
+  for _ in 0..43 * second / 2 { trip.tick() }
+  trip.wave(0)
+  expect trip.take_events() == [:lost_patience(0)] and trip.just_refused() == 0
+
+  // Her 26 seconds would have run out meanwhile.
+  run(edit trip, 5)
+  while trip.traffic.answer(0) != :too_short { trip.tick() }
+  trip.wave(0)
+  events = trip.take_events()
+  expect events.last() == :refused(0) and not events.has(:lost_patience(0))
+}
+
+test "an egg that ends a driver's patience gets a honk at once" {
+  var trip = Trip(:meadow, 1)
+  run(edit trip, 20)
+  bring_to_the_brink(edit trip)
+  expect trip.guests[0] == Guest { driver: trip.drivers[0], waited: (26 - 6) * second }
+  trip.tick()
+  expect trip.take_events() == [:spilled(:eggs), :lost_patience(0)]
+  run(edit trip, 10)
+  expect not trip.take_events().has(:lost_patience(0))
+}
+
+test "however it's played, each driver honks once if they're out of patience, and else never" {
+  var rng = random.new(each(0..4)), honkers = List<Int>()
+  var trip = Trip(each(Route.meadow, Route.forest, Route.glacier), rng.below(1000))
+  while not trip.is_over() {
+    play_at_random(edit trip, edit rng)
+    trip.tick()
+    for event in trip.take_events() {
+      if event is :lost_patience(number) { honkers.push(number) }
+    }
+
+    for number, guest in trip.guests {
+      expect honkers.count(honker => honker == number) == Int(guest.is_out_of_patience())
+    }
+  }
+}

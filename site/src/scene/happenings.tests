@@ -15,3 +15,15 @@ test "a driver who has passed drives on from where the pass ended, and into the 
   for _ in 0..lifetime { trip.tick() }
   expect figures_for(course, trip, happening).is_empty()
 }
+
+test "a driver whose patience is ended by a false wave honks, and answers the next one in words" {
+  var trip = Trip(:meadow, 1)
+  for _ in 0..43 * second / 2 { trip.tick() }
+  for words in ["HONK! HONK!", "Not in that gap!"] {
+    while trip.traffic.answer(0) != :too_short { trip.tick() }
+    _ = trip.take_events()
+    trip.wave(0)
+    expect trip.take_events().filter_map(event => speech(trip, event)) == [(words, tags.red)]
+    for _ in 0..second { trip.tick() }
+  }
+}
