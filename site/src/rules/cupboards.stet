@@ -82,3 +82,10 @@ pub fn Kitchen.slam(edit self, cupboard: Cupboard) {
 pub fn Kitchen.shut(edit self, cupboard: Cupboard) {
   @shelves[Int(cupboard)] = Shelf { stock: @stock(cupboard) }
 }
+
+// No latch has worked any looser, and nothing has fallen out.
+pub spec fn is_no_looser(before: Kitchen, now: Kitchen) -> Bool {
+  every i, shelf in before.shelves {
+    now.shelves[i].looseness <= max(0, shelf.looseness) and now.shelves[i].stock == shelf.stock
+  }
+}

@@ -35,7 +35,17 @@ pub fn Guest.percent_fed_up(self) -> Int {
   (@waited + @false_waves * false_wave_cost + pelting) * 100 / (@driver.patience * second)
 }
 
-pub fn Guest.is_out_of_patience(self) -> Bool { @percent_fed_up() >= 100 }
+pub fn Guest.is_out_of_patience(self) -> Bool {
+  claim result == has_had_enough(self)
+
+  @percent_fed_up() >= 100
+}
+
+// Each false wave counts as five more seconds of waiting, and being hit as eight.
+pub spec fn has_had_enough(guest: Guest) -> Bool {
+  pelting = if guest.pelted_from is none { 0 } else { 8 }
+  guest.waited + (5 * guest.false_waves + pelting) * second >= guest.driver.patience * second
+}
 
 // The stars that they'd give if they got past now.
 pub fn Guest.mood(self) -> Stars { stars_for(@percent_fed_up()) }
@@ -55,11 +65,7 @@ pub fn Guest.stars(self) -> Stars {
 
 pub fn Guest.is_thankful(self) -> Bool {
   claim if result { @way is not none and not @is_out_of_patience() }
-
-  // Each false wave counts as five more seconds of waiting, and being hit as eight.
-  spec pelting = if @pelted_from is none { 0 } else { 8 }
-  spec endured = @waited + (5 * @false_waves + pelting) * second
-  claim result == (@way is not none and endured < @driver.patience * second)
+  claim result == (@way is not none and not has_had_enough(self))
 
   @stars() >= 3
 }

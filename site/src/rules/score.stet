@@ -1,6 +1,6 @@
 // How a finished trip is judged.
 import json { Json }
-import ./trip { Trip }
+import ./trip { Trip, has_cost_nothing }
 import ./units { second }
 
 pub data Tally { key label: Text, detail: Text, points: Int }
@@ -44,6 +44,13 @@ pub fn stickers(trip: Trip) -> List<Sticker> {
     :daylight => trip.daylight_left() > 0
     :intact => trip.kitchen.losses() == 0 and trip.engine.boil_overs == 0
   })
+}
+
+// At the top, a tick, a wave and a slam are each proved to cost nothing in this sense.
+pub proof fn score_is_safe_at_the_top(before: Trip, now: Trip) {
+  require has_cost_nothing(before, now)
+  claim points(now) >= points(before)
+  claim every sticker in stickers(before) { stickers(now).has(sticker) }
 }
 
 pub fn reputation(trip: Trip) -> Str { title_for(thanks(trip) * 100 / trip.route.drivers) }

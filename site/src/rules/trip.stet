@@ -1,9 +1,9 @@
 // One trip up a pass, which brings together the traffic, the van and the people behind it.
 import random { Rng }
 import ./cast { Driver, choose_drivers }
-import ./cupboards { Cupboard, Kitchen }
+import ./cupboards { Cupboard, Kitchen, is_no_looser }
 import ./engine { Engine }
-import ./guest { Annoyance, Guest }
+import ./guest { Annoyance, Guest, has_had_enough }
 import ./route { Leg, Route }
 import ./traffic {
   Departure, Sight, Traffic, has_driven_on, has_room, is_free_to_go, is_in_clear_stretch,
@@ -110,6 +110,7 @@ pub fn Trip.signal(edit self) {
 
 pub fn Trip.slam(edit self, cupboard: Cupboard) {
   claim identical(self, Trip { ..old self, kitchen: @kitchen })
+  claim if old @is_at_top() { has_cost_nothing(old self, self) }
 
   if @is_at_top() { @kitchen.shut(cupboard) } else { @kitchen.slam(cupboard) }
 }
@@ -129,6 +130,9 @@ pub fn Trip.wave(edit self, number: Int) {
       }
     }
   }
+
+  claim has_honked_as_due(old self, self)
+  claim if old @is_at_top() { has_cost_nothing(old self, self) }
 
   place = @traffic.place_of(number) else return
   if @is_over() or @is_passing(number) or @waved.has(number) { return }
@@ -150,6 +154,8 @@ fn Trip.count_false_wave(edit self, number: Int) {
 
 // Returns true if this ends the driver's patience, at which they honk.
 fn Trip.annoy(edit self, number: Int, annoyance: Annoyance) -> Bool {
+  claim has_honked_as_due(old self, self)
+
   edit guest = @guests[number]
   had_patience = not guest.is_out_of_patience()
   guest.put_up_with(annoyance)
@@ -188,6 +194,9 @@ pub fn Trip.tick(edit self) {
   // Daylight goes a tick at a time, but only until the van is at the top.
   spec spent = if old @traffic.van < old @route.summit() { 1 } else { 0 }
   claim @daylight_left() == max(0, old @daylight_left() - spent)
+
+  claim has_honked_as_due(old self, self)
+  claim if old @is_at_top() { has_cost_nothing(old self, self) }
 
   if @is_over() { return }
 
@@ -229,8 +238,12 @@ fn Trip.bring_on_traffic(edit self) {
     old @traffic.oncoming.has(car) or car.at > @traffic.horizon
   }
 
+  claim has_honked_as_due(old self, self)
+  claim if old @is_at_top() { @guests == old @guests }
+
   spacing = (@route.summit() - last_arrival_margin) / (@drivers.size - 1)
-  if @drivers.get(@guests.size) is some(driver) and @traffic.van >= @guests.size * spacing {
+  is_due = @traffic.van >= @guests.size * spacing and not @is_at_top()
+  if @drivers.get(@guests.size) is some(driver) and is_due {
     @traffic.join(driver.kind)
     @guests.push(Guest { driver })
   }
@@ -247,6 +260,8 @@ fn Trip.send_off_waved_drivers(edit self) {
   claim @traffic.pass == old @traffic.pass or has_pulled_out(old @traffic, @traffic, old @waved)
   claim every number in @waved { old @waved.has(number) }
   claim @traffic.pass is not none or are_all_held_back(old @traffic, old @waved)
+
+  claim has_honked_as_due(old self, self)
 
   // No pass is so short that it ends in the tick in which it starts.
   claim if old @traffic.pass is none and @traffic.pass is some(pass) { pass.ticks_left > 1 }
@@ -284,6 +299,8 @@ fn Trip.steer(edit self) {
 
 fn Trip.run_engine(edit self, is_climbing: Bool) {
   claim identical(@traffic, old @traffic) and @waved == old @waved
+  claim has_honked_as_due(old self, self)
+  claim is_climbing or has_cost_nothing(old self, self)
 
   if @van.is_stopped() { return @engine.rest() }
 
@@ -296,6 +313,7 @@ fn Trip.run_engine(edit self, is_climbing: Bool) {
 // Whatever falls out goes through the back door, and hits the first in line if they've caught up.
 fn Trip.shake_cupboards(edit self) {
   claim identical(@traffic, old @traffic) and @waved == old @waved
+  claim has_honked_as_due(old self, self)
 
   if @van.is_stopped() { return }
 
@@ -314,6 +332,7 @@ fn Trip.shake_cupboards(edit self) {
 // A driver's wait ends as soon as they're moving past.
 fn Trip.try_patience(edit self) {
   claim identical(@traffic, old @traffic) and @waved == old @waved
+  claim has_honked_as_due(old self, self)
 
   if @traffic.berth == :in_turnout { return }
 
@@ -335,4 +354,36 @@ pub spec fn are_all_held_back(traffic: Traffic, waved: [Int]) -> Bool {
   every place, follower in traffic.line {
     not (waved.has(follower.number) and is_free_to_go(traffic, place))
   }
+}
+
+spec fn is_fed_up(guests: [Guest], number: Int) -> Bool {
+  guests.get(number) is some(guest) and has_had_enough(guest)
+}
+
+spec fn honks(events: [Event], number: Int) -> Int {
+  events.count(event => event == :lost_patience(number))
+}
+
+// There's one honk from each driver whose patience has just run out, and none from anyone else.
+// Patience never comes back, so nobody honks twice.
+pub spec fn has_honked_as_due(before: Trip, now: Trip) -> Bool {
+  every number: Int {
+    ran_out = Int(is_fed_up(now.guests, number)) - Int(is_fed_up(before.guests, number))
+    ran_out >= 0 and honks(now.events, number) == honks(before.events, number) + ran_out
+  }
+}
+
+// The van is still at the top, and nothing has changed for the worse there.
+pub spec fn has_cost_nothing(before: Trip, now: Trip) -> Bool {
+  now.route == before.route
+    and now.traffic.van >= before.traffic.van
+    and now.time_taken == before.time_taken
+    and now.engine.heat <= before.engine.heat
+    and now.engine.boil_overs == before.engine.boil_overs
+    and is_no_looser(before.kitchen, now.kitchen)
+    and now.guests.size == before.guests.size
+    and every number, guest in before.guests {
+      later = now.guests[number]
+      later == guest or (later == Guest { ..guest, way: later.way } and later.way is not none)
+    }
 }
