@@ -1,10 +1,11 @@
 // These check the picture itself. Ten seconds into Cowbell Saddle the van is 32.8 m up the road, a
 // motorcycle is 7 m behind that, and the road is clear up to 93 m.
-import test_tabs { BrowserTab, TestColor, css, wait }
-import ../playing { needs, reading, set_off }
+import test_tabs { BoundingBox, BrowserTab, TestColor, css, wait }
+import ../playing { names_in_line, needs, reading, set_off }
 import ../rules/route { Route }
+import ../rules/status { status_of }
 import ../rules/trip { Trip }
-import ../rules/units { second }
+import ../rules/units { second, to_meters }
 import ../scene/camera { Camera }
 import ../scene/course { Course, lane }
 import ../scene/figures
@@ -15,6 +16,7 @@ with test_tabs
 
 const clear_green = TestColor { r: 0x4e, g: 0xe8, b: 0xa0, a: 255 }
 const label_green = TestColor { r: 0x0b, g: 0x7a, b: 0x4d, a: 255 }
+const tag_cream = TestColor { r: 0xff, g: 0xfa, b: 0xf0, a: 255 }
 
 // What a tab shows while the van is `van` meters up the road.
 data Picture { tab: BrowserTab, route: Route = :meadow, van: F64 = 32.8 }
@@ -166,4 +168,49 @@ test "on a phone the controls fit, and a tap on a vehicle waves it past" {
   tab.finger_down(css("canvas"), spot.x, spot.y)
   tab.finger_up()
   expect needs(tab) == ["Going"]
+}
+
+// The page draws its own seed, so this finds a trip with the same line after this long a wait.
+fn trip_like(tab: BrowserTab, route: Route, seconds: Int) -> Trip {
+  figures_shown = needs(tab)
+  for seed in 0..200 {
+    var trip = Trip(route, seed)
+    for _ in 0..seconds * second { trip.tick() }
+    labels = List.filled_by(trip.traffic.line.size, place => status_of(trip, place).label())
+    if labels == figures_shown { return trip }
+  }
+
+  panic("no trip has that line")
+}
+
+test "on a phone no tag is under the advice, a bar or another tag, and each means its driver" {
+  set_time_limit(180s)
+  (route, seconds, width, height) = each((Route.meadow, 39, 390, 800), (Route.forest, 41, 800, 370))
+  tab = set_off(route: route)
+  tab.resize(width, height)
+  wait(1s * seconds)
+  trip = trip_like(tab, route, seconds)
+  picture = Picture { tab, route, van: to_meters(trip.traffic.van) }
+  shown = tags.arrange(picture.camera(), figures.all(Course(route), trip))
+  expect shown.map(tag => tag.number)[..4] == [0, 1, 2, 3]
+
+  var taken = tab.bounding_boxes(css(".advice span, .top-bar, .dashboard"))
+  expect taken.size == 3
+  for tag in shown {
+    (x, y) = (tag.center.x, tag.center.y)
+    pill = BoundingBox { x: x - 32.0, y: y - 12.0, width: 64.0, height: 24.0 }
+    expect 32.0 <= x <= F64(width) - 32.0 and not taken.any(box => box.overlaps(pill))
+    taken.push(pill)
+    for down in [-9.0, 9.0] {
+      expect [label_green, tag_cream].has(tab.color_at(css("canvas"), x, y + down))
+    }
+  }
+
+  for tag in shown {
+    tab.finger_down(css("canvas"), tag.center.x, tag.center.y)
+    tab.finger_up()
+    name = names_in_line(tab)[tag.number]
+    expect needs(tab)[tag.number] is "Going" | "Next"
+      or reading(tab, ".advice") == "There wasn't enough clear road for {name}."
+  }
 }
