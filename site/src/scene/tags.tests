@@ -1,8 +1,10 @@
+import page { Rect }
 import random
 import ../rules/careless { play_at_random }
 import ../rules/route { Route }
 import ../rules/units { second, to_meters }
 import ./course { Course }
+import ./screens { is_in_picture, is_in_sight, picture_sizes }
 import ./space { Point }
 
 test "a click on any vehicle or on its tag means that driver" {
@@ -129,4 +131,44 @@ test "a click on any part of a vehicle that's in plain view means its driver" {
       }
     }
   })
+}
+
+fn is_wholly_in_picture(camera: Camera, figure: Figure) -> Bool {
+  blocks.outlines(camera, figure.pose, figure.parts)
+    .all(outline => outline.all(corner => is_in_picture(corner, camera.size)))
+}
+
+test "every tag is wholly in sight, and each of the first four in the picture has one" {
+  set_time_limit(180s)
+  (route, is_idle) = (each(Route.meadow, Route.forest, Route.glacier), each(false, true))
+  course = Course(route)
+  var trip = Trip(route, 2), rng = random.new(2)
+  while not trip.is_over() {
+    if not is_idle { play_at_random(edit trip, edit rng) }
+    trip.tick()
+    if trip.ticks % second != 0 { continue }
+
+    vehicles = figures.all(course, trip)
+    for size in picture_sizes {
+      camera = Camera(course, to_meters(trip.traffic.van), size, 1.0 + 0.35 * rng.float())
+      shown = arrange(camera, vehicles)
+      pills = shown.map(tag => Rect {
+        x: tag.center.x - 32.0,
+        y: tag.center.y - 12.0,
+        width: 64.0,
+        height: 24.0,
+      })
+
+      for i, pill in pills {
+        expect is_in_sight(pill, size) and not pills[..i].any(other => other.overlaps(pill))
+      }
+
+      for follower in trip.traffic.line[..min(4, trip.traffic.line.size)] {
+        own = vehicles.filter(figure => figure.number == follower.number)
+        if own.all(figure => is_wholly_in_picture(camera, figure)) {
+          expect shown.any(tag => tag.number == follower.number)
+        }
+      }
+    }
+  }
 }

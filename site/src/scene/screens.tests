@@ -1,0 +1,29 @@
+// The shapes of picture that the tests try, and what the page lays over each.
+import page { Rect }
+import ./space { Pixel, pixel }
+
+// These are for windows of 1280x800, 820x1180, 390x800, 390x700, 320x568, 800x370, 667x375 and
+// 568x320.
+pub const picture_sizes: List<Pixel> = [
+  pixel(1280.0, 635.0), pixel(820.0, 931.0), pixel(390.0, 619.0), pixel(390.0, 518.0),
+  pixel(320.0, 329.0), pixel(800.0, 250.0), pixel(667.0, 255.0), pixel(568.0, 200.0),
+]
+
+// The top bar, and the longest piece of advice.
+pub fn covers_on(size: Pixel) -> List<Rect> {
+  (width, height) = if size.x > 760.0 and size.y > 400.0 { (600.0, 36.0) } else { (245.0, 62.0) }
+  [
+    Rect { x: 10.0, y: 10.0, width: size.x - 20.0, height: 37.0 },
+    Rect { x: size.x - 10.0 - width, y: size.y - 10.0 - height, width, height },
+  ]
+}
+
+pub fn is_in_picture(spot: Pixel, size: Pixel) -> Bool {
+  0.0 <= spot.x <= size.x and 0.0 <= spot.y <= size.y
+}
+
+pub fn is_in_sight(rect: Rect, size: Pixel) -> Bool {
+  is_in_picture(pixel(rect.x, rect.y), size)
+    and is_in_picture(pixel(rect.x + rect.width, rect.y + rect.height), size)
+    and not covers_on(size).any(cover => cover.overlaps(rect))
+}
