@@ -28,6 +28,8 @@ pub data Figure {
 
 pub fn Figure.middle(self) -> Point { @pose.at(-@length / 2.0, 0.0, 1.0) }
 
+pub fn Figure.is_van_or_follower(self) -> Bool { @number is not none or @parts == models.van }
+
 // Figures are painted by how far off this is. It spreads the lanes apart, or a long vehicle in the
 // far lane could be painted over a short one in the near lane.
 pub fn Figure.sorting_point(self) -> Point {

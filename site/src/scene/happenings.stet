@@ -7,6 +7,7 @@ import ../rules/units { second, to_meters, to_seconds }
 import ./blocks { Part, block }
 import ./course { Course, lane }
 import ./figures { Figure }
+import ./layout { Layout }
 import ./painter { Painter }
 import ./space { Point, ease, hex, pixel, scatter, up }
 import ./tags { Ink }
@@ -65,7 +66,13 @@ fn item_model(cupboard: Cupboard) -> List<Part> {
   }
 }
 
-pub fn draw_speech(painter: Painter, course: Course, trip: Trip, happening: Happening) {
+pub fn draw_speech(
+  painter: Painter,
+  course: Course,
+  trip: Trip,
+  happening: Happening,
+  layout: Layout,
+) {
   age = trip.ticks - happening.tick
   if age > speech_time { return }
 
@@ -74,13 +81,10 @@ pub fn draw_speech(painter: Painter, course: Course, trip: Trip, happening: Happ
   if not painter.camera.sees(place, 0.0) { return }
 
   anchor = painter.camera.project(place + up(1.6))
-  tags.draw_pill(
-    painter,
-    words,
-    anchor,
-    anchor - pixel(0.0, 14.0 + 16.0 * ease(0.0, 10.0, F64(age))),
-    ink,
-  )
+  above = anchor - pixel(0.0, 14.0 + 16.0 * ease(0.0, 10.0, F64(age)))
+  center = layout.nearest_room(above, tags.pill_size(painter, words)) else above
+  tags.draw_leader(painter, anchor, center, ink)
+  tags.draw_pill(painter, words, center, ink)
 }
 
 fn speaker(course: Course, trip: Trip, happening: Happening) -> Point? {

@@ -1,5 +1,6 @@
 // Puts the picture together. Nothing here changes a trip.
 import browser
+import page { Rect }
 import ../rules/route { Route }
 import ../rules/trip { Trip }
 import ../rules/units { to_meters, to_seconds }
@@ -8,6 +9,7 @@ import ./course { Course }
 import ./figures { Figure }
 import ./fumes
 import ./happenings { Happening }
+import ./layout { Layout }
 import ./painter { Light, Painter }
 import ./props { Prop }
 import ./road
@@ -15,15 +17,22 @@ import ./scenery
 import ./sightline
 import ./sky
 import ./space { Pixel }
-import ./tags { Target }
+import ./tags { Tag, Target }
 import ./terrain { Facet }
 
 // The parts of the picture that are worked out once for a route.
 pub type Scene { course: Course, facets: List<Facet>, props: List<Prop> }
 
-// How the player is looking at the scene. `pointed_out` is the driver whose need is outlined.
-// A backdrop, which is behind the title or the guest book, has no tags or guides.
-pub data Framing { size: Pixel, pull_back: F64, pointed_out: Int?, is_backdrop: Bool }
+// How the player is looking at the scene. `covers` is what the page lays over the picture, and
+// `pointed_out` is the driver whose need is outlined. A backdrop, which is behind the title or the
+// guest book, has no tags or guides.
+pub data Framing {
+  size: Pixel,
+  covers: List<Rect>,
+  pull_back: F64,
+  pointed_out: Int?,
+  is_backdrop: Bool,
+}
 
 // Something that stands on the ground, by its position in its list.
 type Standing = prop(Int) | figure(Int)
@@ -48,6 +57,9 @@ pub fn Scene.draw(
   claim before sightline.draw_label(_, _, shown) { shown == trip.traffic }
   claim before figures.oncoming(_, shown) { shown == trip.traffic }
 
+  // Speech, the label and the leaders all go under the tags.
+  claim before tags.draw_leader { tags.draw never called }
+
   van = to_meters(trip.traffic.van)
   var camera = Camera(@course, van, framing.size, framing.pull_back)
   if framing.is_backdrop { camera.make_room_for_panel() }
@@ -65,30 +77,28 @@ pub fn Scene.draw(
 
   if trip.route == :glacier { sky.draw_snow(painter, to_seconds(trip.ticks), van) }
 
-  targets = if framing.is_backdrop {
-    List<Target>()
+  shown = if framing.is_backdrop {
+    List<Tag>()
   } else {
-    @draw_guides(painter, trip, vehicles, framing.pointed_out)
+    tags.arrange(camera, vehicles, framing.covers)
   }
 
-  for happening in recent { happenings.draw_speech(painter, @course, trip, happening) }
-  targets
+  layout = Layout { size: framing.size, taken: framing.covers + shown.map(tag => tag.rect()) }
+  if not framing.is_backdrop { @draw_guides(painter, trip, framing.pointed_out) }
+  for happening in recent {
+    happenings.draw_speech(painter, @course, trip, happening, layout)
+  }
+
+  if framing.is_backdrop { return [] }
+
+  tags.draw_all(painter, trip, shown)
+  tags.targets(camera, vehicles, shown)
 }
 
-fn Scene.draw_guides(
-  self,
-  painter: Painter,
-  trip: Trip,
-  vehicles: [Figure],
-  pointed_out: Int?,
-) -> List<Target> {
+fn Scene.draw_guides(self, painter: Painter, trip: Trip, pointed_out: Int?) {
   if trip.engine.is_heater_on { fumes.draw_condensation(painter) }
   if pointed_out is some(number) { sightline.draw_need(painter, @course, trip.traffic, number) }
   sightline.draw_label(painter, @course, trip.traffic)
-
-  shown = tags.arrange(painter.camera, vehicles)
-  for tag in reverse shown { tags.draw(painter, trip, tag) }
-  tags.targets(painter.camera, vehicles, shown)
 }
 
 fn Scene.draw_from_far_to_near(self, painter: Painter, vehicles: [Figure]) {

@@ -108,7 +108,8 @@ pub fn draw_label(painter: Painter, course: Course, traffic: Traffic) {
   end = to_meters(traffic.van + traffic.clear_road())
   anchor = painter.camera.project(course.place(end, left: lane))
   center = label_center(painter.camera, course, end)
-  tags.draw_pill(painter, "{meters} m clear", anchor, center, tags.green)
+  tags.draw_leader(painter, anchor, center, tags.green)
+  tags.draw_pill(painter, "{meters} m clear", center, tags.green)
 }
 
 // The label stands beside the road at the end of the green, where it covers no traffic. It goes on

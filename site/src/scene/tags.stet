@@ -1,11 +1,13 @@
 // The tag beside each driver, which says how much road they need. It's also what the player aims
 // at.
 import browser
+import page { Rect }
 import ../rules/status { Status, status_of }
 import ../rules/trip { Trip }
 import ./blocks
 import ./camera { Camera }
 import ./figures { Figure }
+import ./layout { Layout, rect_around, rect_at }
 import ./painter { Painter }
 import ./space { Pixel, pixel }
 
@@ -17,7 +19,14 @@ pub const amber = Ink { paper: "#ffd84a", text: "#33291c" }
 pub const plain = Ink { paper: "#fffaf0", text: "#33291c" }
 
 const pill_height = 24.0
-const tag_size = pixel(64.0, 27.0)
+
+// There's room in this for three digits in a wide font.
+const tag_size = pixel(66.0, 27.0)
+
+// This many drivers get a tag however far off it has to go. The rest go without, if there's no
+// room within `longest_leader` pixels.
+const always_tagged = 4
+const longest_leader = 70.0
 
 // A click that's on nobody means the nearest driver, if it misses by no more than this many pixels.
 const near_miss = 20.0
@@ -28,9 +37,13 @@ pub data Target { number: Int, outline: List<Pixel> }
 pub data Tag { number: Int, anchor: Pixel, center: Pixel }
 
 // Tags go on the valley side, where they cover no traffic. One that would overlap another moves
-// out.
-pub fn arrange(camera: Camera, vehicles: [Figure]) -> List<Tag> {
-  var tags = List<Tag>()
+// out. If it would then be out of sight, it goes to the nearest room that's clear of the van and
+// the line. It doesn't dodge other traffic, which would keep it jumping about.
+pub fn arrange(camera: Camera, vehicles: [Figure], covers: [Rect]) -> List<Tag> {
+  var tags = List<Tag>(), layout = Layout { size: camera.size, taken: covers }
+  line = vehicles
+    .filter(figure => figure.is_van_or_follower() and camera.sees(figure.middle(), figure.length))
+    .map(figure => rect_around(blocks.outlines(camera, figure.pose, figure.parts).flatten()))
   for figure in vehicles {
     number = figure.number else continue
     if tags.any(tag => tag.number == number) or not camera.sees(figure.middle(), 2.0) { continue }
@@ -39,17 +52,28 @@ pub fn arrange(camera: Camera, vehicles: [Figure]) -> List<Tag> {
     outward = (
       camera.project(figure.pose.at(-figure.length / 2.0, -3.0, -0.8)) - anchor
     ).normalize_or_zero()
-    var center = anchor + outward.times(pixel(40.0, 26.0))
+    beside = anchor + outward.times(pixel(40.0, 26.0))
+    var center = beside
     for _ in 0..200 {
       if not tags.any(tag => is_overlapping(tag.center, center)) { break }
       center += outward * 2.0
     }
 
+    if not layout.has_room(center, tag_size) {
+      center = layout.avoiding(line).nearest_room(beside, tag_size)
+        else layout.nearest_room(beside, tag_size)
+        else continue
+      if tags.size >= always_tagged and (center - anchor).length() > longest_leader { continue }
+    }
+
     tags.push(Tag { number, anchor, center })
+    layout.taken.push(rect_at(center, tag_size))
   }
 
   tags
 }
+
+pub fn Tag.rect(self) -> Rect { rect_at(@center, tag_size) }
 
 fn is_overlapping(a: Pixel, b: Pixel) -> Bool {
   (a.x - b.x).abs() < tag_size.x and (a.y - b.y).abs() < tag_size.y
@@ -99,10 +123,20 @@ fn distance_outside(outline: [Pixel], spot: Pixel) -> F64 {
   if turns.abs() == F64(outline.size) { 0.0 } else { least }
 }
 
-pub fn draw(painter: Painter, trip: Trip, tag: Tag) {
+// The leaders go first, so that none of them crosses another driver's figure.
+pub fn draw_all(painter: Painter, trip: Trip, tags: [Tag]) {
+  for tag in tags {
+    place = trip.traffic.place_of(tag.number) else continue
+    draw_leader(painter, tag.anchor, tag.center, ink_for(status_of(trip, place)))
+  }
+
+  for tag in tags { draw(painter, trip, tag) }
+}
+
+fn draw(painter: Painter, trip: Trip, tag: Tag) {
   // A tag says just what its own driver's status does.
   claim before status_of(_, asked) { trip.traffic.line[asked].number == tag.number }
-  claim before draw_pill(_, text, _, _, ink) {
+  claim before draw_pill(_, text, _, ink) {
     last status_of returned told
       and text == told.label()
       and (ink == green) == (told is :has_room(_))
@@ -110,7 +144,7 @@ pub fn draw(painter: Painter, trip: Trip, tag: Tag) {
 
   place = trip.traffic.place_of(tag.number) else return
   status = status_of(trip, place)
-  draw_pill(painter, status.label(), tag.anchor, tag.center, ink_for(status))
+  draw_pill(painter, status.label(), tag.center, ink_for(status))
 }
 
 fn ink_for(status: Status) -> Ink {
@@ -121,26 +155,26 @@ fn ink_for(status: Status) -> Ink {
   }
 }
 
-pub fn draw_pill(painter: Painter, text: Str, anchor: Pixel, center: Pixel, ink: Ink) {
+// The line that joins a pill to what it's about.
+pub fn draw_leader(painter: Painter, anchor: Pixel, center: Pixel, ink: Ink) {
+  painter.trace([anchor, center])
+  painter.pen.stroke_style = ink.paper
+  painter.pen.line_width = 2
+  painter.pen.stroke()
+}
+
+pub fn pill_size(painter: Painter, text: Str) -> Pixel {
+  painter.set_font(14.0)
+  pixel(painter.pen.measure_text(text).width + 16.0, pill_height)
+}
+
+pub fn draw_pill(painter: Painter, text: Str, center: Pixel, ink: Ink) {
   claim Painter.write.calls.size == 1
   claim before Painter.write(_, written) { written == text }
 
-  pen = painter.pen
-  painter.trace([anchor, center])
-  pen.stroke_style = ink.paper
-  pen.line_width = 2
-  pen.stroke()
-
-  painter.set_font(14.0)
-  width = pen.measure_text(text).width + 16.0
+  (pen, rect) = (painter.pen, rect_at(center, pill_size(painter, text)))
   pen.begin_path()
-  pen.round_rect(
-    center.x - width / 2.0,
-    center.y - pill_height / 2.0,
-    width,
-    pill_height,
-    pill_height,
-  )
+  pen.round_rect(rect.x, rect.y, rect.width, rect.height, pill_height)
   pen.fill_style = ink.paper
   pen.fill()
   painter.write(text, center, 14.0, ink.text)

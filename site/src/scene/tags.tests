@@ -4,7 +4,7 @@ import ../rules/careless { play_at_random }
 import ../rules/route { Route }
 import ../rules/units { second, to_meters }
 import ./course { Course }
-import ./screens { is_in_picture, is_in_sight, picture_sizes }
+import ./screens { covers_on, is_in_picture, is_in_sight, picture_sizes }
 import ./space { Point }
 
 test "a click on any vehicle or on its tag means that driver" {
@@ -15,7 +15,7 @@ test "a click on any vehicle or on its tag means that driver" {
 
   camera = Camera(course, to_meters(trip.traffic.van), size, 1.2)
   vehicles = figures.all(course, trip).filter(figure => camera.sees(figure.middle(), 0.0))
-  shown = arrange(camera, vehicles)
+  shown = arrange(camera, vehicles, covers_on(camera.size))
   spots = targets(camera, vehicles, shown)
   expect shown.size >= 4 and driver_at(spots, pixel(10.0, 10.0)) is none
   for tag in shown { expect driver_at(spots, tag.center) == tag.number }
@@ -35,7 +35,7 @@ fn on_phone(seconds: Int) -> (Camera, List<Figure>) {
 
 test "a tap on the corner of a tag doesn't mean the driver whose tag is next to it" {
   (camera, vehicles) = on_phone(20)
-  shown = arrange(camera, vehicles)
+  shown = arrange(camera, vehicles, covers_on(camera.size))
   expect driver_at(targets(camera, vehicles, shown), shown[0].center + pixel(-20.0, 8.0)) == 0
 }
 
@@ -43,7 +43,10 @@ test "a tap on the roof of a milk truck's cab doesn't mean the car in front" {
   (camera, vehicles) = on_phone(40)
   truck = vehicles.first_where(figure => figure.number == 2) else panic("Big Ueli is third")
   roof = camera.project(truck.pose.at(-1.0, 0.0, 2.6))
-  expect driver_at(targets(camera, vehicles, arrange(camera, vehicles)), roof) == 2
+  expect driver_at(
+    targets(camera, vehicles, arrange(camera, vehicles, covers_on(camera.size))),
+    roof,
+  ) == 2
 }
 
 test "a tap that just misses a motorcycle still means it, and one further off doesn't" {
@@ -71,7 +74,7 @@ fn watch_trips(look: fn(Camera, [Figure])) {
 test "a click anywhere on a tag means its driver" {
   set_time_limit(120s)
   watch_trips((camera, vehicles) => {
-    shown = arrange(camera, vehicles)
+    shown = arrange(camera, vehicles, covers_on(camera.size))
     spots = targets(camera, vehicles, shown)
     for tag in shown {
       for across in [-26.0, 0.0, 26.0] {
@@ -118,7 +121,7 @@ fn places_on(figure: Figure) -> List<Point> {
 test "a click on any part of a vehicle that's in plain view means its driver" {
   set_time_limit(120s)
   watch_trips((camera, vehicles) => {
-    shown = arrange(camera, vehicles)
+    shown = arrange(camera, vehicles, covers_on(camera.size))
     spots = targets(camera, vehicles, shown)
     for figure in vehicles {
       if figure.number is none or not camera.sees(figure.middle(), 0.0) { continue }
@@ -151,7 +154,7 @@ test "every tag is wholly in sight, and each of the first four in the picture ha
     vehicles = figures.all(course, trip)
     for size in picture_sizes {
       camera = Camera(course, to_meters(trip.traffic.van), size, 1.0 + 0.35 * rng.float())
-      shown = arrange(camera, vehicles)
+      shown = arrange(camera, vehicles, covers_on(camera.size))
       pills = shown.map(tag => Rect {
         x: tag.center.x - 32.0,
         y: tag.center.y - 12.0,

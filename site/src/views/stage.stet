@@ -1,5 +1,6 @@
 // The canvas.
 import browser
+import page
 import ../game
 import ../scene/scene { Framing, Scene }
 import ../scene/space { Pixel, pixel }
@@ -35,8 +36,12 @@ fn animate(canvas: HTMLCanvasElement) {
   scene = Scene(game.trip.route)
   var last_drawn: (Framing, Int, Int)? = none
   loop {
+    // The advice is measured once it's up to date. The canvas starts at the window's corner, so a
+    // place on the page is the same in the picture.
+    await next_draw()
     framing = Framing {
       size: fit_to_screen(canvas, pen),
+      covers: [".top-bar", ".advice span"].filter_map(selector => page.rect(selector)),
       pull_back: game.pull_back,
       pointed_out: @aimed_at else game.pointed_out,
       is_backdrop: game.phase is :title | :summit,

@@ -1,7 +1,8 @@
 // These check the picture itself. Ten seconds into Cowbell Saddle the van is 32.8 m up the road, a
 // motorcycle is 7 m behind that, and the road is clear up to 93 m.
+import page { Rect }
 import test_tabs { BoundingBox, BrowserTab, TestColor, css, wait }
-import ../playing { names_in_line, needs, reading, set_off }
+import ../playing { needs, reading, set_off }
 import ../rules/route { Route }
 import ../rules/status { status_of }
 import ../rules/trip { Trip }
@@ -10,7 +11,7 @@ import ../scene/camera { Camera }
 import ../scene/course { Course, lane }
 import ../scene/figures
 import ../scene/space { up }
-import ../scene/tags
+import ../scene/tags { Tag }
 
 with test_tabs
 
@@ -23,7 +24,7 @@ data Picture { tab: BrowserTab, route: Route = :meadow, van: F64 = 32.8 }
 
 fn Picture.camera(self) -> Camera {
   box = @tab.bounding_box(css("canvas"))
-  Camera(Course(@route), @van, pixel(box.width, box.height), 1.0)
+  Camera(Course(@route), @van, pixel(box.width.round(), box.height.round()), 1.0)
 }
 
 fn Picture.spot(self, at: F64, left: F64, height: F64) -> Pixel {
@@ -33,6 +34,12 @@ fn Picture.spot(self, at: F64, left: F64, height: F64) -> Pixel {
 fn Picture.color_in_other_lane(self, at: F64, height: F64) -> TestColor {
   spot = @spot(at, lane, height)
   @tab.color_at(css("canvas"), spot.x, spot.y)
+}
+
+fn Picture.tags(self, trip: Trip) -> List<Tag> {
+  covers = @tab.bounding_boxes(css(".top-bar, .advice span"))
+    .map(box => Rect { x: box.x, y: box.y, width: box.width, height: box.height })
+  tags.arrange(@camera(), figures.all(Course(@route), trip), covers)
 }
 
 // Those of these distances up the road at which it's painted as clear.
@@ -120,7 +127,7 @@ test "each driver has a tag, and a click on the second one's means the second dr
   wait(20s)
   var trip = Trip(:meadow, 1)
   for _ in 0..20 * second { trip.tick() }
-  shown = tags.arrange(Picture { tab, van: 74.2 }.camera(), figures.all(Course(:meadow), trip))
+  shown = Picture { tab, van: 74.2 }.tags(trip)
 
   // This looks just above each tag's writing. Zuzu's is green, as there's just the 18 m for it.
   papers = shown.map(tag => tab.color_at(css("canvas"), tag.center.x, tag.center.y - 9.0))
@@ -141,7 +148,7 @@ test "a tag's writing can be seen, and fills its pill but for the margins" {
   wait(10s)
   var trip = Trip(:meadow, 1)
   for _ in 0..10 * second { trip.tick() }
-  center = tags.arrange(Picture { tab }.camera(), figures.all(Course(:meadow), trip))[0].center
+  center = Picture { tab }.tags(trip)[0].center
 
   // Zuzu's tag is white on green, and this reads the row just below its middle.
   row = List.filled_by(
@@ -191,7 +198,7 @@ test "on a phone no tag is under the advice, a bar or another tag, and each mean
   wait(1s * seconds)
   trip = trip_like(tab, route, seconds)
   picture = Picture { tab, route, van: to_meters(trip.traffic.van) }
-  shown = tags.arrange(picture.camera(), figures.all(Course(route), trip))
+  shown = picture.tags(trip)
   expect shown.map(tag => tag.number)[..4] == [0, 1, 2, 3]
 
   var taken = tab.bounding_boxes(css(".advice span, .top-bar, .dashboard"))
@@ -206,11 +213,19 @@ test "on a phone no tag is under the advice, a bar or another tag, and each mean
     }
   }
 
+  // A wave either sends its driver or tries their patience, and their card shows both.
   for tag in shown {
+    before = cards(tab)
     tab.finger_down(css("canvas"), tag.center.x, tag.center.y)
     tab.finger_up()
-    name = names_in_line(tab)[tag.number]
-    expect needs(tab)[tag.number] is "Going" | "Next"
-      or reading(tab, ".advice") == "There wasn't enough clear road for {name}."
+    for place, card in cards(tab) { expect (card != before[place]) == (place == tag.number) }
   }
+}
+
+fn cards(tab: BrowserTab) -> List<(Text, Text?)> {
+  labels = needs(tab)
+  List.filled_by(
+    labels.size,
+    i => (labels[i], tab.attribute(css("li:nth-child({i + 1}) .patience"), "style")),
+  )
 }
