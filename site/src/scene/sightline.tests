@@ -23,6 +23,23 @@ test "the label is wholly in sight, and covers none of the car that ends the cle
   }
 }
 
+test "at 320x568, the label is clear of a car that's 85 m up Cowbell Saddle's first straight" {
+  course = Course(:meadow)
+  camera = Camera(course, 0.0, pixel(320.0, 329.0), 1.0)
+  expect gap_to_car(camera, course, label_center(camera, course, 85.0), 87.0) >= 6.0
+}
+
+// The pixels between a label and the nearest corner of a car.
+fn gap_to_car(camera: Camera, course: Course, label: Pixel, nose: F64) -> F64 {
+  var least = F64.infinity()
+  for corner in corners_of_car(course, nose) {
+    offset = (camera.project(corner) - label).abs()
+    least = min(least, max(offset.x - 52.0, offset.y - 12.0))
+  }
+
+  least
+}
+
 fn corners_of_car(course: Course, nose: F64) -> List<Point> {
   [nose, nose + 2.1, nose + 4.2].flat_map(
     at => [lane - 1.05, lane + 1.05].flat_map(
