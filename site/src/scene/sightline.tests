@@ -1,11 +1,13 @@
 import ../rules/route { Route }
+import ./layout { rect_at }
+import ./screens { is_in_sight, picture_sizes }
 import ./space { Point }
 
 // The label is at most 104 by 24 pixels, and the top bar ends 47 pixels down.
-test "the label is wholly in sight, and covers none of the car that ends the clear road" {
+test "the label is wholly in sight, and 6 pixels clear of the car that ends the clear road" {
   set_time_limit(120s)
   route = each(Route.meadow, Route.forest, Route.glacier)
-  size = each(pixel(1280.0, 635.0), pixel(390.0, 518.0), pixel(820.0, 931.0), pixel(667.0, 255.0))
+  size = picture_sizes[each(0..picture_sizes.size)]
   course = Course(route)
   for van in 0..route.summit() / meter by 3 {
     for pull_back in [1.0, 1.35] {
@@ -14,10 +16,8 @@ test "the label is wholly in sight, and covers none of the car that ends the cle
         end = F64(van + clear)
         center = label_center(camera, course, end)
         expect 52.0 <= center.x <= size.x - 52.0 and 59.0 <= center.y <= size.y - 12.0
-        for corner in corners_of_car(course, end + 2.0) {
-          offset = (camera.project(corner) - center).abs()
-          expect offset.x > 52.0 or offset.y > 12.0
-        }
+        expect is_in_sight(rect_at(center, pixel(104.0, 24.0)), size)
+        expect gap_to_car(camera, course, center, end + 2.0) >= 6.0
       }
     }
   }
