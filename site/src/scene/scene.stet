@@ -84,7 +84,7 @@ pub fn Scene.draw(
   }
 
   layout = Layout { size: framing.size, taken: framing.covers + shown.map(tag => tag.rect()) }
-  if not framing.is_backdrop { @draw_guides(painter, trip, framing.pointed_out) }
+  if not framing.is_backdrop { @draw_guides(painter, trip, framing.pointed_out, layout) }
   for happening in recent {
     happenings.draw_speech(painter, @course, trip, happening, layout)
   }
@@ -95,10 +95,10 @@ pub fn Scene.draw(
   tags.targets(camera, vehicles, shown)
 }
 
-fn Scene.draw_guides(self, painter: Painter, trip: Trip, pointed_out: Int?) {
+fn Scene.draw_guides(self, painter: Painter, trip: Trip, pointed_out: Int?, layout: Layout) {
   if trip.engine.is_heater_on { fumes.draw_condensation(painter) }
   if pointed_out is some(number) { sightline.draw_need(painter, @course, trip.traffic, number) }
-  sightline.draw_label(painter, @course, trip.traffic)
+  sightline.draw_label(painter, @course, trip.traffic, layout)
 }
 
 fn Scene.draw_from_far_to_near(self, painter: Painter, vehicles: [Figure]) {

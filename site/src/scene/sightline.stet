@@ -1,10 +1,13 @@
 // Shows how much road is clear, and hides the rest in cloud.
 import browser
 import math { tau }
-import ../rules/traffic { Traffic, is_clear_to }
+import page { Rect }
+import ../rules/traffic { Traffic, is_clear_to, safety_margin }
 import ../rules/units { meter, to_meters }
+import ../rules/vehicles { oncoming_length }
 import ./camera { Camera }
 import ./course { Course, lane }
+import ./layout { Layout, rect_around }
 import ./painter { Painter }
 import ./road { half_width, strip }
 import ./space { Pixel, ease, hex, pixel, scatter, up }
@@ -98,7 +101,7 @@ fn fill_bank(painter: Painter, puffs: [(Pixel, F64)], style: Str) {
   painter.pen.fill()
 }
 
-pub fn draw_label(painter: Painter, course: Course, traffic: Traffic) {
+pub fn draw_label(painter: Painter, course: Course, traffic: Traffic, layout: Layout) {
   claim (tags.draw_pill called) == (traffic.clear_road() >= meter)
   claim before tags.draw_pill(_, text) { text == "{traffic.clear_road() / meter} m clear" }
 
@@ -107,14 +110,15 @@ pub fn draw_label(painter: Painter, course: Course, traffic: Traffic) {
 
   end = to_meters(traffic.van + traffic.clear_road())
   anchor = painter.camera.project(course.place(end, left: lane))
-  center = label_center(painter.camera, course, end)
+  center = label_center(painter.camera, course, end, layout)
   tags.draw_leader(painter, anchor, center, tags.green)
   tags.draw_pill(painter, "{meters} m clear", center, tags.green)
 }
 
 // The label stands beside the road at the end of the green, where it covers no traffic. It goes on
-// the hillside, away from the tags, unless that's under the top bar or out of the picture.
-fn label_center(camera: Camera, course: Course, end: F64) -> Pixel {
+// the hillside, away from the tags, unless that's under the top bar or out of the picture. From
+// there it moves as far as it must to be in sight, and clear of any car that ends the green.
+fn label_center(camera: Camera, course: Course, end: F64, layout: Layout) -> Pixel {
   (near, far) = (camera.project(course.place(end)), camera.project(course.place(end + 8.0)))
   to_valley = (far - near).normalize_or_zero().perpendicular()
   clearance = to_valley * to_valley.abs().dot(label_reach)
@@ -123,6 +127,15 @@ fn label_center(camera: Camera, course: Course, end: F64) -> Pixel {
   on_hill = camera.project(course.place(end, left: half_width) + up(2.0)) - clearance
   in_valley = camera.project(course.place(end, left: -half_width)) + clearance
   has_room = on_hill.x >= label_reach.x and on_hill.y >= top_bar_height + label_reach.y
-  center = if has_room { on_hill } else { in_valley }
-  pixel(min(center.x, camera.size.x - label_reach.x), center.y)
+  beside = if has_room { on_hill } else { in_valley }
+  car = place_for_car(camera, course, end + to_meters(safety_margin))
+  layout.avoiding([car]).nearest_room(beside, label_reach * 2.0) else beside
+}
+
+// The part of the picture that an oncoming car would cover, with two pixels to spare.
+fn place_for_car(camera: Camera, course: Course, nose: F64) -> Rect {
+  corners = strip(course, nose, nose + to_meters(oncoming_length), lane - 1.1, lane + 1.1)
+    .flat_map(corner => [corner, corner + up(2.0)])
+    .map(corner => camera.project(corner))
+  rect_around(corners.flat_map(corner => [corner - pixel(2.0, 2.0), corner + pixel(2.0, 2.0)]))
 }

@@ -1,6 +1,6 @@
 import ../rules/route { Route }
 import ./layout { rect_at }
-import ./screens { is_in_sight, picture_sizes }
+import ./screens { covers_on, is_in_sight, picture_sizes }
 import ./space { Point }
 
 // The label is at most 104 by 24 pixels, and the top bar ends 47 pixels down.
@@ -14,7 +14,7 @@ test "the label is wholly in sight, and 6 pixels clear of the car that ends the 
       camera = Camera(course, F64(van), size, pull_back)
       for clear in 1..=route.sight_from(van * meter) / meter - 2 by 2 {
         end = F64(van + clear)
-        center = label_center(camera, course, end)
+        center = label_on_page(camera, course, end)
         expect 52.0 <= center.x <= size.x - 52.0 and 59.0 <= center.y <= size.y - 12.0
         expect is_in_sight(rect_at(center, pixel(104.0, 24.0)), size)
         expect gap_to_car(camera, course, center, end + 2.0) >= 6.0
@@ -26,7 +26,11 @@ test "the label is wholly in sight, and 6 pixels clear of the car that ends the 
 test "at 320x568, the label is clear of a car that's 85 m up Cowbell Saddle's first straight" {
   course = Course(:meadow)
   camera = Camera(course, 0.0, pixel(320.0, 329.0), 1.0)
-  expect gap_to_car(camera, course, label_center(camera, course, 85.0), 87.0) >= 6.0
+  expect gap_to_car(camera, course, label_on_page(camera, course, 85.0), 87.0) >= 6.0
+}
+
+fn label_on_page(camera: Camera, course: Course, end: F64) -> Pixel {
+  label_center(camera, course, end, Layout { size: camera.size, taken: covers_on(camera.size) })
 }
 
 // The pixels between a label and the nearest corner of a car.
