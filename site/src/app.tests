@@ -38,6 +38,17 @@ test "a false wave that ends a driver's patience turns their card red, and is st
   expect reading(tab, ".advice") == "There wasn't enough clear road for Zuzu."
 }
 
+test "a figure over 98 m is struck out on its card until the driver closes up" {
+  set_time_limit(120s)
+  tab = set_off()
+  wait(25s)
+  expect needs(tab) == ["18 m", "40 m", "182 m"] and reading(tab, ".need s") == "182 m"
+  tab.click("Wave Big Ueli past")
+  expect reading(tab, ".advice") == "There wasn't enough clear road for Big Ueli."
+  wait(10s)
+  expect needs(tab)[2] == "85 m" and tab.count(css("li:nth-child(3) .need s")) == 0
+}
+
 test "a card means its own driver, after others have left the line" {
   set_time_limit(120s)
   tab = set_off()
