@@ -14,6 +14,9 @@ pub fn status_of(trip: Trip, place: Size) -> Status {
     }
   }
 
+  // An ordinary figure is one that the clear road can come to.
+  claim if result is :needs(figure) | :has_room(figure) { figure <= 98 }
+
   // A figure is green just when they have room and the van is on the road, on the first pass alone.
   claim if result is :needs(_) | :has_room(_) {
     (result is :has_room(_))

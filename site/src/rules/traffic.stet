@@ -73,7 +73,7 @@ pub fn Pass.lead(self) -> Int { @kind.final_lead() - @ticks_left * @kind.gain }
 
 // The length of the stretch that's shown as clear, which starts at the van's nose.
 pub fn Traffic.clear_road(self) -> Int {
-  claim result >= 0
+  claim 0 <= result <= 98 * meter
   claim result == 0 or @van + result + safety_margin <= @horizon
   claim every car in @oncoming {
     result == 0 or car.tail() <= @van or @van + result + safety_margin <= car.at
