@@ -1,24 +1,32 @@
 // What the player is told about each driver in the line.
-import ./traffic
+import ./traffic { longest_clear_road }
 import ./trip { Trip }
 import ./units { meter }
 
-pub type Status = needs(meters: Int) | has_room(meters: Int) | waved | passing | rolling_by
+// A driver is `out_of_reach` while they need more road than is ever clear.
+pub type Status =
+  | needs(meters: Int)
+  | has_room(meters: Int)
+  | out_of_reach(meters: Int)
+  | waved
+  | passing
+  | rolling_by
 
 // Only the first pass says who has room. After that, judging the gap is the player's job.
 pub fn status_of(trip: Trip, place: Size) -> Status {
   // Comparing a driver's figure with that of the clear road always tells whether they have room.
-  claim if result is :needs(figure) | :has_room(figure) {
+  claim if result is :needs(figure) | :has_room(figure) | :out_of_reach(figure) {
     if trip.traffic.clear_road() returns clear {
       (clear / meter >= figure) == traffic.has_room(trip.traffic, place)
     }
   }
 
-  // An ordinary figure is one that the clear road can come to.
+  // An ordinary figure is one that the clear road can come to, and any other is out of reach.
   claim if result is :needs(figure) | :has_room(figure) { figure <= 98 }
+  claim if result is :out_of_reach(figure) { figure > 98 }
 
   // A figure is green just when they have room and the van is on the road, on the first pass alone.
-  claim if result is :needs(_) | :has_room(_) {
+  claim if result is :needs(_) | :has_room(_) | :out_of_reach(_) {
     (result is :has_room(_))
       == (trip.route == :meadow
         and trip.traffic.berth == :on_road
@@ -27,7 +35,8 @@ pub fn status_of(trip: Trip, place: Size) -> Status {
 
   // Everyone who's waiting for a wave has a figure.
   claim if trip.traffic.berth == :on_road and trip.traffic.pass?.place != place {
-    result is :needs(_) | :has_room(_) or trip.waved.has(trip.traffic.line[place].number)
+    result is :needs(_) | :has_room(_) | :out_of_reach(_)
+      or trip.waved.has(trip.traffic.line[place].number)
   }
 
   follower = trip.traffic.line[place]
@@ -36,15 +45,19 @@ pub fn status_of(trip: Trip, place: Size) -> Status {
   if trip.traffic.berth == :in_turnout or follower.is_alongside() { return :rolling_by }
 
   meters = follower.road_needed() / meter
+  if follower.road_needed() > longest_clear_road { return :out_of_reach(meters) }
+
   has_room = trip.traffic.answer(place) is :go | :wait
   if has_room and trip.route == :meadow { :has_room(meters) } else { :needs(meters) }
 }
 
 pub fn Status.label(self) -> Text {
-  claim if self is :needs(figure) | :has_room(figure) { result == "{figure} m" }
+  claim if self is :needs(figure) | :has_room(figure) | :out_of_reach(figure) {
+    result == "{figure} m"
+  }
 
   match self {
-    :needs(meters) | :has_room(meters) => "{meters} m"
+    :needs(meters) | :has_room(meters) | :out_of_reach(meters) => "{meters} m"
     :waved => "Next"
     :passing | :rolling_by => "Going"
   }

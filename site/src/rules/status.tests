@@ -29,3 +29,13 @@ test "however it's played, a driver's wait grows just while they aren't shown as
     }
   }
 }
+
+test "on every pass a figure of 99 m is out of reach, until it's come down to 98" (route: Route) {
+  var trip = Trip(route, 1), seen = List<Status>()
+  for _ in 0..second / 2 {
+    trip.tick()
+    if seen.last() != status_of(trip, 0) { seen.push(status_of(trip, 0)) }
+  }
+
+  expect seen[..2] == [:out_of_reach(99), :needs(98)]
+}

@@ -13,6 +13,8 @@ pub const longest_sight: Int = 100 * meter
 // The clear stretch ends this far short of the horizon, or of an oncoming car.
 pub const safety_margin: Int = 2 * meter
 
+pub const longest_clear_road: Int = longest_sight - safety_margin
+
 // How fast the view opens up after a bend.
 const reveal_speed = 900
 

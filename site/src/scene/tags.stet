@@ -11,12 +11,13 @@ import ./layout { Layout, rect_around, rect_at }
 import ./painter { Painter }
 import ./space { Pixel, pixel }
 
-pub data Ink { paper: Text, text: Text }
+pub data Ink { paper: Text, text: Text, is_struck_out: Bool = false }
 
 pub const green = Ink { paper: "#0b7a4d", text: "#ffffff" }
 pub const red = Ink { paper: "#c9302a", text: "#ffffff" }
 pub const amber = Ink { paper: "#ffd84a", text: "#33291c" }
 pub const plain = Ink { paper: "#fffaf0", text: "#33291c" }
+const hopeless = Ink { paper: "#4d4a55", text: "#ffffff", is_struck_out: true }
 
 const pill_height = 24.0
 
@@ -140,6 +141,7 @@ fn draw(painter: Painter, trip: Trip, tag: Tag) {
     last status_of returned told
       and text == told.label()
       and (ink == green) == (told is :has_room(_))
+      and ink.is_struck_out == (told is :out_of_reach(_))
   }
 
   place = trip.traffic.place_of(tag.number) else return
@@ -151,6 +153,7 @@ fn ink_for(status: Status) -> Ink {
   match status {
     :needs(_) => plain
     :has_room(_) => green
+    :out_of_reach(_) => hopeless
     :waved | :passing | :rolling_by => amber
   }
 }
@@ -171,6 +174,7 @@ pub fn pill_size(painter: Painter, text: Str) -> Pixel {
 pub fn draw_pill(painter: Painter, text: Str, center: Pixel, ink: Ink) {
   claim Painter.write.calls.size == 1
   claim before Painter.write(_, written) { written == text }
+  claim (strike_out called) == ink.is_struck_out
 
   (pen, rect) = (painter.pen, rect_at(center, pill_size(painter, text)))
   pen.begin_path()
@@ -178,4 +182,10 @@ pub fn draw_pill(painter: Painter, text: Str, center: Pixel, ink: Ink) {
   pen.fill_style = ink.paper
   pen.fill()
   painter.write(text, center, 14.0, ink.text)
+  if ink.is_struck_out { strike_out(painter, rect, ink) }
+}
+
+fn strike_out(painter: Painter, pill: Rect, ink: Ink) {
+  painter.pen.fill_style = ink.text
+  painter.pen.fill_rect(pill.x + 3.0, pill.y + pill.height / 2.0 - 0.75, pill.width - 6.0, 1.5)
 }

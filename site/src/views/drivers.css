@@ -51,6 +51,7 @@ li { flex: none; margin: 0 }
 .mood { display: flex; justify-self: end }
 .need { min-width: 3.7em; padding: 0 6px; border-radius: 1em; background: #e6dcc3; font-weight: 700; text-align: center }
 .has-room .need { background: var(--green); color: white }
+.out-of-reach .need { background: #4d4a55; color: white }
 .going .need { background: var(--yellow) }
 .driver.fed-up { background: #ffd0c4 }
 .patience { position: absolute; inset: auto auto 0 0; height: 5px; background: var(--orange) }

@@ -32,10 +32,11 @@ view Card(number: Int, place: Int, guest: Guest, status: Status) {
   <button
     class="plain driver"
     class.has-room={status is :has_room(_)}
+    class.out-of-reach={status is :out_of_reach(_)}
     class.going={status is :waved | :passing | :rolling_by}
     class.fed-up={guest.is_out_of_patience()}
     aria-label="Wave {guest.driver.name} past"
-    aria-describedby="need-{number}"
+    aria-describedby="need-{number} reach-{number}"
     on.click={game.act(:wave(number))}
     on.pointerenter={game.point_out(number)}
     on.pointerleave={game.point_out(none)}
@@ -45,7 +46,10 @@ view Card(number: Int, place: Int, guest: Guest, status: Status) {
       <KindIcon kind={guest.driver.kind}/>
       <b>{guest.driver.name}</b>
     </span>
-    <span class="need" id="need-{number}">{status.label()}</span>
+    <span class="need" id="need-{number}">
+      if status is :out_of_reach(_) { <s>{status.label()}</s> } else { {status.label()} }
+    </span>
+    <span id="reach-{number}" hidden>if status is :out_of_reach(_) { "is out of reach" }</span>
     <small>{guest.driver.errand}</small>
     <span class="mood"><MoodIcon stars={guest.mood()}/></span>
     <span class="patience" style.width="{max(0, 100 - guest.percent_fed_up())}%"></span>

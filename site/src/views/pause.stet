@@ -18,7 +18,7 @@ pub view Pause() {
     </div>
     <p>
       <b>"Waving. "</b>
-      "A driver's tag says how much clear road they need, which is more from further back. Click them, or press their number, when you have that much. A false wave annoys them."
+      "A driver's tag says how much clear road they need, which is more from further back. Click them, or press their number, when you have that much. A false wave annoys them. A figure over 98 m is struck out, since the clear road is never that long."
     </p>
     <p>
       <b>"Turnouts. "</b>

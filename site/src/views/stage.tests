@@ -229,3 +229,23 @@ fn cards(tab: BrowserTab) -> List<(Text, Text?)> {
     i => (labels[i], tab.attribute(css("li:nth-child({i + 1}) .patience"), "style")),
   )
 }
+
+test "a tag that's out of reach is dark and struck out, and an ordinary one isn't" {
+  set_time_limit(120s)
+  tab = set_off()
+  wait(26500ms)
+  var trip = Trip(:meadow, 1)
+  for _ in 0..53 * second / 2 { trip.tick() }
+  shown = Picture { tab, van: to_meters(trip.traffic.van) }.tags(trip)
+  expect needs(tab) == ["18 m", "40 m", "116 m"]
+
+  // Both have white writing, and only a line is white all the way along.
+  is_struck_out = [shown[0], shown[2]].map(tag => [-1.0, 0.0].any(down => {
+    row = List.filled_by(41, i => tag.center + pixel(F64(i) - 20.0, down))
+    row.all(spot => tab.color_at(css("canvas"), spot.x, spot.y).r > 180)
+  }))
+
+  expect is_struck_out == [false, true]
+  expect tab.color_at(css("canvas"), shown[2].center.x, shown[2].center.y - 9.0)
+    == TestColor { r: 0x4d, g: 0x4a, b: 0x55, a: 255 }
+}
