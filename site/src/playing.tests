@@ -1,5 +1,5 @@
 // Helpers for the page tests.
-import test_tabs { BrowserTab, css, open_tab }
+import test_tabs { BoundingBox, BrowserTab, css, open_tab }
 import ./rules/route { Route }
 
 // Starts up a pass. Frames are slow to paint without a GPU, so there are only two a second.
@@ -15,3 +15,11 @@ pub fn names_in_line(tab: BrowserTab) -> List<Text> { tab.texts(css(".driver b")
 pub fn needs(tab: BrowserTab) -> List<Text> { tab.texts(css(".driver .need")) }
 
 pub fn reading(tab: BrowserTab, selector: Str) -> Text { tab.texts(css(selector)).join(" | ") }
+
+// This allows half a pixel for rounding.
+pub fn is_inside(inner: BoundingBox, outer: BoundingBox) -> Bool {
+  inner.x > outer.x - 0.5
+    and inner.y > outer.y - 0.5
+    and inner.x + inner.width < outer.x + outer.width + 0.5
+    and inner.y + inner.height < outer.y + outer.height + 0.5
+}

@@ -49,7 +49,9 @@ view Card(number: Int, place: Int, guest: Guest, status: Status) {
     <span class="need" id="need-{number}">
       if status is :out_of_reach(_) { <s>{status.label()}</s> } else { {status.label()} }
     </span>
-    <span id="reach-{number}" hidden>if status is :out_of_reach(_) { "is out of reach" }</span>
+    <span id="reach-{number}" hidden>
+      if status is :out_of_reach(_) { "is out of reach" }
+    </span>
     <small>{guest.driver.errand}</small>
     <span class="mood"><MoodIcon stars={guest.mood()}/></span>
     <span class="patience" style.width="{max(0, 100 - guest.percent_fed_up())}%"></span>
