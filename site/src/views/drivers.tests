@@ -1,4 +1,4 @@
-import test_tabs { BrowserTab, css, wait }
+import test_tabs { BrowserTab, becomes_true, css, wait }
 import ../playing { is_inside, reading, set_off }
 
 with test_tabs
@@ -25,5 +25,50 @@ test "of a line of 11, nine cards fit at 1280 and five at 390, and the rest are 
     tab.resize(width, 800)
     expect whole_cards(tab).size >= least
     expect_rest_are_counted(tab)
+  }
+}
+
+fn expect_cards_can_be_read(tab: BrowserTab) {
+  cards = tab.bounding_boxes(css(".driver"))
+  (kinds, figures) = (tab.bounding_boxes(css(".who svg")), tab.bounding_boxes(css(".need")))
+  expect not tab.overflows_horizontally(css("html, .drivers, .driver, .need"))
+  for i, card in cards {
+    expect card.width >= 40.0 and card.height >= 40.0
+    expect is_inside(kinds[i], card) and kinds[i].width >= 12.0
+    expect is_inside(figures[i], card) and not figures[i].overlaps(kinds[i])
+
+    // The bottom of the card is left for the bar that shows their patience.
+    expect figures[i].y + figures[i].height <= card.y + card.height - 5.0
+  }
+}
+
+// Pressing the count goes through the whole line, and comes back to its front.
+fn expect_all_are_within_reach(tab: BrowserTab) {
+  var seen = Set.of(whole_cards(tab))
+  expect seen.has(0)
+  for _ in 0..tab.count(css(".driver")) {
+    if tab.count(css(".more")) == 0 { break }
+    tab.click(css(".more"))
+    expect_rest_are_counted(tab)
+    if whole_cards(tab).has(0) { break }
+    for place in whole_cards(tab) { seen.add(place) }
+  }
+
+  expect seen.size == tab.count(css(".driver")) and whole_cards(tab).has(0)
+}
+
+test "for a line of any length in any window, each card can be read, or is counted and reached" {
+  set_time_limit(600s)
+  tab = set_off(route: :glacier)
+  for length in [1, 3, 4, 5, 6, 7, 10, 15, 22] {
+    tab.resize(320, 568)
+    expect becomes_true(3m, () => tab.count(css(".driver")) == length)
+    expect_rest_are_counted(tab)
+    for (width, height) in [(320, 568), (390, 800), (800, 370), (820, 1180), (1280, 800)] {
+      tab.resize(width, height)
+      expect_cards_can_be_read(tab)
+      expect_rest_are_counted(tab)
+      expect_all_are_within_reach(tab)
+    }
   }
 }
