@@ -1,4 +1,5 @@
 // The line as a row of buttons, beside the figure to compare them with.
+import browser
 import ../game
 import ../rules/guest { Guest }
 import ../rules/status { Status, status_of }
@@ -10,7 +11,40 @@ pub view Drivers() {
     <p class="clear-road">
       <small>"Clear road"</small><strong>"{game.trip.traffic.clear_road() / meter} m"</strong>
     </p>
-    <ol aria-label="The line behind you" tabindex="-1">
+    <Line/>
+  </div>
+}
+
+// The cards shrink as the line grows. Once they can't, they scroll, and the rest are counted.
+view Line() {
+  var room = 0
+  var scrolled_by = 0.0
+  var is_crowded = false
+  var out_of_sight = 0
+
+  task count_cards {
+    restart on game.trip.traffic.line.size, @room, @scrolled_by
+
+    // The count takes up room itself, so it's only there if the cards wouldn't fit without it.
+    await next_draw()
+    cards = document.element("ol#cards")
+    @is_crowded = cards.scroll_width > @room
+    await next_draw()
+    @out_of_sight = cards.children.count(card => not is_whole(card, cards))
+  }
+
+  fn watch_room(row: HTMLElement) {
+    @room = row.client_width
+    ResizeObserver(_ => @room = row.client_width).observe(row)
+  }
+
+  <div class="line" class.crowded={@is_crowded} on.mount={watch_room(element)}>
+    <ol
+      id="cards"
+      aria-label="The line behind you"
+      tabindex="-1"
+      on.scroll={@scrolled_by = event.left}
+    >
       for place, follower in game.trip.traffic.line {
         <li>
           <Card
@@ -25,7 +59,33 @@ pub view Drivers() {
         <li class="nobody">"Nobody in the mirror. Enjoy it while it lasts."</li>
       }
     </ol>
+    if @is_crowded {
+      <button
+        class="plain more"
+        aria-label="Show more of the line: {@out_of_sight} out of sight"
+        on.click={show_more()}
+      >
+        "+{@out_of_sight}"
+      </button>
+    }
   </div>
+}
+
+// This allows a pixel for rounding.
+fn is_whole(card: Element, cards: Element) -> Bool {
+  (inner, outer) = (card.get_bounding_client_rect(), cards.get_bounding_client_rect())
+  inner.left > outer.left - 1.0 and inner.right < outer.right + 1.0
+}
+
+// Turns to the next cards, or from the last ones back to the front of the line.
+fn show_more() {
+  cards = document.element("ol#cards")
+  last = cards.last_element_child else return
+  cards.scroll_left = if is_whole(last, cards) {
+    0.0
+  } else {
+    cards.scroll_left + F64(cards.client_width)
+  }
 }
 
 view Card(number: Int, place: Int, guest: Guest, status: Status) {

@@ -28,6 +28,27 @@ test "of a line of 11, nine cards fit at 1280 and five at 390, and the rest are 
   }
 }
 
+test "a card that was out of sight waves its own driver, and the count follows the line down" {
+  set_time_limit(240s)
+  tab = set_off()
+  tab.resize(390, 800)
+  tab.click(css("#turnout"))
+  expect becomes_true(2m, () => tab.count(css(".driver")) == 7)
+  tab.click(css(".more"))
+  expect whole_cards(tab) == [2, 3, 4, 5, 6] and reading(tab, ".more") == "+2"
+  last = css("li:last-child .driver")
+  name = tab.name_of(last).replace("Wave ", "").replace(" past", "")
+  tab.click(last)
+  expect reading(tab, ".advice") == "There wasn't enough clear road for {name}."
+
+  for length in reverse 3..7 {
+    expect becomes_true(1m, () => tab.count(css(".driver")) <= length)
+    expect_rest_are_counted(tab)
+  }
+
+  expect tab.count(css(".more")) == 0
+}
+
 fn expect_cards_can_be_read(tab: BrowserTab) {
   cards = tab.bounding_boxes(css(".driver"))
   (kinds, figures) = (tab.bounding_boxes(css(".who svg")), tab.bounding_boxes(css(".need")))
