@@ -35,3 +35,13 @@ test "in a window of any size, each control is big enough to press and has its o
     expect tab.bounding_box(css("canvas")).height > F64(height) / 2.0
   }
 }
+
+test "an open cupboard's name is as wide as a shut one's, and an empty one says so" {
+  set_time_limit(180s)
+  tab = set_off(route: :forest)
+  shut = tab.bounding_box(css("#teacups b")).width
+  wait(60s)
+  expect tab.name_of(css("#teacups")) == "Teacups cupboard: open, 0 left"
+  expect tab.bounding_box(css("#teacups b")).width > shut - 1.0
+  expect tab.has_text(css("#teacups"), "Empty")
+}
