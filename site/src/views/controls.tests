@@ -1,5 +1,6 @@
-import test_tabs { css, wait }
-import ../playing { set_off }
+import test_tabs { BrowserTab, css, wait }
+import ../playing { is_inside, set_off }
+import ../rules/cupboards { Cupboard }
 
 with test_tabs
 
@@ -44,4 +45,41 @@ test "an open cupboard's name is as wide as a shut one's, and an empty one says 
   expect tab.name_of(css("#teacups")) == "Teacups cupboard: open, 0 left"
   expect tab.bounding_box(css("#teacups b")).width > shut - 1.0
   expect tab.has_text(css("#teacups"), "Empty")
+}
+
+fn expect_cupboard_can_be_read(tab: BrowserTab, cupboard: Cupboard) {
+  id = "#{cupboard.name}"
+  (state, box) = (tab.name_of(css(id)), tab.bounding_box(css(id)))
+  expect tab.has_text(css(id), "Empty") == state.contains("0 left")
+  if not state.contains("open") { return }
+
+  expect tab.has_text(css(id), cupboard.label)
+  expect tab.bounding_box(css("{id} b")).width > 4.0 * F64(cupboard.label.size)
+  for icon in tab.bounding_boxes(css("{id} svg")) {
+    expect icon.height >= 12.0 and icon.width > 0.9 * icon.height
+  }
+
+  parts = tab.bounding_boxes(css("{id} :is(svg, b, small)"))
+  for i, part in parts {
+    expect is_inside(part, box) and not parts[..i].any(other => other.overlaps(part))
+  }
+}
+
+test "in any window, a cupboard can be read however full it is, and says just when it's empty" {
+  set_time_limit(300s)
+  tab = set_off()
+  tab.resize(320, 568)
+  wait(34s)
+
+  // The teacups are open by now, and lose one every three seconds. Last of all they're shut.
+  for left in [4, 3, 2, 1, 0, 0] {
+    expect tab.name_of(css("#teacups")).ends_with("{left} left")
+    for (width, height) in [(1280, 800), (1040, 800), (568, 320), (360, 680), (320, 568)] {
+      tab.resize(width, height)
+      for cupboard in Cupboard.all { expect_cupboard_can_be_read(tab, cupboard) }
+    }
+
+    if left == 0 { tab.press("a") }
+    wait(3s)
+  }
 }
