@@ -55,28 +55,37 @@
 
 .cupboards { flex: 2 1 240px; display: flex; gap: 6px; padding: 6px; border-radius: 14px; background: #7a4e2b }
 
-/* Its door and shelf are out of the flow, so on a row of its own it would have no height. */
-.cupboard { position: relative; flex: 1; min-height: 62px; border-radius: 8px; background: #33200f; perspective: 300px }
-.shelf, .door { position: absolute; inset: 0; display: grid; place-content: center; place-items: center; gap: 2px }
-.shelf { grid-template-columns: auto auto; padding-left: 12%; color: var(--cream); font-size: 1.15rem }
+/* Its door and sign are out of the flow, so on a row of its own it would have no height. */
+.cupboard { position: relative; flex: 1; min-height: 62px; border-radius: 8px; background: #33200f; color: var(--ink); perspective: 300px }
+.cupboard:disabled { opacity: 1 }
+.door, .sign { position: absolute; inset: 0 }
+
+/* The sign isn't part of the door, which would squash it as it swung. */
+.sign { display: grid; place-content: center; place-items: center; gap: 2px; pointer-events: none }
+.sign :is(b, small) { color: inherit; font-size: 0.72rem; line-height: 1.2 }
+.shelf { display: flex }
 .door {
   border-radius: 8px;
   background: #dba468;
   box-shadow: inset 0 0 0 4px #c68c4f;
-  color: var(--ink);
   transform-origin: left;
   transition: transform 0.15s, background 0.3s;
 }
-.door b { font-size: 0.72rem }
 .is-rattling .door { background: var(--yellow); transform: rotateY(-24deg); animation: rattle 0.12s infinite alternate }
-.is-open .door { transform: rotateY(-68deg) }
+.is-rattling .sign { animation: rattle 0.12s infinite alternate }
+.is-open { color: var(--cream); perspective-origin: left }
+.is-open .sign { left: 10px }
+.is-open .shelf { font-size: 0.82rem }
+
+/* An open door is narrowed, or a wide one would swing out over its neighbors. */
+.is-open .door { width: 36px; transform: rotateY(-76deg) }
 .is-open:enabled { background: var(--red) }
 
 @keyframes rattle { to { transform: rotateY(-4deg) rotate(1.5deg) } }
 @keyframes alarm { to { background: #522f2d } }
 
 @media (prefers-reduced-motion: reduce) {
-  .hot, .is-rattling .door { animation: none }
+  .hot, .is-rattling .door, .is-rattling .sign { animation: none }
 }
 
 @media (width < 760px), (height < 560px) {
@@ -88,9 +97,12 @@
   .dial { width: 62px }
   .face { width: 40px }
   .control small { font-size: 0.68rem }
-  .door b, kbd { display: none }
-  .door { font-size: 1.2rem }
-  .shelf { font-size: 0.8rem }
+  .cupboard:not(.is-open) b, kbd { display: none }
+  .sign { gap: 0; font-size: 1.2rem }
+  .sign :is(b, small) { font-size: 0.62rem; font-weight: 400 }
+  .is-open .sign { left: 0 }
+  .is-open .door { width: 14px; transform: rotateY(-105deg) }
+  .is-open .shelf { flex-wrap: wrap; justify-content: center; max-width: 2.5em }
 }
 
 /* A phone on its side has no height to spare for a second row. */

@@ -101,6 +101,9 @@ view CupboardDoor(cupboard: Cupboard) {
   live door = game.trip.kitchen.door(cupboard)
   live stock = game.trip.kitchen.stock(cupboard)
 
+  // An open cupboard shows what's left in it. Otherwise one icon says what it's for.
+  live icon_count = if @door == :open { max(@stock, 1) } else { 1 }
+
   <button
     class="plain cupboard is-{@door.name}"
     id={cupboard.name}
@@ -108,13 +111,17 @@ view CupboardDoor(cupboard: Cupboard) {
     aria-label="{cupboard.label} cupboard: {@door.name}, {@stock} left"
     on.click={game.act(:slam(cupboard))}
   >
-    <span class="shelf">
-      for _ in 0..@stock { <ItemIcon cupboard={cupboard}/> }
-    </span>
-    <span class="door">
-      <ItemIcon cupboard={cupboard}/>
+    <span class="door"></span>
+    <span class="sign">
+      <span class="shelf">
+        for _ in 0..@icon_count { <ItemIcon cupboard={cupboard}/> }
+      </span>
       <b>{cupboard.label}</b>
-      <kbd>{cupboard.shortcut.upper_ascii()}</kbd>
+      if @stock == 0 {
+        <small>"Empty"</small>
+      } else {
+        <kbd>{cupboard.shortcut.upper_ascii()}</kbd>
+      }
     </span>
   </button>
 }

@@ -60,8 +60,10 @@ fn expect_cupboard_can_be_read(tab: BrowserTab, cupboard: Cupboard) {
   }
 
   parts = tab.bounding_boxes(css("{id} :is(svg, b, small)"))
+  doors = tab.bounding_boxes(css(".is-open .door"))
   for i, part in parts {
     expect is_inside(part, box) and not parts[..i].any(other => other.overlaps(part))
+    expect not doors.any(door => door.overlaps(part))
   }
 }
 
@@ -74,7 +76,9 @@ test "in any window, a cupboard can be read however full it is, and says just wh
   // The teacups are open by now, and lose one every three seconds. Last of all they're shut.
   for left in [4, 3, 2, 1, 0, 0] {
     expect tab.name_of(css("#teacups")).ends_with("{left} left")
-    for (width, height) in [(1280, 800), (1040, 800), (568, 320), (360, 680), (320, 568)] {
+    for (width, height) in [
+      (1280, 800), (1040, 800), (820, 1180), (568, 320), (360, 680), (320, 568),
+    ] {
       tab.resize(width, height)
       for cupboard in Cupboard.all { expect_cupboard_can_be_read(tab, cupboard) }
     }
