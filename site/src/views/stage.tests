@@ -2,7 +2,7 @@
 // motorcycle is 7 m behind that, and the road is clear up to 93 m.
 import page { Rect }
 import test_tabs { BoundingBox, BrowserTab, TestColor, css, wait }
-import ../playing { needs, reading, set_off }
+import ../playing { names_in_line, needs, reading, set_off }
 import ../rules/route { Route }
 import ../rules/status { status_of }
 import ../rules/trip { Trip }
@@ -12,6 +12,7 @@ import ../scene/course { Course, lane }
 import ../scene/figures
 import ../scene/space { up }
 import ../scene/tags { Tag }
+import ./digits { read_figure }
 
 with test_tabs
 
@@ -161,6 +162,30 @@ test "a tag's writing can be seen, and fills its pill but for the margins" {
   first_ink = pill.find_where(color => color.r > 200) else panic("there should be writing")
   last_ink = pill.find_last_where(color => color.r > 200) else first_ink
   for margin in [first_ink, pill.size - 1 - last_ink] { expect 6 <= margin <= 12 }
+}
+
+test "each of the ten digits is painted as itself, and a milk truck behind the van reads 57" {
+  set_time_limit(300s)
+  tab = set_off()
+  tab.resize(800, 600, pixel_ratio: 2.0)
+  var trip = Trip(:meadow, 1), figures_read = List<Text>()
+  for seconds in 1..=30 {
+    wait(1s)
+    for _ in 0..second { trip.tick() }
+    if seconds is not 20 | 25 | 27 | 28 | 30 { continue }
+
+    shown = Picture { tab, van: to_meters(trip.traffic.van) }.tags(trip)
+    figures_read.append(shown.map(tag => read_figure(tab, tag.center)))
+
+    // Zuzu goes, and then Dr. Okafor, which lets Big Ueli close up.
+    if seconds <= 25 {
+      tab.press("1")
+      trip.wave(trip.traffic.line[0].number)
+    }
+  }
+
+  expect figures_read == ["18", "40", "32", "94", "63", "57"]
+  expect needs(tab) == ["57 m"] and names_in_line(tab) == ["Big Ueli"]
 }
 
 test "on a phone the controls fit, and a tap on a vehicle waves it past" {
