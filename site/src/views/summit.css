@@ -11,11 +11,13 @@
   background: var(--cream);
   box-shadow: 0 14px 40px rgb(20 40 30 / 0.4);
   outline: none;
-  animation: arrive 1s backwards;
+  animation: arrive 1s -0.5s backwards;
 }
 
-/* It's held back for a moment, so that a late click on the road doesn't land on a button. It
-   isn't hidden by `visibility`, which would keep it from taking the focus. */
+/* It waits at the start of its arrival until the page's clock lets it go, and then fades in from
+   halfway. The wait is `infinite` since a test skips to the end of any other animation. It isn't
+   hidden by `visibility`, which would keep it from taking the focus. */
+.held { animation: arrive 1s infinite paused }
 @keyframes arrive { from, 50% { opacity: 0; pointer-events: none } }
 
 p, dl, ul, h1, h2, li { margin: 0 }

@@ -10,7 +10,15 @@ pub view Summit() {
   live thanks = score.thanks(game.trip)
   live complaints = game.trip.guests.size - @thanks
 
-  <section class="summit" tabindex="-1" autofocus aria-label="The summit">
+  // A late click on the road mustn't land on a button, so the panel is held back for a moment.
+  var is_held = true
+
+  task release {
+    await sleep(500ms)
+    @is_held = false
+  }
+
+  <section class="summit" class.held={@is_held} tabindex="-1" autofocus aria-label="The summit">
     <header>
       <p class="arrival">"Top of {game.trip.route.title} in {clock_text(game.trip.time_taken)}"</p>
       <h1>{score.reputation(game.trip)}</h1>

@@ -65,3 +65,21 @@ test "each screen takes the focus as it appears, so the keyboard alone can go ro
   for key in ["tab", "tab", "enter"] { tab.press(key) }
   expect tab.is_focused(css("#meadow"))
 }
+
+test "a late click on the road doesn't press a button, and the same click a second later does" {
+  set_time_limit(240s)
+  tab = set_off()
+  tab.resize(390, 700)
+  wait(185s)
+  expect becomes_true(10s, () => tab.count(css(".summit")) == 1)
+  button = tab.bounding_box(css(".summit button", text: "Drive it again"))
+  for is_late in [true, false] {
+    tab.point_at(css(".stage"), button.x + button.width / 2.0, button.y + button.height / 2.0)
+    tab.pointer_down()
+    tab.pointer_up()
+    expect tab.count(css(".note")) == (if is_late { 10 } else { 0 })
+    wait(1s)
+  }
+
+  expect reading(tab, ".progress b") == "507 m | 2:34"
+}
