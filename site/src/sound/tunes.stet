@@ -28,18 +28,19 @@ table horn_pitch(kind: Kind) -> F64 {
 }
 
 pub fn for_event(trip: Trip, event: Event) -> List<Note> {
+  // The honk is kept for the moment when a driver's patience runs out.
+  claim (blare called) == (event is :lost_patience(_))
+
   match event {
     :pulled_out(number) => [
       Note { voice: :horn, pitch: pitch_of(trip, number) / 5.0, length: 0.9, bend: 2.0 },
     ]
-    :refused(number) | :stood_down(number) => [
-      Note { voice: :horn, pitch: pitch_of(trip, number), length: 0.35, bend: 0.7 },
-    ]
+    :refused(number) | :stood_down(number) => groan(pitch_of(trip, number))
     :lost_patience(number) => blare(pitch_of(trip, number))
     :departed(gone) => if trip.guests[gone.number].is_thankful() {
       toot(gone.kind)
     } else {
-      blare(horn_pitch(gone.kind))
+      groan(horn_pitch(gone.kind))
     }
     :spilled(_) => melody(:bell, [2100.0, 3300.0, 1700.0, 2800.0], 0.05)
     :boiled_over => [Note { voice: :knock, pitch: 1200.0, length: 1.6, bend: 1.7 }]
@@ -74,6 +75,8 @@ fn toot(kind: Kind) -> List<Note> {
     ((note, delay, length)) => Note { voice: :horn, pitch: note, delay, length }
   )
 }
+
+fn groan(pitch: F64) -> List<Note> { [Note { voice: :horn, pitch, length: 0.35, bend: 0.7 }] }
 
 fn blare(pitch: F64) -> List<Note> {
   [pitch, pitch * 1.19].map(note => Note { voice: :horn, pitch: note, length: 0.6 })

@@ -21,7 +21,8 @@ pub fn read_figure(tab: BrowserTab, center: Pixel) -> Text {
   var figure = "", glyph = List<List<Bool>>()
   for across in -41..=4 {
     column = List.filled_by(28, down => {
-      color = tab.color_at(css("canvas"), center.x + F64(across) / 2.0, center.y + F64(down - 14) / 2.0)
+      color =
+        tab.color_at(css("canvas"), center.x + F64(across) / 2.0, center.y + F64(down - 14) / 2.0)
       (color.r - paper.r).abs() > 110
     })
 
@@ -44,10 +45,12 @@ fn likeliest_digit(columns: [List<Bool>]) -> Int {
   var differences = List.filled(10, 0)
   for cell in 0..35 {
     (x, y) = (cell % 5, cell / 5)
-    ink = List.filled_by(16, i => (x * 4 + i % 4, y * 4 + i / 4)).count(
-      ((across, down)) => columns[across * columns.size / 20][top + down * height / 28]
-    )
-    for digit in 0..10 { differences[digit] += (ink - ink_for(shapes[y][digit * 6 + x])).pow(2) }
+    ink = List
+      .filled_by(16, i => (x * 4 + i % 4, y * 4 + i / 4))
+      .count(((across, down)) => columns[across * columns.size / 20][top + down * height / 28])
+    for digit in 0..10 {
+      differences[digit] += (ink - ink_for(shapes[y][digit * 6 + x])).pow(2)
+    }
   }
 
   List.filled_by(10, digit => digit).min_by(digit => differences[digit]) else panic("there are ten")
