@@ -13,19 +13,23 @@ It's a web page that draws on a 2D canvas, written in Stet. Stet's pages are exp
 | To | Click | Or press |
 |-|-|-|
 | Wave a driver past | their vehicle, its tag or their card | 1 to 9 |
+| See the cards that don't fit | their count, such as +2, or swipe the row | Tab |
 | Pull in at the next turnout, and out again | Pull in | T |
 | Cool the engine at once, with one of two cups | Water | W |
-| Draw heat off slowly, and see less far | Heater | E |
+| Draw heat off slowly, and see new road only 30 m ahead | Heater | E |
 | Shut a cupboard | its door | A, S, D |
 | Pause, and read the instructions | the pause button | P |
 
-The green stretch is the road that you can see is clear, and cloud hides the rest. Each driver's tag says how much they need: from just behind you that's 18 m for a motorcycle, 57 m for a milk truck and 69 m for the wedding party, and it's more from further back. Waving someone into too short a gap annoys them. One driver passes at a time, and others that you wave wait their turn for as long as the gap lasts.
+The green stretch is the road that you can see is clear, and cloud hides the rest. Each driver's tag says how much they need: from just behind you that's 18 m for a motorcycle, 57 m for a milk truck and 69 m for the wedding party, and it's more from further back. The clear road is never over 98 m, so a larger figure is struck out until its driver closes up. Waving someone into too short a gap annoys them, whether or not their figure is struck out. One driver passes at a time, and others that you wave wait their turn for as long as the gap lasts.
 
 A turnout lets the whole line by and cools the engine, and one with a spring refills your jug, but it takes 26 seconds to get your momentum back. Your best score and stickers for each pass are kept in the browser.
 
 - **Road that's been seen stays seen.** While the heater is on, no more comes into view beyond 30 m, but it hides none that you've seen already.
-- **A driver honks once, when their patience runs out,** whether a wait, a false wave or something falling ends it. If it's a false wave, they honk in place of saying "Not in that gap!".
-- **Nothing counts beyond the top.** After the tick in which the van gets there, the engine doesn't heat, no cupboard loosens or spills, nobody loses patience, and a false wave costs nothing. A pass that's under way still finishes, and its driver has got past.
+- **A driver honks once, when their patience runs out,** whether a wait, a false wave or something falling ends it. If it's a false wave, they honk in place of saying "Not in that gap!". One who leaves with a complaint groans, and doesn't honk again.
+- **Nothing counts beyond the top.** After the tick in which the van gets there, the engine doesn't heat, no cupboard loosens or spills, nobody loses patience, and a false wave costs nothing. A pass that's under way still finishes, and its driver has got past. The engine can still cool, and a driver who hasn't room still refuses.
+- **A tag is always wholly in sight.** One that would be covered or cut off moves to the nearest room. Each of the first four drivers has a tag whenever their vehicle is in the picture, and the rest go without if there's no room nearby.
+- **The cards shrink as the line grows,** until nine fit in a window that's 1280 wide and five at 390. Each keeps its kind, its figure and its patience, and any that are out of sight are counted.
+- **An open cupboard shows its name and what's left in it,** and an empty one says so.
 
 ## The rules that it keeps
 
@@ -39,18 +43,21 @@ The rules of the road are proved of `Traffic`, in [traffic.stet](site/src/rules/
 These are proved too:
 
 - **What's shown as clear is clear.** Each picture of a drive asks for green from the van to the end of the clear road, and for a label with its length in whole meters if that's 1 or more. A driver has room just when that figure is at least the one on their tag, and a green tag means that they have.
+- The clear road is never over 98 m, and a tag is struck out just when its figure is more than that.
 - The view is at most 100 m, and stops at a bend until the van is within 12 m of it. The horizon can overshoot a bend by one tick's travel, which is 7 cm, but the green stops 2 m short of the horizon.
 - The sunset clock loses a tick for each tick of the climb, and stops when the van is at the top.
+- **Once the van is at the top,** no tick, wave or shutting of a door heats the engine, loosens or spills a cupboard, or counts against anyone's patience. So none lowers the score or loses a sticker. That the water, the heater and the signal don't is only tested.
+- **Each tick and each wave gives one honk for each driver whose patience it ends,** and no others. Patience never comes back, and no other event has the honk's sound.
 - The guest book has each driver as having got past just when they've left the line. They thank you just when they got past with patience to spare.
 - Nothing falls from a closed cupboard, an empty one never rattles, and a cup of water takes off 20 °C.
 - Each sticker is earned just when its count of thanks, time or mishaps meets the goal. Recording a trip keeps the best score and every sticker, and leaves the other passes alone.
 
 ### Where the proofs stop
 
-- **At the brush.** They cover the distances and the words that are handed to the painting code, and not the pixels. Tests in Chromium look at the green, the cloud, an oncoming car and the tags. One checks that a tag's writing shows and fills the tag, but none can tell one digit from another. That the label keeps clear of an oncoming car is tested.
+- **At the brush.** They cover the distances and the words that are handed to the painting code, and not the pixels. Tests in Chromium look at the green, the cloud, an oncoming car and the tags. One reads each of the ten digits back from a tag's pixels. That the tags and the label are in sight, and that the label keeps 6 px clear of the car that ends the green, is tested along every pass on eight screens, from 320x568 up.
 - **At a stalled picture.** The rules hold from one tick to the next, 60 times a second. If the browser paints nothing for a quarter of a second or more, a car can drive up to 2.2 m into the green of the last picture.
 - **At the lanes.** The rules only know distances along the road, and forget a driver who has got past. That vehicles are drawn where the rules have them, and never touch while changing lanes or driving off, is tested on whole trips of random play.
-- **At the player's hand.** `game.act` is proved to wave no driver but the one that it's given. That a click, a card or a key gives it the right one is tested, as are the dashboard's figures and the size of its controls.
+- **At the player's hand.** `game.act` is proved to wave no driver but the one that it's given. That a click, a card or a key gives it the right one is tested, as are the dashboard's figures, the size of its controls, the count of the cards that are out of sight, and that a late click on the road presses no button at the summit.
 - **At a panic.** They say nothing of a call that panics. Overflows, indexes and ranges that the compiler can't prove safe are checked at run time.
 
 **Also only tested:** that a waved driver keeps their turn while the gap lasts; how fast the view opens up, and that the heater limits it; the van's momentum and its way into a turnout; the rates of heat, rattling and patience; that a driver who's going by waits no longer; the points and their saving; that a trip ends; and that a scripted player can earn every sticker on every pass. The sounds run in the tests, but nobody has listened to them.
