@@ -31,6 +31,17 @@ A turnout lets the whole line by and cools the engine, and one with a spring ref
 - **The cards shrink as the line grows,** until nine fit in a window that's 1280 wide and five at 390. Each keeps its kind, its figure and its patience, and any that are out of sight are counted.
 - **An open cupboard shows its name and what's left in it,** and an empty one says so.
 
+## The Long Way Home
+
+The title's fourth choice is a tour of seven new passes. Type a number from 1 to 99999, or leave the box blank to have one drawn. The number alone settles the roads, so friends can compare.
+
+- **The roads.** The first is 500 m long, with 10 drivers and an oncoming car every 17 s on average. Each later one has 50 m and two drivers more and a second less between cars, and tends to be steeper. Straights are 35 to 100 m long, and no more than 200 m go by without one of 80 m or more. Turnouts are 100 to 300 m apart, with one within 300 m of each end, and at least one has a spring. Each pass has a name, some cobbles and one of the three landscapes. Daylight is the time that it takes at full momentum, plus a quarter, rounded up to a second. Tags don't turn green.
+- **The drivers.** There are 18 who only turn up on tours. The wedding party is on every pass, and nobody is on one twice.
+- **What follows you.** Whoever is still behind you at a summit signs its book, and starts the next pass close behind the van, in the same order, unwaved, with the patience that they had left. They count among its drivers, and sign its book too. One who has honked doesn't honk again. The jug keeps its cups, and everything else starts afresh.
+- **Black marks.** Each pass's points go to the total. Missing Good Manners is a black mark, and so is missing Home by Dusk. The third ends the tour at that summit, even the seventh. Top the seventh with fewer, and you're home.
+- **Stopping for the night.** A tour is saved when it starts and at each summit. Until it ends, the title and "Start again" both take you to the foot of the first unfinished pass, and you're asked before a new tour replaces it. Each pass counts exactly once, and the same number and play give the same tour, with or without a reload.
+- **The best tour.** The title shows the best total of any tour that has ended, with its number, and a tie keeps the older. A saved tour that can't be read is dropped, and nothing else is lost. No tour alters the three passes' records.
+
 ## The rules that it keeps
 
 The rules of the road are proved of `Traffic`, in [traffic.stet](site/src/rules/traffic.stet). The brief's three are proved again of `Trip.wave` and `Trip.tick`, in [trip.stet](site/src/rules/trip.stet), and the compiler checks that the page changes a trip's road in no other way.
