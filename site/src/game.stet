@@ -2,7 +2,7 @@
 import storage
 import ./rules/cupboards { Cupboard }
 import ./rules/logbook { Logbook }
-import ./rules/route { Route }
+import ./rules/route { Classic, meadow }
 import ./rules/score
 import ./rules/trip { Trip }
 import ./rules/units { second, to_meters }
@@ -31,15 +31,19 @@ pub live records = @saved.value
 
 // Behind the title, a van that nobody is minding has already gathered a line.
 fn demonstration() -> Trip {
-  var unattended = Trip(:meadow, 2)
+  var unattended = Trip(meadow, 2)
   for _ in 0..62 * second { unattended.tick() }
   _ = unattended.take_events()
   unattended
 }
 
-pub fn set_off(route: Route) {
-  begin(Trip(route, Random.below(1_000_000)), :driving)
+pub fn set_off(pass: Classic) {
+  begin(Trip(pass.route(), Random.below(1_000_000)), :driving)
   speaker.play(tunes.slam)
+}
+
+pub fn start_again() {
+  if @trip.route.classic is some(pass) { set_off(pass) }
 }
 
 pub fn show_title() { begin(demonstration(), :title) }
@@ -123,8 +127,11 @@ fn tick() {
 fn arrive() {
   if @phase == :title { return show_title() }
 
-  (route, points, stickers) = (@trip.route, score.points(@trip), score.stickers(@trip))
-  @saved.change(it => it.record(route, points, stickers))
+  if @trip.route.classic is some(pass) {
+    (points, stickers) = (score.points(@trip), score.stickers(@trip))
+    @saved.change(it => it.record(pass, points, stickers))
+  }
+
   @phase = :summit
   speaker.play(tunes.fanfare)
 }

@@ -1,9 +1,9 @@
 // Helpers for the page tests.
 import test_tabs { BoundingBox, BrowserTab, css, open_tab }
-import ./rules/route { Route }
+import ./rules/route { Classic }
 
 // Starts up a pass. Frames are slow to paint without a GPU, so there are only two a second.
-pub fn set_off(route: Route = :meadow) -> BrowserTab {
+pub fn set_off(route: Classic = :meadow) -> BrowserTab {
   tab = open_tab("/")
   tab.set_frame_rate(2)
   tab.click(css("#{route.name}"))

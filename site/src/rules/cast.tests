@@ -1,9 +1,10 @@
-import ./route { Route }
+import ./route { Classic }
 
 test "every trip has a motorcycle, a milk truck and the wedding, and nobody twice" (
-  route: Route,
+  pass: Classic,
   seed: Int,
 ) {
+  route = pass.route()
   var rng = random.new(seed)
   drivers = choose_drivers(route.drivers, edit rng)
   expect Set.of(drivers.map(driver => driver.name)).size == route.drivers

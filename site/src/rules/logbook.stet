@@ -1,30 +1,30 @@
 // The player's best results, which are kept between visits.
 import json { Json }
-import ./route { Route }
+import ./route { Classic }
 import ./score { Sticker }
 
 pub data Entry { best: Int, stickers: List<Sticker> }
 pub Entry is Json
 
-// The entries are kept under their routes' names.
+// The entries are kept under their passes' names.
 pub data Logbook { entries: Map<Text, Entry> = Map() }
 pub Logbook is Json
 
-pub fn Logbook.entry(self, route: Route) -> Entry? { @entries.get(route.name) }
+pub fn Logbook.entry(self, pass: Classic) -> Entry? { @entries.get(pass.name) }
 
-pub fn Logbook.record(edit self, route: Route, points: Int, earned: [Sticker]) {
+pub fn Logbook.record(edit self, pass: Classic, points: Int, earned: [Sticker]) {
   // The pass keeps its best score and every sticker ever earned on it, and gets nothing else.
-  spec before = old @entry(route)
-  claim @entry(route) is some(entry) and entry.best == max(before?.best else points, points)
-  claim @entry(route) is some(entry) and every sticker: Sticker {
+  spec before = old @entry(pass)
+  claim @entry(pass) is some(entry) and entry.best == max(before?.best else points, points)
+  claim @entry(pass) is some(entry) and every sticker: Sticker {
     entry.stickers.has(sticker)
       == (earned.has(sticker) or (before?.stickers.has(sticker) else false))
   }
 
-  claim every other: Route { other == route or @entry(other) == old @entry(other) }
+  claim every other: Classic { other == pass or @entry(other) == old @entry(other) }
 
-  @entries[route.name] =
-    improved(@entry(route) else Entry { best: points, stickers: [] }, points, earned)
+  @entries[pass.name] =
+    improved(@entry(pass) else Entry { best: points, stickers: [] }, points, earned)
 }
 
 fn improved(entry: Entry, points: Int, earned: [Sticker]) -> Entry {

@@ -1,4 +1,5 @@
-// The three passes. A road is a list of straight legs, with a blind bend at the end of each.
+// A pass, and the three that the game starts with. A road is a list of straight legs, with a blind
+// bend at the end of each.
 import ./traffic { Sight, longest_sight }
 import ./units { meter, second }
 
@@ -24,76 +25,105 @@ pub table Stop | label: Str {
 pub data Leg { meters: Int, slope: Slope, surface: Surface = :tarmac, stop: Stop? = none }
 pub data Turnout { at: Int, stop: Stop }
 
+pub type Landscape = meadow | forest | glacier
+
+// The three passes that never change. The logbook keeps their records under these names.
+pub type Classic = meadow | forest | glacier
+
 // `oncoming_gap` is the average time between oncoming cars.
-pub table Route | title: Str       | drivers: Size | daylight: Int | oncoming_gap: Int {
-  meadow        | "Cowbell Saddle" | 10            | 155 * second  | 17 * second
-  forest        | "Larch Gap"      | 16            | 215 * second  | 13 * second
-  glacier       | "The Old Kettle" | 22            | 270 * second  | 11 * second
+pub data Route {
+  title: Text,
+  classic: Classic? = none,
+  landscape: Landscape,
+  drivers: Size,
+  daylight: Int,
+  oncoming_gap: Int,
+  legs: List<Leg>,
 }
 
-const meadow_legs: List<Leg> = [
-  Leg { meters: 95, slope: :gentle },
-  Leg { meters: 45, slope: :steady },
-  Leg { meters: 90, slope: :steady },
-  Leg { meters: 40, slope: :steep, surface: :cobbles },
-  Leg { meters: 50, slope: :steady, stop: :spring },
-  Leg { meters: 95, slope: :gentle },
-  Leg { meters: 50, slope: :steep, stop: :lay_by },
-  Leg { meters: 45, slope: :steady },
-]
+pub const meadow = Route {
+  title: "Cowbell Saddle",
+  classic: :meadow,
+  landscape: :meadow,
+  drivers: 10,
+  daylight: 155 * second,
+  oncoming_gap: 17 * second,
+  legs: [
+    Leg { meters: 95, slope: :gentle },
+    Leg { meters: 45, slope: :steady },
+    Leg { meters: 90, slope: :steady },
+    Leg { meters: 40, slope: :steep, surface: :cobbles },
+    Leg { meters: 50, slope: :steady, stop: :spring },
+    Leg { meters: 95, slope: :gentle },
+    Leg { meters: 50, slope: :steep, stop: :lay_by },
+    Leg { meters: 45, slope: :steady },
+  ],
+}
 
-const forest_legs: List<Leg> = [
-  Leg { meters: 80, slope: :gentle },
-  Leg { meters: 40, slope: :steady, surface: :cobbles },
-  Leg { meters: 55, slope: :steep, stop: :lay_by },
-  Leg { meters: 90, slope: :steady },
-  Leg { meters: 35, slope: :steep },
-  Leg { meters: 50, slope: :steady, stop: :spring },
-  Leg { meters: 45, slope: :steady, surface: :cobbles },
-  Leg { meters: 90, slope: :steep },
-  Leg { meters: 35, slope: :steady },
-  Leg { meters: 50, slope: :steep, surface: :cobbles, stop: :lay_by },
-  Leg { meters: 100, slope: :gentle },
-]
+pub const forest = Route {
+  title: "Larch Gap",
+  classic: :forest,
+  landscape: :forest,
+  drivers: 16,
+  daylight: 215 * second,
+  oncoming_gap: 13 * second,
+  legs: [
+    Leg { meters: 80, slope: :gentle },
+    Leg { meters: 40, slope: :steady, surface: :cobbles },
+    Leg { meters: 55, slope: :steep, stop: :lay_by },
+    Leg { meters: 90, slope: :steady },
+    Leg { meters: 35, slope: :steep },
+    Leg { meters: 50, slope: :steady, stop: :spring },
+    Leg { meters: 45, slope: :steady, surface: :cobbles },
+    Leg { meters: 90, slope: :steep },
+    Leg { meters: 35, slope: :steady },
+    Leg { meters: 50, slope: :steep, surface: :cobbles, stop: :lay_by },
+    Leg { meters: 100, slope: :gentle },
+  ],
+}
 
-const glacier_legs: List<Leg> = [
-  Leg { meters: 75, slope: :steady },
-  Leg { meters: 35, slope: :steep, surface: :cobbles },
-  Leg { meters: 55, slope: :steep, stop: :lay_by },
-  Leg { meters: 85, slope: :steep },
-  Leg { meters: 50, slope: :steady, surface: :cobbles, stop: :spring },
-  Leg { meters: 35, slope: :steep },
-  Leg { meters: 95, slope: :steady },
-  Leg { meters: 35, slope: :steep, surface: :cobbles },
-  Leg { meters: 50, slope: :steep, stop: :lay_by },
-  Leg { meters: 80, slope: :steep, surface: :cobbles },
-  Leg { meters: 35, slope: :steady },
-  Leg { meters: 50, slope: :steep, stop: :spring },
-  Leg { meters: 95, slope: :steep },
-]
+pub const glacier = Route {
+  title: "The Old Kettle",
+  classic: :glacier,
+  landscape: :glacier,
+  drivers: 22,
+  daylight: 270 * second,
+  oncoming_gap: 11 * second,
+  legs: [
+    Leg { meters: 75, slope: :steady },
+    Leg { meters: 35, slope: :steep, surface: :cobbles },
+    Leg { meters: 55, slope: :steep, stop: :lay_by },
+    Leg { meters: 85, slope: :steep },
+    Leg { meters: 50, slope: :steady, surface: :cobbles, stop: :spring },
+    Leg { meters: 35, slope: :steep },
+    Leg { meters: 95, slope: :steady },
+    Leg { meters: 35, slope: :steep, surface: :cobbles },
+    Leg { meters: 50, slope: :steep, stop: :lay_by },
+    Leg { meters: 80, slope: :steep, surface: :cobbles },
+    Leg { meters: 35, slope: :steady },
+    Leg { meters: 50, slope: :steep, stop: :spring },
+    Leg { meters: 95, slope: :steep },
+  ],
+}
 
-pub fn Route.legs(self) -> [Leg] {
+pub fn Classic.route(self) -> Route {
   match self {
-    :meadow => meadow_legs
-    :forest => forest_legs
-    :glacier => glacier_legs
+    :meadow => meadow
+    :forest => forest
+    :glacier => glacier
   }
 }
 
-pub fn Route.summit(self) -> Int { @legs().sum(leg => leg.meters) * meter }
+pub fn Route.summit(self) -> Int { @legs.sum(leg => leg.meters) * meter }
 
 // The first leg runs on below the start, and the last one beyond the summit.
-pub fn Route.leg_at(self, position: Int) -> Leg {
-  @legs()[@bends().count(bend => bend <= position)]
-}
+pub fn Route.leg_at(self, position: Int) -> Leg { @legs[@bends().count(bend => bend <= position)] }
 
-pub fn Route.bends(self) -> List<Int> {
-  List.filled_by(@legs().size - 1, i => @start_of_leg(i + 1))
-}
+pub fn Route.bends(self) -> List<Int> { List.filled_by(@legs.size - 1, i => @start_of_leg(i + 1)) }
 
 pub fn Route.turnouts(self) -> List<Turnout> {
   var turnouts = List<Turnout>()
-  for i, leg in @legs() {
+  for i, leg in @legs {
     stop = leg.stop else continue
     turnouts.push(Turnout { at: @start_of_leg(i) + leg.meters * meter / 2, stop })
   }
@@ -101,7 +131,7 @@ pub fn Route.turnouts(self) -> List<Turnout> {
   turnouts
 }
 
-fn Route.start_of_leg(self, index: Int) -> Int { @legs()[..index].sum(leg => leg.meters) * meter }
+fn Route.start_of_leg(self, index: Int) -> Int { @legs[..index].sum(leg => leg.meters) * meter }
 
 // How much road can be seen from `position`, which is as far as the next blind bend.
 pub fn Route.sight_from(self, position: Int) -> Sight {

@@ -28,7 +28,7 @@ pub fn status_of(trip: Trip, place: Size) -> Status {
   // A figure is green just when they have room and the van is on the road, on the first pass alone.
   claim if result is :needs(_) | :has_room(_) | :out_of_reach(_) {
     (result is :has_room(_))
-      == (trip.route == :meadow
+      == (trip.route.classic == :meadow
         and trip.traffic.berth == :on_road
         and traffic.has_room(trip.traffic, place))
   }
@@ -48,7 +48,7 @@ pub fn status_of(trip: Trip, place: Size) -> Status {
   if follower.road_needed() > longest_clear_road { return :out_of_reach(meters) }
 
   has_room = trip.traffic.answer(place) is :go | :wait
-  if has_room and trip.route == :meadow { :has_room(meters) } else { :needs(meters) }
+  if has_room and trip.route.classic == :meadow { :has_room(meters) } else { :needs(meters) }
 }
 
 pub fn Status.label(self) -> Text {

@@ -1,6 +1,6 @@
 import random
 import ./careless { play_at_random }
-import ./route { Route }
+import ./route { Classic, forest, glacier, meadow }
 import ./units { second }
 
 fn status_after(trip: Trip, seconds: Int) -> Status {
@@ -10,14 +10,14 @@ fn status_after(trip: Trip, seconds: Int) -> Status {
 }
 
 test "a tag is green only on the first pass, and only while there's room" {
-  expect status_after(Trip(:meadow, 1), 10) == :has_room(18)
-  expect status_after(Trip(:meadow, 1), 21) == :needs(18)
-  expect status_after(Trip(:forest, 1), 10) == :needs(18)
+  expect status_after(Trip(meadow, 1), 10) == :has_room(18)
+  expect status_after(Trip(meadow, 1), 21) == :needs(18)
+  expect status_after(Trip(forest, 1), 10) == :needs(18)
 }
 
 test "however it's played, a driver's wait grows just while they aren't shown as going, up to the top" {
   var rng = random.new(each(0..3))
-  var trip = Trip(each(Route.meadow, Route.forest, Route.glacier), rng.below(1000))
+  var trip = Trip(each(meadow, forest, glacier), rng.below(1000))
   while not trip.is_over() {
     play_at_random(edit trip, edit rng)
     waits = trip.guests.map(guest => guest.waited)
@@ -30,8 +30,8 @@ test "however it's played, a driver's wait grows just while they aren't shown as
   }
 }
 
-test "on every pass a figure of 99 m is out of reach, until it's come down to 98" (route: Route) {
-  var trip = Trip(route, 1), seen = List<Status>()
+test "on every pass a figure of 99 m is out of reach, until it's come down to 98" (pass: Classic) {
+  var trip = Trip(pass.route(), 1), seen = List<Status>()
   for _ in 0..second / 2 {
     trip.tick()
     if seen.last() != status_of(trip, 0) { seen.push(status_of(trip, 0)) }

@@ -1,7 +1,8 @@
-import ../rules/route { Route }
+import ../rules/route { Classic }
 import ../rules/units { meter, to_meters }
 
-test "the first in line and the far end of the view are always in the picture" (route: Route) {
+test "the first in line and the far end of the view are always in the picture" (pass: Classic) {
+  route = pass.route()
   size = each(pixel(1280.0, 600.0), pixel(390.0, 520.0), pixel(820.0, 900.0), pixel(840.0, 250.0))
   course = Course(route)
   for meters in 0..route.summit() / meter by 3 {

@@ -1,7 +1,8 @@
+import ../rules/route { meadow }
 import ../rules/units { meter, second }
 
 test "an oncoming car is drawn only once it's nearer than the horizon" {
-  course = Course(:meadow)
+  course = Course(meadow)
   var traffic = Traffic(60 * meter)
   traffic.send_oncoming(0)
   for _ in 0..300 { _ = traffic.advance(0, 0) }
@@ -11,8 +12,8 @@ test "an oncoming car is drawn only once it's nearer than the horizon" {
 }
 
 test "a passer is drawn in the other lane while it's beside the van" {
-  course = Course(:meadow)
-  var trip = Trip(:meadow, 1)
+  course = Course(meadow)
+  var trip = Trip(meadow, 1)
   for _ in 0..10 * second { trip.tick() }
   trip.wave(0)
   for _ in 0..36 { trip.tick() }

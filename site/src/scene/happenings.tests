@@ -1,6 +1,8 @@
+import ../rules/route { meadow }
+
 test "a driver who has passed drives on from where the pass ended, and into the cloud" {
-  course = Course(:meadow)
-  var trip = Trip(:meadow, 1)
+  course = Course(meadow)
+  var trip = Trip(meadow, 1)
   for _ in 0..10 * second { trip.tick() }
   trip.wave(0)
   while trip.traffic.pass?.ticks_left != 1 { trip.tick() }
@@ -17,7 +19,7 @@ test "a driver who has passed drives on from where the pass ended, and into the 
 }
 
 test "a driver whose patience is ended by a false wave honks, and answers the next one in words" {
-  var trip = Trip(:meadow, 1)
+  var trip = Trip(meadow, 1)
   for _ in 0..43 * second / 2 { trip.tick() }
   for words in ["HONK! HONK!", "Not in that gap!"] {
     while trip.traffic.answer(0) != :too_short { trip.tick() }

@@ -1,5 +1,5 @@
 // What stands beside the road, and where.
-import ../rules/route { Route, Turnout }
+import ../rules/route { Landscape, Turnout }
 import ../rules/units { meter, to_meters }
 import ./course { Course, Pose }
 import ./space { Color, Point, hex, noise, point, scatter }
@@ -19,7 +19,7 @@ pub type Shape =
 pub data Prop { place: Point, shape: Shape }
 
 // How thick the woods are, how far up the climb they reach, and their two colors.
-table woods(route: Route) -> (F64, F64, Int, Int) {
+table woods(landscape: Landscape) -> (F64, F64, Int, Int) {
   :meadow  => (0.3, 1.6, 0x2b7a4e, 0x4d9a4c)
   :forest  => (0.55, 1.6, 0x2f6b4c, 0xf0a428)
   :glacier => (0.34, 0.95, 0x27594e, 0x6d9c93)
@@ -31,7 +31,7 @@ pub fn build(course: Course, facets: [Facet]) -> List<Prop> {
   for turnout in course.route.turnouts() { props.append(turnout_props(course, turnout)) }
   for number, facet in facets {
     if landmarks.any(landmark => (landmark.place - facet.middle).length() < 9.0) { continue }
-    if wild_shape(course.route, facet, number * 5) is some(shape) {
+    if wild_shape(course.route.landscape, facet, number * 5) is some(shape) {
       props.push(Prop { place: facet.middle, shape })
     }
   }
@@ -40,10 +40,10 @@ pub fn build(course: Course, facets: [Facet]) -> List<Prop> {
 }
 
 // Nothing tall grows just below the road, where it would hide the traffic.
-fn wild_shape(route: Route, facet: Facet, seed: Int) -> Shape? {
+fn wild_shape(landscape: Landscape, facet: Facet, seed: Int) -> Shape? {
   if -20.0 < facet.left < 8.0 or facet.left > 27.0 { return none }
 
-  (thickness, tree_line, dark, light) = woods(route)
+  (thickness, tree_line, dark, light) = woods(landscape)
   (luck, variety) = (scatter(seed), scatter(seed + 1))
   grove = 2.6 * noise(facet.middle.x / 30.0, facet.middle.y / 30.0) - 0.4
   if luck < thickness * grove * min(1.0, 1.0 - facet.climb / tree_line) {
@@ -51,13 +51,13 @@ fn wild_shape(route: Route, facet: Facet, seed: Int) -> Shape? {
   }
 
   if luck > 0.94 { return :rock(0.8 + 1.6 * variety, seed) }
-  if route == :glacier { return none }
+  if landscape == :glacier { return none }
   if luck > 0.84 {
     return :flowers(hex(if variety < 0.5 { 0xfffbe8 } else { 0xffd84a }))
   }
 
   grazing = Pose { origin: facet.middle, forward: point(1.0, 0.0, 0.0), left: point(0.0, 1.0, 0.0) }
-  if luck > 0.805 and route == :meadow { :cow(grazing.turned(-variety)) } else { none }
+  if luck > 0.805 and landscape == :meadow { :cow(grazing.turned(-variety)) } else { none }
 }
 
 // A crag makes each bend blind.

@@ -75,7 +75,7 @@ pub fn Scene.draw(
   if not framing.is_backdrop { sightline.draw_clouds(painter, @course, trip.traffic) }
   fumes.draw(painter, figures.van(@course, trip).pose, trip)
 
-  if trip.route == :glacier { sky.draw_snow(painter, to_seconds(trip.ticks), van) }
+  if trip.route.landscape == :glacier { sky.draw_snow(painter, to_seconds(trip.ticks), van) }
 
   shown = if framing.is_backdrop {
     List<Tag>()

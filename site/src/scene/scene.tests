@@ -1,3 +1,5 @@
+import ../rules/route { Route, forest, glacier, meadow }
+
 // These play whole trips, and look at where the vehicles are drawn, which no proof covers.
 import random
 import ../rules/careless { play_at_random }
@@ -37,7 +39,7 @@ fn stands_at(course: Course, figure: Figure, at: Int, left: F64) -> Bool {
 
 test "no two vehicles are ever drawn in the same place" (seed: Int) {
   set_time_limit(120s)
-  watch_trip(each(Route.meadow, Route.forest, Route.glacier), seed, (course, trip, departures) => {
+  watch_trip(each(meadow, forest, glacier), seed, (course, trip, departures) => {
     vehicles = figures.all(course, trip)
       + departures.flat_map(happening => happenings.figures_for(course, trip, happening))
     for i, figure in vehicles {
@@ -48,7 +50,7 @@ test "no two vehicles are ever drawn in the same place" (seed: Int) {
 
 test "each car that's in view, and each driver in the line, is drawn where the rules have them" {
   set_time_limit(120s)
-  watch_trip(each(Route.meadow, Route.forest, Route.glacier), 1, (course, trip, _) => {
+  watch_trip(each(meadow, forest, glacier), 1, (course, trip, _) => {
     (traffic, vehicles) = (trip.traffic, figures.all(course, trip))
     for car in traffic.oncoming {
       drawn = vehicles.first_where(

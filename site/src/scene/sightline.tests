@@ -1,4 +1,4 @@
-import ../rules/route { Route }
+import ../rules/route { forest, glacier, meadow }
 import ./layout { rect_at }
 import ./screens { covers_on, is_in_sight, picture_sizes }
 import ./space { Point }
@@ -6,7 +6,7 @@ import ./space { Point }
 // The label is at most 104 by 24 pixels, and the top bar ends 47 pixels down.
 test "the label is wholly in sight, and 6 pixels clear of the car that ends the clear road" {
   set_time_limit(120s)
-  route = each(Route.meadow, Route.forest, Route.glacier)
+  route = each(meadow, forest, glacier)
   size = picture_sizes[each(0..picture_sizes.size)]
   course = Course(route)
   for van in 0..route.summit() / meter by 3 {
@@ -24,7 +24,7 @@ test "the label is wholly in sight, and 6 pixels clear of the car that ends the 
 }
 
 test "at 320x568, the label is clear of a car that's 85 m up Cowbell Saddle's first straight" {
-  course = Course(:meadow)
+  course = Course(meadow)
   camera = Camera(course, 0.0, pixel(320.0, 329.0), 1.0)
   expect gap_to_car(camera, course, label_on_page(camera, course, 85.0), 87.0) >= 6.0
 }

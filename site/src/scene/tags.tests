@@ -1,7 +1,7 @@
 import page { Rect }
 import random
 import ../rules/careless { play_at_random }
-import ../rules/route { Route }
+import ../rules/route { forest, glacier, meadow }
 import ../rules/units { second, to_meters }
 import ./course { Course }
 import ./screens { covers_on, is_in_picture, is_in_sight, picture_sizes }
@@ -9,8 +9,8 @@ import ./space { Point }
 
 test "a click on any vehicle or on its tag means that driver" {
   size = each(pixel(1280.0, 600.0), pixel(390.0, 500.0))
-  course = Course(:meadow)
-  var trip = Trip(:meadow, 1)
+  course = Course(meadow)
+  var trip = Trip(meadow, 1)
   for _ in 0..each(45, 82, 120) * second { trip.tick() }
 
   camera = Camera(course, to_meters(trip.traffic.van), size, 1.2)
@@ -26,8 +26,8 @@ test "a click on any vehicle or on its tag means that driver" {
 
 // What a phone shows this long into a trip up Cowbell Saddle.
 fn on_phone(seconds: Int) -> (Camera, List<Figure>) {
-  course = Course(:meadow)
-  var trip = Trip(:meadow, 1)
+  course = Course(meadow)
+  var trip = Trip(meadow, 1)
   for _ in 0..seconds * second { trip.tick() }
   camera = Camera(course, to_meters(trip.traffic.van), pixel(390.0, 518.0), 1.0)
   (camera, figures.all(course, trip))
@@ -58,7 +58,7 @@ test "a tap that just misses a motorcycle still means it, and one further off do
 
 // Calls `look` once a second through a trip of random play, on each shape of screen.
 fn watch_trips(look: fn(Camera, [Figure])) {
-  route = each(Route.meadow, Route.forest, Route.glacier)
+  route = each(meadow, forest, glacier)
   course = Course(route)
   var trip = Trip(route, 1), rng = random.new(1)
   while not trip.is_over() {
@@ -143,7 +143,7 @@ fn is_wholly_in_picture(camera: Camera, figure: Figure) -> Bool {
 
 test "every tag is wholly in sight, and each of the first four in the picture has one" {
   set_time_limit(180s)
-  (route, is_idle) = (each(Route.meadow, Route.forest, Route.glacier), each(false, true))
+  (route, is_idle) = (each(meadow, forest, glacier), each(false, true))
   course = Course(route)
   var trip = Trip(route, 2), rng = random.new(2)
   while not trip.is_over() {

@@ -1,5 +1,5 @@
 // The mountainside, as flat-shaded triangles on either side of the road.
-import ../rules/route { Route }
+import ../rules/route { Landscape }
 import ../rules/units { meter, to_meters }
 import ./course { Course, overrun }
 import ./painter { Painter, shaded }
@@ -28,7 +28,7 @@ pub data Facet {
 }
 
 // The color of the ground at the start, halfway up and at the summit.
-table ground_colors(route: Route) -> (Int, Int, Int) {
+table ground_colors(landscape: Landscape) -> (Int, Int, Int) {
   :meadow  => (0x7dbb58, 0x93c45c, 0xb4c873)
   :forest  => (0x6f9f55, 0xa9a856, 0xc9a96a)
   :glacier => (0x86a072, 0xc5d8e2, 0xe2f0ff)
@@ -43,8 +43,8 @@ pub fn build(course: Course) -> List<Facet> {
       (a, b) = (corner(course, meters, row), corner(course, meters + column_width, row))
       (d, c) = (corner(course, meters, row + 1), corner(course, meters + column_width, row + 1))
       left = (rows[row].0 + rows[row + 1].0) / 2.0
-      facets.push(facet(course.route, [a, b, c], left, climb))
-      facets.push(facet(course.route, [a, c, d], left, climb))
+      facets.push(facet(course.route.landscape, [a, b, c], left, climb))
+      facets.push(facet(course.route.landscape, [a, c, d], left, climb))
     }
   }
 
@@ -59,11 +59,11 @@ fn corner(course: Course, meters: Int, row: Int) -> Point {
   course.place(F64(meters)) + point(jitter, left + jitter * 0.5, height + variation * bump)
 }
 
-fn facet(route: Route, corners: [Point; 3], left: F64, climb: F64) -> Facet {
+fn facet(landscape: Landscape, corners: [Point; 3], left: F64, climb: F64) -> Facet {
   [a, b, c] = corners
   middle = (a + b + c) / 3.0
   normal = (b - a).cross(c - a).normalize_or_zero()
-  (low, halfway, high) = ground_colors(route)
+  (low, halfway, high) = ground_colors(landscape)
   patchy = climb + 0.5 * (noise(middle.x / 22.0, middle.y / 22.0) - 0.5)
   ground =
     hex(low).mix(hex(halfway), ease(0.1, 0.5, patchy)).mix(hex(high), ease(0.45, 0.85, patchy))

@@ -13,7 +13,7 @@ pub view Pause() {
     <h2>"Paused"</h2>
     <div class="row">
       <button class="primary" autofocus on.click={game.resume()}>"Drive on"</button>
-      <button on.click={game.set_off(game.trip.route)}>"Start again"</button>
+      <button on.click={game.start_again()}>"Start again"</button>
       <button on.click={game.show_title()}>"Choose a pass"</button>
     </div>
     <p>

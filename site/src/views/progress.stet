@@ -17,7 +17,7 @@ pub view Progress() {
       <small>"Summit"</small><b>"{max(0, @route.summit() - game.trip.traffic.van) / meter} m"</b>
     </p>
     <div class="map" aria-hidden="true">
-      for i, leg in @route.legs() key i {
+      for i, leg in @route.legs key i {
         <span class="leg {leg.slope.name} {leg.surface.name}" style.flex-grow="{leg.meters}"></span>
       }
       for turnout in @route.turnouts() key turnout.at {

@@ -13,7 +13,7 @@ live aimed_at = if @pointer is some(spot) { driver_at(@targets, spot) } else { n
 
 pub view Stage() {
   <canvas
-    key={game.trip.route.name}
+    key={game.trip.route}
     role="img"
     aria-label="The van climbing {game.trip.route.title}"
     class.aiming={@aimed_at is not none}

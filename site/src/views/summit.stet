@@ -1,7 +1,7 @@
 // The end of a trip: the score, and the guest book with everyone's thanks and complaints.
 import ../game
 import ../rules/guest { Guest }
-import ../rules/route { Route }
+import ../rules/route { Classic }
 import ../rules/score { Sticker }
 import ../rules/units { clock_text }
 import ./symbols { KindIcon, StickerBadge }
@@ -27,7 +27,7 @@ pub view Summit() {
       </p>
     </header>
     <div class="results"><Points/><Stickers/></div>
-    <WhereNext route={game.trip.route}/>
+    if game.trip.route.classic is some(pass) { <WhereNext pass={pass}/> }
     <h2>"From the summit guest book"</h2>
     <ul class="notes">
       for number, guest in game.trip.guests key number { <Note guest={guest}/> }
@@ -59,12 +59,12 @@ view Stickers() {
   </ul>
 }
 
-view WhereNext(route: Route) {
+view WhereNext(pass: Classic) {
   <div class="row">
-    if Route.all.get(Int(route) + 1) is some(next) {
-      <button class="primary" on.click={game.set_off(next)}>"On to {next.title}"</button>
+    if Classic.all.get(Int(pass) + 1) is some(next) {
+      <button class="primary" on.click={game.set_off(next)}>"On to {next.route().title}"</button>
     }
-    <button on.click={game.set_off(route)}>"Drive it again"</button>
+    <button on.click={game.set_off(pass)}>"Drive it again"</button>
     <button on.click={game.show_title()}>"Choose a pass"</button>
   </div>
 }

@@ -1,10 +1,10 @@
 // The first screen, where the player chooses a pass.
 import ../game
-import ../rules/route { Route }
+import ../rules/route { Classic }
 import ../rules/score { Sticker }
 import ./symbols { StickerBadge }
 
-table pitch(route: Route) -> Str {
+table pitch(pass: Classic) -> Str {
   :meadow  => "Start here. Tags turn green when there's room."
   :forest  => "Tighter bends, and you judge the gaps."
   :glacier => "Steep, busy, and named after your radiator."
@@ -18,31 +18,32 @@ pub view Title() {
       <b>"Click a driver to wave them past"</b>
       " when there's enough clear road, and get to the top by sunset."
     </p>
-    for route in Route.all { <Choice route={route}/> }
+    for pass in Classic.all { <Choice pass={pass}/> }
   </section>
 }
 
-view Choice(route: Route) {
-  live entry = game.records.entry(route)
+view Choice(pass: Classic) {
+  live route = pass.route()
+  live entry = game.records.entry(pass)
 
   <button
     class="plain route"
-    id={route.name}
-    autofocus={route == :meadow}
-    on.click={game.set_off(route)}
+    id={pass.name}
+    autofocus={pass == :meadow}
+    on.click={game.set_off(pass)}
   >
-    <b>{route.title}</b>
+    <b>{@route.title}</b>
     <span class="earned">
       for sticker in Sticker.all {
         <StickerBadge sticker={sticker} is_earned={@entry?.stickers.has(sticker) else false}/>
       }
     </span>
-    <small>{pitch(route)}</small>
+    <small>{pitch(pass)}</small>
     <small class="best">
       if @entry is some(entry) {
         "Best {entry.best.with_commas()}"
       } else {
-        "{route.drivers} drivers"
+        "{@route.drivers} drivers"
       }
     </small>
   </button>
