@@ -34,7 +34,7 @@
   text-align: start;
 }
 dialog { background: var(--cream); color: var(--ink) }
-.dashboard { display: grid; grid-template-columns: minmax(0, 1fr); gap: 10px; padding: 10px 12px 12px; background: var(--pine) }
+.dashboard { display: grid; grid-template-columns: minmax(0, 1fr); gap: 10px; padding: 10px 12px 12px; overflow-x: clip; background: var(--pine) }
 .stage canvas, .dashboard { user-select: none; touch-action: manipulation }
 
 .dashboard kbd {

@@ -15,6 +15,17 @@ test "on an upright tablet, a tap shuts a rattling cupboard" {
   expect tab.name_of(css("#teacups")) == "Teacups cupboard: shut, 4 left"
 }
 
+// Without motion, a rattling door stands at the widest of its swing.
+test "on an upright tablet, the last cupboard's rattling door doesn't make the page scroll" {
+  set_time_limit(120s)
+  tab = set_off()
+  tab.set_reduced_motion(true)
+  tab.resize(820, 1180)
+  wait(31s)
+  expect tab.name_of(css("#pans")) == "Pans cupboard: rattling, 4 left"
+  expect not tab.overflows_horizontally(css("html"))
+}
+
 // The dashboard wraps in several ways, so this goes through the widths in small steps.
 test "in a window of any size, each control is big enough to press and has its own place" {
   set_time_limit(180s)
