@@ -24,6 +24,30 @@ pub fn choose_drivers(count: Size, edit rng: Rng) -> List<Driver> {
   openers + drivers
 }
 
+// Those who join a pass of a tour, to make `count` drivers with the ones who are `following` the
+// van already. Each pass is dealt from the same shuffled deck, starting where the last one's
+// `dealt` cards end, so that someone who has just got past isn't soon behind the van again.
+pub fn deal_newcomers(
+  count: Size,
+  following: [Driver],
+  dealt: Size,
+  edit rng: Rng,
+) -> List<Driver> {
+  require count > following.size
+
+  var deck = openers + others + tourists
+  rng.shuffle(edit deck)
+  cut = dealt % deck.size
+  var hand = (deck[cut..] + deck[..cut]).filter(
+    driver => not following.any(follower => follower.name == driver.name)
+  )
+  has_wedding = following.any(follower => follower.kind == :wedding)
+  hand.truncate(count - following.size - Int(not has_wedding))
+  rng.shuffle(edit hand)
+  if not has_wedding { hand.insert(hand.size / 2, wedding_party) }
+  hand
+}
+
 const openers: List<Driver> = [
   Driver {
     name: "Zuzu",
@@ -204,5 +228,153 @@ const others: List<Driver> = [
     errand: "Returning a library book",
     thanks: "In the slot with a minute to spare. Obliged to you.",
     complaint: "The fine is now more than the library.",
+  },
+]
+
+// These only turn up on a tour.
+const tourists: List<Driver> = [
+  Driver {
+    name: "Madame Zora",
+    kind: :car,
+    patience: 38,
+    errand: "Foresees being late",
+    thanks: "I saw a tall, slow stranger, and he waved.",
+    complaint: "I knew that this would happen. It didn't help.",
+  },
+  Driver {
+    name: "Beekeeper Ben",
+    kind: :car,
+    patience: 32,
+    errand: "One of the hives is open",
+    thanks: "All forty thousand of us thank you.",
+    complaint: "They got out, and they've got there first.",
+  },
+  Driver {
+    name: "Dash Delgado",
+    kind: :motorcycle,
+    patience: 28,
+    errand: "Has a kidney, and not to keep",
+    thanks: "Delivered, fitted and running nicely.",
+    complaint: "The patient got better by herself, out of boredom.",
+  },
+  Driver {
+    name: "The Night Choir",
+    kind: :bus,
+    patience: 50,
+    errand: "Saving their voices",
+    thanks: "Hallelujah, in four parts.",
+    complaint: "We've been through the Requiem twice. It's for your clutch.",
+  },
+  Driver {
+    name: "Heidi Senior",
+    kind: :milk_truck,
+    patience: 52,
+    errand: "Yogurt for the monastery",
+    thanks: "The brothers broke their silence to say cheers.",
+    complaint: "It was a live culture. It has now invented the wheel.",
+  },
+  Driver {
+    name: "Baron von Zoom",
+    kind: :roadster,
+    patience: 26,
+    errand: "Has a bet to win",
+    thanks: "Won by a whisker. I'll have the van stuffed for you.",
+    complaint: "I've lost the castle. It was a nice castle.",
+  },
+  Driver {
+    name: "Postie Noor",
+    kind: :motorcycle,
+    patience: 36,
+    errand: "Next-day delivery",
+    thanks: "Signed, sealed and overtaken.",
+    complaint: "These are now last year's Christmas cards.",
+  },
+  Driver {
+    name: "Coach Brandt",
+    kind: :bus,
+    patience: 44,
+    errand: "Has both teams on board",
+    thanks: "Kicked off on time. Lovely through ball.",
+    complaint: "They played it in the aisle. It went to penalties.",
+  },
+  Driver {
+    name: "Ines & Cello",
+    kind: :car,
+    patience: 42,
+    errand: "The cello has the front seat",
+    thanks: "Largo, but with great feeling.",
+    complaint: "I've counted rests before, but never that many.",
+  },
+  Driver {
+    name: "Snowman Sven",
+    kind: :car,
+    patience: 30,
+    errand: "Moving a prize ice swan",
+    thanks: "Not a feather melted. She says honk.",
+    complaint: "First prize, in the puddle class.",
+  },
+  Driver {
+    name: "Agent Nine",
+    kind: :roadster,
+    patience: 28,
+    errand: "Was never here",
+    thanks: "This thank-you will destroy itself.",
+    complaint: "I've been tailing you for so long that I've had to file a report.",
+  },
+  Driver {
+    name: "Vet Valentina",
+    kind: :car,
+    patience: 36,
+    errand: "Called out to a llama",
+    thanks: "He's fine. He spat with joy.",
+    complaint: "The llama got up, and came down to meet me.",
+  },
+  Driver {
+    name: "Curdy Kurt",
+    kind: :milk_truck,
+    patience: 56,
+    errand: "Whey behind schedule",
+    thanks: "Smooth as butter, and I'd know.",
+    complaint: "There's a rind on it now. There's a rind on me.",
+  },
+  Driver {
+    name: "Granny Nitro",
+    kind: :motorcycle,
+    patience: 32,
+    errand: "Bingo starts at seven",
+    thanks: "Full house, dearie! I'll knit you a spoiler.",
+    complaint: "I finished a cardigan back there. With pockets.",
+  },
+  Driver {
+    name: "The Ramblers",
+    kind: :bus,
+    patience: 54,
+    errand: "Having a day off walking",
+    thanks: "First to the tea room, for once!",
+    complaint: "Half of us got out and went on ahead.",
+  },
+  Driver {
+    name: "Chef Anatole",
+    kind: :roadster,
+    patience: 30,
+    errand: "Carrying a soufflé",
+    thanks: "It's still up! I could kiss your bumper.",
+    complaint: "Tonight's special is a pancake.",
+  },
+  Driver {
+    name: "Weatherman Wu",
+    kind: :car,
+    patience: 44,
+    errand: "Keeping ahead of his forecast",
+    thanks: "Bright spells, with a warm wave from the front.",
+    complaint: "A deep depression, moving slowly uphill.",
+  },
+  Driver {
+    name: "Apprentice Pip",
+    kind: :motorcycle,
+    patience: 40,
+    errand: "Sent out for a long weight",
+    thanks: "Back so soon that they had to think of another one.",
+    complaint: "Well, I've had it now, haven't I?",
   },
 ]
