@@ -16,7 +16,7 @@ import ./views/summit { Summit }
 import ./views/title { Title }
 
 // The three rules are proved of Trip.wave and Trip.tick, so nothing on the page may go round them.
-claim never uses Traffic.new except [Trip.new]
+claim never uses Traffic.new except [Trip.at_foot]
 claim never uses Traffic.wave except [Trip.wave, Trip.tick]
 claim never uses Traffic.advance except [Trip.tick]
 claim never uses Traffic.join except [Trip.tick]

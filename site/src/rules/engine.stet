@@ -30,7 +30,7 @@ pub type Engine {
   pub readonly boil_overs: Int = 0,
 }
 
-pub fn Engine.new() -> Engine { Engine {} }
+pub fn Engine.new(cups: Cups = full_jug) -> Engine { Engine { cups } }
 
 // One tick of climbing. Once it has boiled over, the van limps along until it has cooled.
 pub fn Engine.climb(edit self, slope: Slope) {

@@ -10,9 +10,14 @@ const pelting_cost: Int = 8 * second
 
 pub type Stars = Int where 1 <= it <= 5
 
-// `way` is how they got past, and `pelted_from` is the cupboard that last spilled in front of them.
+// Someone who was still behind the van at a summit, with the ticks of patience that they'd spent.
+pub data Straggler { driver: Driver, spent: u32 }
+
+// `spent_earlier` is the patience that they lost on earlier passes, `way` is how they got past, and
+// `pelted_from` is the cupboard that last spilled in front of them.
 pub data Guest {
   driver: Driver,
+  spent_earlier: Size = 0,
   waited: Size = 0,
   false_waves: Size = 0,
   pelted_from: Cupboard? = none,
@@ -29,11 +34,19 @@ pub fn Guest.put_up_with(edit self, annoyance: Annoyance) {
   }
 }
 
-// How much of their patience has gone. It carries on past 100.
-pub fn Guest.percent_fed_up(self) -> Int {
+fn Guest.patience_spent(self) -> Int {
   pelting = if @pelted_from is none { 0 } else { pelting_cost }
-  (@waited + @false_waves * false_wave_cost + pelting) * 100 / (@driver.patience * second)
+  @spent_earlier + @waited + @false_waves * false_wave_cost + pelting
 }
+
+// How much of their patience has gone. It carries on past 100.
+pub fn Guest.percent_fed_up(self) -> Int { @patience_spent() * 100 / (@driver.patience * second) }
+
+pub fn Guest.as_straggler(self) -> Straggler {
+  Straggler { driver: @driver, spent: u32(@patience_spent()) }
+}
+
+pub fn Straggler.as_guest(self) -> Guest { Guest { driver: @driver, spent_earlier: @spent } }
 
 pub fn Guest.is_out_of_patience(self) -> Bool {
   claim result == has_had_enough(self)
@@ -41,10 +54,14 @@ pub fn Guest.is_out_of_patience(self) -> Bool {
   @percent_fed_up() >= 100
 }
 
-// Each false wave counts as five more seconds of waiting, and being hit as eight.
-pub spec fn has_had_enough(guest: Guest) -> Bool {
+pub spec fn has_had_enough(guest: Guest) -> Bool { patience_left(guest) <= 0 }
+
+// In ticks. Each false wave counts as five more seconds of waiting, and being hit as eight.
+pub spec fn patience_left(guest: Guest) -> Int {
   pelting = if guest.pelted_from is none { 0 } else { 8 }
-  guest.waited + (5 * guest.false_waves + pelting) * second >= guest.driver.patience * second
+  (guest.driver.patience - 5 * guest.false_waves - pelting) * second
+    - guest.waited
+    - guest.spent_earlier
 }
 
 // The stars that they'd give if they got past now.
@@ -88,5 +105,6 @@ pub fn Guest.story(self) -> Text {
   }
 
   if @pelted_from is some(cupboard) { story.add(" Hit by {cupboard.item}.") }
+  if @spent_earlier > 0 { story.add(" Followed you from the last pass.") }
   story
 }

@@ -25,3 +25,15 @@ test "false waves and flying eggs count against you" {
   expect guest.percent_fed_up() == 75
   expect guest.story() == "Let by at a turnout after 12 s. Got 2 false waves. Hit by an egg."
 }
+
+test "a straggler keeps their patience, and the false waves and the egg stay on the last pass" {
+  guest = Guest { driver, waited: 12 * second, false_waves: 2, pelted_from: :eggs }
+  var next_day = guest.as_straggler().as_guest()
+  expect next_day.percent_fed_up() == 75
+  expect next_day.story()
+    == "Still behind you at the top, after 0 s. Followed you from the last pass."
+
+  next_day.put_up_with(:pelting(:pans))
+  expect next_day.percent_fed_up() == 95
+  expect next_day.as_straggler().spent == 38 * second
+}

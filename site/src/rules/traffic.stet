@@ -66,7 +66,15 @@ pub type Traffic {
     }
   }
 
-pub fn Traffic.new(sight: Sight) -> Traffic { Traffic { horizon: sight } }
+// The van is at the foot of the pass, and those `following` it are already close behind.
+pub fn Traffic.new(sight: Sight, following: [Kind] = []) -> Traffic {
+  var line = List<Follower>()
+  for number, kind in following {
+    line.push(Follower { number, kind, behind: line.last()?.next_slot() else first_slot })
+  }
+
+  Traffic { horizon: sight, line, arrivals: following.size }
+}
 
 pub fn Oncoming.tail(self) -> Int { @at + oncoming_length }
 

@@ -2,8 +2,8 @@
 import random { Rng }
 import ./cast { Driver, choose_drivers }
 import ./cupboards { Cupboard, Kitchen, is_no_looser }
-import ./engine { Engine }
-import ./guest { Annoyance, Guest, has_had_enough }
+import ./engine { Cups, Engine, full_jug }
+import ./guest { Annoyance, Guest, Straggler, has_had_enough }
 import ./route { Leg, Route }
 import ./traffic {
   Departure, Sight, Traffic, has_driven_on, has_room, is_free_to_go, is_in_clear_stretch,
@@ -35,7 +35,9 @@ pub type Trip {
   pub readonly time_taken: Int = 0,
   pub readonly traffic: Traffic,
   pub readonly van: Van = Van {},
-  pub engine: Engine = Engine(),
+  pub engine: Engine,
+  // The jug as it was at the last tick of the climb, since nothing counts beyond the top.
+  pub readonly cups_at_top: Cups,
   pub readonly kitchen: Kitchen = Kitchen(),
   // Everyone who has arrived so far, by their number.
   pub readonly guests: List<Guest> = [],
@@ -70,7 +72,31 @@ pub type Trip {
 pub fn Trip.new(route: Route, seed: Int) -> Trip {
   var rng = random.new(seed)
   drivers = choose_drivers(route.drivers, edit rng)
-  Trip { route, traffic: Traffic(route.sight_from(0)), drivers, rng }
+  Trip.at_foot(route, [], drivers, full_jug, rng)
+}
+
+// The `stragglers` are behind the van from the start, and the `newcomers` arrive on the way up.
+pub fn Trip.at_foot(
+  route: Route,
+  stragglers: [Straggler],
+  newcomers: [Driver],
+  cups: Cups,
+  take rng: Rng,
+) -> Trip {
+  Trip {
+    route,
+    traffic: Traffic(route.sight_from(0), following: stragglers.map(it => it.driver.kind)),
+    engine: Engine(cups: cups),
+    cups_at_top: cups,
+    guests: stragglers.map(it => it.as_guest()),
+    drivers: stragglers.map(it => it.driver) + newcomers,
+    rng,
+  }
+}
+
+// Those who are still behind the van, from the front of the line to the back.
+pub fn Trip.stragglers(self) -> List<Straggler> {
+  @traffic.line.map(follower => @guests[follower.number].as_straggler())
 }
 
 // Nothing counts against the player from here on.
@@ -214,6 +240,7 @@ pub fn Trip.tick(edit self) {
   @run_engine(is_climbing)
   if is_climbing {
     @time_taken += 1
+    @cups_at_top = @engine.cups
     @shake_cupboards()
     @try_patience()
   }
@@ -378,6 +405,7 @@ pub spec fn has_cost_nothing(before: Trip, now: Trip) -> Bool {
   now.route == before.route
     and now.traffic.van >= before.traffic.van
     and now.time_taken == before.time_taken
+    and now.cups_at_top == before.cups_at_top
     and now.engine.heat <= before.engine.heat
     and now.engine.boil_overs == before.engine.boil_overs
     and is_no_looser(before.kitchen, now.kitchen)

@@ -280,3 +280,55 @@ test "however it's played, each driver honks once if they're out of patience, an
     }
   }
 }
+
+// Big Ueli's milk truck is halfway through its pass as the van gets to the top with one cup of
+// water, and the rest of the line is Dr. Okafor's car, with 4 s of patience left.
+pub fn at_the_top_with_a_car_behind() -> Trip {
+  var trip = Trip(meadow, 1)
+  trip.drivers = [trip.drivers[2], trip.drivers[1]]
+  trip.next_oncoming_tick = Int.max_value()
+  drive_to(edit trip, 490)
+  (trip.engine, trip.kitchen) = (Engine(cups: 1), Kitchen())
+  trip.van.momentum = full_momentum
+
+  // The pass takes 218 ticks, and the van does 66 mm in each.
+  while trip.traffic.van + 109 * 66 < 510 * meter { trip.tick() }
+  trip.wave(0)
+  while not trip.is_at_top() { trip.tick() }
+  trip.guests[1].waited = (36 - 4) * second
+  trip
+}
+
+test "a passer at the top gets past, and only the car behind it straggles on, with its patience" {
+  var trip = at_the_top_with_a_car_behind()
+  expect trip.traffic.pass?.ticks_left == 109 and order(trip) == [0, 1]
+  run(edit trip, 2)
+  expect trip.is_over() and trip.guests[0].way == :passed and not trip.guests[1].is_thankful()
+  expect trip.stragglers() == [Straggler { driver: trip.drivers[1], spent: 32 * second }]
+}
+
+test "a cup that's poured beyond the top isn't missed, and one that's poured just below it is" {
+  var beyond = one_tick_below_the_top()
+  bring_to_the_brink(edit beyond)
+  var below = copy beyond
+  expect below.engine.pour()
+  beyond.tick()
+  expect beyond.engine.pour()
+  run(edit below, 4)
+  run(edit beyond, 4)
+  expect (below.cups_at_top, beyond.cups_at_top) == (1, 2)
+}
+
+test "stragglers start bumper to bumper behind the van, and the newcomers join them later" {
+  drivers = Trip(forest, 1).drivers
+  stragglers = [drivers[2], drivers[0], drivers[1]].map(driver => Straggler { driver, spent: 60 })
+  var trip = Trip.at_foot(forest, stragglers, drivers[3..], 0, random.new(1))
+  run(edit trip, 1)
+
+  // The truck is 8 m long and the motorcycle 2.4, with 2 m between each.
+  expect trip.traffic.line.map(follower => (follower.kind, follower.behind))
+    == [(:milk_truck, 7000), (:motorcycle, 17_000), (:car, 21_400)]
+  expect trip.engine.cups == 0
+  drive_to(edit trip, 670)
+  expect trip.guests[3..].map(guest => guest.driver) == drivers[3..]
+}
