@@ -96,7 +96,7 @@ fn can_finish(left: Int, run: Int) -> Bool {
 
 fn draw_slope(day: Day, edit rng: Rng) -> Slope {
   roll = rng.below(100)
-  if roll < 10 + 8 * day { :steep } else if roll < 60 + 5 * day { :steady } else { :gentle }
+  if roll < 15 + 9 * day { :steep } else if roll < 60 + 5 * day { :steady } else { :gentle }
 }
 
 fn lay_cobbles(edit legs: [Leg], edit rng: Rng) {

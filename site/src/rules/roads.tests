@@ -74,3 +74,18 @@ test "over tours 1 to 100, each day is steeper than the last, and has every land
     last_grade = grade
   }
 }
+
+// Saved tours, and friends' scores, rely on a number's roads never changing.
+test "tour 417 starts on the road that it always has" {
+  first = road(417, 0)
+  expect (first.title, first.landscape, first.daylight) == ("Mitten Saddle", :glacier, 163 * second)
+  expect first.legs == [
+    Leg { meters: 95, slope: :gentle },
+    Leg { meters: 100, slope: :gentle },
+    Leg { meters: 45, slope: :gentle, stop: :spring },
+    Leg { meters: 85, slope: :steep },
+    Leg { meters: 40, slope: :steep },
+    Leg { meters: 75, slope: :steep },
+    Leg { meters: 60, slope: :steady, surface: :cobbles, stop: :lay_by },
+  ]
+}

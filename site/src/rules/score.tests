@@ -1,45 +1,10 @@
 // These play whole trips, so they also check that each pass can be won, and can be lost.
-import ./cupboards { Cupboard }
+import ./careful { driven_to_the_top }
 import ./route { Route, forest, glacier, meadow }
 import ./units { meter }
-import ./van { next_turnout }
-
-// What a good player would do. They look up about once a second.
-fn play_well(edit trip: Trip) {
-  var places = List.filled_by(trip.traffic.line.size, place => place)
-  places.retain(place => trip.traffic.answer(place) != :too_short)
-  for place in places { trip.wave(trip.traffic.line[place].number) }
-  for cupboard in Cupboard.all {
-    if trip.kitchen.door(cupboard) != :shut { trip.slam(cupboard) }
-  }
-
-  mind_the_engine(edit trip)
-  mind_the_turnouts(edit trip)
-}
-
-fn mind_the_engine(edit trip: Trip) {
-  if trip.engine.heat > 115_000 { _ = trip.engine.pour() }
-  has_view = trip.route.sight_from(trip.traffic.van) > 45 * meter
-  wants_heater = not has_view or (trip.engine.cups == 0 and trip.engine.heat > 110_000)
-  if trip.engine.is_heater_on != wants_heater { trip.engine.switch_heater() }
-}
-
-fn mind_the_turnouts(edit trip: Trip) {
-  if trip.van.maneuver is :parked(_) and trip.traffic.line.is_empty() { trip.signal() }
-  turnout = next_turnout(trip.route, trip.traffic.van) else return
-  is_near = turnout.at - trip.traffic.van < 16 * meter
-  is_needed = trip.traffic.line.size >= 3 or trip.engine.heat - trip.engine.cups * 20_000 > 100_000
-  if trip.van.maneuver == :driving and is_near and is_needed { trip.signal() }
-}
 
 fn finished(route: Route, seed: Int, is_played_well: Bool) -> Trip {
-  var trip = Trip(route, seed)
-  while not trip.is_over() {
-    trip.tick()
-    if is_played_well and trip.ticks % second == 0 { play_well(edit trip) }
-  }
-
-  trip
+  driven_to_the_top(Trip(route, seed), if is_played_well { :plays_well } else { :does_nothing })
 }
 
 test "a good player can earn every sticker on every pass" {

@@ -1,0 +1,72 @@
+// A tour as it stands between two passes: what has been scored, and what follows the van.
+import ./cast { deal_newcomers }
+import ./engine { Cups, full_jug }
+import ./guest { Straggler }
+import ./roads { Day, TourNumber, dice_for, drivers_on, passes_in_tour, road }
+import ./route { Route }
+import ./score { Sticker }
+import ./trip { Trip }
+
+pub const marks_to_end = 3
+
+// Missing either of these is a black mark.
+const required_stickers: List<Sticker> = [:courtesy, :daylight]
+
+// How one pass went.
+pub data Outcome { points: i32, stickers: List<Sticker> }
+
+pub fn Outcome.missed(self) -> List<Sticker> {
+  required_stickers.filter(sticker => not @stickers.has(sticker))
+}
+
+pub type Tour {
+  pub readonly number: TourNumber,
+  pub readonly outcomes: List<Outcome>,
+  pub readonly stragglers: List<Straggler>,
+  pub readonly cups: Cups,
+}
+  claim @outcomes.size <= passes_in_tour
+
+pub fn Tour.new(number: TourNumber) -> Tour {
+  Tour { number, outcomes: [], stragglers: [], cups: full_jug }
+}
+
+pub fn Tour.total(self) -> Int { @outcomes.sum(outcome => Int(outcome.points)) }
+
+pub fn Tour.marks(self) -> Int { @outcomes.sum(outcome => outcome.missed().size) }
+
+pub fn Tour.has_ended(self) -> Bool { @marks() >= marks_to_end or @outcomes.size == passes_in_tour }
+
+pub fn Tour.is_home(self) -> Bool { @outcomes.size == passes_in_tour and @marks() < marks_to_end }
+
+// The first unfinished pass.
+pub fn Tour.day(self) -> Day {
+  require not @has_ended()
+
+  @outcomes.size
+}
+
+pub fn Tour.next_road(self) -> Route { road(@number, @day()) }
+
+// Nothing is left to chance here, so a pass starts the same way however often it's begun.
+pub fn Tour.next_trip(self) -> Trip {
+  // The wedding party is on every pass, and isn't in the deck.
+  dealt = List.filled_by(@day(), day => drivers_on(day) - 1).sum()
+  var rng = dice_for(@number, :drivers)
+  following = @stragglers.map(straggler => straggler.driver)
+  newcomers = deal_newcomers(drivers_on(@day()), following, dealt, edit rng)
+  Trip.at_foot(@next_road(), @stragglers, newcomers, @cups, dice_for(@number, :traffic(@day())))
+}
+
+// The tour at the summit of its next pass, which was driven in this trip.
+pub fn Tour.after(self, trip: Trip) -> Tour {
+  require not @has_ended()
+
+  outcome = Outcome { points: i32(score.points(trip)), stickers: score.stickers(trip) }
+  Tour {
+    number: @number,
+    outcomes: @outcomes + [outcome],
+    stragglers: trip.stragglers(),
+    cups: trip.cups_at_top,
+  }
+}
