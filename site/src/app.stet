@@ -12,6 +12,7 @@ import ./views/drivers { Drivers }
 import ./views/pause { Pause }
 import ./views/progress { Progress }
 import ./views/stage { Stage }
+import ./views/standing { TourPlate }
 import ./views/summit { Summit }
 import ./views/title { Title }
 
@@ -61,4 +62,5 @@ view Overlay() {
       <Icon name={icons.pause}/>
     </button>
   </div>
+  if game.tour is some(tour) { <TourPlate tour={tour}/> }
 }

@@ -2,8 +2,10 @@
 import storage
 import ./rules/cupboards { Cupboard }
 import ./rules/logbook { Logbook }
+import ./rules/roads { TourNumber }
 import ./rules/route { Classic, meadow }
 import ./rules/score
+import ./rules/tour { Tour }
 import ./rules/trip { Trip }
 import ./rules/units { second, to_meters }
 import ./scene/camera
@@ -16,6 +18,9 @@ pub type Action = wave(Int) | signal | pour | switch_heater | slam(Cupboard)
 
 pub var phase = Phase.title
 pub var trip = demonstration()
+
+// The tour that this trip is part of. It takes in the trip's outcome at the summit.
+pub var tour: Tour? = none
 pub var recent: List<Happening> = []
 
 // The driver whose button the pointer is on.
@@ -42,14 +47,25 @@ pub fn set_off(pass: Classic) {
   speaker.play(tunes.slam)
 }
 
+pub fn start_tour(number: TourNumber) { go_to_foot(Tour(number)) }
+
+// Goes to the foot of the tour's first unfinished pass.
+pub fn drive_on() { go_to_foot(@tour else return) }
+
+fn go_to_foot(take from: Tour) {
+  begin(from.next_trip(), :driving, part_of: from)
+  speaker.play(tunes.slam)
+}
+
 pub fn start_again() {
-  if @trip.route.classic is some(pass) { set_off(pass) }
+  if @trip.route.classic is some(pass) { set_off(pass) } else { drive_on() }
 }
 
 pub fn show_title() { begin(demonstration(), :title) }
 
-fn begin(take next_trip: Trip, next_phase: Phase) {
+fn begin(take next_trip: Trip, next_phase: Phase, take part_of: Tour? = none) {
   @trip = next_trip
+  @tour = part_of
   @phase = next_phase
   @recent = []
   @pointed_out = none
@@ -130,6 +146,8 @@ fn arrive() {
   if @trip.route.classic is some(pass) {
     (points, stickers) = (score.points(@trip), score.stickers(@trip))
     @saved.change(it => it.record(pass, points, stickers))
+  } else if @tour is some(tour) {
+    @tour = tour.after(@trip)
   }
 
   @phase = :summit

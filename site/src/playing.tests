@@ -10,6 +10,23 @@ pub fn set_off(route: Classic = :meadow) -> BrowserTab {
   tab
 }
 
+// Opens the title in a small window, which is quicker to paint.
+pub fn open_title() -> BrowserTab {
+  tab = open_tab("/")
+  tab.set_frame_rate(2)
+  tab.resize(390, 700)
+  tab
+}
+
+pub fn ask_for_tour(tab: BrowserTab, typed: Str) {
+  tab.type("Tour number", typed)
+  tab.click("Set off")
+}
+
+pub fn plate(tab: BrowserTab) -> Text {
+  "{reading(tab, ".tour-plate")}: {tab.name_of(css(".tour-plate .marks"))}"
+}
+
 pub fn names_in_line(tab: BrowserTab) -> List<Text> { tab.texts(css(".driver b")) }
 
 pub fn needs(tab: BrowserTab) -> List<Text> { tab.texts(css(".driver .need")) }

@@ -9,6 +9,11 @@ pub const highest_tour_number = 99_999
 
 pub type TourNumber = Int where 1 <= it <= highest_tour_number
 
+// Only digits will do, though there may be spaces around them.
+pub fn read_tour_number(typed: Str) -> TourNumber? {
+  TourNumber.of(try typed.trim().parse_digits(10))
+}
+
 // A tour has one pass a day, and its first day is 0.
 pub type Day = Int where 0 <= it < passes_in_tour
 

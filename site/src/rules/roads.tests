@@ -89,3 +89,9 @@ test "tour 417 starts on the road that it always has" {
     Leg { meters: 60, slope: :steady, surface: :cobbles, stop: :lay_by },
   ]
 }
+
+test "a tour's number is a whole number from 1 to 99999, and nothing else" {
+  expect ["1", "417", " 417 ", "99999"].map(read_tour_number) == [1, 417, 417, 99_999]
+  refused = ["0", "100000", "4.5", "abc", "-4", "+4", "4 17", "1e3", "1,000", "9".repeat(30)]
+  expect refused.all(typed => read_tour_number(typed) is none)
+}

@@ -29,6 +29,12 @@ pub view Pause() {
       "It boils at 120 °C, soonest on the red parts of the map. Water cools it at once. The heater draws heat off slowly, but while it's on, no new road comes into view beyond 30 m. Road that you've already seen stays seen."
     </p>
     <p><b>"The cupboards. "</b>"Shut one when it rattles. Cobbles shake them loose."</p>
+    if game.tour is not none {
+      <p>
+        <b>"The tour. "</b>
+        "Whoever is behind you at the top follows you up the next pass, and the jug isn't refilled. It's a black mark to be thanked by fewer than four in five, and another to miss the sunset. The third ends the tour."
+      </p>
+    }
     <div class="keys"><shortcuts.Sheet commands={keys.van_commands}/></div>
   </dialog.Dialog>
 }

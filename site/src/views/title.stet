@@ -1,8 +1,9 @@
-// The first screen, where the player chooses a pass.
+// The first screen, where the player chooses a pass or a tour.
 import ../game
 import ../rules/route { Classic }
 import ../rules/score { Sticker }
 import ./symbols { StickerBadge }
+import ./tour_choice { TourChoice }
 
 table pitch(pass: Classic) -> Str {
   :meadow  => "Start here. Tags turn green when there's room."
@@ -19,6 +20,7 @@ pub view Title() {
       " when there's enough clear road, and get to the top by sunset."
     </p>
     for pass in Classic.all { <Choice pass={pass}/> }
+    <TourChoice/>
   </section>
 }
 

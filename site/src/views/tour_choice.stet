@@ -1,0 +1,42 @@
+// The title's fourth choice, where a tour is begun.
+import ../game
+import ../rules/roads { highest_tour_number, read_tour_number }
+
+pub view TourChoice() {
+  var typed = ""
+  var is_refused = false
+
+  fn set_off() {
+    number = if @typed.is_blank() {
+      some(1 + Random.below(highest_tour_number))
+    } else {
+      read_tour_number(@typed)
+    }
+
+    @is_refused = number is none
+    game.start_tour(number else return)
+  }
+
+  <form id="tour" aria-label="The Long Way Home" on.submit={set_off()}>
+    <b>"The Long Way Home"</b>
+    <small>"Seven new passes, and whoever you hold up follows you."</small>
+    <div class="new-tour">
+      <label for="tour-number">"Tour number"</label>
+      <input
+        id="tour-number"
+        inputmode="numeric"
+        autocomplete="off"
+        placeholder="Any"
+        aria-invalid={@is_refused}
+        value={edit @typed}
+        on.input={@is_refused = false}
+      />
+      <button>"Set off"</button>
+    </div>
+    if @is_refused {
+      <small role="alert">
+        "Type a whole number from 1 to {highest_tour_number}, or leave it blank."
+      </small>
+    }
+  </form>
+}
