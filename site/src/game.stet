@@ -151,5 +151,5 @@ fn arrive() {
   }
 
   @phase = :summit
-  speaker.play(tunes.fanfare)
+  speaker.play(if @tour?.is_home() == true { tunes.homecoming } else { tunes.fanfare })
 }

@@ -1,5 +1,5 @@
 // Helpers for the page tests.
-import test_tabs { BoundingBox, BrowserTab, css, open_tab }
+import test_tabs { BoundingBox, BrowserTab, becomes_true, css, open_tab, wait }
 import ./rules/route { Classic }
 
 // Starts up a pass. Frames are slow to paint without a GPU, so there are only two a second.
@@ -21,6 +21,12 @@ pub fn open_title() -> BrowserTab {
 pub fn ask_for_tour(tab: BrowserTab, typed: Str) {
   tab.type("Tour number", typed)
   tab.click("Set off")
+}
+
+// The panel takes a second to fade in.
+pub fn wait_for_summit(tab: BrowserTab) {
+  expect becomes_true(10m, () => tab.count(css(".summit")) == 1)
+  wait(1s)
 }
 
 pub fn plate(tab: BrowserTab) -> Text {

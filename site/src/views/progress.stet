@@ -16,24 +16,28 @@ pub view Progress() {
     <p class="to-go">
       <small>"Summit"</small><b>"{max(0, @route.summit() - game.trip.traffic.van) / meter} m"</b>
     </p>
-    <div class="map" aria-hidden="true">
-      for i, leg in @route.legs key i {
-        <span class="leg {leg.slope.name} {leg.surface.name}" style.flex-grow="{leg.meters}"></span>
-      }
-      for turnout in @route.turnouts() key turnout.at {
-        <span class="mark stop" style.left="{percent_along(@route, turnout.at)}%">
-          if turnout.stop == :spring { <Icon name={icons.droplet}/> } else { "P" }
-        </span>
-      }
-      <span class="mark you" style.left="{percent_along(@route, game.trip.traffic.van)}%">
-        <Icon name={icons.bus}/>
-      </span>
-    </div>
+    <RoadMap route={@route} van={game.trip.traffic.van}/>
     <p class="sunset">
       <small>"Sunset"</small>
       <b>
         if @daylight > 0 { {clock_text(@daylight)} } else { "Gone" }
       </b>
     </p>
+  </div>
+}
+
+pub view RoadMap(route: Route, van: Int = 0) {
+  <div class="map" aria-hidden="true">
+    for i, leg in route.legs key i {
+      <span class="leg {leg.slope.name} {leg.surface.name}" style.flex-grow="{leg.meters}"></span>
+    }
+    for turnout in route.turnouts() key turnout.at {
+      <span class="mark stop" style.left="{percent_along(route, turnout.at)}%">
+        if turnout.stop == :spring { <Icon name={icons.droplet}/> } else { "P" }
+      </span>
+    }
+    <span class="mark you" style.left="{percent_along(route, van)}%">
+      <Icon name={icons.bus}/>
+    </span>
   </div>
 }

@@ -5,6 +5,7 @@ import ../rules/route { Classic }
 import ../rules/score { Sticker }
 import ../rules/units { clock_text }
 import ./symbols { KindIcon, StickerBadge }
+import ./tour_summit { Ending, NextPass, TourTotal }
 
 pub view Summit() {
   live thanks = score.thanks(game.trip)
@@ -19,6 +20,7 @@ pub view Summit() {
   }
 
   <section class="summit" class.held={@is_held} tabindex="-1" autofocus aria-label="The summit">
+    if game.tour is some(tour) and tour.has_ended() { <Ending tour={tour}/> }
     <header>
       <p class="arrival">"Top of {game.trip.route.title} in {clock_text(game.trip.time_taken)}"</p>
       <h1>{score.reputation(game.trip)}</h1>
@@ -28,6 +30,10 @@ pub view Summit() {
     </header>
     <div class="results"><Points/><Stickers/></div>
     if game.trip.route.classic is some(pass) { <WhereNext pass={pass}/> }
+    if game.tour is some(tour) and not tour.has_ended() {
+      <TourTotal tour={tour}/>
+      <NextPass tour={tour}/>
+    }
     <h2>"From the summit guest book"</h2>
     <ul class="notes">
       for number, guest in game.trip.guests key number { <Note guest={guest}/> }
