@@ -1,5 +1,6 @@
 // The page. The road is always drawn, and what's around it depends on the phase of the game.
 import icons { Icon }
+import widgets/dialog
 import ./game
 import ./keys
 import ./rules/advice { advice_for }
@@ -41,6 +42,7 @@ view Page() {
     </div>
     if game.phase is :driving | :paused { <div class="dashboard"><Drivers/><Controls/></div> }
     if game.phase == :paused { <Pause/> }
+    <dialog.ConfirmDialog/>
   </main>
 }
 

@@ -1,11 +1,12 @@
 // The state of the game, and the clock that drives it.
 import storage
+import widgets/dialog
 import ./rules/cupboards { Cupboard }
 import ./rules/logbook { Logbook }
 import ./rules/roads { TourNumber }
 import ./rules/route { Classic, meadow }
 import ./rules/score
-import ./rules/tour { Tour }
+import ./rules/tour { Tour, save_summit }
 import ./rules/trip { Trip }
 import ./rules/units { second, to_meters }
 import ./scene/camera
@@ -19,7 +20,8 @@ pub type Action = wave(Int) | signal | pour | switch_heater | slam(Cupboard)
 pub var phase = Phase.title
 pub var trip = demonstration()
 
-// The tour that this trip is part of. It takes in the trip's outcome at the summit.
+// The tour that this trip is part of. At the summit it takes in the trip's outcome, or is none if
+// that can't count.
 pub var tour: Tour? = none
 pub var recent: List<Happening> = []
 
@@ -34,6 +36,16 @@ var prefers_stillness = Window.matches_media("(prefers-reduced-motion: reduce)")
 live saved = storage.slot("logbook", Logbook {})
 pub live records = @saved.value
 
+// It has a slot to itself, so that nothing else is lost if it can't be read. It stays there once it
+// has ended, so that another tab can't bring it back.
+live saved_tour = storage.slot<Tour?>("tour", none)
+
+pub live unfinished_tour = if @saved_tour.value is some(tour) and not tour.has_ended() {
+  some(tour)
+} else {
+  none
+}
+
 // Behind the title, a van that nobody is minding has already gathered a line.
 fn demonstration() -> Trip {
   var unattended = Trip(meadow, 2)
@@ -47,10 +59,34 @@ pub fn set_off(pass: Classic) {
   speaker.play(tunes.slam)
 }
 
-pub fn start_tour(number: TourNumber) { go_to_foot(Tour(number)) }
+pub action start_tour(number: TourNumber) {
+  skip if running
 
-// Goes to the foot of the tour's first unfinished pass.
-pub fn drive_on() { go_to_foot(@tour else return) }
+  if @unfinished_tour is some(tour) {
+    is_agreed = await dialog.confirm(
+      "Give up tour {tour.number}?",
+      detail: "It isn't finished, and tour {number} would take its place.",
+      accept: "Start tour {number}",
+      decline: "Keep my tour",
+      is_destructive: true,
+    )
+    if not is_agreed { return }
+  }
+
+  @saved_tour.set(Tour(number))
+  go_to_foot(Tour(number))
+}
+
+pub fn carry_on() { go_to_foot(@unfinished_tour else return) }
+
+// If the tour has moved on in another tab, the title says where it has got to.
+pub fn drive_on() {
+  if @tour is some(tour) and tour.is_current(@saved_tour.value) {
+    go_to_foot(tour)
+  } else {
+    show_title()
+  }
+}
 
 fn go_to_foot(take from: Tour) {
   begin(from.next_trip(), :driving, part_of: from)
@@ -147,9 +183,15 @@ fn arrive() {
     (points, stickers) = (score.points(@trip), score.stickers(@trip))
     @saved.change(it => it.record(pass, points, stickers))
   } else if @tour is some(tour) {
-    @tour = tour.after(@trip)
+    count_pass(tour)
   }
 
   @phase = :summit
   speaker.play(if @tour?.is_home() == true { tunes.homecoming } else { tunes.fanfare })
+}
+
+fn count_pass(take at_foot: Tour) {
+  at_summit = at_foot.after(@trip)
+  has_counted = @saved_tour.change(it => save_summit(edit it, at_foot, at_summit))
+  @tour = if has_counted { at_summit } else { none }
 }

@@ -1,9 +1,10 @@
 // Everyone who might come up behind the van, and what they'll say at the summit.
+import json { Json }
 import random { Rng }
 import ./vehicles { Kind }
 
-// In seconds.
-pub type Patience = Int where it > 0
+// In seconds. Nobody comes near the upper limit, which keeps a damaged save from overflowing.
+pub type Patience = Int where 0 < it <= 3600
 
 pub data Driver {
   name: Text,
@@ -13,6 +14,8 @@ pub data Driver {
   thanks: Text,
   complaint: Text,
 }
+
+pub Driver is Json
 
 // Every trip opens with a motorcycle, a car and a milk truck, so that the gaps grow one step at a
 // time, and the wedding party comes halfway through.

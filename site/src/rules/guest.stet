@@ -1,4 +1,5 @@
 // One driver's time behind the van, and what they make of it.
+import json { Json }
 import ./cast { Driver }
 import ./cupboards { Cupboard }
 import ./traffic { Way }
@@ -12,6 +13,7 @@ pub type Stars = Int where 1 <= it <= 5
 
 // Someone who was still behind the van at a summit, with the ticks of patience that they'd spent.
 pub data Straggler { driver: Driver, spent: u32 }
+pub Straggler is Json
 
 // `spent_earlier` is the patience that they lost on earlier passes, `way` is how they got past, and
 // `pelted_from` is the cupboard that last spilled in front of them.

@@ -1,4 +1,5 @@
 // A tour as it stands between two passes: what has been scored, and what follows the van.
+import json { Json }
 import ./cast { deal_newcomers }
 import ./engine { Cups, full_jug }
 import ./guest { Straggler }
@@ -14,6 +15,7 @@ const required_stickers: List<Sticker> = [:courtesy, :daylight]
 
 // How one pass went.
 pub data Outcome { points: i32, stickers: List<Sticker> }
+pub Outcome is Json
 
 pub fn Outcome.missed(self) -> List<Sticker> {
   required_stickers.filter(sticker => not @stickers.has(sticker))
@@ -24,8 +26,17 @@ pub type Tour {
   pub readonly outcomes: List<Outcome>,
   pub readonly stragglers: List<Straggler>,
   pub readonly cups: Cups,
-}
+} where could_follow(stragglers, outcomes.size)
   claim @outcomes.size <= passes_in_tour
+
+// A saved tour that breaks either of those conditions can't be read.
+pub Tour is Json
+
+// Nobody is in the line twice, and it's no longer than the last pass's could have been.
+fn could_follow(stragglers: [Straggler], passes: Size) -> Bool {
+  stragglers.size <= (if 1 <= passes <= passes_in_tour { drivers_on(passes - 1) } else { 0 })
+    and Set.of(stragglers.map(straggler => straggler.driver.name)).size == stragglers.size
+}
 
 pub fn Tour.new(number: TourNumber) -> Tour {
   Tour { number, outcomes: [], stragglers: [], cups: full_jug }
@@ -69,4 +80,14 @@ pub fn Tour.after(self, trip: Trip) -> Tour {
     stragglers: trip.stragglers(),
     cups: trip.cups_at_top,
   }
+}
+
+// Another tab may have driven on with the tour that's `saved`, or have replaced it.
+pub fn Tour.is_current(self, saved: Tour?) -> Bool { saved is none or saved == self }
+
+// Saves the tour at a summit, and returns false if its pass can't count.
+pub fn save_summit(edit saved: Tour?, at_foot: Tour, at_summit: Tour) -> Bool {
+  if not at_foot.is_current(saved) { return false }
+  saved = at_summit
+  true
 }

@@ -125,3 +125,58 @@ test "however a tour is played, its roads are its own, and the line and the honk
     tour.outcomes[day].stickers = Sticker.all
   }
 }
+
+// Each pass is played at random, but in the same way whenever this is called.
+fn carelessly_driven(take trip: Trip) -> Trip {
+  var rng = random.new(trip.route.drivers)
+  while not trip.is_over() {
+    play_at_random(edit trip, edit rng)
+    trip.tick()
+  }
+
+  trip
+}
+
+test "the same number and play give the same tour, whether or not it's saved and read at each summit" {
+  var straight_through = Tour(each(1..=8))
+  var reloaded = copy straight_through
+  while not straight_through.has_ended() {
+    straight_through = straight_through.after(carelessly_driven(straight_through.next_trip()))
+    reloaded = json.decode<Tour>(json.encode(reloaded))
+    reloaded = reloaded.after(carelessly_driven(reloaded.next_trip()))
+    expect reloaded == straight_through
+  }
+}
+
+test "a saved tour that couldn't have been driven can't be read" {
+  tour = Tour(417).after(driven_to_the_top(Tour(417).next_trip(), :does_nothing))
+  (text, first) = (json.encode(tour), json.encode(tour.stragglers[0]))
+  outcome = json.encode(tour.outcomes[0])
+  expect json.try_decode<Tour>(text) == tour
+  for (part, damaged) in [
+    (`"number":417`, `"number":0`),
+    (`"number":417,`, ""),
+    (`"cups":2`, `"cups":3`),
+    (`"spent":`, `"spent":-`),
+    (`"patience":`, `"patience":99999999999999999`),
+    (json.encode(tour.total()), "9000000000000000000"),
+    (outcome, ""),
+    (outcome, List.filled(8, outcome).join(",")),
+    (json.encode(tour.stragglers[1]), first),
+    (first, first + "," + first.replace(`"name":"`, `"name":"Young `)),
+  ] {
+    expect json.try_decode<Tour>(text.replace(part, damaged)) is none
+  }
+}
+
+test "a pass that two tabs have both driven counts once, and never against another tour" {
+  start = Tour(417)
+  (good, bad) = (
+    start.after(driven_to_the_top(start.next_trip(), :plays_well)),
+    start.after(driven_to_the_top(start.next_trip(), :does_nothing)),
+  )
+  var saved = some(copy start), replaced = some(Tour(5)), cleared: Tour? = none
+  expect save_summit(edit saved, start, good) and not save_summit(edit saved, start, bad)
+  expect not save_summit(edit replaced, start, good) and save_summit(edit cleared, start, good)
+  expect saved == good and replaced == Tour(5) and cleared == good
+}

@@ -1,4 +1,5 @@
 // What drives on the pass, and how much road each kind needs to get past the van.
+import json { Json }
 import ./units { meter }
 
 pub const van_length = 5000
@@ -23,6 +24,8 @@ pub table Kind | label: Str      | length: Int | gain: Int {
   milk_truck   | "Milk truck"    | 8000        | 80
   wedding      | "Wedding party" | 15000       | 100
 }
+
+pub Kind is Json
 
 // How far its nose is ahead of the van's when it has finished passing.
 pub fn Kind.final_lead(self) -> Int { @length + cut_in_gap }

@@ -5,7 +5,7 @@ import ../rules/route { Classic }
 import ../rules/score { Sticker }
 import ../rules/units { clock_text }
 import ./symbols { KindIcon, StickerBadge }
-import ./tour_summit { Ending, NextPass, TourTotal }
+import ./tour_summit { Ending, NextPass, TourTotal, Uncounted }
 
 pub view Summit() {
   live thanks = score.thanks(game.trip)
@@ -29,8 +29,11 @@ pub view Summit() {
       </p>
     </header>
     <div class="results"><Points/><Stickers/></div>
-    if game.trip.route.classic is some(pass) { <WhereNext pass={pass}/> }
-    if game.tour is some(tour) and not tour.has_ended() {
+    if game.trip.route.classic is some(pass) {
+      <WhereNext pass={pass}/>
+    } else if game.tour is none {
+      <Uncounted/>
+    } else if game.tour is some(tour) and not tour.has_ended() {
       <TourTotal tour={tour}/>
       <NextPass tour={tour}/>
     }

@@ -16,3 +16,4 @@ small, label { color: inherit; font-size: 0.78rem }
 .new-tour input { flex: 1 0 88px; width: 0 }
 .new-tour button { flex: none }
 input, button { min-height: 40px }
+#carry-on { display: grid; gap: 0; justify-items: center; height: auto; padding-block: 4px; line-height: 1.25 }

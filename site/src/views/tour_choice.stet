@@ -1,6 +1,7 @@
-// The title's fourth choice, where a tour is begun.
+// The title's fourth choice, where a tour is begun or carried on.
 import ../game
-import ../rules/roads { highest_tour_number, read_tour_number }
+import ../rules/roads { highest_tour_number, passes_in_tour, read_tour_number }
+import ./standing { Marks }
 
 pub view TourChoice() {
   var typed = ""
@@ -20,6 +21,15 @@ pub view TourChoice() {
   <form id="tour" aria-label="The Long Way Home" on.submit={set_off()}>
     <b>"The Long Way Home"</b>
     <small>"Seven new passes, and whoever you hold up follows you."</small>
+    if game.unfinished_tour is some(tour) {
+      <button type="button" class="primary" id="carry-on" on.click={game.carry_on()}>
+        "Carry on with tour {tour.number}"
+        <small>
+          "Pass {tour.outcomes.size + 1} of {passes_in_tour} · Total {tour.total().with_commas()} "
+          <Marks count={tour.marks()}/>
+        </small>
+      </button>
+    }
     <div class="new-tour">
       <label for="tour-number">"Tour number"</label>
       <input

@@ -63,6 +63,11 @@ pub view NextPass(tour: Tour) {
   </div>
 }
 
+pub view Uncounted() {
+  <p class="alert warning">"Your tour has moved on in another tab, so this pass doesn't count."</p>
+  <div class="row"><button class="primary" on.click={game.show_title()}>"Choose a pass"</button></div>
+}
+
 pub view Ending(tour: Tour) {
   <div class="ending" class.home={tour.is_home()}>
     if tour.is_home() {

@@ -1,0 +1,138 @@
+// Stopping a tour for the night, and carrying on.
+import test_tabs { BrowserTab, css, wait }
+import ./playing { ask_for_tour, names_in_line, open_title, plate, reading, wait_for_summit }
+
+with test_tabs
+
+// Tour 417 after a first pass of 900 points, with one cup of water and a milk truck behind it.
+const after_one_pass = `{"number":417,"outcomes":[{"points":900,"stickers":["courtesy","daylight"]}],"cups":1,"stragglers":[{"spent":600,"driver":{"name":"Big Ueli","kind":"milk_truck","patience":54,"errand":"Hauling the morning milk","thanks":"Fresh.","complaint":"Cheese."}}]}`
+
+const old_logbook = `{"entries":{"meadow":{"best":1072,"stickers":["courtesy","intact"]}}}`
+
+fn title_with(tour: Str) -> BrowserTab {
+  tab = open_title()
+  tab.store(:local, "tour", tour)
+  tab.store(:local, "logbook", old_logbook)
+  tab.reload()
+  tab.set_frame_rate(2)
+  tab
+}
+
+fn offer(tab: BrowserTab) -> Text { reading(tab, "#carry-on") }
+
+// All that shows at the foot of a pass, in a window that's wide enough for the drivers' names.
+fn foot(tab: BrowserTab) -> (Text, List<Text>, Text) {
+  tab.resize(1280, 800)
+  shown = (plate(tab), names_in_line(tab), reading(tab, ".progress b, .dial strong, #water small"))
+  tab.resize(390, 700)
+  shown
+}
+
+test "a reload at a guest book keeps its pass, and one on the road goes back to the foot" {
+  set_time_limit(400s)
+  tab = title_with(after_one_pass)
+  tab.click(css("#carry-on"))
+  wait_for_summit(tab)
+  total = 900 + (reading(tab, ".total dd").to_int() else panic("the score should be a number"))
+  line = tab.texts(css(".stragglers li"))
+  expect reading(tab, ".tour-total b") == "Total {total.with_commas()}"
+  expect line.size == 12 and line[0] == "Big Ueli"
+
+  for is_reloaded in [true, true, false] {
+    if is_reloaded {
+      tab.reload()
+      expect offer(tab) == "Carry on with tour 417 Pass 3 of 7 · Total {total.with_commas()}"
+      tab.click(css("#carry-on"))
+    } else {
+      tab.press("p")
+      tab.click("Start again")
+    }
+
+    expect foot(tab)
+      == (
+        "Tour 417 · Pass 3 of 7 · Marks: 2 black marks",
+        line,
+        "600 m | 3:25 | 8 km/h | 80 °C | 1 cup left",
+      )
+    wait(30s)
+    tab.press("w")
+    expect reading(tab, "#water small") == "Jug empty"
+  }
+
+  expect tab.stored(:local, "logbook") == old_logbook
+}
+
+test "an unfinished tour outlasts a bad number, a refusal to replace it, and one of the three passes" {
+  set_time_limit(400s)
+  tab = title_with(after_one_pass)
+  for typed in ["0", "100000", "4.5", "abc"] {
+    ask_for_tour(tab, typed)
+    expect tab.count(css("#tour [role=alert]")) == 1 and tab.count(css("dialog")) == 0
+  }
+
+  ask_for_tour(tab, "5")
+  expect tab.is_visible("Give up tour 417?")
+  tab.click("Keep my tour")
+  tab.click(css("#forest"))
+  wait_for_summit(tab)
+  expect tab.count(css(".tour-total")) == 0
+  tab.click("Choose a pass")
+  expect offer(tab) == "Carry on with tour 417 Pass 2 of 7 · Total 900"
+  expect tab.stored(:local, "tour") == after_one_pass
+  expect reading(tab, "#meadow .best") == "Best 1,072" and tab.count(css("#meadow .missing")) == 1
+
+  ask_for_tour(tab, "5")
+  tab.click("Start tour 5")
+  expect plate(tab) == "Tour 5 · Pass 1 of 7 · Marks: 0 black marks"
+  tab.press("e")
+  expect reading(tab, "#heater small") == "Steamed up"
+  tab.reload()
+  expect offer(tab) == "Carry on with tour 5 Pass 1 of 7 · Total 0"
+}
+
+test "a saved tour that can't be read is dropped, and a new one starts with no question" {
+  set_time_limit(120s)
+  tab = title_with(each(after_one_pass[..60], "[]", after_one_pass.replace(`"cups":1`, `"cups":9`)))
+  expect offer(tab) == "" and reading(tab, "#meadow .best") == "Best 1,072"
+  ask_for_tour(tab, "5")
+  tab.reload()
+  expect offer(tab) == "Carry on with tour 5 Pass 1 of 7 · Total 0"
+}
+
+test "of two tabs that drive the same pass at once, only the first to the top counts it" {
+  set_time_limit(400s)
+  first = title_with(after_one_pass)
+  first.click(css("#carry-on"))
+  wait(5s)
+  other = open_title()
+  other.click(css("#carry-on"))
+  if first.count(css("dialog")) == 1 { first.click("Drive on") }
+  wait_for_summit(first)
+  counted = first.stored(:local, "tour")
+  wait_for_summit(other)
+  expect first.is_visible("On to Woodsmoke Col") and other.stored(:local, "tour") == counted
+  expect other.is_visible("Your tour has moved on in another tab, so this pass doesn't count.")
+  other.click("Choose a pass")
+  expect offer(other).contains("Pass 3 of 7")
+}
+
+test "starting again goes to the title if another tab has replaced the tour" {
+  set_time_limit(120s)
+  tab = title_with(after_one_pass)
+  tab.click(css("#carry-on"))
+  tab.store(:local, "tour", after_one_pass.replace("417", "5"))
+  tab.press("p")
+  tab.click("Start again")
+  expect offer(tab) == "Carry on with tour 5 Pass 2 of 7 · Total 900"
+}
+
+test "a tour goes on when the browser can't save it" {
+  set_time_limit(400s)
+  tab = title_with(after_one_pass)
+  tab.set_storage_full(true)
+  ask_for_tour(tab, "5")
+  tab.click("Start tour 5")
+  wait_for_summit(tab)
+  tab.click(css(".next-pass .primary"))
+  expect plate(tab) == "Tour 5 · Pass 2 of 7 · Marks: 1 black mark"
+}
