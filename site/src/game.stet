@@ -6,7 +6,7 @@ import ./rules/logbook { Logbook }
 import ./rules/roads { TourNumber }
 import ./rules/route { Classic, meadow }
 import ./rules/score
-import ./rules/tour { Tour, save_summit }
+import ./rules/tour { BestTour, Tour, best_after, save_summit }
 import ./rules/trip { Trip }
 import ./rules/units { second, to_meters }
 import ./scene/camera
@@ -45,6 +45,9 @@ pub live unfinished_tour = if @saved_tour.value is some(tour) and not tour.has_e
 } else {
   none
 }
+
+live saved_best = storage.slot<BestTour?>("best_tour", none)
+pub live best_tour = @saved_best.value
 
 // Behind the title, a van that nobody is minding has already gathered a line.
 fn demonstration() -> Trip {
@@ -193,5 +196,9 @@ fn arrive() {
 fn count_pass(take at_foot: Tour) {
   at_summit = at_foot.after(@trip)
   has_counted = @saved_tour.change(it => save_summit(edit it, at_foot, at_summit))
+  if has_counted and at_summit.has_ended() {
+    @saved_best.change(it => it = best_after(it, at_summit))
+  }
+
   @tour = if has_counted { at_summit } else { none }
 }

@@ -62,6 +62,15 @@ test "a reload at a guest book keeps its pass, and one on the road goes back to 
   expect tab.stored(:local, "logbook") == old_logbook
 }
 
+test "after passes of 900 and 1,100 points, the title offers the third with a total of 2,000" {
+  set_time_limit(120s)
+  tab = title_with(
+    after_one_pass.replace(`}],"cups"`, `},{"points":1100,"stickers":["courtesy"]}],"cups"`)
+  )
+  expect offer(tab) == "Carry on with tour 417 Pass 3 of 7 · Total 2,000"
+  expect tab.name_of(css("#carry-on .marks")) == "1 black mark"
+}
+
 test "an unfinished tour outlasts a bad number, a refusal to replace it, and one of the three passes" {
   set_time_limit(400s)
   tab = title_with(after_one_pass)
@@ -78,6 +87,7 @@ test "an unfinished tour outlasts a bad number, a refusal to replace it, and one
   expect tab.count(css(".tour-total")) == 0
   tab.click("Choose a pass")
   expect offer(tab) == "Carry on with tour 417 Pass 2 of 7 · Total 900"
+  expect tab.count(css(".best-tour")) == 0
   expect tab.stored(:local, "tour") == after_one_pass
   expect reading(tab, "#meadow .best") == "Best 1,072" and tab.count(css("#meadow .missing")) == 1
 
@@ -97,6 +107,14 @@ test "a saved tour that can't be read is dropped, and a new one starts with no q
   ask_for_tour(tab, "5")
   tab.reload()
   expect offer(tab) == "Carry on with tour 5 Pass 1 of 7 · Total 0"
+}
+
+test "a tour that can't be read leaves the best one alone" {
+  set_time_limit(120s)
+  tab = title_with("\{")
+  tab.store(:local, "best_tour", `{"number":77,"total":5200}`)
+  tab.reload()
+  expect offer(tab) == "" and reading(tab, ".best-tour") == "Best 5,200, on tour 77"
 }
 
 test "of two tabs that drive the same pass at once, only the first to the top counts it" {

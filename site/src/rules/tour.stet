@@ -91,3 +91,12 @@ pub fn save_summit(edit saved: Tour?, at_foot: Tour, at_summit: Tour) -> Bool {
   saved = at_summit
   true
 }
+
+pub data BestTour { number: TourNumber, total: Int }
+pub BestTour is Json
+
+// The best total of any tour that has ended, once this one is taken into account.
+pub fn best_after(best: BestTour?, tour: Tour) -> BestTour? {
+  if not tour.has_ended() or (best is some(older) and older.total >= tour.total()) { return best }
+  BestTour { number: tour.number, total: tour.total() }
+}

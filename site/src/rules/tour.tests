@@ -180,3 +180,11 @@ test "a pass that two tabs have both driven counts once, and never against anoth
   expect not save_summit(edit replaced, start, good) and save_summit(edit cleared, start, good)
   expect saved == good and replaced == Tour(5) and cleared == good
 }
+
+test "only a tour that has ended can be the best, and a tie keeps the older" {
+  ended = tour_with([[], []])
+  expect best_after(none, tour_with([[]])) is none
+  expect best_after(none, ended) == BestTour { number: 1, total: 200 }
+  numbers = [199, 200, 201].map(total => best_after(BestTour { number: 9, total }, ended)?.number)
+  expect numbers == [1, 9, 9]
+}

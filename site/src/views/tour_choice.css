@@ -17,3 +17,4 @@ small, label { color: inherit; font-size: 0.78rem }
 .new-tour button { flex: none }
 input, button { min-height: 40px }
 #carry-on { display: grid; gap: 0; justify-items: center; height: auto; padding-block: 4px; line-height: 1.25 }
+.best-tour { font-weight: 700 }

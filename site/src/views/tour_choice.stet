@@ -21,6 +21,9 @@ pub view TourChoice() {
   <form id="tour" aria-label="The Long Way Home" on.submit={set_off()}>
     <b>"The Long Way Home"</b>
     <small>"Seven new passes, and whoever you hold up follows you."</small>
+    if game.best_tour is some(best) {
+      <small class="best-tour">"Best {best.total.with_commas()}, on tour {best.number}"</small>
+    }
     if game.unfinished_tour is some(tour) {
       <button type="button" class="primary" id="carry-on" on.click={game.carry_on()}>
         "Carry on with tour {tour.number}"

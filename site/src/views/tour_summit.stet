@@ -65,7 +65,9 @@ pub view NextPass(tour: Tour) {
 
 pub view Uncounted() {
   <p class="alert warning">"Your tour has moved on in another tab, so this pass doesn't count."</p>
-  <div class="row"><button class="primary" on.click={game.show_title()}>"Choose a pass"</button></div>
+  <div class="row">
+    <button class="primary" on.click={game.show_title()}>"Choose a pass"</button>
+  </div>
 }
 
 pub view Ending(tour: Tour) {
