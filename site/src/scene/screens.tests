@@ -9,6 +9,9 @@ pub const picture_sizes: List<Pixel> = [
   pixel(320.0, 329.0), pixel(800.0, 250.0), pixel(667.0, 255.0), pixel(568.0, 200.0),
 ]
 
+// On a tour, this says which pass it is.
+pub const tour_plate = Rect { x: 10.0, y: 51.0, width: 260.0, height: 20.0 }
+
 // The top bar, and the longest piece of advice.
 pub fn covers_on(size: Pixel) -> List<Rect> {
   (width, height) = if size.x > 760.0 and size.y > 400.0 { (600.0, 36.0) } else { (245.0, 62.0) }

@@ -17,6 +17,7 @@ pub const slam = [Note { voice: :bell, pitch: 170.0, length: 0.12, bend: 0.4 }]
 pub const click = [Note { voice: :knock, pitch: 900.0, length: 0.04 }]
 pub const glug = melody(:bell, [260.0, 320.0, 390.0, 470.0], 0.08)
 pub const fanfare = melody(:bell, [392.0, 523.0, 659.0, 784.0, 659.0, 784.0, 1047.0], 0.16)
+
 pub const homecoming = melody(
   :bell,
   [392.0, 523.0, 659.0, 784.0, 523.0, 698.0, 880.0, 1047.0, 587.0, 784.0, 988.0, 1175.0, 1047.0],

@@ -41,7 +41,9 @@ fn animate(canvas: HTMLCanvasElement) {
     await next_draw()
     framing = Framing {
       size: fit_to_screen(canvas, pen),
-      covers: [".top-bar", ".tour-plate", ".advice span"].filter_map(selector => page.rect(selector)),
+      covers: [".top-bar", ".tour-plate", ".advice span"].filter_map(
+        selector => page.rect(selector)
+      ),
       pull_back: game.pull_back,
       pointed_out: @aimed_at else game.pointed_out,
       is_backdrop: game.phase is :title | :summit,

@@ -14,7 +14,9 @@ pub view TourPlate(tour: Tour) {
 pub view Marks(count: Int) {
   <span class="marks" role="img" aria-label={count.with_noun("black mark", "black marks")}>
     for i in 0..max(count, marks_to_end) {
-      <span class.black={i < count}>if i < count { <Icon name={icons.x}/> }</span>
+      <span class.black={i < count}>
+        if i < count { <Icon name={icons.x}/> }
+      </span>
     }
   </span>
 }

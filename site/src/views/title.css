@@ -15,6 +15,7 @@ h1 { margin: 0; color: var(--pine); font: italic 700 3.7rem/0.95 var(--font-head
 h1 span { display: block; color: #c8571b; font-size: 0.45em }
 p { margin: 0 0 6px }
 
+.choices, .classics { display: grid; gap: inherit }
 .route {
   display: grid;
   grid-template-columns: 1fr auto;
@@ -38,4 +39,20 @@ p { margin: 0 0 6px }
   .title { bottom: 3vw; padding: 14px 16px 18px; font-size: 0.86rem }
   h1 { font-size: 2.3rem }
   h1 span { display: inline; font-size: 1em }
+}
+
+/* In a short window, everything is squeezed so that all four choices show at once. */
+@media (height < 780px) and (width < 760px), (height < 680px) {
+  .title { bottom: 6px; gap: 6px; max-height: calc(100% - 12px); padding: 10px 12px 13px; font-size: 0.75rem; line-height: 1.25 }
+  h1 { font-size: 1.9rem }
+  h1 span { display: inline; font-size: 1em }
+  p { max-width: none; margin: 0 }
+  .route { gap: 0 6px; padding: 4px 10px; line-height: 1.2 }
+  .route b { font-size: 1rem }
+  .route small { font-size: 0.72rem }
+}
+
+@media (height < 680px) and (width >= 540px) {
+  .title { width: min(700px, 94vw) }
+  .choices { grid-template-columns: repeat(2, minmax(0, 1fr)) }
 }

@@ -19,8 +19,12 @@ pub view Title() {
       <b>"Click a driver to wave them past"</b>
       " when there's enough clear road, and get to the top by sunset."
     </p>
-    for pass in Classic.all { <Choice pass={pass}/> }
-    <TourChoice/>
+    <div class="choices">
+      <div class="classics">
+        for pass in Classic.all { <Choice pass={pass}/> }
+      </div>
+      <TourChoice/>
+    </div>
   </section>
 }
 
