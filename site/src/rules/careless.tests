@@ -1,5 +1,8 @@
 // A player for the tests, who presses things without looking.
 import random { Rng }
+import ./cast { deal_newcomers }
+import ./guest { Straggler }
+import ./roads { Day, TourNumber, road }
 import ./trip { Trip }
 
 pub fn play_at_random(edit trip: Trip, edit rng: Rng) {
@@ -10,4 +13,13 @@ pub fn play_at_random(edit trip: Trip, edit rng: Rng) {
     22 => _ = trip.engine.pour()
     else => return
   }
+}
+
+// A pass of a tour, which everyone from the pass before has followed the van onto.
+pub fn crowded_trip(number: TourNumber, day: Day) -> Trip {
+  var rng = random.new(number)
+  route = road(number, day)
+  following = deal_newcomers(route.drivers - 2, [], 0, edit rng)
+  newcomers = deal_newcomers(route.drivers, following, 0, edit rng)
+  Trip.at_foot(route, following.map(driver => Straggler { driver, spent: 60 }), newcomers, 2, rng)
 }

@@ -1,8 +1,17 @@
-import ../rules/route { Classic }
+import ../rules/roads { road }
+import ../rules/route { Route, Classic }
 import ../rules/units { meter, to_meters }
 
 test "the first in line and the far end of the view are always in the picture" (pass: Classic) {
-  route = pass.route()
+  expect_road_is_in_picture(pass.route())
+}
+
+test "they are on a tour's roads too" {
+  number = each(1..=28)
+  expect_road_is_in_picture(road(number, number % 7))
+}
+
+fn expect_road_is_in_picture(route: Route) {
   size = each(pixel(1280.0, 600.0), pixel(390.0, 520.0), pixel(820.0, 900.0), pixel(840.0, 250.0))
   course = Course(route)
   for meters in 0..route.summit() / meter by 3 {

@@ -2,13 +2,13 @@ import ../rules/route { Route, forest, glacier, meadow }
 
 // These play whole trips, and look at where the vehicles are drawn, which no proof covers.
 import random
-import ../rules/careless { play_at_random }
+import ../rules/careless { crowded_trip, play_at_random }
 import ./course { lane }
 
 // Calls `look` twelve times a second, with the drivers who've lately got past.
-fn watch_trip(route: Route, seed: Int, look: fn(Course, Trip, [Happening])) {
-  course = Course(route)
-  var trip = Trip(route, seed), rng = random.new(seed), departures = List<Happening>()
+fn watch_trip(take trip: Trip, seed: Int, look: fn(Course, Trip, [Happening])) {
+  course = Course(trip.route)
+  var rng = random.new(seed), departures = List<Happening>()
   while not trip.is_over() {
     play_at_random(edit trip, edit rng)
     trip.tick()
@@ -39,7 +39,17 @@ fn stands_at(course: Course, figure: Figure, at: Int, left: F64) -> Bool {
 
 test "no two vehicles are ever drawn in the same place" (seed: Int) {
   set_time_limit(120s)
-  watch_trip(each(meadow, forest, glacier), seed, (course, trip, departures) => {
+  expect_nothing_touches(Trip(each(meadow, forest, glacier), seed), seed)
+}
+
+test "nor are they on a tour's roads, with the longest line that can follow you" {
+  set_time_limit(120s)
+  number = each(1..=28)
+  expect_nothing_touches(crowded_trip(number, number % 7), number)
+}
+
+fn expect_nothing_touches(take start: Trip, seed: Int) {
+  watch_trip(start, seed, (course, trip, departures) => {
     vehicles = figures.all(course, trip)
       + departures.flat_map(happening => happenings.figures_for(course, trip, happening))
     for i, figure in vehicles {
@@ -50,26 +60,30 @@ test "no two vehicles are ever drawn in the same place" (seed: Int) {
 
 test "each car that's in view, and each driver in the line, is drawn where the rules have them" {
   set_time_limit(120s)
-  watch_trip(each(meadow, forest, glacier), 1, (course, trip, _) => {
-    (traffic, vehicles) = (trip.traffic, figures.all(course, trip))
-    for car in traffic.oncoming {
-      drawn = vehicles.first_where(
-        figure => figure.number is none and stands_at(course, figure, car.at + 2100, lane)
-      )
-      expect (drawn is not none) == (car.at < traffic.horizon)
-      if car.at < traffic.horizon - 3000 { expect drawn?.opacity == 1.0 }
-    }
-
-    for place, follower in traffic.line {
-      // A wedding party is three cars, and the second is at its middle.
-      own = vehicles.filter(figure => figure.number == follower.number)
-      central = own[own.size / 2]
-      (lead, left) = match traffic.pass {
-        some(pass) if pass.place == place => (pass.lead(), central.left)
-        else => (-follower.behind, -lane)
+  watch_trip(
+    each(Trip(meadow, 1), Trip(forest, 1), Trip(glacier, 1), crowded_trip(1, 6)),
+    1,
+    (course, trip, _) => {
+      (traffic, vehicles) = (trip.traffic, figures.all(course, trip))
+      for car in traffic.oncoming {
+        drawn = vehicles.first_where(
+          figure => figure.number is none and stands_at(course, figure, car.at + 2100, lane)
+        )
+        expect (drawn is not none) == (car.at < traffic.horizon)
+        if car.at < traffic.horizon - 3000 { expect drawn?.opacity == 1.0 }
       }
 
-      expect stands_at(course, central, traffic.van + lead - follower.kind.length / 2, left)
-    }
-  })
+      for place, follower in traffic.line {
+        // A wedding party is three cars, and the second is at its middle.
+        own = vehicles.filter(figure => figure.number == follower.number)
+        central = own[own.size / 2]
+        (lead, left) = match traffic.pass {
+          some(pass) if pass.place == place => (pass.lead(), central.left)
+          else => (-follower.behind, -lane)
+        }
+
+        expect stands_at(course, central, traffic.van + lead - follower.kind.length / 2, left)
+      }
+    },
+  )
 }

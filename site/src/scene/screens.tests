@@ -13,20 +13,22 @@ pub const picture_sizes: List<Pixel> = [
 pub const tour_plate = Rect { x: 10.0, y: 51.0, width: 260.0, height: 20.0 }
 
 // The top bar, and the longest piece of advice.
-pub fn covers_on(size: Pixel) -> List<Rect> {
+pub fn covers_on(size: Pixel, is_tour: Bool = false) -> List<Rect> {
   (width, height) = if size.x > 760.0 and size.y > 400.0 { (600.0, 36.0) } else { (245.0, 62.0) }
-  [
+  var covers: List<Rect> = [
     Rect { x: 10.0, y: 10.0, width: size.x - 20.0, height: 37.0 },
     Rect { x: size.x - 10.0 - width, y: size.y - 10.0 - height, width, height },
   ]
+  if is_tour { covers.push(tour_plate) }
+  covers
 }
 
 pub fn is_in_picture(spot: Pixel, size: Pixel) -> Bool {
   0.0 <= spot.x <= size.x and 0.0 <= spot.y <= size.y
 }
 
-pub fn is_in_sight(rect: Rect, size: Pixel) -> Bool {
+pub fn is_in_sight(rect: Rect, size: Pixel, is_tour: Bool) -> Bool {
   is_in_picture(pixel(rect.x, rect.y), size)
     and is_in_picture(pixel(rect.x + rect.width, rect.y + rect.height), size)
-    and not covers_on(size).any(cover => cover.overlaps(rect))
+    and not covers_on(size, is_tour: is_tour).any(cover => cover.overlaps(rect))
 }

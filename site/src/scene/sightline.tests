@@ -1,4 +1,5 @@
-import ../rules/route { forest, glacier, meadow }
+import ../rules/roads { road }
+import ../rules/route { Route, forest, glacier, meadow }
 import ./layout { rect_at }
 import ./screens { covers_on, is_in_sight, picture_sizes }
 import ./space { Point }
@@ -6,8 +7,19 @@ import ./space { Point }
 // The label is at most 104 by 24 pixels, and the top bar ends 47 pixels down.
 test "the label is wholly in sight, and 6 pixels clear of the car that ends the clear road" {
   set_time_limit(120s)
-  route = each(meadow, forest, glacier)
-  size = picture_sizes[each(0..picture_sizes.size)]
+  expect_label_keeps_in_sight(
+    each(meadow, forest, glacier),
+    picture_sizes[each(0..picture_sizes.size)],
+  )
+}
+
+test "it is on a tour's roads too" {
+  set_time_limit(300s)
+  number = each(1..=28)
+  for size in picture_sizes { expect_label_keeps_in_sight(road(number, number % 7), size) }
+}
+
+fn expect_label_keeps_in_sight(route: Route, size: Pixel) {
   course = Course(route)
   for van in 0..route.summit() / meter by 3 {
     for pull_back in [1.0, 1.35] {
@@ -16,7 +28,7 @@ test "the label is wholly in sight, and 6 pixels clear of the car that ends the 
         end = F64(van + clear)
         center = label_on_page(camera, course, end)
         expect 52.0 <= center.x <= size.x - 52.0 and 59.0 <= center.y <= size.y - 12.0
-        expect is_in_sight(rect_at(center, pixel(104.0, 24.0)), size)
+        expect is_in_sight(rect_at(center, pixel(104.0, 24.0)), size, route.classic is none)
         expect gap_to_car(camera, course, center, end + 2.0) >= 6.0
       }
     }
@@ -30,7 +42,8 @@ test "at 320x568, the label is clear of a car that's 85 m up Cowbell Saddle's fi
 }
 
 fn label_on_page(camera: Camera, course: Course, end: F64) -> Pixel {
-  label_center(camera, course, end, Layout { size: camera.size, taken: covers_on(camera.size) })
+  taken = covers_on(camera.size, is_tour: course.route.classic is none)
+  label_center(camera, course, end, Layout { size: camera.size, taken })
 }
 
 // The pixels between a label and the nearest corner of a car.

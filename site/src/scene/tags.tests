@@ -1,6 +1,6 @@
 import page { Rect }
 import random
-import ../rules/careless { play_at_random }
+import ../rules/careless { crowded_trip, play_at_random }
 import ../rules/route { forest, glacier, meadow }
 import ../rules/units { second, to_meters }
 import ./course { Course }
@@ -143,9 +143,18 @@ fn is_wholly_in_picture(camera: Camera, figure: Figure) -> Bool {
 
 test "every tag is wholly in sight, and each of the first four in the picture has one" {
   set_time_limit(180s)
-  (route, is_idle) = (each(meadow, forest, glacier), each(false, true))
-  course = Course(route)
-  var trip = Trip(route, 2), rng = random.new(2)
+  expect_tags_keep_in_sight(Trip(each(meadow, forest, glacier), 2), each(false, true))
+}
+
+test "they keep in sight on a tour's roads too, behind the longest line that can follow you" {
+  set_time_limit(300s)
+  number = each(1..=28)
+  expect_tags_keep_in_sight(crowded_trip(number, number % 7), number % 2 == 0)
+}
+
+fn expect_tags_keep_in_sight(take trip: Trip, is_idle: Bool) {
+  (course, is_tour) = (Course(trip.route), trip.route.classic is none)
+  var rng = random.new(2)
   while not trip.is_over() {
     if not is_idle { play_at_random(edit trip, edit rng) }
     trip.tick()
@@ -154,7 +163,7 @@ test "every tag is wholly in sight, and each of the first four in the picture ha
     vehicles = figures.all(course, trip)
     for size in picture_sizes {
       camera = Camera(course, to_meters(trip.traffic.van), size, 1.0 + 0.35 * rng.float())
-      shown = arrange(camera, vehicles, covers_on(camera.size))
+      shown = arrange(camera, vehicles, covers_on(size, is_tour: is_tour))
       pills = shown.map(tag => Rect {
         x: tag.center.x - 32.0,
         y: tag.center.y - 12.0,
@@ -163,7 +172,8 @@ test "every tag is wholly in sight, and each of the first four in the picture ha
       })
 
       for i, pill in pills {
-        expect is_in_sight(pill, size) and not pills[..i].any(other => other.overlaps(pill))
+        expect is_in_sight(pill, size, is_tour)
+          and not pills[..i].any(other => other.overlaps(pill))
       }
 
       for follower in trip.traffic.line[..min(4, trip.traffic.line.size)] {
