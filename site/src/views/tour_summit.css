@@ -1,8 +1,8 @@
 p, h2, ol, li { margin: 0 }
 h2 { color: var(--pine); font: italic 700 1.4rem/1.15 var(--font-heading) }
 
-.tour-total { display: grid; grid-template-columns: 1fr auto; align-items: center; gap: 2px 12px; padding: 10px 14px; border-radius: 12px; background: #ecd2f2 }
-.tour-total p:nth-child(even) { font-size: 1.2rem; text-align: end }
+.tour-total { display: grid; gap: 2px; padding: 10px 14px; border-radius: 12px; background: #ecd2f2 }
+.so-far { display: flex; justify-content: space-between; align-items: center; font-size: 1.2rem }
 .new-marks { font-size: 0.8rem }
 
 .next-pass { display: grid; gap: 8px }
@@ -18,14 +18,17 @@ h2 { color: var(--pine); font: italic 700 1.4rem/1.15 var(--font-heading) }
 .ending > :global(svg) { color: #b04a12; font-size: 3.2rem }
 
 /* A string of bunting hangs over a sunset. */
-.home { position: relative; padding-top: 40px; overflow: hidden; background: linear-gradient(#ffe9a8, #ffc08a) }
+.home { position: relative; padding-top: 40px; background: linear-gradient(#ffe9a8, #ffc08a) }
 .home::before {
   content: "";
   position: absolute;
   inset: 0 0 auto;
   height: 28px;
+  border-radius: 12px 12px 0 0;
   background: repeating-linear-gradient(90deg, #e8503a 0 28px, #3f86d8 0 56px, #22b3a4 0 84px);
   mask: conic-gradient(from -26.5deg at 50% 100%, black 53deg, transparent 0) 0 0 / 28px 100%;
 }
 
+.passes :global(:is(table, th, td)) { background: none; box-shadow: none }
+.passes :global(:is(th, td)) { padding: 5px 2px; white-space: normal }
 .earned { display: flex; gap: 3px; font-size: 0.75rem }

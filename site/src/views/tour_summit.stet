@@ -16,12 +16,11 @@ pub view TourTotal(tour: Tour) {
 
   <div class="tour-total">
     <p>"Tour {tour.number} · Pass {tour.outcomes.size} of {passes_in_tour}"</p>
-    <p><b>"Total {tour.total().with_commas()}"</b></p>
+    <p class="so-far"><b>"Total {tour.total().with_commas()}"</b><Marks count={tour.marks()}/></p>
     <p class="new-marks">
       if @missed.is_empty() { "No black marks here." }
       for sticker in @missed { <span>"Missing {sticker.label} is a black mark. "</span> }
     </p>
-    <p><Marks count={tour.marks()}/></p>
   </div>
 }
 

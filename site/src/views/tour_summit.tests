@@ -1,6 +1,8 @@
 import json
 import test_tabs { BrowserTab, css, wait }
-import ../playing { ask_for_tour, names_in_line, open_title, plate, reading, wait_for_summit }
+import ../playing {
+  ask_for_tour, is_inside, names_in_line, open_title, plate, reading, wait_for_summit,
+}
 import ../rules/careful { play_well }
 import ../rules/score
 import ../rules/trip { Trip }
@@ -22,7 +24,7 @@ test "after a pass of doing nothing all ten follow you, and a second such pass e
 
   (first, signed) = (score_shown(tab), tab.texts(css(".signature b")))
   expect tab.count(css(".complaint")) == 10 and tab.texts(css(".stragglers li")) == signed
-  expect tab.texts(css(".tour-total p"))[..3] == [
+  expect tab.texts(css(".tour-total p")) == [
     "Tour 417 · Pass 1 of 7",
     "Total {first}",
     "Missing Good Manners is a black mark. Missing Home by Dusk is a black mark.",
@@ -101,6 +103,13 @@ test "with two marks, a seventh pass with both stickers gets you home, and a lat
   expect stickers_listed(tab, 5)
     == "Good Manners: earned, Home by Dusk: not earned, In One Piece: earned"
   expect stickers_listed(tab, 7) == "{stickers}, In One Piece: not earned"
+
+  for (width, height) in [(1280, 800), (800, 370), (320, 568)] {
+    tab.resize(width, height)
+    expect is_inside(tab.bounding_box(css(".ending p")), tab.bounding_box(css(".ending")))
+    expect not tab.overflows_horizontally(css(".summit, .passes div, .tour-total"))
+    expect is_inside(tab.bounding_box(css(".passes table")), tab.bounding_box(css(".passes")))
+  }
 
   tab.click("Choose a pass")
   for _ in 0..2 {
