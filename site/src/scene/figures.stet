@@ -78,12 +78,19 @@ pub fn followers(course: Course, trip: Trip) -> List<Figure> {
       else => (-follower.behind, -lane)
     }
 
-    for figure in uphill(course, follower.kind, follower.number, trip.traffic.van + lead, left) {
+    paint = paint_of(trip, follower.number)
+    for figure in uphill(course, follower.kind, paint, trip.traffic.van + lead, left) {
       figures.push(Figure { ..figure, number: follower.number })
     }
   }
 
   figures
+}
+
+// On a tour it goes by the driver's name, since their number changes from one pass to the next.
+pub fn paint_of(trip: Trip, number: Int) -> Int {
+  if trip.route.classic is not none { return number }
+  trip.guests[number].driver.name.bytes.sum(byte => Int(byte))
 }
 
 fn passing_offset(pass: Pass) -> F64 {
@@ -92,7 +99,7 @@ fn passing_offset(pass: Pass) -> F64 {
 }
 
 // A vehicle that's going the van's way. A wedding party makes three figures.
-pub fn uphill(course: Course, kind: Kind, number: Int, nose: Int, left: F64) -> List<Figure> {
+pub fn uphill(course: Course, kind: Kind, paint: Int, nose: Int, left: F64) -> List<Figure> {
   (count, length) = if kind == :wedding { (3, Kind.car.length) } else { (1, kind.length) }
   List.filled_by(count, i => Figure {
     pose: stand(
@@ -103,7 +110,7 @@ pub fn uphill(course: Course, kind: Kind, number: Int, nose: Int, left: F64) -> 
       0.0,
     ),
     length: to_meters(length),
-    parts: models.model(kind, models.paint(number + i)),
+    parts: models.model(kind, models.paint(paint + i)),
     left,
   })
 }

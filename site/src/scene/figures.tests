@@ -1,4 +1,5 @@
 import ../rules/route { meadow }
+import ../rules/tour { Tour }
 import ../rules/units { meter, second }
 
 test "an oncoming car is drawn only once it's nearer than the horizon" {
@@ -33,4 +34,15 @@ test "the quickest passers pull out without clipping the truck in front" {
     if pass.lead() > -15 * meter { expect passing_offset(pass) - half_width > -0.5 }
     _ = traffic.advance(0, 0)
   }
+}
+
+test "those who follow you onto the next pass keep their paint, though the first has got past" {
+  var trip = Tour(417).next_trip()
+  for _ in 0..8 * second { trip.tick() }
+  trip.wave(0)
+  while not trip.is_over() { trip.tick() }
+  looks = [trip, Tour(417).after(trip).next_trip()].map(
+    it => followers(Course(it.route), it).map(figure => figure.parts)
+  )
+  expect trip.guests[0].way == :passed and looks[0] == looks[1]
 }

@@ -38,7 +38,7 @@ fn leaving(course: Course, trip: Trip, gone: Departure, age: Int) -> List<Figure
   opacity = ease(6.0, 0.0, to_meters(nose - gone.kind.length - trip.traffic.horizon))
   if opacity == 0.0 { return [] }
 
-  figures.uphill(course, gone.kind, gone.number, nose, -lane)
+  figures.uphill(course, gone.kind, figures.paint_of(trip, gone.number), nose, -lane)
     .map(figure => Figure { ..figure, opacity })
 }
 
