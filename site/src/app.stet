@@ -5,6 +5,7 @@ import ./game
 import ./keys
 import ./rules/advice { advice_for }
 import ./rules/engine { Engine }
+import ./rules/tour { Tour }
 import ./rules/traffic { Traffic }
 import ./rules/trip { Trip }
 import ./sound/speaker
@@ -26,6 +27,9 @@ claim never uses Traffic.send_oncoming except [Trip.tick]
 claim never uses Traffic.enter_turnout except [Trip.tick]
 claim never uses Traffic.leave_turnout except [Trip.tick]
 claim never uses Trip.wave except [game.act]
+
+// A pass of a tour is counted in one place.
+claim never uses Tour.after except [game.count_pass]
 
 // Only a trip knows whether it's at the top, where the engine mustn't heat.
 claim never uses Engine.climb except [Trip.tick]

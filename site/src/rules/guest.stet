@@ -45,6 +45,8 @@ fn Guest.patience_spent(self) -> Int {
 pub fn Guest.percent_fed_up(self) -> Int { @patience_spent() * 100 / (@driver.patience * second) }
 
 pub fn Guest.as_straggler(self) -> Straggler {
+  claim is_straggling(self, result)
+
   Straggler { driver: @driver, spent: u32(@patience_spent()) }
 }
 
@@ -54,6 +56,12 @@ pub fn Guest.is_out_of_patience(self) -> Bool {
   claim result == has_had_enough(self)
 
   @percent_fed_up() >= 100
+}
+
+// It's the same driver, with the same patience left.
+pub spec fn is_straggling(guest: Guest, straggler: Straggler) -> Bool {
+  straggler.driver == guest.driver
+    and guest.driver.patience * second - straggler.spent == patience_left(guest)
 }
 
 pub spec fn has_had_enough(guest: Guest) -> Bool { patience_left(guest) <= 0 }

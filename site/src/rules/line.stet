@@ -30,6 +30,14 @@ pub spec fn is_orderly(line: [Follower]) -> Bool {
   }
 }
 
+// Each is just 2 m from the bumper in front.
+pub spec fn is_closed_up(line: [Follower]) -> Bool {
+  every i, follower in line {
+    tail_ahead = if i == 0 { van_length } else { line[i - 1].behind + line[i - 1].kind.length }
+    follower.behind == tail_ahead + 2 * meter
+  }
+}
+
 pub spec fn has_same_drivers(a: [Follower], b: [Follower]) -> Bool {
   a.size == b.size
     and every i in 0..a.size { a[i].number == b[i].number and a[i].kind == b[i].kind }

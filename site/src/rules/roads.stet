@@ -53,6 +53,9 @@ const places: List<(Text, Landscape)> = [
 pub fn drivers_on(day: Day) -> Size { 10 + 2 * day }
 
 pub fn road(number: TourNumber, day: Day) -> Route {
+  // So its tags never turn green, and it has no place in the logbook.
+  claim result.classic is none
+
   var name_dice = dice_for(number, :names), rng = dice_for(number, :road(day))
   (title, landscape) = name_dice.sample(places, passes_in_tour)[day]
   var legs = List<Leg>()

@@ -22,7 +22,7 @@ pub table Stop | label: Str {
 }
 
 // A leg's turnout is halfway along it.
-pub data Leg { meters: Int, slope: Slope, surface: Surface = :tarmac, stop: Stop? = none }
+pub data Leg { meters: Size, slope: Slope, surface: Surface = :tarmac, stop: Stop? = none }
 pub data Turnout { at: Int, stop: Stop }
 
 pub type Landscape = meadow | forest | glacier

@@ -2,11 +2,11 @@
 import json { Json }
 import ./cast { deal_newcomers }
 import ./engine { Cups, full_jug }
-import ./guest { Straggler }
+import ./guest { Straggler, has_had_enough, patience_left }
 import ./roads { Day, TourNumber, dice_for, drivers_on, passes_in_tour, road }
 import ./route { Route }
 import ./score { Sticker }
-import ./trip { Trip }
+import ./trip { Trip, ends_with, starts_with }
 
 pub const marks_to_end = 3
 
@@ -18,6 +18,8 @@ pub data Outcome { points: i32, stickers: List<Sticker> }
 pub Outcome is Json
 
 pub fn Outcome.missed(self) -> List<Sticker> {
+  claim result.size == Int(not @stickers.has(:courtesy)) + Int(not @stickers.has(:daylight))
+
   required_stickers.filter(sticker => not @stickers.has(sticker))
 }
 
@@ -61,6 +63,8 @@ pub fn Tour.next_road(self) -> Route { road(@number, @day()) }
 
 // Nothing is left to chance here, so a pass starts the same way however often it's begun.
 pub fn Tour.next_trip(self) -> Trip {
+  claim starts_with(result, @stragglers, @cups) and result.route.classic is none
+
   // The wedding party is on every pass, and isn't in the deck.
   dealt = List.filled_by(@day(), day => drivers_on(day) - 1).sum()
   var rng = dice_for(@number, :drivers)
@@ -73,6 +77,22 @@ pub fn Tour.next_trip(self) -> Trip {
 pub fn Tour.after(self, trip: Trip) -> Tour {
   require not @has_ended()
 
+  // The pass counts once, and the earlier ones stay as they were.
+  claim result.number == @number and result.outcomes.size == @outcomes.size + 1
+  claim result.outcomes[..@outcomes.size] == @outcomes
+  claim result.total() == @total() + score.points(trip)
+
+  // It's a black mark to have more than one complaint in five, and another to miss the sunset.
+  spec is_rude = trip.guests.size - score.thanks(trip) > trip.guests.size / 5
+  spec is_late = trip.time_taken >= trip.route.daylight
+  claim result.marks() == @marks() + Int(is_rude) + Int(is_late)
+
+  // The third mark ends the tour, even at the seventh summit.
+  claim result.has_ended() == (result.marks() >= 3 or @outcomes.size == 6)
+  claim result.is_home() == (result.marks() < 3 and @outcomes.size == 6)
+
+  claim ends_with(trip, result.stragglers) and result.cups == trip.cups_at_top
+
   outcome = Outcome { points: i32(score.points(trip)), stickers: score.stickers(trip) }
   Tour {
     number: @number,
@@ -82,11 +102,35 @@ pub fn Tour.after(self, trip: Trip) -> Tour {
   }
 }
 
+// The second rule holds overnight. Nobody is lost, added or moved up, and nobody's patience
+// changes, so one who has honked can't honk again.
+pub proof fn line_is_kept_overnight(evening: Trip, tour: Tour, morning: Trip) {
+  require ends_with(evening, tour.stragglers) and starts_with(morning, tour.stragglers, tour.cups)
+  claim morning.traffic.line.size == evening.traffic.line.size
+  claim every place, follower in evening.traffic.line {
+    before = evening.guests[follower.number]
+    now = morning.guests[morning.traffic.line[place].number]
+    now.driver == before.driver
+      and morning.traffic.line[place].kind == follower.kind
+      and patience_left(now) == patience_left(before)
+      and has_had_enough(now) == has_had_enough(before)
+  }
+}
+
 // Another tab may have driven on with the tour that's `saved`, or have replaced it.
 pub fn Tour.is_current(self, saved: Tour?) -> Bool { saved is none or saved == self }
 
 // Saves the tour at a summit, and returns false if its pass can't count.
 pub fn save_summit(edit saved: Tour?, at_foot: Tour, at_summit: Tour) -> Bool {
+  claim result == (old saved is none or old saved == at_foot)
+  claim if result { saved == at_summit } else { saved == old saved }
+
+  // No other tour is ever replaced, and no pass that has been saved is lost or counted again.
+  claim if old saved is some(was)
+      and (was.number != at_foot.number or was.outcomes != at_foot.outcomes) {
+    saved == was
+  }
+
   if not at_foot.is_current(saved) { return false }
   saved = at_summit
   true
@@ -97,6 +141,15 @@ pub BestTour is Json
 
 // The best total of any tour that has ended, once this one is taken into account.
 pub fn best_after(best: BestTour?, tour: Tour) -> BestTour? {
+  claim if tour.has_ended() and (best is none or tour.total() > (best?.total else 0)) {
+    result?.number == tour.number and result?.total == tour.total()
+  } else {
+    result == best
+  }
+
+  // The best total never falls.
+  claim if best is some(older) { result is some(now) and now.total >= older.total }
+
   if not tour.has_ended() or (best is some(older) and older.total >= tour.total()) { return best }
   BestTour { number: tour.number, total: tour.total() }
 }

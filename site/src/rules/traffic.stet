@@ -1,7 +1,9 @@
 // Everything that's on the road. The game's three rules are all kept here, and no other file can
 // change a Traffic except through these methods. Positions are distances up the road, of a
 // vehicle's nose.
-import ./line { Follower, closed_up, first_slot, has_same_drivers, is_orderly, joining_distance }
+import ./line {
+  Follower, closed_up, first_slot, has_same_drivers, is_closed_up, is_orderly, joining_distance,
+}
 import ./units { meter }
 import ./vehicles {
   Kind, VanSpeed, closing_speed, oncoming_length, oncoming_speed, road_to_pass, van_length,
@@ -68,6 +70,12 @@ pub type Traffic {
 
 // The van is at the foot of the pass, and those `following` it are already close behind.
 pub fn Traffic.new(sight: Sight, following: [Kind] = []) -> Traffic {
+  claim identical(result, Traffic { horizon: sight, line: result.line, arrivals: following.size })
+  claim result.line.size == following.size and is_closed_up(result.line)
+  claim every place, follower in result.line {
+    follower.number == place and follower.kind == following[place]
+  }
+
   var line = List<Follower>()
   for number, kind in following {
     line.push(Follower { number, kind, behind: line.last()?.next_slot() else first_slot })

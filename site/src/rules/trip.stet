@@ -3,7 +3,8 @@ import random { Rng }
 import ./cast { Driver, choose_drivers }
 import ./cupboards { Cupboard, Kitchen, is_no_looser }
 import ./engine { Cups, Engine, full_jug }
-import ./guest { Annoyance, Guest, Straggler, has_had_enough }
+import ./guest { Annoyance, Guest, Straggler, has_had_enough, is_straggling }
+import ./line { is_closed_up }
 import ./route { Leg, Route }
 import ./traffic {
   Departure, Sight, Traffic, has_driven_on, has_room, is_free_to_go, is_in_clear_stretch,
@@ -83,6 +84,8 @@ pub fn Trip.at_foot(
   cups: Cups,
   take rng: Rng,
 ) -> Trip {
+  claim result.route == route and starts_with(result, stragglers, cups)
+
   Trip {
     route,
     traffic: Traffic(route.sight_from(0), following: stragglers.map(it => it.driver.kind)),
@@ -96,6 +99,8 @@ pub fn Trip.at_foot(
 
 // Those who are still behind the van, from the front of the line to the back.
 pub fn Trip.stragglers(self) -> List<Straggler> {
+  claim ends_with(self, result)
+
   @traffic.line.map(follower => @guests[follower.number].as_straggler())
 }
 
@@ -217,9 +222,10 @@ pub fn Trip.tick(edit self) {
     if @traffic.pass is some(now) { is_one_tick_on(pass, now) } else { pass.ticks_left == 1 }
   }
 
-  // Daylight goes a tick at a time, but only until the van is at the top.
+  // Daylight goes a tick at a time, and the jug is counted, but only until the van is at the top.
   spec spent = if old @traffic.van < old @route.summit() { 1 } else { 0 }
   claim @daylight_left() == max(0, old @daylight_left() - spent)
+  claim spent == 0 or @cups_at_top == @engine.cups
 
   claim has_honked_as_due(old self, self)
   claim if old @is_at_top() { has_cost_nothing(old self, self) }
@@ -366,6 +372,43 @@ fn Trip.try_patience(edit self) {
   for follower in copy @traffic.line {
     if @is_passing(follower.number) or follower.is_alongside() { continue }
     _ = @annoy(follower.number, :tick_of_waiting)
+  }
+}
+
+// Just these stragglers are close behind the van, in order and unwaved. The jug has these cups, and
+// all else is fresh.
+pub spec fn starts_with(trip: Trip, stragglers: [Straggler], cups: Int) -> Bool {
+  line = trip.traffic.line
+  is_fresh(trip)
+    and trip.engine.cups == cups
+    and is_closed_up(line)
+    and line.size == stragglers.size
+    and trip.guests.size == stragglers.size
+    and every place, straggler in stragglers {
+      line[place].number == place and is_straggling(trip.guests[place], straggler)
+    }
+}
+
+spec fn is_fresh(trip: Trip) -> Bool {
+  trip.traffic.van == 0
+    and trip.traffic.pass is none
+    and trip.traffic.oncoming.is_empty()
+    and trip.waved.is_empty()
+    and trip.events.is_empty()
+    and trip.time_taken == 0
+    and trip.van == Van {}
+    and trip.engine.heat == 80_000
+    and trip.engine.boil_overs == 0
+    and not (trip.engine.is_heater_on or trip.engine.is_boiling)
+    and every cupboard: Cupboard {
+      trip.kitchen.door(cupboard) == :shut and trip.kitchen.stock(cupboard) == 4
+    }
+}
+
+// These stragglers are the trip's line, from front to back.
+pub spec fn ends_with(trip: Trip, stragglers: [Straggler]) -> Bool {
+  stragglers.size == trip.traffic.line.size and every place, follower in trip.traffic.line {
+    is_straggling(trip.guests[follower.number], stragglers[place])
   }
 }
 
