@@ -1,6 +1,6 @@
 # The Slowest Van
 
-Your old camper drives itself over a mountain pass at 15 km/h, and everyone behind it has somewhere to be. Get them past, keep the radiator from boiling and the cupboards shut, and reach the top by sunset, where the guest book has everyone's thanks and complaints. There are three passes, of two to five minutes each.
+Your old camper drives itself over a mountain pass at 15 km/h, and everyone behind it has somewhere to be. Get them past, keep the radiator from boiling and the cupboards shut, and reach the top by sunset, where the guest book has everyone's thanks and complaints. There are three passes, of two to five minutes each, and a tour of seven more that are drawn from a number.
 
 It's a web page that draws on a 2D canvas, written in Stet. Stet's pages are experimental, and this one has only been tried in Chromium.
 
@@ -42,6 +42,15 @@ The title's fourth choice is a tour of seven new passes. Type a number from 1 to
 - **Stopping for the night.** A tour is saved when it starts and at each summit. Until it ends, the title and "Start again" both take you to the foot of the first unfinished pass, and you're asked before a new tour replaces it. Each pass counts exactly once, and the same number and play give the same tour, with or without a reload.
 - **The best tour.** The title shows the best total of any tour that has ended, with its number, and a tie keeps the older. A saved tour that can't be read is dropped, and nothing else is lost. No tour alters the three passes' records.
 
+The ticket left these open, and they're settled so:
+
+- A pass's first straight is 80 m or more, so that whoever has followed you can be waved past at once. The number settles the oncoming cars too, and the drivers but for those who follow you.
+- A follower keeps their mood, so one who was furious doesn't cheer up overnight. Their wait, their false waves and what hit them are told in the book of the pass where they happened, and something else can hit them on the next.
+- A driver who has got past can turn up on a later pass, with all their patience, and so can honk again. The wedding party always does turn up.
+- A cup that's poured beyond the top isn't missed the next day, since nothing counts there.
+- A summit can give two marks, so a tour can end with four.
+- If two tabs drive the same pass, it counts for the first to reach the top, and the other is told so. It's the same if one tab replaces the other's tour.
+
 ## The rules that it keeps
 
 The rules of the road are proved of `Traffic`, in [traffic.stet](site/src/rules/traffic.stet). The brief's three are proved again of `Trip.wave` and `Trip.tick`, in [trip.stet](site/src/rules/trip.stet), and the compiler checks that the page changes a trip's road in no other way.
@@ -63,18 +72,30 @@ These are proved too:
 - Nothing falls from a closed cupboard, an empty one never rattles, and a cup of water takes off 20 °C.
 - Each sticker is earned just when its count of thanks, time or mishaps meets the goal. Recording a trip keeps the best score and every sticker, and leaves the other passes alone.
 
+And these, of a tour, in [tour.stet](site/src/rules/tour.stet):
+
+- **The line is kept overnight.** A pass starts with just the drivers who were in line at the last summit, in the same order, 2 m apart, unwaved, and with the same patience left. So none of them who has honked can honk again. No pass is under way and no car is coming, and from there the brief's three rules hold as on any trip.
+- The jug starts with the cups that it had at the top, the radiator at 80 °C, and each cupboard shut and full.
+- **A summit adds one pass, its points and its black marks,** and leaves the earlier passes alone. The tour ends just at the third mark or the seventh summit, and you're home just when it's the seventh with fewer.
+- A summit is saved just when the saved tour is the one that the pass set off from, or there's none. So it never replaces another tour, or a pass that has been counted.
+- The best tour changes just when one ends with a higher total, or is the first to end.
+- A tour's road is never taken for one of the three passes, so its tags don't turn green.
+
+**The limits on the roads are tested on every one of the 699,993,** and not proved.
+
 ### Where the proofs stop
 
-- **At the brush.** They cover the distances and the words that are handed to the painting code, and not the pixels. Tests in Chromium look at the green, the cloud, an oncoming car and the tags. One reads each of the ten digits back from a tag's pixels. That the tags and the label are in sight, and that the label keeps 6 px clear of the car that ends the green, is tested along every pass on eight screens, from 320x568 up.
+- **At the brush.** They cover the distances and the words that are handed to the painting code, and not the pixels. Tests in Chromium look at the green, the cloud, an oncoming car and the tags. One reads each of the ten digits back from a tag's pixels. That the tags and the label are in sight, and that the label keeps 6 px clear of the car that ends the green, is tested on eight screens, from 320x568 up, along the three passes and 28 roads of tours.
 - **At a stalled picture.** The rules hold from one tick to the next, 60 times a second. If the browser paints nothing for a quarter of a second or more, a car can drive up to 2.2 m into the green of the last picture.
 - **At the lanes.** The rules only know distances along the road, and forget a driver who has got past. That vehicles are drawn where the rules have them, and never touch while changing lanes or driving off, is tested on whole trips of random play.
 - **At the player's hand.** `game.act` is proved to wave no driver but the one that it's given. That a click, a card or a key gives it the right one is tested, as are the dashboard's figures, the size of its controls, the count of the cards that are out of sight, and that a late click on the road presses no button at the summit.
+- **At the browser's storage.** That the page saves a tour when it should, reads it back the same, asks before replacing it and leaves the logbook alone is tested, with reloads, two tabs, damaged saves and full storage. The browser has no lock, so two tabs that reach the same summit within a few milliseconds could both be told that it counted, though just one would be kept.
 - **At a panic.** They say nothing of a call that panics. Overflows, indexes and ranges that the compiler can't prove safe are checked at run time.
 
-**Also only tested:** that a waved driver keeps their turn while the gap lasts; how fast the view opens up, and that the heater limits it; the van's momentum and its way into a turnout; the rates of heat, rattling and patience; that a driver who's going by waits no longer; the points and their saving; that a trip ends; and that a scripted player can earn every sticker on every pass. The sounds run in the tests, but nobody has listened to them.
+**Also only tested:** that a waved driver keeps their turn while the gap lasts; how fast the view opens up, and that the heater limits it; the van's momentum and its way into a turnout; the rates of heat, rattling and patience; that a driver who's going by waits no longer; the points and their saving; that a trip ends; and that a scripted player can earn every sticker on each of the three passes. Of a tour, so are the reading of its number; that each pass has its count of drivers, one wedding party and nobody twice; that the same number and play give the same tour; and how hard it is. On tours 1 to 100 the scripted player gets home 58 times, once if they never pull in, and never if they never wave. The sounds run in the tests, but nobody has listened to them.
 
 ## The code
 
-In site/src, rules/ is the game with no page in it, scene/ paints it, sound/ plays it, and views/ has the markup. game.stet holds the state and the clock.
+In site/src, rules/ is the game with no page in it, scene/ paints it, sound/ plays it, and views/ has the markup. game.stet holds the state and the clock. A saved tour keeps its number and not its roads, so a change to how rules/roads.stet draws them changes every player's.
 
-It uses Stet's look, icons, dialog and shortcuts. It leaves out toasts, since a piece of advice has to last exactly as long as its cause; tooltips, since the dashboard's hints are written on its buttons, where they show on a phone too; and data_table, since the score is four fixed lines with nothing to sort or filter.
+It uses Stet's look, icons, dialog and shortcuts, and data_table for a tour's passes. It leaves out toasts, since a piece of advice has to last exactly as long as its cause; tooltips, since the dashboard's hints are written on its buttons, where they show on a phone too; and data_table for the score, which is four fixed lines with nothing to sort or filter.

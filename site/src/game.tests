@@ -154,3 +154,11 @@ test "a tour goes on when the browser can't save it" {
   tab.click(css(".next-pass .primary"))
   expect plate(tab) == "Tour 5 · Pass 2 of 7 · Marks: 1 black mark"
 }
+
+test "a tour stands up to random clicks, keys and reloads" {
+  set_time_limit(180s)
+  tab = title_with(after_one_pass)
+  tab.click(css("#carry-on"))
+  tab.run_random_steps(40)
+  expect tab.is_visible(css("canvas"))
+}
