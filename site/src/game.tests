@@ -54,7 +54,7 @@ test "a reload at a guest book keeps its pass, and one on the road goes back to 
         line,
         "600 m | 3:25 | 8 km/h | 80 °C | 1 cup left",
       )
-    wait(30s)
+    wait(60s)
     tab.press("w")
     expect reading(tab, "#water small") == "Jug empty"
   }
