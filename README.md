@@ -15,6 +15,7 @@ It's a web page that draws on a 2D canvas, written in Stet. Stet's pages are exp
 | Wave a driver past | their vehicle, its tag or their card | 1 to 9 |
 | See the cards that don't fit | their count, such as +2, or swipe the row | Tab |
 | Pull in at the next turnout, and out again | Pull in | T |
+| Go half as fast again for ten seconds, once a pass | Floor it | F |
 | Cool the engine at once, with one of two cups | Water | W |
 | Draw heat off slowly, and see new road only 30 m ahead | Heater | E |
 | Shut a cupboard | its door | A, S, D |
@@ -30,6 +31,20 @@ A turnout lets the whole line by and cools the engine, and one with a spring ref
 - **A tag is always wholly in sight.** One that would be covered or cut off moves to the nearest room. Each of the first four drivers has a tag whenever their vehicle is in the picture, and the rest go without if there's no room nearby.
 - **The cards shrink as the line grows,** until nine fit in a window that's 1280 wide and five at 390. Each keeps its kind, its figure and its patience, and any that are out of sight are counted.
 - **An open cupboard shows its name and what's left in it,** and an empty one says so.
+
+## Floor it
+
+Once on each pass, of the three or of a tour, the van has ten seconds at one and a half times the speed that it would otherwise have. Momentum builds as usual. It isn't kept for the next pass, and starting a pass again gives it back.
+
+- **It adds 10 °C to the radiator,** which boils over if that takes it to 120 °C.
+- **What's left of it is lost** when the van boils over, or starts to steer into a turnout.
+- **It can't be pressed** while the van is boiling, or steering into a turnout, standing in one or leaving one. Trying costs nothing. The van has left a turnout as soon as it moves off.
+
+The ticket didn't speak of these, where it meets an older rule, and the older rule is kept:
+
+- **A faster van takes more road to pass.** While it's floored, each figure allows for what's left of the ten seconds: from just behind you, up to 21 m for a motorcycle, 64 m for a milk truck and 78 m for the wedding party. With the usual figures, a passer could meet a car head on. A driver who's waiting their turn stands down, with no hard feelings, if the gap is then too short.
+- **While someone is passing, it can be pressed only if the clear road is long enough for them to finish beside the faster van.** Otherwise it says "Not now" until it is, or until they're past, and trying costs nothing.
+- **It can't be pressed beyond the top,** where the engine mustn't heat.
 
 ## The Long Way Home
 
