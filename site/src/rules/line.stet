@@ -21,8 +21,6 @@ pub fn Follower.is_alongside(self) -> Bool { @behind < first_slot }
 
 pub fn Follower.is_past_van(self) -> Bool { -@behind >= @kind.final_lead() }
 
-pub fn Follower.road_needed(self) -> Int { @kind.road_needed(@behind) }
-
 // Everyone is in the order that they arrived in, and a safe distance behind the one in front.
 pub spec fn is_orderly(line: [Follower]) -> Bool {
   every i in 1..line.size {

@@ -44,8 +44,9 @@ pub fn status_of(trip: Trip, place: Size) -> Status {
   if trip.waved.has(follower.number) { return :waved }
   if trip.traffic.berth == :in_turnout or follower.is_alongside() { return :rolling_by }
 
-  meters = follower.road_needed() / meter
-  if follower.road_needed() > longest_clear_road { return :out_of_reach(meters) }
+  needed = trip.traffic.road_needed(follower)
+  meters = needed / meter
+  if needed > longest_clear_road { return :out_of_reach(meters) }
 
   has_room = trip.traffic.answer(place) is :go | :wait
   if has_room and trip.route.classic == :meadow { :has_room(meters) } else { :needs(meters) }

@@ -6,8 +6,8 @@ import ./line {
 }
 import ./units { meter }
 import ./vehicles {
-  Kind, VanSpeed, closing_speed, oncoming_length, oncoming_speed, road_to_pass, van_length,
-  van_top_speed,
+  FlooredTicks, Kind, VanSpeed, flooring_time, most_extra_speed, oncoming_length, oncoming_speed,
+  road_to_pass, van_length, van_top_speed,
 }
 
 pub const longest_sight: Int = 100 * meter
@@ -41,6 +41,8 @@ pub type Answer = go | wait | too_short | van_is_off_road
 pub type Traffic {
   pub readonly van: Int = 0,
   pub readonly berth: Berth = :on_road,
+  // The van is floored for this many more ticks, which every pass has to allow for.
+  pub readonly floored_ticks: FlooredTicks = 0,
   // The road beyond this point is hidden.
   pub readonly horizon: Int = 0,
   pub readonly line: List<Follower> = [],
@@ -64,7 +66,7 @@ pub type Traffic {
   claim if @pass is some(pass) {
     every car in @oncoming {
       car.tail() < pass.from
-        or car.at > @van + pass.kind.final_lead() + pass.ticks_left * closing_speed
+        or car.at > @van + pass.kind.road_to_finish(pass.ticks_left, @floored_ticks)
     }
   }
 
@@ -114,13 +116,17 @@ pub fn Traffic.place_of(self, number: Int) -> Size? {
   @line.find_where(follower => follower.number == number)
 }
 
+pub fn Traffic.road_needed(self, follower: Follower) -> Int {
+  follower.kind.road_needed(follower.behind, @floored_ticks)
+}
+
 // What the driver at `place` would do if they were waved on now.
 pub fn Traffic.answer(self, place: Size) -> Answer {
   require place < @line.size
 
   follower = @line[place]
   if @berth != :on_road { return :van_is_off_road }
-  if @clear_road() < follower.road_needed() { return :too_short }
+  if @clear_road() < @road_needed(follower) { return :too_short }
   tail = @van - follower.behind - follower.kind.length
   is_car_going_by = @oncoming.any(car => tail <= car.tail() <= @van)
   if is_car_going_by or @pass is not none { :wait } else { :go }
@@ -131,7 +137,7 @@ pub fn Traffic.wave(edit self, place: Size) -> Answer {
   require place < @line.size
 
   // The first rule: a driver goes only if the clear road is long enough for them.
-  claim if result == :go { old @clear_road() >= @line[place].road_needed() }
+  claim if result == :go { old @clear_road() >= @road_needed(@line[place]) }
   claim (result == :go) == is_free_to_go(old self, place)
 
   // That really is enough: however fast the van goes, they finish inside the clear stretch.
@@ -148,7 +154,7 @@ pub fn Traffic.wave(edit self, place: Size) -> Answer {
     @pass is not none or any car in @oncoming { is_beside_line(self, place, car) }
   }
 
-  claim if result == :too_short { old @clear_road() < @line[place].road_needed() }
+  claim if result == :too_short { old @clear_road() < @road_needed(@line[place]) }
   claim if result == :go { @pass?.place == place and old @pass is none } else { @pass == old @pass }
   claim is_same_but_for_pass(old self, self)
 
@@ -188,7 +194,7 @@ pub fn Traffic.send_oncoming(edit self, paint: Size) {
   claim identical(self, Traffic { ..old self, oncoming: @oncoming })
 
   reserved = if @pass is some(pass) {
-    pass.kind.final_lead() + pass.ticks_left * closing_speed
+    pass.kind.road_to_finish(pass.ticks_left, @floored_ticks)
   } else {
     0
   }
@@ -197,8 +203,29 @@ pub fn Traffic.send_oncoming(edit self, paint: Size) {
   @oncoming.push(Oncoming { at, paint })
 }
 
-// One tick, in which the van moves by `speed` and can see as far as `sight`. Returns the driver who
-// has got past, if there's one.
+pub fn Traffic.is_floored(self) -> Bool { @floored_ticks > 0 }
+
+// How fast the van goes, if it would otherwise have this speed.
+pub fn Traffic.van_speed(self, usual: VanSpeed) -> Int {
+  if @is_floored() { usual + usual / 2 } else { usual }
+}
+
+// A driver who's passing was only given the road to get by a van at its usual speed.
+pub fn Traffic.has_room_to_floor_it(self) -> Bool {
+  pass = @pass else return true
+  @clear_road() >= pass.kind.road_to_finish(pass.ticks_left, flooring_time)
+}
+
+pub fn Traffic.floor_it(edit self) {
+  require @has_room_to_floor_it()
+
+  @floored_ticks = flooring_time
+}
+
+pub fn Traffic.ease_off(edit self) { @floored_ticks = 0 }
+
+// One tick, in which the van's usual speed is `speed` and it can see as far as `sight`. Returns the
+// driver who has got past, if there's one.
 pub fn Traffic.advance(edit self, speed: VanSpeed, sight: Sight) -> Departure? {
   // The second rule: the line keeps its order, and loses a driver only to a finished pass or a
   // turnout.
@@ -233,9 +260,11 @@ pub fn Traffic.advance(edit self, speed: VanSpeed, sight: Sight) -> Departure? {
 
   // Road that's been seen stays seen, and no more comes into view than is in sight.
   claim old @horizon <= @horizon <= max(old @horizon, @van + sight)
-  claim @van == old @van + speed and @berth == old @berth and @arrivals == old @arrivals
+  claim @van == old @van + (if old @floored_ticks > 0 { speed * 3 / 2 } else { speed })
+  claim @berth == old @berth and @arrivals == old @arrivals
 
-  @van += speed
+  @van += @van_speed(speed)
+  if @is_floored() { @floored_ticks -= 1 }
   @horizon = max(@horizon, min(@van + sight, @horizon + reveal_speed))
   @oncoming = driven_on(@oncoming, @van - forgetting_distance)
   @line = closed_up(@line, @berth == :in_turnout and @pass is none)
@@ -295,9 +324,9 @@ pub spec fn has_driven_on(before: [Oncoming], now: [Oncoming], van: Int) -> Bool
   }
 }
 
-// Where the passer's nose will be when they finish, if the van is flat out until then.
+// Where the passer's nose will be when they finish, if the van is flat out and floored until then.
 pub spec fn furthest_finish(pass: Pass, van: Int) -> Int {
-  van + pass.ticks_left * van_top_speed + pass.kind.final_lead()
+  van + pass.ticks_left * (van_top_speed + most_extra_speed) + pass.kind.final_lead()
 }
 
 pub spec fn is_one_tick_on(before: Pass, now: Pass) -> Bool {
@@ -321,7 +350,10 @@ pub spec fn is_clear_to(traffic: Traffic, end: Int) -> Bool {
 
 pub spec fn has_room(traffic: Traffic, place: Size) -> Bool {
   follower = traffic.line.get(place) else return false
-  is_clear_to(traffic, traffic.van + road_to_pass(follower.kind, follower.behind))
+  is_clear_to(
+    traffic,
+    traffic.van + road_to_pass(follower.kind, follower.behind, traffic.floored_ticks),
+  )
 }
 
 pub spec fn is_free_to_go(traffic: Traffic, place: Size) -> Bool {

@@ -1,5 +1,4 @@
 import ./units { second }
-import ./vehicles { van_top_speed }
 
 // A van that can see `meters` ahead, with these vehicles closed up behind it.
 fn queue(kinds: [Kind], meters: Int) -> Traffic {
@@ -83,7 +82,7 @@ test "a turnout lets the line by in order, until the van pulls out" {
 }
 
 test "the tightest pass still misses a car that was only just hidden" (kind: Kind) {
-  var traffic = queue([kind], kind.road_needed(first_slot) / meter + 2)
+  var traffic = queue([kind], kind.road_needed(first_slot, 0) / meter + 2)
   traffic.send_oncoming(0)
   while traffic.oncoming[0].at - oncoming_speed > traffic.horizon { _ = traffic.advance(0, 0) }
   expect traffic.wave(0) == :go
@@ -92,4 +91,69 @@ test "the tightest pass still misses a car that was only just hidden" (kind: Kin
     expect 2 * meter <= traffic.oncoming[0].at - departure.at < 4 * meter
     break
   }
+}
+
+test "beside a floored van a milk truck needs 64 m, and less as the ten seconds run out" {
+  var short = queue([:milk_truck], 65), enough = queue([:milk_truck], 66)
+  short.floor_it()
+  enough.floor_it()
+  expect short.wave(0) == :too_short and enough.wave(0) == :go
+
+  // Its pass uses 56.28 m, and 2.1 m more for each second of it that's floored.
+  for (seconds, meters) in [(6, 64), (2, 61), (1, 59), (1, 57)] {
+    _ = run(edit short, seconds * second, speed: 0)
+    expect short.road_needed(short.line[0]) == meters * meter
+  }
+}
+
+// The van can see `meters` ahead, and a car is about to come into view there.
+fn queue_with_hidden_car(kind: Kind, meters: Int) -> Traffic {
+  var traffic = queue([kind], meters)
+  traffic.send_oncoming(0)
+  while traffic.oncoming[0].at - oncoming_speed > traffic.horizon { _ = traffic.advance(0, 0) }
+  traffic
+}
+
+// Floors it at the first chance from `tick` on. Returns how far the passer ends up from the car.
+fn gap_after_pass(take traffic: Traffic, tick: Int) -> Int {
+  var ticks = 0
+  loop {
+    if ticks >= tick and not traffic.is_floored() and traffic.has_room_to_floor_it() {
+      traffic.floor_it()
+    }
+
+    ticks += 1
+    departure = traffic.advance(van_top_speed, 0) else continue
+    return traffic.oncoming[0].at - departure.at
+  }
+}
+
+test "the tightest pass of a floored van misses that car too" (kind: Kind) {
+  var traffic = queue_with_hidden_car(kind, kind.road_needed(first_slot, flooring_time) / meter + 2)
+  traffic.floor_it()
+  expect traffic.wave(0) == :go
+  expect 2 * meter <= gap_after_pass(traffic, 0) < 4 * meter
+}
+
+test "however tight a pass is, flooring it partway leaves the passer 2 m from the car" (
+  kind: Kind,
+) {
+  spare = each(0..10)
+  var traffic = queue_with_hidden_car(kind, kind.road_needed(first_slot, 0) / meter + 2 + spare)
+  expect traffic.wave(0) == :go
+  for tick in 0..kind.ticks_to_pass(first_slot) by 10 {
+    expect gap_after_pass(traffic, tick) >= 2 * meter
+  }
+}
+
+test "a milk truck that has just pulled out leaves room to floor it with 64 m, but not with 63" {
+  var short = queue([:milk_truck], 65), enough = queue([:milk_truck], 66)
+  expect short.wave(0) == :go and enough.wave(0) == :go
+  expect not short.has_room_to_floor_it() and enough.has_room_to_floor_it()
+
+  // It's 0.91 m short, and each tick takes 0.245 m off its need and 0.07 m off the clear road.
+  _ = run(edit short, 5)
+  expect not short.has_room_to_floor_it()
+  _ = run(edit short, 1)
+  expect short.has_room_to_floor_it()
 }

@@ -1,19 +1,25 @@
 // What drives on the pass, and how much road each kind needs to get past the van.
 import json { Json }
-import ./units { meter }
+import ./units { meter, second }
 
 pub const van_length = 5000
 pub const van_top_speed = 70
 pub const oncoming_length = 4200
 pub const oncoming_speed = 140
 
-// The road between the van and an oncoming car never shrinks faster than this.
-pub const closing_speed: Int = van_top_speed + oncoming_speed
+// The road between the van and an oncoming car never shrinks faster than this, until it's floored.
+const closing_speed: Int = van_top_speed + oncoming_speed
+
+// Flooring it adds half to the van's speed, for this long.
+pub const flooring_time: Int = 10 * second
+pub const most_extra_speed: Int = van_top_speed / 2
 
 // A driver pulls back in with this much room between their tail and the van's nose.
 pub const cut_in_gap = 2500
 
+// The van's usual speed, before anything is added for flooring it.
 pub type VanSpeed = Int where 0 <= it <= van_top_speed
+pub type FlooredTicks = Int where 0 <= it <= flooring_time
 
 // `gain` is how much faster than the van it goes while it passes.
 pub table Kind | label: Str      | length: Int | gain: Int {
@@ -33,23 +39,34 @@ pub fn Kind.final_lead(self) -> Int { @length + cut_in_gap }
 // How long a pass takes if its nose starts this far behind the van's.
 pub fn Kind.ticks_to_pass(self, behind: Int) -> Int { (behind + @final_lead()) / @gain }
 
-// The clear road that a pass needs ahead of the van. It allows for the worst case, in which the van
-// is flat out and a car is coming from just beyond the clear stretch. It's in whole meters, so that
-// the figure which the player reads is the one that decides.
-pub fn Kind.road_needed(self, behind: Int) -> Int {
-  claim result >= @final_lead() + @ticks_to_pass(behind) * closing_speed
-  claim result % meter == 0
-  claim result == road_to_pass(self, behind)
+// The road ahead of the van that a pass uses up in its last `ticks`, if the van is floored for the
+// next `floored` ticks. It allows for the worst case, in which the van is at its top speed and a
+// car is coming from just beyond that road.
+pub fn Kind.road_to_finish(self, ticks: Int, floored: FlooredTicks) -> Int {
+  @final_lead() + ticks * closing_speed + min(ticks, floored) * most_extra_speed
+}
 
-  (@final_lead() + @ticks_to_pass(behind) * closing_speed).ceil_div(meter) * meter
+// The clear road that a whole pass needs. It's in whole meters, so that the figure which the player
+// reads is the one that decides.
+pub fn Kind.road_needed(self, behind: Int, floored: FlooredTicks) -> Int {
+  claim result >= @road_to_finish(@ticks_to_pass(behind), floored)
+  claim result % meter == 0
+  claim result == road_to_pass(self, behind, floored)
+
+  @road_to_finish(@ticks_to_pass(behind), floored).ceil_div(meter) * meter
 }
 
 // The same for claims to use, where it can't overflow, and doesn't change if the code does.
-pub spec fn road_to_pass(kind: Kind, behind: Int) -> Int {
+pub spec fn road_to_pass(kind: Kind, behind: Int, floored: Int) -> Int {
   lead = kind.length + cut_in_gap
   ticks = (behind + lead) / kind.gain
-  (lead + ticks * (van_top_speed + oncoming_speed)).ceil_div(meter) * meter
+  extra = min(ticks, floored) * van_top_speed / 2
+  (lead + ticks * (van_top_speed + oncoming_speed) + extra).ceil_div(meter) * meter
 }
 
 // A motorcycle makes up 7 + 2.4 + 2.5 m in 62 ticks, which uses 4.9 + 62 × 0.21 = 17.92 m.
-expect Kind.all.map(kind => kind.road_needed(7000) / meter) == [18, 26, 32, 49, 57, 69]
+expect Kind.all.map(kind => kind.road_needed(7000, 0) / meter) == [18, 26, 32, 49, 57, 69]
+
+// Beside a floored van, it uses 62 × 0.035 = 2.17 m more.
+expect Kind.all.map(kind => kind.road_needed(7000, flooring_time) / meter)
+  == [21, 29, 36, 55, 64, 78]

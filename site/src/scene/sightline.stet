@@ -52,12 +52,12 @@ fn paint_green(painter: Painter, course: Course, from: Int, to: Int) {
 pub fn draw_need(painter: Painter, course: Course, traffic: Traffic, number: Int) {
   claim before outline_lane(_, _, from, to) {
     from == traffic.van and any follower in traffic.line {
-      follower.number == number and to == from + min(follower.road_needed(), longest_outline)
+      follower.number == number and to == from + min(traffic.road_needed(follower), longest_outline)
     }
   }
 
   place = traffic.place_of(number) else return
-  length = min(traffic.line[place].road_needed(), longest_outline)
+  length = min(traffic.road_needed(traffic.line[place]), longest_outline)
   outline_lane(painter, course, traffic.van, traffic.van + length)
 }
 
