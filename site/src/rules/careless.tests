@@ -11,6 +11,8 @@ pub fn play_at_random(edit trip: Trip, edit rng: Rng) {
     20 => trip.signal()
     21 => trip.engine.switch_heater()
     22 => _ = trip.engine.pour()
+    // This is rarer, or it would always be used before there was a line.
+    23 if rng.below(10) == 0 => _ = trip.floor_it()
     else => return
   }
 }

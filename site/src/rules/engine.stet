@@ -12,6 +12,8 @@ const recovered: Int = 98 * degree
 pub const full_jug = 2
 pub const cup_cooling: Int = 20 * degree
 
+const flooring_heat: Int = 10 * degree
+
 // The heater draws heat from the engine, but it leaks, and steams up the windshield.
 const heater_cooling = 17
 pub const steamed_up_sight: Int = 30 * meter
@@ -37,11 +39,14 @@ pub fn Engine.climb(edit self, slope: Slope) {
   if @is_boiling { return @cool(boiling_cooling) }
 
   relief = if @is_heater_on { heater_cooling } else { 0 }
-  @heat = (@heat + slope.warming - relief).clamp(cold, boiling)
-  if @heat == boiling {
-    @is_boiling = true
-    @boil_overs += 1
-  }
+  @warm(slope.warming - relief)
+}
+
+// What it costs to floor it.
+pub fn Engine.strain(edit self) {
+  require not @is_boiling
+
+  @warm(flooring_heat)
 }
 
 // One tick beyond the top, where it cools as it would on the climb, but doesn't heat.
@@ -78,6 +83,14 @@ pub fn Engine.limit_sight(self, sight: Sight) -> Sight {
   claim result <= sight and (if @is_heater_on { result <= 30 * meter } else { result == sight })
 
   if @is_heater_on { min(sight, steamed_up_sight) } else { sight }
+}
+
+fn Engine.warm(edit self, amount: Int) {
+  @heat = (@heat + amount).clamp(cold, boiling)
+  if @heat == boiling {
+    @is_boiling = true
+    @boil_overs += 1
+  }
 }
 
 fn Engine.cool(edit self, amount: Size) {

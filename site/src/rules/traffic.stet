@@ -217,7 +217,7 @@ pub fn Traffic.has_room_to_floor_it(self) -> Bool {
 }
 
 pub fn Traffic.floor_it(edit self) {
-  require @has_room_to_floor_it()
+  proved require @has_room_to_floor_it()
 
   @floored_ticks = flooring_time
 }

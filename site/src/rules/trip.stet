@@ -37,6 +37,7 @@ pub type Trip {
   pub readonly traffic: Traffic,
   pub readonly van: Van = Van {},
   pub engine: Engine,
+  pub readonly has_floored_it: Bool = false,
   // The jug as it was at the last tick of the climb, since nothing counts beyond the top.
   pub readonly cups_at_top: Cups,
   pub readonly kitchen: Kitchen = Kitchen(),
@@ -112,7 +113,9 @@ pub fn Trip.is_over(self) -> Bool { @is_at_top() and @traffic.pass is none }
 
 pub fn Trip.leg(self) -> Leg { @route.leg_at(@traffic.van) }
 
-pub fn Trip.speed(self) -> VanSpeed { @van.speed(@route, @traffic.van) }
+pub fn Trip.speed(self) -> Int { @traffic.van_speed(@usual_speed()) }
+
+fn Trip.usual_speed(self) -> VanSpeed { @van.speed(@route, @traffic.van) }
 
 pub fn Trip.daylight_left(self) -> Int { max(0, @route.daylight - @time_taken) }
 
@@ -144,6 +147,29 @@ pub fn Trip.slam(edit self, cupboard: Cupboard) {
   claim if old @is_at_top() { has_cost_nothing(old self, self) }
 
   if @is_at_top() { @kitchen.shut(cupboard) } else { @kitchen.slam(cupboard) }
+}
+
+// Beyond the top its heat would count against the player, so it's too late there.
+pub fn Trip.can_floor_it(self) -> Bool {
+  not (@has_floored_it or @engine.is_boiling or @is_at_top())
+    and @van.is_cruising()
+    and @traffic.has_room_to_floor_it()
+}
+
+// Returns false if it can't be pressed just now.
+pub fn Trip.floor_it(edit self) -> Bool {
+  if not @can_floor_it() { return false }
+
+  @has_floored_it = true
+  @engine.strain()
+  if @engine.is_boiling {
+    @van.momentum = 0
+    @events.push(:boiled_over)
+  } else {
+    @traffic.floor_it()
+  }
+
+  true
 }
 
 pub fn Trip.wave(edit self, number: Int) {
@@ -237,13 +263,14 @@ pub fn Trip.tick(edit self) {
   @ticks += 1
   @bring_on_traffic()
   @send_off_waved_drivers()
-  if @traffic.advance(@speed(), @sight()) is some(departure) {
+  if @traffic.advance(@usual_speed(), @sight()) is some(departure) {
     @guests[departure.number].way = departure.way
     @events.push(:departed(departure))
   }
 
   @steer()
   @run_engine(is_climbing)
+  if @engine.is_boiling or not @van.is_cruising() { @traffic.ease_off() }
   if is_climbing {
     @time_taken += 1
     @cups_at_top = @engine.cups

@@ -2,11 +2,11 @@ import ./careless { play_at_random }
 import ./route { forest, glacier, meadow }
 import ./score
 
-fn run(edit trip: Trip, seconds: Int) {
+pub fn run(edit trip: Trip, seconds: Int) {
   for _ in 0..seconds * second { trip.tick() }
 }
 
-fn drive_to(edit trip: Trip, meters: Int) {
+pub fn drive_to(edit trip: Trip, meters: Int) {
   while trip.traffic.van < meters * meter { trip.tick() }
 }
 
@@ -223,6 +223,14 @@ test "beyond the top the heater still cools the engine, and a door can still be 
   expect trip.engine.heat == 119_900 - 60 * 17 and trip.kitchen.door(:eggs) == :shut
 }
 
+test "the van can be floored up to the last tick of the climb, but not beyond the top" {
+  var trip = one_tick_below_the_top()
+  expect trip.can_floor_it()
+  trip.tick()
+  bring_to_the_brink(edit trip)
+  expect not trip.floor_it() and trip.engine.heat == 119_900
+}
+
 test "whatever's pressed at the top, the score never falls and no sticker is lost" (seed: Int) {
   var trip = one_tick_below_the_top(), rng = random.new(seed)
   trip.tick()
@@ -232,6 +240,7 @@ test "whatever's pressed at the top, the score never falls and no sticker is los
     (points, stickers) = (score.points(trip), score.stickers(trip))
     play_at_random(edit trip, edit rng)
     if rng.below(10) == 0 { trip.slam(Cupboard.all[rng.below(3)]) }
+    if rng.below(10) == 0 { _ = trip.floor_it() }
     trip.tick()
     expect score.points(trip) >= points
     expect stickers.all(sticker => score.stickers(trip).has(sticker))

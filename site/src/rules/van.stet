@@ -32,6 +32,9 @@ pub fn next_turnout(route: Route, position: Int) -> Turnout? {
 
 pub fn Van.is_stopped(self) -> Bool { @maneuver is :parked(_) | :pulling_out(_) }
 
+// It isn't steering into a turnout, standing in one or leaving one.
+pub fn Van.is_cruising(self) -> Bool { @maneuver is :driving | :signaling(_) }
+
 pub fn Van.speed(self, route: Route, position: Int) -> VanSpeed {
   top_speed = route.leg_at(position).slope.top_speed
   cruising = crawling_speed + (top_speed - crawling_speed) * @momentum / full_momentum
