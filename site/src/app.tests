@@ -96,7 +96,8 @@ test "a stop at the spring lets everyone by and refills the jug" {
   tab.click(css("#water"))
   expect reading(tab, "#water small") == "1 cup left"
   wait(55s)
-  expect reading(tab, ".control small") == "0 still to go by | 2 cups left | Cools, but fogs"
+  expect reading(tab, ".control small")
+    == "Not now | 0 still to go by | 2 cups left | Cools, but fogs"
   expect reading(tab, ".momentum strong") == "0 km/h" and names_in_line(tab).is_empty()
   tab.click(css("#turnout"))
   wait(1s)

@@ -15,7 +15,7 @@ import ./sound/speaker
 import ./sound/tunes
 
 pub type Phase = title | driving | paused | summit
-pub type Action = wave(Int) | signal | pour | switch_heater | slam(Cupboard)
+pub type Action = wave(Int) | signal | floor_it | pour | switch_heater | slam(Cupboard)
 
 pub var phase = Phase.title
 pub var trip = demonstration()
@@ -133,6 +133,7 @@ pub fn act(choice: Action) {
   match choice {
     :wave(number) => @trip.wave(number)
     :signal => @trip.signal()
+    :floor_it => if not @trip.floor_it() { return }
     :pour => if @trip.engine.pour() { speaker.play(tunes.glug) }
     :switch_heater => @trip.engine.switch_heater()
     :slam(cupboard) => @trip.slam(cupboard)

@@ -62,6 +62,31 @@ test "a reload at a guest book keeps its pass, and one on the road goes back to 
   expect tab.stored(:local, "logbook") == old_logbook
 }
 
+test "a tour from before there was a Floor it carries on, and it's ready at the foot of each pass" {
+  set_time_limit(400s)
+  tab = title_with(after_one_pass)
+  tab.click(css("#carry-on"))
+  for next in ["start again", "reload", "drive on"] {
+    tab.press("f")
+    expect reading(tab, "#floor-it small") == "10 s left"
+    wait(1s)
+    if next == "start again" {
+      tab.press("p")
+      tab.click("Start again")
+    } else if next == "reload" {
+      tab.reload()
+      tab.click(css("#carry-on"))
+    } else {
+      wait_for_summit(tab)
+      tab.click(css(".next-pass .primary"))
+    }
+
+    expect reading(tab, "#floor-it small, .radiator strong") == "Ready | 80 °C"
+  }
+
+  expect plate(tab).contains("Pass 3 of 7")
+}
+
 test "after passes of 900 and 1,100 points, the title offers the third with a total of 2,000" {
   set_time_limit(120s)
   tab = title_with(

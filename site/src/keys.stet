@@ -7,6 +7,7 @@ pub type Shortcut = wave_on(place: Int) | act(Action) | pause
 
 pub live van_commands = [
   Command { id: Shortcut.act(:signal), label: "Pull in or out", keys: "t" },
+  Command { id: Shortcut.act(:floor_it), label: "Floor it", keys: "f" },
   Command { id: Shortcut.act(:pour), label: "Pour water", keys: "w" },
   Command { id: Shortcut.act(:switch_heater), label: "Heater on or off", keys: "e" },
   Command { id: Shortcut.pause, label: "Pause", keys: "p" },

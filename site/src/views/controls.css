@@ -1,7 +1,7 @@
 .controls { display: flex; flex-wrap: wrap; gap: inherit }
 
 .panel {
-  flex: 3 1 280px;
+  flex: 4 1 350px;
   display: flex;
   gap: 8px;
   padding: 7px;
@@ -10,7 +10,7 @@
   color: var(--cream);
 }
 .momentum { --scale: #6f9592, var(--mint) 180deg }
-.radiator { flex: 4 1 390px; --scale: #6fb7e8, var(--yellow) 132deg, #ff5a47 0 }
+.radiator { flex: 3 1 320px; --scale: #6fb7e8, var(--yellow) 132deg, #ff5a47 0 }
 .hot { animation: alarm 0.7s infinite alternate; background: #96281f }
 
 .dial { flex: none; display: grid; place-items: center; width: 84px; line-height: 1.15; white-space: nowrap }
@@ -44,14 +44,27 @@
   background: var(--cream);
   box-shadow: 0 3px #b3a27c;
   color: var(--ink);
-  white-space: nowrap;
+  text-align: center;
+  container-type: inline-size;
 }
-.control b { display: flex; align-items: center; gap: 6px }
-.control small { color: inherit; font-size: 0.75rem }
+#turnout { flex-grow: 1.5 }
+.control b { display: flex; align-items: center; gap: 6px; white-space: nowrap }
+.control small { color: inherit; font-size: 0.75rem; line-height: 1.1 }
 .control:hover:enabled { filter: brightness(1.05) }
 .control:active:enabled { translate: 0 3px; box-shadow: none }
 .control:disabled { opacity: 0.55 }
 .control.lit { background: var(--yellow) }
+#floor-it.lit { opacity: 1 }
+
+/* A narrow control gives up its icon. The turnout's label is the longest. */
+@container (width < 11em) {
+  #turnout :global(svg) { display: none }
+}
+
+@container (width < 7.7em) {
+  .control :global(svg) { display: none }
+  .control b { font-size: 0.92em; line-height: 1.1 }
+}
 
 .cupboards { flex: 2 1 240px; display: flex; gap: 6px; padding: 6px; border-radius: 14px; background: #7a4e2b }
 
@@ -90,8 +103,8 @@
 
 @media (width < 760px), (height < 560px) {
   .panel, .cupboards { gap: 4px; padding: 4px; font-size: 0.82rem }
-  .momentum { flex-basis: 190px }
-  .radiator { flex-basis: 270px; order: -1 }
+  .momentum { flex-basis: 240px }
+  .radiator { flex-basis: 190px }
   .cupboards { flex-basis: 145px }
   .cupboard { min-height: 44px }
   .dial { width: 62px }

@@ -1,9 +1,9 @@
-// The van's own controls: the turn signal, the radiator and the cupboards.
+// The van's own controls: the accelerator, the turn signal, the radiator and the cupboards.
 import icons { Icon }
 import ../game
 import ../rules/cupboards { Cupboard }
 import ../rules/engine
-import ../rules/units { meter, to_kilometers_an_hour }
+import ../rules/units { meter, second, to_kilometers_an_hour }
 import ../rules/van { full_momentum, next_turnout }
 import ./symbols { ItemIcon }
 
@@ -41,6 +41,7 @@ view Turnouts() {
       reading="{to_kilometers_an_hour(game.trip.speed())} km/h"
       percent={game.trip.van.momentum * 100 / full_momentum}
     />
+    <FloorIt/>
     <button
       class="plain control"
       id="turnout"
@@ -52,6 +53,32 @@ view Turnouts() {
       <small>{@words.1}</small>
     </button>
   </div>
+}
+
+view FloorIt() {
+  live is_ready = game.trip.can_floor_it()
+  live ticks_left = game.trip.traffic.floored_ticks
+
+  <button
+    class="plain control"
+    id="floor-it"
+    class.lit={@ticks_left > 0}
+    disabled={not @is_ready}
+    on.click={game.act(:floor_it)}
+  >
+    <b><Icon name={icons.chevrons_up}/>"Floor it"<kbd>"F"</kbd></b>
+    <small>
+      if @ticks_left > 0 {
+        "{@ticks_left.ceil_div(second)} s left"
+      } else if game.trip.has_floored_it {
+        "Used"
+      } else if @is_ready {
+        "Ready"
+      } else {
+        "Not now"
+      }
+    </small>
+  </button>
 }
 
 view Radiator() {

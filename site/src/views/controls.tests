@@ -1,5 +1,5 @@
 import test_tabs { BrowserTab, css, wait }
-import ../playing { is_inside, set_off }
+import ../playing { is_inside, reading, set_off }
 import ../rules/cupboards { Cupboard }
 
 with test_tabs
@@ -36,7 +36,7 @@ test "in a window of any size, each control is big enough to press and has its o
   for width in (if height < 560 { 560 } else { 320 })..=1040 by 20 {
     tab.resize(width, height)
     boxes = tab.bounding_boxes(css(".controls button, .driver"))
-    expect boxes.size == 7 and not tab.overflows_horizontally(css("html, .panel, .control"))
+    expect boxes.size == 8 and not tab.overflows_horizontally(css("html, .panel, .control"))
     for i, box in boxes {
       expect box.width >= 40.0 and box.height >= 40.0
       expect box.x + box.width <= F64(width) and box.y + box.height <= F64(height)
@@ -96,5 +96,41 @@ test "in any window, a cupboard can be read however full it is, and says just wh
 
     if left == 0 { tab.press("a") }
     wait(3s)
+  }
+}
+
+fn expect_controls_can_be_read_and_touched(tab: BrowserTab, width: Int, height: Int) {
+  tab.resize(width, height)
+  expect not tab.overflows_horizontally(css("html, .panel, .control"))
+  boxes = tab.bounding_boxes(css(".controls button, .driver, .top-bar button"))
+  for i, box in boxes {
+    expect box.x + box.width <= F64(width) and box.y + box.height <= F64(height)
+    expect not boxes[..i].any(other => other.overlaps(box))
+  }
+
+  for id in ["#floor-it", "#turnout", "#water", "#heater"] {
+    box = tab.bounding_box(css(id))
+    expect box.width >= 40.0 and box.height >= 40.0
+    for words in tab.bounding_boxes(css("{id} :is(b, small)")) {
+      expect words.height >= 11.0 and is_inside(words, box)
+    }
+  }
+}
+
+test "whether Floor it is ready, running or used, it and the other controls can be read and touched" {
+  set_time_limit(180s)
+  tab = set_off()
+
+  // This brings up the longest label.
+  tab.press("t")
+  for state in ["Ready", "10 s left", "Used"] {
+    if state == "10 s left" { tab.tap(css("#floor-it")) }
+    if state == "Used" { wait(11s) }
+    expect reading(tab, "#floor-it small") == state
+    for (width, height) in [
+      (1280, 800), (960, 600), (390, 800), (360, 680), (800, 370), (568, 320), (320, 568),
+    ] {
+      expect_controls_can_be_read_and_touched(tab, width, height)
+    }
   }
 }

@@ -25,6 +25,10 @@ pub view Pause() {
       "Signal any time before one. The whole line goes by and the engine cools, but you lose your momentum. A spring refills your jug too."
     </p>
     <p>
+      <b>"Flooring it. "</b>
+      "Once on each pass, you can go half as fast again for ten seconds. It adds 10 °C, and what's left is lost if you boil over or pull in. Drivers need more road to get by you meanwhile, so it isn't ready while someone is passing in a tight gap."
+    </p>
+    <p>
       <b>"The radiator. "</b>
       "It boils at 120 °C, soonest on the red parts of the map. Water cools it at once. The heater draws heat off slowly, but while it's on, no new road comes into view beyond 30 m. Road that you've already seen stays seen."
     </p>
