@@ -9,15 +9,12 @@ import ./space { Color, Point, ease, hex, scatter }
 
 pub fn draw(painter: Painter, van: Pose, trip: Trip) {
   seconds = to_seconds(trip.ticks)
-  if not trip.van.is_stopped() {
-    draw_plume(
-      painter,
-      van.at(-5.1, -0.9, 0.4),
-      van.at(-7.4, -1.8, 1.3),
-      seconds,
-      0.6,
-      hex(0xcfd0d8),
-    )
+  exhaust = van.at(-5.1, -0.9, 0.4)
+  if trip.traffic.is_floored() {
+    // It billows off to the side, so that it doesn't hide the first in line.
+    draw_plume(painter, exhaust, van.at(-12.5, -6.5, 2.0), 2.0 * seconds, 2.1, hex(0x141217))
+  } else if not trip.van.is_stopped() {
+    draw_plume(painter, exhaust, van.at(-7.4, -1.8, 1.3), seconds, 0.6, hex(0xcfd0d8))
   }
 
   steam = if trip.engine.is_boiling {

@@ -24,6 +24,12 @@ pub const homecoming = melody(
   0.18,
 )
 
+// Each is still sounding when the next begins, and the two pitches beat against each other.
+const roar = [
+  Note { voice: :horn, pitch: 82.0, length: 0.2, bend: 1.15 },
+  Note { voice: :horn, pitch: 117.0, length: 0.2, bend: 1.15 },
+]
+
 table horn_pitch(kind: Kind) -> F64 {
   :motorcycle => 620.0
   :roadster   => 520.0
@@ -53,7 +59,8 @@ pub fn for_event(trip: Trip, event: Event) -> List<Note> {
   }
 }
 
-// The putter of the engine, which quickens with the van, and the rattle of any loose door.
+// The putter of the engine, which quickens with the van, its roar while that's floored, and the
+// rattle of any loose door.
 pub fn for_tick(trip: Trip) -> List<Note> {
   var notes = List<Note>()
   if trip.van.is_stopped() { return notes }
@@ -61,6 +68,8 @@ pub fn for_tick(trip: Trip) -> List<Note> {
   if trip.traffic.van % 650 < trip.speed() {
     notes.push(Note { voice: :knock, pitch: 95.0, length: 0.08, bend: 0.6 })
   }
+
+  if trip.traffic.is_floored() and trip.ticks % 6 == 0 { notes.extend(roar) }
 
   is_rattling = Cupboard.all.any(cupboard => trip.kitchen.door(cupboard) == :rattling)
   if is_rattling and trip.ticks % 30 is 0 | 5 | 10 {

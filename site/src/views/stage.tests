@@ -275,3 +275,26 @@ test "a tag that's out of reach is dark and struck out, and an ordinary one isn'
   expect tab.color_at(css("canvas"), shown[2].center.x, shown[2].center.y - 9.0)
     == TestColor { r: 0x4d, g: 0x4a, b: 0x55, a: 255 }
 }
+
+// This looks at the thick of the plume, just behind the exhaust.
+fn Picture.has_black_smoke(self) -> Bool {
+  spot = @spot(@van - 6.6, -lane - 2.0, 0.7)
+  color = @tab.color_at(css("canvas"), spot.x, spot.y)
+  [color.r, color.g, color.b].all(level => level < 60)
+}
+
+test "the exhaust pours black smoke just while the van is floored" {
+  set_time_limit(120s)
+  tab = set_off()
+  var trip = Trip(meadow, 1)
+  for seconds in 1..=13 {
+    wait(1s)
+    for _ in 0..second { trip.tick() }
+    picture = Picture { tab, van: to_meters(trip.traffic.van) }
+    expect picture.has_black_smoke() == (3 <= seconds < 12)
+    if seconds == 2 {
+      tab.press("f")
+      expect trip.floor_it()
+    }
+  }
+}
