@@ -28,6 +28,12 @@ claim never uses Traffic.enter_turnout except [Trip.tick]
 claim never uses Traffic.leave_turnout except [Trip.tick]
 claim never uses Trip.wave except [game.act]
 
+// Flooring it is paid for in one place, and only when the player asks.
+claim never uses Traffic.floor_it except [Trip.floor_it]
+claim never uses Traffic.ease_off except [Trip.tick]
+claim never uses Engine.strain except [Trip.floor_it]
+claim never uses Trip.floor_it except [game.act]
+
 // A pass of a tour is counted in one place.
 claim never uses Tour.after except [game.count_pass]
 

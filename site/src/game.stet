@@ -127,6 +127,7 @@ task pause_when_away {
 
 pub fn act(choice: Action) {
   claim before Trip.wave(_, number) { choice == :wave(number) }
+  claim before Trip.floor_it { choice == :floor_it }
 
   if @phase != :driving { return }
 

@@ -212,17 +212,24 @@ pub fn Traffic.van_speed(self, usual: VanSpeed) -> Int {
 
 // A driver who's passing was only given the road to get by a van at its usual speed.
 pub fn Traffic.has_room_to_floor_it(self) -> Bool {
+  claim result == could_finish_if_floored(self)
+
   pass = @pass else return true
   @clear_road() >= pass.kind.road_to_finish(pass.ticks_left, flooring_time)
 }
 
 pub fn Traffic.floor_it(edit self) {
-  proved require @has_room_to_floor_it()
+  proved require could_finish_if_floored(self)
+  claim identical(self, Traffic { ..old self, floored_ticks: flooring_time })
 
   @floored_ticks = flooring_time
 }
 
-pub fn Traffic.ease_off(edit self) { @floored_ticks = 0 }
+pub fn Traffic.ease_off(edit self) {
+  claim identical(self, Traffic { ..old self, floored_ticks: 0 })
+
+  @floored_ticks = 0
+}
 
 // One tick, in which the van's usual speed is `speed` and it can see as far as `sight`. Returns the
 // driver who has got past, if there's one.
@@ -261,10 +268,11 @@ pub fn Traffic.advance(edit self, speed: VanSpeed, sight: Sight) -> Departure? {
   // Road that's been seen stays seen, and no more comes into view than is in sight.
   claim old @horizon <= @horizon <= max(old @horizon, @van + sight)
   claim @van == old @van + (if old @floored_ticks > 0 { speed * 3 / 2 } else { speed })
+  claim @floored_ticks == max(0, old @floored_ticks - 1)
   claim @berth == old @berth and @arrivals == old @arrivals
 
   @van += @van_speed(speed)
-  if @is_floored() { @floored_ticks -= 1 }
+  if @floored_ticks > 0 { @floored_ticks -= 1 }
   @horizon = max(@horizon, min(@van + sight, @horizon + reveal_speed))
   @oncoming = driven_on(@oncoming, @van - forgetting_distance)
   @line = closed_up(@line, @berth == :in_turnout and @pass is none)
@@ -365,6 +373,18 @@ pub spec fn is_free_to_go(traffic: Traffic, place: Size) -> Bool {
 
 pub spec fn is_same_but_for_pass(before: Traffic, now: Traffic) -> Bool {
   identical(now, Traffic { ..before, pass: now.pass })
+}
+
+pub spec fn is_same_but_for_flooring(before: Traffic, now: Traffic) -> Bool {
+  identical(now, Traffic { ..before, floored_ticks: now.floored_ticks })
+}
+
+// Anyone who's passing has the clear road to finish, with the van half as fast again from now on.
+pub spec fn could_finish_if_floored(traffic: Traffic) -> Bool {
+  pass = traffic.pass else return true
+  extra = min(pass.ticks_left, flooring_time) * van_top_speed / 2
+  closing = pass.ticks_left * (van_top_speed + oncoming_speed) + extra
+  is_clear_to(traffic, traffic.van + pass.kind.final_lead() + closing)
 }
 
 pub spec fn is_in_clear_stretch(traffic: Traffic, car: Oncoming) -> Bool {

@@ -7,8 +7,8 @@ import ./guest { Annoyance, Guest, Straggler, has_had_enough, is_straggling }
 import ./line { is_closed_up }
 import ./route { Leg, Route }
 import ./traffic {
-  Departure, Sight, Traffic, has_driven_on, has_room, is_free_to_go, is_in_clear_stretch,
-  is_one_tick_on, is_same_but_for_pass, keeps_order,
+  Departure, Sight, Traffic, could_finish_if_floored, has_driven_on, has_room, is_free_to_go,
+  is_in_clear_stretch, is_one_tick_on, is_same_but_for_flooring, is_same_but_for_pass, keeps_order,
 }
 import ./units { meter, second }
 import ./van { Van, full_momentum, turnout_mouth }
@@ -53,6 +53,8 @@ pub type Trip {
   rng: Rng,
 }
   claim every number in @waved { number < @traffic.arrivals }
+  // The van has no extra speed until it's been paid for.
+  claim @has_floored_it or @traffic.floored_ticks == 0
   // The van is off the road just when it's standing at one of its route's turnouts.
   claim match @van.maneuver {
     :driving => @traffic.berth == :on_road
@@ -158,6 +160,29 @@ pub fn Trip.can_floor_it(self) -> Bool {
 
 // Returns false if it can't be pressed just now.
 pub fn Trip.floor_it(edit self) -> Bool {
+  // It works once, and is refused for no reason but these. Trying then costs nothing.
+  claim result
+    == (not old @has_floored_it
+      and not old @engine.is_boiling
+      and old @van.maneuver is not :pulling_in(_) | :parked(_) | :pulling_out(_)
+      and old @traffic.van < old @route.summit()
+      and could_finish_if_floored(old @traffic))
+  claim if result { @has_floored_it } else { identical(self, old self) }
+
+  // It adds 10 °C, and gives ten seconds unless that boils the van over.
+  spec boils = old @engine.heat >= 110_000
+  claim if result {
+    @engine.heat == min(old @engine.heat + 10_000, 120_000)
+      and @engine.is_boiling == boils
+      and @engine.boil_overs == old @engine.boil_overs + Int(boils)
+      and @traffic.floored_ticks == (if boils { 0 } else { 10 * second })
+  }
+
+  // Nothing moves on the road, and nobody minds.
+  claim is_same_but_for_flooring(old @traffic, @traffic) and @waved == old @waved
+  claim has_honked_as_due(old self, self)
+  claim if old @is_at_top() { has_cost_nothing(old self, self) }
+
   if not @can_floor_it() { return false }
 
   @has_floored_it = true
@@ -173,7 +198,7 @@ pub fn Trip.floor_it(edit self) -> Bool {
 }
 
 pub fn Trip.wave(edit self, number: Int) {
-  claim is_same_but_for_pass(old @traffic, @traffic)
+  claim is_same_but_for_pass(old @traffic, @traffic) and @has_floored_it == old @has_floored_it
 
   // The first rule. Nobody but this driver goes, or is put down to go next.
   claim @traffic.pass == old @traffic.pass or has_pulled_out(old @traffic, @traffic, [number])
@@ -247,6 +272,20 @@ pub fn Trip.tick(edit self) {
   claim if old @traffic.pass is some(pass) {
     if @traffic.pass is some(now) { is_one_tick_on(pass, now) } else { pass.ticks_left == 1 }
   }
+
+  // The van goes half as fast again just while it's floored. Each tick uses up one of those that
+  // are left, boiling over or steering into a turnout loses the rest, and none ever comes back.
+  claim if not old @is_over() {
+    usual = old @van.speed(@route, @traffic.van)
+    is_cut_short =
+      @engine.is_boiling or @van.maneuver is :pulling_in(_) | :parked(_) | :pulling_out(_)
+    ticks = old @traffic.floored_ticks
+    @traffic.van == old @traffic.van + (if ticks > 0 { usual * 3 / 2 } else { usual })
+      and @traffic.floored_ticks == (if is_cut_short { 0 } else { max(0, ticks - 1) })
+  }
+
+  claim @has_floored_it == old @has_floored_it
+    and @traffic.floored_ticks <= old @traffic.floored_ticks
 
   // Daylight goes a tick at a time, and the jug is counted, but only until the van is at the top.
   spec spent = if old @traffic.van < old @route.summit() { 1 } else { 0 }
@@ -424,6 +463,7 @@ spec fn is_fresh(trip: Trip) -> Bool {
     and trip.events.is_empty()
     and trip.time_taken == 0
     and trip.van == Van {}
+    and not trip.has_floored_it
     and trip.engine.heat == 80_000
     and trip.engine.boil_overs == 0
     and not (trip.engine.is_heater_on or trip.engine.is_boiling)
