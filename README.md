@@ -68,32 +68,35 @@ The ticket left these open, and they're settled so:
 
 ## The rules that it keeps
 
-The rules of the road are proved of `Traffic`, in [traffic.stet](site/src/rules/traffic.stet). The brief's three are proved again of `Trip.wave` and `Trip.tick`, in [trip.stet](site/src/rules/trip.stet), and the compiler checks that the page changes a trip's road in no other way, but for `Trip.floor_it`, which is proved to change only the van's speed there. They hold whether or not the van is floored.
+The game moves in ticks, 60 to a second, and the horizon is where the cloud begins. These four rules of the road are proved, whether or not the van is floored. The first three are the brief's, from SPEC.md.
 
 - **Only a driver who's been waved starts a pass, and only if the clear road is as long as they need.** If it is, they go, unless the van is in a turnout, someone is already passing, an oncoming car is still beside the line, or the trip is over. They set off from their place in the line, and finish inside the stretch that was clear, however fast the van goes.
 - **The line changes order only by a finished pass or a turnout.** Newcomers join at the back. A driver leaves only when their pass has run its course, or from the front while the van stands at one of the route's turnouts, and is then wholly ahead of the van. The rest stay in the order that they came in.
 - **Hidden traffic never appears in the clear stretch.** A new oncoming car starts beyond the horizon. None is ever in the clear stretch, or in the one from the tick before. A car that comes into view shortens the stretch from its far end, and drives on steadily until it's 300 m below the van.
 - **Nobody meets a car head on, or runs into the back of the line.** No oncoming car touches any part of a passer, even one that was hidden when they set off. The line keeps 2 m between bumpers, and stays behind the van while that's on the road or anyone is passing.
 
+Their claims are in [traffic.stet](site/src/rules/traffic.stet) and [trip.stet](site/src/rules/trip.stet). The compiler also checks that, during a trip, the page changes the traffic only by a tick, a wave or Floor it.
+
 These are proved too:
 
-- **What's shown as clear is clear.** Each picture of a drive asks for green from the van to the end of the clear road, and for a label with its length in whole meters if that's 1 or more. A driver has room just when that figure is at least the one on their tag, and a green tag means that they have.
+- **What's shown as clear is clear.** The green runs from the van to the end of the clear road, and its label gives that length in whole meters, if it's 1 or more. A driver has room just when that figure is at least the one on their tag, and a tag is green only if they have room.
 - The clear road is never over 98 m, and a tag is struck out just when its figure is more than that.
-- The view is at most 100 m, and stops at a bend until the van is within 12 m of it. The horizon can overshoot a bend by one tick's travel, which is 7 cm, or 10.5 when the van is floored, but the green stops 2 m short of the horizon.
+- The view is at most 100 m. As the van drives on, the green doesn't reach round a bend until the van is within 12 m of it. That the view at the very start of a pass stops at the first bend isn't proved.
 - The sunset clock loses a tick for each tick of the climb, and stops when the van is at the top.
 - **Once the van is at the top,** no tick, wave, press of Floor it or shutting of a door heats the engine, loosens or spills a cupboard, or counts against anyone's patience. So none lowers the score or loses a sticker. That the water, the heater and the signal don't is only tested.
-- **Each tick and each wave gives one honk for each driver whose patience it ends,** and no others. Patience never comes back, and no other event has the honk's sound.
+- **Each tick and each wave gives one honk for each driver whose patience it ends,** and no others. One who has run out of patience never gets any back, so nobody honks twice on a pass. No other event has the honk's sound.
 - The guest book has each driver as having got past just when they've left the line. They thank you just when they got past with patience to spare.
-- **Floor it works once on a trip, for ten seconds at most.** A press is refused just in the cases given above, and then changes nothing. Otherwise it adds 10 °C, and boils the van over once if that makes 120. The van goes one and a half times its usual speed, rounded down to a millimeter a tick, for just the next 600 ticks, or until it boils over or steers into a turnout. Until it's pressed, the van has its usual speed and no figure allows for more.
+- **Floor it works once on a trip, for ten seconds at most.** A press is refused just in the cases under [Floor it](#floor-it), and then changes nothing. Otherwise it adds 10 °C, and boils the van over if that makes 120. The van goes one and a half times its usual speed until the ten seconds are up, or it boils over or steers into a turnout. Until it's pressed, the van has its usual speed and the tags have their usual figures.
 - Nothing falls from a closed cupboard, an empty one never rattles, and a cup of water takes off 20 °C.
-- Each sticker is earned just when its count of thanks, time or mishaps meets the goal. Recording a trip keeps the best score and every sticker, and leaves the other passes alone.
+- Each sticker is earned just when its goal is met, going by the trip's time and its counts of thanks, breakages and boil-overs. Making those counts is only tested.
+- Recording a trip keeps the best score and every sticker, and leaves the other passes alone.
 
 And these, of a tour, in [tour.stet](site/src/rules/tour.stet):
 
 - **The line is kept overnight.** A pass starts with just the drivers who were in line at the last summit, in the same order, 2 m apart, unwaved, and with the same patience left. So none of them who has honked can honk again. No pass is under way and no car is coming, and from there the brief's three rules hold as on any trip.
 - The jug starts with the cups that it had at the top, the radiator at 80 °C, each cupboard shut and full, and Floor it unused.
 - **A summit adds one pass, its points and its black marks,** and leaves the earlier passes alone. The tour ends just at the third mark or the seventh summit, and you're home just when it's the seventh with fewer.
-- A summit is saved just when the saved tour is the one that the pass set off from, or there's none. So it never replaces another tour, or a pass that has been counted.
+- A summit counts just when the saved tour is still as it was at the foot of that pass, or there's none. So a summit never overwrites another tour, or a pass that has been counted. Starting a new tour does overwrite it, and asking first is only tested.
 - The best tour changes just when one ends with a higher total, or is the first to end.
 - A tour's road is never taken for one of the three passes, so its tags don't turn green.
 
@@ -101,14 +104,21 @@ And these, of a tour, in [tour.stet](site/src/rules/tour.stet):
 
 ### Where the proofs stop
 
-- **At the brush.** They cover the distances and the words that are handed to the painting code, and not the pixels. Tests in Chromium look at the green, the cloud, an oncoming car and the tags. One reads each of the ten digits back from a tag's pixels. That the tags and the label are in sight, and that the label keeps 6 px clear of the car that ends the green, is tested on eight screens, from 320x568 up, along the three passes and 28 roads of tours.
-- **At a stalled picture.** The rules hold from one tick to the next, 60 times a second. If the browser paints nothing for a quarter of a second or more, a car can drive up to 2.2 m into the green of the last picture.
+- **At the brush.** The proofs cover the distances and the words that are handed to the painting code. They don't cover the pixels, or that the page keeps the picture up to date. Tests in Chromium look at the green, the cloud, an oncoming car and the tags. One reads each of the ten digits back from a tag's pixels. That the tags and the label are in sight, and that the label keeps 6 px clear of the car that ends the green, is tested on eight screens, from 320x568 up, along the three passes and 28 roads of tours.
+- **At a stalled picture.** The rules hold from one tick to the next. If the browser paints nothing for a quarter of a second or more, a car can drive up to 2.2 m into the green of the last picture.
 - **At the lanes.** The rules only know distances along the road, and forget a driver who has got past. That vehicles are drawn where the rules have them, and never touch while changing lanes or driving off, is tested on whole trips of random play.
 - **At the player's hand.** `game.act` is proved to wave no driver but the one that it's given, and to floor it only when it's told to. That a click, a card or a key gives it the right one is tested, as are the dashboard's figures, the size of its controls, the count of the cards that are out of sight, and that a late click on the road presses no button at the summit.
-- **At the browser's storage.** That the page saves a tour when it should, reads it back the same, asks before replacing it and leaves the logbook alone is tested, with reloads, two tabs, damaged saves and full storage. The browser has no lock, so two tabs that reach the same summit within a few milliseconds could both be told that it counted, though just one would be kept.
-- **At a panic.** They say nothing of a call that panics. Overflows, indexes and ranges that the compiler can't prove safe are checked at run time.
+- **At the browser's storage.** That the page saves a tour when it should, reads it back the same, asks before replacing it and leaves the logbook alone is tested, with reloads, two tabs, damaged saves and full storage. One case is known to fail: if another tab starts a tour while the question is open, saying yes replaces that tour unasked ([REVIEWS.md](REVIEWS.md)). With full storage the player is warned, and a reload goes back to the last save. The browser has no lock, so two tabs that reach the same summit within a few milliseconds could both be told that it counted, though just one would be kept.
+- **At a panic.** The proofs say nothing of a call that panics. Overflows, indexes and ranges that the compiler can't prove safe are checked at run time.
 
-**Also only tested:** that a waved driver keeps their turn while the gap lasts; how fast the view opens up, and that the heater limits it; the van's momentum, its usual speed and its way into a turnout; what the Floor it button says, its smoke and its roar, and that a pause takes none of its ten seconds; that four trips on which it's never pressed have the same tags, time and score as before there was one; the rates of heat, rattling and patience; that a driver who's going by waits no longer; the points and their saving; that a trip ends; and that a scripted player can earn every sticker on each of the three passes. Of a tour, so are the reading of its number; that each pass has its count of drivers, one wedding party and nobody twice; that the same number and play give the same tour; and how hard it is. On tours 1 to 100 the scripted player, who never floors it, gets home 58 times, once if they never pull in, and never if they never wave. The sounds run in the tests, but nobody has listened to them.
+These are also only tested:
+
+- **Driving.** That the page runs 60 ticks a second, and none in a pause; that a waved driver keeps their turn while the gap lasts; how fast the view opens up, and that the heater limits it; the van's momentum, its usual speed and its way into a turnout; and that a trip ends.
+- **Scoring.** The rates of heat, rattling and patience; that a driver who's going by waits no longer; the points and their saving; and that a scripted player can earn every sticker on each of the three passes.
+- **Floor it.** What its button says, its smoke and its roar; and that four trips on which it's never pressed have the same tags, time and score as before there was one.
+- **A tour.** The reading of its number; that each pass has its count of drivers, one wedding party and nobody twice; that the same number and play give the same tour; and how hard it is. On tours 1 to 100 the scripted player, who never floors it, gets home 58 times, once if they never pull in, and never if they never wave.
+
+The sounds run in the tests, but nobody has listened to them.
 
 ## The code
 
