@@ -7,6 +7,8 @@ with test_tabs
 // Tour 417 after a first pass of 900 points, with one cup of water and a milk truck behind it.
 const after_one_pass = `{"number":417,"outcomes":[{"points":900,"stickers":["courtesy","daylight"]}],"cups":1,"stragglers":[{"spent":600,"driver":{"name":"Big Ueli","kind":"milk_truck","patience":54,"errand":"Hauling the morning milk","thanks":"Fresh.","complaint":"Cheese."}}]}`
 
+const not_yet_driven = `{"number":417,"outcomes":[],"cups":2,"stragglers":[]}`
+
 const old_logbook = `{"entries":{"meadow":{"best":1072,"stickers":["courtesy","intact"]}}}`
 
 fn title_with(tour: Str) -> BrowserTab {
@@ -123,6 +125,61 @@ test "an unfinished tour outlasts a bad number, a refusal to replace it, and one
   expect reading(tab, "#heater small") == "Steamed up"
   tab.reload()
   expect offer(tab) == "Carry on with tour 5 Pass 1 of 7 · Total 0"
+}
+
+// The first tab is left asking whether to give up tour 417 for tour 5, and this returns a second.
+fn leave_question_open(first: BrowserTab) -> BrowserTab {
+  ask_for_tour(first, "5")
+  expect first.is_visible("Give up tour 417?")
+  first.hide()
+  open_title()
+}
+
+test "a yes about tour 417 doesn't give up a tour that another tab has started since" {
+  set_time_limit(400s)
+  first = title_with(not_yet_driven)
+  other = leave_question_open(first)
+  ask_for_tour(other, "9")
+  other.click("Start tour 9")
+  wait_for_summit(other)
+  first.show()
+  first.click("Start tour 5")
+  expect first.is_visible("Give up tour 9?")
+  first.click("Keep my tour")
+  first.reload()
+  expect offer(first).starts_with("Carry on with tour 9 Pass 2 of 7")
+
+  // It's all done again, with a yes to the second question.
+  tour_9 = first.stored(:local, "tour")
+  first.store(:local, "tour", not_yet_driven)
+  ask_for_tour(first, "5")
+  first.store(:local, "tour", tour_9)
+  for question in ["Give up tour 417?", "Give up tour 9?"] {
+    expect first.is_visible(question)
+    first.click("Start tour 5")
+  }
+
+  expect plate(first) == "Tour 5 · Pass 1 of 7 · Marks: 0 black marks"
+}
+
+test "a yes about tour 417 still holds once another tab has driven on with it, or ended it" {
+  set_time_limit(400s)
+  has_ended = each(false, true)
+  with_two_marks = after_one_pass.replace(`"courtesy","daylight"`, "")
+  first = title_with(if has_ended { with_two_marks } else { not_yet_driven })
+  other = leave_question_open(first)
+  other.click(css("#carry-on"))
+  wait_for_summit(other)
+  best = other.stored(:local, "best_tour")
+  expect (best is not none) == has_ended
+
+  first.show()
+  first.click("Start tour 5")
+  expect plate(first) == "Tour 5 · Pass 1 of 7 · Marks: 0 black marks"
+  first.reload()
+  expect offer(first) == "Carry on with tour 5 Pass 1 of 7 · Total 0"
+  expect first.stored(:local, "best_tour") == best
+  expect reading(first, ".best-tour").ends_with("on tour 417") == has_ended
 }
 
 test "a saved tour that can't be read is dropped, and a new one starts with no question" {
