@@ -5,7 +5,7 @@ import ./game
 import ./keys
 import ./rules/advice { advice_for }
 import ./rules/engine { Engine }
-import ./rules/tour { Tour }
+import ./rules/tour { Tour, save_start }
 import ./rules/traffic { Traffic }
 import ./rules/trip { Trip }
 import ./sound/speaker
@@ -33,6 +33,14 @@ claim never uses Traffic.floor_it except [Trip.floor_it]
 claim never uses Traffic.ease_off except [Trip.tick]
 claim never uses Engine.strain except [Trip.floor_it]
 claim never uses Trip.floor_it except [game.act]
+
+// A new tour is made in one place, which is told to give up another only after a yes about that
+// one.
+claim before save_start(_, _, given_up) {
+  if given_up is some(number) { game.agrees_to_give_up(number) returned true }
+}
+
+claim never uses Tour.new except [save_start]
 
 // A pass of a tour is counted in one place.
 claim never uses Tour.after except [game.count_pass]

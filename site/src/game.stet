@@ -6,7 +6,7 @@ import ./rules/logbook { Logbook }
 import ./rules/roads { TourNumber }
 import ./rules/route { Classic, meadow }
 import ./rules/score
-import ./rules/tour { BestTour, Tour, best_after, save_summit }
+import ./rules/tour { BestTour, Tour, best_after, save_start, save_summit }
 import ./rules/trip { Trip }
 import ./rules/units { second, to_meters }
 import ./scene/camera
@@ -65,19 +65,24 @@ pub fn set_off(pass: Classic) {
 pub action start_tour(number: TourNumber) {
   skip if running
 
-  if @unfinished_tour is some(tour) {
-    is_agreed = await dialog.confirm(
-      "Give up tour {tour.number}?",
-      detail: "It isn't finished, and tour {number} would take its place.",
-      accept: "Start tour {number}",
-      decline: "Keep my tour",
-      is_destructive: true,
-    )
-    if not is_agreed { return }
-  }
+  given_up = @unfinished_tour?.number
+  if given_up is some(other) and not await agrees_to_give_up(other, number) { return }
 
-  @saved_tour.set(Tour(number))
-  go_to_foot(Tour(number))
+  _ = @saved_tour.change(it => save_start(edit it, number, given_up))
+  carry_on()
+}
+
+fn agrees_to_give_up(unfinished: TourNumber, wanted: TourNumber) -> Bool {
+  claim before dialog.confirm(title) { title == "Give up tour {unfinished}?" }
+  claim result == (dialog.confirm returned true)
+
+  await dialog.confirm(
+    "Give up tour {unfinished}?",
+    detail: "It isn't finished, and tour {wanted} would take its place.",
+    accept: "Start tour {wanted}",
+    decline: "Keep my tour",
+    is_destructive: true,
+  )
 }
 
 pub fn carry_on() { go_to_foot(@unfinished_tour else return) }

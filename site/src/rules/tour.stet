@@ -120,6 +120,20 @@ pub proof fn line_is_kept_overnight(evening: Trip, tour: Tour, morning: Trip) {
 // Another tab may have driven on with the tour that's `saved`, or have replaced it.
 pub fn Tour.is_current(self, saved: Tour?) -> Bool { saved is none or saved == self }
 
+// Saves a new tour, unless an unfinished one is in its way, whose number is then returned.
+// `given_up` is the tour that the player has agreed to give up.
+pub fn save_start(edit saved: Tour?, number: TourNumber, given_up: TourNumber?) -> TourNumber? {
+  // An unfinished tour is kept unless it's the one given up, and nothing else stops a new one.
+  claim if old saved is some(was) and not was.has_ended() and given_up != was.number {
+    saved == was and result == was.number
+  } else {
+    saved == Tour(number) and result is none
+  }
+
+  saved = Tour(number)
+  none
+}
+
 // Saves the tour at a summit, and returns false if its pass can't count.
 pub fn save_summit(edit saved: Tour?, at_foot: Tour, at_summit: Tour) -> Bool {
   claim result == (old saved is none or old saved == at_foot)
