@@ -54,7 +54,7 @@ The title's fourth choice is a tour of seven new passes. Type a number from 1 to
 - **The drivers.** There are 18 who only turn up on tours. The wedding party is on every pass, and nobody is on one twice.
 - **What follows you.** Whoever is still behind you at a summit signs its book, and starts the next pass close behind the van, in the same order, unwaved, with the patience that they had left. They count among its drivers, and sign its book too. One who has honked doesn't honk again. The jug keeps its cups, and everything else starts afresh.
 - **Black marks.** Each pass's points go to the total. Missing Good Manners is a black mark, and so is missing Home by Dusk. The third ends the tour at that summit, even the seventh. Top the seventh with fewer, and you're home.
-- **Stopping for the night.** A tour is saved when it starts and at each summit. Until it ends, the title and "Start again" both take you to the foot of the first unfinished pass, and you're asked before a new tour replaces it. Each pass counts exactly once, and the same number and play give the same tour, with or without a reload.
+- **Stopping for the night.** A tour is saved when it starts and at each summit. Until it ends, the title and "Start again" both take you to the foot of the first unfinished pass, and you're asked before a new tour replaces it. A yes gives up only the tour whose number the question named, however far that has got since. If another tab has saved a different unfinished one by then, you're asked about that one too. Each pass counts exactly once, and the same number and play give the same tour, with or without a reload.
 - **The best tour.** The title shows the best total of any tour that has ended, with its number, and a tie keeps the older. A saved tour that can't be read is dropped, and nothing else is lost. No tour alters the three passes' records.
 
 The ticket left these open, and they're settled so:
@@ -96,7 +96,8 @@ And these, of a tour, in [tour.stet](site/src/rules/tour.stet):
 - **The line is kept overnight.** A pass starts with just the drivers who were in line at the last summit, in the same order, 2 m apart, unwaved, and with the same patience left. So none of them who has honked can honk again. No pass is under way and no car is coming, and from there the brief's three rules hold as on any trip.
 - The jug starts with the cups that it had at the top, the radiator at 80 °C, each cupboard shut and full, and Floor it unused.
 - **A summit adds one pass, its points and its black marks,** and leaves the earlier passes alone. The tour ends just at the third mark or the seventh summit, and you're home just when it's the seventh with fewer.
-- A summit counts just when the saved tour is still as it was at the foot of that pass, or there's none. So a summit never overwrites another tour, or a pass that has been counted. Starting a new tour does overwrite it, and asking first is only tested.
+- A summit counts just when the saved tour is still as it was at the foot of that pass, or there's none. So a summit never overwrites another tour, or a pass that has been counted.
+- **A new tour replaces an unfinished one only after a yes to a question that named its number.** Nothing else keeps it from being saved. That the page writes the saved tour only at a start and at a summit isn't proved.
 - The best tour changes just when one ends with a higher total, or is the first to end.
 - A tour's road is never taken for one of the three passes, so its tags don't turn green.
 
@@ -108,7 +109,7 @@ And these, of a tour, in [tour.stet](site/src/rules/tour.stet):
 - **At a stalled picture.** The rules hold from one tick to the next. If the browser paints nothing for a quarter of a second or more, a car can drive up to 2.2 m into the green of the last picture.
 - **At the lanes.** The rules only know distances along the road, and forget a driver who has got past. That vehicles are drawn where the rules have them, and never touch while changing lanes or driving off, is tested on whole trips of random play.
 - **At the player's hand.** `game.act` is proved to wave no driver but the one that it's given, and to floor it only when it's told to. That a click, a card or a key gives it the right one is tested, as are the dashboard's figures, the size of its controls, the count of the cards that are out of sight, and that a late click on the road presses no button at the summit.
-- **At the browser's storage.** That the page saves a tour when it should, reads it back the same, asks before replacing it and leaves the logbook alone is tested, with reloads, two tabs, damaged saves and full storage. One case is known to fail: if another tab starts a tour while the question is open, saying yes replaces that tour unasked ([REVIEWS.md](REVIEWS.md)). With full storage the player is warned, and a reload goes back to the last save. The browser has no lock, so two tabs that reach the same summit within a few milliseconds could both be told that it counted, though just one would be kept.
+- **At the browser's storage.** That the page saves a tour when it should, reads it back the same, goes by what's saved at that moment and leaves the logbook alone is tested, with reloads, two tabs, damaged saves and full storage. With full storage the player is warned, and a reload goes back to the last save. The browser has no lock, so two tabs that reach the same summit within a few milliseconds could both be told that it counted, though just one would be kept. Likewise, if two start a tour within a few milliseconds, just one is kept.
 - **At a panic.** The proofs say nothing of a call that panics. Overflows, indexes and ranges that the compiler can't prove safe are checked at run time.
 
 These are also only tested:

@@ -37,7 +37,7 @@ claim never uses Trip.floor_it except [game.act]
 // A new tour is made in one place, which is told to give up another only after a yes about that
 // one.
 claim before save_start(_, _, given_up) {
-  if given_up is some(number) { game.agrees_to_give_up(number) returned true }
+  if given_up is some(number) { dialog.confirm("Give up tour {number}?") returned true }
 }
 
 claim never uses Tour.new except [save_start]

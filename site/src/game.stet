@@ -65,24 +65,21 @@ pub fn set_off(pass: Classic) {
 pub action start_tour(number: TourNumber) {
   skip if running
 
-  given_up = @unfinished_tour?.number
-  if given_up is some(other) and not await agrees_to_give_up(other, number) { return }
+  // Another tab may save a tour while a question is open, so one yes may not be enough.
+  var in_the_way = @saved_tour.change(it => save_start(edit it, number, none))
+  while in_the_way is some(other) {
+    is_agreed = await dialog.confirm(
+      "Give up tour {other}?",
+      detail: "It isn't finished, and tour {number} would take its place.",
+      accept: "Start tour {number}",
+      decline: "Keep my tour",
+      is_destructive: true,
+    )
+    if not is_agreed { return }
+    in_the_way = @saved_tour.change(it => save_start(edit it, number, other))
+  }
 
-  _ = @saved_tour.change(it => save_start(edit it, number, given_up))
   carry_on()
-}
-
-fn agrees_to_give_up(unfinished: TourNumber, wanted: TourNumber) -> Bool {
-  claim before dialog.confirm(title) { title == "Give up tour {unfinished}?" }
-  claim result == (dialog.confirm returned true)
-
-  await dialog.confirm(
-    "Give up tour {unfinished}?",
-    detail: "It isn't finished, and tour {wanted} would take its place.",
-    accept: "Start tour {wanted}",
-    decline: "Keep my tour",
-    is_destructive: true,
-  )
 }
 
 pub fn carry_on() { go_to_foot(@unfinished_tour else return) }

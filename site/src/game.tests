@@ -182,6 +182,32 @@ test "a yes about tour 417 still holds once another tab has driven on with it, o
   expect reading(first, ".best-tour").ends_with("on tour 417") == has_ended
 }
 
+// A tab that the browser has frozen doesn't hear what the others save.
+test "the question is about the tour that's really saved, even one that this tab hasn't heard of" {
+  set_time_limit(120s)
+  tab = open_title()
+  tab.store(:local, "tour", after_one_pass, is_heard: false)
+  ask_for_tour(tab, "5")
+  expect tab.is_visible("Give up tour 417?")
+
+  tour_9 = after_one_pass.replace("417", "9")
+  tab.store(:local, "tour", tour_9, is_heard: false)
+  tab.click("Start tour 5")
+  expect tab.is_visible("Give up tour 9?")
+  tab.click("Keep my tour")
+  expect offer(tab) == "Carry on with tour 9 Pass 2 of 7 · Total 900"
+  expect tab.stored(:local, "tour") == tour_9
+}
+
+test "a double click on one question's yes doesn't answer the next" {
+  set_time_limit(120s)
+  tab = title_with(after_one_pass)
+  ask_for_tour(tab, "5")
+  tab.store(:local, "tour", after_one_pass.replace("417", "9"))
+  tab.double_click("Start tour 5")
+  expect tab.is_visible("Give up tour 9?")
+}
+
 test "a saved tour that can't be read is dropped, and a new one starts with no question" {
   set_time_limit(120s)
   tab = title_with(each(after_one_pass[..60], "[]", after_one_pass.replace(`"cups":1`, `"cups":9`)))

@@ -130,6 +130,7 @@ pub fn save_start(edit saved: Tour?, number: TourNumber, given_up: TourNumber?) 
     saved == Tour(number) and result is none
   }
 
+  if saved is some(tour) and not tour.has_ended() and given_up != tour.number { return tour.number }
   saved = Tour(number)
   none
 }
