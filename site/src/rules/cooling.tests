@@ -1,0 +1,43 @@
+// The heater and the jug, on whole trips.
+import random
+import ./careless { crowded_trip, play_at_random }
+import ./route { forest, glacier, meadow }
+import ./score
+import ./status { status_of }
+import ./trip { Trip }
+
+fn is_at_spring(trip: Trip) -> Bool {
+  trip.van.maneuver is :parked(turnout) | :pulling_out(turnout) and turnout.stop == :spring
+}
+
+// This plays at random, but never limps with the heater on, and pulls out from a spring only with a
+// full jug that it then leaves alone. It adds up the heat, the cups and the tags' figures of every
+// tick, and gives the time and the score too.
+fn summary(take trip: Trip) -> List<Int> {
+  var rng = random.new(1), heat = 0, cups = 0, figures = 0
+  while not trip.is_over() {
+    is_hands_off =
+      is_at_spring(trip) and (trip.engine.cups < 2 or trip.van.maneuver is :pulling_out(_))
+    if not is_hands_off { play_at_random(edit trip, edit rng) }
+    is_limping = trip.engine.is_boiling and not trip.van.is_stopped()
+    if is_limping and trip.engine.is_heater_on { trip.engine.switch_heater() }
+    trip.tick()
+    heat += trip.engine.heat
+    cups += trip.engine.cups
+    for place in 0..trip.traffic.line.size {
+      if status_of(trip, place) is :needs(meters) | :has_room(meters) | :out_of_reach(meters) {
+        figures += meters
+      }
+    }
+  }
+
+  [heat, cups, figures, trip.time_taken, score.points(trip)]
+}
+
+// These answers came from the program as it was before the heater helped a limping van.
+test "a trip with no heater while limping and no hurry at a spring goes just as it always has" {
+  expect summary(Trip(meadow, 1)) == [718_437_056, 14_185, 830_416, 9125, 428]
+  expect summary(Trip(forest, 1)) == [1_308_355_302, 3615, 4_511_155, 12_969, 420]
+  expect summary(Trip(glacier, 1)) == [1_701_540_100, 8765, 2_620_821, 17_818, 820]
+  expect summary(crowded_trip(417, 6)) == [1_648_175_545, 15_197, 17_189_356, 18_246, 740]
+}
