@@ -5,6 +5,20 @@ import ./route { forest, glacier, meadow }
 import ./score
 import ./status { status_of }
 import ./trip { Trip }
+import ./units { to_seconds }
+
+test "once it has boiled over, the van limps for 7.1 s with the heater, and 10.5 s without" {
+  (has_heater, seconds) = each((true, "7.1"), (false, "10.5"))
+  var trip = Trip(meadow, 1)
+  while not trip.engine.is_boiling { trip.tick() }
+  boiled_at = trip.ticks
+  expect to_seconds(boiled_at).to_fixed(2) == "61.43"
+
+  if has_heater { trip.engine.switch_heater() }
+  while trip.engine.is_boiling { trip.tick() }
+  expect to_seconds(trip.ticks - boiled_at).to_fixed(1) == seconds
+  expect 97_900 < trip.engine.heat <= 98_000 and trip.engine.boil_overs == 1
+}
 
 fn is_at_spring(trip: Trip) -> Bool {
   trip.van.maneuver is :parked(turnout) | :pulling_out(turnout) and turnout.stop == :spring
