@@ -1,6 +1,7 @@
 // The heater and the jug, on whole trips.
 import random
 import ./careless { crowded_trip, play_at_random }
+import ./engine { boiling, cold }
 import ./route { forest, glacier, meadow }
 import ./score
 import ./status { status_of }
@@ -18,6 +19,25 @@ test "once it has boiled over, the van limps for 7.1 s with the heater, and 10.5
   while trip.engine.is_boiling { trip.tick() }
   expect to_seconds(trip.ticks - boiled_at).to_fixed(1) == seconds
   expect 97_900 < trip.engine.heat <= 98_000 and trip.engine.boil_overs == 1
+}
+
+// The same tick is run with the heater on and off. A tick of 1.02 °C a second is 17 thousandths.
+test "however it's played, the heater takes 1.02 °C a second off a moving van, and none off one that stands" {
+  set_time_limit(120s)
+  seed = each(0..4)
+  var rng = random.new(seed), trip = each(Trip(meadow, seed), crowded_trip(seed + 1, 6))
+  while not trip.is_over() {
+    play_at_random(edit trip, edit rng)
+    var switched = copy trip
+    switched.engine.switch_heater()
+    trip.tick()
+    switched.tick()
+
+    heats = (trip.engine.heat, switched.engine.heat)
+    (on, off) = if trip.engine.is_heater_on { heats } else { (heats.1, heats.0) }
+    if on == cold or off == boiling { continue }
+    expect off - on == (if trip.van.is_stopped() { 0 } else { 17 })
+  }
 }
 
 fn is_at_spring(trip: Trip) -> Bool {

@@ -287,6 +287,13 @@ pub fn Trip.tick(edit self) {
   claim @has_floored_it == old @has_floored_it
     and @traffic.floored_ticks <= old @traffic.floored_ticks
 
+  // Standing in a turnout, the engine loses 3.3 °C a second, heater or not. Limping, it loses 2.1,
+  // and 1.02 more with the heater on, even beyond the top.
+  claim if not old @is_over() and (@van.is_stopped() or old @engine.is_boiling) {
+    loss = if @van.is_stopped() { 55 } else if old @engine.is_heater_on { 35 + 17 } else { 35 }
+    @engine.heat == max(70_000, old @engine.heat - loss)
+  }
+
   // Daylight goes a tick at a time, and the jug is counted, but only until the van is at the top.
   spec spent = if old @traffic.van < old @route.summit() { 1 } else { 0 }
   claim @daylight_left() == max(0, old @daylight_left() - spent)
