@@ -36,10 +36,7 @@ pub fn Engine.new(cups: Cups = full_jug) -> Engine { Engine { cups } }
 
 // One tick of climbing. Once it has boiled over, the van limps along until it has cooled.
 pub fn Engine.climb(edit self, slope: Slope) {
-  if @is_boiling { return @cool(boiling_cooling) }
-
-  relief = if @is_heater_on { heater_cooling } else { 0 }
-  @warm(slope.warming - relief)
+  if @is_boiling { @coast() } else { @warm(slope.warming - @heater_relief()) }
 }
 
 // What it costs to floor it.
@@ -49,12 +46,12 @@ pub fn Engine.strain(edit self) {
   @warm(flooring_heat)
 }
 
-// One tick beyond the top, where it cools as it would on the climb, but doesn't heat.
+// One tick of limping, or beyond the top. The engine can cool, but doesn't heat.
 pub fn Engine.coast(edit self) {
-  if @is_boiling { @cool(boiling_cooling) } else if @is_heater_on { @cool(heater_cooling) }
+  @cool(@heater_relief() + (if @is_boiling { boiling_cooling } else { 0 }))
 }
 
-// One tick in a turnout.
+// One tick in a turnout, where the heater makes no difference.
 pub fn Engine.rest(edit self) { @cool(parked_cooling) }
 
 // Water is scarce, so none is poured on an engine that's too cool to get the good of it.
@@ -83,6 +80,10 @@ pub fn Engine.limit_sight(self, sight: Sight) -> Sight {
   claim result <= sight and (if @is_heater_on { result <= 30 * meter } else { result == sight })
 
   if @is_heater_on { min(sight, steamed_up_sight) } else { sight }
+}
+
+fn Engine.heater_relief(self) -> Size {
+  if @is_heater_on { heater_cooling } else { 0 }
 }
 
 fn Engine.warm(edit self, amount: Int) {

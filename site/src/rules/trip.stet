@@ -287,12 +287,7 @@ pub fn Trip.tick(edit self) {
   claim @has_floored_it == old @has_floored_it
     and @traffic.floored_ticks <= old @traffic.floored_ticks
 
-  // Standing in a turnout, the engine loses 3.3 °C a second, heater or not. Limping, it loses 2.1,
-  // and 1.02 more with the heater on, even beyond the top.
-  claim if not old @is_over() and (@van.is_stopped() or old @engine.is_boiling) {
-    loss = if @van.is_stopped() { 55 } else if old @engine.is_heater_on { 35 + 17 } else { 35 }
-    @engine.heat == max(70_000, old @engine.heat - loss)
-  }
+  claim old @is_over() or has_cooled_as_due(old @engine, @engine, @van)
 
   // Daylight goes a tick at a time, and the jug is counted, but only until the van is at the top.
   spec spent = if old @traffic.van < old @route.summit() { 1 } else { 0 }
@@ -407,6 +402,7 @@ fn Trip.run_engine(edit self, is_climbing: Bool) {
   claim identical(@traffic, old @traffic) and @waved == old @waved
   claim has_honked_as_due(old self, self)
   claim is_climbing or has_cost_nothing(old self, self)
+  claim has_cooled_as_due(old @engine, @engine, @van)
 
   if @van.is_stopped() { return @engine.rest() }
 
@@ -515,6 +511,13 @@ pub spec fn has_honked_as_due(before: Trip, now: Trip) -> Bool {
     ran_out = Int(is_fed_up(now.guests, number)) - Int(is_fed_up(before.guests, number))
     ran_out >= 0 and honks(now.events, number) == honks(before.events, number) + ran_out
   }
+}
+
+// Standing in a turnout, the engine loses 3.3 °C a second, heater or not. Limping, it loses 2.1,
+// and 1.02 more with the heater on, even beyond the top.
+pub spec fn has_cooled_as_due(before: Engine, now: Engine, van: Van) -> Bool {
+  loss = if van.is_stopped() { 55 } else if before.is_heater_on { 35 + 17 } else { 35 }
+  if van.is_stopped() or before.is_boiling { now.heat == max(70_000, before.heat - loss) }
 }
 
 // The van is still at the top, and nothing has changed for the worse there.

@@ -30,7 +30,7 @@ pub view Pause() {
     </p>
     <p>
       <b>"The radiator. "</b>
-      "It boils at 120 °C, soonest on the red parts of the map. Water cools it at once. The heater draws heat off slowly, but while it's on, no new road comes into view beyond 30 m. Road that you've already seen stays seen."
+      "It boils at 120 °C, soonest on the red parts of the map. Water cools it at once. The heater draws heat off slowly, but while it's on, no new road comes into view beyond 30 m. Road that you've already seen stays seen. The heater also shortens a boil-over. Standing in a turnout, the engine cools just as fast without it."
     </p>
     <p><b>"The cupboards. "</b>"Shut one when it rattles. Cobbles shake them loose."</p>
     if game.tour is not none {

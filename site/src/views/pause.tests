@@ -64,3 +64,20 @@ test "the heater leaves road that's been seen in view, as the pause screen says"
     "no new road comes into view beyond 30 m. Road that you've already seen stays seen.",
   )
 }
+
+test "the heater shortens a boil-over, and the pause screen says that it's no help in a turnout" {
+  set_time_limit(180s)
+  tab = set_off()
+  tab.resize(390, 700)
+  wait(61500ms)
+  tab.press("e")
+  wait(6500ms)
+  expect reading(tab, ".radiator .dial :is(strong, small)") == "99 °C | Boiled over"
+  wait(1s)
+  expect reading(tab, ".radiator .dial small") == "Radiator"
+  tab.press("p")
+  expect tab.has_text(
+    css("dialog"),
+    "Standing in a turnout, the engine cools just as fast without it.",
+  )
+}
