@@ -1,4 +1,4 @@
-import test_tabs { css, wait }
+import test_tabs { becomes_true, css, wait }
 import ./playing { names_in_line, needs, reading, set_off }
 
 with test_tabs
@@ -102,6 +102,22 @@ test "a stop at the spring lets everyone by and refills the jug" {
   tab.click(css("#turnout"))
   wait(1s)
   expect reading(tab, ".momentum strong") == "4 km/h"
+}
+
+test "the van drives off from a spring with two cups, though one was poured as it waited to go" {
+  set_time_limit(180s)
+  tab = set_off()
+  tab.resize(390, 700)
+  wait(30s)
+  for key in ["w", "t"] { tab.press(key) }
+  expect becomes_true(1m, () => tab.has_text(css("#turnout"), "Pull out"))
+  wait(1s)
+  tab.press("t")
+  expect reading(tab, ".radiator strong") == "114 °C"
+  tab.press("w")
+  expect reading(tab, "#turnout small, .radiator strong") == "After this one | 94 °C"
+  expect becomes_true(10s, () => tab.has_text(css("#turnout"), "Pull in"))
+  expect reading(tab, "#water small") == "2 cups left"
 }
 
 test "the sound stays off after a reload" {

@@ -1,11 +1,11 @@
 // The heater and the jug, on whole trips.
 import random
 import ./careless { crowded_trip, play_at_random }
-import ./engine { boiling, cold }
-import ./route { forest, glacier, meadow }
+import ./engine { boiling, cold, degree }
+import ./route { Route, forest, glacier, meadow }
 import ./score
 import ./status { status_of }
-import ./trip { Trip }
+import ./trip { Trip, run }
 import ./units { to_seconds }
 
 test "once it has boiled over, the van limps for 7.1 s with the heater, and 10.5 s without" {
@@ -38,6 +38,45 @@ test "however it's played, the heater takes 1.02 °C a second off a moving van, 
     if on == cold or off == boiling { continue }
     expect off - on == (if trip.van.is_stopped() { 0 } else { 17 })
   }
+}
+
+// A cup is poured and the signal given after this many seconds, and the van has just stopped.
+fn stopped_with_one_cup(route: Route, seconds: Int) -> Trip {
+  var trip = Trip(route, 1)
+  run(edit trip, seconds)
+  expect trip.engine.pour()
+  trip.signal()
+  while not trip.van.is_stopped() { trip.tick() }
+  trip
+}
+
+fn cups_on_moving_off(take trip: Trip) -> Int {
+  while trip.van.is_stopped() { trip.tick() }
+  trip.engine.cups
+}
+
+test "pulling out in the very tick that the van stops at a spring still fills the jug" {
+  var trip = stopped_with_one_cup(meadow, 30)
+  trip.signal()
+  expect cups_on_moving_off(trip) == 2
+}
+
+test "a cup that's poured while the van waits to pull out from a spring is made up" {
+  var trip = stopped_with_one_cup(meadow, 30)
+
+  // It stops at 77.3 s, and this is a second after the next half second.
+  while to_seconds(trip.ticks) < 78.5 { trip.tick() }
+  trip.signal()
+  expect trip.engine.heat / degree == 114 and trip.engine.pour() and trip.engine.heat / degree == 94
+  trip.tick()
+  expect trip.van.maneuver is :pulling_out(_) and cups_on_moving_off(trip) == 2
+}
+
+test "three seconds in the Old Kettle's first turnout, which has no spring, give no water" {
+  var trip = stopped_with_one_cup(glacier, 20)
+  run(edit trip, 3)
+  trip.signal()
+  expect cups_on_moving_off(trip) == 1
 }
 
 fn is_at_spring(trip: Trip) -> Bool {
