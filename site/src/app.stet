@@ -45,6 +45,9 @@ claim never uses Tour.new except [save_start]
 // A pass of a tour is counted in one place.
 claim never uses Tour.after except [game.count_pass]
 
+// Water comes only from a spring.
+claim never uses Engine.refill_jug except [Trip.tick]
+
 // Only a trip knows whether it's at the top, where the engine mustn't heat.
 claim never uses Engine.climb except [Trip.tick]
 

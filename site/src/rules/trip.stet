@@ -289,6 +289,12 @@ pub fn Trip.tick(edit self) {
 
   claim old @is_over() or has_cooled_as_due(old @engine, @engine, @van)
 
+  // The van never moves off from a spring without a full jug, and gets water nowhere else.
+  spec was_at_spring =
+    old @van.maneuver is :parked(turnout) | :pulling_out(turnout) and turnout.stop == :spring
+  claim if was_at_spring and not @van.is_stopped() { @engine.cups == 2 }
+  claim was_at_spring or @engine.cups == old @engine.cups
+
   // Daylight goes a tick at a time, and the jug is counted, but only until the van is at the top.
   spec spent = if old @traffic.van < old @route.summit() { 1 } else { 0 }
   claim @daylight_left() == max(0, old @daylight_left() - spent)
