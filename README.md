@@ -27,6 +27,7 @@ A turnout lets the whole line by and cools the engine, and one with a spring ref
 
 - **Road that's been seen stays seen.** While the heater is on, no more comes into view beyond 30 m, but it hides none that you've seen already.
 - **The heater takes 1.02 °C a second off a van that's moving.** One that has boiled over gets that on top of its own 2.1, and so limps for 7.1 s in place of 10.5, until it's down to 98 °C. Standing in a turnout, the engine loses 3.3 °C a second, heater or not.
+- **A spring keeps the jug full for as long as the van stands there,** so you move off with two cups however short the stop. Other turnouts give no water.
 - **A driver honks once, when their patience runs out,** whether a wait, a false wave or something falling ends it. If it's a false wave, they honk in place of saying "Not in that gap!". One who leaves with a complaint groans, and doesn't honk again.
 - **Nothing counts beyond the top.** After the tick in which the van gets there, the engine doesn't heat, no cupboard loosens or spills, nobody loses patience, and a false wave costs nothing. A pass that's under way still finishes, and its driver has got past. The engine can still cool, and a driver who hasn't room still refuses.
 - **A tag is always wholly in sight.** One that would be covered or cut off moves to the nearest room. Each of the first four drivers has a tag whenever their vehicle is in the picture, and the rest go without if there's no room nearby.
@@ -88,6 +89,7 @@ These are proved too:
 - **Each tick and each wave gives one honk for each driver whose patience it ends,** and no others. One who has run out of patience never gets any back, so nobody honks twice on a pass. No other event has the honk's sound.
 - The guest book has each driver as having got past just when they've left the line. They thank you just when they got past with patience to spare.
 - **Floor it works once on a trip, for ten seconds at most.** A press is refused just in the cases under [Floor it](#floor-it), and then changes nothing. Otherwise it adds 10 °C, and boils the van over if that makes 120. The van goes one and a half times its usual speed until the ten seconds are up, or it boils over or steers into a turnout. Until it's pressed, the van has its usual speed and the tags have their usual figures.
+- **The van never moves off from a spring without two cups,** and the jug is refilled nowhere else.
 - In each tick of limping the engine cools by 2.1 °C a second, and by 1.02 more with the heater on. Standing in a turnout it cools by 3.3, heater or not, down to 70 °C.
 - Nothing falls from a closed cupboard, an empty one never rattles, and a cup of water takes off 20 °C.
 - Each sticker is earned just when its goal is met, going by the trip's time and its counts of thanks, breakages and boil-overs. Making those counts is only tested.
@@ -116,10 +118,10 @@ And these, of a tour, in [tour.stet](site/src/rules/tour.stet):
 
 These are also only tested:
 
-- **Driving.** That the page runs 60 ticks a second, and none in a pause; that a waved driver keeps their turn while the gap lasts; how fast the view opens up, and that the heater limits it; the van's momentum, its usual speed and its way into a turnout; and that a trip ends.
+- **Driving.** That the page runs 60 ticks a second, and none in a pause; that a waved driver keeps their turn while the gap lasts; how fast the view opens up, and that the heater limits it; the van's momentum, its usual speed and its way into a turnout; that a trip ends; and that four trips with no heater while limping, and no hurry at a spring, have the same heat, water, tags, time and score as they always had.
 - **Scoring.** The other rates of heat, and those of rattling and patience; that a driver who's going by waits no longer; the points and their saving; and that a scripted player can earn every sticker on each of the three passes.
 - **Floor it.** What its button says, its smoke and its roar; and that four trips on which it's never pressed have the same tags, time and score as before there was one.
-- **A tour.** The reading of its number; that each pass has its count of drivers, one wedding party and nobody twice; that the same number and play give the same tour; and how hard it is. On tours 1 to 100 the scripted player, who never floors it, gets home 58 times, once if they never pull in, and never if they never wave.
+- **A tour.** The reading of its number; that each pass has its count of drivers, one wedding party and nobody twice; that the same number and play give the same tour; and how hard it is. On tours 1 to 100 the scripted player, who never floors it, gets home 66 times, once if they never pull in, and never if they never wave.
 
 The sounds run in the tests, but nobody has listened to them.
 

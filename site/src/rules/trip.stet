@@ -388,6 +388,10 @@ fn Trip.send_off_waved_drivers(edit self) {
 }
 
 fn Trip.steer(edit self) {
+  if @van.maneuver is :parked(turnout) | :pulling_out(turnout) and turnout.stop == :spring {
+    @engine.refill_jug()
+  }
+
   match @van.maneuver {
     :signaling(turnout) if turnout.at - @traffic.van < turnout_mouth =>
       @van.maneuver = :pulling_in(turnout)
@@ -395,7 +399,6 @@ fn Trip.steer(edit self) {
       @van = Van { momentum: 0, maneuver: :parked(turnout), last_stop: turnout.at }
       @traffic.enter_turnout()
     }
-    :parked(turnout) if turnout.stop == :spring => @engine.refill_jug()
     :pulling_out(_) => {
       @traffic.leave_turnout()
       if @traffic.berth == :on_road { @van.maneuver = :driving }
