@@ -1,5 +1,5 @@
 // Helpers for the page tests.
-import test_tabs { BoundingBox, BrowserTab, becomes_true, css, open_tab, wait }
+import test_tabs { BoundingBox, BrowserTab, becomes_true, css, open_blank_tab, open_tab, wait }
 import ./rules/route { Classic }
 
 // Starts up a pass. Frames are slow to paint without a GPU, so there are only two a second.
@@ -15,6 +15,16 @@ pub fn open_title() -> BrowserTab {
   tab = open_tab("/")
   tab.set_frame_rate(2)
   tab.resize(390, 700)
+  tab
+}
+
+// Opens the title on a touch screen.
+pub fn open_phone(width: Int, height: Int) -> BrowserTab {
+  tab = open_blank_tab()
+  tab.add_touch_screen()
+  tab.visit("/")
+  tab.set_frame_rate(2)
+  tab.resize(width, height)
   tab
 }
 
