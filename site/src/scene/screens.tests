@@ -2,8 +2,11 @@
 import page { Rect }
 import ./space { Pixel, pixel }
 
-// These are for windows of 1280x800, 820x1180, 390x800, 390x700, 320x568, 800x370, 667x375 and
-// 568x320.
+pub const window_sizes: List<(Int, Int)> = [
+  (1280, 800), (820, 1180), (390, 800), (390, 700), (320, 568), (800, 370), (667, 375), (568, 320),
+]
+
+// The picture in each of those windows.
 pub const picture_sizes: List<Pixel> = [
   pixel(1280.0, 635.0), pixel(820.0, 931.0), pixel(390.0, 619.0), pixel(390.0, 518.0),
   pixel(320.0, 329.0), pixel(800.0, 250.0), pixel(667.0, 255.0), pixel(568.0, 200.0),
