@@ -31,6 +31,7 @@ A turnout lets the whole line by and cools the engine, and one with a spring ref
 - **A driver honks once, when their patience runs out,** whether a wait, a false wave or something falling ends it. If it's a false wave, they honk in place of saying "Not in that gap!". One who leaves with a complaint groans, and doesn't honk again.
 - **Nothing counts beyond the top.** After the tick in which the van gets there, the engine doesn't heat, no cupboard loosens or spills, nobody loses patience, and a false wave costs nothing. A pass that's under way still finishes, and its driver has got past. The engine can still cool, and a driver who hasn't room still refuses.
 - **A tag is always wholly in sight.** One that would be covered or cut off moves to the nearest room. Each of the first four drivers has a tag whenever their vehicle is in the picture, and the rest go without if there's no room nearby.
+- **The map of the climb keeps its turnouts apart,** with a P for a plain one and a drop for a spring. Its marks, with the van's, hide half of the road at most. In a window under 560 px wide it has a row to itself, and the turnouts stand above the road.
 - **The cards shrink as the line grows,** until nine fit in a window that's 1280 wide and five at 390. Each keeps its kind, its figure and its patience, and any that are out of sight are counted.
 - **An open cupboard shows its name and what's left in it,** and an empty one says so.
 
@@ -120,6 +121,7 @@ These are also only tested:
 
 - **Driving.** That the page runs 60 ticks a second, and none in a pause; that a waved driver keeps their turn while the gap lasts; how fast the view opens up, and that the heater limits it; the van's momentum, its usual speed and its way into a turnout; that a trip ends; and that four trips with no heater while limping, and no hurry at a spring, have the same heat, water, tags, time and score as they always had.
 - **Scoring.** The other rates of heat, and those of rattling and patience; that a driver who's going by waits no longer; the points and their saving; and that a scripted player can earn every sticker on each of the three passes.
+- **The map.** That it, the distance, the sunset clock and a tour's plate can be read on the eight screens, by touch and by mouse, for the three passes and the most crowded roads of any tour.
 - **Floor it.** What its button says, its smoke and its roar; and that four trips on which it's never pressed have the same tags, time and score as before there was one.
 - **A tour.** The reading of its number; that each pass has its count of drivers, one wedding party and nobody twice; that the same number and play give the same tour; and how hard it is. On tours 1 to 100 the scripted player, who never floors it, gets home 66 times, once if they never pull in, and never if they never wave.
 

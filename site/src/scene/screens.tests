@@ -12,14 +12,14 @@ pub const picture_sizes: List<Pixel> = [
   pixel(320.0, 329.0), pixel(800.0, 250.0), pixel(667.0, 255.0), pixel(568.0, 200.0),
 ]
 
-// On a tour, this says which pass it is.
-pub const tour_plate = Rect { x: 10.0, y: 51.0, width: 260.0, height: 20.0 }
+// On a tour, this says which pass it is. It's 20 pixels high, and 5 lower in a narrow window.
+pub const tour_plate = Rect { x: 10.0, y: 51.0, width: 260.0, height: 25.0 }
 
-// The top bar, and the longest piece of advice.
+// The top bar at its tallest, and the longest piece of advice.
 pub fn covers_on(size: Pixel, is_tour: Bool = false) -> List<Rect> {
   (width, height) = if size.x > 760.0 and size.y > 400.0 { (600.0, 36.0) } else { (245.0, 62.0) }
   var covers: List<Rect> = [
-    Rect { x: 10.0, y: 10.0, width: size.x - 20.0, height: 37.0 },
+    Rect { x: 10.0, y: 10.0, width: size.x - 20.0, height: 44.0 },
     Rect { x: size.x - 10.0 - width, y: size.y - 10.0 - height, width, height },
   ]
   if is_tour { covers.push(tour_plate) }

@@ -4,7 +4,7 @@ import ./layout { rect_at }
 import ./screens { covers_on, is_in_sight, picture_sizes }
 import ./space { Point }
 
-// The label is at most 104 by 24 pixels, and the top bar ends 47 pixels down.
+// The label is at most 104 by 24 pixels, and the top bar ends 47 pixels down or more.
 test "the label is wholly in sight, and 6 pixels clear of the car that ends the clear road" {
   set_time_limit(120s)
   expect_label_keeps_in_sight(

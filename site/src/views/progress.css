@@ -32,3 +32,16 @@ small { font-size: 0.68rem }
 }
 .stop { background: #2563c9; font-size: 0.7rem }
 .you { background: var(--pine); font-size: 0.9rem }
+
+/* In a narrow window the map has a row to itself, and its turnouts stand above the road. */
+@media (width < 560px) {
+  .progress { display: grid; grid-template-columns: auto auto; gap: 0; height: 44px; padding: 2px 8px 5px }
+  p { display: flex; align-items: baseline; gap: 3px; line-height: 15px }
+  b { font-size: 0.85rem }
+  .sunset { justify-content: end }
+  .map { grid-area: 2 / span 2; height: 7px; margin-top: 15px }
+  .mark { width: 15px; height: 15px; font-size: 10px }
+  .stop { top: -7.5px }
+  .stop :global(svg) { fill: currentColor }
+  .you { width: 14px; height: 14px }
+}

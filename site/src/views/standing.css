@@ -17,3 +17,8 @@
 .marks { display: inline-flex; gap: 0.2em; vertical-align: middle }
 .marks span { display: grid; place-content: center; width: 1.2em; height: 1.2em; border: 1px dashed; border-radius: 50% }
 .marks .black { border: none; background: #17130e; color: white }
+
+/* The top bar is taller in a narrow window. */
+@media (width < 560px) {
+  .tour-plate { top: 56px }
+}
