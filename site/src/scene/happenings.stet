@@ -5,12 +5,12 @@ import ../rules/traffic { Departure }
 import ../rules/trip { Event, Trip }
 import ../rules/units { second, to_meters, to_seconds }
 import ./blocks { Part, block }
+import ./camera { Camera }
 import ./course { Course, lane }
 import ./figures { Figure }
 import ./layout { Layout }
-import ./painter { Painter }
-import ./space { Point, ease, hex, pixel, scatter, up }
-import ./tags { Ink }
+import ./space { Pixel, Point, ease, hex, pixel, scatter, up }
+import ./tags { Ink, Pill }
 
 // By this age, a driver who got past is far out of sight.
 pub const lifetime: Int = 25 * second
@@ -66,25 +66,25 @@ fn item_model(cupboard: Cupboard) -> List<Part> {
   }
 }
 
-pub fn draw_speech(
-  painter: Painter,
+// `size_of` measures the pill for some words.
+pub fn place_speech(
+  camera: Camera,
   course: Course,
   trip: Trip,
   happening: Happening,
   layout: Layout,
-) {
+  size_of: fn(Str) -> Pixel,
+) -> Pill? {
   age = trip.ticks - happening.tick
-  if age > speech_time { return }
+  if age > speech_time { return none }
 
-  (words, ink) = speech(trip, happening.event) else return
-  place = speaker(course, trip, happening) else return
-  if not painter.camera.sees(place, 0.0) { return }
+  (text, ink) = try speech(trip, happening.event)
+  place = try speaker(course, trip, happening)
+  if not camera.sees(place, 0.0) { return none }
 
-  anchor = painter.camera.project(place + up(1.6))
+  anchor = camera.project(place + up(1.6))
   above = anchor - pixel(0.0, 14.0 + 16.0 * ease(0.0, 10.0, F64(age)))
-  center = layout.nearest_room(above, tags.pill_size(painter, words)) else above
-  tags.draw_leader(painter, anchor, center, ink)
-  tags.draw_pill(painter, words, center, ink)
+  Pill { text, ink, anchor, center: layout.nearest_room(above, size_of(text)) else above }
 }
 
 fn speaker(course: Course, trip: Trip, happening: Happening) -> Point? {

@@ -3,7 +3,7 @@ import browser
 import page { Rect }
 import ../rules/route { Route }
 import ../rules/trip { Trip }
-import ../rules/units { to_meters, to_seconds }
+import ../rules/units { meter, to_meters, to_seconds }
 import ./camera { Camera }
 import ./course { Course }
 import ./figures { Figure }
@@ -17,7 +17,7 @@ import ./scenery
 import ./sightline
 import ./sky
 import ./space { Pixel }
-import ./tags { Tag, Target }
+import ./tags { Pill, Tag, Target }
 import ./terrain { Facet }
 
 // The parts of the picture that are worked out once for a route.
@@ -52,13 +52,17 @@ pub fn Scene.draw(
   recent: [Happening],
 ) -> List<Target> {
   // The guides are drawn throughout a drive, and from the same traffic as the vehicles are.
-  claim framing.is_backdrop or (sightline.draw_clear_stretch called and sightline.draw_label called)
+  claim framing.is_backdrop or sightline.draw_clear_stretch called
   claim before sightline.draw_clear_stretch(_, _, shown) { shown == trip.traffic }
-  claim before sightline.draw_label(_, _, shown) { shown == trip.traffic }
+  claim before sightline.place_label(_, _, shown) { shown == trip.traffic }
   claim before figures.oncoming(_, shown) { shown == trip.traffic }
 
-  // Speech, the label and the leaders all go under the tags.
-  claim before tags.draw_leader { tags.draw never called }
+  // The leaders go under all the words. Speech goes under the label, and both go under the tags.
+  claim before tags.draw_leader { tags.draw_pill never called }
+  claim before Pill.draw { tags.draw never called }
+  claim if not framing.is_backdrop and trip.traffic.clear_road() >= meter {
+    last Pill.draw(pill) returned _ and pill.text == "{trip.traffic.clear_road() / meter} m clear"
+  }
 
   van = to_meters(trip.traffic.van)
   var camera = Camera(@course, van, framing.size, framing.pull_back)
@@ -77,28 +81,44 @@ pub fn Scene.draw(
 
   if trip.route.landscape == :glacier { sky.draw_snow(painter, to_seconds(trip.ticks), van) }
 
+  if not framing.is_backdrop { @draw_guides(painter, trip, framing.pointed_out) }
+
   shown = if framing.is_backdrop {
     List<Tag>()
   } else {
     tags.arrange(camera, vehicles, framing.covers)
   }
 
-  layout = Layout { size: framing.size, taken: framing.covers + shown.map(tag => tag.rect()) }
-  if not framing.is_backdrop { @draw_guides(painter, trip, framing.pointed_out, layout) }
-  for happening in recent {
-    happenings.draw_speech(painter, @course, trip, happening, layout)
-  }
-
-  if framing.is_backdrop { return [] }
-
-  tags.draw_all(painter, trip, shown)
-  tags.targets(camera, vehicles, shown)
+  pills = @place_pills(camera, framing, trip, recent, shown, text => tags.pill_size(painter, text))
+  tags.draw_all(painter, trip, pills, shown)
+  if framing.is_backdrop { [] } else { tags.targets(camera, vehicles, shown) }
 }
 
-fn Scene.draw_guides(self, painter: Painter, trip: Trip, pointed_out: Int?, layout: Layout) {
+// The label and the speech, in the order that they're painted.
+fn Scene.place_pills(
+  self,
+  camera: Camera,
+  framing: Framing,
+  trip: Trip,
+  recent: [Happening],
+  shown: [Tag],
+  size_of: fn(Str) -> Pixel,
+) -> List<Pill> {
+  layout = Layout { size: framing.size, taken: framing.covers + shown.map(tag => tag.rect()) }
+  var pills = List<Pill>()
+  if not framing.is_backdrop
+      and sightline.place_label(camera, @course, trip.traffic, layout) is some(label) {
+    pills.push(label)
+  }
+
+  pills + recent.filter_map(
+    happening => happenings.place_speech(camera, @course, trip, happening, layout, size_of)
+  )
+}
+
+fn Scene.draw_guides(self, painter: Painter, trip: Trip, pointed_out: Int?) {
   if trip.engine.is_heater_on { fumes.draw_condensation(painter) }
   if pointed_out is some(number) { sightline.draw_need(painter, @course, trip.traffic, number) }
-  sightline.draw_label(painter, @course, trip.traffic, layout)
 }
 
 fn Scene.draw_from_far_to_near(self, painter: Painter, vehicles: [Figure]) {

@@ -3,7 +3,11 @@ import ../rules/route { Route, forest, glacier, meadow }
 // These play whole trips, and look at where the vehicles are drawn, which no proof covers.
 import random
 import ../rules/careless { crowded_trip, play_at_random }
+import ../rules/units { second }
 import ./course { lane }
+import ./layout { rect_at }
+import ./screens { covers_on, is_in_sight, picture_sizes }
+import ./space { pixel }
 
 // Calls `look` twelve times a second, with the drivers who've lately got past.
 fn watch_trip(take trip: Trip, seed: Int, look: fn(Course, Trip, [Happening])) {
@@ -86,4 +90,68 @@ test "each car that's in view, and each driver in the line, is drawn where the r
       }
     },
   )
+}
+
+// It's a little wider than in a wide font.
+fn size_of(text: Str) -> Pixel { pixel(16.0 + 8.8 * F64(text.char_count()), 24.0) }
+
+// Looks all over the picture, every few pixels, for somewhere with two pixels to spare.
+fn has_room_for(text: Str, size: Pixel, is_tour: Bool, taken: [Rect]) -> Bool {
+  for x in 0..size.x.to_int_clamped() by 4 {
+    for y in 0..size.y.to_int_clamped() by 4 {
+      rect = rect_at(pixel(F64(x), F64(y)), size_of(text) + pixel(4.0, 4.0))
+      if is_in_sight(rect, size, is_tour) and not taken.any(it => it.overlaps(rect)) { return true }
+    }
+  }
+
+  false
+}
+
+test "the label is clear of the tags, and speech of both wherever there's room, on any screen" {
+  set_time_limit(300s)
+  number = each(1..=10)
+  var trip = match number {
+    8 => Trip(meadow, 1)
+    9 => Trip(forest, 1)
+    10 => Trip(glacier, 1)
+    else => crowded_trip(number, number - 1)
+  }
+
+  (scene, is_tour) = (Scene(trip.route), trip.route.classic is none)
+  var rng = random.new(number), recent = List<Happening>(), speeches = 0
+  while not trip.is_over() {
+    play_at_random(edit trip, edit rng)
+    trip.tick()
+    for event in trip.take_events() {
+      recent.push(Happening { event, tick: trip.ticks, van: trip.traffic.van })
+    }
+
+    recent.retain(happening => trip.ticks - happening.tick < 3 * second)
+    if trip.ticks % second != 0 { continue }
+
+    vehicles = figures.all(scene.course, trip)
+    for size in picture_sizes {
+      (covers, pull_back) = (covers_on(size, is_tour: is_tour), 1.0 + 0.35 * rng.float())
+      framing = Framing { size, covers, pull_back, pointed_out: none, is_backdrop: false }
+      camera = Camera(scene.course, to_meters(trip.traffic.van), size, pull_back)
+      shown = tags.arrange(camera, vehicles, covers)
+      pills = scene.place_pills(camera, framing, trip, recent, shown, size_of)
+
+      var figures_shown = shown.map(tag => tag.rect())
+      if pills.first_where(pill => pill.text.ends_with(" m clear")) is some(label) {
+        rect = rect_at(label.center, size_of(label.text))
+        expect is_in_sight(rect, size, is_tour) and not figures_shown.any(it => it.overlaps(rect))
+        figures_shown.push(rect)
+      }
+
+      for speech in pills.filter(pill => not pill.text.ends_with(" m clear")) {
+        speeches += 1
+        rect = rect_at(speech.center, size_of(speech.text))
+        expect not figures_shown.any(it => it.overlaps(rect))
+          or not has_room_for(speech.text, size, is_tour, figures_shown)
+      }
+    }
+  }
+
+  expect speeches > 100
 }

@@ -11,7 +11,7 @@ import ./layout { Layout, rect_around }
 import ./painter { Painter }
 import ./road { half_width, strip }
 import ./space { Pixel, ease, hex, pixel, scatter, up }
-import ./tags
+import ./tags { Pill }
 
 const green = hex(0x4ee8a0)
 
@@ -101,18 +101,20 @@ fn fill_bank(painter: Painter, puffs: [(Pixel, F64)], style: Str) {
   painter.pen.fill()
 }
 
-pub fn draw_label(painter: Painter, course: Course, traffic: Traffic, layout: Layout) {
-  claim (tags.draw_pill called) == (traffic.clear_road() >= meter)
-  claim before tags.draw_pill(_, text) { text == "{traffic.clear_road() / meter} m clear" }
+pub fn place_label(camera: Camera, course: Course, traffic: Traffic, layout: Layout) -> Pill? {
+  claim (result is not none) == (traffic.clear_road() >= meter)
+  claim if result is some(label) { label.text == "{traffic.clear_road() / meter} m clear" }
 
   meters = traffic.clear_road() / meter
-  if meters == 0 { return }
+  if meters == 0 { return none }
 
   end = to_meters(traffic.van + traffic.clear_road())
-  anchor = painter.camera.project(course.place(end, left: lane))
-  center = label_center(painter.camera, course, end, layout)
-  tags.draw_leader(painter, anchor, center, tags.green)
-  tags.draw_pill(painter, "{meters} m clear", center, tags.green)
+  Pill {
+    text: "{meters} m clear",
+    ink: tags.green,
+    anchor: camera.project(course.place(end, left: lane)),
+    center: label_center(camera, course, end, layout),
+  }
 }
 
 // The label stands beside the road at the end of the green, where it covers no traffic. It goes on

@@ -37,6 +37,9 @@ pub data Target { number: Int, outline: List<Pixel> }
 
 pub data Tag { number: Int, anchor: Pixel, center: Pixel }
 
+// Words that aren't a tag, with a leader from their `anchor`.
+pub data Pill { text: Text, ink: Ink, anchor: Pixel, center: Pixel }
+
 // Tags go on the valley side, where they cover no traffic. One that would overlap another moves
 // out. If it would then be out of sight, it goes to the nearest room that's clear of the van and
 // the line. It doesn't dodge other traffic, which would keep it jumping about.
@@ -125,13 +128,24 @@ fn distance_outside(outline: [Pixel], spot: Pixel) -> F64 {
 }
 
 // The leaders go first, so that none of them crosses another driver's figure.
-pub fn draw_all(painter: Painter, trip: Trip, tags: [Tag]) {
+pub fn draw_all(painter: Painter, trip: Trip, pills: [Pill], tags: [Tag]) {
+  for pill in pills {
+    draw_leader(painter, pill.anchor, pill.center, pill.ink)
+    pill.draw(painter)
+  }
+
   for tag in tags {
     place = trip.traffic.place_of(tag.number) else continue
     draw_leader(painter, tag.anchor, tag.center, ink_for(status_of(trip, place)))
   }
 
   for tag in tags { draw(painter, trip, tag) }
+}
+
+fn Pill.draw(self, painter: Painter) {
+  claim draw_pill(text: @text) called
+
+  draw_pill(painter, @text, @center, @ink)
 }
 
 fn draw(painter: Painter, trip: Trip, tag: Tag) {
@@ -159,7 +173,7 @@ fn ink_for(status: Status) -> Ink {
 }
 
 // The line that joins a pill to what it's about.
-pub fn draw_leader(painter: Painter, anchor: Pixel, center: Pixel, ink: Ink) {
+fn draw_leader(painter: Painter, anchor: Pixel, center: Pixel, ink: Ink) {
   painter.trace([anchor, center])
   painter.pen.stroke_style = ink.paper
   painter.pen.line_width = 2
@@ -171,7 +185,7 @@ pub fn pill_size(painter: Painter, text: Str) -> Pixel {
   pixel(painter.pen.measure_text(text).width + 16.0, pill_height)
 }
 
-pub fn draw_pill(painter: Painter, text: Str, center: Pixel, ink: Ink) {
+fn draw_pill(painter: Painter, text: Str, center: Pixel, ink: Ink) {
   claim Painter.write.calls.size == 1
   claim before Painter.write(_, written) { written == text }
   claim (strike_out called) == ink.is_struck_out
