@@ -31,6 +31,7 @@ A turnout lets the whole line by and cools the engine, and one with a spring ref
 - **A driver honks once, when their patience runs out,** whether a wait, a false wave or something falling ends it. If it's a false wave, they honk in place of saying "Not in that gap!". One who leaves with a complaint groans, and doesn't honk again.
 - **Nothing counts beyond the top.** After the tick in which the van gets there, the engine doesn't heat, no cupboard loosens or spills, nobody loses patience, and a false wave costs nothing. A pass that's under way still finishes, and its driver has got past. The engine can still cool, and a driver who hasn't room still refuses.
 - **A tag is always wholly in sight.** One that would be covered or cut off moves to the nearest room. Each of the first four drivers has a tag whenever their vehicle is in the picture, and the rest go without if there's no room nearby.
+- **What a driver says keeps off the tags and the "N m clear" label** wherever there's room, and goes under them where there's none. No leader line crosses any words.
 - **The map of the climb keeps its turnouts apart,** with a P for a plain one and a drop for a spring. Its marks, with the van's, hide half of the road at most. In a window under 560 px wide it has a row to itself, and the turnouts stand above the road.
 - **The cards shrink as the line grows,** until nine fit in a window that's 1280 wide and five at 390. Each keeps its kind, its figure and its patience, and any that are out of sight are counted.
 - **An open cupboard shows its name and what's left in it,** and an empty one says so.
@@ -83,6 +84,7 @@ Their claims are in [traffic.stet](site/src/rules/traffic.stet) and [trip.stet](
 These are proved too:
 
 - **What's shown as clear is clear.** The green runs from the van to the end of the clear road, and its label gives that length in whole meters, if it's 1 or more. A driver has room just when that figure is at least the one on their tag, and a tag is green only if they have room.
+- The label and the tags are painted after all speech, and every leader line before any words.
 - The clear road is never over 98 m, and a tag is struck out just when its figure is more than that.
 - The view is at most 100 m. As the van drives on, the green doesn't reach round a bend until the van is within 12 m of it. That the view at the very start of a pass stops at the first bend isn't proved.
 - The sunset clock loses a tick for each tick of the climb, and stops when the van is at the top.
@@ -110,7 +112,7 @@ And these, of a tour, in [tour.stet](site/src/rules/tour.stet):
 
 ### Where the proofs stop
 
-- **At the brush.** The proofs cover the distances and the words that are handed to the painting code. They don't cover the pixels, or that the page keeps the picture up to date. Tests in Chromium look at the green, the cloud, an oncoming car and the tags. One reads each of the ten digits back from a tag's pixels. That the tags and the label are in sight, and that the label keeps 6 px clear of the car that ends the green, is tested on eight screens, from 320x568 up, along the three passes and 28 roads of tours.
+- **At the brush.** The proofs cover the distances and the words that are handed to the painting code. They don't cover the pixels, or that the page keeps the picture up to date. Tests in Chromium look at the green, the cloud, an oncoming car and the tags. One reads each of the ten digits back from a tag's pixels. That the tags and the label are in sight, and that the label keeps 6 px clear of the car that ends the green, is tested on eight screens, from 320x568 up, along the three passes and 28 roads of tours. That speech keeps off the label and the tags is tested on the same screens, along the three passes and seven roads of tours.
 - **At a stalled picture.** The rules hold from one tick to the next. If the browser paints nothing for a quarter of a second or more, a car can drive up to 2.2 m into the green of the last picture.
 - **At the lanes.** The rules only know distances along the road, and forget a driver who has got past. That vehicles are drawn where the rules have them, and never touch while changing lanes or driving off, is tested on whole trips of random play.
 - **At the player's hand.** `game.act` is proved to wave no driver but the one that it's given, and to floor it only when it's told to. That a click, a card or a key gives it the right one is tested, as are the dashboard's figures, the size of its controls, the count of the cards that are out of sight, and that a late click on the road presses no button at the summit.

@@ -9,7 +9,7 @@ import ./course { Course }
 import ./figures { Figure }
 import ./fumes
 import ./happenings { Happening }
-import ./layout { Layout }
+import ./layout { Layout, rect_at }
 import ./painter { Light, Painter }
 import ./props { Prop }
 import ./road
@@ -94,7 +94,8 @@ pub fn Scene.draw(
   if framing.is_backdrop { [] } else { tags.targets(camera, vehicles, shown) }
 }
 
-// The label and the speech, in the order that they're painted.
+// The label chooses its place before any speech does. It's last in the list, and so is painted on
+// top of any that has found no room.
 fn Scene.place_pills(
   self,
   camera: Camera,
@@ -104,16 +105,19 @@ fn Scene.place_pills(
   shown: [Tag],
   size_of: fn(Str) -> Pixel,
 ) -> List<Pill> {
-  layout = Layout { size: framing.size, taken: framing.covers + shown.map(tag => tag.rect()) }
-  var pills = List<Pill>()
-  if not framing.is_backdrop
-      and sightline.place_label(camera, @course, trip.traffic, layout) is some(label) {
-    pills.push(label)
+  var layout = Layout { size: framing.size, taken: framing.covers + shown.map(tag => tag.rect()) }
+  label = if framing.is_backdrop {
+    none
+  } else {
+    sightline.place_label(camera, @course, trip.traffic, layout)
   }
 
-  pills + recent.filter_map(
+  if label is some(pill) { layout.taken.push(rect_at(pill.center, size_of(pill.text))) }
+  var pills = recent.filter_map(
     happening => happenings.place_speech(camera, @course, trip, happening, layout, size_of)
   )
+  if label is some(pill) { pills.push(pill) }
+  pills
 }
 
 fn Scene.draw_guides(self, painter: Painter, trip: Trip, pointed_out: Int?) {

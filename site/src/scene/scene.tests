@@ -5,7 +5,6 @@ import random
 import ../rules/careless { crowded_trip, play_at_random }
 import ../rules/units { second }
 import ./course { lane }
-import ./layout { rect_at }
 import ./screens { covers_on, is_in_sight, picture_sizes }
 import ./space { pixel }
 

@@ -127,18 +127,17 @@ fn distance_outside(outline: [Pixel], spot: Pixel) -> F64 {
   if turns.abs() == F64(outline.size) { 0.0 } else { least }
 }
 
-// The leaders go first, so that none of them crosses another driver's figure.
+// The leaders go first, so that none of them crosses any words, and the tags go last.
 pub fn draw_all(painter: Painter, trip: Trip, pills: [Pill], tags: [Tag]) {
-  for pill in pills {
-    draw_leader(painter, pill.anchor, pill.center, pill.ink)
-    pill.draw(painter)
-  }
+  claim if pills.last() is some(top) { last Pill.draw(pill) returned _ and pill.text == top.text }
 
+  for pill in pills { draw_leader(painter, pill.anchor, pill.center, pill.ink) }
   for tag in tags {
     place = trip.traffic.place_of(tag.number) else continue
     draw_leader(painter, tag.anchor, tag.center, ink_for(status_of(trip, place)))
   }
 
+  for pill in pills { pill.draw(painter) }
   for tag in tags { draw(painter, trip, tag) }
 }
 
