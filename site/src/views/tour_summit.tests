@@ -85,7 +85,7 @@ test "with two marks, a seventh pass with both stickers gets you home, and a lat
   set_time_limit(600s)
   (number, heading, stickers, marks) = each(
     (3, "Welcome home!", "Good Manners: earned, Home by Dusk: earned", "2 black marks"),
-    (2, "The tour ends here", "Good Manners: earned, Home by Dusk: not earned", "3 black marks"),
+    (4, "The tour ends here", "Good Manners: earned, Home by Dusk: not earned", "3 black marks"),
   )
   tab = open_title()
   tab.store(:local, "tour", after_six_passes(number))
