@@ -104,7 +104,7 @@ And these, of a tour, in [tour.stet](site/src/rules/tour.stet):
 - The jug starts with the cups that it had at the top, the radiator at 80 °C, each cupboard shut and full, and Floor it unused.
 - **A summit adds one pass, its points and its black marks,** and leaves the earlier passes alone. The tour ends just at the third mark or the seventh summit, and you're home just when it's the seventh with fewer.
 - A summit counts just when the saved tour is still as it was at the foot of that pass, or there's none. So a summit never overwrites another tour, or a pass that has been counted.
-- **A new tour replaces an unfinished one only after a yes to a question that named its number.** Nothing else keeps it from being saved. That the page writes the saved tour only at a start and at a summit isn't proved.
+- **A new tour replaces an unfinished one only after a yes to a question that named its number.** With that yes, or with no unfinished tour, it does take the saved one's place. That the page writes the saved tour only at a start and at a summit isn't proved.
 - The best tour changes just when one ends with a higher total, or is the first to end.
 - A tour's road is never taken for one of the three passes, so its tags don't turn green.
 
