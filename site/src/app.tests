@@ -120,6 +120,23 @@ test "the van drives off from a spring with two cups, though one was poured as i
   expect reading(tab, "#water small") == "2 cups left"
 }
 
+test "beyond the last turnout there's no pulling in, and the sunset clock runs out" {
+  set_time_limit(180s)
+  tab = set_off()
+  tab.resize(390, 700)
+  wait(150s)
+  for _ in 0..2 {
+    expect tab.has_text(css("#turnout"), "Pull in") and tab.is_disabled(css("#turnout"))
+    expect reading(tab, "#turnout small") == "No more turnouts"
+    tab.press("t")
+  }
+
+  wait(4s)
+  expect reading(tab, ".sunset b") == "0:01"
+  wait(2s)
+  expect reading(tab, ".sunset b") == "Gone"
+}
+
 test "the sound stays off after a reload" {
   set_time_limit(120s)
   tab = set_off()

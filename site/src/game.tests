@@ -127,6 +127,27 @@ test "an unfinished tour outlasts a bad number, a refusal to replace it, and one
   expect offer(tab) == "Carry on with tour 5 Pass 1 of 7 · Total 0"
 }
 
+test "asking for the tour that's under way begins it afresh, but only after a yes" {
+  set_time_limit(400s)
+  tab = open_title()
+  ask_for_tour(tab, "417")
+  wait_for_summit(tab)
+  tab.click("Stop for the night")
+  expect offer(tab) == "Carry on with tour 417 Pass 2 of 7 · Total -160"
+  overnight = tab.stored(:local, "tour")
+
+  ask_for_tour(tab, "417")
+  expect tab.is_visible("Give up tour 417?")
+  tab.click("Keep my tour")
+  expect offer(tab) == "Carry on with tour 417 Pass 2 of 7 · Total -160"
+  expect tab.stored(:local, "tour") == overnight
+
+  ask_for_tour(tab, "417")
+  tab.click("Start tour 417")
+  expect plate(tab) == "Tour 417 · Pass 1 of 7 · Marks: 0 black marks"
+  expect reading(tab, ".to-go b") == "500 m"
+}
+
 // The first tab is left asking whether to give up tour 417 for tour 5, and this returns a second.
 fn leave_question_open(first: BrowserTab) -> BrowserTab {
   ask_for_tour(first, "5")

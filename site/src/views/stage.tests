@@ -1,7 +1,7 @@
 // These check the picture itself. Ten seconds into Cowbell Saddle the van is 32.8 m up the road, a
 // motorcycle is 7 m behind that, and the road is clear up to 93 m.
 import page { Rect }
-import test_tabs { BoundingBox, BrowserTab, TestColor, css, wait }
+import test_tabs { BoundingBox, BrowserTab, TestColor, css, open_blank_tab, wait }
 import ../playing { names_in_line, needs, reading, set_off }
 import ../rules/route { Classic, Route, forest, meadow }
 import ../rules/status { status_of }
@@ -10,6 +10,7 @@ import ../rules/units { second, to_meters }
 import ../scene/camera { Camera }
 import ../scene/course { Course, lane }
 import ../scene/figures
+import ../scene/road { half_width }
 import ../scene/space { up }
 import ../scene/tags { Tag }
 import ./digits { read_figure }
@@ -19,13 +20,16 @@ with test_tabs
 const clear_green = TestColor { r: 0x4e, g: 0xe8, b: 0xa0, a: 255 }
 const label_green = TestColor { r: 0x0b, g: 0x7a, b: 0x4d, a: 255 }
 const tag_cream = TestColor { r: 0xff, g: 0xfa, b: 0xf0, a: 255 }
+const outline_orange = TestColor { r: 0xf2, g: 0x66, b: 0x1b, a: 255 }
 
 // What a tab shows while the van is `van` meters up the road.
-data Picture { tab: BrowserTab, route: Route = meadow, van: F64 = 32.8 }
+data Picture { tab: BrowserTab, route: Route = meadow, van: F64 = 32.8, is_backdrop: Bool = false }
 
 fn Picture.camera(self) -> Camera {
   box = @tab.bounding_box(css("canvas"))
-  Camera(Course(@route), @van, pixel(box.width.round(), box.height.round()), 1.0)
+  var camera = Camera(Course(@route), @van, pixel(box.width.round(), box.height.round()), 1.0)
+  if @is_backdrop { camera.make_room_for_panel() }
+  camera
 }
 
 fn Picture.spot(self, at: F64, left: F64, height: F64) -> Pixel {
@@ -297,4 +301,66 @@ test "the exhaust pours black smoke just while the van is floored" {
       expect trip.floor_it()
     }
   }
+}
+
+// Those of these distances up the road at which the far side of the other lane is outlined.
+fn Picture.outlined_among(self, distances: [F64]) -> List<F64> {
+  distances.filter(at => {
+    spot = @spot(at, half_width, 0.0)
+    @tab.color_at(css("canvas"), spot.x, spot.y) == outline_orange
+  })
+}
+
+// After 20 s the van is 74.2 m up the road, the green ends at 93 m, and 40 m more comes to 114.2.
+test "the road that a driver needs is outlined, even in the cloud, while the pointer is on their card" {
+  set_time_limit(120s)
+  tab = set_off()
+  wait(19500ms)
+  tab.hover("Wave Dr. Okafor past")
+  wait(500ms)
+  expect needs(tab) == ["18 m", "40 m"]
+  (picture, distances) = (Picture { tab, van: 74.2 }, [72.0, 75.0, 85.0, 105.0, 113.5, 116.0])
+  expect picture.outlined_among(distances) == [75.0, 85.0, 105.0, 113.5]
+  expect picture.green_among([85.0, 105.0]) == [85.0] and picture.has_cloud(108.0)
+
+  tab.hover(css(".clear-road"))
+  wait(500ms)
+  expect Picture { tab, van: 76.3 }.outlined_among(distances).is_empty()
+}
+
+// Whether anything as large as a tag has one of these colors.
+fn shows_any(tab: BrowserTab, colors: [TestColor]) -> Bool {
+  box = tab.bounding_box(css("canvas"))
+  for x in 0..box.width.to_int_clamped() by 25 {
+    for y in 0..box.height.to_int_clamped() by 5 {
+      if colors.has(tab.color_at(css("canvas"), F64(x), F64(y))) { return true }
+    }
+  }
+
+  false
+}
+
+// Without motion, the picture stays as it is 62 s into the trip.
+test "behind the title a line follows the van, with no green, cloud, tags or label" {
+  set_time_limit(180s)
+  tab = open_blank_tab()
+  tab.set_reduced_motion(true)
+  tab.visit("/")
+  tab.set_frame_rate(2)
+  wait(1s)
+  expect tab.name_of(css("canvas")) == "The van climbing Cowbell Saddle"
+
+  var trip = Trip(meadow, 2)
+  for _ in 0..62 * second { trip.tick() }
+  picture = Picture { tab, van: to_meters(trip.traffic.van), is_backdrop: true }
+
+  // Dr. Okafor's orange car is second in line.
+  roof = picture.spot(picture.van - 13.5, -lane, 1.87)
+  expect tab.color_at(css("canvas"), roof.x, roof.y) == TestColor { r: 242, g: 164, b: 42, a: 255 }
+  expect not picture.has_cloud(to_meters(trip.traffic.horizon) + 15.0)
+  expect not shows_any(tab, [clear_green, label_green, tag_cream])
+
+  tab.click(css("#meadow"))
+  wait(10s)
+  expect shows_any(tab, [label_green])
 }
