@@ -9,12 +9,12 @@ const after_one_pass = `{"number":417,"outcomes":[{"points":900,"stickers":["cou
 
 const not_yet_driven = `{"number":417,"outcomes":[],"cups":2,"stragglers":[]}`
 
-const old_logbook = `{"entries":{"meadow":{"best":1072,"stickers":["courtesy","intact"]}}}`
+const saved_logbook = `{"entries":{"meadow":{"best":1072,"stickers":["courtesy","intact"]}}}`
 
 fn title_with(tour: Str) -> BrowserTab {
   tab = open_title()
   tab.store(:local, "tour", tour)
-  tab.store(:local, "logbook", old_logbook)
+  tab.store(:local, "logbook", saved_logbook)
   tab.reload()
   tab.set_frame_rate(2)
   tab
@@ -61,10 +61,10 @@ test "a reload at a guest book keeps its pass, and one on the road goes back to 
     expect reading(tab, "#water small") == "Jug empty"
   }
 
-  expect tab.stored(:local, "logbook") == old_logbook
+  expect tab.stored(:local, "logbook") == saved_logbook
 }
 
-test "a tour from before there was a Floor it carries on, and it's ready at the foot of each pass" {
+test "Floor it is ready at the foot of each pass, after starting again, a reload or a summit" {
   set_time_limit(400s)
   tab = title_with(after_one_pass)
   tab.click(css("#carry-on"))

@@ -1,4 +1,5 @@
 import ./route { forest, meadow }
+import ./trip { drive_to }
 
 test "a player who does nothing is warned of each trouble before it comes" {
   var trip = Trip(meadow, 1)
@@ -21,6 +22,6 @@ test "the heater is blamed only when it's what hides the road" {
   trip.engine.switch_heater()
   trip.tick()
   expect about_line(trip) is none
-  while trip.traffic.van < 170 * meter { trip.tick() }
+  drive_to(edit trip, 170)
   expect about_line(trip) == "There's a straight ahead, but the heater has steamed up your view."
 }

@@ -4,7 +4,7 @@ import ./careless { crowded_trip, play_at_random }
 import ./engine { boiling, cold, degree }
 import ./route { Route, forest, glacier, meadow }
 import ./score
-import ./status { status_of }
+import ./status { status_of, sum_of_tags }
 import ./trip { Trip, run }
 import ./units { to_seconds }
 
@@ -86,7 +86,7 @@ fn is_at_spring(trip: Trip) -> Bool {
 // This plays at random, but never limps with the heater on, and pulls out from a spring only with a
 // full jug that it then leaves alone. It adds up the heat, the cups and the tags' figures of every
 // tick, and gives the time and the score too.
-fn summary(take trip: Trip) -> List<Int> {
+fn totals_of_random_play(take trip: Trip) -> List<Int> {
   var rng = random.new(1), heat = 0, cups = 0, figures = 0
   while not trip.is_over() {
     is_hands_off =
@@ -97,20 +97,16 @@ fn summary(take trip: Trip) -> List<Int> {
     trip.tick()
     heat += trip.engine.heat
     cups += trip.engine.cups
-    for place in 0..trip.traffic.line.size {
-      if status_of(trip, place) is :needs(meters) | :has_room(meters) | :out_of_reach(meters) {
-        figures += meters
-      }
-    }
+    figures += sum_of_tags(trip)
   }
 
   [heat, cups, figures, trip.time_taken, score.points(trip)]
 }
 
-// These answers came from the program as it was before the heater helped a limping van.
-test "a trip with no heater while limping and no hurry at a spring goes just as it always has" {
-  expect summary(Trip(meadow, 1)) == [718_437_056, 14_185, 830_416, 9125, 428]
-  expect summary(Trip(forest, 1)) == [1_308_355_302, 3615, 4_511_155, 12_969, 420]
-  expect summary(Trip(glacier, 1)) == [1_701_540_100, 8765, 2_620_821, 17_818, 820]
-  expect summary(crowded_trip(417, 6)) == [1_648_175_545, 15_197, 17_189_356, 18_246, 740]
+test "four trips of random play have exactly these heats, cups, tags, times and scores" {
+  expect totals_of_random_play(Trip(meadow, 1)) == [718_437_056, 14_185, 830_416, 9125, 428]
+  expect totals_of_random_play(Trip(forest, 1)) == [1_308_355_302, 3615, 4_511_155, 12_969, 420]
+  expect totals_of_random_play(Trip(glacier, 1)) == [1_701_540_100, 8765, 2_620_821, 17_818, 820]
+  expect totals_of_random_play(crowded_trip(417, 6))
+    == [1_648_175_545, 15_197, 17_189_356, 18_246, 740]
 }

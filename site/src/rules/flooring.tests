@@ -4,7 +4,7 @@ import ./careful { driven_to_the_top, play_well }
 import ./careless { crowded_trip, play_at_random }
 import ./route { Leg, Route, forest, glacier, meadow }
 import ./score
-import ./status { status_of }
+import ./status { status_of, sum_of_tags }
 import ./tour { Tour }
 import ./trip { Trip, drive_to, run }
 import ./units { meter, second, to_kilometers_an_hour }
@@ -167,7 +167,7 @@ test "each pass of a tour has just one, and it's back when the pass is started a
 }
 
 // This keeps its own count of the ten seconds, and looks at where the passer and the cars are.
-test "however it's played, the van goes as the ticket says, and every pass ends safely" {
+test "however it's played, it costs 10 degrees once, adds half to the speed, and leaves every pass safe" {
   set_time_limit(120s)
   seed = each(0..40)
   var rng = random.new(seed)
@@ -206,25 +206,20 @@ test "however it's played, the van goes as the ticket says, and every pass ends 
 }
 
 // Adds up every figure that's on a tag at any tick, and gives the time and the score too.
-fn summary(take trip: Trip) -> (Int, Int, Int) {
+fn totals_of_good_play(take trip: Trip) -> (Int, Int, Int) {
   var figures = 0
   while not trip.is_over() {
     trip.tick()
     if trip.ticks % second == 0 { _ = play_well(edit trip, :plays_well) }
-    for place in 0..trip.traffic.line.size {
-      if status_of(trip, place) is :needs(meters) | :has_room(meters) | :out_of_reach(meters) {
-        figures += meters
-      }
-    }
+    figures += sum_of_tags(trip)
   }
 
   (figures, trip.time_taken, score.points(trip))
 }
 
-// These answers came from the program as it was before the van could be floored.
-test "a trip on which it's never pressed has the same tags, time and score as ever" {
-  expect summary(Trip(meadow, 1)) == (600_427, 7891, 1072)
-  expect summary(Trip(forest, 1)) == (1_042_818, 11_369, 1520)
-  expect summary(Trip(glacier, 1)) == (1_206_372, 15_108, 2132)
-  expect summary(Tour(417).next_trip()) == (375_727, 8385, 1092)
+test "four trips on which it's never pressed have exactly these tags, times and scores" {
+  expect totals_of_good_play(Trip(meadow, 1)) == (600_427, 7891, 1072)
+  expect totals_of_good_play(Trip(forest, 1)) == (1_042_818, 11_369, 1520)
+  expect totals_of_good_play(Trip(glacier, 1)) == (1_206_372, 15_108, 2132)
+  expect totals_of_good_play(Tour(417).next_trip()) == (375_727, 8385, 1092)
 }

@@ -27,7 +27,7 @@ test "daylight that comes to a whole second isn't rounded up" {
   expect daylight_for([Leg { meters: 85, slope: :gentle }]) == 26 * second
 }
 
-// The limits, in the ticket's own figures.
+// The limits are written out here as numbers, so that they don't change if the code's do.
 fn expect_limits_are_kept(route: Route, day: Int) {
   expect route.summit() == (500 + 50 * day) * meter and route.drivers == 10 + 2 * day
   expect route.oncoming_gap == (17 - day) * second and route.classic is none
@@ -41,7 +41,7 @@ fn expect_limits_are_kept(route: Route, day: Int) {
 
   turnouts = route.turnouts()
 
-  // This isn't one of the ticket's limits, but it's the most that the map is tested with.
+  // No rule sets this limit, but it's the most that the map is tested with.
   expect turnouts.size <= 6
   expect turnouts.any(turnout => turnout.stop == :spring)
   expect turnouts[0].at <= 300 * meter
@@ -79,7 +79,7 @@ test "over tours 1 to 100, each day is steeper than the last, and has every land
 }
 
 // Saved tours, and friends' scores, rely on a number's roads never changing.
-test "tour 417 starts on the road that it always has" {
+test "tour 417 starts on Mitten Saddle, which has exactly these legs" {
   first = road(417, 0)
   expect (first.title, first.landscape, first.daylight) == ("Mitten Saddle", :glacier, 163 * second)
   expect first.legs == [

@@ -1,6 +1,7 @@
 // These play whole trips, so they also check that each pass can be won, and can be lost.
 import ./careful { driven_to_the_top }
 import ./route { Route, forest, glacier, meadow }
+import ./trip { drive_to }
 import ./units { meter }
 
 fn finished(route: Route, seed: Int, is_played_well: Bool) -> Trip {
@@ -38,11 +39,11 @@ test "a van that's over the top by sunset is home by dusk, though a pass ends af
   while trip.ticks < 88 * second { trip.tick() }
   trip.engine.switch_heater()
   trip.signal()
-  while trip.traffic.van < 509 * meter { trip.tick() }
+  drive_to(edit trip, 509)
 
   milk_truck = trip.traffic.line[0].number
   trip.wave(milk_truck)
-  while trip.traffic.van < 510 * meter { trip.tick() }
+  drive_to(edit trip, 510)
   to_spare = 155 * second - trip.ticks
   while not trip.is_over() { trip.tick() }
   expect trip.guests[milk_truck].way == :passed and trip.ticks > trip.route.daylight

@@ -1,12 +1,25 @@
 import random
 import ./careless { play_at_random }
 import ./route { Classic, forest, glacier, meadow }
+import ./trip { run }
 import ./units { second }
 
 fn status_after(trip: Trip, seconds: Int) -> Status {
   var later = copy trip
-  for _ in 0..seconds * second { later.tick() }
+  run(edit later, seconds)
   status_of(later, 0)
+}
+
+// Adds up the figures on all the tags.
+pub fn sum_of_tags(trip: Trip) -> Int {
+  var sum = 0
+  for place in 0..trip.traffic.line.size {
+    if status_of(trip, place) is :needs(meters) | :has_room(meters) | :out_of_reach(meters) {
+      sum += meters
+    }
+  }
+
+  sum
 }
 
 test "a tag is green only on the first pass, and only while there's room" {

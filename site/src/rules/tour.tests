@@ -3,7 +3,7 @@ import ./careful { Habit, driven_to_the_top }
 import ./careless { play_at_random }
 import ./cupboards { Cupboard }
 import ./status { status_of }
-import ./trip { at_the_top_with_a_car_behind }
+import ./trip { at_the_top_with_a_car_behind, run_ticks }
 import ./units { meter, second }
 
 fn played_out(number: TourNumber, habit: Habit) -> Tour {
@@ -67,7 +67,7 @@ test "a car that follows with 4 s of patience honks 4 s in, unless it's waved pa
     .after(driven_to_the_top(at_the_top_with_a_car_behind(), :does_nothing))
   var trip = tour.next_trip()
   expect trip.engine.cups == 1
-  for _ in 1..4 * second { trip.tick() }
+  run_ticks(edit trip, 4 * second - 1)
   expect names_in_line(trip) == ["Dr. Okafor"] and honkers(edit trip).is_empty()
 
   var waved_past = copy trip

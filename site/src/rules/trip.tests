@@ -2,8 +2,10 @@ import ./careless { play_at_random }
 import ./route { forest, glacier, meadow }
 import ./score
 
-pub fn run(edit trip: Trip, seconds: Int) {
-  for _ in 0..seconds * second { trip.tick() }
+pub fn run(edit trip: Trip, seconds: Int) { run_ticks(edit trip, seconds * second) }
+
+pub fn run_ticks(edit trip: Trip, ticks: Int) {
+  for _ in 0..ticks { trip.tick() }
 }
 
 pub fn drive_to(edit trip: Trip, meters: Int) {
@@ -251,7 +253,7 @@ test "whatever's pressed at the top, the score never falls and no sticker is los
 
 test "a false wave that ends a driver's patience gets a honk, and a later one is just refused" {
   var trip = Trip(meadow, 1)
-  for _ in 0..43 * second / 2 { trip.tick() }
+  run_ticks(edit trip, 43 * second / 2)
   trip.wave(0)
   expect trip.take_events() == [:lost_patience(0)] and trip.just_refused() == 0
 

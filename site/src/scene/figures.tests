@@ -1,5 +1,6 @@
 import ../rules/route { meadow }
 import ../rules/tour { Tour }
+import ../rules/trip { run, run_ticks }
 import ../rules/units { meter, second }
 
 test "an oncoming car is drawn only once it's nearer than the horizon" {
@@ -15,9 +16,9 @@ test "an oncoming car is drawn only once it's nearer than the horizon" {
 test "a passer is drawn in the other lane while it's beside the van" {
   course = Course(meadow)
   var trip = Trip(meadow, 1)
-  for _ in 0..10 * second { trip.tick() }
+  run(edit trip, 10)
   trip.wave(0)
-  for _ in 0..36 { trip.tick() }
+  run_ticks(edit trip, 36)
   beside_van = course.place(to_meters(trip.traffic.van), left: lane)
   expect (followers(course, trip)[0].pose.origin - beside_van).length() < 0.2
 }
@@ -38,7 +39,7 @@ test "the quickest passers pull out without clipping the truck in front" {
 
 test "those who follow you onto the next pass keep their paint, though the first has got past" {
   var trip = Tour(417).next_trip()
-  for _ in 0..8 * second { trip.tick() }
+  run(edit trip, 8)
   trip.wave(0)
   while not trip.is_over() { trip.tick() }
   looks = [trip, Tour(417).after(trip).next_trip()].map(

@@ -1,9 +1,10 @@
 import ../rules/route { meadow }
+import ../rules/trip { run, run_ticks }
 
 test "a driver who has passed drives on from where the pass ended, and into the cloud" {
   course = Course(meadow)
   var trip = Trip(meadow, 1)
-  for _ in 0..10 * second { trip.tick() }
+  run(edit trip, 10)
   trip.wave(0)
   while trip.traffic.pass?.ticks_left != 1 { trip.tick() }
   last_seen = figures.followers(course, trip)[0].middle()
@@ -14,18 +15,18 @@ test "a driver who has passed drives on from where the pass ended, and into the 
   expect (figures_for(course, trip, happening)[0].middle() - last_seen).length() < 0.3
   expect speech(trip, event) == ("Thank you! ♥", tags.plain)
 
-  for _ in 0..lifetime { trip.tick() }
+  run_ticks(edit trip, lifetime)
   expect figures_for(course, trip, happening).is_empty()
 }
 
 test "a driver whose patience is ended by a false wave honks, and answers the next one in words" {
   var trip = Trip(meadow, 1)
-  for _ in 0..43 * second / 2 { trip.tick() }
+  run_ticks(edit trip, 43 * second / 2)
   for words in ["HONK! HONK!", "Not in that gap!"] {
     while trip.traffic.answer(0) != :too_short { trip.tick() }
     _ = trip.take_events()
     trip.wave(0)
     expect trip.take_events().filter_map(event => speech(trip, event)) == [(words, tags.red)]
-    for _ in 0..second { trip.tick() }
+    run(edit trip, 1)
   }
 }

@@ -2,6 +2,7 @@ import page { Rect }
 import random
 import ../rules/careless { crowded_trip, play_at_random }
 import ../rules/route { forest, glacier, meadow }
+import ../rules/trip { run }
 import ../rules/units { second, to_meters }
 import ./course { Course }
 import ./screens { covers_on, is_in_picture, is_in_sight, picture_sizes }
@@ -11,7 +12,7 @@ test "a click on any vehicle or on its tag means that driver" {
   size = each(pixel(1280.0, 600.0), pixel(390.0, 500.0))
   course = Course(meadow)
   var trip = Trip(meadow, 1)
-  for _ in 0..each(45, 82, 120) * second { trip.tick() }
+  run(edit trip, each(45, 82, 120))
 
   camera = Camera(course, to_meters(trip.traffic.van), size, 1.2)
   vehicles = figures.all(course, trip).filter(figure => camera.sees(figure.middle(), 0.0))
@@ -28,7 +29,7 @@ test "a click on any vehicle or on its tag means that driver" {
 fn on_phone(seconds: Int) -> (Camera, List<Figure>) {
   course = Course(meadow)
   var trip = Trip(meadow, 1)
-  for _ in 0..seconds * second { trip.tick() }
+  run(edit trip, seconds)
   camera = Camera(course, to_meters(trip.traffic.van), pixel(390.0, 518.0), 1.0)
   (camera, figures.all(course, trip))
 }

@@ -5,7 +5,7 @@ import test_tabs { BoundingBox, BrowserTab, TestColor, css, open_blank_tab, wait
 import ../playing { names_in_line, needs, reading, set_off }
 import ../rules/route { Classic, Route, forest, meadow }
 import ../rules/status { status_of }
-import ../rules/trip { Trip }
+import ../rules/trip { Trip, run, run_ticks }
 import ../rules/units { second, to_meters }
 import ../scene/camera { Camera }
 import ../scene/course { Course, lane }
@@ -131,7 +131,7 @@ test "each driver has a tag, and a click on the second one's means the second dr
   tab = set_off()
   wait(20s)
   var trip = Trip(meadow, 1)
-  for _ in 0..20 * second { trip.tick() }
+  run(edit trip, 20)
   shown = Picture { tab, van: 74.2 }.tags(trip)
 
   // This looks just above each tag's writing. Zuzu's is green, as there's just the 18 m for it.
@@ -152,7 +152,7 @@ test "a tag's writing can be seen, and fills its pill but for the margins" {
   tab = set_off()
   wait(10s)
   var trip = Trip(meadow, 1)
-  for _ in 0..10 * second { trip.tick() }
+  run(edit trip, 10)
   center = Picture { tab }.tags(trip)[0].center
 
   // Zuzu's tag is white on green, and this reads the row just below its middle.
@@ -175,7 +175,7 @@ test "each of the ten digits is painted as itself, and a milk truck behind the v
   var trip = Trip(meadow, 1), figures_read = List<Text>()
   for seconds in 1..=30 {
     wait(1s)
-    for _ in 0..second { trip.tick() }
+    run(edit trip, 1)
     if seconds is not 20 | 25 | 27 | 28 | 30 { continue }
 
     shown = Picture { tab, van: to_meters(trip.traffic.van) }.tags(trip)
@@ -211,7 +211,7 @@ fn trip_like(tab: BrowserTab, route: Route, seconds: Int) -> Trip {
   figures_shown = needs(tab)
   for seed in 0..200 {
     var trip = Trip(route, seed)
-    for _ in 0..seconds * second { trip.tick() }
+    run(edit trip, seconds)
     labels = List.filled_by(trip.traffic.line.size, place => status_of(trip, place).label())
     if labels == figures_shown { return trip }
   }
@@ -265,7 +265,7 @@ test "a tag that's out of reach is dark and struck out, and an ordinary one isn'
   tab = set_off()
   wait(26500ms)
   var trip = Trip(meadow, 1)
-  for _ in 0..53 * second / 2 { trip.tick() }
+  run_ticks(edit trip, 53 * second / 2)
   shown = Picture { tab, van: to_meters(trip.traffic.van) }.tags(trip)
   expect needs(tab) == ["18 m", "40 m", "116 m"]
 
@@ -293,7 +293,7 @@ test "the exhaust pours black smoke just while the van is floored" {
   var trip = Trip(meadow, 1)
   for seconds in 1..=13 {
     wait(1s)
-    for _ in 0..second { trip.tick() }
+    run(edit trip, 1)
     picture = Picture { tab, van: to_meters(trip.traffic.van) }
     expect picture.has_black_smoke() == (3 <= seconds < 12)
     if seconds == 2 {
@@ -351,7 +351,7 @@ test "behind the title a line follows the van, with no green, cloud, tags or lab
   expect tab.name_of(css("canvas")) == "The van climbing Cowbell Saddle"
 
   var trip = Trip(meadow, 2)
-  for _ in 0..62 * second { trip.tick() }
+  run(edit trip, 62)
   picture = Picture { tab, van: to_meters(trip.traffic.van), is_backdrop: true }
 
   // Dr. Okafor's orange car is second in line.

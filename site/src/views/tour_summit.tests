@@ -5,8 +5,7 @@ import ../playing {
 }
 import ../rules/careful { play_well }
 import ../rules/score
-import ../rules/trip { Trip }
-import ../rules/units { second }
+import ../rules/trip { Trip, run }
 
 with test_tabs
 
@@ -72,7 +71,7 @@ fn after_six_passes(number: Int) -> Text {
 fn drive_well(tab: BrowserTab, take trip: Trip) -> Trip {
   while not trip.is_over() {
     wait(1s)
-    for _ in 0..second { trip.tick() }
+    run(edit trip, 1)
     if trip.is_over() { break }
     for key in play_well(edit trip, :plays_well) { tab.press(key) }
   }
