@@ -1,30 +1,10 @@
-import ../rules/route { Route, forest, glacier, meadow }
-
-// These play whole trips, and look at where the vehicles are drawn, which no proof covers.
-import random
-import ../rules/careless { crowded_trip, play_at_random }
-import ../rules/units { second }
+// These play whole trips, and look at where things are drawn, which no proof covers.
+import ../rules/careless { crowded_trip }
+import ../rules/route { forest, glacier, meadow }
 import ./course { lane }
 import ./screens { covers_on, is_in_sight, picture_sizes }
 import ./space { pixel }
-
-// Calls `look` twelve times a second, with the drivers who've lately got past.
-fn watch_trip(take trip: Trip, seed: Int, look: fn(Course, Trip, [Happening])) {
-  course = Course(trip.route)
-  var rng = random.new(seed), departures = List<Happening>()
-  while not trip.is_over() {
-    play_at_random(edit trip, edit rng)
-    trip.tick()
-    for event in trip.take_events() {
-      if event is :departed(_) {
-        departures.push(Happening { event, tick: trip.ticks, van: trip.traffic.van })
-      }
-    }
-
-    departures.retain(happening => trip.ticks - happening.tick < happenings.lifetime)
-    if trip.ticks % 5 == 0 { look(course, trip, departures) }
-  }
-}
+import ./watching { Watch }
 
 fn half_width(figure: Figure) -> F64 { min(figure.length / 4.0, 1.3) }
 
@@ -52,43 +32,43 @@ test "nor are they on a tour's roads, with the longest line that can follow you"
 }
 
 fn expect_nothing_touches(take start: Trip, seed: Int) {
-  watch_trip(start, seed, (course, trip, departures) => {
-    vehicles = figures.all(course, trip)
-      + departures.flat_map(happening => happenings.figures_for(course, trip, happening))
+  var watch = Watch(start, seed, interval: 5)
+  while watch.play_on() {
+    departures = watch.recent.filter(happening => happening.event is :departed(_))
+    vehicles = watch.vehicles()
+      + departures.flat_map(it => happenings.figures_for(watch.course, watch.trip, it))
     for i, figure in vehicles {
       for other in vehicles[..i] { expect not are_touching(figure, other) }
     }
-  })
+  }
 }
 
 test "each car that's in view, and each driver in the line, is drawn where the rules have them" {
   set_time_limit(120s)
-  watch_trip(
-    each(Trip(meadow, 1), Trip(forest, 1), Trip(glacier, 1), crowded_trip(1, 6)),
-    1,
-    (course, trip, _) => {
-      (traffic, vehicles) = (trip.traffic, figures.all(course, trip))
-      for car in traffic.oncoming {
-        drawn = vehicles.first_where(
-          figure => figure.number is none and stands_at(course, figure, car.at + 2100, lane)
-        )
-        expect (drawn is not none) == (car.at < traffic.horizon)
-        if car.at < traffic.horizon - 3000 { expect drawn?.opacity == 1.0 }
+  start = each(Trip(meadow, 1), Trip(forest, 1), Trip(glacier, 1), crowded_trip(1, 6))
+  var watch = Watch(start, 1, interval: 5)
+  while watch.play_on() {
+    (course, traffic, vehicles) = (watch.course, watch.trip.traffic, watch.vehicles())
+    for car in traffic.oncoming {
+      drawn = vehicles.first_where(
+        figure => figure.number is none and stands_at(course, figure, car.at + 2100, lane)
+      )
+      expect (drawn is not none) == (car.at < traffic.horizon)
+      if car.at < traffic.horizon - 3000 { expect drawn?.opacity == 1.0 }
+    }
+
+    for place, follower in traffic.line {
+      // A wedding party is three cars, and the second is at its middle.
+      own = vehicles.filter(figure => figure.number == follower.number)
+      central = own[own.size / 2]
+      (lead, left) = match traffic.pass {
+        some(pass) if pass.place == place => (pass.lead(), central.left)
+        else => (-follower.behind, -lane)
       }
 
-      for place, follower in traffic.line {
-        // A wedding party is three cars, and the second is at its middle.
-        own = vehicles.filter(figure => figure.number == follower.number)
-        central = own[own.size / 2]
-        (lead, left) = match traffic.pass {
-          some(pass) if pass.place == place => (pass.lead(), central.left)
-          else => (-follower.behind, -lane)
-        }
-
-        expect stands_at(course, central, traffic.van + lead - follower.kind.length / 2, left)
-      }
-    },
-  )
+      expect stands_at(course, central, traffic.van + lead - follower.kind.length / 2, left)
+    }
+  }
 }
 
 // It's a little wider than in a wide font.
@@ -109,7 +89,7 @@ fn has_room_for(text: Str, size: Pixel, is_tour: Bool, taken: [Rect]) -> Bool {
 test "the label is clear of the tags, and speech of both wherever there's room, on any screen" {
   set_time_limit(300s)
   number = each(1..=10)
-  var trip = match number {
+  trip = match number {
     8 => Trip(meadow, 1)
     9 => Trip(forest, 1)
     10 => Trip(glacier, 1)
@@ -117,24 +97,15 @@ test "the label is clear of the tags, and speech of both wherever there's room, 
   }
 
   (scene, is_tour) = (Scene(trip.route), trip.route.classic is none)
-  var rng = random.new(number), recent = List<Happening>(), speeches = 0
-  while not trip.is_over() {
-    play_at_random(edit trip, edit rng)
-    trip.tick()
-    for event in trip.take_events() {
-      recent.push(Happening { event, tick: trip.ticks, van: trip.traffic.van })
-    }
-
-    recent.retain(happening => trip.ticks - happening.tick < 3 * second)
-    if trip.ticks % second != 0 { continue }
-
-    vehicles = figures.all(scene.course, trip)
+  var watch = Watch(trip, number), speeches = 0
+  while watch.play_on() {
+    vehicles = watch.vehicles()
     for size in picture_sizes {
-      (covers, pull_back) = (covers_on(size, is_tour: is_tour), 1.0 + 0.35 * rng.float())
+      (covers, pull_back) = (covers_on(size, is_tour: is_tour), watch.random_pull_back())
       framing = Framing { size, covers, pull_back, pointed_out: none, is_backdrop: false }
-      camera = Camera(scene.course, to_meters(trip.traffic.van), size, pull_back)
+      camera = watch.camera(size, pull_back)
       shown = tags.arrange(camera, vehicles, covers)
-      pills = scene.place_pills(camera, framing, trip, recent, shown, size_of)
+      pills = scene.place_pills(camera, framing, watch.trip, watch.recent, shown, size_of)
 
       var figures_shown = shown.map(tag => tag.rect())
       if pills.first_where(pill => pill.text.ends_with(" m clear")) is some(label) {

@@ -1,12 +1,12 @@
 import page { Rect }
-import random
-import ../rules/careless { crowded_trip, play_at_random }
+import ../rules/careless { crowded_trip }
 import ../rules/route { forest, glacier, meadow }
 import ../rules/trip { run }
 import ../rules/units { second, to_meters }
 import ./course { Course }
 import ./screens { covers_on, is_in_picture, is_in_sight, picture_sizes }
 import ./space { Point }
+import ./watching { Watch }
 
 test "a click on any vehicle or on its tag means that driver" {
   size = each(pixel(1280.0, 600.0), pixel(390.0, 500.0))
@@ -57,24 +57,19 @@ test "a tap that just misses a motorcycle still means it, and one further off do
   expect driver_at(spots, rider - pixel(35.0, 0.0)) is none
 }
 
-// Calls `look` once a second through a trip of random play, on each shape of screen.
-fn watch_trips(look: fn(Camera, [Figure])) {
-  route = each(meadow, forest, glacier)
-  course = Course(route)
-  var trip = Trip(route, 1), rng = random.new(1)
-  while not trip.is_over() {
-    play_at_random(edit trip, edit rng)
-    trip.tick()
-    if trip.ticks % second != 0 { continue }
+// Calls `look` once a second through each of the three passes, on each shape of screen.
+fn on_each_screen(look: fn(Camera, [Figure])) {
+  var watch = Watch(Trip(each(meadow, forest, glacier), 1), 1)
+  while watch.play_on() {
     for size in [pixel(1280.0, 635.0), pixel(390.0, 518.0), pixel(667.0, 255.0)] {
-      look(Camera(course, to_meters(trip.traffic.van), size, 1.2), figures.all(course, trip))
+      look(watch.camera(size, 1.2), watch.vehicles())
     }
   }
 }
 
 test "a click anywhere on a tag means its driver" {
   set_time_limit(120s)
-  watch_trips((camera, vehicles) => {
+  on_each_screen((camera, vehicles) => {
     shown = arrange(camera, vehicles, covers_on(camera.size))
     spots = targets(camera, vehicles, shown)
     for tag in shown {
@@ -121,7 +116,7 @@ fn places_on(figure: Figure) -> List<Point> {
 
 test "a click on any part of a vehicle that's in plain view means its driver" {
   set_time_limit(120s)
-  watch_trips((camera, vehicles) => {
+  on_each_screen((camera, vehicles) => {
     shown = arrange(camera, vehicles, covers_on(camera.size))
     spots = targets(camera, vehicles, shown)
     for figure in vehicles {
@@ -154,16 +149,13 @@ test "they keep in sight on a tour's roads too, behind the longest line that can
 }
 
 fn expect_tags_keep_in_sight(take trip: Trip, is_idle: Bool) {
-  (course, is_tour) = (Course(trip.route), trip.route.classic is none)
-  var rng = random.new(2)
-  while not trip.is_over() {
-    if not is_idle { play_at_random(edit trip, edit rng) }
-    trip.tick()
-    if trip.ticks % second != 0 { continue }
-
-    vehicles = figures.all(course, trip)
+  is_tour = trip.route.classic is none
+  var watch = Watch(trip, 2, is_idle: is_idle)
+  while watch.play_on() {
+    (line, vehicles) = (watch.trip.traffic.line, watch.vehicles())
     for size in picture_sizes {
-      camera = Camera(course, to_meters(trip.traffic.van), size, 1.0 + 0.35 * rng.float())
+      pull_back = watch.random_pull_back()
+      camera = watch.camera(size, pull_back)
       shown = arrange(camera, vehicles, covers_on(size, is_tour: is_tour))
       pills = shown.map(tag => Rect {
         x: tag.center.x - 32.0,
@@ -177,7 +169,7 @@ fn expect_tags_keep_in_sight(take trip: Trip, is_idle: Bool) {
           and not pills[..i].any(other => other.overlaps(pill))
       }
 
-      for follower in trip.traffic.line[..min(4, trip.traffic.line.size)] {
+      for follower in line[..min(4, line.size)] {
         own = vehicles.filter(figure => figure.number == follower.number)
         if own.all(figure => is_wholly_in_picture(camera, figure)) {
           expect shown.any(tag => tag.number == follower.number)
