@@ -1,6 +1,6 @@
 // The advice that the page gives, on drives that anyone can repeat.
 import test_tabs { BrowserTab, css, wait }
-import ./playing { ask_for_tour, names_in_line, needs, open_title, reading, set_off }
+import ./playing { ask_for_tour, names_in_line, needs, open_title, reading, set_off, small_window }
 
 with test_tabs
 
@@ -42,8 +42,7 @@ test "a tour's pass doesn't teach, though it has Cowbell Saddle's landscape" {
 
 test "the advice leads a long line into a turnout, and the van out again" {
   set_time_limit(180s)
-  tab = set_off()
-  tab.resize(390, 700)
+  tab = set_off(window: small_window)
   wait(73s)
   expect advice(tab) == "A turnout is coming up. Pull in to let them all by."
   tab.press("t")
@@ -56,8 +55,7 @@ test "the advice leads a long line into a turnout, and the van out again" {
 
 test "with an empty jug and a hot radiator, the advice is to try the heater, until it's on" {
   set_time_limit(180s)
-  tab = set_off(route: :glacier)
-  tab.resize(390, 700)
+  tab = set_off(route: :glacier, window: small_window)
   for pause in [20s, 13s] {
     wait(pause)
     tab.press("w")

@@ -1,5 +1,5 @@
 import test_tabs { becomes_true, css, wait }
-import ./playing { names_in_line, needs, reading, set_off }
+import ./playing { names_in_line, needs, reading, set_off, small_window }
 
 with test_tabs
 
@@ -106,8 +106,7 @@ test "a stop at the spring lets everyone by and refills the jug" {
 
 test "the van drives off from a spring with two cups, though one was poured as it waited to go" {
   set_time_limit(180s)
-  tab = set_off()
-  tab.resize(390, 700)
+  tab = set_off(window: small_window)
   wait(30s)
   for key in ["w", "t"] { tab.press(key) }
   expect becomes_true(1m, () => tab.has_text(css("#turnout"), "Pull out"))
@@ -122,8 +121,7 @@ test "the van drives off from a spring with two cups, though one was poured as i
 
 test "beyond the last turnout there's no pulling in, and the sunset clock runs out" {
   set_time_limit(180s)
-  tab = set_off()
-  tab.resize(390, 700)
+  tab = set_off(window: small_window)
   wait(150s)
   for _ in 0..2 {
     expect tab.has_text(css("#turnout"), "Pull in") and tab.is_disabled(css("#turnout"))

@@ -1,13 +1,19 @@
 // Stopping a tour for the night, and carrying on.
 import test_tabs { BrowserTab, css, wait }
-import ./playing { ask_for_tour, names_in_line, open_title, plate, reading, wait_for_summit }
+import ./playing {
+  ask_for_tour, names_in_line, open_title, plate, reading, tour_json, wait_for_summit,
+}
 
 with test_tabs
 
-// Tour 417 after a first pass of 900 points, with one cup of water and a milk truck behind it.
-const after_one_pass = `{"number":417,"outcomes":[{"points":900,"stickers":["courtesy","daylight"]}],"cups":1,"stragglers":[{"spent":600,"driver":{"name":"Big Ueli","kind":"milk_truck","patience":54,"errand":"Hauling the morning milk","thanks":"Fresh.","complaint":"Cheese."}}]}`
+const big_ueli = `{"spent":600,"driver":{"name":"Big Ueli","kind":"milk_truck","patience":54,"errand":"Hauling the morning milk","thanks":"Fresh.","complaint":"Cheese."}}`
 
-const not_yet_driven = `{"number":417,"outcomes":[],"cups":2,"stragglers":[]}`
+// A tour after a first pass of 900 points, with a milk truck behind the van.
+fn after_one_pass(number: Int = 417, stickers: Str = "courtesy daylight", cups: Int = 1) -> Text {
+  tour_json(number, [(900, stickers)], cups: cups, stragglers: big_ueli)
+}
+
+const not_yet_driven = tour_json(417, [])
 
 const saved_logbook = `{"entries":{"meadow":{"best":1072,"stickers":["courtesy","intact"]}}}`
 
@@ -32,7 +38,7 @@ fn foot(tab: BrowserTab) -> (Text, List<Text>, Text) {
 
 test "a reload at a guest book keeps its pass, and one on the road goes back to the foot" {
   set_time_limit(400s)
-  tab = title_with(after_one_pass)
+  tab = title_with(after_one_pass())
   tab.click(css("#carry-on"))
   wait_for_summit(tab)
   total = 900 + (reading(tab, ".total dd").to_int() else panic("the score should be a number"))
@@ -66,7 +72,7 @@ test "a reload at a guest book keeps its pass, and one on the road goes back to 
 
 test "Floor it is ready at the foot of each pass, after starting again, a reload or a summit" {
   set_time_limit(400s)
-  tab = title_with(after_one_pass)
+  tab = title_with(after_one_pass())
   tab.click(css("#carry-on"))
   for next in ["start again", "reload", "drive on"] {
     tab.press("f")
@@ -91,16 +97,15 @@ test "Floor it is ready at the foot of each pass, after starting again, a reload
 
 test "after passes of 900 and 1,100 points, the title offers the third with a total of 2,000" {
   set_time_limit(120s)
-  tab = title_with(
-    after_one_pass.replace(`}],"cups"`, `},{"points":1100,"stickers":["courtesy"]}],"cups"`)
-  )
+  passes = [(900, "courtesy daylight"), (1100, "courtesy")]
+  tab = title_with(tour_json(417, passes, cups: 1, stragglers: big_ueli))
   expect offer(tab) == "Carry on with tour 417 Pass 3 of 7 · Total 2,000"
   expect tab.name_of(css("#carry-on .marks")) == "1 black mark"
 }
 
 test "an unfinished tour outlasts a bad number, a refusal to replace it, and one of the three passes" {
   set_time_limit(400s)
-  tab = title_with(after_one_pass)
+  tab = title_with(after_one_pass())
   for typed in ["0", "100000", "4.5", "abc"] {
     ask_for_tour(tab, typed)
     expect tab.count(css("#tour [role=alert]")) == 1 and tab.count(css("dialog")) == 0
@@ -115,7 +120,7 @@ test "an unfinished tour outlasts a bad number, a refusal to replace it, and one
   tab.click("Choose a pass")
   expect offer(tab) == "Carry on with tour 417 Pass 2 of 7 · Total 900"
   expect tab.count(css(".best-tour")) == 0
-  expect tab.stored(:local, "tour") == after_one_pass
+  expect tab.stored(:local, "tour") == after_one_pass()
   expect reading(tab, "#meadow .best") == "Best 1,072" and tab.count(css("#meadow .missing")) == 1
 
   ask_for_tour(tab, "5")
@@ -186,7 +191,7 @@ test "a yes about tour 417 doesn't give up a tour that another tab has started s
 test "a yes about tour 417 still holds once another tab has driven on with it, or ended it" {
   set_time_limit(400s)
   has_ended = each(false, true)
-  with_two_marks = after_one_pass.replace(`"courtesy","daylight"`, "")
+  with_two_marks = after_one_pass(stickers: "")
   first = title_with(if has_ended { with_two_marks } else { not_yet_driven })
   other = leave_question_open(first)
   other.click(css("#carry-on"))
@@ -207,11 +212,11 @@ test "a yes about tour 417 still holds once another tab has driven on with it, o
 test "the question is about the tour that's really saved, even one that this tab hasn't heard of" {
   set_time_limit(120s)
   tab = open_title()
-  tab.store(:local, "tour", after_one_pass, is_heard: false)
+  tab.store(:local, "tour", after_one_pass(), is_heard: false)
   ask_for_tour(tab, "5")
   expect tab.is_visible("Give up tour 417?")
 
-  tour_9 = after_one_pass.replace("417", "9")
+  tour_9 = after_one_pass(number: 9)
   tab.store(:local, "tour", tour_9, is_heard: false)
   tab.click("Start tour 5")
   expect tab.is_visible("Give up tour 9?")
@@ -222,16 +227,16 @@ test "the question is about the tour that's really saved, even one that this tab
 
 test "a double click on one question's yes doesn't answer the next" {
   set_time_limit(120s)
-  tab = title_with(after_one_pass)
+  tab = title_with(after_one_pass())
   ask_for_tour(tab, "5")
-  tab.store(:local, "tour", after_one_pass.replace("417", "9"))
+  tab.store(:local, "tour", after_one_pass(number: 9))
   tab.double_click("Start tour 5")
   expect tab.is_visible("Give up tour 9?")
 }
 
 test "a saved tour that can't be read is dropped, and a new one starts with no question" {
   set_time_limit(120s)
-  tab = title_with(each(after_one_pass[..60], "[]", after_one_pass.replace(`"cups":1`, `"cups":9`)))
+  tab = title_with(each(after_one_pass()[..60], "[]", after_one_pass(cups: 9)))
   expect offer(tab) == "" and reading(tab, "#meadow .best") == "Best 1,072"
   ask_for_tour(tab, "5")
   tab.reload()
@@ -248,7 +253,7 @@ test "a tour that can't be read leaves the best one alone" {
 
 test "of two tabs that drive the same pass at once, only the first to the top counts it" {
   set_time_limit(400s)
-  first = title_with(after_one_pass)
+  first = title_with(after_one_pass())
   first.click(css("#carry-on"))
   wait(5s)
   other = open_title()
@@ -265,9 +270,9 @@ test "of two tabs that drive the same pass at once, only the first to the top co
 
 test "starting again goes to the title if another tab has replaced the tour" {
   set_time_limit(120s)
-  tab = title_with(after_one_pass)
+  tab = title_with(after_one_pass())
   tab.click(css("#carry-on"))
-  tab.store(:local, "tour", after_one_pass.replace("417", "5"))
+  tab.store(:local, "tour", after_one_pass(number: 5))
   tab.press("p")
   tab.click("Start again")
   expect offer(tab) == "Carry on with tour 5 Pass 2 of 7 · Total 900"
@@ -275,7 +280,7 @@ test "starting again goes to the title if another tab has replaced the tour" {
 
 test "a tour goes on when the browser can't save it" {
   set_time_limit(400s)
-  tab = title_with(after_one_pass)
+  tab = title_with(after_one_pass())
   tab.set_storage_full(true)
   ask_for_tour(tab, "5")
   tab.click("Start tour 5")
@@ -286,7 +291,7 @@ test "a tour goes on when the browser can't save it" {
 
 test "a tour stands up to random clicks, keys and reloads" {
   set_time_limit(180s)
-  tab = title_with(after_one_pass)
+  tab = title_with(after_one_pass())
   tab.click(css("#carry-on"))
   tab.run_random_steps(40)
   expect tab.is_visible(css("canvas"))

@@ -2,19 +2,21 @@
 import test_tabs { BoundingBox, BrowserTab, becomes_true, css, open_blank_tab, open_tab, wait }
 import ./rules/route { Classic }
 
-// Starts up a pass. Frames are slow to paint without a GPU, so there are only two a second.
-pub fn set_off(route: Classic = :meadow) -> BrowserTab {
+// A small window is quicker to paint.
+pub const small_window = (390, 700)
+
+// Frames are slow to paint without a GPU, so there are only two a second.
+pub fn open_title(window: (Int, Int) = small_window) -> BrowserTab {
   tab = open_tab("/")
   tab.set_frame_rate(2)
-  tab.click(css("#{route.name}"))
+  tab.resize(window.0, window.1)
   tab
 }
 
-// Opens the title in a small window, which is quicker to paint.
-pub fn open_title() -> BrowserTab {
-  tab = open_tab("/")
-  tab.set_frame_rate(2)
-  tab.resize(390, 700)
+// Starts up one of the three passes.
+pub fn set_off(route: Classic = :meadow, window: (Int, Int) = (1280, 800)) -> BrowserTab {
+  tab = open_title(window: window)
+  tab.click(css("#{route.name}"))
   tab
 }
 
@@ -26,6 +28,18 @@ pub fn open_phone(width: Int, height: Int) -> BrowserTab {
   tab.set_frame_rate(2)
   tab.resize(width, height)
   tab
+}
+
+// A tour as the browser keeps it, with each pass's points and the names of its stickers. It's
+// spelled out here, so that the tests fail if what players have saved stops opening.
+pub fn tour_json(number: Int, passes: [(Int, Str)], cups: Int = 2, stragglers: Str = "") -> Text {
+  outcomes = passes.map(((points, stickers)) => {
+    names = stickers.words().list().map(name => "\"{name}\"")
+    "\{\"points\":{points},\"stickers\":[{names.join(",")}]}"
+  })
+
+  "\{\"number\":{number},\"outcomes\":[{outcomes.join(",")}],\"cups\":{cups},"
+    + "\"stragglers\":[{stragglers}]}"
 }
 
 pub fn ask_for_tour(tab: BrowserTab, typed: Str) {
@@ -55,4 +69,12 @@ pub fn is_inside(inner: BoundingBox, outer: BoundingBox) -> Bool {
     and inner.y > outer.y - 0.5
     and inner.x + inner.width < outer.x + outer.width + 0.5
     and inner.y + inner.height < outer.y + outer.height + 0.5
+}
+
+pub fn are_apart(boxes: [BoundingBox]) -> Bool {
+  for i, box in boxes {
+    if boxes[..i].any(other => other.overlaps(box)) { return false }
+  }
+
+  true
 }

@@ -19,7 +19,12 @@ pub type Watch {
 }
 
 // It stops every `interval` ticks. An idle player presses nothing.
-pub fn Watch.new(take trip: Trip, seed: Int, interval: Int = second, is_idle: Bool = false) -> Watch {
+pub fn Watch.new(
+  take trip: Trip,
+  seed: Int,
+  interval: Int = second,
+  is_idle: Bool = false,
+) -> Watch {
   Watch { course: Course(trip.route), trip, interval, is_idle, rng: random.new(seed) }
 }
 

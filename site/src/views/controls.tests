@@ -1,5 +1,5 @@
 import test_tabs { BrowserTab, css, wait }
-import ../playing { is_inside, reading, set_off }
+import ../playing { are_apart, is_inside, reading, set_off }
 import ../rules/cupboards { Cupboard }
 
 with test_tabs
@@ -37,10 +37,10 @@ test "in a window of any size, each control is big enough to press and has its o
     tab.resize(width, height)
     boxes = tab.bounding_boxes(css(".controls button, .driver"))
     expect boxes.size == 8 and not tab.overflows_horizontally(css("html, .panel, .control"))
-    for i, box in boxes {
+    expect are_apart(boxes)
+    for box in boxes {
       expect box.width >= 40.0 and box.height >= 40.0
       expect box.x + box.width <= F64(width) and box.y + box.height <= F64(height)
-      expect not boxes[..i].any(other => other.overlaps(box))
     }
 
     // The road still has most of the window.
@@ -72,9 +72,9 @@ fn expect_cupboard_can_be_read(tab: BrowserTab, cupboard: Cupboard) {
 
   parts = tab.bounding_boxes(css("{id} :is(svg, b, small)"))
   doors = tab.bounding_boxes(css(".is-open .door"))
-  for i, part in parts {
-    expect is_inside(part, box) and not parts[..i].any(other => other.overlaps(part))
-    expect not doors.any(door => door.overlaps(part))
+  expect are_apart(parts)
+  for part in parts {
+    expect is_inside(part, box) and not doors.any(door => door.overlaps(part))
   }
 }
 
@@ -103,9 +103,9 @@ fn expect_controls_can_be_read_and_touched(tab: BrowserTab, width: Int, height: 
   tab.resize(width, height)
   expect not tab.overflows_horizontally(css("html, .panel, .control"))
   boxes = tab.bounding_boxes(css(".controls button, .driver, .top-bar button"))
-  for i, box in boxes {
+  expect are_apart(boxes)
+  for box in boxes {
     expect box.x + box.width <= F64(width) and box.y + box.height <= F64(height)
-    expect not boxes[..i].any(other => other.overlaps(box))
   }
 
   for id in ["#floor-it", "#turnout", "#water", "#heater"] {

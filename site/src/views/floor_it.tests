@@ -1,14 +1,8 @@
 // The Floor it button, and what the dashboard says of it.
 import test_tabs { BrowserTab, becomes_true, css, wait }
-import ../playing { needs, open_title, reading }
+import ../playing { needs, open_title, reading, set_off, small_window }
 
 with test_tabs
-
-fn set_off() -> BrowserTab {
-  tab = open_title()
-  tab.click(css("#meadow"))
-  tab
-}
 
 fn dashboard(tab: BrowserTab) -> Text { reading(tab, ".dial strong, #floor-it small") }
 
@@ -16,7 +10,7 @@ fn state(tab: BrowserTab) -> Text { reading(tab, "#floor-it small") }
 
 test "F adds half to the speed for ten seconds and 10 degrees to the heat, and only once" {
   set_time_limit(180s)
-  tab = set_off()
+  tab = set_off(window: small_window)
   wait(14s)
   expect dashboard(tab) == "15 km/h | Ready | 84 °C" and needs(tab)[0] == "18 m"
   tab.press("f")
@@ -40,7 +34,7 @@ test "F adds half to the speed for ten seconds and 10 degrees to the heat, and o
 
 test "at 112 degrees it boils the van over, and stays used once that has cooled" {
   set_time_limit(180s)
-  tab = set_off()
+  tab = set_off(window: small_window)
   expect becomes_true(2m, () => reading(tab, ".radiator strong") == "112 °C")
   tab.click(css("#floor-it"))
   expect dashboard(tab) == "4 km/h | Used | 120 °C" and tab.is_visible("Boiled over")
@@ -50,7 +44,7 @@ test "at 112 degrees it boils the van over, and stays used once that has cooled"
 
 test "it does nothing in a turnout, and what's left of it is lost at the next" {
   set_time_limit(300s)
-  tab = set_off()
+  tab = set_off(window: small_window)
   for key in ["e", "t"] { tab.press(key) }
   expect becomes_true(2m, () => tab.has_text(css("#turnout"), "Pull out"))
   heat = reading(tab, ".radiator strong")
@@ -74,7 +68,7 @@ test "it does nothing in a turnout, and what's left of it is lost at the next" {
 
 test "a pause takes none of the ten seconds, and tells of them" {
   set_time_limit(120s)
-  tab = set_off()
+  tab = set_off(window: small_window)
   wait(2s)
   tab.click(css("#floor-it"))
   wait(4s)
@@ -90,7 +84,7 @@ test "a pause takes none of the ten seconds, and tells of them" {
 
 test "it isn't ready while someone is passing in a tight gap, and is once they're by" {
   set_time_limit(120s)
-  tab = set_off()
+  tab = set_off(window: small_window)
   wait(20s)
   expect reading(tab, ".clear-road strong") == "18 m"
   for key in ["1", "f"] { tab.press(key) }

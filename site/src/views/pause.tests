@@ -1,5 +1,5 @@
 import test_tabs { css, wait }
-import ../playing { names_in_line, reading, set_off }
+import ../playing { names_in_line, reading, set_off, small_window }
 
 with test_tabs
 
@@ -67,8 +67,7 @@ test "the heater leaves road that's been seen in view, as the pause screen says"
 
 test "the heater shortens a boil-over, and the pause screen says that it's no help in a turnout" {
   set_time_limit(180s)
-  tab = set_off()
-  tab.resize(390, 700)
+  tab = set_off(window: small_window)
   wait(61500ms)
   tab.press("e")
   wait(6500ms)

@@ -1,24 +1,16 @@
 // The map of the climb, and what shares the top of the picture with it.
 import test_tabs { BoundingBox, BrowserTab, css, wait }
-import ../playing { is_inside, open_phone, open_title, plate, wait_for_summit }
+import ../playing {
+  are_apart, is_inside, open_phone, open_title, plate, tour_json, wait_for_summit,
+}
 import ../scene/screens { window_sizes }
 
 with test_tabs
 
 // Carries on with a tour from the foot of this pass, counting from 1.
 fn drive_tour(tab: BrowserTab, number: Int, pass: Int) {
-  outcomes = List.filled(pass - 1, `{"points":900,"stickers":["courtesy","daylight"]}`).join(",")
-  saved = `{"number":` + "{number}" + `,"cups":2,"stragglers":[],"outcomes":[` + outcomes + "]}"
-  tab.store(:local, "tour", saved)
+  tab.store(:local, "tour", tour_json(number, List.filled(pass - 1, (900, "courtesy daylight"))))
   tab.click(css("#carry-on"))
-}
-
-fn are_apart(boxes: [BoundingBox]) -> Bool {
-  for i, box in boxes {
-    if boxes[..i].any(other => other.overlaps(box)) { return false }
-  }
-
-  true
 }
 
 // The share of the road's length that's under a mark, or more where two marks overlap.

@@ -1,12 +1,9 @@
 // What drivers say on the smallest phone, read back from the picture's pixels.
 import test_tabs { BrowserTab, TestColor, css, wait }
 import ../playing { ask_for_tour, needs, open_phone, reading }
+import ./inks { angry_red, cream, label_green }
 
 with test_tabs
-
-const label_green = TestColor { r: 0x0b, g: 0x7a, b: 0x4d, a: 255 }
-const angry_red = TestColor { r: 0xc9, g: 0x30, b: 0x2a, a: 255 }
-const cream = TestColor { r: 0xff, g: 0xfa, b: 0xf0, a: 255 }
 
 // Whether a pill of this color shows, with nothing across it, for words of about this width. It has
 // bare paper 9 pixels above and below its middle, which any other pill or leader would break.

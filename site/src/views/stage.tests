@@ -14,12 +14,11 @@ import ../scene/road { half_width }
 import ../scene/space { up }
 import ../scene/tags { Tag }
 import ./digits { read_figure }
+import ./inks { cream, label_green }
 
 with test_tabs
 
 const clear_green = TestColor { r: 0x4e, g: 0xe8, b: 0xa0, a: 255 }
-const label_green = TestColor { r: 0x0b, g: 0x7a, b: 0x4d, a: 255 }
-const tag_cream = TestColor { r: 0xff, g: 0xfa, b: 0xf0, a: 255 }
 const outline_orange = TestColor { r: 0xf2, g: 0x66, b: 0x1b, a: 255 }
 
 // What a tab shows while the van is `van` meters up the road.
@@ -136,10 +135,7 @@ test "each driver has a tag, and a click on the second one's means the second dr
 
   // This looks just above each tag's writing. Zuzu's is green, as there's just the 18 m for it.
   papers = shown.map(tag => tab.color_at(css("canvas"), tag.center.x, tag.center.y - 9.0))
-  expect papers == [
-    TestColor { r: 0x0b, g: 0x7a, b: 0x4d, a: 255 },
-    TestColor { r: 0xff, g: 0xfa, b: 0xf0, a: 255 },
-  ]
+  expect papers == [label_green, cream]
 
   tab.point_at(css("canvas"), shown[1].center.x, shown[1].center.y)
   tab.pointer_down()
@@ -239,7 +235,7 @@ test "on a phone no tag is under the advice, a bar or another tag, and each mean
     expect 32.0 <= x <= F64(width) - 32.0 and not taken.any(box => box.overlaps(pill))
     taken.push(pill)
     for down in [-9.0, 9.0] {
-      expect [label_green, tag_cream].has(tab.color_at(css("canvas"), x, y + down))
+      expect [label_green, cream].has(tab.color_at(css("canvas"), x, y + down))
     }
   }
 
@@ -358,7 +354,7 @@ test "behind the title a line follows the van, with no green, cloud, tags or lab
   roof = picture.spot(picture.van - 13.5, -lane, 1.87)
   expect tab.color_at(css("canvas"), roof.x, roof.y) == TestColor { r: 242, g: 164, b: 42, a: 255 }
   expect not picture.has_cloud(to_meters(trip.traffic.horizon) + 15.0)
-  expect not shows_any(tab, [clear_green, label_green, tag_cream])
+  expect not shows_any(tab, [clear_green, label_green, cream])
 
   tab.click(css("#meadow"))
   wait(10s)

@@ -1,12 +1,11 @@
 import test_tabs { becomes_true, css, wait }
-import ../playing { reading, set_off }
+import ../playing { reading, set_off, small_window }
 
 with test_tabs
 
 test "the summit has a note from every driver, and the score is kept" {
   set_time_limit(180s)
-  tab = set_off()
-  tab.resize(390, 700)
+  tab = set_off(window: small_window)
   wait(10s)
   tab.click("Wave Zuzu past")
   wait(181s)
@@ -35,8 +34,7 @@ test "the summit has a note from every driver, and the score is kept" {
 
 test "a score is kept for the pass that it was earned on" {
   set_time_limit(240s)
-  tab = set_off(route: :forest)
-  tab.resize(390, 700)
+  tab = set_off(route: :forest, window: small_window)
   expect becomes_true(6m, () => tab.count(css(".summit")) == 1)
 
   // The panel fades in.
@@ -48,8 +46,7 @@ test "a score is kept for the pass that it was earned on" {
 
 test "each screen takes the focus as it appears, so the keyboard alone can go round them all" {
   set_time_limit(180s)
-  tab = set_off()
-  tab.resize(390, 700)
+  tab = set_off(window: small_window)
   expect becomes_true(4m, () => tab.count(css(".summit")) == 1)
   wait(1s)
   expect tab.is_focused(css(".summit"))
@@ -68,8 +65,7 @@ test "each screen takes the focus as it appears, so the keyboard alone can go ro
 
 test "a late click on the road doesn't press a button, and the same click a second later does" {
   set_time_limit(240s)
-  tab = set_off()
-  tab.resize(390, 700)
+  tab = set_off(window: small_window)
   wait(185s)
   expect becomes_true(10s, () => tab.count(css(".summit")) == 1)
   button = tab.bounding_box(css(".summit button", text: "Drive it again"))

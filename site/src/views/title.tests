@@ -1,6 +1,6 @@
 import page { Rect }
 import test_tabs { BoundingBox, BrowserTab, css }
-import ../playing { ask_for_tour, is_inside, open_title, plate, reading }
+import ../playing { are_apart, ask_for_tour, is_inside, open_title, plate, reading, tour_json }
 import ../scene/screens { tour_plate }
 
 with test_tabs
@@ -14,14 +14,9 @@ const controls: List<Text> = [
 
 // The title at its tallest, with a best tour, one to carry on, and a message.
 fn fullest_title(window: (Int, Int)) -> BrowserTab {
-  tab = open_title()
-  tab.resize(window.0, window.1)
+  tab = open_title(window: window)
   tab.store(:local, "best_tour", `{"number":99999,"total":10200}`)
-  tab.store(
-    :local,
-    "tour",
-    `{"number":99999,"outcomes":[{"points":1900,"stickers":[]}],"cups":1,"stragglers":[]}`,
-  )
+  tab.store(:local, "tour", tour_json(99_999, [(1900, "")], cups: 1))
   ask_for_tour(tab, "abc")
   tab
 }
@@ -40,9 +35,9 @@ test "all four choices and the box show at once, and each is big enough to press
 
   expect not tab.overflows_horizontally(css("html, .title, .route, #tour, #tour button"))
   boxes = controls.map(control => tab.bounding_box(css(control)))
-  for i, box in boxes {
+  expect are_apart(boxes)
+  for box in boxes {
     expect is_inside(box, panel) and box.width >= 40.0 and box.height >= 40.0
-    expect not boxes[..i].any(other => other.overlaps(box))
   }
 
   for words in tab.bounding_boxes(css(".title :is(h1, b, small, label)")) {

@@ -1,7 +1,7 @@
 import json
 import test_tabs { BrowserTab, css, wait }
 import ../playing {
-  ask_for_tour, is_inside, names_in_line, open_title, plate, reading, wait_for_summit,
+  ask_for_tour, is_inside, names_in_line, open_title, plate, reading, tour_json, wait_for_summit,
 }
 import ../rules/careful { play_well }
 import ../rules/score
@@ -56,15 +56,14 @@ test "after a pass of doing nothing all ten follow you, and a second such pass e
 
 // It has two black marks and 6,000 points.
 fn after_six_passes(number: Int) -> Text {
-  outcomes = [
-    `{"points":900,"stickers":["courtesy","daylight","intact"]}`,
-    `{"points":1100,"stickers":["courtesy","daylight","intact"]}`,
-    `{"points":-50,"stickers":["daylight"]}`,
-    `{"points":1250,"stickers":["courtesy","daylight"]}`,
-    `{"points":1300,"stickers":["courtesy","intact"]}`,
-    `{"points":1500,"stickers":["courtesy","daylight"]}`,
-  ]
-  `{"number":` + "{number}" + `,"cups":2,"stragglers":[],"outcomes":[` + outcomes.join(",") + "]}"
+  tour_json(number, [
+    (900, "courtesy daylight intact"),
+    (1100, "courtesy daylight intact"),
+    (-50, "daylight"),
+    (1250, "courtesy daylight"),
+    (1300, "courtesy intact"),
+    (1500, "courtesy daylight"),
+  ])
 }
 
 // The good player drives a trip of their own, and presses the same keys on the page.
