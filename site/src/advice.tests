@@ -22,7 +22,7 @@ test "the first drive goes as README.md shows it" {
 
 test "Larch Gap doesn't teach, and says nothing of the teacups until they're falling out" {
   set_time_limit(120s)
-  tab = set_off(route: :forest)
+  tab = set_off(pass: :larch)
   wait(10s)
   expect names_in_line(tab) == ["Zuzu"] and advice(tab) == ""
   wait(14s)
@@ -55,7 +55,7 @@ test "the advice leads a long line into a turnout, and the van out again" {
 
 test "with an empty jug and a hot radiator, the advice is to try the heater, until it's on" {
   set_time_limit(180s)
-  tab = set_off(route: :glacier, window: small_window)
+  tab = set_off(pass: :kettle, window: small_window)
   for pause in [20s, 13s] {
     wait(pause)
     tab.press("w")

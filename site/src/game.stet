@@ -4,7 +4,7 @@ import widgets/dialog
 import ./rules/cupboards { Cupboard }
 import ./rules/logbook { Logbook }
 import ./rules/roads { TourNumber }
-import ./rules/route { Classic, meadow }
+import ./rules/route { Classic, cowbell_saddle }
 import ./rules/score
 import ./rules/tour { BestTour, Tour, best_after, save_start, save_summit }
 import ./rules/trip { Trip }
@@ -51,7 +51,7 @@ pub live best_tour = @saved_best.value
 
 // Behind the title, a van that nobody is minding has already gathered a line.
 fn demonstration() -> Trip {
-  var unattended = Trip(meadow, 2)
+  var unattended = Trip(cowbell_saddle, 2)
   for _ in 0..62 * second { unattended.tick() }
   _ = unattended.take_events()
   unattended

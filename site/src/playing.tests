@@ -14,9 +14,9 @@ pub fn open_title(window: (Int, Int) = small_window) -> BrowserTab {
 }
 
 // Starts up one of the three passes.
-pub fn set_off(route: Classic = :meadow, window: (Int, Int) = (1280, 800)) -> BrowserTab {
+pub fn set_off(pass: Classic = :cowbell, window: (Int, Int) = (1280, 800)) -> BrowserTab {
   tab = open_title(window: window)
-  tab.click(css("#{route.name}"))
+  tab.click(css("#{pass.id}"))
   tab
 }
 

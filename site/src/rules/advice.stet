@@ -39,7 +39,7 @@ fn about_cupboards(trip: Trip) -> Text? {
     return "The {cupboard.name} are falling out! Shut their door."
   }
 
-  if trip.route.classic != :meadow { return none }
+  if not trip.route.teaches() { return none }
   cupboard = try cupboard_with(trip, :rattling)
   "The {cupboard.name} are rattling. Click their door to shut it."
 }
@@ -65,7 +65,7 @@ fn about_line(trip: Trip) -> Text? {
     return "A turnout is coming up. Pull in to let them all by."
   }
 
-  is_beginner = trip.route.classic == :meadow and trip.guests.all(guest => guest.way is none)
+  is_beginner = trip.route.teaches() and trip.guests.all(guest => guest.way is none)
   if is_beginner {
     "When a driver's tag turns green, click them to wave them past."
   } else {

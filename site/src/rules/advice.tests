@@ -1,8 +1,8 @@
-import ./route { forest, meadow }
+import ./route { cowbell_saddle, larch_gap }
 import ./trip { drive_to }
 
 test "a player who does nothing is warned of each trouble before it comes" {
-  var trip = Trip(meadow, 1)
+  var trip = Trip(cowbell_saddle, 1)
   var heard = Set<Text>()
   while not trip.is_over() {
     trip.tick()
@@ -18,7 +18,7 @@ test "a player who does nothing is warned of each trouble before it comes" {
 }
 
 test "the heater is blamed only when it's what hides the road" {
-  var trip = Trip(forest, 1)
+  var trip = Trip(larch_gap, 1)
   trip.engine.switch_heater()
   trip.tick()
   expect about_line(trip) is none

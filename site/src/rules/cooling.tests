@@ -2,7 +2,7 @@
 import random
 import ./careless { crowded_trip, play_at_random }
 import ./engine { boiling, cold, degree }
-import ./route { Route, forest, glacier, meadow }
+import ./route { Route, cowbell_saddle, larch_gap, old_kettle }
 import ./score
 import ./status { status_of, sum_of_tags }
 import ./trip { Trip, run }
@@ -10,7 +10,7 @@ import ./units { to_seconds }
 
 test "once it has boiled over, the van limps for 7.1 s with the heater, and 10.5 s without" {
   (has_heater, seconds) = each((true, "7.1"), (false, "10.5"))
-  var trip = Trip(meadow, 1)
+  var trip = Trip(cowbell_saddle, 1)
   while not trip.engine.is_boiling { trip.tick() }
   boiled_at = trip.ticks
   expect to_seconds(boiled_at).to_fixed(2) == "61.43"
@@ -25,7 +25,7 @@ test "once it has boiled over, the van limps for 7.1 s with the heater, and 10.5
 test "however it's played, the heater takes 1.02 °C a second off a moving van, and none off one that stands" {
   set_time_limit(120s)
   seed = each(0..4)
-  var rng = random.new(seed), trip = each(Trip(meadow, seed), crowded_trip(seed + 1, 6))
+  var rng = random.new(seed), trip = each(Trip(cowbell_saddle, seed), crowded_trip(seed + 1, 6))
   while not trip.is_over() {
     play_at_random(edit trip, edit rng)
     var switched = copy trip
@@ -56,13 +56,13 @@ fn cups_on_moving_off(take trip: Trip) -> Int {
 }
 
 test "pulling out in the very tick that the van stops at a spring still fills the jug" {
-  var trip = stopped_with_one_cup(meadow, 30)
+  var trip = stopped_with_one_cup(cowbell_saddle, 30)
   trip.signal()
   expect cups_on_moving_off(trip) == 2
 }
 
 test "a cup that's poured while the van waits to pull out from a spring is made up" {
-  var trip = stopped_with_one_cup(meadow, 30)
+  var trip = stopped_with_one_cup(cowbell_saddle, 30)
 
   // It stops at 77.3 s, and this is a second after the next half second.
   while to_seconds(trip.ticks) < 78.5 { trip.tick() }
@@ -73,7 +73,7 @@ test "a cup that's poured while the van waits to pull out from a spring is made 
 }
 
 test "three seconds in the Old Kettle's first turnout, which has no spring, give no water" {
-  var trip = stopped_with_one_cup(glacier, 20)
+  var trip = stopped_with_one_cup(old_kettle, 20)
   run(edit trip, 3)
   trip.signal()
   expect cups_on_moving_off(trip) == 1
@@ -104,9 +104,9 @@ fn totals_of_random_play(take trip: Trip) -> List<Int> {
 }
 
 test "four trips of random play have exactly these heats, cups, tags, times and scores" {
-  expect totals_of_random_play(Trip(meadow, 1)) == [718_437_056, 14_185, 830_416, 9125, 428]
-  expect totals_of_random_play(Trip(forest, 1)) == [1_308_355_302, 3615, 4_511_155, 12_969, 420]
-  expect totals_of_random_play(Trip(glacier, 1)) == [1_701_540_100, 8765, 2_620_821, 17_818, 820]
+  expect totals_of_random_play(Trip(cowbell_saddle, 1)) == [718_437_056, 14_185, 830_416, 9125, 428]
+  expect totals_of_random_play(Trip(larch_gap, 1)) == [1_308_355_302, 3615, 4_511_155, 12_969, 420]
+  expect totals_of_random_play(Trip(old_kettle, 1)) == [1_701_540_100, 8765, 2_620_821, 17_818, 820]
   expect totals_of_random_play(crowded_trip(417, 6))
     == [1_648_175_545, 15_197, 17_189_356, 18_246, 740]
 }

@@ -2,14 +2,14 @@
 import random
 import ./careful { driven_to_the_top, play_well }
 import ./careless { crowded_trip, play_at_random }
-import ./route { Leg, Route, forest, glacier, meadow }
+import ./route { Leg, Route, cowbell_saddle, larch_gap, old_kettle }
 import ./score
 import ./status { status_of, sum_of_tags }
 import ./tour { Tour }
 import ./trip { Trip, drive_to, run }
 import ./units { meter, second, to_kilometers_an_hour }
 
-const steep_straight = Route { ..meadow, legs: [Leg { meters: 400, slope: :steep }] }
+const steep_straight = Route { ..cowbell_saddle, legs: [Leg { meters: 400, slope: :steep }] }
 
 fn dial(trip: Trip) -> Int { to_kilometers_an_hour(trip.speed()) }
 
@@ -20,7 +20,7 @@ fn expect_nothing_happens(trip: Trip) {
 }
 
 test "14 s into Cowbell Saddle it adds 10 degrees, and takes the van 20 m further" {
-  var trip = Trip(meadow, 1)
+  var trip = Trip(cowbell_saddle, 1)
   run(edit trip, 14)
   var usual = copy trip
   expect trip.floor_it()
@@ -47,7 +47,7 @@ test "on a steep straight, the ten seconds cover 52.2 m in place of 34.8" {
 }
 
 test "momentum builds as usual, and a second press does nothing, then or later" {
-  var trip = Trip(meadow, 1), usual = Trip(meadow, 1)
+  var trip = Trip(cowbell_saddle, 1), usual = Trip(cowbell_saddle, 1)
   expect trip.floor_it()
   run(edit trip, 3)
   run(edit usual, 3)
@@ -60,7 +60,7 @@ test "momentum builds as usual, and a second press does nothing, then or later" 
 
 test "from 110 degrees up it boils the van over once, gives no speed, and is used up" {
   (heat, boils) = each((109_995, false), (110_000, true), (112_000, true))
-  var trip = Trip(meadow, 1)
+  var trip = Trip(cowbell_saddle, 1)
   while trip.engine.heat < heat { trip.engine.climb(:gentle) }
   expect trip.floor_it() and trip.engine.is_boiling == boils
   if not boils { return }
@@ -94,7 +94,7 @@ test "it can't be pressed while the van is boiling, and is still there afterward
 }
 
 test "it can't be pressed in a turnout or on the way in or out, and is lost at the next" {
-  var trip = Trip(meadow, 1)
+  var trip = Trip(cowbell_saddle, 1)
 
   // The heater keeps it from boiling, which would be another reason to refuse.
   trip.engine.switch_heater()
@@ -128,7 +128,7 @@ test "it can't be pressed in a turnout or on the way in or out, and is lost at t
 // Zuzu's motorcycle needs 18 m, and 21 m beside a floored van. The clear road ends at 93 m.
 test "during a pass it has to wait only if the passer couldn't finish beside a faster van" {
   (meters, has_room) = each((70, true), (74, false))
-  var trip = Trip(meadow, 1)
+  var trip = Trip(cowbell_saddle, 1)
   drive_to(edit trip, meters)
   trip.wave(0)
   expect trip.is_passing(0) and trip.can_floor_it() == has_room
@@ -143,7 +143,7 @@ test "during a pass it has to wait only if the passer couldn't finish beside a f
 }
 
 test "a gap that would do at the usual speed is too short beside a floored van" {
-  var trip = Trip(meadow, 1)
+  var trip = Trip(cowbell_saddle, 1)
   drive_to(edit trip, 74)
   expect status_of(trip, 0) == :has_room(18)
   expect trip.floor_it() and status_of(trip, 0) == :needs(21)
@@ -171,7 +171,7 @@ test "however it's played, it costs 10 degrees once, adds half to the speed, and
   set_time_limit(120s)
   seed = each(0..40)
   var rng = random.new(seed)
-  var trip = each(Trip(meadow, seed), Trip(glacier, seed), crowded_trip(1, 6))
+  var trip = each(Trip(cowbell_saddle, seed), Trip(old_kettle, seed), crowded_trip(1, 6))
   eager_from = rng.below(trip.route.summit())
   var ticks_left = 0, payments = 0, end_of_clear_road = 0
   while not trip.is_over() {
@@ -218,8 +218,8 @@ fn totals_of_good_play(take trip: Trip) -> (Int, Int, Int) {
 }
 
 test "four trips on which it's never pressed have exactly these tags, times and scores" {
-  expect totals_of_good_play(Trip(meadow, 1)) == (600_427, 7891, 1072)
-  expect totals_of_good_play(Trip(forest, 1)) == (1_042_818, 11_369, 1520)
-  expect totals_of_good_play(Trip(glacier, 1)) == (1_206_372, 15_108, 2132)
+  expect totals_of_good_play(Trip(cowbell_saddle, 1)) == (600_427, 7891, 1072)
+  expect totals_of_good_play(Trip(larch_gap, 1)) == (1_042_818, 11_369, 1520)
+  expect totals_of_good_play(Trip(old_kettle, 1)) == (1_206_372, 15_108, 2132)
   expect totals_of_good_play(Tour(417).next_trip()) == (375_727, 8385, 1092)
 }

@@ -27,8 +27,13 @@ pub data Turnout { at: Int, stop: Stop }
 
 pub type Landscape = meadow | forest | glacier
 
-// The three passes that never change. The logbook keeps their records under these names.
-pub type Classic = meadow | forest | glacier
+// The three passes that never change. `id` names a pass in the saved logbook and on the page, so it
+// mustn't change either. A pass that `teaches` has green tags and advice for a beginner.
+pub table Classic | id: Literal | teaches: Bool {
+  cowbell         | "meadow"    | true
+  larch           | "forest"    | false
+  kettle          | "glacier"   | false
+}
 
 // `oncoming_gap` is the average time between oncoming cars.
 pub data Route {
@@ -41,9 +46,9 @@ pub data Route {
   legs: List<Leg>,
 }
 
-pub const meadow = Route {
+pub const cowbell_saddle = Route {
   title: "Cowbell Saddle",
-  classic: :meadow,
+  classic: :cowbell,
   landscape: :meadow,
   drivers: 10,
   daylight: 155 * second,
@@ -60,9 +65,9 @@ pub const meadow = Route {
   ],
 }
 
-pub const forest = Route {
+pub const larch_gap = Route {
   title: "Larch Gap",
-  classic: :forest,
+  classic: :larch,
   landscape: :forest,
   drivers: 16,
   daylight: 215 * second,
@@ -82,9 +87,9 @@ pub const forest = Route {
   ],
 }
 
-pub const glacier = Route {
+pub const old_kettle = Route {
   title: "The Old Kettle",
-  classic: :glacier,
+  classic: :kettle,
   landscape: :glacier,
   drivers: 22,
   daylight: 270 * second,
@@ -108,10 +113,17 @@ pub const glacier = Route {
 
 pub fn Classic.route(self) -> Route {
   match self {
-    :meadow => meadow
-    :forest => forest
-    :glacier => glacier
+    :cowbell => cowbell_saddle
+    :larch => larch_gap
+    :kettle => old_kettle
   }
+}
+
+pub fn Route.teaches(self) -> Bool {
+  // Cowbell Saddle alone does, whatever another road's landscape is.
+  claim result == (@classic == :cowbell)
+
+  @classic?.teaches else false
 }
 
 pub fn Route.summit(self) -> Int { @legs.sum(leg => leg.meters) * meter }

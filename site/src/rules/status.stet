@@ -12,7 +12,7 @@ pub type Status =
   | passing
   | rolling_by
 
-// Only the first pass says who has room. After that, judging the gap is the player's job.
+// Only the pass that teaches says who has room. Elsewhere, judging the gap is the player's job.
 pub fn status_of(trip: Trip, place: Size) -> Status {
   // Comparing a driver's figure with that of the clear road always tells whether they have room.
   claim if result is :needs(figure) | :has_room(figure) | :out_of_reach(figure) {
@@ -25,10 +25,10 @@ pub fn status_of(trip: Trip, place: Size) -> Status {
   claim if result is :needs(figure) | :has_room(figure) { figure <= 98 }
   claim if result is :out_of_reach(figure) { figure > 98 }
 
-  // A figure is green just when they have room and the van is on the road, on the first pass alone.
+  // A figure is green just when they have room and the van is on the road, if the pass teaches.
   claim if result is :needs(_) | :has_room(_) | :out_of_reach(_) {
     (result is :has_room(_))
-      == (trip.route.classic == :meadow
+      == (trip.route.teaches()
         and trip.traffic.berth == :on_road
         and traffic.has_room(trip.traffic, place))
   }
@@ -49,7 +49,7 @@ pub fn status_of(trip: Trip, place: Size) -> Status {
   if needed > longest_clear_road { return :out_of_reach(meters) }
 
   has_room = trip.traffic.answer(place) is :go | :wait
-  if has_room and trip.route.classic == :meadow { :has_room(meters) } else { :needs(meters) }
+  if has_room and trip.route.teaches() { :has_room(meters) } else { :needs(meters) }
 }
 
 pub fn Status.label(self) -> Text {

@@ -1,6 +1,6 @@
 import random
 import ./careless { play_at_random }
-import ./route { Classic, forest, glacier, meadow }
+import ./route { Classic, cowbell_saddle, larch_gap, old_kettle }
 import ./trip { run }
 import ./units { second }
 
@@ -23,14 +23,14 @@ pub fn sum_of_tags(trip: Trip) -> Int {
 }
 
 test "a tag is green only on the first pass, and only while there's room" {
-  expect status_after(Trip(meadow, 1), 10) == :has_room(18)
-  expect status_after(Trip(meadow, 1), 21) == :needs(18)
-  expect status_after(Trip(forest, 1), 10) == :needs(18)
+  expect status_after(Trip(cowbell_saddle, 1), 10) == :has_room(18)
+  expect status_after(Trip(cowbell_saddle, 1), 21) == :needs(18)
+  expect status_after(Trip(larch_gap, 1), 10) == :needs(18)
 }
 
 test "however it's played, a driver's wait grows just while they aren't shown as going, up to the top" {
   var rng = random.new(each(0..3))
-  var trip = Trip(each(meadow, forest, glacier), rng.below(1000))
+  var trip = Trip(each(cowbell_saddle, larch_gap, old_kettle), rng.below(1000))
   while not trip.is_over() {
     play_at_random(edit trip, edit rng)
     waits = trip.guests.map(guest => guest.waited)

@@ -1,5 +1,5 @@
 import ./careless { play_at_random }
-import ./route { forest, glacier, meadow }
+import ./route { cowbell_saddle, larch_gap, old_kettle }
 import ./score
 
 pub fn run(edit trip: Trip, seconds: Int) { run_ticks(edit trip, seconds * second) }
@@ -15,7 +15,7 @@ pub fn drive_to(edit trip: Trip, meters: Int) {
 fn order(trip: Trip) -> List<Int> { trip.traffic.line.map(follower => follower.number) }
 
 test "a wave into a blind bend is refused, and a double click counts once" {
-  var trip = Trip(meadow, 1)
+  var trip = Trip(cowbell_saddle, 1)
   drive_to(edit trip, 80)
   trip.wave(0)
   trip.wave(0)
@@ -25,7 +25,7 @@ test "a wave into a blind bend is refused, and a double click counts once" {
 }
 
 test "after two false waves, the player is told about the later one" {
-  var trip = Trip(meadow, 1)
+  var trip = Trip(cowbell_saddle, 1)
   drive_to(edit trip, 200)
   for number in [1, 2, 1] {
     trip.wave(number)
@@ -38,7 +38,7 @@ test "after two false waves, the player is told about the later one" {
 }
 
 test "a second driver who's waved waits for the first, and then goes" {
-  var trip = Trip(meadow, 1)
+  var trip = Trip(cowbell_saddle, 1)
   trip.next_oncoming_tick = Int.max_value()
   drive_to(edit trip, 135)
   for number in [0, 1, 1] { trip.wave(number) }
@@ -48,7 +48,7 @@ test "a second driver who's waved waits for the first, and then goes" {
 }
 
 test "it's the waiting driver who goes, and not the first in line" {
-  var trip = Trip(meadow, 1)
+  var trip = Trip(cowbell_saddle, 1)
   trip.next_oncoming_tick = Int.max_value()
   drive_to(edit trip, 470)
   for number in [2, 1] { trip.wave(number) }
@@ -58,7 +58,7 @@ test "it's the waiting driver who goes, and not the first in line" {
 }
 
 test "a waiting driver stands down, with no hard feelings, if the gap closes" {
-  var trip = Trip(meadow, 1)
+  var trip = Trip(cowbell_saddle, 1)
   trip.next_oncoming_tick = Int.max_value()
   drive_to(edit trip, 187)
   for number in [0, 1] { trip.wave(number) }
@@ -68,7 +68,7 @@ test "a waiting driver stands down, with no hard feelings, if the gap closes" {
 }
 
 test "a spring empties the line, cools the engine and fills the jug, but takes all momentum" {
-  var trip = Trip(meadow, 1)
+  var trip = Trip(cowbell_saddle, 1)
   drive_to(edit trip, 280)
   expect trip.engine.pour()
   trip.signal()
@@ -84,7 +84,7 @@ test "a spring empties the line, cools the engine and fills the jug, but takes a
 }
 
 test "a canceled signal drives on by" {
-  var trip = Trip(meadow, 1)
+  var trip = Trip(cowbell_saddle, 1)
   trip.signal()
   trip.signal()
   run(edit trip, 300)
@@ -92,7 +92,7 @@ test "a canceled signal drives on by" {
 }
 
 test "what falls from a cupboard hits only the first in line" {
-  var trip = Trip(meadow, 1)
+  var trip = Trip(cowbell_saddle, 1)
   run(edit trip, 40)
   expect trip.guests[0].pelted_from == :teacups and trip.guests[1].pelted_from is none
 }
@@ -100,7 +100,7 @@ test "what falls from a cupboard hits only the first in line" {
 // No proof says that a trip ends, or that everyone has arrived by then.
 test "however it's played, a trip ends with each driver either past or still in line" {
   var rng = random.new(each(0..8))
-  var trip = Trip(each(meadow, forest, glacier), rng.below(1000))
+  var trip = Trip(each(cowbell_saddle, larch_gap, old_kettle), rng.below(1000))
   while not trip.is_over() {
     play_at_random(edit trip, edit rng)
     trip.tick()
@@ -114,7 +114,7 @@ test "however it's played, a trip ends with each driver either past or still in 
 }
 
 test "nobody's patience wears while the van is parked to let them by" {
-  var trip = Trip(meadow, 1)
+  var trip = Trip(cowbell_saddle, 1)
   trip.signal()
   while not trip.van.is_stopped() { trip.tick() }
   waits = trip.guests.map(guest => guest.waited)
@@ -123,7 +123,7 @@ test "nobody's patience wears while the van is parked to let them by" {
 }
 
 test "a plain turnout has no water" {
-  var trip = Trip(meadow, 1)
+  var trip = Trip(cowbell_saddle, 1)
   drive_to(edit trip, 420)
   expect trip.engine.pour()
   trip.signal()
@@ -132,7 +132,7 @@ test "a plain turnout has no water" {
 }
 
 test "cobbles set the teacups rattling in six seconds, where tarmac takes 22" {
-  var trip = Trip(meadow, 1)
+  var trip = Trip(cowbell_saddle, 1)
   drive_to(edit trip, 230)
   trip.kitchen = Kitchen()
   run(edit trip, 5)
@@ -142,7 +142,7 @@ test "cobbles set the teacups rattling in six seconds, where tarmac takes 22" {
 }
 
 test "a pass that starts just below the summit is finished, and none starts after it" {
-  var trip = Trip(meadow, 1)
+  var trip = Trip(cowbell_saddle, 1)
   trip.next_oncoming_tick = Int.max_value()
   drive_to(edit trip, 509)
   trip.wave(1)
@@ -152,7 +152,7 @@ test "a pass that starts just below the summit is finished, and none starts afte
 }
 
 test "a driver who's rolling by waits no longer for the van's starting to pull out" {
-  var trip = Trip(meadow, 1)
+  var trip = Trip(cowbell_saddle, 1)
   trip.signal()
   while not (trip.traffic.line.first()?.is_alongside() else false) { trip.tick() }
   waits = trip.guests.map(guest => guest.waited)
@@ -164,7 +164,7 @@ test "a driver who's rolling by waits no longer for the van's starting to pull o
 // The van's next tick takes it to the top of Cowbell Saddle, with Big Ueli's milk truck then three
 // seconds from the end of its pass.
 fn one_tick_below_the_top() -> Trip {
-  var trip = Trip(meadow, 1)
+  var trip = Trip(cowbell_saddle, 1)
   trip.next_oncoming_tick = Int.max_value()
   drive_to(edit trip, 490)
   (trip.engine, trip.kitchen) = (Engine(), Kitchen())
@@ -252,7 +252,7 @@ test "whatever's pressed at the top, the score never falls and no sticker is los
 }
 
 test "a false wave that ends a driver's patience gets a honk, and a later one is just refused" {
-  var trip = Trip(meadow, 1)
+  var trip = Trip(cowbell_saddle, 1)
   run_ticks(edit trip, 43 * second / 2)
   trip.wave(0)
   expect trip.take_events() == [:lost_patience(0)] and trip.just_refused() == 0
@@ -266,7 +266,7 @@ test "a false wave that ends a driver's patience gets a honk, and a later one is
 }
 
 test "an egg that ends a driver's patience gets a honk at once" {
-  var trip = Trip(meadow, 1)
+  var trip = Trip(cowbell_saddle, 1)
   run(edit trip, 20)
   bring_to_the_brink(edit trip)
   expect trip.guests[0] == Guest { driver: trip.drivers[0], waited: (26 - 6) * second }
@@ -278,7 +278,7 @@ test "an egg that ends a driver's patience gets a honk at once" {
 
 test "however it's played, each driver honks once if they're out of patience, and else never" {
   var rng = random.new(each(0..4)), honkers = List<Int>()
-  var trip = Trip(each(meadow, forest, glacier), rng.below(1000))
+  var trip = Trip(each(cowbell_saddle, larch_gap, old_kettle), rng.below(1000))
   while not trip.is_over() {
     play_at_random(edit trip, edit rng)
     trip.tick()
@@ -295,7 +295,7 @@ test "however it's played, each driver honks once if they're out of patience, an
 // Big Ueli's milk truck is halfway through its pass as the van gets to the top with one cup of
 // water, and the rest of the line is Dr. Okafor's car, with 4 s of patience left.
 pub fn at_the_top_with_a_car_behind() -> Trip {
-  var trip = Trip(meadow, 1)
+  var trip = Trip(cowbell_saddle, 1)
   trip.drivers = [trip.drivers[2], trip.drivers[1]]
   trip.next_oncoming_tick = Int.max_value()
   drive_to(edit trip, 490)
@@ -331,9 +331,9 @@ test "a cup that's poured beyond the top isn't missed, and one that's poured jus
 }
 
 test "stragglers start bumper to bumper behind the van, and the newcomers join them later" {
-  drivers = Trip(forest, 1).drivers
+  drivers = Trip(larch_gap, 1).drivers
   stragglers = [drivers[2], drivers[0], drivers[1]].map(driver => Straggler { driver, spent: 60 })
-  var trip = Trip.at_foot(forest, stragglers, drivers[3..], 0, random.new(1))
+  var trip = Trip.at_foot(larch_gap, stragglers, drivers[3..], 0, random.new(1))
   run(edit trip, 1)
 
   // The truck is 8 m long and the motorcycle 2.4, with 2 m between each.

@@ -1,5 +1,5 @@
 import ../rules/roads { road }
-import ../rules/route { Route, Classic }
+import ../rules/route { Classic, Route }
 import ../rules/units { meter, to_meters }
 
 test "the first in line and the far end of the view are always in the picture" (pass: Classic) {

@@ -1,10 +1,10 @@
-import ../rules/route { meadow }
+import ../rules/route { cowbell_saddle }
 import ../rules/tour { Tour }
 import ../rules/trip { run, run_ticks }
 import ../rules/units { meter, second }
 
 test "an oncoming car is drawn only once it's nearer than the horizon" {
-  course = Course(meadow)
+  course = Course(cowbell_saddle)
   var traffic = Traffic(60 * meter)
   traffic.send_oncoming(0)
   for _ in 0..300 { _ = traffic.advance(0, 0) }
@@ -14,8 +14,8 @@ test "an oncoming car is drawn only once it's nearer than the horizon" {
 }
 
 test "a passer is drawn in the other lane while it's beside the van" {
-  course = Course(meadow)
-  var trip = Trip(meadow, 1)
+  course = Course(cowbell_saddle)
+  var trip = Trip(cowbell_saddle, 1)
   run(edit trip, 10)
   trip.wave(0)
   run_ticks(edit trip, 36)

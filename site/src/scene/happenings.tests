@@ -1,9 +1,9 @@
-import ../rules/route { meadow }
+import ../rules/route { cowbell_saddle }
 import ../rules/trip { run, run_ticks }
 
 test "a driver who has passed drives on from where the pass ended, and into the cloud" {
-  course = Course(meadow)
-  var trip = Trip(meadow, 1)
+  course = Course(cowbell_saddle)
+  var trip = Trip(cowbell_saddle, 1)
   run(edit trip, 10)
   trip.wave(0)
   while trip.traffic.pass?.ticks_left != 1 { trip.tick() }
@@ -20,7 +20,7 @@ test "a driver who has passed drives on from where the pass ended, and into the 
 }
 
 test "a driver whose patience is ended by a false wave honks, and answers the next one in words" {
-  var trip = Trip(meadow, 1)
+  var trip = Trip(cowbell_saddle, 1)
   run_ticks(edit trip, 43 * second / 2)
   for words in ["HONK! HONK!", "Not in that gap!"] {
     while trip.traffic.answer(0) != :too_short { trip.tick() }

@@ -1,6 +1,6 @@
 // These play whole trips, and look at where things are drawn, which no proof covers.
 import ../rules/careless { crowded_trip }
-import ../rules/route { forest, glacier, meadow }
+import ../rules/route { cowbell_saddle, larch_gap, old_kettle }
 import ./course { lane }
 import ./screens { covers_on, is_in_sight, picture_sizes }
 import ./space { pixel }
@@ -22,7 +22,7 @@ fn stands_at(course: Course, figure: Figure, at: Int, left: F64) -> Bool {
 
 test "no two vehicles are ever drawn in the same place" (seed: Int) {
   set_time_limit(120s)
-  expect_nothing_touches(Trip(each(meadow, forest, glacier), seed), seed)
+  expect_nothing_touches(Trip(each(cowbell_saddle, larch_gap, old_kettle), seed), seed)
 }
 
 test "nor are they on a tour's roads, with the longest line that can follow you" {
@@ -45,7 +45,7 @@ fn expect_nothing_touches(take start: Trip, seed: Int) {
 
 test "each car that's in view, and each driver in the line, is drawn where the rules have them" {
   set_time_limit(120s)
-  start = each(Trip(meadow, 1), Trip(forest, 1), Trip(glacier, 1), crowded_trip(1, 6))
+  start = each(Trip(cowbell_saddle, 1), Trip(larch_gap, 1), Trip(old_kettle, 1), crowded_trip(1, 6))
   var watch = Watch(start, 1, interval: 5)
   while watch.play_on() {
     (course, traffic, vehicles) = (watch.course, watch.trip.traffic, watch.vehicles())
@@ -90,9 +90,9 @@ test "the label is clear of the tags, and speech of both wherever there's room, 
   set_time_limit(300s)
   number = each(1..=10)
   trip = match number {
-    8 => Trip(meadow, 1)
-    9 => Trip(forest, 1)
-    10 => Trip(glacier, 1)
+    8 => Trip(cowbell_saddle, 1)
+    9 => Trip(larch_gap, 1)
+    10 => Trip(old_kettle, 1)
     else => crowded_trip(number, number - 1)
   }
 

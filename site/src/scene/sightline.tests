@@ -1,5 +1,5 @@
 import ../rules/roads { road }
-import ../rules/route { Route, forest, glacier, meadow }
+import ../rules/route { Route, cowbell_saddle, larch_gap, old_kettle }
 import ./layout { rect_at }
 import ./screens { covers_on, is_in_sight, picture_sizes }
 import ./space { Point }
@@ -8,7 +8,7 @@ import ./space { Point }
 test "the label is wholly in sight, and 6 pixels clear of the car that ends the clear road" {
   set_time_limit(120s)
   expect_label_keeps_in_sight(
-    each(meadow, forest, glacier),
+    each(cowbell_saddle, larch_gap, old_kettle),
     picture_sizes[each(0..picture_sizes.size)],
   )
 }
@@ -36,7 +36,7 @@ fn expect_label_keeps_in_sight(route: Route, size: Pixel) {
 }
 
 test "at 320x568, the label is clear of a car that's 85 m up Cowbell Saddle's first straight" {
-  course = Course(meadow)
+  course = Course(cowbell_saddle)
   camera = Camera(course, 0.0, pixel(320.0, 329.0), 1.0)
   expect gap_to_car(camera, course, label_on_page(camera, course, 85.0), 87.0) >= 6.0
 }

@@ -1,6 +1,6 @@
 import page { Rect }
 import ../rules/careless { crowded_trip }
-import ../rules/route { forest, glacier, meadow }
+import ../rules/route { cowbell_saddle, larch_gap, old_kettle }
 import ../rules/trip { run }
 import ../rules/units { second, to_meters }
 import ./course { Course }
@@ -10,8 +10,8 @@ import ./watching { Watch }
 
 test "a click on any vehicle or on its tag means that driver" {
   size = each(pixel(1280.0, 600.0), pixel(390.0, 500.0))
-  course = Course(meadow)
-  var trip = Trip(meadow, 1)
+  course = Course(cowbell_saddle)
+  var trip = Trip(cowbell_saddle, 1)
   run(edit trip, each(45, 82, 120))
 
   camera = Camera(course, to_meters(trip.traffic.van), size, 1.2)
@@ -27,8 +27,8 @@ test "a click on any vehicle or on its tag means that driver" {
 
 // What a phone shows this long into a trip up Cowbell Saddle.
 fn on_phone(seconds: Int) -> (Camera, List<Figure>) {
-  course = Course(meadow)
-  var trip = Trip(meadow, 1)
+  course = Course(cowbell_saddle)
+  var trip = Trip(cowbell_saddle, 1)
   run(edit trip, seconds)
   camera = Camera(course, to_meters(trip.traffic.van), pixel(390.0, 518.0), 1.0)
   (camera, figures.all(course, trip))
@@ -59,7 +59,7 @@ test "a tap that just misses a motorcycle still means it, and one further off do
 
 // Calls `look` once a second through each of the three passes, on each shape of screen.
 fn on_each_screen(look: fn(Camera, [Figure])) {
-  var watch = Watch(Trip(each(meadow, forest, glacier), 1), 1)
+  var watch = Watch(Trip(each(cowbell_saddle, larch_gap, old_kettle), 1), 1)
   while watch.play_on() {
     for size in [pixel(1280.0, 635.0), pixel(390.0, 518.0), pixel(667.0, 255.0)] {
       look(watch.camera(size, 1.2), watch.vehicles())
@@ -139,7 +139,7 @@ fn is_wholly_in_picture(camera: Camera, figure: Figure) -> Bool {
 
 test "every tag is wholly in sight, and each of the first four in the picture has one" {
   set_time_limit(180s)
-  expect_tags_keep_in_sight(Trip(each(meadow, forest, glacier), 2), each(false, true))
+  expect_tags_keep_in_sight(Trip(each(cowbell_saddle, larch_gap, old_kettle), 2), each(false, true))
 }
 
 test "they keep in sight on a tour's roads too, behind the longest line that can follow you" {

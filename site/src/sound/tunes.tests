@@ -1,8 +1,8 @@
-import ../rules/route { meadow }
+import ../rules/route { cowbell_saddle }
 import ../rules/units { second }
 
 test "the engine roars ten times a second while the van is floored, and not before or after" {
-  var trip = Trip(meadow, 1), roars = List.filled(13, 0)
+  var trip = Trip(cowbell_saddle, 1), roars = List.filled(13, 0)
   for tick in 0..13 * second {
     if tick == second + 1 { expect trip.floor_it() }
     trip.tick()

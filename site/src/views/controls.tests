@@ -50,7 +50,7 @@ test "in a window of any size, each control is big enough to press and has its o
 
 test "an open cupboard's name is as wide as a shut one's, and an empty one says so" {
   set_time_limit(180s)
-  tab = set_off(route: :forest)
+  tab = set_off(pass: :larch)
   shut = tab.bounding_box(css("#teacups b")).width
   wait(60s)
   expect tab.name_of(css("#teacups")) == "Teacups cupboard: open, 0 left"

@@ -17,7 +17,7 @@ fn expect_rest_are_counted(tab: BrowserTab) {
 
 test "of a line of 11, nine cards fit at 1280 and five at 390, and the rest are counted" {
   set_time_limit(240s)
-  tab = set_off(route: :glacier)
+  tab = set_off(pass: :kettle)
   tab.resize(390, 800)
   wait(150s)
   expect tab.count(css(".driver")) == 11
@@ -80,7 +80,7 @@ fn expect_all_are_within_reach(tab: BrowserTab) {
 
 test "for a line of any length in any window, each card can be read, or is counted and reached" {
   set_time_limit(600s)
-  tab = set_off(route: :glacier)
+  tab = set_off(pass: :kettle)
   for length in [1, 3, 4, 5, 6, 7, 10, 15, 22] {
     tab.resize(320, 568)
     expect becomes_true(3m, () => tab.count(css(".driver")) == length)

@@ -3,7 +3,7 @@
 import page { Rect }
 import test_tabs { BoundingBox, BrowserTab, TestColor, css, open_blank_tab, wait }
 import ../playing { names_in_line, needs, reading, set_off }
-import ../rules/route { Classic, Route, forest, meadow }
+import ../rules/route { Classic, Route, cowbell_saddle, larch_gap }
 import ../rules/status { status_of }
 import ../rules/trip { Trip, run, run_ticks }
 import ../rules/units { second, to_meters }
@@ -22,7 +22,12 @@ const clear_green = TestColor { r: 0x4e, g: 0xe8, b: 0xa0, a: 255 }
 const outline_orange = TestColor { r: 0xf2, g: 0x66, b: 0x1b, a: 255 }
 
 // What a tab shows while the van is `van` meters up the road.
-data Picture { tab: BrowserTab, route: Route = meadow, van: F64 = 32.8, is_backdrop: Bool = false }
+data Picture {
+  tab: BrowserTab,
+  route: Route = cowbell_saddle,
+  van: F64 = 32.8,
+  is_backdrop: Bool = false,
+}
 
 fn Picture.camera(self) -> Camera {
   box = @tab.bounding_box(css("canvas"))
@@ -73,41 +78,41 @@ test "the green stretch runs from the van to the end of the clear road, and no f
 // Larch Gap bends at 80 m and 120 m, and its first oncoming car comes at the same time on any trip.
 test "the green stretch and its figure give way to an oncoming car, and come back behind it" {
   set_time_limit(120s)
-  tab = set_off(route: :forest)
+  tab = set_off(pass: :larch)
 
   // The car is at 117 m, and hidden.
   wait(18s)
-  hidden = Picture { tab, route: forest, van: 65.8 }
+  hidden = Picture { tab, route: larch_gap, van: 65.8 }
   expect hidden.green_among([72.0, 77.0, 80.0, 95.0]) == [72.0, 77.0]
   expect hidden.has_cloud(117.2) and reading(tab, ".clear-road strong") == "12 m"
 
   // It's at 100 m, and the road can be seen for 20 m beyond that.
   wait(2s)
-  in_view = Picture { tab, route: forest, van: 74.2 }
+  in_view = Picture { tab, route: larch_gap, van: 74.2 }
   expect in_view.green_among([82.0, 97.0, 99.5, 114.0, 117.0]) == [82.0, 97.0]
   expect in_view.has_car(100.4) and not in_view.has_car(114.0) and not in_view.has_cloud(114.0)
   expect reading(tab, ".clear-road strong") == "24 m"
 
   // It's level with the van's nose.
   wait(2s)
-  level = Picture { tab, route: forest, van: 82.5 }
+  level = Picture { tab, route: larch_gap, van: 82.5 }
   expect level.green_among([95.0, 105.0, 116.0]).is_empty()
   expect reading(tab, ".clear-road strong") == "0 m"
 
   wait(1s)
-  gone_by = Picture { tab, route: forest, van: 86.5 }
+  gone_by = Picture { tab, route: larch_gap, van: 86.5 }
   expect gone_by.green_among([95.0, 105.0, 115.0, 120.0]) == [95.0, 105.0, 115.0]
   expect reading(tab, ".clear-road strong") == "31 m"
 }
 
 test "on a tablet, the clear road's label leaves the oncoming car in view" {
   set_time_limit(120s)
-  tab = set_off(route: :forest)
+  tab = set_off(pass: :larch)
   tab.resize(820, 1180)
   wait(20s)
 
   // The car's roof runs from 101.9 m to 104 m.
-  picture = Picture { tab, route: forest, van: 74.2 }
+  picture = Picture { tab, route: larch_gap, van: 74.2 }
   roof = [102.2, 102.6, 103.0, 103.4, 103.7].map(at => picture.color_in_other_lane(at, 1.87))
   expect roof[0] != label_green and roof.all(color => color == roof[0])
 }
@@ -129,7 +134,7 @@ test "each driver has a tag, and a click on the second one's means the second dr
   set_time_limit(120s)
   tab = set_off()
   wait(20s)
-  var trip = Trip(meadow, 1)
+  var trip = Trip(cowbell_saddle, 1)
   run(edit trip, 20)
   shown = Picture { tab, van: 74.2 }.tags(trip)
 
@@ -147,7 +152,7 @@ test "a tag's writing can be seen, and fills its pill but for the margins" {
   set_time_limit(120s)
   tab = set_off()
   wait(10s)
-  var trip = Trip(meadow, 1)
+  var trip = Trip(cowbell_saddle, 1)
   run(edit trip, 10)
   center = Picture { tab }.tags(trip)[0].center
 
@@ -168,7 +173,7 @@ test "each of the ten digits is painted as itself, and a milk truck behind the v
   set_time_limit(300s)
   tab = set_off()
   tab.resize(800, 600, pixel_ratio: 2.0)
-  var trip = Trip(meadow, 1), figures_read = List<Text>()
+  var trip = Trip(cowbell_saddle, 1), figures_read = List<Text>()
   for seconds in 1..=30 {
     wait(1s)
     run(edit trip, 1)
@@ -218,8 +223,8 @@ fn trip_like(tab: BrowserTab, route: Route, seconds: Int) -> Trip {
 test "on a phone no tag is under the advice, a bar or another tag, and each means its driver" {
   set_time_limit(180s)
   (pass, seconds, width, height) =
-    each((Classic.meadow, 39, 390, 800), (Classic.forest, 41, 800, 370))
-  (tab, route) = (set_off(route: pass), pass.route())
+    each((Classic.cowbell, 39, 390, 800), (Classic.larch, 41, 800, 370))
+  (tab, route) = (set_off(pass: pass), pass.route())
   tab.resize(width, height)
   wait(1s * seconds)
   trip = trip_like(tab, route, seconds)
@@ -260,7 +265,7 @@ test "a tag that's out of reach is dark and struck out, and an ordinary one isn'
   set_time_limit(120s)
   tab = set_off()
   wait(26500ms)
-  var trip = Trip(meadow, 1)
+  var trip = Trip(cowbell_saddle, 1)
   run_ticks(edit trip, 53 * second / 2)
   shown = Picture { tab, van: to_meters(trip.traffic.van) }.tags(trip)
   expect needs(tab) == ["18 m", "40 m", "116 m"]
@@ -286,7 +291,7 @@ fn Picture.has_black_smoke(self) -> Bool {
 test "the exhaust pours black smoke just while the van is floored" {
   set_time_limit(120s)
   tab = set_off()
-  var trip = Trip(meadow, 1)
+  var trip = Trip(cowbell_saddle, 1)
   for seconds in 1..=13 {
     wait(1s)
     run(edit trip, 1)
@@ -346,7 +351,7 @@ test "behind the title a line follows the van, with no green, cloud, tags or lab
   wait(1s)
   expect tab.name_of(css("canvas")) == "The van climbing Cowbell Saddle"
 
-  var trip = Trip(meadow, 2)
+  var trip = Trip(cowbell_saddle, 2)
   run(edit trip, 62)
   picture = Picture { tab, van: to_meters(trip.traffic.van), is_backdrop: true }
 

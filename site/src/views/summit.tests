@@ -34,7 +34,7 @@ test "the summit has a note from every driver, and the score is kept" {
 
 test "a score is kept for the pass that it was earned on" {
   set_time_limit(240s)
-  tab = set_off(route: :forest, window: small_window)
+  tab = set_off(pass: :larch, window: small_window)
   expect becomes_true(6m, () => tab.count(css(".summit")) == 1)
 
   // The panel fades in.

@@ -6,9 +6,9 @@ import ./symbols { StickerBadge }
 import ./tour_choice { TourChoice }
 
 table pitch(pass: Classic) -> Str {
-  :meadow  => "Start here. Tags turn green when there's room."
-  :forest  => "Tighter bends, and you judge the gaps."
-  :glacier => "Steep, busy, and named after your radiator."
+  :cowbell => "Start here. Tags turn green when there's room."
+  :larch   => "Tighter bends, and you judge the gaps."
+  :kettle  => "Steep, busy, and named after your radiator."
 }
 
 pub view Title() {
@@ -34,8 +34,8 @@ view Choice(pass: Classic) {
 
   <button
     class="plain route"
-    id={pass.name}
-    autofocus={pass == :meadow}
+    id={pass.id}
+    autofocus={pass == :cowbell}
     on.click={game.set_off(pass)}
   >
     <b>{@route.title}</b>
