@@ -126,19 +126,19 @@ test "it can't be pressed in a turnout or on the way in or out, and is lost at t
 }
 
 // Zuzu's motorcycle needs 18 m, and 21 m beside a floored van. The clear road ends at 93 m.
-test "during a pass it has to wait only if the passer couldn't finish beside a faster van" {
+test "during an overtake it has to wait only if the overtaker couldn't finish beside a faster van" {
   (meters, has_room) = each((70, true), (74, false))
   var trip = Trip(cowbell_saddle, 1)
   drive_to(edit trip, meters)
   trip.wave(0)
-  expect trip.is_passing(0) and trip.can_floor_it() == has_room
+  expect trip.is_overtaking(0) and trip.can_floor_it() == has_room
   while not trip.can_floor_it() {
     expect_nothing_happens(trip)
     trip.tick()
   }
 
-  expect trip.is_passing(0) and trip.floor_it() and dial(trip) == 22
-  while trip.is_passing(0) { trip.tick() }
+  expect trip.is_overtaking(0) and trip.floor_it() and dial(trip) == 22
+  while trip.is_overtaking(0) { trip.tick() }
   expect trip.guests[0].is_thankful()
 }
 
@@ -166,8 +166,8 @@ test "each pass of a tour has just one, and it's back when the pass is started a
   }
 }
 
-// This keeps its own count of the ten seconds, and looks at where the passer and the cars are.
-test "however it's played, it costs 10 degrees once, adds half to the speed, and leaves every pass safe" {
+// This keeps its own count of the ten seconds, and looks at where the overtaker and the cars are.
+test "however it's played, it costs 10 degrees once, adds half to the speed, and leaves every overtake safe" {
   set_time_limit(120s)
   seed = each(0..40)
   var rng = random.new(seed)
@@ -175,7 +175,7 @@ test "however it's played, it costs 10 degrees once, adds half to the speed, and
   eager_from = rng.below(trip.route.summit())
   var ticks_left = 0, payments = 0, end_of_clear_road = 0
   while not trip.is_over() {
-    (heat, was_passing) = (trip.engine.heat, trip.traffic.pass is not none)
+    (heat, was_overtaking) = (trip.engine.heat, trip.traffic.overtake is not none)
     clear_to = trip.traffic.van + trip.traffic.clear_road()
     if trip.traffic.van > eager_from and rng.below(2) == 0 {
       _ = trip.floor_it()
@@ -197,11 +197,13 @@ test "however it's played, it costs 10 degrees once, adds half to the speed, and
     expect trip.traffic.van == from + speed
     ticks_left = if trip.engine.is_boiling { 0 } else { max(0, ticks_left - 1) }
 
-    if not was_passing { end_of_clear_road = clear_to }
-    pass = trip.traffic.pass else continue
-    nose = trip.traffic.van + pass.lead()
+    if not was_overtaking { end_of_clear_road = clear_to }
+    overtake = trip.traffic.overtake else continue
+    nose = trip.traffic.van + overtake.lead()
     expect nose <= end_of_clear_road
-    expect trip.traffic.oncoming.all(car => car.at > nose or car.tail() < nose - pass.kind.length)
+    expect trip.traffic.oncoming.all(
+      car => car.at > nose or car.tail() < nose - overtake.kind.length
+    )
   }
 }
 

@@ -105,7 +105,7 @@ pub fn Guest.note(self) -> Str {
 pub fn Guest.story(self) -> Text {
   seconds = @waited / second
   var story = match @way {
-    some(:passed) => "Waved past after {seconds} s."
+    some(:overtook) => "Waved past after {seconds} s."
     some(:let_by) => "Let by at a turnout after {seconds} s."
     none => "Still behind you at the top, after {seconds} s."
   }

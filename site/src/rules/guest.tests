@@ -9,7 +9,7 @@ const driver = Driver {
 
 test "the stars fall as the wait grows, and thanks end when patience does" {
   guests =
-    [19, 20, 39, 40, 60].map(seconds => Guest { driver, waited: seconds * second, way: :passed })
+    [19, 20, 39, 40, 60].map(seconds => Guest { driver, waited: seconds * second, way: :overtook })
   expect guests.map(guest => guest.stars()) == [5, 4, 3, 2, 1]
   expect guests[2].note() == "Ta" and guests[3].note() == "Bah"
 }

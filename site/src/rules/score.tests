@@ -31,7 +31,7 @@ test "the points add up" {
   expect points(good) == 980 + 92
 }
 
-test "a van that's over the top by sunset is home by dusk, though a pass ends after it" {
+test "a van that's over the top by sunset is home by dusk, though an overtake ends after it" {
   // A long stop at the spring leaves a second and a half of daylight for the last meter.
   var trip = Trip(cowbell_saddle, 2)
   trip.engine.switch_heater()
@@ -46,6 +46,6 @@ test "a van that's over the top by sunset is home by dusk, though a pass ends af
   drive_to(edit trip, 510)
   to_spare = 155 * second - trip.ticks
   while not trip.is_over() { trip.tick() }
-  expect trip.guests[milk_truck].way == :passed and trip.ticks > trip.route.daylight
+  expect trip.guests[milk_truck].way == :overtook and trip.ticks > trip.route.daylight
   expect stickers(trip).has(:daylight) and trip.daylight_left() == to_spare
 }

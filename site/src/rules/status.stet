@@ -9,7 +9,7 @@ pub type Status =
   | has_room(meters: Int)
   | out_of_reach(meters: Int)
   | waved
-  | passing
+  | overtaking
   | rolling_by
 
 // Only the pass that teaches says who has room. Elsewhere, judging the gap is the player's job.
@@ -34,13 +34,13 @@ pub fn status_of(trip: Trip, place: Size) -> Status {
   }
 
   // Everyone who's waiting for a wave has a figure.
-  claim if trip.traffic.berth == :on_road and trip.traffic.pass?.place != place {
+  claim if trip.traffic.berth == :on_road and trip.traffic.overtake?.place != place {
     result is :needs(_) | :has_room(_) | :out_of_reach(_)
       or trip.waved.has(trip.traffic.line[place].number)
   }
 
   follower = trip.traffic.line[place]
-  if trip.is_passing(follower.number) { return :passing }
+  if trip.is_overtaking(follower.number) { return :overtaking }
   if trip.waved.has(follower.number) { return :waved }
   if trip.traffic.berth == :in_turnout or follower.is_alongside() { return :rolling_by }
 
@@ -60,6 +60,6 @@ pub fn Status.label(self) -> Text {
   match self {
     :needs(meters) | :has_room(meters) | :out_of_reach(meters) => "{meters} m"
     :waved => "Next"
-    :passing | :rolling_by => "Going"
+    :overtaking | :rolling_by => "Going"
   }
 }

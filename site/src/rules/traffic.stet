@@ -7,7 +7,7 @@ import ./line {
 import ./units { meter }
 import ./vehicles {
   FlooredTicks, Kind, VanSpeed, flooring_time, most_extra_speed, oncoming_length, oncoming_speed,
-  road_to_pass, van_length, van_top_speed,
+  road_to_overtake, van_length, van_top_speed,
 }
 
 pub const longest_sight: Int = 100 * meter
@@ -28,11 +28,11 @@ pub type Berth = on_road | in_turnout | leaving_turnout
 
 pub data Oncoming { at: Int, paint: Size }
 
-// `place` is the passer's place in the line, which stays theirs until they've finished. `from` is
-// where their tail was when they pulled out.
-pub data Pass { place: Size, kind: Kind, from: Int, ticks: Int, ticks_left: Int }
+// `place` is the overtaker's place in the line, which stays theirs until they've finished. `from`
+// is where their tail was when they pulled out.
+pub data Overtake { place: Size, kind: Kind, from: Int, ticks: Int, ticks_left: Int }
 
-pub type Way = passed | let_by
+pub type Way = overtook | let_by
 pub data Departure { number: Int, kind: Kind, way: Way, at: Int }
 
 // `wait` means that there's road enough, but somebody is using the other lane.
@@ -41,32 +41,36 @@ pub type Answer = go | wait | too_short | van_is_off_road
 pub type Traffic {
   pub readonly van: Int = 0,
   pub readonly berth: Berth = :on_road,
-  // The van is floored for this many more ticks, which every pass has to allow for.
+  // The van is floored for this many more ticks, which every overtake has to allow for.
   pub readonly floored_ticks: FlooredTicks = 0,
   // The road beyond this point is hidden.
   pub readonly horizon: Int = 0,
   pub readonly line: List<Follower> = [],
   pub readonly arrivals: Int = 0,
-  pub readonly pass: Pass? = none,
+  pub readonly overtake: Overtake? = none,
   pub readonly oncoming: List<Oncoming> = [],
 }
   claim @horizon <= @van + longest_sight
   claim is_orderly(@line)
   claim every follower in @line { follower.number < @arrivals }
-  // Nobody runs into the back of the van, or rolls by it to where a passer will pull in.
-  claim if @berth == :on_road or @pass is not none {
+  // Nobody runs into the back of the van, or rolls by it to where an overtaker will pull in.
+  claim if @berth == :on_road or @overtake is not none {
     every follower in @line { follower.behind >= first_slot }
   }
-  claim if @pass is some(pass) {
-    pass.place < @line.size and pass.kind == @line[pass.place].kind and pass.ticks_left > 0
+  claim if @overtake is some(overtake) {
+    overtake.place < @line.size
+      and overtake.kind == @line[overtake.place].kind
+      and overtake.ticks_left > 0
   }
-  // A passer is never further back than where they pulled out.
-  claim if @pass is some(pass) { pass.from <= @van + pass.lead() - pass.kind.length }
-  // Each oncoming car has gone by the passer, or is too far off to reach them in the time left.
-  claim if @pass is some(pass) {
+  // An overtaker is never further back than where they pulled out.
+  claim if @overtake is some(overtake) {
+    overtake.from <= @van + overtake.lead() - overtake.kind.length
+  }
+  // Each oncoming car has gone by the overtaker, or is too far off to reach them in the time left.
+  claim if @overtake is some(overtake) {
     every car in @oncoming {
-      car.tail() < pass.from
-        or car.at > @van + pass.kind.road_to_finish(pass.ticks_left, @floored_ticks)
+      car.tail() < overtake.from
+        or car.at > @van + overtake.kind.road_to_finish(overtake.ticks_left, @floored_ticks)
     }
   }
 
@@ -88,8 +92,8 @@ pub fn Traffic.new(sight: Sight, following: [Kind] = []) -> Traffic {
 
 pub fn Oncoming.tail(self) -> Int { @at + oncoming_length }
 
-// How far the passer's nose is ahead of the van's. It starts out negative.
-pub fn Pass.lead(self) -> Int { @kind.final_lead() - @ticks_left * @kind.gain }
+// How far the overtaker's nose is ahead of the van's. It starts out negative.
+pub fn Overtake.lead(self) -> Int { @kind.final_lead() - @ticks_left * @kind.gain }
 
 // The length of the stretch that's shown as clear, which starts at the van's nose.
 pub fn Traffic.clear_road(self) -> Int {
@@ -129,10 +133,10 @@ pub fn Traffic.answer(self, place: Size) -> Answer {
   if @clear_road() < @road_needed(follower) { return :too_short }
   tail = @van - follower.behind - follower.kind.length
   is_car_going_by = @oncoming.any(car => tail <= car.tail() <= @van)
-  if is_car_going_by or @pass is not none { :wait } else { :go }
+  if is_car_going_by or @overtake is not none { :wait } else { :go }
 }
 
-// Waves on the driver at `place`. This is the only way that a pass starts.
+// Waves on the driver at `place`. This is the only way that an overtake starts.
 pub fn Traffic.wave(edit self, place: Size) -> Answer {
   require place < @line.size
 
@@ -141,8 +145,8 @@ pub fn Traffic.wave(edit self, place: Size) -> Answer {
   claim (result == :go) == is_free_to_go(old self, place)
 
   // That really is enough: however fast the van goes, they finish inside the clear stretch.
-  claim if result == :go and @pass is some(pass) {
-    furthest_finish(pass, @van) <= @van + old @clear_road()
+  claim if result == :go and @overtake is some(overtake) {
+    furthest_finish(overtake, @van) <= @van + old @clear_road()
   }
 
   // Nobody goes from so far back that a car beside them could have been forgotten.
@@ -151,23 +155,35 @@ pub fn Traffic.wave(edit self, place: Size) -> Answer {
   // Nobody is held back without a reason.
   claim (result == :van_is_off_road) == (@berth != :on_road)
   claim if result == :wait {
-    @pass is not none or any car in @oncoming { is_beside_line(self, place, car) }
+    @overtake is not none or any car in @oncoming { is_beside_line(self, place, car) }
   }
 
   claim if result == :too_short { old @clear_road() < @road_needed(@line[place]) }
-  claim if result == :go { @pass?.place == place and old @pass is none } else { @pass == old @pass }
-  claim is_same_but_for_pass(old self, self)
+  claim if result == :go {
+    @overtake?.place == place and old @overtake is none
+  } else {
+    @overtake == old @overtake
+  }
+
+  claim is_same_but_for_overtake(old self, self)
 
   // They set off from where they were in the line, to within one tick's gain.
-  claim if result == :go and @pass is some(pass) {
-    0 <= pass.lead() + @line[place].behind < pass.kind.gain and pass.ticks_left == pass.ticks
+  claim if result == :go and @overtake is some(overtake) {
+    0 <= overtake.lead() + @line[place].behind < overtake.kind.gain
+      and overtake.ticks_left == overtake.ticks
   }
 
   answer = @answer(place)
   if answer == :go {
     Follower { kind, behind, .. } = @line[place]
-    ticks = kind.ticks_to_pass(behind)
-    @pass = Pass { place, kind, from: @van - behind - kind.length, ticks, ticks_left: ticks }
+    ticks = kind.ticks_to_overtake(behind)
+    @overtake = Overtake {
+      place,
+      kind,
+      from: @van - behind - kind.length,
+      ticks,
+      ticks_left: ticks,
+    }
   }
 
   answer
@@ -193,8 +209,8 @@ pub fn Traffic.send_oncoming(edit self, paint: Size) {
   claim @clear_road() == old @clear_road()
   claim identical(self, Traffic { ..old self, oncoming: @oncoming })
 
-  reserved = if @pass is some(pass) {
-    pass.kind.road_to_finish(pass.ticks_left, @floored_ticks)
+  reserved = if @overtake is some(overtake) {
+    overtake.kind.road_to_finish(overtake.ticks_left, @floored_ticks)
   } else {
     0
   }
@@ -210,12 +226,12 @@ pub fn Traffic.van_speed(self, usual: VanSpeed) -> Int {
   if @is_floored() { usual + usual / 2 } else { usual }
 }
 
-// A driver who's passing was only given the road to get by a van at its usual speed.
+// A driver who's overtaking was only given the road to get by a van at its usual speed.
 pub fn Traffic.has_room_to_floor_it(self) -> Bool {
   claim result == could_finish_if_floored(self)
 
-  pass = @pass else return true
-  @clear_road() >= pass.kind.road_to_finish(pass.ticks_left, flooring_time)
+  overtake = @overtake else return true
+  @clear_road() >= overtake.kind.road_to_finish(overtake.ticks_left, flooring_time)
 }
 
 pub fn Traffic.floor_it(edit self) {
@@ -234,7 +250,7 @@ pub fn Traffic.ease_off(edit self) {
 // One tick, in which the van's usual speed is `speed` and it can see as far as `sight`. Returns the
 // driver who has got past, if there's one.
 pub fn Traffic.advance(edit self, speed: VanSpeed, sight: Sight) -> Departure? {
-  // The second rule: the line keeps its order, and loses a driver only to a finished pass or a
+  // The second rule: the line keeps its order, and loses a driver only to a finished overtake or a
   // turnout.
   claim keeps_order(old self, self)
   claim match result {
@@ -251,17 +267,17 @@ pub fn Traffic.advance(edit self, speed: VanSpeed, sight: Sight) -> Departure? {
     any before in old @oncoming { is_same_car_later(before, car) }
   }
 
-  // No pass starts here. One that's under way goes on a tick at a time, and is never cut short.
-  claim match old @pass {
-    none => @pass is none
-    some(pass) if pass.ticks_left == 1 => @pass is none and result?.way == :passed
-    some(pass) => @pass is some(now) and is_one_tick_on(pass, now)
+  // No overtake starts here. One that's under way goes on a tick at a time, and is never cut short.
+  claim match old @overtake {
+    none => @overtake is none
+    some(overtake) if overtake.ticks_left == 1 => @overtake is none and result?.way == :overtook
+    some(overtake) => @overtake is some(now) and is_one_tick_on(overtake, now)
   }
 
   // So it ends no further up the road than was allowed for when it began.
-  claim if old @pass is some(pass) {
-    limit = furthest_finish(pass, old @van)
-    (if @pass is some(now) { furthest_finish(now, @van) <= limit })
+  claim if old @overtake is some(overtake) {
+    limit = furthest_finish(overtake, old @van)
+    (if @overtake is some(now) { furthest_finish(now, @van) <= limit })
       and (if result is some(gone) { gone.at <= limit })
   }
 
@@ -275,17 +291,17 @@ pub fn Traffic.advance(edit self, speed: VanSpeed, sight: Sight) -> Departure? {
   if @floored_ticks > 0 { @floored_ticks -= 1 }
   @horizon = max(@horizon, min(@van + sight, @horizon + reveal_speed))
   @oncoming = driven_on(@oncoming, @van - forgetting_distance)
-  @line = closed_up(@line, @berth == :in_turnout and @pass is none)
+  @line = closed_up(@line, @berth == :in_turnout and @overtake is none)
 
-  if @pass is some(pass) {
-    if pass.ticks_left > 1 {
-      @pass = Pass { ..pass, ticks_left: pass.ticks_left - 1 }
+  if @overtake is some(overtake) {
+    if overtake.ticks_left > 1 {
+      @overtake = Overtake { ..overtake, ticks_left: overtake.ticks_left - 1 }
       return none
     }
 
-    Follower { number, kind, .. } = @line.remove(pass.place)
-    @pass = none
-    return Departure { number, kind, way: :passed, at: @van + kind.final_lead() }
+    Follower { number, kind, .. } = @line.remove(overtake.place)
+    @overtake = none
+    return Departure { number, kind, way: :overtook, at: @van + kind.final_lead() }
   }
 
   if @line.is_empty() or not @line[0].is_past_van() { return none }
@@ -332,13 +348,14 @@ pub spec fn has_driven_on(before: [Oncoming], now: [Oncoming], van: Int) -> Bool
   }
 }
 
-// Where the passer's nose will be when they finish, if the van is flat out and floored until then.
-pub spec fn furthest_finish(pass: Pass, van: Int) -> Int {
-  van + pass.ticks_left * (van_top_speed + most_extra_speed) + pass.kind.final_lead()
+// Where the overtaker's nose will be when they finish, if the van is flat out and floored until
+// then.
+pub spec fn furthest_finish(overtake: Overtake, van: Int) -> Int {
+  van + overtake.ticks_left * (van_top_speed + most_extra_speed) + overtake.kind.final_lead()
 }
 
-pub spec fn is_one_tick_on(before: Pass, now: Pass) -> Bool {
-  now == Pass { ..before, ticks_left: now.ticks_left }
+pub spec fn is_one_tick_on(before: Overtake, now: Overtake) -> Bool {
+  now == Overtake { ..before, ticks_left: now.ticks_left }
     and now.ticks_left == before.ticks_left - 1
     and now.lead() == before.lead() + before.kind.gain
 }
@@ -360,31 +377,32 @@ pub spec fn has_room(traffic: Traffic, place: Size) -> Bool {
   follower = traffic.line.get(place) else return false
   is_clear_to(
     traffic,
-    traffic.van + road_to_pass(follower.kind, follower.behind, traffic.floored_ticks),
+    traffic.van + road_to_overtake(follower.kind, follower.behind, traffic.floored_ticks),
   )
 }
 
 pub spec fn is_free_to_go(traffic: Traffic, place: Size) -> Bool {
   has_room(traffic, place)
     and traffic.berth == :on_road
-    and traffic.pass is none
+    and traffic.overtake is none
     and every car in traffic.oncoming { not is_beside_line(traffic, place, car) }
 }
 
-pub spec fn is_same_but_for_pass(before: Traffic, now: Traffic) -> Bool {
-  identical(now, Traffic { ..before, pass: now.pass })
+pub spec fn is_same_but_for_overtake(before: Traffic, now: Traffic) -> Bool {
+  identical(now, Traffic { ..before, overtake: now.overtake })
 }
 
 pub spec fn is_same_but_for_flooring(before: Traffic, now: Traffic) -> Bool {
   identical(now, Traffic { ..before, floored_ticks: now.floored_ticks })
 }
 
-// Anyone who's passing has the clear road to finish, with the van half as fast again from now on.
+// Anyone who's overtaking has the clear road to finish, with the van half as fast again from now
+// on.
 pub spec fn could_finish_if_floored(traffic: Traffic) -> Bool {
-  pass = traffic.pass else return true
-  extra = min(pass.ticks_left, flooring_time) * van_top_speed / 2
-  closing = pass.ticks_left * (van_top_speed + oncoming_speed) + extra
-  is_clear_to(traffic, traffic.van + pass.kind.final_lead() + closing)
+  overtake = traffic.overtake else return true
+  extra = min(overtake.ticks_left, flooring_time) * van_top_speed / 2
+  closing = overtake.ticks_left * (van_top_speed + oncoming_speed) + extra
+  is_clear_to(traffic, traffic.van + overtake.kind.final_lead() + closing)
 }
 
 pub spec fn is_in_clear_stretch(traffic: Traffic, car: Oncoming) -> Bool {
@@ -393,13 +411,13 @@ pub spec fn is_in_clear_stretch(traffic: Traffic, car: Oncoming) -> Bool {
     and car.at <= traffic.van + traffic.clear_road()
 }
 
-// The driver who's gone either finished a pass, or was first in line with the van off the road.
-// Everyone else is still in `line`, in the same order.
+// The driver who's gone either finished an overtake, or was first in line with the van off the
+// road. Everyone else is still in `line`, in the same order.
 pub spec fn is_fair_departure(before: Traffic, gone: Departure, line: [Follower]) -> Bool {
-  place = before.pass?.place else 0
+  place = before.overtake?.place else 0
   is_allowed = match gone.way {
-    :passed => before.pass?.ticks_left == 1
-    :let_by => before.pass is none and before.berth != :on_road
+    :overtook => before.overtake?.ticks_left == 1
+    :let_by => before.overtake is none and before.berth != :on_road
   }
 
   is_allowed
@@ -411,13 +429,13 @@ pub spec fn is_fair_departure(before: Traffic, gone: Departure, line: [Follower]
 // The line is as it was, but for newcomers at the back, and one driver who has fairly got past.
 pub spec fn keeps_order(before: Traffic, now: Traffic) -> Bool {
   leavers = before.line.size + (now.arrivals - before.arrivals) - now.line.size
-  may_leave = if before.pass is some(pass) {
-    pass.ticks_left == 1
+  may_leave = if before.overtake is some(overtake) {
+    overtake.ticks_left == 1
   } else {
     before.berth != :on_road
   }
 
-  vacated = before.pass?.place else 0
+  vacated = before.overtake?.place else 0
 
   (leavers == 0 or (leavers == 1 and may_leave)) and every place, follower in now.line {
     match before.line.get(if place < vacated { place } else { place + leavers }) {
@@ -427,12 +445,13 @@ pub spec fn keeps_order(before: Traffic, now: Traffic) -> Bool {
   }
 }
 
-// The harm that the rules are there to prevent. No oncoming car ever touches any part of a passer.
+// The harm that the rules are there to prevent. No oncoming car ever touches any part of an
+// overtaker.
 pub proof fn no_head_on_crash(traffic: Traffic) {
-  claim if traffic.pass is some(pass) {
-    nose = traffic.van + pass.lead()
+  claim if traffic.overtake is some(overtake) {
+    nose = traffic.van + overtake.lead()
     every car in traffic.oncoming {
-      car.at + oncoming_length < nose - pass.kind.length or car.at > nose
+      car.at + oncoming_length < nose - overtake.kind.length or car.at > nose
     }
   }
 }

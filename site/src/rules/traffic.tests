@@ -26,7 +26,7 @@ test "a milk truck goes with 57 m of clear road, but not with 56" {
   expect enough.wave(0) == :go
 }
 
-test "a motorcycle can pass from behind a truck, and keeps its place until it has" {
+test "a motorcycle can overtake from behind a truck, and keeps its place until it has" {
   var traffic = queue([:milk_truck, :motorcycle, :car], 45)
   expect traffic.wave(0) == :too_short and traffic.wave(1) == :go
 
@@ -35,7 +35,7 @@ test "a motorcycle can pass from behind a truck, and keeps its place until it ha
   expect run(edit traffic, 1) == [1] and order(traffic) == [0, 2]
 }
 
-test "only one driver passes at a time" {
+test "only one driver overtakes at a time" {
   var traffic = queue([:car, :motorcycle], 100)
   expect traffic.wave(0) == :go and traffic.wave(1) == :wait and traffic.wave(0) == :wait
 }
@@ -60,7 +60,7 @@ test "an oncoming car stays on the road until it's 300 m below the van" {
   expect traffic.oncoming.is_empty()
 }
 
-test "a driver waits for a car that has passed the van but not them" {
+test "a driver waits for a car that has gone by the van but not them" {
   var traffic = queue([:car], 100)
   traffic.send_oncoming(0)
   _ = run(edit traffic, 770, speed: 0)
@@ -81,7 +81,7 @@ test "a turnout lets the line by in order, until the van pulls out" {
   expect traffic.berth == :on_road and order(traffic) == [3]
 }
 
-test "the tightest pass still misses a car that was only just hidden" (kind: Kind) {
+test "the tightest overtake still misses a car that was only just hidden" (kind: Kind) {
   var traffic = queue([kind], kind.road_needed(first_slot, 0) / meter + 2)
   traffic.send_oncoming(0)
   while traffic.oncoming[0].at - oncoming_speed > traffic.horizon { _ = traffic.advance(0, 0) }
@@ -99,7 +99,7 @@ test "beside a floored van a milk truck needs 64 m, and less as the ten seconds 
   enough.floor_it()
   expect short.wave(0) == :too_short and enough.wave(0) == :go
 
-  // Its pass uses 56.28 m, and 2.1 m more for each second of it that's floored.
+  // Its overtake uses 56.28 m, and 2.1 m more for each second of it that's floored.
   for (seconds, meters) in [(6, 64), (2, 61), (1, 59), (1, 57)] {
     _ = run(edit short, seconds * second, speed: 0)
     expect short.road_needed(short.line[0]) == meters * meter
@@ -114,8 +114,8 @@ fn queue_with_hidden_car(kind: Kind, meters: Int) -> Traffic {
   traffic
 }
 
-// Floors it at the first chance from `tick` on. Returns how far the passer ends up from the car.
-fn gap_after_pass(take traffic: Traffic, tick: Int) -> Int {
+// Floors it at the first chance from `tick` on. Returns how far the overtaker ends up from the car.
+fn gap_after_overtake(take traffic: Traffic, tick: Int) -> Int {
   var ticks = 0
   loop {
     if ticks >= tick and not traffic.is_floored() and traffic.has_room_to_floor_it() {
@@ -128,21 +128,21 @@ fn gap_after_pass(take traffic: Traffic, tick: Int) -> Int {
   }
 }
 
-test "the tightest pass of a floored van misses that car too" (kind: Kind) {
+test "the tightest overtake of a floored van misses that car too" (kind: Kind) {
   var traffic = queue_with_hidden_car(kind, kind.road_needed(first_slot, flooring_time) / meter + 2)
   traffic.floor_it()
   expect traffic.wave(0) == :go
-  expect 2 * meter <= gap_after_pass(traffic, 0) < 4 * meter
+  expect 2 * meter <= gap_after_overtake(traffic, 0) < 4 * meter
 }
 
-test "however tight a pass is, flooring it partway leaves the passer 2 m from the car" (
+test "however tight an overtake is, flooring it partway leaves the overtaker 2 m from the car" (
   kind: Kind,
 ) {
   spare = each(0..10)
   var traffic = queue_with_hidden_car(kind, kind.road_needed(first_slot, 0) / meter + 2 + spare)
   expect traffic.wave(0) == :go
-  for tick in 0..kind.ticks_to_pass(first_slot) by 10 {
-    expect gap_after_pass(traffic, tick) >= 2 * meter
+  for tick in 0..kind.ticks_to_overtake(first_slot) by 10 {
+    expect gap_after_overtake(traffic, tick) >= 2 * meter
   }
 }
 

@@ -8,7 +8,8 @@ import ./line { is_closed_up }
 import ./route { Leg, Route }
 import ./traffic {
   Departure, Sight, Traffic, could_finish_if_floored, has_driven_on, has_room, is_free_to_go,
-  is_in_clear_stretch, is_one_tick_on, is_same_but_for_flooring, is_same_but_for_pass, keeps_order,
+  is_in_clear_stretch, is_one_tick_on, is_same_but_for_flooring, is_same_but_for_overtake,
+  keeps_order,
 }
 import ./units { meter, second }
 import ./van { Van, full_momentum, turnout_mouth }
@@ -110,8 +111,8 @@ pub fn Trip.stragglers(self) -> List<Straggler> {
 // Nothing counts against the player from here on.
 pub fn Trip.is_at_top(self) -> Bool { @traffic.van >= @route.summit() }
 
-// A pass that's under way at the summit is allowed to finish.
-pub fn Trip.is_over(self) -> Bool { @is_at_top() and @traffic.pass is none }
+// An overtake that's under way at the summit is allowed to finish.
+pub fn Trip.is_over(self) -> Bool { @is_at_top() and @traffic.overtake is none }
 
 pub fn Trip.leg(self) -> Leg { @route.leg_at(@traffic.van) }
 
@@ -121,9 +122,9 @@ fn Trip.usual_speed(self) -> VanSpeed { @van.speed(@route, @traffic.van) }
 
 pub fn Trip.daylight_left(self) -> Int { max(0, @route.daylight - @time_taken) }
 
-pub fn Trip.is_passing(self, number: Int) -> Bool {
-  pass = @traffic.pass else return false
-  @traffic.line[pass.place].number == number
+pub fn Trip.is_overtaking(self, number: Int) -> Bool {
+  overtake = @traffic.overtake else return false
+  @traffic.line[overtake.place].number == number
 }
 
 // The latest driver to be given a false wave, if that was in the last two seconds.
@@ -198,17 +199,18 @@ pub fn Trip.floor_it(edit self) -> Bool {
 }
 
 pub fn Trip.wave(edit self, number: Int) {
-  claim is_same_but_for_pass(old @traffic, @traffic) and @has_floored_it == old @has_floored_it
+  claim is_same_but_for_overtake(old @traffic, @traffic) and @has_floored_it == old @has_floored_it
 
   // The first rule. Nobody but this driver goes, or is put down to go next.
-  claim @traffic.pass == old @traffic.pass or has_pulled_out(old @traffic, @traffic, [number])
+  claim @traffic.overtake == old @traffic.overtake
+    or has_pulled_out(old @traffic, @traffic, [number])
   claim @waved == old @waved or @waved == old @waved + [number]
 
   // They do go if they can.
   claim if not old @is_over() and not old @waved.has(number) {
     every place, follower in @traffic.line {
       if follower.number == number and is_free_to_go(old @traffic, place) {
-        @traffic.pass?.place == place
+        @traffic.overtake?.place == place
       }
     }
   }
@@ -217,7 +219,7 @@ pub fn Trip.wave(edit self, number: Int) {
   claim if old @is_at_top() { has_cost_nothing(old self, self) }
 
   place = @traffic.place_of(number) else return
-  if @is_over() or @is_passing(number) or @waved.has(number) { return }
+  if @is_over() or @is_overtaking(number) or @waved.has(number) { return }
   match @traffic.wave(place) {
     :go => @events.push(:pulled_out(number))
     :wait => @waved.push(number)
@@ -247,17 +249,19 @@ fn Trip.annoy(edit self, number: Int, annoyance: Annoyance) -> Bool {
 }
 
 pub fn Trip.tick(edit self) {
-  // The first rule: only a driver who's been waved starts a pass, and only with room for it.
-  claim if old @traffic.pass is none and @traffic.pass is not none {
+  // The first rule: only a driver who's been waved starts an overtake, and only with room for it.
+  claim if old @traffic.overtake is none and @traffic.overtake is not none {
     has_pulled_out(old @traffic, @traffic, old @waved)
   }
 
   claim every number in @waved { old @waved.has(number) }
 
   // The other lane isn't left idle while a waved driver could use it.
-  claim old @is_over() or @traffic.pass is not none or are_all_held_back(old @traffic, old @waved)
+  claim old @is_over()
+    or @traffic.overtake is not none
+    or are_all_held_back(old @traffic, old @waved)
 
-  // The second rule: the line keeps its order, but for a finished pass or a turnout.
+  // The second rule: the line keeps its order, but for a finished overtake or a turnout.
   claim keeps_order(old @traffic, @traffic)
 
   // The third rule: no car turns up in the stretch that was just shown as clear.
@@ -267,10 +271,14 @@ pub fn Trip.tick(edit self) {
   claim @traffic.horizon
     <= max(old @traffic.horizon, @traffic.van + old @route.sight_from(@traffic.van))
 
-  // Until the trip is over, each car drives on, and so does a passer.
+  // Until the trip is over, each car drives on, and so does an overtaker.
   claim old @is_over() or has_driven_on(old @traffic.oncoming, @traffic.oncoming, @traffic.van)
-  claim if old @traffic.pass is some(pass) {
-    if @traffic.pass is some(now) { is_one_tick_on(pass, now) } else { pass.ticks_left == 1 }
+  claim if old @traffic.overtake is some(overtake) {
+    if @traffic.overtake is some(now) {
+      is_one_tick_on(overtake, now)
+    } else {
+      overtake.ticks_left == 1
+    }
   }
 
   // The van goes half as fast again just while it's floored. Each tick uses up one of those that
@@ -339,7 +347,7 @@ fn Trip.bring_on_traffic(edit self) {
     }
   }
 
-  claim @traffic.pass == old @traffic.pass and @traffic.berth == old @traffic.berth
+  claim @traffic.overtake == old @traffic.overtake and @traffic.berth == old @traffic.berth
   claim @traffic.van == old @traffic.van and @traffic.horizon == old @traffic.horizon
   claim every car in @traffic.oncoming {
     old @traffic.oncoming.has(car) or car.at > @traffic.horizon
@@ -363,19 +371,22 @@ fn Trip.bring_on_traffic(edit self) {
 
 // A waiting driver keeps looking. If the gap closes before their turn, they don't blame the player.
 fn Trip.send_off_waved_drivers(edit self) {
-  claim is_same_but_for_pass(old @traffic, @traffic)
-  claim @traffic.pass == old @traffic.pass or has_pulled_out(old @traffic, @traffic, old @waved)
+  claim is_same_but_for_overtake(old @traffic, @traffic)
+  claim @traffic.overtake == old @traffic.overtake
+    or has_pulled_out(old @traffic, @traffic, old @waved)
   claim every number in @waved { old @waved.has(number) }
-  claim @traffic.pass is not none or are_all_held_back(old @traffic, old @waved)
+  claim @traffic.overtake is not none or are_all_held_back(old @traffic, old @waved)
 
   claim has_honked_as_due(old self, self)
 
-  // No pass is so short that it ends in the tick in which it starts.
-  claim if old @traffic.pass is none and @traffic.pass is some(pass) { pass.ticks_left > 1 }
+  // No overtake is so short that it ends in the tick in which it starts.
+  claim if old @traffic.overtake is none and @traffic.overtake is some(overtake) {
+    overtake.ticks_left > 1
+  }
 
   waiting = replace(edit @waved, [])
   for i, number in waiting {
-    invariant @traffic.pass is not none or are_all_held_back(old @traffic, waiting[..i])
+    invariant @traffic.overtake is not none or are_all_held_back(old @traffic, waiting[..i])
 
     place = @traffic.place_of(number) else continue
     match @traffic.wave(place) {
@@ -434,7 +445,7 @@ fn Trip.shake_cupboards(edit self) {
     @events.push(:spilled(cupboard))
     if @traffic.line.first() is some(first)
         and first.behind < 12 * meter
-        and not @is_passing(first.number) {
+        and not @is_overtaking(first.number) {
       _ = @annoy(first.number, :pelting(cupboard))
     }
   }
@@ -448,7 +459,7 @@ fn Trip.try_patience(edit self) {
   if @traffic.berth == :in_turnout { return }
 
   for follower in copy @traffic.line {
-    if @is_passing(follower.number) or follower.is_alongside() { continue }
+    if @is_overtaking(follower.number) or follower.is_alongside() { continue }
     _ = @annoy(follower.number, :tick_of_waiting)
   }
 }
@@ -469,7 +480,7 @@ pub spec fn starts_with(trip: Trip, stragglers: [Straggler], cups: Int) -> Bool 
 
 spec fn is_fresh(trip: Trip) -> Bool {
   trip.traffic.van == 0
-    and trip.traffic.pass is none
+    and trip.traffic.overtake is none
     and trip.traffic.oncoming.is_empty()
     and trip.waved.is_empty()
     and trip.events.is_empty()
@@ -491,12 +502,13 @@ pub spec fn ends_with(trip: Trip, stragglers: [Straggler]) -> Bool {
   }
 }
 
-// A pass has begun. Its driver is one of those in `waved`, and had the clear road that they need.
+// An overtake has begun. Its driver is one of those in `waved`, and had the clear road that they
+// need.
 pub spec fn has_pulled_out(before: Traffic, now: Traffic, waved: [Int]) -> Bool {
-  before.pass is none
-    and now.pass is some(pass)
-    and has_room(before, pass.place)
-    and waved.has(before.line[pass.place].number)
+  before.overtake is none
+    and now.overtake is some(overtake)
+    and has_room(before, overtake.place)
+    and waved.has(before.line[overtake.place].number)
 }
 
 pub spec fn are_all_held_back(traffic: Traffic, waved: [Int]) -> Bool {

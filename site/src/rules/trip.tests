@@ -19,7 +19,7 @@ test "a wave into a blind bend is refused, and a double click counts once" {
   drive_to(edit trip, 80)
   trip.wave(0)
   trip.wave(0)
-  expect trip.traffic.pass is none and trip.guests[0].false_waves == 1
+  expect trip.traffic.overtake is none and trip.guests[0].false_waves == 1
   run(edit trip, 5)
   expect order(trip) == [0, 1, 2]
 }
@@ -42,7 +42,7 @@ test "a second driver who's waved waits for the first, and then goes" {
   trip.next_oncoming_tick = Int.max_value()
   drive_to(edit trip, 135)
   for number in [0, 1, 1] { trip.wave(number) }
-  expect trip.is_passing(0) and trip.waved == [1]
+  expect trip.is_overtaking(0) and trip.waved == [1]
   run(edit trip, 5)
   expect order(trip) == [2, 3]
 }
@@ -52,7 +52,7 @@ test "it's the waiting driver who goes, and not the first in line" {
   trip.next_oncoming_tick = Int.max_value()
   drive_to(edit trip, 470)
   for number in [2, 1] { trip.wave(number) }
-  expect trip.is_passing(2) and trip.waved == [1]
+  expect trip.is_overtaking(2) and trip.waved == [1]
   run(edit trip, 10)
   expect order(trip)[..2] == [0, 3]
 }
@@ -141,14 +141,14 @@ test "cobbles set the teacups rattling in six seconds, where tarmac takes 22" {
   expect trip.kitchen.door(:teacups) == :rattling
 }
 
-test "a pass that starts just below the summit is finished, and none starts after it" {
+test "an overtake that starts just below the summit is finished, and none starts after it" {
   var trip = Trip(cowbell_saddle, 1)
   trip.next_oncoming_tick = Int.max_value()
   drive_to(edit trip, 509)
   trip.wave(1)
   run(edit trip, 10)
   trip.wave(0)
-  expect trip.is_over() and trip.guests[1].way == :passed and trip.guests[0].way is none
+  expect trip.is_over() and trip.guests[1].way == :overtook and trip.guests[0].way is none
 }
 
 test "a driver who's rolling by waits no longer for the van's starting to pull out" {
@@ -162,7 +162,7 @@ test "a driver who's rolling by waits no longer for the van's starting to pull o
 }
 
 // The van's next tick takes it to the top of Cowbell Saddle, with Big Ueli's milk truck then three
-// seconds from the end of its pass.
+// seconds from the end of its overtake.
 fn one_tick_below_the_top() -> Trip {
   var trip = Trip(cowbell_saddle, 1)
   trip.next_oncoming_tick = Int.max_value()
@@ -170,7 +170,7 @@ fn one_tick_below_the_top() -> Trip {
   (trip.engine, trip.kitchen) = (Engine(), Kitchen())
   trip.van.momentum = full_momentum
 
-  // The pass takes 351 ticks, and the van does 66 mm in each.
+  // The overtake takes 351 ticks, and the van does 66 mm in each.
   while trip.traffic.van + (351 - 3 * second) * 66 < 510 * meter { trip.tick() }
   trip.wave(2)
   while trip.traffic.van + 66 < 510 * meter { trip.tick() }
@@ -187,10 +187,10 @@ fn bring_to_the_brink(edit trip: Trip) {
   for _ in 0..1280 { _ = trip.kitchen.shake(:teacups, 1) }
 }
 
-test "beyond the top a pass finishes, but nothing boils or falls, and nobody minds anything" {
+test "beyond the top an overtake finishes, but nothing boils or falls, and nobody minds anything" {
   var trip = one_tick_below_the_top()
   trip.tick()
-  expect trip.is_at_top() and trip.traffic.pass?.ticks_left == 3 * second
+  expect trip.is_at_top() and trip.traffic.overtake?.ticks_left == 3 * second
   bring_to_the_brink(edit trip)
   trip.guests[9].waited = (trip.guests[9].driver.patience - 1) * second
   _ = trip.take_events()
@@ -200,7 +200,7 @@ test "beyond the top a pass finishes, but nothing boils or falls, and nobody min
   trip.wave(9)
   trip.slam(:pans)
   run(edit trip, 3)
-  expect trip.is_over() and trip.guests[2].way == :passed
+  expect trip.is_over() and trip.guests[2].way == :overtook
   expect trip.engine == before.engine and trip.kitchen == before.kitchen
   expect trip.guests[9] == before.guests[9] and not trip.guests[9].story().contains("false wave")
   expect trip.take_events() is [:refused(9), :departed(_)]
@@ -292,7 +292,7 @@ test "however it's played, each driver honks once if they're out of patience, an
   }
 }
 
-// Big Ueli's milk truck is halfway through its pass as the van gets to the top with one cup of
+// Big Ueli's milk truck is halfway through its overtake as the van gets to the top with one cup of
 // water, and the rest of the line is Dr. Okafor's car, with 4 s of patience left.
 pub fn at_the_top_with_a_car_behind() -> Trip {
   var trip = Trip(cowbell_saddle, 1)
@@ -302,7 +302,7 @@ pub fn at_the_top_with_a_car_behind() -> Trip {
   (trip.engine, trip.kitchen) = (Engine(cups: 1), Kitchen())
   trip.van.momentum = full_momentum
 
-  // The pass takes 218 ticks, and the van does 66 mm in each.
+  // The overtake takes 218 ticks, and the van does 66 mm in each.
   while trip.traffic.van + 109 * 66 < 510 * meter { trip.tick() }
   trip.wave(0)
   while not trip.is_at_top() { trip.tick() }
@@ -310,11 +310,11 @@ pub fn at_the_top_with_a_car_behind() -> Trip {
   trip
 }
 
-test "a passer at the top gets past, and only the car behind it straggles on, with its patience" {
+test "an overtaker at the top gets past, and only the car behind it straggles on, with its patience" {
   var trip = at_the_top_with_a_car_behind()
-  expect trip.traffic.pass?.ticks_left == 109 and order(trip) == [0, 1]
+  expect trip.traffic.overtake?.ticks_left == 109 and order(trip) == [0, 1]
   run(edit trip, 2)
-  expect trip.is_over() and trip.guests[0].way == :passed and not trip.guests[1].is_thankful()
+  expect trip.is_over() and trip.guests[0].way == :overtook and not trip.guests[1].is_thankful()
   expect trip.stragglers() == [Straggler { driver: trip.drivers[1], spent: 32 * second }]
 }
 

@@ -21,7 +21,7 @@ pub const cut_in_gap = 2500
 pub type VanSpeed = Int where 0 <= it <= van_top_speed
 pub type FlooredTicks = Int where 0 <= it <= flooring_time
 
-// `gain` is how much faster than the van it goes while it passes.
+// `gain` is how much faster than the van it goes while it overtakes.
 pub table Kind | label: Str      | length: Int | gain: Int {
   motorcycle   | "Motorcycle"    | 2400        | 190
   roadster     | "Roadster"      | 4200        | 155
@@ -33,31 +33,31 @@ pub table Kind | label: Str      | length: Int | gain: Int {
 
 pub Kind is Json
 
-// How far its nose is ahead of the van's when it has finished passing.
+// How far its nose is ahead of the van's when it has finished overtaking.
 pub fn Kind.final_lead(self) -> Int { @length + cut_in_gap }
 
-// How long a pass takes if its nose starts this far behind the van's.
-pub fn Kind.ticks_to_pass(self, behind: Int) -> Int { (behind + @final_lead()) / @gain }
+// How long an overtake takes if its nose starts this far behind the van's.
+pub fn Kind.ticks_to_overtake(self, behind: Int) -> Int { (behind + @final_lead()) / @gain }
 
-// The road ahead of the van that a pass uses up in its last `ticks`, if the van is floored for the
-// next `floored` ticks. It allows for the worst case, in which the van is at its top speed and a
-// car is coming from just beyond that road.
+// The road ahead of the van that an overtake uses up in its last `ticks`, if the van is floored for
+// the next `floored` ticks. It allows for the worst case, in which the van is at its top speed and
+// a car is coming from just beyond that road.
 pub fn Kind.road_to_finish(self, ticks: Int, floored: FlooredTicks) -> Int {
   @final_lead() + ticks * closing_speed + min(ticks, floored) * most_extra_speed
 }
 
-// The clear road that a whole pass needs. It's in whole meters, so that the figure which the player
-// reads is the one that decides.
+// The clear road that a whole overtake needs. It's in whole meters, so that the figure which the
+// player reads is the one that decides.
 pub fn Kind.road_needed(self, behind: Int, floored: FlooredTicks) -> Int {
-  claim result >= @road_to_finish(@ticks_to_pass(behind), floored)
+  claim result >= @road_to_finish(@ticks_to_overtake(behind), floored)
   claim result % meter == 0
-  claim result == road_to_pass(self, behind, floored)
+  claim result == road_to_overtake(self, behind, floored)
 
-  @road_to_finish(@ticks_to_pass(behind), floored).ceil_div(meter) * meter
+  @road_to_finish(@ticks_to_overtake(behind), floored).ceil_div(meter) * meter
 }
 
 // The same for claims to use, where it can't overflow, and doesn't change if the code does.
-pub spec fn road_to_pass(kind: Kind, behind: Int, floored: Int) -> Int {
+pub spec fn road_to_overtake(kind: Kind, behind: Int, floored: Int) -> Int {
   lead = kind.length + cut_in_gap
   ticks = (behind + lead) / kind.gain
   extra = min(ticks, floored) * van_top_speed / 2

@@ -1,7 +1,7 @@
 // Works out where each vehicle stands in the picture.
 import browser
 import math { pi }
-import ../rules/traffic { Pass, Traffic }
+import ../rules/traffic { Overtake, Traffic }
 import ../rules/trip { Trip }
 import ../rules/units { to_meters }
 import ../rules/van { turnout_mouth }
@@ -13,7 +13,8 @@ import ./painter { Painter }
 import ./road { turnout_depth }
 import ./space { Point, ease, up }
 
-// How long a passer takes to change lanes. Much longer, and a roadster clips the vehicle in front.
+// How long an overtaker takes to change lanes. Much longer, and a roadster clips the vehicle in
+// front.
 const swerve_ticks = 18.0
 
 // `left` is its distance from the center line, and `number` is its driver's if it can be waved on.
@@ -73,8 +74,8 @@ fn van_offset(trip: Trip, at: F64) -> F64 {
 pub fn followers(course: Course, trip: Trip) -> List<Figure> {
   var figures = List<Figure>()
   for place, follower in trip.traffic.line {
-    (lead, left) = match trip.traffic.pass {
-      some(pass) if pass.place == place => (pass.lead(), passing_offset(pass))
+    (lead, left) = match trip.traffic.overtake {
+      some(overtake) if overtake.place == place => (overtake.lead(), overtaking_offset(overtake))
       else => (-follower.behind, -lane)
     }
 
@@ -93,8 +94,8 @@ pub fn paint_of(trip: Trip, number: Int) -> Int {
   trip.guests[number].driver.name.bytes.sum(byte => Int(byte))
 }
 
-fn passing_offset(pass: Pass) -> F64 {
-  ticks_from_an_end = min(pass.ticks - pass.ticks_left, pass.ticks_left)
+fn overtaking_offset(overtake: Overtake) -> F64 {
+  ticks_from_an_end = min(overtake.ticks - overtake.ticks_left, overtake.ticks_left)
   -lane + 2.0 * lane * ease(0.0, swerve_ticks, F64(ticks_from_an_end))
 }
 

@@ -13,7 +13,7 @@ test "an oncoming car is drawn only once it's nearer than the horizon" {
   expect (oncoming(course, traffic)[0].pose.origin - course.place(46.0, left: lane)).length() < 0.01
 }
 
-test "a passer is drawn in the other lane while it's beside the van" {
+test "an overtaker is drawn in the other lane while it's beside the van" {
   course = Course(cowbell_saddle)
   var trip = Trip(cowbell_saddle, 1)
   run(edit trip, 10)
@@ -23,7 +23,7 @@ test "a passer is drawn in the other lane while it's beside the van" {
   expect (followers(course, trip)[0].pose.origin - beside_van).length() < 0.2
 }
 
-test "the quickest passers pull out without clipping the truck in front" {
+test "the quickest overtakers pull out without clipping the truck in front" {
   (kind, half_width) = each((Kind.motorcycle, 0.6), (Kind.roadster, 1.07))
   var traffic = Traffic(100 * meter)
   for newcomer in [Kind.milk_truck, kind] { traffic.join(newcomer) }
@@ -31,8 +31,8 @@ test "the quickest passers pull out without clipping the truck in front" {
   expect traffic.wave(1) == :go
 
   // The truck's tail is 15 m behind the van's nose, and its side is 0.5 m from the center line.
-  while traffic.pass is some(pass) and pass.lead() < 0 {
-    if pass.lead() > -15 * meter { expect passing_offset(pass) - half_width > -0.5 }
+  while traffic.overtake is some(overtake) and overtake.lead() < 0 {
+    if overtake.lead() > -15 * meter { expect overtaking_offset(overtake) - half_width > -0.5 }
     _ = traffic.advance(0, 0)
   }
 }
@@ -45,5 +45,5 @@ test "those who follow you onto the next pass keep their paint, though the first
   looks = [trip, Tour(417).after(trip).next_trip()].map(
     it => followers(Course(it.route), it).map(figure => figure.parts)
   )
-  expect trip.guests[0].way == :passed and looks[0] == looks[1]
+  expect trip.guests[0].way == :overtook and looks[0] == looks[1]
 }

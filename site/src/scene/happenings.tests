@@ -1,16 +1,16 @@
 import ../rules/route { cowbell_saddle }
 import ../rules/trip { run, run_ticks }
 
-test "a driver who has passed drives on from where the pass ended, and into the cloud" {
+test "a driver who has overtaken drives on from where the overtake ended, and into the cloud" {
   course = Course(cowbell_saddle)
   var trip = Trip(cowbell_saddle, 1)
   run(edit trip, 10)
   trip.wave(0)
-  while trip.traffic.pass?.ticks_left != 1 { trip.tick() }
+  while trip.traffic.overtake?.ticks_left != 1 { trip.tick() }
   last_seen = figures.followers(course, trip)[0].middle()
 
   trip.tick()
-  event = trip.take_events().last() else panic("the pass should have ended")
+  event = trip.take_events().last() else panic("the overtake should have ended")
   happening = Happening { event, tick: trip.ticks, van: trip.traffic.van }
   expect (figures_for(course, trip, happening)[0].middle() - last_seen).length() < 0.3
   expect speech(trip, event) == ("Thank you! ♥", tags.plain)

@@ -61,8 +61,8 @@ test "each car that's in view, and each driver in the line, is drawn where the r
       // A wedding party is three cars, and the second is at its middle.
       own = vehicles.filter(figure => figure.number == follower.number)
       central = own[own.size / 2]
-      (lead, left) = match traffic.pass {
-        some(pass) if pass.place == place => (pass.lead(), central.left)
+      (lead, left) = match traffic.overtake {
+        some(overtake) if overtake.place == place => (overtake.lead(), central.left)
         else => (-follower.behind, -lane)
       }
 

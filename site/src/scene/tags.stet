@@ -167,7 +167,7 @@ fn ink_for(status: Status) -> Ink {
     :needs(_) => plain
     :has_room(_) => green
     :out_of_reach(_) => hopeless
-    :waved | :passing | :rolling_by => amber
+    :waved | :overtaking | :rolling_by => amber
   }
 }
 

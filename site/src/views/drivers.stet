@@ -93,7 +93,7 @@ view Card(number: Int, place: Int, guest: Guest, status: Status) {
     class="plain driver"
     class.has-room={status is :has_room(_)}
     class.out-of-reach={status is :out_of_reach(_)}
-    class.going={status is :waved | :passing | :rolling_by}
+    class.going={status is :waved | :overtaking | :rolling_by}
     class.fed-up={guest.is_out_of_patience()}
     aria-label="Wave {guest.driver.name} past"
     aria-describedby="need-{number} reach-{number}"

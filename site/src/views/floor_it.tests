@@ -82,7 +82,7 @@ test "a pause takes none of the ten seconds, and tells of them" {
   expect state(tab) == "6 s left"
 }
 
-test "it isn't ready while someone is passing in a tight gap, and is once they're by" {
+test "it isn't ready while someone is overtaking in a tight gap, and is once they're by" {
   set_time_limit(120s)
   tab = set_off(window: small_window)
   wait(20s)
