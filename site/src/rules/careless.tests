@@ -2,7 +2,7 @@
 import random { Rng }
 import ./cast { deal_newcomers }
 import ./guest { Straggler }
-import ./roads { Day, TourNumber, road }
+import ./roads { PassIndex, TourNumber, road }
 import ./trip { Trip }
 
 pub fn play_at_random(edit trip: Trip, edit rng: Rng) {
@@ -18,9 +18,9 @@ pub fn play_at_random(edit trip: Trip, edit rng: Rng) {
 }
 
 // A pass of a tour, which everyone from the pass before has followed the van onto.
-pub fn crowded_trip(number: TourNumber, day: Day) -> Trip {
+pub fn crowded_trip(number: TourNumber, pass_index: PassIndex) -> Trip {
   var rng = random.new(number)
-  route = road(number, day)
+  route = road(number, pass_index)
   following = deal_newcomers(route.drivers - 2, [], 0, edit rng)
   newcomers = deal_newcomers(route.drivers, following, 0, edit rng)
   Trip.at_foot(route, following.map(driver => Straggler { driver, spent: 60 }), newcomers, 2, rng)

@@ -14,18 +14,18 @@ pub fn read_tour_number(typed: Str) -> TourNumber? {
   TourNumber.of(try typed.trim().parse_digits(10))
 }
 
-// A tour has one pass a day, and its first day is 0.
-pub type Day = Int where 0 <= it < passes_in_tour
+// Which of a tour's passes it is, counting from 0.
+pub type PassIndex = Int where 0 <= it < passes_in_tour
 
 // Each thing that's left to chance has dice of its own, so that none of them can sway another.
-pub type Draw = names | drivers | road(Day) | traffic(Day)
+pub type Draw = names | drivers | road(PassIndex) | traffic(PassIndex)
 
 pub fn dice_for(number: TourNumber, draw: Draw) -> Rng {
   random.stream(number, match draw {
     :names => 0
     :drivers => 1
-    :road(day) => 10 + day
-    :traffic(day) => 20 + day
+    :road(pass_index) => 10 + pass_index
+    :traffic(pass_index) => 20 + pass_index
   })
 }
 
@@ -50,17 +50,17 @@ const places: List<(Text, Landscape)> = [
   ("Clutch's End", :glacier), ("The White Tooth", :glacier),
 ]
 
-pub fn drivers_on(day: Day) -> Size { 10 + 2 * day }
+pub fn drivers_on(pass_index: PassIndex) -> Size { 10 + 2 * pass_index }
 
-pub fn road(number: TourNumber, day: Day) -> Route {
+pub fn road(number: TourNumber, pass_index: PassIndex) -> Route {
   // So its tags never turn green, and it has no place in the logbook.
   claim result.classic is none
 
-  var name_dice = dice_for(number, :names), rng = dice_for(number, :road(day))
-  (title, landscape) = name_dice.sample(places, passes_in_tour)[day]
+  var name_dice = dice_for(number, :names), rng = dice_for(number, :road(pass_index))
+  (title, landscape) = name_dice.sample(places, passes_in_tour)[pass_index]
   var legs = List<Leg>()
-  for meters in draw_straights(500 + 50 * day, edit rng) {
-    legs.push(Leg { meters, slope: draw_slope(day, edit rng) })
+  for meters in draw_straights(500 + 50 * pass_index, edit rng) {
+    legs.push(Leg { meters, slope: draw_slope(pass_index, edit rng) })
   }
 
   lay_cobbles(edit legs, edit rng)
@@ -68,9 +68,9 @@ pub fn road(number: TourNumber, day: Day) -> Route {
   Route {
     title,
     landscape,
-    drivers: drivers_on(day),
+    drivers: drivers_on(pass_index),
     daylight: daylight_for(legs),
-    oncoming_gap: (17 - day) * second,
+    oncoming_gap: (17 - pass_index) * second,
     legs,
   }
 }
@@ -102,9 +102,15 @@ fn can_finish(left: Int, run: Int) -> Bool {
       or left >= long_straight + shortest_straight)
 }
 
-fn draw_slope(day: Day, edit rng: Rng) -> Slope {
+fn draw_slope(pass_index: PassIndex, edit rng: Rng) -> Slope {
   roll = rng.below(100)
-  if roll < 15 + 9 * day { :steep } else if roll < 60 + 5 * day { :steady } else { :gentle }
+  if roll < 15 + 9 * pass_index {
+    :steep
+  } else if roll < 60 + 5 * pass_index {
+    :steady
+  } else {
+    :gentle
+  }
 }
 
 fn lay_cobbles(edit legs: [Leg], edit rng: Rng) {

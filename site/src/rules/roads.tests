@@ -1,7 +1,7 @@
 import ./units { clock_text }
 
 fn roads_of(number: TourNumber) -> List<Route> {
-  List.filled_by(passes_in_tour, day => road(number, day))
+  List.filled_by(passes_in_tour, pass_index => road(number, pass_index))
 }
 
 fn meters_of(route: Route, slope: Slope) -> Int {
@@ -13,7 +13,7 @@ test "tour 417 runs from 500 m and 10 drivers to 800 m and 22, and tour 418 has 
   expect roads.map(route => route.summit() / meter) == [500, 550, 600, 650, 700, 750, 800]
   expect roads.map(route => route.drivers) == [10, 12, 14, 16, 18, 20, 22]
   expect roads.map(route => route.oncoming_gap / second) == [17, 16, 15, 14, 13, 12, 11]
-  for day, other in roads_of(418) { expect other.legs != roads[day].legs }
+  for pass_index, other in roads_of(418) { expect other.legs != roads[pass_index].legs }
 }
 
 test "200 m of gentle road, 200 m of steady and 100 m of steep start the clock at 2:39" {
@@ -28,9 +28,9 @@ test "daylight that comes to a whole second isn't rounded up" {
 }
 
 // The limits are written out here as numbers, so that they don't change if the code's do.
-fn expect_limits_are_kept(route: Route, day: Int) {
-  expect route.summit() == (500 + 50 * day) * meter and route.drivers == 10 + 2 * day
-  expect route.oncoming_gap == (17 - day) * second and route.classic is none
+fn expect_limits_are_kept(route: Route, pass_index: Int) {
+  expect route.summit() == (500 + 50 * pass_index) * meter and route.drivers == 10 + 2 * pass_index
+  expect route.oncoming_gap == (17 - pass_index) * second and route.classic is none
   expect route.legs.any(leg => leg.surface == :cobbles) and route.legs[0].meters >= 80
 
   var gone_by = 0
@@ -62,17 +62,17 @@ test "every road of all 99,999 tours keeps the limits, and no tour has a name tw
   set_time_limit(300s)
   for number in 1..=99_999 {
     roads = roads_of(number)
-    for day, route in roads { expect_limits_are_kept(route, day) }
+    for pass_index, route in roads { expect_limits_are_kept(route, pass_index) }
     expect Set.of(roads.map(route => route.title)).size == 7
   }
 }
 
-test "over tours 1 to 100, each day is steeper than the last, and has every landscape" {
+test "over tours 1 to 100, each pass is steeper than the last, and has every landscape" {
   var last_grade = 0
-  for day in 0..passes_in_tour {
-    roads = List.filled_by(100, i => road(i + 1, day))
+  for pass_index in 0..passes_in_tour {
+    roads = List.filled_by(100, i => road(i + 1, pass_index))
     rise = roads.sum(route => route.legs.sum(leg => leg.meters * leg.slope.percent))
-    grade = rise / (500 + 50 * day)
+    grade = rise / (500 + 50 * pass_index)
     expect grade > last_grade and Set.of(roads.map(route => route.landscape)).size == 3
     last_grade = grade
   }

@@ -3,7 +3,7 @@ import json { Json }
 import ./cast { deal_newcomers }
 import ./engine { Cups, full_jug }
 import ./guest { Straggler, has_had_enough, patience_left }
-import ./roads { Day, TourNumber, dice_for, drivers_on, passes_in_tour, road }
+import ./roads { PassIndex, TourNumber, dice_for, drivers_on, passes_in_tour, road }
 import ./route { Route }
 import ./score { Sticker }
 import ./trip { Trip, ends_with, starts_with }
@@ -53,24 +53,26 @@ pub fn Tour.has_ended(self) -> Bool { @marks() >= marks_to_end or @outcomes.size
 pub fn Tour.is_home(self) -> Bool { @outcomes.size == passes_in_tour and @marks() < marks_to_end }
 
 // The first unfinished pass.
-pub fn Tour.day(self) -> Day {
+pub fn Tour.next_pass_index(self) -> PassIndex {
   require not @has_ended()
 
   @outcomes.size
 }
 
-pub fn Tour.next_road(self) -> Route { road(@number, @day()) }
+pub fn Tour.next_road(self) -> Route { road(@number, @next_pass_index()) }
 
 // Nothing is left to chance here, so a pass starts the same way however often it's begun.
 pub fn Tour.next_trip(self) -> Trip {
   claim starts_with(result, @stragglers, @cups) and result.route.classic is none
 
+  pass_index = @next_pass_index()
+
   // The wedding party is on every pass, and isn't in the deck.
-  dealt = List.filled_by(@day(), day => drivers_on(day) - 1).sum()
+  dealt = List.filled_by(pass_index, earlier => drivers_on(earlier) - 1).sum()
   var rng = dice_for(@number, :drivers)
   following = @stragglers.map(straggler => straggler.driver)
-  newcomers = deal_newcomers(drivers_on(@day()), following, dealt, edit rng)
-  Trip.at_foot(@next_road(), @stragglers, newcomers, @cups, dice_for(@number, :traffic(@day())))
+  newcomers = deal_newcomers(drivers_on(pass_index), following, dealt, edit rng)
+  Trip.at_foot(@next_road(), @stragglers, newcomers, @cups, dice_for(@number, :traffic(pass_index)))
 }
 
 // The tour at the summit of its next pass, which was driven in this trip.

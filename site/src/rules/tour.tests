@@ -102,9 +102,9 @@ test "however a tour is played, its roads are its own, and the line and the honk
   number = each(1..=12)
   var rng = random.new(number), tour = Tour(number)
   var line = List<Text>(), have_honked = List<Text>()
-  for day in 0..passes_in_tour {
+  for pass_index in 0..passes_in_tour {
     var trip = tour.next_trip()
-    expect trip.route == road(number, day) and names_in_line(trip) == line
+    expect trip.route == road(number, pass_index) and names_in_line(trip) == line
     while not trip.is_over() {
       play_at_random(edit trip, edit rng)
       trip.tick()
@@ -116,13 +116,15 @@ test "however a tour is played, its roads are its own, and the line and the honk
     }
 
     names = trip.guests.map(guest => guest.driver.name)
-    expect names.size == 10 + 2 * day and Set.of(names).size == names.size and names.has("Ana & Bo")
+    expect names.size == 10 + 2 * pass_index
+      and Set.of(names).size == names.size
+      and names.has("Ana & Bo")
     line = names_in_line(trip)
     have_honked.retain(name => line.has(name))
 
     // The marks are wiped, so that even this player sees all seven passes.
     tour = tour.after(trip)
-    tour.outcomes[day].stickers = Sticker.all
+    tour.outcomes[pass_index].stickers = Sticker.all
   }
 }
 

@@ -89,14 +89,14 @@ pub view Ending(tour: Tour) {
   </div>
 }
 
-pub data PassRow { day: Int, title: Text, points: Int }
+pub data PassRow { pass_index: Int, title: Text, points: Int }
 pub PassRow is fields.Fields
 
 view Passes(tour: Tour) {
-  live rows = List.filled_by(tour.outcomes.size, day => PassRow {
-    day,
-    title: road(tour.number, day).title,
-    points: tour.outcomes[day].points,
+  live rows = List.filled_by(tour.outcomes.size, pass_index => PassRow {
+    pass_index,
+    title: road(tour.number, pass_index).title,
+    points: tour.outcomes[pass_index].points,
   })
 
   live columns = [
@@ -104,19 +104,19 @@ view Passes(tour: Tour) {
     data_table.column("stickers", "Stickers", sortable: false, has_data: false),
     data_table.column("points", "Points", sortable: false, numeric: true),
   ]
-  live table = data_table.table(@rows, row => "{row.day}", @columns)
+  live table = data_table.table(@rows, row => "{row.pass_index}", @columns)
 
   <div class="passes">
     <data_table.Table table={@table} label="The passes of this tour" cards={false}>
       view cell(row, field) {
         match field {
-          "title" => "{row.day + 1}. {row.title}"
+          "title" => "{row.pass_index + 1}. {row.title}"
           "points" => "{row.points.with_commas()}"
           else => <span class="earned">
             for sticker in Sticker.all {
               <StickerBadge
                 sticker={sticker}
-                is_earned={tour.outcomes[row.day].stickers.has(sticker)}
+                is_earned={tour.outcomes[row.pass_index].stickers.has(sticker)}
               />
             }
           </span>
