@@ -7,9 +7,9 @@ import ../rules/units { second, to_meters, to_seconds }
 import ./blocks { Part, block }
 import ./camera { Camera }
 import ./course { Course, lane }
-import ./figures { Figure }
 import ./layout { Layout }
 import ./space { Pixel, Point, ease, hex, pixel, scatter, up }
+import ./sprites { Sprite }
 import ./tags { Ink, Pill }
 
 // By this age, a driver who got past is far out of sight.
@@ -24,7 +24,7 @@ const leaving_speed = 190
 pub data Happening { event: Event, tick: Int, van: Int }
 
 // The drivers who've got past, and whatever has fallen out of the van.
-pub fn figures_for(course: Course, trip: Trip, happening: Happening) -> List<Figure> {
+pub fn sprites_for(course: Course, trip: Trip, happening: Happening) -> List<Sprite> {
   age = trip.ticks - happening.tick
   match happening.event {
     :departed(gone) => leaving(course, trip, gone, age)
@@ -33,23 +33,23 @@ pub fn figures_for(course: Course, trip: Trip, happening: Happening) -> List<Fig
   }
 }
 
-fn leaving(course: Course, trip: Trip, gone: Departure, age: Int) -> List<Figure> {
+fn leaving(course: Course, trip: Trip, gone: Departure, age: Int) -> List<Sprite> {
   nose = gone.at + age * leaving_speed
   opacity = ease(6.0, 0.0, to_meters(nose - gone.kind.length - trip.traffic.horizon))
   if opacity == 0.0 { return [] }
 
-  figures.uphill(course, gone.kind, figures.paint_of(trip, gone.number), nose, -lane)
-    .map(figure => Figure { ..figure, opacity })
+  sprites.uphill(course, gone.kind, sprites.paint_of(trip, gone.number), nose, -lane)
+    .map(sprite => Sprite { ..sprite, opacity })
 }
 
 // It flies out of the back, bounces off whoever's there, and comes to rest on the verge.
-fn litter(course: Course, happening: Happening, cupboard: Cupboard, seconds: F64) -> Figure {
+fn litter(course: Course, happening: Happening, cupboard: Cupboard, seconds: F64) -> Sprite {
   (flight, bounce) = (min(seconds, 1.0), (seconds - 1.0).clamp(0.0, 1.0))
   at = to_meters(happening.van) - 5.0 + flight + bounce
   var pose = course.pose(at, left: -lane - bounce * (3.0 + 2.0 * scatter(happening.tick)))
     .turned(7.0 * (flight + bounce))
   pose.origin += up(14.0 * flight * (1.0 - flight) + (1.4 + 8.0 * bounce) * (1.0 - bounce))
-  Figure { pose, length: 0.0, parts: item_model(cupboard) }
+  Sprite { pose, length: 0.0, parts: item_model(cupboard) }
 }
 
 fn item_model(cupboard: Cupboard) -> List<Part> {
@@ -90,9 +90,9 @@ pub fn place_speech(
 fn speaker(course: Course, trip: Trip, happening: Happening) -> Point? {
   match happening.event {
     :refused(number) | :stood_down(number) | :lost_patience(number) => {
-      figures.followers(course, trip).first_where(figure => figure.number == number)?.middle()
+      sprites.followers(course, trip).first_where(sprite => sprite.number == number)?.middle()
     }
-    else => figures_for(course, trip, happening).first()?.middle()
+    else => sprites_for(course, trip, happening).first()?.middle()
   }
 }
 

@@ -7,16 +7,16 @@ test "a driver who has overtaken drives on from where the overtake ended, and in
   run(edit trip, 10)
   trip.wave(0)
   while trip.traffic.overtake?.ticks_left != 1 { trip.tick() }
-  last_seen = figures.followers(course, trip)[0].middle()
+  last_seen = sprites.followers(course, trip)[0].middle()
 
   trip.tick()
   event = trip.take_events().last() else panic("the overtake should have ended")
   happening = Happening { event, tick: trip.ticks, van: trip.traffic.van }
-  expect (figures_for(course, trip, happening)[0].middle() - last_seen).length() < 0.3
+  expect (sprites_for(course, trip, happening)[0].middle() - last_seen).length() < 0.3
   expect speech(trip, event) == ("Thank you! ♥", tags.plain)
 
   run_ticks(edit trip, lifetime)
-  expect figures_for(course, trip, happening).is_empty()
+  expect sprites_for(course, trip, happening).is_empty()
 }
 
 test "a driver whose patience is ended by a false wave honks, and answers the next one in words" {

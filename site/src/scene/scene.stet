@@ -6,7 +6,6 @@ import ../rules/trip { Trip }
 import ../rules/units { meter, to_meters, to_seconds }
 import ./camera { Camera }
 import ./course { Course }
-import ./figures { Figure }
 import ./fumes
 import ./happenings { Happening }
 import ./layout { Layout, rect_at }
@@ -17,6 +16,7 @@ import ./scenery
 import ./sightline
 import ./sky
 import ./space { Pixel }
+import ./sprites { Sprite }
 import ./tags { Pill, Tag, Target }
 import ./terrain { Facet }
 
@@ -35,7 +35,7 @@ pub data Framing {
 }
 
 // Something that stands on the ground, by its position in its list.
-type Standing = prop(Int) | figure(Int)
+type Standing = prop(Int) | sprite(Int)
 
 pub fn Scene.new(route: Route) -> Scene {
   course = Course(route)
@@ -55,7 +55,7 @@ pub fn Scene.draw(
   claim framing.is_backdrop or sightline.draw_clear_stretch called
   claim before sightline.draw_clear_stretch(_, _, shown) { shown == trip.traffic }
   claim before sightline.place_label(_, _, shown) { shown == trip.traffic }
-  claim before figures.oncoming(_, shown) { shown == trip.traffic }
+  claim before sprites.oncoming(_, shown) { shown == trip.traffic }
 
   // The leaders go under all the words. Speech goes under the label, and both go under the tags.
   claim before tags.draw_leader { tags.draw_pill never called }
@@ -68,8 +68,8 @@ pub fn Scene.draw(
   var camera = Camera(@course, van, framing.size, framing.pull_back)
   if framing.is_backdrop { camera.make_room_for_panel() }
   painter = Painter { pen, camera, light: Light(F64(trip.ticks) / F64(trip.route.daylight)) }
-  vehicles = figures.all(@course, trip)
-    + recent.flat_map(happening => happenings.figures_for(@course, trip, happening))
+  vehicles = sprites.all(@course, trip)
+    + recent.flat_map(happening => happenings.sprites_for(@course, trip, happening))
 
   sky.draw(painter, van)
   terrain.draw(painter, @facets)
@@ -77,7 +77,7 @@ pub fn Scene.draw(
   if not framing.is_backdrop { sightline.draw_clear_stretch(painter, @course, trip.traffic) }
   @draw_from_far_to_near(painter, vehicles)
   if not framing.is_backdrop { sightline.draw_clouds(painter, @course, trip.traffic) }
-  fumes.draw(painter, figures.van(@course, trip).pose, trip)
+  fumes.draw(painter, sprites.van(@course, trip).pose, trip)
 
   if trip.route.landscape == :glacier { sky.draw_snow(painter, to_seconds(trip.ticks), van) }
 
@@ -125,16 +125,16 @@ fn Scene.draw_guides(self, painter: Painter, trip: Trip, pointed_out: Int?) {
   if pointed_out is some(number) { sightline.draw_need(painter, @course, trip.traffic, number) }
 }
 
-fn Scene.draw_from_far_to_near(self, painter: Painter, vehicles: [Figure]) {
+fn Scene.draw_from_far_to_near(self, painter: Painter, vehicles: [Sprite]) {
   camera = painter.camera
   var showing = List<(F64, Standing)>()
   for i, prop in @props {
     if camera.sees(prop.place, 12.0) { showing.push((camera.depth(prop.place), :prop(i))) }
   }
 
-  for i, figure in vehicles {
-    if camera.sees(figure.middle(), 8.0) {
-      showing.push((camera.depth(figure.sorting_point()), :figure(i)))
+  for i, sprite in vehicles {
+    if camera.sees(sprite.middle(), 8.0) {
+      showing.push((camera.depth(sprite.sorting_point()), :sprite(i)))
     }
   }
 
@@ -142,7 +142,7 @@ fn Scene.draw_from_far_to_near(self, painter: Painter, vehicles: [Figure]) {
   for (_, standing) in showing {
     match standing {
       :prop(i) => scenery.draw(painter, @props[i])
-      :figure(i) => vehicles[i].draw(painter)
+      :sprite(i) => vehicles[i].draw(painter)
     }
   }
 }

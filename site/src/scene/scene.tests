@@ -6,17 +6,17 @@ import ./screens { covers_on, is_in_sight, picture_sizes }
 import ./space { pixel }
 import ./watching { Watch }
 
-fn half_width(figure: Figure) -> F64 { min(figure.length / 4.0, 1.3) }
+fn half_width(sprite: Sprite) -> F64 { min(sprite.length / 4.0, 1.3) }
 
-fn are_touching(a: Figure, b: Figure) -> Bool {
+fn are_touching(a: Sprite, b: Sprite) -> Bool {
   (a.middle() - b.middle()).length() < (a.length + b.length) / 2.0
     and (a.left - b.left).abs() < half_width(a) + half_width(b)
 }
 
 // Its middle is within a centimeter of this place.
-fn stands_at(course: Course, figure: Figure, at: Int, left: F64) -> Bool {
+fn stands_at(course: Course, sprite: Sprite, at: Int, left: F64) -> Bool {
   (
-    figure.pose.at(-figure.length / 2.0, 0.0, 0.0) - course.place(to_meters(at), left: left)
+    sprite.pose.at(-sprite.length / 2.0, 0.0, 0.0) - course.place(to_meters(at), left: left)
   ).length() < 0.01
 }
 
@@ -36,9 +36,9 @@ fn expect_nothing_touches(take start: Trip, seed: Int) {
   while watch.play_on() {
     departures = watch.recent.filter(happening => happening.event is :departed(_))
     vehicles = watch.vehicles()
-      + departures.flat_map(it => happenings.figures_for(watch.course, watch.trip, it))
-    for i, figure in vehicles {
-      for other in vehicles[..i] { expect not are_touching(figure, other) }
+      + departures.flat_map(it => happenings.sprites_for(watch.course, watch.trip, it))
+    for i, sprite in vehicles {
+      for other in vehicles[..i] { expect not are_touching(sprite, other) }
     }
   }
 }
@@ -51,7 +51,7 @@ test "each car that's in view, and each driver in the line, is drawn where the r
     (course, traffic, vehicles) = (watch.course, watch.trip.traffic, watch.vehicles())
     for car in traffic.oncoming {
       drawn = vehicles.first_where(
-        figure => figure.number is none and stands_at(course, figure, car.at + 2100, lane)
+        sprite => sprite.number is none and stands_at(course, sprite, car.at + 2100, lane)
       )
       expect (drawn is not none) == (car.at < traffic.horizon)
       if car.at < traffic.horizon - 3000 { expect drawn?.opacity == 1.0 }
@@ -59,7 +59,7 @@ test "each car that's in view, and each driver in the line, is drawn where the r
 
     for place, follower in traffic.line {
       // A wedding party is three cars, and the second is at its middle.
-      own = vehicles.filter(figure => figure.number == follower.number)
+      own = vehicles.filter(sprite => sprite.number == follower.number)
       central = own[own.size / 2]
       (lead, left) = match traffic.overtake {
         some(overtake) if overtake.place == place => (overtake.lead(), central.left)
@@ -107,18 +107,18 @@ test "the label is clear of the tags, and speech of both wherever there's room, 
       shown = tags.arrange(camera, vehicles, covers)
       pills = scene.place_pills(camera, framing, watch.trip, watch.recent, shown, size_of)
 
-      var figures_shown = shown.map(tag => tag.rect())
+      var taken = shown.map(tag => tag.rect())
       if pills.first_where(pill => pill.text.ends_with(" m clear")) is some(label) {
         rect = rect_at(label.center, size_of(label.text))
-        expect is_in_sight(rect, size, is_tour) and not figures_shown.any(it => it.overlaps(rect))
-        figures_shown.push(rect)
+        expect is_in_sight(rect, size, is_tour) and not taken.any(it => it.overlaps(rect))
+        taken.push(rect)
       }
 
       for speech in pills.filter(pill => not pill.text.ends_with(" m clear")) {
         speeches += 1
         rect = rect_at(speech.center, size_of(speech.text))
-        expect not figures_shown.any(it => it.overlaps(rect))
-          or not has_room_for(speech.text, size, is_tour, figures_shown)
+        expect not taken.any(it => it.overlaps(rect))
+          or not has_room_for(speech.text, size, is_tour, taken)
       }
     }
   }

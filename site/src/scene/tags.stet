@@ -6,10 +6,10 @@ import ../rules/status { Status, status_of }
 import ../rules/trip { Trip }
 import ./blocks
 import ./camera { Camera }
-import ./figures { Figure }
 import ./layout { Layout, rect_around, rect_at }
 import ./painter { Painter }
 import ./space { Pixel, pixel }
+import ./sprites { Sprite }
 
 pub data Ink { paper: Text, text: Text, is_struck_out: Bool = false }
 
@@ -43,18 +43,18 @@ pub data Pill { text: Text, ink: Ink, anchor: Pixel, center: Pixel }
 // Tags go on the valley side, where they cover no traffic. One that would overlap another moves
 // out. If it would then be out of sight, it goes to the nearest room that's clear of the van and
 // the line. It doesn't dodge other traffic, which would keep it jumping about.
-pub fn arrange(camera: Camera, vehicles: [Figure], covers: [Rect]) -> List<Tag> {
+pub fn arrange(camera: Camera, vehicles: [Sprite], covers: [Rect]) -> List<Tag> {
   var tags = List<Tag>(), layout = Layout { size: camera.size, taken: covers }
   line = vehicles
-    .filter(figure => figure.is_van_or_follower() and camera.sees(figure.middle(), figure.length))
-    .map(figure => rect_around(blocks.outlines(camera, figure.pose, figure.parts).flatten()))
-  for figure in vehicles {
-    number = figure.number else continue
-    if tags.any(tag => tag.number == number) or not camera.sees(figure.middle(), 2.0) { continue }
+    .filter(sprite => sprite.is_van_or_follower() and camera.sees(sprite.middle(), sprite.length))
+    .map(sprite => rect_around(blocks.outlines(camera, sprite.pose, sprite.parts).flatten()))
+  for sprite in vehicles {
+    number = sprite.number else continue
+    if tags.any(tag => tag.number == number) or not camera.sees(sprite.middle(), 2.0) { continue }
 
-    anchor = camera.project(figure.pose.at(-figure.length / 2.0, -1.3, 0.0))
+    anchor = camera.project(sprite.pose.at(-sprite.length / 2.0, -1.3, 0.0))
     outward = (
-      camera.project(figure.pose.at(-figure.length / 2.0, -3.0, -0.8)) - anchor
+      camera.project(sprite.pose.at(-sprite.length / 2.0, -3.0, -0.8)) - anchor
     ).normalize_or_zero()
     beside = anchor + outward.times(pixel(40.0, 26.0))
     var center = beside
@@ -84,13 +84,13 @@ fn is_overlapping(a: Pixel, b: Pixel) -> Bool {
 }
 
 // What's painted on top comes first: the tags, and then the vehicles from near to far.
-pub fn targets(camera: Camera, vehicles: [Figure], tags: [Tag]) -> List<Target> {
+pub fn targets(camera: Camera, vehicles: [Sprite], tags: [Tag]) -> List<Target> {
   var found = tags.map(tag => Target { number: tag.number, outline: box_around(tag.center) })
-  var showing = vehicles.filter(figure => camera.sees(figure.middle(), figure.length))
+  var showing = vehicles.filter(sprite => camera.sees(sprite.middle(), sprite.length))
   showing.sort_with((a, b) => camera.depth(a.sorting_point()) < camera.depth(b.sorting_point()))
-  for figure in showing {
-    number = figure.number else continue
-    for outline in take blocks.outlines(camera, figure.pose, figure.parts) {
+  for sprite in showing {
+    number = sprite.number else continue
+    for outline in take blocks.outlines(camera, sprite.pose, sprite.parts) {
       found.push(Target { number, outline })
     }
   }

@@ -5,9 +5,9 @@ import ../rules/trip { Trip }
 import ../rules/units { second, to_meters }
 import ./camera { Camera }
 import ./course { Course }
-import ./figures { Figure }
 import ./happenings { Happening }
 import ./space { Pixel }
+import ./sprites { Sprite }
 
 pub type Watch {
   pub readonly course: Course,
@@ -45,7 +45,7 @@ pub fn Watch.play_on(edit self) -> Bool {
   false
 }
 
-pub fn Watch.vehicles(self) -> List<Figure> { figures.all(@course, @trip) }
+pub fn Watch.vehicles(self) -> List<Sprite> { sprites.all(@course, @trip) }
 
 pub fn Watch.camera(self, size: Pixel, pull_back: F64) -> Camera {
   Camera(@course, to_meters(@trip.traffic.van), size, pull_back)

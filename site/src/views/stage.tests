@@ -9,9 +9,9 @@ import ../rules/trip { Trip, run, run_ticks }
 import ../rules/units { second, to_meters }
 import ../scene/camera { Camera }
 import ../scene/course { Course, lane }
-import ../scene/figures
 import ../scene/road { half_width }
 import ../scene/space { up }
+import ../scene/sprites
 import ../scene/tags { Tag }
 import ./digits { read_figure }
 import ./inks { cream, label_green }
@@ -48,7 +48,7 @@ fn Picture.color_in_other_lane(self, at: F64, height: F64) -> TestColor {
 fn Picture.tags(self, trip: Trip) -> List<Tag> {
   covers = @tab.bounding_boxes(css(".top-bar, .advice span"))
     .map(box => Rect { x: box.x, y: box.y, width: box.width, height: box.height })
-  tags.arrange(@camera(), figures.all(Course(@route), trip), covers)
+  tags.arrange(@camera(), sprites.all(Course(@route), trip), covers)
 }
 
 // Those of these distances up the road at which it's painted as clear.

@@ -43,7 +43,7 @@ test "those who follow you onto the next pass keep their paint, though the first
   trip.wave(0)
   while not trip.is_over() { trip.tick() }
   looks = [trip, Tour(417).after(trip).next_trip()].map(
-    it => followers(Course(it.route), it).map(figure => figure.parts)
+    it => followers(Course(it.route), it).map(sprite => sprite.parts)
   )
   expect trip.guests[0].way == :overtook and looks[0] == looks[1]
 }
