@@ -8,9 +8,9 @@ import ./blocks { Part, block }
 import ./camera { Camera }
 import ./course { Course, lane }
 import ./layout { Layout }
+import ./pills { Ink, Pill }
 import ./space { Pixel, Point, ease, hex, pixel, scatter, up }
 import ./sprites { Sprite }
-import ./tags { Ink, Pill }
 
 // By this age, a driver who got past is far out of sight.
 pub const lifetime: Int = 25 * second
@@ -98,12 +98,12 @@ fn speaker(course: Course, trip: Trip, happening: Happening) -> Point? {
 
 fn speech(trip: Trip, event: Event) -> (Text, Ink)? {
   match event {
-    :refused(_) => ("Not in that gap!", tags.red)
-    :stood_down(_) => ("Missed my chance", tags.amber)
-    :lost_patience(_) => ("HONK! HONK!", tags.red)
+    :refused(_) => ("Not in that gap!", pills.red)
+    :stood_down(_) => ("Missed my chance", pills.amber)
+    :lost_patience(_) => ("HONK! HONK!", pills.red)
     :departed(gone) => {
       guest = trip.guests[gone.number]
-      (farewell(guest.stars()), if guest.is_thankful() { tags.plain } else { tags.red })
+      (farewell(guest.stars()), if guest.is_thankful() { pills.plain } else { pills.red })
     }
     :pulled_out(_) | :spilled(_) | :boiled_over => none
   }

@@ -13,7 +13,7 @@ test "a driver who has overtaken drives on from where the overtake ended, and in
   event = trip.take_events().last() else panic("the overtake should have ended")
   happening = Happening { event, tick: trip.ticks, van: trip.traffic.van }
   expect (sprites_for(course, trip, happening)[0].middle() - last_seen).length() < 0.3
-  expect speech(trip, event) == ("Thank you! ♥", tags.plain)
+  expect speech(trip, event) == ("Thank you! ♥", pills.plain)
 
   run_ticks(edit trip, lifetime)
   expect sprites_for(course, trip, happening).is_empty()
@@ -26,7 +26,7 @@ test "a driver whose patience is ended by a false wave honks, and answers the ne
     while trip.traffic.answer(0) != :too_short { trip.tick() }
     _ = trip.take_events()
     trip.wave(0)
-    expect trip.take_events().filter_map(event => speech(trip, event)) == [(words, tags.red)]
+    expect trip.take_events().filter_map(event => speech(trip, event)) == [(words, pills.red)]
     run(edit trip, 1)
   }
 }

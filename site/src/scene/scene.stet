@@ -10,6 +10,7 @@ import ./fumes
 import ./happenings { Happening }
 import ./layout { Layout, rect_at }
 import ./painter { Light, Painter }
+import ./pills { Pill, draw_leader, draw_pill, pill_size }
 import ./props { Prop }
 import ./road
 import ./scenery
@@ -17,7 +18,8 @@ import ./sightline
 import ./sky
 import ./space { Pixel }
 import ./sprites { Sprite }
-import ./tags { Pill, Tag, Target }
+import ./tags { Tag }
+import ./targets { Target, find_targets }
 import ./terrain { Facet }
 
 // The parts of the picture that are worked out once for a route.
@@ -58,7 +60,7 @@ pub fn Scene.draw(
   claim before sprites.oncoming(_, shown) { shown == trip.traffic }
 
   // The leaders go under all the words. Speech goes under the label, and both go under the tags.
-  claim before tags.draw_leader { tags.draw_pill never called }
+  claim before draw_leader { draw_pill never called }
   claim before Pill.draw { tags.draw never called }
   claim if not framing.is_backdrop and trip.traffic.clear_road() >= meter {
     last Pill.draw(pill) returned _ and pill.text == "{trip.traffic.clear_road() / meter} m clear"
@@ -89,9 +91,9 @@ pub fn Scene.draw(
     tags.arrange(camera, vehicles, framing.covers)
   }
 
-  pills = @place_pills(camera, framing, trip, recent, shown, text => tags.pill_size(painter, text))
+  pills = @place_pills(camera, framing, trip, recent, shown, text => pill_size(painter, text))
   tags.draw_all(painter, trip, pills, shown)
-  if framing.is_backdrop { [] } else { tags.targets(camera, vehicles, shown) }
+  if framing.is_backdrop { [] } else { find_targets(camera, vehicles, shown) }
 }
 
 // The label chooses its place before any speech does. It's last in the list, and so is painted on

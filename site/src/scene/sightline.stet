@@ -9,9 +9,9 @@ import ./camera { Camera }
 import ./course { Course, lane }
 import ./layout { Layout, rect_around }
 import ./painter { Painter }
+import ./pills { Pill }
 import ./road { half_width, strip }
 import ./space { Pixel, ease, hex, pixel, scatter, up }
-import ./tags { Pill }
 
 const green = hex(0x4ee8a0)
 
@@ -111,7 +111,7 @@ pub fn place_label(camera: Camera, course: Course, traffic: Traffic, layout: Lay
   end = to_meters(traffic.van + traffic.clear_road())
   Pill {
     text: "{meters} m clear",
-    ink: tags.green,
+    ink: pills.green,
     anchor: camera.project(course.place(end, left: lane)),
     center: label_center(camera, course, end, layout),
   }

@@ -4,7 +4,7 @@ import page
 import ../game
 import ../scene/scene { Framing, Scene }
 import ../scene/space { Pixel, pixel }
-import ../scene/tags { Target, driver_at }
+import ../scene/targets { Target, driver_at }
 
 var targets: List<Target> = []
 var pointer: Pixel? = none
