@@ -4,7 +4,7 @@ import ./careless { crowded_trip, play_at_random }
 import ./engine { boiling, cold, degree }
 import ./route { Route, cowbell_saddle, larch_gap, old_kettle }
 import ./score
-import ./status { status_of, sum_of_tags }
+import ./status { sum_of_tags }
 import ./trip { Trip, run }
 import ./units { to_seconds }
 

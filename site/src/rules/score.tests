@@ -2,7 +2,6 @@
 import ./careful { driven_to_the_top }
 import ./route { Route, cowbell_saddle, larch_gap, old_kettle }
 import ./trip { drive_to }
-import ./units { meter }
 
 fn finished(route: Route, seed: Int, is_played_well: Bool) -> Trip {
   driven_to_the_top(Trip(route, seed), if is_played_well { :plays_well } else { :does_nothing })

@@ -66,8 +66,19 @@ fn item_model(cupboard: Cupboard) -> List<Part> {
   }
 }
 
-// `size_of` measures the pill for some words.
+// What drivers are saying just now. `size_of` measures the pill for some words.
 pub fn place_speech(
+  camera: Camera,
+  course: Course,
+  trip: Trip,
+  recent: [Happening],
+  layout: Layout,
+  size_of: fn(Str) -> Pixel,
+) -> List<Pill> {
+  recent.filter_map(happening => place_remark(camera, course, trip, happening, layout, size_of))
+}
+
+fn place_remark(
   camera: Camera,
   course: Course,
   trip: Trip,

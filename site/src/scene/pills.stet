@@ -18,6 +18,8 @@ const pill_height = 24.0
 // Words that aren't a tag, with a leader from their `anchor`.
 pub data Pill { text: Text, ink: Ink, anchor: Pixel, center: Pixel }
 
+pub fn Pill.draw_leader(self, painter: Painter) { draw_leader(painter, @anchor, @center, @ink) }
+
 pub fn Pill.draw(self, painter: Painter) {
   claim draw_pill(text: @text) called
 

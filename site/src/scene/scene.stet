@@ -8,7 +8,7 @@ import ./camera { Camera }
 import ./course { Course }
 import ./fumes
 import ./happenings { Happening }
-import ./layout { Layout, rect_at }
+import ./layout { Layout }
 import ./painter { Light, Painter }
 import ./pills { Pill, draw_leader, draw_pill, pill_size }
 import ./props { Prop }
@@ -21,13 +21,14 @@ import ./sprites { Sprite }
 import ./tags { Tag }
 import ./targets { Target, find_targets }
 import ./terrain { Facet }
+import ./words { Words }
 
 // The parts of the picture that are worked out once for a route.
 pub type Scene { course: Course, facets: List<Facet>, props: List<Prop> }
 
 // How the player is looking at the scene. `covers` is what the page lays over the picture, and
-// `pointed_out` is the driver whose need is outlined. A backdrop, which is behind the title or the
-// guest book, has no tags or guides.
+// `pointed_out` is the driver whose need is outlined. A backdrop is behind the title or the guest
+// book.
 pub data Framing {
   size: Pixel,
   covers: List<Rect>,
@@ -53,7 +54,7 @@ pub fn Scene.draw(
   trip: Trip,
   recent: [Happening],
 ) -> List<Target> {
-  // The guides are drawn throughout a drive, and from the same traffic as the vehicles are.
+  // The green is drawn throughout a drive. It and its label go by the same traffic as the vehicles.
   claim framing.is_backdrop or sightline.draw_clear_stretch called
   claim before sightline.draw_clear_stretch(_, _, shown) { shown == trip.traffic }
   claim before sightline.place_label(_, _, shown) { shown == trip.traffic }
@@ -61,70 +62,95 @@ pub fn Scene.draw(
 
   // The leaders go under all the words. Speech goes under the label, and both go under the tags.
   claim before draw_leader { draw_pill never called }
-  claim before Pill.draw { tags.draw never called }
+  claim before Pill.draw { Tag.draw never called }
   claim if not framing.is_backdrop and trip.traffic.clear_road() >= meter {
     last Pill.draw(pill) returned _ and pill.text == "{trip.traffic.clear_road() / meter} m clear"
   }
 
-  van = to_meters(trip.traffic.van)
-  var camera = Camera(@course, van, framing.size, framing.pull_back)
-  if framing.is_backdrop { camera.make_room_for_panel() }
-  painter = Painter { pen, camera, light: Light(F64(trip.ticks) / F64(trip.route.daylight)) }
+  var camera = Camera(@course, to_meters(trip.traffic.van), framing.size, framing.pull_back)
+  light = Light(F64(trip.ticks) / F64(trip.route.daylight))
   vehicles = sprites.all(@course, trip)
     + recent.flat_map(happening => happenings.sprites_for(@course, trip, happening))
 
+  if framing.is_backdrop {
+    camera.make_room_for_panel()
+    @draw_backdrop(Painter { pen, camera, light }, framing, trip, vehicles, recent)
+    []
+  } else {
+    @draw_drive(Painter { pen, camera, light }, framing, trip, vehicles, recent)
+  }
+}
+
+// It has nothing to play by, and its only words are what drivers say.
+fn Scene.draw_backdrop(
+  self,
+  painter: Painter,
+  framing: Framing,
+  trip: Trip,
+  vehicles: [Sprite],
+  recent: [Happening],
+) {
+  @draw_landscape(painter, trip)
+  @draw_from_far_to_near(painter, vehicles)
+  @draw_fumes_and_snow(painter, trip)
+
+  layout = Layout { size: framing.size, taken: framing.covers }
+  speech = happenings.place_speech(
+    painter.camera,
+    @course,
+    trip,
+    recent,
+    layout,
+    text => pill_size(painter, text),
+  )
+  Words { speech }.draw(painter, trip)
+}
+
+// Returns where the drivers can be clicked.
+fn Scene.draw_drive(
+  self,
+  painter: Painter,
+  framing: Framing,
+  trip: Trip,
+  vehicles: [Sprite],
+  recent: [Happening],
+) -> List<Target> {
+  @draw_landscape(painter, trip)
+  sightline.draw_clear_stretch(painter, @course, trip.traffic)
+  @draw_from_far_to_near(painter, vehicles)
+  sightline.draw_clouds(painter, @course, trip.traffic)
+  @draw_fumes_and_snow(painter, trip)
+  if trip.engine.is_heater_on { fumes.draw_condensation(painter) }
+  if framing.pointed_out is some(number) {
+    sightline.draw_need(painter, @course, trip.traffic, number)
+  }
+
+  camera = painter.camera
+  shown = words.arrange(
+    camera,
+    @course,
+    trip,
+    vehicles,
+    recent,
+    framing.covers,
+    text => pill_size(painter, text),
+  )
+  shown.draw(painter, trip)
+  find_targets(camera, vehicles, shown.tags)
+}
+
+fn Scene.draw_landscape(self, painter: Painter, trip: Trip) {
+  van = to_meters(trip.traffic.van)
   sky.draw(painter, van)
   terrain.draw(painter, @facets)
   road.draw(painter, @course, van)
-  if not framing.is_backdrop { sightline.draw_clear_stretch(painter, @course, trip.traffic) }
-  @draw_from_far_to_near(painter, vehicles)
-  if not framing.is_backdrop { sightline.draw_clouds(painter, @course, trip.traffic) }
+}
+
+fn Scene.draw_fumes_and_snow(self, painter: Painter, trip: Trip) {
   fumes.draw(painter, sprites.van(@course, trip).pose, trip)
-
-  if trip.route.landscape == :glacier { sky.draw_snow(painter, to_seconds(trip.ticks), van) }
-
-  if not framing.is_backdrop { @draw_guides(painter, trip, framing.pointed_out) }
-
-  shown = if framing.is_backdrop {
-    List<Tag>()
-  } else {
-    tags.arrange(camera, vehicles, framing.covers)
+  if trip.route.landscape == :glacier {
+    sky.draw_snow(painter, to_seconds(trip.ticks), to_meters(trip.traffic.van))
   }
-
-  pills = @place_pills(camera, framing, trip, recent, shown, text => pill_size(painter, text))
-  tags.draw_all(painter, trip, pills, shown)
-  if framing.is_backdrop { [] } else { find_targets(camera, vehicles, shown) }
-}
-
-// The label chooses its place before any speech does. It's last in the list, and so is painted on
-// top of any that has found no room.
-fn Scene.place_pills(
-  self,
-  camera: Camera,
-  framing: Framing,
-  trip: Trip,
-  recent: [Happening],
-  shown: [Tag],
-  size_of: fn(Str) -> Pixel,
-) -> List<Pill> {
-  var layout = Layout { size: framing.size, taken: framing.covers + shown.map(tag => tag.rect()) }
-  label = if framing.is_backdrop {
-    none
-  } else {
-    sightline.place_label(camera, @course, trip.traffic, layout)
-  }
-
-  if label is some(pill) { layout.taken.push(rect_at(pill.center, size_of(pill.text))) }
-  var pills = recent.filter_map(
-    happening => happenings.place_speech(camera, @course, trip, happening, layout, size_of)
-  )
-  if label is some(pill) { pills.push(pill) }
-  pills
-}
-
-fn Scene.draw_guides(self, painter: Painter, trip: Trip, pointed_out: Int?) {
-  if trip.engine.is_heater_on { fumes.draw_condensation(painter) }
-  if pointed_out is some(number) { sightline.draw_need(painter, @course, trip.traffic, number) }
 }
 
 fn Scene.draw_from_far_to_near(self, painter: Painter, vehicles: [Sprite]) {

@@ -22,7 +22,11 @@ const puff_spacing = 2
 
 // In pixels. The label reaches this far from its center, with a little to spare.
 const label_reach = pixel(56.0, 16.0)
-const top_bar_height = 47.0
+
+// The label crosses to the valley side once its center would be higher than this, which is about
+// where it meets the top bar. This only chooses the side, and does so alike in every window. It's
+// the layout that keeps the label off the bar, however tall that is.
+const highest_on_hill = 63.0
 
 pub fn draw_clear_stretch(painter: Painter, course: Course, traffic: Traffic) {
   // What's painted is the clear road: all of it, and nothing that's hidden or has a car on it.
@@ -118,7 +122,7 @@ pub fn place_label(camera: Camera, course: Course, traffic: Traffic, layout: Lay
 }
 
 // The label stands beside the road at the end of the green, where it covers no traffic. It goes on
-// the hillside, away from the tags, unless that's under the top bar or out of the picture. From
+// the hillside, away from the tags, unless that's too high or out of the picture. From
 // there it moves as far as it must to be in sight, and clear of any car that ends the green.
 fn label_center(camera: Camera, course: Course, end: F64, layout: Layout) -> Pixel {
   (near, far) = (camera.project(course.place(end)), camera.project(course.place(end + 8.0)))
@@ -128,8 +132,8 @@ fn label_center(camera: Camera, course: Course, end: F64, layout: Layout) -> Pix
   // It's raised by the height of a car, which would otherwise stand in front of the verge.
   on_hill = camera.project(course.place(end, left: half_width) + up(2.0)) - clearance
   in_valley = camera.project(course.place(end, left: -half_width)) + clearance
-  has_room = on_hill.x >= label_reach.x and on_hill.y >= top_bar_height + label_reach.y
-  beside = if has_room { on_hill } else { in_valley }
+  suits_hill = on_hill.x >= label_reach.x and on_hill.y >= highest_on_hill
+  beside = if suits_hill { on_hill } else { in_valley }
   car = place_for_car(camera, course, end + to_meters(safety_margin))
   layout.avoiding([car]).nearest_room(beside, label_reach * 2.0) else beside
 }

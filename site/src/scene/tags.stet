@@ -6,7 +6,7 @@ import ./blocks
 import ./camera { Camera }
 import ./layout { Layout, rect_around, rect_at }
 import ./painter { Painter }
-import ./pills { Ink, Pill, amber, draw_leader, draw_pill, green, hopeless, plain }
+import ./pills { Ink, amber, draw_leader, draw_pill, green, hopeless, plain }
 import ./space { Pixel, pixel }
 import ./sprites { Sprite }
 
@@ -69,23 +69,14 @@ fn is_overlapping(a: Pixel, b: Pixel) -> Bool {
   (a.x - b.x).abs() < tag_size.x and (a.y - b.y).abs() < tag_size.y
 }
 
-// The leaders go first, so that none of them crosses any words, and the tags go last.
-pub fn draw_all(painter: Painter, trip: Trip, pills: [Pill], tags: [Tag]) {
-  claim if pills.last() is some(top) { last Pill.draw(pill) returned _ and pill.text == top.text }
-
-  for pill in pills { draw_leader(painter, pill.anchor, pill.center, pill.ink) }
-  for tag in tags {
-    place = trip.traffic.place_of(tag.number) else continue
-    draw_leader(painter, tag.anchor, tag.center, ink_for(status_of(trip, place)))
-  }
-
-  for pill in pills { pill.draw(painter) }
-  for tag in tags { draw(painter, trip, tag) }
+pub fn Tag.draw_leader(self, painter: Painter, trip: Trip) {
+  place = trip.traffic.place_of(@number) else return
+  draw_leader(painter, @anchor, @center, ink_for(status_of(trip, place)))
 }
 
-fn draw(painter: Painter, trip: Trip, tag: Tag) {
+pub fn Tag.draw(self, painter: Painter, trip: Trip) {
   // A tag says just what its own driver's status does.
-  claim before status_of(_, asked) { trip.traffic.line[asked].number == tag.number }
+  claim before status_of(_, asked) { trip.traffic.line[asked].number == @number }
   claim before draw_pill(_, text, _, ink) {
     last status_of returned told
       and text == told.label()
@@ -93,9 +84,9 @@ fn draw(painter: Painter, trip: Trip, tag: Tag) {
       and ink.is_struck_out == (told is :out_of_reach(_))
   }
 
-  place = trip.traffic.place_of(tag.number) else return
+  place = trip.traffic.place_of(@number) else return
   status = status_of(trip, place)
-  draw_pill(painter, status.label(), tag.center, ink_for(status))
+  draw_pill(painter, status.label(), @center, ink_for(status))
 }
 
 fn ink_for(status: Status) -> Ink {

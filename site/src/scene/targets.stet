@@ -1,7 +1,7 @@
 // Finds the driver that a click on the picture means.
 import ./blocks
 import ./camera { Camera }
-import ./space { Pixel, pixel }
+import ./space { Pixel }
 import ./sprites { Sprite }
 import ./tags { Tag }
 

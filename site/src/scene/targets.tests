@@ -3,7 +3,7 @@ import ../rules/trip { Trip, run }
 import ../rules/units { to_meters }
 import ./course { Course }
 import ./screens { covers_on }
-import ./space { Point }
+import ./space { Point, pixel }
 import ./tags { arrange }
 import ./watching { Watch }
 

@@ -1,6 +1,6 @@
 // The Floor it button, and what the dashboard says of it.
 import test_tabs { BrowserTab, becomes_true, css, wait }
-import ../playing { needs, open_title, reading, set_off, small_window }
+import ../playing { needs, reading, set_off, small_window }
 
 with test_tabs
 

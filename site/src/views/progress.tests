@@ -1,5 +1,5 @@
 // The map of the climb, and what shares the top of the picture with it.
-import test_tabs { BoundingBox, BrowserTab, css, wait }
+import test_tabs { BrowserTab, css, wait }
 import ../playing {
   are_apart, is_inside, open_phone, open_title, plate, tour_json, wait_for_summit,
 }
