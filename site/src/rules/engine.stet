@@ -36,7 +36,7 @@ pub fn Engine.new(cups: Cups = full_jug) -> Engine { Engine { cups } }
 
 // One tick of climbing. Once it has boiled over, the van limps along until it has cooled.
 pub fn Engine.climb(edit self, slope: Slope) {
-  if @is_boiling { @coast() } else { @warm(slope.warming - @heater_relief()) }
+  if @is_boiling { @limp() } else { @warm(slope.warming - @heater_relief()) }
 }
 
 // What it costs to floor it.
@@ -46,9 +46,9 @@ pub fn Engine.strain(edit self) {
   @warm(flooring_heat)
 }
 
-// One tick of limping, or beyond the top. The engine can cool, but doesn't heat.
-pub fn Engine.coast(edit self) {
-  @cool(@heater_relief() + (if @is_boiling { boiling_cooling } else { 0 }))
+// One tick beyond the top, where the engine can cool, but doesn't heat.
+pub fn Engine.run_beyond_top(edit self) {
+  if @is_boiling { @limp() } else { @cool(@heater_relief()) }
 }
 
 // One tick in a turnout, where the heater makes no difference.
@@ -81,6 +81,9 @@ pub fn Engine.limit_sight(self, sight: Sight) -> Sight {
 
   if @is_heater_on { min(sight, steamed_up_sight) } else { sight }
 }
+
+// One tick after boiling over, on any slope.
+fn Engine.limp(edit self) { @cool(boiling_cooling + @heater_relief()) }
 
 fn Engine.heater_relief(self) -> Size {
   if @is_heater_on { heater_cooling } else { 0 }

@@ -6,7 +6,7 @@ import ./guest { Straggler, has_had_enough, patience_left }
 import ./roads { PassIndex, TourNumber, dice_for, drivers_on, passes_in_tour, road }
 import ./route { Route }
 import ./score { Sticker }
-import ./trip { Trip, ends_with, starts_with }
+import ./trip { Trip, is_evening_line, is_morning_start }
 
 pub const marks_to_end = 3
 
@@ -63,7 +63,7 @@ pub fn Tour.next_road(self) -> Route { road(@number, @next_pass_index()) }
 
 // Nothing is left to chance here, so a pass starts the same way however often it's begun.
 pub fn Tour.next_trip(self) -> Trip {
-  claim starts_with(result, @stragglers, @cups) and result.route.classic is none
+  claim is_morning_start(result, @stragglers, @cups) and result.route.classic is none
 
   pass_index = @next_pass_index()
 
@@ -93,7 +93,7 @@ pub fn Tour.after(self, trip: Trip) -> Tour {
   claim result.has_ended() == (result.marks() >= 3 or @outcomes.size == 6)
   claim result.is_home() == (result.marks() < 3 and @outcomes.size == 6)
 
-  claim ends_with(trip, result.stragglers) and result.cups == trip.cups_at_top
+  claim is_evening_line(trip, result.stragglers) and result.cups == trip.cups_at_top
 
   outcome = Outcome { points: i32(score.points(trip)), stickers: score.stickers(trip) }
   Tour {
@@ -107,7 +107,8 @@ pub fn Tour.after(self, trip: Trip) -> Tour {
 // The second rule holds overnight. Nobody is lost, added or moved up, and nobody's patience
 // changes, so one who has honked can't honk again.
 pub proof fn line_is_kept_overnight(evening: Trip, tour: Tour, morning: Trip) {
-  require ends_with(evening, tour.stragglers) and starts_with(morning, tour.stragglers, tour.cups)
+  require is_evening_line(evening, tour.stragglers)
+    and is_morning_start(morning, tour.stragglers, tour.cups)
   claim morning.traffic.line.size == evening.traffic.line.size
   claim every place, follower in evening.traffic.line {
     before = evening.guests[follower.number]

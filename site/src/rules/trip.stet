@@ -88,7 +88,7 @@ pub fn Trip.at_foot(
   cups: Cups,
   take rng: Rng,
 ) -> Trip {
-  claim result.route == route and starts_with(result, stragglers, cups)
+  claim result.route == route and is_morning_start(result, stragglers, cups)
 
   Trip {
     route,
@@ -103,7 +103,7 @@ pub fn Trip.at_foot(
 
 // Those who are still behind the van, from the front of the line to the back.
 pub fn Trip.stragglers(self) -> List<Straggler> {
-  claim ends_with(self, result)
+  claim is_evening_line(self, result)
 
   @traffic.line.map(follower => @guests[follower.number].as_straggler())
 }
@@ -188,13 +188,7 @@ pub fn Trip.floor_it(edit self) -> Bool {
 
   @has_floored_it = true
   @engine.strain()
-  if @engine.is_boiling {
-    @van.momentum = 0
-    @events.push(:boiled_over)
-  } else {
-    @traffic.floor_it()
-  }
-
+  if @engine.is_boiling { @boil_over() } else { @traffic.floor_it() }
   true
 }
 
@@ -323,6 +317,8 @@ pub fn Trip.tick(edit self) {
     @events.push(:departed(departure))
   }
 
+  // This comes before steering, which may take the van away from the spring.
+  @fill_jug_at_spring()
   @steer()
   @run_engine(is_climbing)
   if @engine.is_boiling or not @van.is_cruising() { @traffic.ease_off() }
@@ -398,11 +394,13 @@ fn Trip.send_off_waved_drivers(edit self) {
   }
 }
 
-fn Trip.steer(edit self) {
+fn Trip.fill_jug_at_spring(edit self) {
   if @van.maneuver is :parked(turnout) | :pulling_out(turnout) and turnout.stop == :spring {
     @engine.refill_jug()
   }
+}
 
+fn Trip.steer(edit self) {
   match @van.maneuver {
     :signaling(turnout) if turnout.at - @traffic.van < turnout_mouth =>
       @van.maneuver = :pulling_in(turnout)
@@ -427,9 +425,18 @@ fn Trip.run_engine(edit self, is_climbing: Bool) {
   if @van.is_stopped() { return @engine.rest() }
 
   was_boiling = @engine.is_boiling
-  if is_climbing { @engine.climb(@leg().slope) } else { @engine.coast() }
-  if @engine.is_boiling and not was_boiling { @events.push(:boiled_over) }
-  @van.momentum = if @engine.is_boiling { 0 } else { min(@van.momentum + 1, full_momentum) }
+  if is_climbing { @engine.climb(@leg().slope) } else { @engine.run_beyond_top() }
+  if not @engine.is_boiling {
+    @van.momentum = min(@van.momentum + 1, full_momentum)
+  } else if not was_boiling {
+    @boil_over()
+  }
+}
+
+// The van loses its momentum, and gains none until the engine has cooled.
+fn Trip.boil_over(edit self) {
+  @van.momentum = 0
+  @events.push(:boiled_over)
 }
 
 // Whatever falls out goes through the back door, and hits the first in line if they've caught up.
@@ -466,7 +473,7 @@ fn Trip.try_patience(edit self) {
 
 // Just these stragglers are close behind the van, in order and unwaved. The jug has these cups, and
 // all else is fresh.
-pub spec fn starts_with(trip: Trip, stragglers: [Straggler], cups: Int) -> Bool {
+pub spec fn is_morning_start(trip: Trip, stragglers: [Straggler], cups: Int) -> Bool {
   line = trip.traffic.line
   is_fresh(trip)
     and trip.engine.cups == cups
@@ -496,7 +503,7 @@ spec fn is_fresh(trip: Trip) -> Bool {
 }
 
 // These stragglers are the trip's line, from front to back.
-pub spec fn ends_with(trip: Trip, stragglers: [Straggler]) -> Bool {
+pub spec fn is_evening_line(trip: Trip, stragglers: [Straggler]) -> Bool {
   stragglers.size == trip.traffic.line.size and every place, follower in trip.traffic.line {
     is_straggling(trip.guests[follower.number], stragglers[place])
   }
