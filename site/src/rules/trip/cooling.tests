@@ -1,12 +1,11 @@
 // The heater and the jug, on whole trips.
 import random
-import ./careless { crowded_trip, play_at_random }
-import ./engine { boiling, cold, degree }
-import ./route { Route, cowbell_saddle, larch_gap, old_kettle }
-import ./score
-import ./status { sum_of_tags }
-import ./trip { Trip, run }
-import ./units { to_seconds }
+import ../careless { crowded_trip, play_at_random }
+import ../engine { boiling, cold, degree }
+import ../route { Route, cowbell_saddle, larch_gap, old_kettle }
+import ../score
+import ../status { sum_of_tags }
+import ../units { to_seconds }
 
 test "once it has boiled over, the van limps for 7.1 s with the heater, and 10.5 s without" {
   (has_heater, seconds) = each((true, "7.1"), (false, "10.5"))

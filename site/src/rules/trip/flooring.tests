@@ -1,13 +1,12 @@
 // Flooring it, in the rules alone. The button has tests of its own.
 import random
-import ./careful { driven_to_the_top, play_well }
-import ./careless { crowded_trip, play_at_random }
-import ./route { Leg, Route, cowbell_saddle, larch_gap, old_kettle }
-import ./score
-import ./status { status_of, sum_of_tags }
-import ./tour { Tour }
-import ./trip { Trip, drive_to, run }
-import ./units { meter, second, to_kilometers_an_hour }
+import ../careful { driven_to_the_top, play_well }
+import ../careless { crowded_trip, play_at_random }
+import ../route { Leg, Route, cowbell_saddle, larch_gap, old_kettle }
+import ../score
+import ../status { status_of, sum_of_tags }
+import ../tour { Tour }
+import ../units { meter, second, to_kilometers_an_hour }
 
 const steep_straight = Route { ..cowbell_saddle, legs: [Leg { meters: 400, slope: :steep }] }
 
