@@ -16,11 +16,11 @@ import ./units { meter, second }
 import ./van { Van, full_momentum, turnout_mouth }
 import ./vehicles { VanSpeed }
 
-part trip/arrivals
 part trip/cooling
 part trip/flooring
 part trip/overnight
 part trip/patience
+part trip/road
 part trip/spills
 part trip/top
 part trip/turnouts
@@ -125,65 +125,26 @@ pub fn Trip.take_events(edit self) -> List<Event> {
 }
 
 pub fn Trip.tick(edit self) {
-  // The first rule: only a driver who's been waved starts an overtake, and only with room for it.
+  // The brief's first rule: only a driver who's been waved starts to overtake, and only with room.
   claim if old @traffic.overtake is none and @traffic.overtake is not none {
     has_pulled_out(old @traffic, @traffic, old @waved)
   }
 
-  claim every number in @waved { old @waved.has(number) }
-
-  // The other lane isn't left idle while a waved driver could use it.
-  claim old @is_over()
-    or @traffic.overtake is not none
-    or are_all_held_back(old @traffic, old @waved)
-
-  // The second rule: the line keeps its order, but for a finished overtake or a turnout.
+  // Its second rule: the line keeps its order, but for a finished overtake or a turnout.
   claim keeps_order(old @traffic, @traffic)
 
-  // The third rule: no car turns up in the stretch that was just shown as clear.
+  // Its third rule: no car turns up in the stretch that was just shown as clear.
   claim every car in @traffic.oncoming { not is_in_clear_stretch(old @traffic, car) }
 
-  // No more road comes into view than the bends allow.
-  claim @traffic.horizon
-    <= max(old @traffic.horizon, @traffic.van + old @route.sight_from(@traffic.van))
-
-  // Until the trip is over, each car drives on, and so does an overtaker.
-  claim old @is_over() or has_driven_on(old @traffic.oncoming, @traffic.oncoming, @traffic.van)
-  claim if old @traffic.overtake is some(overtake) {
-    if @traffic.overtake is some(now) {
-      is_one_tick_on(overtake, now)
-    } else {
-      overtake.ticks_left == 1
-    }
-  }
-
-  // The van goes half as fast again just while it's floored. Each tick uses up one of those that
-  // are left, boiling over or steering into a turnout loses the rest, and none ever comes back.
-  claim if not old @is_over() {
-    usual = old @van.speed(@route, @traffic.van)
-    is_cut_short =
-      @engine.is_boiling or @van.maneuver is :pulling_in(_) | :parked(_) | :pulling_out(_)
-    ticks = old @traffic.floored_ticks
-    @traffic.van == old @traffic.van + (if ticks > 0 { usual * 3 / 2 } else { usual })
-      and @traffic.floored_ticks == (if is_cut_short { 0 } else { max(0, ticks - 1) })
-  }
-
-  claim @has_floored_it == old @has_floored_it
-    and @traffic.floored_ticks <= old @traffic.floored_ticks
-
+  // The rest aren't the brief's. Each is spelled out in the part that keeps it.
+  claim has_served_waved_drivers(old self, self)
+  claim has_seen_only_what_bends_allow(old self, self)
+  claim has_traffic_driven_on(old self, self)
+  claim has_moved_as_due(old self, self)
+  claim has_regained_no_flooring(old self, self)
   claim old @is_over() or has_cooled_as_due(old @engine, @engine, @van)
-
-  // The van never moves off from a spring without a full jug, and gets water nowhere else.
-  spec was_at_spring =
-    old @van.maneuver is :parked(turnout) | :pulling_out(turnout) and turnout.stop == :spring
-  claim if was_at_spring and not @van.is_stopped() { @engine.cups == 2 }
-  claim was_at_spring or @engine.cups == old @engine.cups
-
-  // Daylight goes a tick at a time, and the jug is counted, but only until the van is at the top.
-  spec spent = if old @traffic.van < old @route.summit() { 1 } else { 0 }
-  claim @daylight_left() == max(0, old @daylight_left() - spent)
-  claim spent == 0 or @cups_at_top == @engine.cups
-
+  claim has_filled_jug_as_due(old self, self)
+  claim has_counted_just_the_climb(old self, self)
   claim has_honked_as_due(old self, self)
   claim if old @is_at_top() { has_cost_nothing(old self, self) }
 
@@ -211,5 +172,3 @@ pub fn Trip.tick(edit self) {
     @try_patience()
   }
 }
-
-fn Trip.sight(self) -> Sight { @engine.limit_sight(@route.sight_from(@traffic.van)) }

@@ -40,3 +40,22 @@ pub fn Trip.floor_it(edit self) -> Bool {
   if @engine.is_boiling { @boil_over() } else { @traffic.floor_it() }
   true
 }
+
+// The van goes half as fast again just while it's floored. Each tick uses up one of those that are
+// left, and boiling over or steering into a turnout loses the rest.
+pub spec fn has_moved_as_due(before: Trip, now: Trip) -> Bool {
+  if before.is_over() { return true }
+
+  usual = before.van.speed(before.route, before.traffic.van)
+  is_cut_short =
+    now.engine.is_boiling or now.van.maneuver is :pulling_in(_) | :parked(_) | :pulling_out(_)
+  ticks = before.traffic.floored_ticks
+  now.traffic.van == before.traffic.van + (if ticks > 0 { usual * 3 / 2 } else { usual })
+    and now.traffic.floored_ticks == (if is_cut_short { 0 } else { max(0, ticks - 1) })
+}
+
+// Neither the press nor any of its ticks ever comes back.
+pub spec fn has_regained_no_flooring(before: Trip, now: Trip) -> Bool {
+  now.has_floored_it == before.has_floored_it
+    and now.traffic.floored_ticks <= before.traffic.floored_ticks
+}

@@ -9,6 +9,13 @@ pub fn Trip.is_over(self) -> Bool { @is_at_top() and @traffic.overtake is none }
 
 pub fn Trip.daylight_left(self) -> Int { max(0, @route.daylight - @time_taken) }
 
+// Daylight goes a tick at a time, and the jug is counted, but only until the van is at the top.
+pub spec fn has_counted_just_the_climb(before: Trip, now: Trip) -> Bool {
+  spent = if before.traffic.van < before.route.summit() { 1 } else { 0 }
+  now.daylight_left() == max(0, before.daylight_left() - spent)
+    and (spent == 0 or now.cups_at_top == now.engine.cups)
+}
+
 // The van is still at the top, and nothing has changed for the worse there.
 pub spec fn has_cost_nothing(before: Trip, now: Trip) -> Bool {
   now.route == before.route

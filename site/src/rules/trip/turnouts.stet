@@ -28,3 +28,14 @@ fn Trip.fill_jug_at_spring(edit self) {
     @engine.refill_jug()
   }
 }
+
+// The van never moves off from a spring without a full jug, and gets water nowhere else.
+pub spec fn has_filled_jug_as_due(before: Trip, now: Trip) -> Bool {
+  was_at_spring =
+    before.van.maneuver is :parked(turnout) | :pulling_out(turnout) and turnout.stop == :spring
+  if was_at_spring {
+    now.van.is_stopped() or now.engine.cups == 2
+  } else {
+    now.engine.cups == before.engine.cups
+  }
+}

@@ -88,3 +88,10 @@ pub spec fn are_all_held_back(traffic: Traffic, waved: [Int]) -> Bool {
     not (waved.has(follower.number) and is_free_to_go(traffic, place))
   }
 }
+
+// In a tick nobody is waved, and the other lane isn't left idle while a waved driver could use it.
+pub spec fn has_served_waved_drivers(before: Trip, now: Trip) -> Bool {
+  is_lane_used = now.traffic.overtake is not none
+  (before.is_over() or is_lane_used or are_all_held_back(before.traffic, before.waved))
+    and every number in now.waved { before.waved.has(number) }
+}

@@ -1,4 +1,4 @@
-// Who comes up behind the van, and what comes down the other way.
+// What's on the road: who comes up behind the van, what comes down, and how much of it is in view.
 part of trip
 
 // The last driver arrives this far below the summit, so that they've a fair chance to get past.
@@ -37,4 +37,23 @@ fn Trip.bring_on_traffic(edit self) {
     @traffic.send_oncoming(@rng.below(100))
     @next_oncoming_tick += @rng.between(second, 2 * @route.oncoming_gap - second)
   }
+}
+
+fn Trip.sight(self) -> Sight { @engine.limit_sight(@route.sight_from(@traffic.van)) }
+
+pub spec fn has_seen_only_what_bends_allow(before: Trip, now: Trip) -> Bool {
+  sight = before.route.sight_from(before.traffic.van)
+  now.traffic.horizon <= max(before.traffic.horizon, now.traffic.van + sight)
+}
+
+// Until the trip is over, each oncoming car drives on by a tick, and so does an overtaker.
+pub spec fn has_traffic_driven_on(before: Trip, now: Trip) -> Bool {
+  is_overtake_on = match (before.traffic.overtake, now.traffic.overtake) {
+    (some(earlier), some(later)) => is_one_tick_on(earlier, later)
+    (some(earlier), none) => earlier.ticks_left == 1
+    (none, _) => true
+  }
+
+  (cars, van) = (now.traffic.oncoming, now.traffic.van)
+  is_overtake_on and (before.is_over() or has_driven_on(before.traffic.oncoming, cars, van))
 }
