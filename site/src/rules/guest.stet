@@ -91,7 +91,6 @@ pub fn Guest.stars(self) -> Stars {
 }
 
 pub fn Guest.is_thankful(self) -> Bool {
-  claim if result { @way is not none and not @is_out_of_patience() }
   claim result == (@way is not none and not has_had_enough(self))
 
   @stars() >= 3

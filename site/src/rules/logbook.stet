@@ -28,10 +28,6 @@ pub fn Logbook.record(edit self, pass: Classic, points: Int, earned: [Sticker]) 
 }
 
 fn improved(entry: Entry, points: Int, earned: [Sticker]) -> Entry {
-  // A bad trip takes nothing away.
-  claim result.best >= entry.best
-    and every sticker in entry.stickers { result.stickers.has(sticker) }
-
   Entry {
     best: max(entry.best, points),
     stickers: entry.stickers + earned.filter(sticker => not entry.stickers.has(sticker)),

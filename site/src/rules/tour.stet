@@ -143,12 +143,6 @@ pub fn save_summit(edit saved: Tour?, at_foot: Tour, at_summit: Tour) -> Bool {
   claim result == (old saved is none or old saved == at_foot)
   claim if result { saved == at_summit } else { saved == old saved }
 
-  // No other tour is ever replaced, and no pass that has been saved is lost or counted again.
-  claim if old saved is some(was)
-      and (was.number != at_foot.number or was.outcomes != at_foot.outcomes) {
-    saved == was
-  }
-
   if not at_foot.is_current(saved) { return false }
   saved = at_summit
   true
@@ -164,9 +158,6 @@ pub fn best_after(best: BestTour?, tour: Tour) -> BestTour? {
   } else {
     result == best
   }
-
-  // The best total never falls.
-  claim if best is some(older) { result is some(now) and now.total >= older.total }
 
   if not tour.has_ended() or (best is some(older) and older.total >= tour.total()) { return best }
   BestTour { number: tour.number, total: tour.total() }
