@@ -8,6 +8,7 @@ import ./rules/engine { Engine }
 import ./rules/tour { Tour, save_start }
 import ./rules/traffic { Traffic }
 import ./rules/trip { Trip }
+import ./saves
 import ./sound/speaker
 import ./views/controls { Controls }
 import ./views/drivers { Drivers }
@@ -43,7 +44,7 @@ claim before save_start(_, _, given_up) {
 claim never uses Tour.new except [save_start]
 
 // A pass of a tour is counted in one place.
-claim never uses Tour.after except [game.count_pass]
+claim never uses Tour.after except [saves.count_pass]
 
 // Water comes only from a spring.
 claim never uses Engine.refill_jug except [Trip.tick]

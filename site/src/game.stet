@@ -1,14 +1,10 @@
 // The state of the game, and the clock that drives it.
-import storage
-import widgets/dialog
 import ./rules/cupboards { Cupboard }
-import ./rules/logbook { Logbook }
-import ./rules/roads { TourNumber }
 import ./rules/route { Classic, cowbell_saddle }
-import ./rules/score
-import ./rules/tour { BestTour, Tour, best_after, save_start, save_summit }
+import ./rules/tour { Tour }
 import ./rules/trip { Trip }
 import ./rules/units { second, to_meters }
+import ./saves
 import ./scene/camera
 import ./scene/happenings { Happening }
 import ./sound/speaker
@@ -33,22 +29,6 @@ pub var pull_back = 1.0
 
 var prefers_stillness = Window.matches_media("(prefers-reduced-motion: reduce)")
 
-live saved = storage.slot("logbook", Logbook {})
-pub live records = @saved.value
-
-// It has a slot to itself, so that nothing else is lost if it can't be read. It stays there once it
-// has ended, so that another tab can't bring it back.
-live saved_tour = storage.slot<Tour?>("tour", none)
-
-pub live unfinished_tour = if @saved_tour.value is some(tour) and not tour.has_ended() {
-  some(tour)
-} else {
-  none
-}
-
-live saved_best = storage.slot<BestTour?>("best_tour", none)
-pub live best_tour = @saved_best.value
-
 // Behind the title, a van that nobody is minding has already gathered a line.
 fn demonstration() -> Trip {
   var unattended = Trip(cowbell_saddle, 2)
@@ -62,31 +42,11 @@ pub fn set_off(pass: Classic) {
   speaker.play(tunes.slam)
 }
 
-pub action start_tour(number: TourNumber) {
-  skip if running
-
-  // Another tab may save a tour while a question is open, so one yes may not be enough.
-  var in_the_way = @saved_tour.change(it => save_start(edit it, number, none))
-  while in_the_way is some(other) {
-    is_agreed = await dialog.confirm(
-      "Give up tour {other}?",
-      detail: "It isn't finished, and tour {number} would take its place.",
-      accept: "Start tour {number}",
-      decline: "Keep my tour",
-      is_destructive: true,
-    )
-    if not is_agreed { return }
-    in_the_way = @saved_tour.change(it => save_start(edit it, number, other))
-  }
-
-  carry_on()
-}
-
-pub fn carry_on() { go_to_foot(@unfinished_tour else return) }
+pub fn carry_on() { go_to_foot(saves.unfinished_tour else return) }
 
 // If the tour has moved on in another tab, the title says where it has got to.
 pub fn drive_on() {
-  if @tour is some(tour) and tour.is_current(@saved_tour.value) {
+  if @tour is some(tour) and saves.is_current(tour) {
     go_to_foot(tour)
   } else {
     show_title()
@@ -187,22 +147,11 @@ fn arrive() {
   if @phase == :title { return show_title() }
 
   if @trip.route.classic is some(pass) {
-    (points, stickers) = (score.points(@trip), score.stickers(@trip))
-    @saved.change(it => it.record(pass, points, stickers))
+    saves.record(pass, @trip)
   } else if @tour is some(tour) {
-    count_pass(tour)
+    @tour = saves.count_pass(tour, @trip)
   }
 
   @phase = :summit
   speaker.play(if @tour?.is_home() == true { tunes.homecoming } else { tunes.fanfare })
-}
-
-fn count_pass(take at_foot: Tour) {
-  at_summit = at_foot.after(@trip)
-  has_counted = @saved_tour.change(it => save_summit(edit it, at_foot, at_summit))
-  if has_counted and at_summit.has_ended() {
-    @saved_best.change(it => it = best_after(it, at_summit))
-  }
-
-  @tour = if has_counted { at_summit } else { none }
 }

@@ -2,6 +2,7 @@
 import ../game
 import ../rules/route { Classic }
 import ../rules/score { Sticker }
+import ../saves
 import ./symbols { StickerBadge }
 import ./tour_choice { TourChoice }
 
@@ -30,7 +31,7 @@ pub view Title() {
 
 view Choice(pass: Classic) {
   live route = pass.route()
-  live entry = game.records.entry(pass)
+  live entry = saves.records.entry(pass)
 
   <button
     class="plain route"

@@ -1,6 +1,8 @@
 // The title's fourth choice, where a tour is begun or carried on.
+import widgets/dialog
 import ../game
-import ../rules/roads { highest_tour_number, passes_in_tour, read_tour_number }
+import ../rules/roads { TourNumber, highest_tour_number, passes_in_tour, read_tour_number }
+import ../saves
 import ./standing { Marks }
 
 pub view TourChoice() {
@@ -15,16 +17,16 @@ pub view TourChoice() {
     }
 
     @is_refused = number is none
-    game.start_tour(number else return)
+    start_tour(number else return)
   }
 
   <form id="tour" aria-label="The Long Way Home" on.submit={set_off()}>
     <b>"The Long Way Home"</b>
     <small>"Seven new passes, and whoever you hold up follows you."</small>
-    if game.best_tour is some(best) {
+    if saves.best_tour is some(best) {
       <small class="best-tour">"Best {best.total.with_commas()}, on tour {best.number}"</small>
     }
-    if game.unfinished_tour is some(tour) {
+    if saves.unfinished_tour is some(tour) {
       <button type="button" class="primary" id="carry-on" on.click={game.carry_on()}>
         "Carry on with tour {tour.number}"
         <small>
@@ -52,4 +54,24 @@ pub view TourChoice() {
       </small>
     }
   </form>
+}
+
+action start_tour(number: TourNumber) {
+  skip if running
+
+  // Another tab may save a tour while a question is open, so one yes may not be enough.
+  var in_the_way = saves.start_tour(number, none)
+  while in_the_way is some(other) {
+    is_agreed = await dialog.confirm(
+      "Give up tour {other}?",
+      detail: "It isn't finished, and tour {number} would take its place.",
+      accept: "Start tour {number}",
+      decline: "Keep my tour",
+      is_destructive: true,
+    )
+    if not is_agreed { return }
+    in_the_way = saves.start_tour(number, other)
+  }
+
+  game.carry_on()
 }

@@ -15,12 +15,12 @@ fn after_one_pass(number: Int = 417, stickers: Str = "courtesy daylight", cups: 
 
 const not_yet_driven = tour_json(417, [])
 
-const saved_logbook = `{"entries":{"meadow":{"best":1072,"stickers":["courtesy","intact"]}}}`
+const logbook_json = `{"entries":{"meadow":{"best":1072,"stickers":["courtesy","intact"]}}}`
 
 fn title_with(tour: Str) -> BrowserTab {
   tab = open_title()
   tab.store(:local, "tour", tour)
-  tab.store(:local, "logbook", saved_logbook)
+  tab.store(:local, "logbook", logbook_json)
   tab.reload()
   tab.set_frame_rate(2)
   tab
@@ -67,7 +67,7 @@ test "a reload at a guest book keeps its pass, and one on the road goes back to 
     expect reading(tab, "#water small") == "Jug empty"
   }
 
-  expect tab.stored(:local, "logbook") == saved_logbook
+  expect tab.stored(:local, "logbook") == logbook_json
 }
 
 test "Floor it is ready at the foot of each pass, after starting again, a reload or a summit" {
