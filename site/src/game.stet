@@ -1,12 +1,12 @@
 // The state of the game, and the clock that drives it.
+import ./frame_clock { FrameClock }
+import ./picture
 import ./rules/cupboards { Cupboard }
 import ./rules/route { Classic, cowbell_saddle }
 import ./rules/tour { Tour }
 import ./rules/trip { Trip }
-import ./rules/units { second, to_meters }
+import ./rules/units { second }
 import ./saves
-import ./scene/camera
-import ./scene/happenings { Happening }
 import ./sound/speaker
 import ./sound/tunes
 
@@ -19,13 +19,6 @@ pub var trip = demonstration()
 // The tour that this trip is part of. At the summit it takes in the trip's outcome, or is none if
 // that can't count.
 pub var tour: Tour? = none
-pub var recent: List<Happening> = []
-
-// The driver whose button the pointer is on.
-pub var pointed_out: Int? = none
-
-// The camera eases back as the line grows.
-pub var pull_back = 1.0
 
 var prefers_stillness = Window.matches_media("(prefers-reduced-motion: reduce)")
 
@@ -68,8 +61,7 @@ fn begin(take next_trip: Trip, next_phase: Phase, take part_of: Tour? = none) {
   @trip = next_trip
   @tour = part_of
   @phase = next_phase
-  @recent = []
-  @pointed_out = none
+  picture.forget_trip()
 }
 
 pub fn pause() {
@@ -105,42 +97,25 @@ pub fn act(choice: Action) {
   speaker.play(if choice is :slam(_) { tunes.slam } else { tunes.click })
 }
 
-pub fn point_out(number: Int?) { @pointed_out = number }
-
 task drive {
   run while @phase == :driving or (@phase == :title and not @prefers_stillness)
 
-  // Starting half a tick in keeps a 60 Hz screen at one tick a frame, in spite of jitter.
-  var ticks_owed = 0.5
-  var last_frame = await Window.next_frame()
+  var clock = FrameClock(await Window.next_frame())
   loop {
-    now = await Window.next_frame()
-
-    // A hidden tab gets no frames, so a long gap counts as a short one.
-    ticks_owed += min(now - last_frame, 500.0) * F64(second) / 1000.0
-    last_frame = now
-    while ticks_owed >= 1.0 {
-      tick()
-      ticks_owed -= 1.0
-    }
-
+    frame = await Window.next_frame()
+    for _ in 0..clock.advance_to(frame) { tick() }
     if @trip.is_over() { arrive() }
   }
 }
 
 fn tick() {
   @trip.tick()
-  for event in @trip.take_events() {
-    @recent.push(Happening { event, tick: @trip.ticks, van: @trip.traffic.van })
-    if @phase == :driving { speaker.play(tunes.for_event(@trip, event)) }
-  }
+  events = @trip.take_events()
+  picture.follow(@trip, events)
+  if @phase != :driving { return }
 
-  if @phase == :driving { speaker.play(tunes.for_tick(@trip)) }
-
-  oldest = @trip.ticks - happenings.lifetime
-  @recent.retain(happening => happening.tick > oldest)
-  line_length = @trip.traffic.line.sum(follower => follower.next_slot() - follower.behind)
-  @pull_back += (camera.pull_back_for(to_meters(line_length)) - @pull_back) * 0.01
+  for event in events { speaker.play(tunes.for_event(@trip, event)) }
+  speaker.play(tunes.for_tick(@trip))
 }
 
 fn arrive() {

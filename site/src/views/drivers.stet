@@ -1,6 +1,7 @@
 // The line as a row of buttons, beside the figure to compare them with.
 import browser
 import ../game
+import ../picture
 import ../rules/guest { Guest }
 import ../rules/status { Status, status_of }
 import ../rules/units { meter }
@@ -98,8 +99,8 @@ view Card(number: Int, place: Int, guest: Guest, status: Status) {
     aria-label="Wave {guest.driver.name} past"
     aria-describedby="need-{number} reach-{number}"
     on.click={game.act(:wave(number))}
-    on.pointerenter={game.point_out(number)}
-    on.pointerleave={game.point_out(none)}
+    on.pointerenter={picture.point_out(number)}
+    on.pointerleave={picture.point_out(none)}
   >
     <span class="who">
       if place < 9 { <kbd>"{place + 1}"</kbd> }

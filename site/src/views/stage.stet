@@ -2,6 +2,7 @@
 import browser
 import page
 import ../game
+import ../picture
 import ../scene/scene { Framing, Scene }
 import ../scene/space { Pixel, pixel }
 import ../scene/targets { Target, driver_at }
@@ -44,8 +45,8 @@ fn animate(canvas: HTMLCanvasElement) {
       covers: [".top-bar", ".tour-plate", ".advice span"].filter_map(
         selector => page.rect(selector)
       ),
-      pull_back: game.pull_back,
-      pointed_out: @aimed_at else game.pointed_out,
+      pull_back: picture.pull_back,
+      pointed_out: @aimed_at else picture.pointed_out,
       is_backdrop: game.phase is :title | :summit,
     }
 
@@ -53,7 +54,7 @@ fn animate(canvas: HTMLCanvasElement) {
     // canvas.
     showing = (framing, game.trip.ticks, Int(canvas.width))
     if last_drawn != showing and min(framing.size.x, framing.size.y) > 0.0 {
-      @targets = scene.draw(pen, framing, game.trip, game.recent)
+      @targets = scene.draw(pen, framing, game.trip, picture.recent)
       last_drawn = showing
     }
 
