@@ -59,7 +59,7 @@ view Page() {
       match game.phase {
         :title => <Title/>
         :driving | :paused => <Overlay/>
-        :summit => <Summit/>
+        :summit(arrival) => <Summit arrival={arrival}/>
       }
     </div>
     if game.phase is :driving | :paused { <div class="dashboard"><Drivers/><Controls/></div> }
@@ -86,5 +86,5 @@ view Overlay() {
       <Icon name={icons.pause}/>
     </button>
   </div>
-  if game.tour is some(tour) { <TourPlate tour={tour}/> }
+  if game.outing is :tour(tour) { <TourPlate tour={tour}/> }
 }

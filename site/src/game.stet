@@ -1,4 +1,4 @@
-// The state of the game, and the clock that drives it.
+// The state of the game: which trip is under way, and how one screen leads to the next.
 import ./frame_clock { FrameClock }
 import ./picture
 import ./rules/cupboards { Cupboard }
@@ -10,15 +10,19 @@ import ./saves
 import ./sound/speaker
 import ./sound/tunes
 
-pub type Phase = title | driving | paused | summit
+// What a trip counts toward. A tour is as it stood at the foot of this pass.
+pub type Outing = classic(Classic) | tour(Tour)
+
+// How a trip has ended. A tour is as it stands at the summit, and its pass is `uncounted` if
+// another tab has driven on with it or replaced it.
+pub type Arrival = classic(Classic) | tour_goes_on(Tour) | tour_has_ended(Tour) | uncounted
+
+pub type Phase = title | driving | paused | summit(Arrival)
 pub type Action = wave(Int) | signal | floor_it | pour | switch_heater | slam(Cupboard)
 
 pub var phase = Phase.title
 pub var trip = demonstration()
-
-// The tour that this trip is part of. At the summit it takes in the trip's outcome, or is none if
-// that can't count.
-pub var tour: Tour? = none
+pub var outing = Outing.classic(:cowbell)
 
 var prefers_stillness = Window.matches_media("(prefers-reduced-motion: reduce)")
 
@@ -30,36 +34,37 @@ fn demonstration() -> Trip {
   unattended
 }
 
-pub fn set_off(pass: Classic) {
-  begin(Trip(pass.route(), Random.below(1_000_000)), :driving)
-  speaker.play(tunes.slam)
+pub fn show_title() { begin(demonstration(), :classic(:cowbell), :title) }
+
+pub fn start_classic(pass: Classic) {
+  set_off(Trip(pass.route(), Random.below(1_000_000)), :classic(pass))
 }
 
-pub fn carry_on() { go_to_foot(saves.unfinished_tour else return) }
+pub fn carry_on_with_saved_tour() {
+  tour = saves.unfinished_tour else return
+  set_off(tour.next_trip(), :tour(tour))
+}
 
 // If the tour has moved on in another tab, the title says where it has got to.
-pub fn drive_on() {
-  if @tour is some(tour) and saves.is_current(tour) {
-    go_to_foot(tour)
-  } else {
-    show_title()
-  }
-}
-
-fn go_to_foot(take from: Tour) {
-  begin(from.next_trip(), :driving, part_of: from)
-  speaker.play(tunes.slam)
+pub fn start_next_pass(tour: Tour) {
+  if saves.is_current(tour) { set_off(tour.next_trip(), :tour(tour)) } else { show_title() }
 }
 
 pub fn start_again() {
-  if @trip.route.classic is some(pass) { set_off(pass) } else { drive_on() }
+  match copy @outing {
+    :classic(pass) => start_classic(pass)
+    :tour(at_foot) => start_next_pass(at_foot)
+  }
 }
 
-pub fn show_title() { begin(demonstration(), :title) }
+fn set_off(take next_trip: Trip, take next_outing: Outing) {
+  begin(next_trip, next_outing, :driving)
+  speaker.play(tunes.slam)
+}
 
-fn begin(take next_trip: Trip, next_phase: Phase, take part_of: Tour? = none) {
+fn begin(take next_trip: Trip, take next_outing: Outing, take next_phase: Phase) {
   @trip = next_trip
-  @tour = part_of
+  @outing = next_outing
   @phase = next_phase
   picture.forget_trip()
 }
@@ -68,7 +73,7 @@ pub fn pause() {
   if @phase == :driving { @phase = :paused }
 }
 
-pub fn resume() {
+pub fn drive_on() {
   if @phase == :paused { @phase = :driving }
 }
 
@@ -121,12 +126,21 @@ fn tick() {
 fn arrive() {
   if @phase == :title { return show_title() }
 
-  if @trip.route.classic is some(pass) {
-    saves.record(pass, @trip)
-  } else if @tour is some(tour) {
-    @tour = saves.count_pass(tour, @trip)
-  }
+  arrival = save_trip()
+  is_home = arrival is :tour_has_ended(tour) and tour.is_home()
+  @phase = :summit(arrival)
+  speaker.play(if is_home { tunes.homecoming } else { tunes.fanfare })
+}
 
-  @phase = :summit
-  speaker.play(if @tour?.is_home() == true { tunes.homecoming } else { tunes.fanfare })
+fn save_trip() -> Arrival {
+  match @outing {
+    :classic(pass) => {
+      saves.record(pass, @trip)
+      :classic(pass)
+    }
+    :tour(at_foot) => {
+      at_summit = saves.count_pass(at_foot, @trip) else return :uncounted
+      if at_summit.has_ended() { :tour_has_ended(at_summit) } else { :tour_goes_on(at_summit) }
+    }
+  }
 }

@@ -22,7 +22,9 @@ pub fn forget_trip() {
 
 // Keeps up with one tick, in which these events happened.
 pub fn follow(trip: Trip, events: [Event]) {
-  for event in events { @recent.push(Happening { event, tick: trip.ticks, van: trip.traffic.van }) }
+  for event in events {
+    @recent.push(Happening { event, tick: trip.ticks, van: trip.traffic.van })
+  }
 
   oldest = trip.ticks - happenings.lifetime
   @recent.retain(happening => happening.tick > oldest)

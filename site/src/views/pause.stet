@@ -7,12 +7,12 @@ import ../keys
 pub view Pause() {
   <dialog.Dialog
     aria-label="Paused"
-    on.close={game.resume()}
-    on.keydown={if shortcuts.keys_of(event) == "p" and not event.repeat { game.resume() }}
+    on.close={game.drive_on()}
+    on.keydown={if shortcuts.keys_of(event) == "p" and not event.repeat { game.drive_on() }}
   >
     <h2>"Paused"</h2>
     <div class="row">
-      <button class="primary" autofocus on.click={game.resume()}>"Drive on"</button>
+      <button class="primary" autofocus on.click={game.drive_on()}>"Drive on"</button>
       <button on.click={game.start_again()}>"Start again"</button>
       <button on.click={game.show_title()}>"Choose a pass"</button>
     </div>
@@ -33,7 +33,7 @@ pub view Pause() {
       "It boils at 120 °C, soonest on the red parts of the map. Water cools it at once. The heater draws heat off slowly, but while it's on, no new road comes into view beyond 30 m. Road that you've already seen stays seen. The heater also shortens a boil-over. Standing in a turnout, the engine cools just as fast without it."
     </p>
     <p><b>"The cupboards. "</b>"Shut one when it rattles. Cobbles shake them loose."</p>
-    if game.tour is not none {
+    if game.outing is :tour(_) {
       <p>
         <b>"The tour. "</b>
         "Whoever is behind you at the top follows you up the next pass, and the jug isn't refilled. It's a black mark to be thanked by fewer than four in five, and another to miss the sunset. The third ends the tour."

@@ -47,7 +47,7 @@ fn animate(canvas: HTMLCanvasElement) {
       ),
       pull_back: picture.pull_back,
       pointed_out: @aimed_at else picture.pointed_out,
-      is_backdrop: game.phase is :title | :summit,
+      is_backdrop: game.phase is :title | :summit(_),
     }
 
     // While the game stands still there's nothing new to paint, unless a new width wipes the

@@ -1,5 +1,5 @@
 // The end of a trip: the score, and the guest book with everyone's thanks and complaints.
-import ../game
+import ../game { Arrival }
 import ../rules/guest { Guest }
 import ../rules/route { Classic }
 import ../rules/score { Sticker }
@@ -7,10 +7,7 @@ import ../rules/units { clock_text }
 import ./symbols { KindIcon, StickerBadge }
 import ./tour_summit { Ending, NextPass, TourTotal, Uncounted }
 
-pub view Summit() {
-  live thanks = score.thanks(game.trip)
-  live complaints = game.trip.guests.size - @thanks
-
+pub view Summit(arrival: Arrival) {
   // A late click on the road mustn't land on a button, so the panel is held back for a moment.
   var is_held = true
 
@@ -20,28 +17,44 @@ pub view Summit() {
   }
 
   <section class="summit" class.held={@is_held} tabindex="-1" autofocus aria-label="The summit">
-    if game.tour is some(tour) and tour.has_ended() { <Ending tour={tour}/> }
-    <header>
-      <p class="arrival">"Top of {game.trip.route.title} in {clock_text(game.trip.time_taken)}"</p>
-      <h1>{score.reputation(game.trip)}</h1>
-      <p class="verdict">
-        "{@thanks.with_noun("thank-you", "thank-yous")} and {@complaints.with_noun("complaint", "complaints")}"
-      </p>
-    </header>
-    <div class="results"><Points/><Stickers/></div>
-    if game.trip.route.classic is some(pass) {
-      <WhereNext pass={pass}/>
-    } else if game.tour is none {
-      <Uncounted/>
-    } else if game.tour is some(tour) and not tour.has_ended() {
-      <TourTotal tour={tour}/>
-      <NextPass tour={tour}/>
+    match arrival {
+      :classic(pass) => {
+        <Results/>
+        <WhereNext pass={pass}/>
+      }
+      :tour_goes_on(tour) => {
+        <Results/>
+        <TourTotal tour={tour}/>
+        <NextPass tour={tour}/>
+      }
+      :tour_has_ended(tour) => {
+        <Ending tour={tour}/>
+        <Results/>
+      }
+      :uncounted => {
+        <Results/>
+        <Uncounted/>
+      }
     }
     <h2>"From the summit guest book"</h2>
     <ul class="notes">
       for number, guest in game.trip.guests key number { <Note guest={guest}/> }
     </ul>
   </section>
+}
+
+view Results() {
+  live thanks = score.thanks(game.trip)
+  live complaints = game.trip.guests.size - @thanks
+
+  <header>
+    <p class="arrival">"Top of {game.trip.route.title} in {clock_text(game.trip.time_taken)}"</p>
+    <h1>{score.reputation(game.trip)}</h1>
+    <p class="verdict">
+      "{@thanks.with_noun("thank-you", "thank-yous")} and {@complaints.with_noun("complaint", "complaints")}"
+    </p>
+  </header>
+  <div class="results"><Points/><Stickers/></div>
 }
 
 view Points() {
@@ -71,9 +84,11 @@ view Stickers() {
 view WhereNext(pass: Classic) {
   <div class="row">
     if Classic.all.get(Int(pass) + 1) is some(next) {
-      <button class="primary" on.click={game.set_off(next)}>"On to {next.route().title}"</button>
+      <button class="primary" on.click={game.start_classic(next)}>
+        "On to {next.route().title}"
+      </button>
     }
-    <button on.click={game.set_off(pass)}>"Drive it again"</button>
+    <button on.click={game.start_classic(pass)}>"Drive it again"</button>
     <button on.click={game.show_title()}>"Choose a pass"</button>
   </div>
 }

@@ -37,7 +37,7 @@ view Choice(pass: Classic) {
     class="plain route"
     id={pass.id}
     autofocus={pass == :cowbell}
-    on.click={game.set_off(pass)}
+    on.click={game.start_classic(pass)}
   >
     <b>{@route.title}</b>
     <span class="earned">

@@ -27,7 +27,12 @@ pub view TourChoice() {
       <small class="best-tour">"Best {best.total.with_commas()}, on tour {best.number}"</small>
     }
     if saves.unfinished_tour is some(tour) {
-      <button type="button" class="primary" id="carry-on" on.click={game.carry_on()}>
+      <button
+        type="button"
+        class="primary"
+        id="carry-on"
+        on.click={game.carry_on_with_saved_tour()}
+      >
         "Carry on with tour {tour.number}"
         <small>
           "Pass {tour.outcomes.size + 1} of {passes_in_tour} · Total {tour.total().with_commas()} "
@@ -73,5 +78,5 @@ action start_tour(number: TourNumber) {
     in_the_way = saves.start_tour(number, other)
   }
 
-  game.carry_on()
+  game.carry_on_with_saved_tour()
 }

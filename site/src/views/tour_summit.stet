@@ -56,7 +56,7 @@ pub view NextPass(tour: Tour) {
       </ol>
     }
     <div class="row">
-      <button class="primary" on.click={game.drive_on()}>"On to {@route.title}"</button>
+      <button class="primary" on.click={game.start_next_pass(tour)}>"On to {@route.title}"</button>
       <button on.click={game.show_title()}>"Stop for the night"</button>
     </div>
   </div>
