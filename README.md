@@ -1,136 +1,122 @@
 # The Slowest Van
 
-Your old camper drives itself over a mountain pass at 15 km/h, and everyone behind it has somewhere to be. Get them past, keep the radiator from boiling and the cupboards shut, and reach the top by sunset, where the guest book has everyone's thanks and complaints. There are three passes, of two to five minutes each, and a tour of seven more that are drawn from a number.
+This is a game about being in everyone's way, politely. Your old camper drives itself over a mountain pass at 15 km/h, and everyone behind it has somewhere to be. You wave them past, keep the radiator from boiling and the cupboards shut, and try to reach the top by sunset, where the guest book has their thanks and complaints. There are three passes of two to five minutes each, and a tour of seven more.
 
-It's a web page that draws on a 2D canvas, written in Stet. Stet's pages are experimental, and this one has only been tried in Chromium.
+## Running it
 
-    stet run --watch    # serves it at http://127.0.0.1:8080, and needs Node 22.15 or later
+It's a web page that draws on a 2D canvas. It's written in Stet, and needs Node 22.15 or later.
+
+    stet run --watch    # serves it at http://127.0.0.1:8080
     stet prove          # proves the claims
-    stet test           # runs the tests, some of them in Chromium
+    stet test           # runs the tests, many of them in Chromium
 
-## How to play
+For a first drive, choose Cowbell Saddle. At 10 s the clear road is 60 m, Zuzu's tag says 18 m, and the advice is "When a driver's tag turns green, click them to wave them past." Press 1. At 12 s the row of cards says "Nobody in the mirror. Enjoy it while it lasts." At 20 s Dr. Okafor is behind you, and there's no advice.
 
 | To | Click | Or press |
 |-|-|-|
 | Wave a driver past | their vehicle, its tag or their card | 1 to 9 |
 | See the cards that don't fit | their count, such as +2, or swipe the row | Tab |
 | Pull in at the next turnout, and out again | Pull in | T |
-| Go half as fast again for ten seconds, once a pass | Floor it | F |
-| Cool the engine at once, with one of two cups | Water | W |
-| Draw heat off slowly, and see new road only 30 m ahead | Heater | E |
-| Shut a cupboard | its door | A, S, D |
+| Speed up | Floor it | F |
+| Cool the engine | Water or Heater | W or E |
+| Shut a cupboard | its door | A, S or D |
 | Pause, and read the instructions | the pause button | P |
 
-The green stretch is the road that you can see is clear, and cloud hides the rest. Each driver's tag says how much they need: from just behind you that's 18 m for a motorcycle, 57 m for a milk truck and 69 m for the wedding party, and it's more from further back. The clear road is never over 98 m, so a larger figure is struck out until its driver closes up. Waving someone into too short a gap annoys them, whether or not their figure is struck out. One driver passes at a time, and others that you wave wait their turn for as long as the gap lasts.
+## The rules
 
-A turnout lets the whole line by and cools the engine, and one with a spring refills your jug, but it takes 26 seconds to get your momentum back. Your best score and stickers for each pass are kept in the browser.
+The game moves in ticks, 60 to a second. The first three rules are the brief's, from [SPEC.md](SPEC.md).
 
-- **Road that's been seen stays seen.** While the heater is on, no more comes into view beyond 30 m, but it hides none that you've seen already.
-- **The heater takes 1.02 °C a second off a van that's moving.** One that has boiled over gets that on top of its own 2.1, and so limps for 7.1 s in place of 10.5, until it's down to 98 °C. Standing in a turnout, the engine loses 3.3 °C a second, heater or not.
-- **A spring keeps the jug full for as long as the van stands there,** so you move off with two cups however short the stop. Other turnouts give no water.
-- **A driver honks once, when their patience runs out,** whether a wait, a false wave or something falling ends it. If it's a false wave, they honk in place of saying "Not in that gap!". One who leaves with a complaint groans, and doesn't honk again.
-- **Nothing counts beyond the top.** After the tick in which the van gets there, the engine doesn't heat, no cupboard loosens or spills, nobody loses patience, and a false wave costs nothing. A pass that's under way still finishes, and its driver has got past. The engine can still cool, and a driver who hasn't room still refuses.
-- **A tag is always wholly in sight.** One that would be covered or cut off moves to the nearest room. Each of the first four drivers has a tag whenever their vehicle is in the picture, and the rest go without if there's no room nearby.
-- **What a driver says keeps off the tags and the "N m clear" label** wherever there's room, and goes under them where there's none. No leader line crosses any words.
-- **The map of the climb keeps its turnouts apart,** with a P for a plain one and a drop for a spring. Its marks, with the van's, hide half of the road at most. In a window under 560 px wide it has a row to itself, and the turnouts stand above the road.
-- **The cards shrink as the line grows,** until nine fit in a window that's 1280 wide and five at 390. Each keeps its kind, its figure and its patience, and any that are out of sight are counted.
-- **An open cupboard shows its name and what's left in it,** and an empty one says so.
+### The road
 
-## Floor it
+1. **A driver overtakes only if they've been waved, and the clear road is long enough.** Then they do go, unless the van is in a turnout, someone else is overtaking, an oncoming car is beside the line, or the trip is over. They set off from their place, and finish inside the stretch that was clear.
+2. **The line changes order only by a finished overtake or a turnout.** Newcomers join at the back, and a turnout lets drivers by from the front.
+3. **Hidden traffic never appears in the clear stretch.** An oncoming car starts in the cloud, shortens the stretch from its far end, and drives on steadily until it's 300 m below the van.
+4. **Nobody crashes.** No oncoming car touches an overtaker. The line keeps 2 m between bumpers, and stays behind the van while that's on the road or anyone is overtaking.
+5. **The green stretch is the clear road,** and its label gives its length in whole meters, from 1 to 98. Cloud hides what you can't see. You see at most 100 m, and round a bend only from 12 m away. Road that's been seen stays seen.
 
-Once on each pass, of the three or of a tour, the van has ten seconds at one and a half times the speed that it would otherwise have. Momentum builds as usual. It isn't kept for the next pass, and starting a pass again gives it back.
+### The drivers
 
-- **It adds 10 °C to the radiator,** which boils over if that takes it to 120 °C.
-- **What's left of it is lost** when the van boils over, or starts to steer into a turnout.
-- **It can't be pressed** while the van is boiling, or steering into a turnout, standing in one or leaving one. Trying costs nothing. The van has left a turnout as soon as it moves off.
+6. **A tag says how much clear road its driver needs.** From just behind you, that's 18 m for a motorcycle, 57 m for a milk truck and 69 m for the wedding party, and it's more from further back. A figure over 98 m is struck out. Only Cowbell Saddle teaches, with a beginner's advice and tags that turn green when there's room.
+7. **Drivers who've been waved wait their turn** for as long as the gap lasts, and stand down with no hard feelings if it closes. A wave into too short a gap annoys them, even if their figure is struck out.
+8. **A driver honks once, when their patience runs out,** whether from waiting, a false wave or being hit by something. The honk takes the place of "Not in that gap!". They thank you if they get past with patience to spare, and otherwise they complain, with a groan as they go by.
 
-The ticket didn't speak of these, where it meets an older rule, and the older rule is kept:
+### The van
 
-- **A faster van takes more road to pass.** While it's floored, each figure allows for what's left of the ten seconds: from just behind you, up to 21 m for a motorcycle, 64 m for a milk truck and 78 m for the wedding party. With the usual figures, a passer could meet a car head on. A driver who's waiting their turn stands down, with no hard feelings, if the gap is then too short.
-- **While someone is passing, it can be pressed only if the clear road is long enough for them to finish beside the faster van.** Otherwise it says "Not now" until it is, or until they're past, and trying costs nothing.
-- **It can't be pressed beyond the top,** where the engine mustn't heat.
+9. **A turnout lets the whole line by,** but your momentum takes 26 seconds to come back. A spring keeps the jug full until you move off, however short the stop, and other turnouts give no water.
+10. **The radiator boils over at 120 °C,** and the van limps until it's down to 98. It loses 2.1 °C a second while limping, and 3.3 while standing in a turnout, down to 70. Each of the jug's two cups takes off 20 °C.
+11. **The heater takes 1.02 °C a second off a moving van,** even a limping one, and none off one that stands. While it's on, no new road comes into view beyond 30 m.
+12. **The cupboards shake loose,** and rattle before they open. Nothing falls from a closed one, and an empty one never rattles.
+13. **Floor it makes the van half as fast again for ten seconds,** once on each trip up a pass. Momentum builds as usual. It adds 10 °C, and what's left is lost if the van boils over or steers into a turnout. Meanwhile the tags allow for the faster van, so the figures in rule 6 rise to as much as 21, 64 and 78 m.
+14. **Floor it is refused, at no cost,** while the van is boiling, from when it steers into a turnout until it moves off, and beyond the top. It's also refused while an overtaker couldn't finish beside the faster van.
 
-## The Long Way Home
+### The summit
 
-The title's fourth choice is a tour of seven new passes. Type a number from 1 to 99999, or leave the box blank to have one drawn. The number alone settles the roads, so friends can compare.
+15. **Nothing counts beyond the top.** After the tick in which the van gets there, the sunset clock stops, the engine doesn't heat, no cupboard loosens or spills, and nobody loses patience. The engine can still cool, a driver without room still refuses, and an overtake that's under way finishes and counts.
+16. **There are three stickers.** Good Manners is for thanks from four drivers in five, Home by Dusk for beating the sunset, and In One Piece for neither breaking anything nor boiling over. The browser keeps your best score and every sticker for each of the three passes.
 
-- **The roads.** The first is 500 m long, with 10 drivers and an oncoming car every 17 s on average. Each later one has 50 m and two drivers more and a second less between cars, and tends to be steeper. Straights are 35 to 100 m long, and no more than 200 m go by without one of 80 m or more. Turnouts are 100 to 300 m apart, with one within 300 m of each end, and at least one has a spring. Each pass has a name, some cobbles and one of the three landscapes. Daylight is the time that it takes at full momentum, plus a quarter, rounded up to a second. Tags don't turn green.
-- **The drivers.** There are 18 who only turn up on tours. The wedding party is on every pass, and nobody is on one twice.
-- **What follows you.** Whoever is still behind you at a summit signs its book, and starts the next pass close behind the van, in the same order, unwaved, with the patience that they had left. They count among its drivers, and sign its book too. One who has honked doesn't honk again. The jug keeps its cups, and everything else starts afresh.
-- **Black marks.** Each pass's points go to the total. Missing Good Manners is a black mark, and so is missing Home by Dusk. The third ends the tour at that summit, even the seventh. Top the seventh with fewer, and you're home.
-- **Stopping for the night.** A tour is saved when it starts and at each summit. Until it ends, the title and "Start again" both take you to the foot of the first unfinished pass, and you're asked before a new tour replaces it. A yes gives up only the tour whose number the question named, however far that has got since. If another tab has saved a different unfinished one by then, you're asked about that one too. Each pass counts exactly once, and the same number and play give the same tour, with or without a reload.
-- **The best tour.** The title shows the best total of any tour that has ended, with its number, and a tie keeps the older. A saved tour that can't be read is dropped, and nothing else is lost. No tour alters the three passes' records.
+### The tour
 
-The ticket left these open, and they're settled so:
+The title's fourth choice is The Long Way Home. Type a number from 1 to 99999, or leave the box blank to have one drawn.
 
-- A pass's first straight is 80 m or more, so that whoever has followed you can be waved past at once. The number settles the oncoming cars too, and the drivers but for those who follow you.
-- A follower keeps their mood, so one who was furious doesn't cheer up overnight. Their wait, their false waves and what hit them are told in the book of the pass where they happened, and something else can hit them on the next.
-- A driver who has got past can turn up on a later pass, with all their patience, and so can honk again. The wedding party always does turn up.
-- A cup that's poured beyond the top isn't missed the next day, since nothing counts there.
-- A summit can give two marks, so a tour can end with four.
-- If two tabs drive the same pass, it counts for the first to reach the top, and the other is told so. It's the same if one tab replaces the other's tour.
+17. **The number settles the roads, the oncoming cars and the newcomers,** so the same play gives the same tour, with or without a reload. The wedding party is on every pass, nobody is on one twice, and 18 drivers turn up only on tours.
+18. **The roads get harder.** The first is 500 m long, with 10 drivers and an oncoming car every 17 s on average. Each later one has 50 m and two drivers more and a second less between cars, and tends to be steeper. Straights are 35 to 100 m long. The first is 80 m or more, and no more than 200 m go by without another such. Turnouts are 100 to 300 m apart, with one within 300 m of each end, and at least one is a spring. Each road has a name, some cobbles and one of three landscapes. Daylight is the time at full momentum plus a quarter, rounded up to a second.
+19. **Whoever is behind you at a summit follows you up the next pass,** close behind, in the same order, unwaved, and with the patience that they had left. They count among its drivers and sign both books, each of which tells what happened on its own pass. A driver who got past can turn up again, with fresh patience. The jug keeps the cups that it had at the top, the radiator is back at 80 °C, and all else starts afresh.
+20. **Each summit adds its points to the total,** and a black mark each for missing Good Manners and Home by Dusk. The third mark ends the tour at that summit, even the seventh, and so a tour can end with four. If you top the seventh with fewer than three, you're home.
+21. **A tour is saved when it starts and at each summit.** The title and "Start again" take you to the foot of its first unfinished pass. Each pass counts once, for the first tab to reach the top, and not at all if another tab has replaced the tour. You're told if it doesn't count, or if storage is full. A saved tour that can't be read is dropped, and nothing else is lost.
+22. **You're asked before a new tour replaces an unfinished one.** A yes gives up only the tour whose number the question named, however far it has got since. If another tab has saved a different one by then, you're asked about that too.
+23. **The title shows the best total of any tour that has ended,** with its number, and a tie keeps the older. No tour alters the three passes' records.
 
-## The rules that it keeps
+### The screen
 
-The game moves in ticks, 60 to a second, and the horizon is where the cloud begins. These four rules of the road are proved, whether or not the van is floored. The first three are the brief's, from SPEC.md.
+24. **Every tag is wholly in sight,** and so is the label, which keeps 6 px clear of the car that ends the green. The first four drivers have a tag whenever their vehicle is in the picture, and the rest do if there's room nearby. Speech keeps off the tags and the label wherever there's room, and otherwise goes under them. No leader line crosses any words.
+25. **The map keeps its turnouts apart,** with a P for a plain one and a drop for a spring, and its marks hide half of the road at most. In a window under 560 px wide it has a row to itself, with the turnouts above the road.
+26. **The cards shrink as the line grows,** until nine fit at 1280 px and five at 390. Each keeps its kind, its figure and its patience, and any that are out of sight are counted. An open cupboard shows its name and what's left, and an empty one says so.
 
-- **Only a driver who's been waved starts a pass, and only if the clear road is as long as they need.** If it is, they go, unless the van is in a turnout, someone is already passing, an oncoming car is still beside the line, or the trip is over. They set off from their place in the line, and finish inside the stretch that was clear, however fast the van goes.
-- **The line changes order only by a finished pass or a turnout.** Newcomers join at the back. A driver leaves only when their pass has run its course, or from the front while the van stands at one of the route's turnouts, and is then wholly ahead of the van. The rest stay in the order that they came in.
-- **Hidden traffic never appears in the clear stretch.** A new oncoming car starts beyond the horizon. None is ever in the clear stretch, or in the one from the tick before. A car that comes into view shortens the stretch from its far end, and drives on steadily until it's 300 m below the van.
-- **Nobody meets a car head on, or runs into the back of the line.** No oncoming car touches any part of a passer, even one that was hidden when they set off. The line keeps 2 m between bumpers, and stays behind the van while that's on the road or anyone is passing.
+## What's proved, and what's only tested
 
-Their claims are in [traffic.stet](site/src/rules/traffic.stet) and [trip.stet](site/src/rules/trip.stet). The compiler also checks that, during a trip, the page changes the traffic only by a tick, a wave or Floor it.
+A proof covers every input, and a test covers the cases that it tries. The four rules of safe driving, 1 to 4, are proved, whether or not the van is floored. The compiler also checks that the page changes the traffic only by a tick, a wave or Floor it. This is how the other rules stand.
 
-These are proved too:
+| Rule | Proved | Only tested |
+|-|-|-|
+| 5 | The green and its label match the clear road, and the view keeps its limits as the van drives on. | The first view of a pass stops at a bend, the view opens up, and seen road stays seen. |
+| 6 | A driver has room just when the clear road's figure reaches theirs. A tag is green or struck out just when it should be. | The advice is right. |
+| 7 | The other lane is never idle while a waved driver could use it. | They keep their turn, and stand down or are annoyed. |
+| 8 | Each honk and each thank-you comes just when it's due, and no other event has the honk's sound. | Patience wears at the right times, and drivers say the right words. |
+| 9 | The van never leaves a spring without two cups, and gets water nowhere else. | It steers in, lets everyone by and regains its momentum. |
+| 10, 11 | Limping, standing and a cup cool it by the amounts given. | The other rates of heat are right, and the heater limits the view. |
+| 12 | Closed and empty cupboards behave as stated. | They loosen at the right rate. |
+| 13, 14 | Its speed, time, heat and refusals are as stated, and the tags allow for it. | Momentum builds, and its button, smoke and roar follow it. |
+| 15 | No tick, wave, press of Floor it or shutting of a door lowers the score or loses a sticker there. | Nor do the water, the heater and the signal. |
+| 16 | Each sticker follows from the trip's time and counts, and the logbook keeps the best. | The counts and the points are right, and are saved. |
+| 17, 18 | A tour's road is never taken for one of the three passes. | The limits hold on all 699,993 roads, and the drivers are dealt as stated. |
+| 19, 20 | The line, its patience and the jug carry over, and the total, the marks and the ending are as stated. | The guest books tell of the right pass. |
+| 21 to 23 | A summit never overwrites another tour or a counted pass, a new tour needs its yes, and the best one is kept. | The page saves when it should and reads it back, through reloads, two tabs, damaged saves and full storage. |
+| 24 to 26 | The tags and the label are painted after speech, and leaders before all words. | Everything is placed as stated, in windows from 320x568 up. |
 
-- **What's shown as clear is clear.** The green runs from the van to the end of the clear road, and its label gives that length in whole meters, if it's 1 or more. A driver has room just when that figure is at least the one on their tag, and a tag is green only if they have room.
-- The label and the tags are painted after all speech, and every leader line before any words.
-- The clear road is never over 98 m, and a tag is struck out just when its figure is more than that.
-- The view is at most 100 m. As the van drives on, the green doesn't reach round a bend until the van is within 12 m of it. That the view at the very start of a pass stops at the first bend isn't proved.
-- The sunset clock loses a tick for each tick of the climb, and stops when the van is at the top.
-- **Once the van is at the top,** no tick, wave, press of Floor it or shutting of a door heats the engine, loosens or spills a cupboard, or counts against anyone's patience. So none lowers the score or loses a sticker. That the water, the heater and the signal don't is only tested.
-- **Each tick and each wave gives one honk for each driver whose patience it ends,** and no others. One who has run out of patience never gets any back, so nobody honks twice on a pass. No other event has the honk's sound.
-- The guest book has each driver as having got past just when they've left the line. They thank you just when they got past with patience to spare.
-- **Floor it works once on a trip, for ten seconds at most.** A press is refused just in the cases under [Floor it](#floor-it), and then changes nothing. Otherwise it adds 10 °C, and boils the van over if that makes 120. The van goes one and a half times its usual speed until the ten seconds are up, or it boils over or steers into a turnout. Until it's pressed, the van has its usual speed and the tags have their usual figures.
-- **The van never moves off from a spring without two cups,** and the jug is refilled nowhere else.
-- In each tick of limping the engine cools by 2.1 °C a second, and by 1.02 more with the heater on. Standing in a turnout it cools by 3.3, heater or not, down to 70 °C.
-- Nothing falls from a closed cupboard, an empty one never rattles, and a cup of water takes off 20 °C.
-- Each sticker is earned just when its goal is met, going by the trip's time and its counts of thanks, breakages and boil-overs. Making those counts is only tested.
-- Recording a trip keeps the best score and every sticker, and leaves the other passes alone.
+The proofs stop at the distances and words that are handed to the painting code. Tests check the pixels, that vehicles are drawn where the rules have them and never touch, and that a click or a key means the right driver. They also check that the page keeps time, that every trip ends, that a scripted player can earn every sticker, and that this player gets home on 40 to 80 of tours 1 to 100. A proof says nothing of a call that panics, and an overflow or an index that isn't proved safe is checked as the game runs.
 
-And these, of a tour, in [tour.stet](site/src/rules/tour.stet):
+## Known limits
 
-- **The line is kept overnight.** A pass starts with just the drivers who were in line at the last summit, in the same order, 2 m apart, unwaved, and with the same patience left. So none of them who has honked can honk again. No pass is under way and no car is coming, and from there the brief's three rules hold as on any trip.
-- The jug starts with the cups that it had at the top, the radiator at 80 °C, each cupboard shut and full, and Floor it unused.
-- **A summit adds one pass, its points and its black marks,** and leaves the earlier passes alone. The tour ends just at the third mark or the seventh summit, and you're home just when it's the seventh with fewer.
-- A summit counts just when the saved tour is still as it was at the foot of that pass, or there's none. So a summit never overwrites another tour, or a pass that has been counted.
-- **A new tour replaces an unfinished one only after a yes to a question that named its number.** With that yes, or with no unfinished tour, it does take the saved one's place. That the page writes the saved tour only at a start and at a summit isn't proved.
-- The best tour changes just when one ends with a higher total, or is the first to end.
-- A tour's road is never taken for one of the three passes, so its tags don't turn green.
+- Stet's pages are experimental, and this one has only been tried in Chromium. Nobody has listened to the sounds.
+- "Start again" leaves the cards on the page that they were turned to.
+- With a 24 px font the dashboard's figures spill, and forced colors hide the slopes, the patience bars and the dials.
+- On a small screen, two drivers' words can overlap, and the tags can stand out of order.
+- The advice can warn of boiling or falling things beyond the top.
+- If the browser paints nothing for a quarter of a second, a car can drive up to 2.2 m into the last picture's green.
+- The browser's storage has no lock. If two tabs start a tour or reach a summit within a few milliseconds, just one is kept, though both may be told that it counted.
 
-**The limits on the roads are tested on every one of the 699,993,** and not proved.
+## Where things are
 
-### Where the proofs stop
+The code is in site/src, and each file's tests are beside it.
 
-- **At the brush.** The proofs cover the distances and the words that are handed to the painting code. They don't cover the pixels, or that the page keeps the picture up to date. Tests in Chromium look at the green, the cloud, an oncoming car and the tags. One reads each of the ten digits back from a tag's pixels. That the tags and the label are in sight, and that the label keeps 6 px clear of the car that ends the green, is tested on eight screens, from 320x568 up, along the three passes and 28 roads of tours. That speech keeps off the label and the tags is tested on the same screens, along the three passes and seven roads of tours.
-- **At a stalled picture.** The rules hold from one tick to the next. If the browser paints nothing for a quarter of a second or more, a car can drive up to 2.2 m into the green of the last picture.
-- **At the lanes.** The rules only know distances along the road, and forget a driver who has got past. That vehicles are drawn where the rules have them, and never touch while changing lanes or driving off, is tested on whole trips of random play.
-- **At the player's hand.** `game.act` is proved to wave no driver but the one that it's given, and to floor it only when it's told to. That a click, a card or a key gives it the right one is tested, as are the dashboard's figures, the size of its controls, the count of the cards that are out of sight, and that a late click on the road presses no button at the summit.
-- **At the browser's storage.** That the page saves a tour when it should, reads it back the same, goes by what's saved at that moment and leaves the logbook alone is tested, with reloads, two tabs, damaged saves and full storage. With full storage the player is warned, and a reload goes back to the last save. The browser has no lock, so two tabs that reach the same summit within a few milliseconds could both be told that it counted, though just one would be kept. Likewise, if two start a tour within a few milliseconds, just one is kept.
-- **At a panic.** The proofs say nothing of a call that panics. Overflows, indexes and ranges that the compiler can't prove safe are checked at run time.
+| Place | What's there |
+|-|-|
+| rules/ | The game, with no page in it. traffic.stet keeps rules 1 to 4, trip.stet has the tick, and trip/ has a file for each subject. |
+| game.stet | The trip that's under way, and how one screen leads to the next. |
+| saves.stet, frame_clock.stet, picture.stet | What the browser keeps, the pace of the ticks, and what the picture remembers. |
+| app.stet, keys.stet, views/ | The markup and the keyboard. app.stet also has the claims about the whole page. |
+| scene/, sound/ | The painting and the sounds. |
 
-These are also only tested:
+In the code, a *pass* is always a mountain, and going by the van is an *overtake*. A *sprite* is a vehicle in the picture, and a *figure* is a number. A saved tour keeps its number and not its roads, so a change to how rules/roads.stet draws them changes every player's.
 
-- **Driving.** That the page runs 60 ticks a second, and none in a pause; that a waved driver keeps their turn while the gap lasts; how fast the view opens up, and that the heater limits it; the van's momentum, its usual speed and its way into a turnout; that a trip ends; and that four trips with no heater while limping, and no hurry at a spring, have the same heat, water, tags, time and score as they always had.
-- **Scoring.** The other rates of heat, and those of rattling and patience; that a driver who's going by waits no longer; the points and their saving; and that a scripted player can earn every sticker on each of the three passes.
-- **The map.** That it, the distance, the sunset clock and a tour's plate can be read on the eight screens, by touch and by mouse, for the three passes and the most crowded roads of any tour.
-- **Floor it.** What its button says, its smoke and its roar; and that four trips on which it's never pressed have the same tags, time and score as before there was one.
-- **A tour.** The reading of its number; that each pass has its count of drivers, one wedding party and nobody twice; that the same number and play give the same tour; and how hard it is. On tours 1 to 100 the scripted player, who never floors it, gets home 66 times, once if they never pull in, and never if they never wave.
-
-The sounds run in the tests, but nobody has listened to them.
-
-## The code
-
-In site/src, rules/ is the game with no page in it, scene/ paints it, sound/ plays it, and views/ has the markup. game.stet holds the state and the clock. A saved tour keeps its number and not its roads, so a change to how rules/roads.stet draws them changes every player's.
-
-It uses Stet's look, icons, dialog and shortcuts, and data_table for a tour's passes. It leaves out toasts, since a piece of advice has to last exactly as long as its cause; tooltips, since the dashboard's hints are written on its buttons, where they show on a phone too; and data_table for the score, which is four fixed lines with nothing to sort or filter.
+The page uses Stet's look, icons, dialog and shortcuts, and data_table for a tour's passes. It leaves out toasts, since a piece of advice has to last exactly as long as its cause. It leaves out tooltips, since hints that are written on the buttons show on a phone too. The score isn't a data_table, since it's four fixed lines with nothing to sort.
