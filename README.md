@@ -38,7 +38,7 @@ The game moves in ticks, 60 to a second. The first three rules are the brief's, 
 
 6. **A tag says how much clear road its driver needs.** From just behind you, that's 18 m for a motorcycle, 57 m for a milk truck and 69 m for the wedding party, and it's more from further back. A figure over 98 m is struck out. Only Cowbell Saddle teaches, with a beginner's advice and tags that turn green when there's room.
 7. **Drivers who've been waved wait their turn** for as long as the gap lasts, and stand down with no hard feelings if it closes. A wave into too short a gap annoys them, even if their figure is struck out.
-8. **A driver honks once, when their patience runs out,** whether from waiting, a false wave or being hit by something. The honk takes the place of "Not in that gap!". They thank you if they get past with patience to spare, and otherwise they complain, with a groan as they go by.
+8. **A driver honks once, when their patience runs out,** whether from waiting, a false wave or being hit by something. If it's a false wave, they honk in place of saying "Not in that gap!". They thank you if they get past with patience to spare, and otherwise they complain, with a groan as they go by.
 
 ### The van
 
@@ -47,7 +47,7 @@ The game moves in ticks, 60 to a second. The first three rules are the brief's, 
 11. **The heater takes 1.02 °C a second off a moving van,** even a limping one, and none off one that stands. While it's on, no new road comes into view beyond 30 m.
 12. **The cupboards shake loose,** and rattle before they open. Nothing falls from a closed one, and an empty one never rattles.
 13. **Floor it makes the van half as fast again for ten seconds,** once on each trip up a pass. Momentum builds as usual. It adds 10 °C, and what's left is lost if the van boils over or steers into a turnout. Meanwhile the tags allow for the faster van, so the figures in rule 6 rise to as much as 21, 64 and 78 m.
-14. **Floor it is refused, at no cost,** while the van is boiling, from when it steers into a turnout until it moves off, and beyond the top. It's also refused while an overtaker couldn't finish beside the faster van.
+14. **Floor it is refused, at no cost,** while the van is boiling, from when it steers into a turnout until it moves off, and beyond the top. It also says "Not now" while an overtaker couldn't finish beside the faster van.
 
 ### The summit
 
@@ -74,24 +74,24 @@ The title's fourth choice is The Long Way Home. Type a number from 1 to 99999, o
 
 ## What's proved, and what's only tested
 
-A proof covers every input, and a test covers the cases that it tries. The four rules of safe driving, 1 to 4, are proved, whether or not the van is floored. The compiler also checks that the page changes the traffic only by a tick, a wave or Floor it. This is how the other rules stand.
+A proof covers every input, and a test covers the cases that it tries. Rules 1 to 4 are proved, whether or not the van is floored. The compiler also checks that the page changes the traffic only by a tick, a wave or Floor it. This is how the other rules stand.
 
 | Rule | Proved | Only tested |
 |-|-|-|
 | 5 | The green and its label match the clear road, and the view keeps its limits as the van drives on. | The first view of a pass stops at a bend, the view opens up, and seen road stays seen. |
 | 6 | A driver has room just when the clear road's figure reaches theirs. A tag is green or struck out just when it should be. | The advice is right. |
 | 7 | The other lane is never idle while a waved driver could use it. | They keep their turn, and stand down or are annoyed. |
-| 8 | Each honk and each thank-you comes just when it's due, and no other event has the honk's sound. | Patience wears at the right times, and drivers say the right words. |
+| 8 | Each honk comes just when it's due, and no other event has its sound. The guest book agrees with the road, and has just the thanks that are due. | Patience wears at the right times, and drivers say the right words. |
 | 9 | The van never leaves a spring without two cups, and gets water nowhere else. | It steers in, lets everyone by and regains its momentum. |
 | 10, 11 | Limping, standing and a cup cool it by the amounts given. | The other rates of heat are right, and the heater limits the view. |
 | 12 | Closed and empty cupboards behave as stated. | They loosen at the right rate. |
 | 13, 14 | Its speed, time, heat and refusals are as stated, and the tags allow for it. | Momentum builds, and its button, smoke and roar follow it. |
-| 15 | No tick, wave, press of Floor it or shutting of a door lowers the score or loses a sticker there. | Nor do the water, the heater and the signal. |
+| 15 | The sunset clock counts just the climb. No tick, wave, press of Floor it or shutting of a door lowers the score or loses a sticker there. | The water, the heater and the signal cost nothing there either. |
 | 16 | Each sticker follows from the trip's time and counts, and the logbook keeps the best. | The counts and the points are right, and are saved. |
 | 17, 18 | A tour's road is never taken for one of the three passes. | The limits hold on all 699,993 roads, and the drivers are dealt as stated. |
 | 19, 20 | The line, its patience and the jug carry over, and the total, the marks and the ending are as stated. | The guest books tell of the right pass. |
-| 21 to 23 | A summit never overwrites another tour or a counted pass, a new tour needs its yes, and the best one is kept. | The page saves when it should and reads it back, through reloads, two tabs, damaged saves and full storage. |
-| 24 to 26 | The tags and the label are painted after speech, and leaders before all words. | Everything is placed as stated, in windows from 320x568 up. |
+| 21 to 23 | Counting a pass never overwrites another tour or a counted pass. Starting a tour replaces an unfinished one only after its yes. The best total is worked out as stated. | The page saves just when it should and reads it back, through reloads, two tabs, damaged saves and full storage. |
+| 24 to 26 | The tags and the label are painted after speech, and leaders before all words. | Everything is placed as stated, in windows as small as 320x568. |
 
 The proofs stop at the distances and words that are handed to the painting code. Tests check the pixels, that vehicles are drawn where the rules have them and never touch, and that a click or a key means the right driver. They also check that the page keeps time, that every trip ends, that a scripted player can earn every sticker, and that this player gets home on 40 to 80 of tours 1 to 100. A proof says nothing of a call that panics, and an overflow or an index that isn't proved safe is checked as the game runs.
 
@@ -107,15 +107,13 @@ The proofs stop at the distances and words that are handed to the painting code.
 
 ## Where things are
 
-The code is in site/src, and each file's tests are beside it.
+The code is in site/src, and the tests are in the .tests files beside it.
 
-| Place | What's there |
-|-|-|
-| rules/ | The game, with no page in it. traffic.stet keeps rules 1 to 4, trip.stet has the tick, and trip/ has a file for each subject. |
-| game.stet | The trip that's under way, and how one screen leads to the next. |
-| saves.stet, frame_clock.stet, picture.stet | What the browser keeps, the pace of the ticks, and what the picture remembers. |
-| app.stet, keys.stet, views/ | The markup and the keyboard. app.stet also has the claims about the whole page. |
-| scene/, sound/ | The painting and the sounds. |
+- **rules/** is the game with no page in it. There, traffic.stet keeps rules 1 to 4, trip.stet has the tick, and trip/ has a file for each subject, such as waving or turnouts.
+- **game.stet** holds the trip that's under way, and leads from one screen to the next.
+- **saves.stet** has what the browser keeps, **frame_clock.stet** paces the ticks, and **picture.stet** has what the picture remembers between frames.
+- **views/** has the markup, **keys.stet** has the keyboard, and **app.stet** puts the page together and has the claims about all of it.
+- **scene/** paints the picture, and **sound/** plays the sounds.
 
 In the code, a *pass* is always a mountain, and going by the van is an *overtake*. A *sprite* is a vehicle in the picture, and a *figure* is a number. A saved tour keeps its number and not its roads, so a change to how rules/roads.stet draws them changes every player's.
 
